@@ -1,0 +1,3 @@
+# Trips and Stops
+
+Cuts noisy vehicle positions into trips and stops. SPEC.md has the brief, and NOTES.md the rules.
