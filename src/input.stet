@@ -1,0 +1,109 @@
+// Reads the trackers' files. A line that can't be used is set aside, and the rest are still read.
+
+import zone { Zone }
+import ./geo { Point }
+import ./records { Discard, IgnitionEvent, Reading, Reason, Source, Time, Track }
+import ./sheet { FileError, Sheet }
+
+pub data Input { tracks: Map<Text, Track> = Map(), discards: List<Discard> = [] }
+
+type Columns { van: Int, time: Int, latitude: Int?, longitude: Int?, ignition: Int? }
+
+fn find_columns(rows: Sheet) -> Columns {
+  columns = Columns {
+    van: rows.required_column(["van", "vehicle"]),
+    time: rows.required_column(["time", "timestamp"]),
+    latitude: rows.column(sheet.latitude_names),
+    longitude: rows.column(sheet.longitude_names),
+    ignition: rows.column(["ignition"]),
+  }
+
+  match (columns.latitude, columns.longitude, columns.ignition) {
+    (some(_), some(_), _) | (none, none, some(_)) => columns
+    (none, none, none) => fail FileError { message: "there's no lat, lon or ignition column" }
+    else => fail FileError { message: "the lat and lon columns have to come together" }
+  }
+}
+
+pub unique type FileReader { rows: Sheet, columns: Columns? = none, source: Source, zone: Zone }
+
+// `local` is the zone of any time that has no offset.
+pub fn FileReader.new(file: Size, take local: Zone) -> FileReader {
+  FileReader { rows: Sheet.new(), source: Source { file, line: 0 }, zone: local }
+}
+
+pub fn FileReader.add_line(edit self, line: [u8], edit input: Input) {
+  @source.line += 1
+  match @rows.add_line(line) {
+    :blank => {}
+    :headings => @columns = find_columns(@rows)
+    :row => @add_row(@columns else panic("the headings come first"), edit input)
+    :malformed => input.discards.push(Discard { source: @source, reason: :malformed_row })
+    :wrong_width => input.discards.push(Discard { source: @source, reason: :wrong_width })
+  }
+}
+
+pub fn FileReader.finish(self) { @rows.require_headings() }
+
+// A row's position and its ignition state are judged apart, since either is of use alone.
+fn FileReader.add_row(self, columns: Columns, edit input: Input) {
+  source = @source
+  van = @rows.cell(columns.van)
+  if van.is_empty() {
+    return input.discards.push(Discard { source, reason: :no_van })
+  }
+
+  time = parse_time(@rows.cell(columns.time), @zone) catch reason {
+    return input.discards.push(Discard { source, van, reason })
+  }
+
+  latitude = @rows.cell(columns.latitude)
+  longitude = @rows.cell(columns.longitude)
+  ignition = @rows.cell(columns.ignition)
+  has_position = not (latitude.is_empty() and longitude.is_empty())
+  if not has_position and ignition.is_empty() {
+    return input.discards.push(Discard { source, van, time, reason: :empty_row })
+  }
+
+  edit track = input.tracks.get_or_insert_by(van, () => Track {})
+  if has_position {
+    track.readings.push(Reading {
+      time,
+      point: parse_point(latitude, longitude),
+      source,
+    }) catch reason {
+      input.discards.push(Discard { source, van, time, reason })
+    }
+  }
+
+  if not ignition.is_empty() {
+    track.events.push(IgnitionEvent { time, is_on: parse_ignition(ignition) }) catch reason {
+      input.discards.push(Discard { source, van, time, reason })
+    }
+  }
+}
+
+fn parse_time(text: Str, local: Zone) -> Time {
+  // A date alone would be read as midnight.
+  if text.size <= "2027-01-06".size { fail Reason.bad_time }
+
+  parsed = zone.parse_iso8601(text) else fail Reason.bad_time
+  :unique(moment) = parsed.moment_in(local) else fail Reason.unclear_time
+  Time.of(moment.ms().floor_div(1000)) else fail Reason.bad_time
+}
+
+pub fn parse_point(latitude: Str, longitude: Str) -> Point {
+  north = latitude.to_float() else fail Reason.bad_position
+  east = longitude.to_float() else fail Reason.bad_position
+  if north == 0.0 and east == 0.0 { fail Reason.no_fix }
+
+  Point.from_degrees(north, east) else fail Reason.bad_position
+}
+
+fn parse_ignition(text: Str) -> Bool {
+  match text.lower_ascii() {
+    "on" | "1" | "true" => true
+    "off" | "0" | "false" => false
+    else => fail Reason.bad_ignition
+  }
+}
