@@ -25,6 +25,8 @@ pub table Reason | message: Str {
   bad_ignition   | "the ignition is neither on nor off"
   bad_position   | "the position can't be read, or is out of range"
   no_fix         | "the position is 0, 0, which means that the tracker had no fix"
+  duplicate      | "the van has another reading for the same second"
+  jump           | "the van couldn't have got there and on in the time"
 }
 
 // The van is empty, and the time is none, if the line didn't give one.

@@ -1,0 +1,74 @@
+// Separates a van's believable readings from the rest.
+
+import ./jumps
+import ./records { Reading, Reason }
+import ./thresholds { Thresholds }
+
+pub data Rejection { reading: Reading, reason: Reason }
+
+pub data Cleaned { kept: List<Reading>, rejected: List<Rejection> }
+
+spec fn Cleaned.copies_of(self, wanted: Reading) -> Int {
+  @kept.count(reading => reading == wanted)
+    + @rejected.count(rejection => rejection.reading == wanted)
+}
+
+// The readings may come in any order.
+pub fn clean(readings: [Reading], limits: Thresholds) -> Cleaned {
+  // Each reading is either kept or rejected with a reason, and none is made up.
+  claim every wanted: Reading {
+    result.copies_of(wanted) == readings.count(reading => reading == wanted)
+  }
+
+  // What's kept is in order of time, and a van could have driven from each reading to the next.
+  claim every at in 1..result.kept.size { limits.can_reach(result.kept[at - 1], result.kept[at]) }
+
+  // The point is in the key so that the order of the lines can't change the outcome.
+  in_order = readings.sorted_by(it => (it.time, it.point.x, it.point.y, it.point.z))
+  var cleaned = Cleaned { kept: in_order, rejected: [] }
+  cleaned.reject(mark_duplicates(cleaned.kept), :duplicate)
+  cleaned.reject(jumps.mark_off_route(cleaned.kept, limits), :jump)
+  cleaned.reject_unreachable(limits)
+  cleaned
+}
+
+fn Cleaned.reject(edit self, marks: [Bool], reason: Reason) {
+  require marks.size == @kept.size
+  claim every wanted: Reading { @copies_of(wanted) == (old self).copies_of(wanted) }
+
+  readings = replace(edit @kept, [])
+  for at, reading in readings {
+    if marks[at] { @rejected.push(Rejection { reading, reason }) } else { @kept.push(reading) }
+  }
+}
+
+// This has the last word, so that no jump is left whatever the earlier passes removed.
+fn Cleaned.reject_unreachable(edit self, limits: Thresholds) {
+  claim every wanted: Reading { @copies_of(wanted) == (old self).copies_of(wanted) }
+  claim every at in 1..@kept.size { limits.can_reach(@kept[at - 1], @kept[at]) }
+
+  readings = replace(edit @kept, [])
+  for reading in readings {
+    if @kept.last() is some(last) and not limits.can_reach(last, reading) {
+      @rejected.push(Rejection { reading, reason: :jump })
+    } else {
+      @kept.push(reading)
+    }
+  }
+}
+
+// Of the readings in one second, spares the one that's nearest to the reading before them.
+fn mark_duplicates(readings: [Reading]) -> List<Bool> {
+  claim result.size == readings.size
+
+  var marks = List.filled(readings.size, true), first = 0, spared = 0
+  for second in readings.chunks_by(reading => reading.time) {
+    before = readings[spared].point
+    nearest = second.find_min_by(reading => reading.point.squared_distance(before))
+    spared = first + (nearest else panic("a chunk isn't empty"))
+    marks[spared] = false
+    first += second.size
+  }
+
+  marks
+}

@@ -1,0 +1,22 @@
+// Builds tracks on a flat map, whose units are metres east and north of a depot.
+
+import ./geo { Point }
+import ./records { Reading, Source }
+
+pub fn degrees(east: Int, north: Int) -> (F64, F64) {
+  (52.0 + F64(north) / 111_267.4, 5.0 + F64(east) / 68_678.0)
+}
+
+pub fn spot(east: Int, north: Int = 0) -> Point {
+  (latitude, longitude) = degrees(east, north)
+  Point.from_degrees(latitude, longitude) else panic("the map is on the Earth")
+}
+
+pub fn reading(time: Int, east: Int, north: Int = 0) -> Reading {
+  Reading { time, point: spot(east, north), source: Source { file: 0, line: time } }
+}
+
+// Readings along one road, at a fixed interval from time 0.
+pub fn along_road(positions: [Int], interval: Int = 10) -> List<Reading> {
+  List.filled_by(positions.size, at => reading(at * interval, positions[at]))
+}

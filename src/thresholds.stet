@@ -1,0 +1,19 @@
+// The numbers that separate signal from noise, and the rules that follow directly from them.
+
+import ./geo { metre }
+import ./records { Reading }
+
+pub type DriftMetres = Int where 1 <= it <= 10_000
+pub type Speed = Int where 1 <= it <= 10_000  // km/h
+
+pub data Thresholds { drift_metres: DriftMetres = 50, max_speed: Speed = 180 }
+
+// How far from a standing van its readings usually fall.
+pub fn Thresholds.drift(self) -> geo.Radius { @drift_metres * metre }
+
+// The furthest that a van could seem to go in this many seconds.
+pub fn Thresholds.reach(self, seconds: Int) -> Int { @drift() + seconds * @max_speed * 250 / 9 }
+
+pub fn Thresholds.can_reach(self, from: Reading, to: Reading) -> Bool {
+  from.time < to.time and from.point.distance(to.point) <= @reach(to.time - from.time)
+}
