@@ -27,7 +27,9 @@ pub fn clean(readings: [Reading], limits: Thresholds) -> Cleaned {
   in_order = readings.sorted_by(it => (it.time, it.point.x, it.point.y, it.point.z))
   var cleaned = Cleaned { kept: in_order, rejected: [] }
   cleaned.reject(mark_duplicates(cleaned.kept), :duplicate)
+  cleaned.reject(jumps.mark_bursts(cleaned.kept, limits), :jump)
   cleaned.reject(jumps.mark_off_route(cleaned.kept, limits), :jump)
+  cleaned.reject(jumps.mark_strays(cleaned.kept, limits), :stray)
   cleaned.reject_unreachable(limits)
   cleaned
 }

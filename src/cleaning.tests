@@ -24,7 +24,9 @@ test "a jump is blamed on the reading that's out of line, even the first" {
 }
 
 test "a bad first fix after a long silence doesn't condemn the good ones after it" {
-  readings = [reading(0, 0), reading(9000, 5000), reading(9010, 0), reading(9020, 200)]
+  readings = [(0, 0), (9000, 5000), (9010, 0), (9020, 200), (9030, 400)].map(
+    ((time, east)) => reading(time, east)
+  )
   expect rejections(readings) == [(9000, :jump)]
 }
 
@@ -37,4 +39,46 @@ test "of two readings in one second, the one that fits is kept" {
 test "a file that's given twice changes nothing but the list of duplicates" {
   readings = along_road([0, 100, 400])
   expect clean(readings + readings, Thresholds {}).kept == readings
+}
+
+test "a burst of readings that jumps away and back is rejected whole" {
+  readings = along_road([0, 0, 600, 610, 605, 600, 0, 0])
+  expect rejections(readings) == [(20, :jump), (30, :jump), (40, :jump), (50, :jump)]
+}
+
+test "so is a burst of bad fixes after a long silence" {
+  readings = [(0, 0), (9000, 700), (9010, 700), (9020, 700), (9030, 0), (9040, 0)].map(
+    ((time, east)) => reading(time, east)
+  )
+  expect rejections(readings) == [(9000, :jump), (9010, :jump), (9020, :jump)]
+}
+
+test "one stale fix doesn't condemn the readings since a silence" {
+  readings = [(0, 0), (900, 9000), (910, 9200), (920, 0), (930, 9600), (940, 9800)].map(
+    ((time, east)) => reading(time, east)
+  )
+  expect rejections(readings) == [(920, :jump)]
+}
+
+test "the good readings between two jumps are kept" {
+  readings = along_road([0, 0, 5000, 0, 0, 0, 5000, 0, 0])
+  expect rejections(readings) == [(20, :jump), (60, :jump)]
+}
+
+test "a lone reading away from a standing van is a stray, wherever it comes" {
+  at = each(0..6)
+  var positions: List<Int> = [0, 10, -10, 0, 20, 0]
+  positions[at] = 300
+  expect rejections(along_road(positions)) == [(at * 10, :stray)]
+}
+
+test "a reading between two strays is kept" {
+  expect rejections(along_road([0, 0, 300, 0, 300, 0, 0])) == [(20, :stray), (40, :stray)]
+}
+
+test "a dart off the road is a stray, but a corner or a slow turn back isn't" {
+  darting = [reading(0, 0), reading(10, 140, 400), reading(20, 280), reading(30, 420)]
+  expect rejections(darting) == [(10, :stray)]
+  expect rejections([reading(0, 0), reading(10, 250), reading(20, 250, 250)]) == []
+  expect rejections(along_road([0, 600, 1200, 800, 200], interval: 60)) == []
 }

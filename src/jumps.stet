@@ -47,3 +47,73 @@ pub fn mark_off_route(readings: [Reading], limits: Thresholds) -> List<Bool> {
 
   marks
 }
+
+// Marks each short run of readings that lies away from the track, and ends with a jump back to it.
+// The route search alone would drop only enough of such a run to make its two ends drivable.
+pub fn mark_bursts(readings: [Reading], limits: Thresholds) -> List<Bool> {
+  claim result.size == readings.size
+
+  var marks = List.filled(readings.size, false)
+  var run_start: Int? = none  // The first reading since the latest jump or silence.
+  for at in 1..readings.size {
+    is_jump = not limits.can_reach(readings[at - 1], readings[at])
+    if is_jump and run_start is some(first) and is_burst(readings, first, at, limits) {
+      for inside in first..at { marks[inside] = true }
+      run_start = none
+    } else if is_jump or readings[at].time - readings[at - 1].time > limits.max_silence {
+      run_start = at
+    }
+  }
+
+  marks
+}
+
+fn is_burst(readings: [Reading], first: Int, end: Int, limits: Thresholds) -> Bool {
+  before = readings[first - 1]
+  after = readings[end]
+
+  // If the track jumps again at once, it's more likely `after` that is wrong.
+  holds_after = readings.get(end + 1) is some(next) and limits.can_reach(after, next)
+  holds_after
+    and readings[end - 1].time - readings[first].time <= limits.max_silence
+    and limits.can_reach(before, after)
+    and limits.are_apart(before.point, readings[first].point)
+    and before.point.distance(after.point) < before.point.distance(readings[first].point)
+}
+
+// Marks each single reading that's within a van's reach, but that its neighbours contradict.
+pub fn mark_strays(readings: [Reading], limits: Thresholds) -> List<Bool> {
+  claim result.size == readings.size
+
+  var marks = List.filled(readings.size, false), spared = List<Reading>()
+  for at, reading in readings {
+    // The first and the last reading have both their neighbours on one side.
+    marks[at] = match (spared.last_items(2), readings[at + 1..].first_items(2)) {
+      ([.., before], [after, ..]) =>
+        is_alone(reading, before, after, limits) or is_sharp_detour(before, reading, after, limits)
+      ([], [a, b]) | ([a, b], []) => is_alone(reading, a, b, limits)
+      else => false
+    }
+
+    if not marks[at] { spared.push(reading) }
+  }
+
+  marks
+}
+
+// Two neighbours agree on where the van stood, and this reading doesn't.
+fn is_alone(reading: Reading, a: Reading, b: Reading, limits: Thresholds) -> Bool {
+  not limits.are_apart(a.point, b.point)
+    and limits.are_apart(reading.point, a.point)
+    and limits.are_apart(reading.point, b.point)
+}
+
+// Going by way of `reading` more than doubles the distance, and at over a third of the top speed
+// both ways. A van that really turns back has to slow down.
+fn is_sharp_detour(before: Reading, reading: Reading, after: Reading, limits: Thresholds) -> Bool {
+  out = before.point.distance(reading.point)
+  back = reading.point.distance(after.point)
+  out + back > 2 * (before.point.distance(after.point) + limits.drift())
+    and 3 * out > limits.reach(reading.time - before.time)
+    and 3 * back > limits.reach(after.time - reading.time)
+}

@@ -27,6 +27,7 @@ pub table Reason | message: Str {
   no_fix         | "the position is 0, 0, which means that the tracker had no fix"
   duplicate      | "the van has another reading for the same second"
   jump           | "the van couldn't have got there and on in the time"
+  stray          | "it lies alone, away from the readings around it"
 }
 
 // The van is empty, and the time is none, if the line didn't give one.

@@ -1,15 +1,22 @@
 // The numbers that separate signal from noise, and the rules that follow directly from them.
 
-import ./geo { metre }
+import ./geo { Point, metre }
 import ./records { Reading }
 
 pub type DriftMetres = Int where 1 <= it <= 10_000
 pub type Speed = Int where 1 <= it <= 10_000  // km/h
 
-pub data Thresholds { drift_metres: DriftMetres = 50, max_speed: Speed = 180 }
+pub data Thresholds {
+  drift_metres: DriftMetres = 50,
+  max_speed: Speed = 180,
+  max_silence: Int = 600,  // seconds
+}
 
 // How far from a standing van its readings usually fall.
 pub fn Thresholds.drift(self) -> geo.Radius { @drift_metres * metre }
+
+// Whether drift can't explain the distance, even if the two drifted in opposite directions.
+pub fn Thresholds.are_apart(self, a: Point, b: Point) -> Bool { not a.is_within(2 * @drift(), b) }
 
 // The furthest that a van could seem to go in this many seconds.
 pub fn Thresholds.reach(self, seconds: Int) -> Int { @drift() + seconds * @max_speed * 250 / 9 }
