@@ -1,7 +1,8 @@
 // Builds tracks on a flat map, whose units are metres east and north of a depot.
 
 import ./geo { Point }
-import ./records { Reading, Source }
+import ./records { IgnitionEvent, Reading, Source }
+import ./spans { Span }
 
 pub fn degrees(east: Int, north: Int) -> (F64, F64) {
   (52.0 + F64(north) / 111_267.4, 5.0 + F64(east) / 68_678.0)
@@ -20,3 +21,9 @@ pub fn reading(time: Int, east: Int, north: Int = 0) -> Reading {
 pub fn along_road(positions: [Int], interval: Int = 10) -> List<Reading> {
   List.filled_by(positions.size, at => reading(at * interval, positions[at]))
 }
+
+pub fn on(time: Int) -> IgnitionEvent { IgnitionEvent { time, is_on: true } }
+
+pub fn off(time: Int) -> IgnitionEvent { IgnitionEvent { time, is_on: false } }
+
+pub fn span(start: Int, end: Int) -> Span { Span { start, end } }

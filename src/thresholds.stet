@@ -6,6 +6,9 @@ import ./records { Reading }
 pub type DriftMetres = Int where 1 <= it <= 10_000
 pub type Speed = Int where 1 <= it <= 10_000  // km/h
 
+// Standing for fewer seconds than this is just slow driving, or a stalled engine.
+pub const min_halt = 30
+
 pub data Thresholds {
   drift_metres: DriftMetres = 50,
   max_speed: Speed = 180,
@@ -14,6 +17,9 @@ pub data Thresholds {
 
 // How far from a standing van its readings usually fall.
 pub fn Thresholds.drift(self) -> geo.Radius { @drift_metres * metre }
+
+// How far the readings may wander while the ignition is off, before the van has clearly moved.
+pub fn Thresholds.parked_drift(self) -> geo.Radius { 10 * @drift() }
 
 // Whether drift can't explain the distance, even if the two drifted in opposite directions.
 pub fn Thresholds.are_apart(self, a: Point, b: Point) -> Bool { not a.is_within(2 * @drift(), b) }

@@ -1,0 +1,30 @@
+// Stretches of time.
+
+import ./records { Reading, Time }
+
+pub data Span { start: Time, end: Time } where start <= end
+
+pub fn Span.seconds(self) -> Int { @end - @start }
+
+// The time that both cover, or none if there isn't any.
+pub fn Span.shared_with(self, other: Span) -> Span? {
+  start = max(@start, other.start)
+  end = min(@end, other.end)
+  if start < end { Span { start, end } } else { none }
+}
+
+// The parts of `spans` that are inside this one. They have to be in order, and not overlap.
+pub fn Span.parts_of(self, spans: [Span]) -> List<Span> {
+  from_first = spans[spans.partition_point(span => span.end <= @start)..]
+  from_first[..from_first.partition_point(span => span.start < @end)].filter_map(
+    span => @shared_with(span)
+  )
+}
+
+pub fn Span.seconds_in(self, spans: [Span]) -> Int { @parts_of(spans).sum(part => part.seconds()) }
+
+// The readings from `first` to `last`, both included. They have to be in order of time.
+pub fn readings_during(readings: [Reading], first: Int, last: Int) -> [Reading] {
+  from_first = readings[readings.partition_point(reading => reading.time < first)..]
+  from_first[..from_first.partition_point(reading => reading.time <= last)]
+}
