@@ -12,11 +12,15 @@ pub const min_halt = 30
 pub data Thresholds {
   drift_metres: DriftMetres = 50,
   max_speed: Speed = 180,
+  min_stop: Int = 180,     // seconds
   max_silence: Int = 600,  // seconds
 }
 
 // How far from a standing van its readings usually fall.
 pub fn Thresholds.drift(self) -> geo.Radius { @drift_metres * metre }
+
+// How far the readings may wander and come back, before the van has been on a round trip.
+pub fn Thresholds.wander(self) -> geo.Radius { 5 * @drift() }
 
 // How far the readings may wander while the ignition is off, before the van has clearly moved.
 pub fn Thresholds.parked_drift(self) -> geo.Radius { 10 * @drift() }

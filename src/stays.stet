@@ -1,0 +1,118 @@
+// Finds where a van stood still. A stay is either a stop, or a halt that's part of a trip.
+
+import ./geo { Mean, Point }
+import ./records { Reading }
+import ./spans { Span, readings_during }
+import ./thresholds { Thresholds, min_halt }
+
+// `support` is the number of readings that the centre was worked out from.
+pub data Stay { span: Span, centre: Point, support: Int, is_parked: Bool = false }
+
+// Switching off makes a stop of any stay. Otherwise it has to outlast a wait in traffic.
+pub fn Stay.is_stop(self, limits: Thresholds) -> Bool {
+  @is_parked or @span.seconds() >= limits.min_stop
+}
+
+// Extends this stay over one that starts no earlier, and over the time between them.
+pub fn Stay.absorb(edit self, later: Stay) {
+  @span = Span { start: @span.start, end: max(@span.end, later.span.end) }
+  @is_parked = @is_parked or later.is_parked
+  if later.support > @support { (@centre, @support) = (later.centre, later.support) }
+}
+
+// Whether the van really left between this stay and a later one. One reading can't show that.
+pub fn Stay.leaves_before(self, later: Stay, readings: [Reading], limits: Thresholds) -> Bool {
+  readings_during(readings, @span.end + 1, later.span.start - 1)
+      .count(reading => not reading.point.is_within(limits.wander(), @centre))
+    >= 2
+}
+
+// Returns the stays in order of time, with some time between each and the next. The readings have
+// to be cleaned, with no gap in coverage, and to span all of `parked`.
+pub fn find(readings: [Reading], parked: [Span], limits: Thresholds) -> List<Stay> {
+  pieces = clusters(readings, limits) + parked.map(span => parked_stay(span, readings))
+
+  var stays = List<Stay>()
+  for piece in pieces.sorted_by(piece => piece.span.start) {
+    if find_continued(stays, piece, readings, limits) is some(at) {
+      stays.truncate(at + 1)
+      stays[at].absorb(piece)
+    } else {
+      stays.push(piece)
+    }
+  }
+
+  stays
+}
+
+// Finds the stay that `piece` is more of. A signal that wanders off and lingers looks like a halt,
+// so this looks back past the halts that are nearby.
+fn find_continued(stays: [Stay], piece: Stay, readings: [Reading], limits: Thresholds) -> Int? {
+  for at, stay in reverse stays {
+    if piece.span.start <= stay.span.end { return at }
+    if stay.centre.is_within(limits.drift(), piece.centre) {
+      return if stay.leaves_before(piece, readings, limits) { none } else { at }
+    }
+
+    if stay.is_stop(limits) or not stay.centre.is_within(limits.wander(), piece.centre) { break }
+  }
+
+  none
+}
+
+fn parked_stay(span: Span, readings: [Reading]) -> Stay {
+  during = readings_during(readings, span.start, span.end)
+  if not during.is_empty() { return Stay { ..stay_of(during), span, is_parked: true } }
+
+  // The tracker slept, so the best guess is the reading with the least driving in between.
+  next = readings.partition_point(reading => reading.time < span.start)
+  (before, after) = (readings[next - 1], readings[next])
+  nearest = if span.start - before.time <= after.time - span.end { before } else { after }
+  Stay { span, centre: nearest.point, support: 0, is_parked: true }
+}
+
+fn stay_of(readings: [Reading]) -> Stay {
+  require not readings.is_empty()
+
+  Stay {
+    span: Span { start: readings[0].time, end: readings[readings.size - 1].time },
+    centre: geo.median(readings.map(reading => reading.point)),
+    support: readings.size,
+  }
+}
+
+// The stays that the positions show by themselves.
+fn clusters(readings: [Reading], limits: Thresholds) -> List<Stay> {
+  var stays = List<Stay>(), first = 0
+  while first < readings.size {
+    last = first + last_of_cluster(readings[first..], limits)
+    if readings[last].time - readings[first].time >= min_halt {
+      stays.push(stay_of(readings[first..last + 1]))
+      first = last + 1
+    } else {
+      first += 1
+    }
+  }
+
+  stays
+}
+
+// Grows a cluster from the first reading, until two in a row are clearly somewhere else. Returns
+// the position of the last reading that was close to its centre.
+fn last_of_cluster(readings: [Reading], limits: Thresholds) -> Int {
+  var mean = Mean.new(readings[0].point), last = 0, was_apart = false
+  for at in 1..readings.size {
+    point = readings[at].point
+    centre = mean.point()
+    is_apart = limits.are_apart(point, centre)
+    if is_apart and was_apart { break }
+
+    was_apart = is_apart
+    if point.is_within(limits.drift(), centre) {
+      mean.add(point)
+      last = at
+    }
+  }
+
+  last
+}

@@ -1,0 +1,45 @@
+import ./helpers { along_road, reading, span, spot }
+
+const limits = Thresholds {}
+
+fn spans_of(positions: [Int], parked: [Span] = []) -> List<Span> {
+  find(along_road(positions), parked, limits).map(stay => stay.span)
+}
+
+test "a van that keeps moving has no stays" {
+  expect spans_of([]) == []
+  expect spans_of([0, 60, 120, 180, 240, 300, 360]) == []
+}
+
+test "a stay runs from arrival to departure, and is centred on its readings" {
+  stays = find(along_road([-400, -200, 10, 0, -20, 30, 0, 200, 400]), [], limits)
+  expect stays == [Stay { span: span(20, 60), centre: spot(0), support: 5 }]
+}
+
+test "a stay outlasts a signal that wanders off and comes back" {
+  expect spans_of([0, 0, 0, 80, 90, 70, 0, 0]) == [span(0, 70)]
+  expect spans_of([0, 0, 0, 0, 150, 200, 220, 140, 0, 0, 0, 0]) == [span(0, 110)]
+}
+
+test "a round trip ends a stay" {
+  expect spans_of([0, 0, 0, 0, 150, 300, 320, 140, 0, 0, 0, 0]) == [span(0, 30), span(80, 110)]
+}
+
+test "a parked van stays put, however its signal wanders" {
+  positions = [0, 0, 0, 0, 200, 200, 200, 200, -300, 400, 0, 0, 0]
+  stays = find(along_road(positions), [span(5, 115)], limits)
+  expect stays.map(stay => (stay.span, stay.centre)) == [(span(0, 115), spot(0))]
+}
+
+test "a van whose tracker slept is placed by the nearest reading in time" {
+  readings = [reading(0, 0), reading(1000, 300)]
+  expect find(readings, [span(5, 960)], limits)[0].centre == spot(0)
+  expect find(readings, [span(40, 995)], limits)[0].centre == spot(300)
+}
+
+test "a stay is a stop after three minutes, or once the ignition is off" {
+  halt = Stay { span: span(0, 179), centre: spot(0), support: 2 }
+  expect not halt.is_stop(limits)
+  expect Stay { ..halt, span: span(0, 180) }.is_stop(limits)
+  expect Stay { ..halt, span: span(0, 30), is_parked: true }.is_stop(limits)
+}
