@@ -5,6 +5,8 @@
 
 pub const metre = 100  // Lengths are in centimetres.
 
+pub fn to_metres(length: Int) -> Int { (length + metre / 2) / metre }
+
 // The WGS 84 ellipsoid, which GPS uses.
 const equator_radius = 637_813_700.0
 const eccentricity_squared = 0.00669437999014

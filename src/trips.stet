@@ -1,0 +1,113 @@
+// What counts as a trip, and how long it is. Only this module can make a Trip.
+
+import ./geo { Point }
+import ./records { Reading, Time }
+import ./spans { Span, readings_during }
+import ./stays { Stay }
+import ./thresholds { Thresholds }
+
+// How far the van had gone by some time.
+type Mark { time: Time, length: Int }
+
+pub type Trip { marks: List<Mark> where it.size >= 1 }
+
+// Leaving out any reading at the time `stray`, no two are further apart than drift explains.
+pub spec fn stands_still(readings: [Reading], stray: Int, limits: Thresholds) -> Bool {
+  every a in readings {
+    every b in readings {
+      a.time == stray or b.time == stray or not limits.are_apart(a.point, b.point)
+    }
+  }
+}
+
+// Returns the trip from one stay to a later one, or none if the readings don't show one. They are
+// those of both stays and the time between, and `halts` are the stays along the way.
+pub fn Trip.between(
+  origin: Stay,
+  destination: Stay,
+  readings: [Reading],
+  halts: [Stay],
+  limits: Thresholds,
+) -> Trip? {
+  // One stray reading never creates a trip.
+  claim every stray: Int {
+    if stands_still(readings, stray, limits) { result is none }
+  }
+
+  if not shows_travel(readings, origin.centre, limits) { return none }
+
+  Trip { marks: measure(route(origin, destination, readings, halts), limits) }
+}
+
+// Looks for two readings near the origin, and two more that are apart from both. No one of the
+// four is needed to show that the van moved.
+fn shows_travel(readings: [Reading], origin: Point, limits: Thresholds) -> Bool {
+  claim every stray: Int {
+    if stands_still(readings, stray, limits) { not result }
+  }
+
+  first = readings.min_by(it => it.point.squared_distance(origin)) else return false
+  others = readings.filter(it => it.time != first.time)
+  second = others.min_by(it => it.point.squared_distance(origin)) else return false
+  away = others.filter(it => {
+    it.time != second.time
+      and limits.are_apart(it.point, first.point)
+      and limits.are_apart(it.point, second.point)
+  })
+
+  third = away.first() else return false
+  away.any(it => it.time != third.time)
+}
+
+type Waypoint { time: Time, point: Point }
+
+// A stay is only ever its centre here, which is why drift adds no distance.
+fn route(origin: Stay, destination: Stay, readings: [Reading], halts: [Stay]) -> List<Waypoint> {
+  var waypoints: List<Waypoint> = [Waypoint { time: origin.span.end, point: origin.centre }]
+  for halt in halts {
+    drive_to(halt, readings, edit waypoints)
+    waypoints.push(Waypoint { time: halt.span.end, point: halt.centre })
+  }
+
+  drive_to(destination, readings, edit waypoints)
+  waypoints
+}
+
+fn drive_to(stay: Stay, readings: [Reading], edit waypoints: List<Waypoint>) {
+  left_at = waypoints[waypoints.size - 1].time
+  for reading in readings_during(readings, left_at + 1, stay.span.start - 1) {
+    waypoints.push(Waypoint { time: reading.time, point: reading.point })
+  }
+
+  waypoints.push(Waypoint { time: stay.span.start, point: stay.centre })
+}
+
+// Tiny steps are mostly noise, so they're put together until they amount to half the drift.
+fn measure(waypoints: [Waypoint], limits: Thresholds) -> List<Mark> {
+  var marks = List<Mark>(), length = 0, counted_to = waypoints[0].point
+  for at, waypoint in waypoints {
+    step = counted_to.distance(waypoint.point)
+    if 2 * step >= limits.drift() or at == waypoints.size - 1 {
+      length += step
+      counted_to = waypoint.point
+    }
+
+    marks.push(Mark { time: waypoint.time, length })
+  }
+
+  marks
+}
+
+// The metres of this trip that fall in `span`. The parts of a trip add up to exactly the whole.
+pub fn Trip.metres_during(self, span: Span) -> Int {
+  geo.to_metres(@length_by(span.end)) - geo.to_metres(@length_by(span.start))
+}
+
+fn Trip.length_by(self, time: Time) -> Int {
+  if time <= @marks[0].time { return 0 }
+
+  next = @marks.partition_point(mark => mark.time <= time)
+  before = @marks[next - 1]
+  after = @marks.get(next) else return before.length
+  before.length + (after.length - before.length) * (time - before.time) / (after.time - before.time)
+}
