@@ -30,7 +30,8 @@ pub fn Stay.leaves_before(self, later: Stay, readings: [Reading], limits: Thresh
 // Returns the stays in order of time, with some time between each and the next. The readings have
 // to be cleaned, with no gap in coverage, and to span all of `parked`.
 pub fn find(readings: [Reading], parked: [Span], limits: Thresholds) -> List<Stay> {
-  pieces = clusters(readings, limits) + parked.map(span => parked_stay(span, readings))
+  seen = clusters(readings, limits)
+  pieces = seen + parked.map(span => join_neighbours(parked_stay(span, readings), seen, readings))
 
   var stays = List<Stay>()
   for piece in pieces.sorted_by(piece => piece.span.start) {
@@ -69,6 +70,24 @@ fn parked_stay(span: Span, readings: [Reading]) -> Stay {
   (before, after) = (readings[next - 1], readings[next])
   nearest = if span.start - before.time <= after.time - span.end { before } else { after }
   Stay { span, centre: nearest.point, support: 0, is_parked: true }
+}
+
+// If the van was seen standing just before it was switched off, or just after it was switched on,
+// that's the same stay, wherever the signal sat in between. This stretches `parked` to touch those.
+fn join_neighbours(parked: Stay, seen: [Stay], readings: [Reading]) -> Stay {
+  var start = parked.span.start, end = parked.span.end
+  before = readings_during(readings, start - min_halt, start).last()
+  if before is some(reading) and is_standing(reading.time, seen) { start = reading.time }
+
+  after = readings_during(readings, end, end + min_halt).first()
+  if after is some(reading) and is_standing(reading.time, seen) { end = reading.time }
+
+  Stay { ..parked, span: Span { start, end } }
+}
+
+fn is_standing(time: Int, seen: [Stay]) -> Bool {
+  seen.get(seen.partition_point(stay => stay.span.end < time)) is some(stay)
+    and stay.span.start <= time
 }
 
 fn stay_of(readings: [Reading]) -> Stay {

@@ -1,0 +1,111 @@
+// Cuts one van's readings into trips and stops. Whatever time is left over is a gap.
+
+import ./geo { Point }
+import ./records { Reading }
+import ./spans { Span, readings_during }
+import ./stays { Stay }
+import ./thresholds { Thresholds, max_silent_days }
+import ./trips { Trip, stands_still }
+
+// A segment without a trip is a stop, which has no distance and ends where it starts.
+pub data Segment { span: Span, from: Point, to: Point, trip: Trip? = none }
+
+// Returns the segments in order of time. The readings have to be cleaned.
+pub fn cut(readings: [Reading], parked: [Span], limits: Thresholds) -> List<Segment> {
+  // A van that never leaves its spot has no trip and so no distance, even with one stray reading.
+  claim every stray: Int {
+    if stands_still(readings, stray, limits) { result.all(segment => segment.trip is none) }
+  }
+
+  var segments = List<Segment>(), first = 0
+  for end in 1..readings.size + 1 {
+    if end == readings.size or is_gap(readings[end - 1], readings[end], parked, limits) {
+      segments.append(cut_stretch(readings[first..end], parked, limits))
+      first = end
+    }
+  }
+
+  segments
+}
+
+// Many trackers sleep while the ignition is off. That's no gap if the van wakes where it was left.
+fn is_gap(before: Reading, after: Reading, parked: [Span], limits: Thresholds) -> Bool {
+  silence = Span { start: before.time, end: after.time }
+  if silence.seconds() <= limits.max_silence { return false }
+  if silence.seconds() > max_silent_days * 86_400 { return true }
+
+  awake = silence.seconds() - silence.seconds_in(parked)
+  awake > limits.max_silence
+    or before.point.distance(after.point) > limits.reach(awake) + limits.parked_drift()
+}
+
+// Cuts a stretch of readings that has no gap in coverage.
+fn cut_stretch(readings: [Reading], parked: [Span], limits: Thresholds) -> List<Segment> {
+  require not readings.is_empty()
+  claim every stray: Int {
+    if stands_still(readings, stray, limits) { result.all(segment => segment.trip is none) }
+  }
+
+  (first, last) = (readings[0], readings[readings.size - 1])
+  found = stays.find(readings, Span { start: first.time, end: last.time }.parts_of(parked), limits)
+  halts = found.filter(stay => not stay.is_stop(limits))
+  stops = found.filter(stay => stay.is_stop(limits))
+
+  // The stretch's two ends stand in for stops, since coverage can begin or end on the road.
+  var segments = List<Segment>(), here = instant(first)
+  for next in stops + [instant(last)] {
+    if find_trip(here, next, readings, halts, limits) is some(trip) {
+      add_if_stop(here, limits, edit segments)
+      span = Span { start: here.span.end, end: next.span.start }
+      segments.push(Segment { span, from: here.centre, to: next.centre, trip })
+      here = copy next
+    } else if is_only_drift(here, next, readings, limits) {
+      here.absorb(next)
+    } else {
+      // The van seems to have moved, but too few readings say so. That's left as a gap.
+      add_if_stop(here, limits, edit segments)
+      here = copy next
+    }
+  }
+
+  add_if_stop(here, limits, edit segments)
+  segments
+}
+
+fn instant(reading: Reading) -> Stay {
+  Stay { span: Span { start: reading.time, end: reading.time }, centre: reading.point, support: 0 }
+}
+
+fn add_if_stop(stay: Stay, limits: Thresholds, edit segments: List<Segment>) {
+  if stay.is_stop(limits) {
+    segments.push(Segment { span: stay.span, from: stay.centre, to: stay.centre })
+  }
+}
+
+fn find_trip(
+  here: Stay,
+  next: Stay,
+  readings: [Reading],
+  halts: [Stay],
+  limits: Thresholds,
+) -> Trip? {
+  claim every stray: Int {
+    if stands_still(readings, stray, limits) { result is none }
+  }
+
+  if here.span.end == next.span.start { return none }
+  if not limits.are_apart(here.centre, next.centre)
+      and not here.leaves_before(next, readings, limits) {
+    return none
+  }
+
+  first_halt = halts.partition_point(halt => halt.span.start < here.span.end)
+  halts_end = halts.partition_point(halt => halt.span.start < next.span.start)
+  around = readings_during(readings, here.span.start, next.span.end)
+  Trip.between(here, next, around, halts[first_halt..halts_end], limits)
+}
+
+fn is_only_drift(here: Stay, next: Stay, readings: [Reading], limits: Thresholds) -> Bool {
+  next.centre.is_within(limits.wander(), here.centre)
+    and not here.leaves_before(next, readings, limits)
+}

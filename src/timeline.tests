@@ -1,0 +1,99 @@
+import ./cleaning
+import ./helpers { along_road, reading, span }
+
+const limits = Thresholds {}
+
+fn describe(readings: [Reading], parked: [Span] = []) -> List<Text> {
+  cut(readings, parked, limits).map(segment => {
+    times = "{segment.span.start}-{segment.span.end}"
+    if segment.trip is some(trip) {
+      "trip {times} {trip.metres_during(segment.span)} m"
+    } else {
+      "stop {times}"
+    }
+  })
+}
+
+// Readings at one position, ten seconds apart.
+fn stand(east: Int, seconds: Int) -> List<Int> { List.filled(seconds / 10 + 1, east) }
+
+test "a drive between two stops is a trip" {
+  expect describe(along_road(stand(0, 200) + [300, 600] + stand(900, 200)))
+    == ["stop 0-200", "trip 200-230 900 m", "stop 230-430"]
+}
+
+test "a halt of under three minutes is part of the trip" {
+  expect describe(along_road(stand(0, 200) + [300] + stand(600, 170) + [900] + stand(1200, 200)))
+    == ["stop 0-200", "trip 200-410 1200 m", "stop 410-610"]
+}
+
+test "switching off makes a stop of a short halt" {
+  readings = along_road(stand(0, 200) + [300] + stand(600, 60) + [900] + stand(1200, 200))
+  expect describe(readings, [span(225, 275)])
+    == ["stop 0-200", "trip 200-220 600 m", "stop 220-280", "trip 280-300 600 m", "stop 300-500"]
+}
+
+test "coverage can begin and end on the road" {
+  readings = [0, 10, 20, 30, 700, 710, 720, 730].map(time => reading(time, time * 10))
+  expect describe(readings) == ["trip 0-30 300 m", "trip 700-730 300 m"]
+}
+
+test "too few readings are neither a trip nor a stop" {
+  expect describe([]) == []
+  expect describe(along_road([0])) == []
+  expect describe(along_road([0, 400, 800])) == []
+}
+
+test "a silence of over ten minutes is a gap, unless the van was parked" {
+  expect describe([reading(0, 0), reading(600, 0)]) == ["stop 0-600"]
+  expect describe([reading(0, 0), reading(601, 0)]) == []
+  expect describe([reading(0, 0), reading(50_000, 10)], [span(5, 49_990)]) == ["stop 0-50000"]
+}
+
+test "parking doesn't explain waking up somewhere else, or years later" {
+  expect describe([reading(0, 0), reading(50_000, 9000)], [span(5, 49_990)]) == []
+  expect describe([reading(0, 0), reading(900_000_000, 0)], [span(0, 900_000_000)]) == []
+}
+
+test "a shuffle of a few van lengths isn't a trip, but shuffles add up to one" {
+  expect describe(along_road(stand(0, 400) + stand(80, 200))) == ["stop 0-610"]
+  expect describe(along_road(stand(0, 400) + stand(80, 200) + stand(160, 200)))
+    == ["stop 0-610", "trip 610-620 160 m", "stop 620-820"]
+}
+
+test "a signal that sits in the wrong place while the ignition is off makes no trip" {
+  readings = along_road(stand(0, 300) + stand(each(101, 400), 900) + stand(0, 300))
+  expect describe(readings, [span(305, 1215)]) == ["stop 0-1520"]
+}
+
+test "a short hop between two deliveries is a trip" {
+  readings = along_road(stand(0, 100) + [40, 110] + stand(150, 100))
+  expect describe(readings, [span(5, 95), span(135, 225)])
+    == ["stop 0-110", "trip 110-120 150 m", "stop 120-230"]
+}
+
+type Drift = Int where -35 <= it <= 35
+type Wander = Int where -340 <= it <= 340
+type Anywhere = Int where -20_000 <= it <= 20_000
+type Interval = Int where 1 <= it <= 600
+
+test "a standing van with one stray reading has no trip" (
+  drifts: List<(Drift, Drift)>,
+  interval: Interval,
+  stray: (u8, Anywhere),
+) {
+  var readings =
+    List.filled_by(drifts.size, at => reading(at * interval, drifts[at].0, drifts[at].1))
+  readings.push(reading(Int(stray.0) * interval / 4, stray.1))
+  kept = cleaning.clean(readings, limits).kept
+  expect cut(kept, [], limits).all(segment => segment.trip is none)
+}
+
+test "a parked van is one stop, however its signal wanders" (wanders: List<(Wander, Wander)>) {
+  var readings = along_road(stand(0, 300))
+  for (east, north) in wanders { readings.push(reading(readings.size * 10, east, north)) }
+  switched_on = readings.size * 10
+  for _ in 0..30 { readings.push(reading(readings.size * 10, 0)) }
+
+  expect describe(readings, [span(305, switched_on - 5)]) == ["stop 0-{switched_on + 290}"]
+}
