@@ -2,7 +2,7 @@
 
 import zone { Zone }
 import ./geo { Point }
-import ./records { Discard, IgnitionEvent, Reading, Reason, Source, Time, Track }
+import ./records { Discard, IgnitionEvent, Reading, Reason, RecordTime, Source, Time, Track }
 import ./sheet { FileError, Sheet }
 
 pub data Input { tracks: Map<Text, Track> = Map(), discards: List<Discard> = [] }
@@ -89,7 +89,7 @@ fn parse_time(text: Str, local: Zone) -> Time {
 
   parsed = zone.parse_iso8601(text) else fail Reason.bad_time
   :unique(moment) = parsed.moment_in(local) else fail Reason.unclear_time
-  Time.of(moment.ms().floor_div(1000)) else fail Reason.bad_time
+  RecordTime.of(moment.ms().floor_div(1000)) else fail Reason.bad_time
 }
 
 pub fn parse_point(latitude: Str, longitude: Str) -> Point {

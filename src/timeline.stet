@@ -77,9 +77,14 @@ fn instant(reading: Reading) -> Stay {
 }
 
 fn add_if_stop(stay: Stay, limits: Thresholds, edit segments: List<Segment>) {
-  if stay.is_stop(limits) {
-    segments.push(Segment { span: stay.span, from: stay.centre, to: stay.centre })
+  if not stay.is_stop(limits) { return }
+
+  // The stay's centre may have been improved since the trip that led to it was added.
+  if segments.last() is some(arrival) and arrival.span.end == stay.span.start {
+    segments[segments.size - 1].to = stay.centre
   }
+
+  segments.push(Segment { span: stay.span, from: stay.centre, to: stay.centre })
 }
 
 fn find_trip(

@@ -61,6 +61,11 @@ test "a shuffle of a few van lengths isn't a trip, but shuffles add up to one" {
     == ["stop 0-610", "trip 610-620 160 m", "stop 620-820"]
 }
 
+test "a trip ends exactly where its stop is" {
+  segments = cut(along_road(stand(0, 200) + stand(400, 200) + stand(480, 900)), [], limits)
+  expect segments.size == 3 and segments[1].to == segments[2].from
+}
+
 test "a signal that sits in the wrong place while the ignition is off makes no trip" {
   readings = along_road(stand(0, 300) + stand(each(101, 400), 900) + stand(0, 300))
   expect describe(readings, [span(305, 1215)]) == ["stop 0-1520"]

@@ -1,0 +1,98 @@
+// Lays a van's trips and stops out over a day, and fills the rest with gaps.
+
+import ./calendar { Day }
+import ./geo { Point }
+import ./spans { Span }
+import ./timeline { Segment }
+
+pub type Activity =
+  | trip(from: Point, to: Point, metres: Int)
+  | stop(at: Point, idling_seconds: Int)
+  | gap(moved_metres: Int?)  // The straight line across the whole gap, if both its ends are known.
+
+pub data Entry { span: Span, activity: Activity }
+
+spec fn entries_at(entries: [Entry], second: Int) -> Int {
+  entries.count(entry => entry.span.start <= second < entry.span.end)
+}
+
+pub type Page { pub readonly day: Day, pub readonly entries: List<Entry> }
+  // Each second of the day is in exactly one entry, and no other second is in any.
+  claim every second: Int {
+    entries_at(@entries, second) == if @day.span.start <= second < @day.span.end { 1 } else { 0 }
+  }
+
+// `segments` is the van's whole timeline, and `running` the times when its ignition was on.
+pub fn Page.new(day: Day, segments: [Segment], running: [Span]) -> Page {
+  var entries = List<Entry>(), filled_to = day.span.start
+  var next = segments.partition_point(segment => segment.span.end <= day.span.start)
+  while filled_to < day.span.end {
+    invariant day.span.start <= filled_to <= day.span.end
+    invariant every second: Int {
+      entries_at(entries, second) == if day.span.start <= second < filled_to { 1 } else { 0 }
+    }
+
+    rest = Span { start: filled_to, end: day.span.end }
+    upcoming = segments.get(next)
+    entry = if upcoming is some(segment) and segment.span.start <= filled_to {
+      next += 1
+      span = rest.shared_with(segment.span) else panic("the segments don't overlap")
+      Entry { span, activity: activity_of(segment, span, running) }
+    } else {
+      end = min(upcoming?.span.start else rest.end, rest.end)
+      Entry { span: Span { start: filled_to, end }, activity: gap_before(next, segments) }
+    }
+
+    entries.push(entry)
+    filled_to = entry.span.end
+  }
+
+  Page { day, entries }
+}
+
+fn activity_of(segment: Segment, part: Span, running: [Span]) -> Activity {
+  match segment.trip {
+    some(trip) => :trip(segment.from, segment.to, trip.metres_during(part))
+    none => :stop(segment.from, part.seconds_in(running))
+  }
+}
+
+fn gap_before(next: Int, segments: [Segment]) -> Activity {
+  before = segments.get(next - 1) else return :gap(none)
+  after = segments.get(next) else return :gap(none)
+  :gap(geo.to_metres(before.to.distance(after.from)))
+}
+
+pub data Totals {
+  trips: Int = 0,
+  metres: Int = 0,
+  driving: Int = 0,  // This and the rest are in seconds.
+  stopped: Int = 0,
+  idling: Int = 0,
+  gaps: Int = 0,
+}
+
+// A trip that runs past midnight is counted once, though it has an entry on each page.
+pub fn totals(pages: [Page]) -> Totals {
+  var sum = Totals {}, was_driving = false
+  for page in pages {
+    for entry in page.entries {
+      match entry.activity {
+        :trip(_, _, metres) => {
+          if not was_driving { sum.trips += 1 }
+          sum.metres += metres
+          sum.driving += entry.span.seconds()
+        }
+        :stop(_, idling) => {
+          sum.stopped += entry.span.seconds()
+          sum.idling += idling
+        }
+        :gap(_) => sum.gaps += entry.span.seconds()
+      }
+
+      was_driving = entry.activity is :trip(_, _, _)
+    }
+  }
+
+  sum
+}
