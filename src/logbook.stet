@@ -10,6 +10,12 @@ pub type Activity =
   | stop(at: Point, idling_seconds: Int)
   | gap(moved_metres: Int?)  // The straight line across the whole gap, if both its ends are known.
 
+pub table Activity.kind(self) -> Str {
+  :trip(_, _, _) => "trip"
+  :stop(_, _)    => "stop"
+  :gap(_)        => "gap"
+}
+
 pub data Entry { span: Span, activity: Activity }
 
 spec fn entries_at(entries: [Entry], second: Int) -> Int {

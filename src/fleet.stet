@@ -1,0 +1,51 @@
+// Runs every van's records through each stage, from cleaning to its logbook.
+
+import zone { Zone }
+import ./calendar
+import ./cleaning
+import ./ignition
+import ./input { Input }
+import ./logbook { Page }
+import ./records { Discard, Time }
+import ./spans { Span }
+import ./thresholds { Thresholds }
+import ./timeline { Segment }
+
+// Without any ignition events, a van's idling time is unknown rather than zero.
+pub data Logbook { van: Text, has_ignition: Bool, pages: List<Page> }
+
+// The logbooks are in order of name, and the discards in the order of their lines.
+pub data Fleet { logbooks: List<Logbook>, discards: List<Discard>, zone: Zone }
+
+type Van { name: Text, has_ignition: Bool, segments: List<Segment>, running: List<Span> }
+
+pub fn analyse(take given: Input, limits: Thresholds, take local: Zone) -> Fleet {
+  var discards = take given.discards, vans = List<Van>(), times = List<Time>()
+  for name, track in given.tracks {
+    cleaned = cleaning.clean(track.readings, limits)
+    for rejection in cleaned.rejected {
+      (reading, reason) = (rejection.reading, rejection.reason)
+      discards.push(Discard { source: reading.source, van: name, time: reading.time, reason })
+    }
+
+    times.append(cleaned.kept.map(reading => reading.time))
+    times.append(track.events.map(event => event.time))
+
+    engine = ignition.follow(track.events, cleaned.kept, limits)
+    segments = timeline.cut(cleaned.kept, engine.parked, limits)
+    vans.push(Van { name, has_ignition: track.events.size > 0, segments, running: engine.running })
+  }
+
+  vans.sort_by(van => van.name[..])
+  discards.sort_by(discard => (discard.source.file, discard.source.line))
+
+  // Every van gets the same days, so that a tracker that died shows up as gaps.
+  days = calendar.days_covering(times, local)
+  logbooks = vans.map(van => Logbook {
+    van: van.name,
+    has_ignition: van.has_ignition,
+    pages: days.map(day => Page.new(day, van.segments, van.running)),
+  })
+
+  Fleet { logbooks, discards, zone: local }
+}

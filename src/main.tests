@@ -1,0 +1,96 @@
+// These tests run the real main on a simulated machine.
+import server/scenarios { CommandResult, run_command }
+
+// 0.009 degrees of latitude is a kilometre here. The van halts for a minute on its way out.
+const morning = """
+  van,time,lat,lon,ignition
+  Ada,2026-12-01T07:00:00Z,52.0000,5.0,on
+  Ada,2026-12-01T07:02:00Z,52.0001,5.0,
+  Ada,2026-12-01T07:04:00Z,52.0000,5.0,
+  Ada,2026-12-01T07:05:00Z,52.0090,5.0,
+  Ada,2026-12-01T07:06:00Z,52.0090,5.0,
+  Ada,2026-12-01T07:06:30Z,53.5000,5.0,
+  Ada,2026-12-01T07:07:00Z,52.0180,5.0,
+  Ada,2026-12-01T07:08:00Z,52.0270,5.0,off
+  Ada,2026-12-01T08:00:00Z,52.0270,5.0,on
+  Ada,yesterday,52.0270,5.0,
+  Ada,2026-12-01T09:00:00Z,52.0000,5.0,off
+  Ada,2026-12-01T09:30:00Z,52.0000,5.0,
+  """
+
+const no_ignition = """
+  van,time,lat,lon
+  Bea,2026-12-01 23:55,52,5
+  Bea,2026-12-02 00:05,52,5
+  """
+
+fn with_tool(scene: fn()) {
+  files: [(Str, [u8])] = [("a.csv", morning), ("b.csv", no_ignition), ("bad.csv", "van,lat\n")]
+  scenarios.run(main, autostart: false, files: files, scene)
+}
+
+test "a morning's records become a logbook" with scenarios {
+  expected = """
+    == Logbook of Ada ==
+
+    Tue 2026-12-01 CET
+      00:00:00-08:00:00  gap    8:00:00
+      08:00:00-08:04:00  stop   0:04:00  52.00000, 5.00000 (idling 0:04:00)
+      08:04:00-08:08:00  trip   0:04:00  3.00 km
+      08:08:00-09:00:00  stop   0:52:00  52.02700, 5.00000
+      09:00:00-10:00:00  gap    1:00:00  resumed 3.00 km away
+      10:00:00-10:30:00  stop   0:30:00  52.00000, 5.00000
+      10:30:00-24:00:00  gap   13:30:00
+      Day: 1 trip, 3.00 km, driving 0:04:00, stopped 1:26:00 (idling 0:04:00), gaps 22:30:00
+
+    In all: 1 trip, 3.00 km, driving 0:04:00, stopped 1:26:00 (idling 0:04:00), gaps 22:30:00
+
+    == Discarded: 2 ==
+      a.csv:7   Ada  2026-12-01 08:06:30  the van couldn't have got there and on in the time
+      a.csv:11  Ada                       the time can't be read
+
+    """
+
+  with_tool(() => {
+    expect run_command("a.csv --zone Europe/Berlin") == CommandResult { stdout: expected }
+  })
+}
+
+test "every van gets every day, and idling is unknown without ignition events" with scenarios {
+  with_tool(() => {
+    lines = run_command("b.csv -", input: morning).stdout.lines().map(line => copy line)
+    expect lines.filter(line => line.starts_with("=="))
+      == ["== Logbook of Ada ==", "== Logbook of Bea ==", "== Discarded: 2 =="]
+    expect lines.count(line => line == "Wed 2026-12-02 UTC") == 2
+    expect lines.has("  00:00:00-24:00:00  gap  24:00:00")
+    expect lines.has(
+      "In all: 0 trips, 0.00 km, driving 0:00:00, stopped 0:10:00 (idling unknown), gaps 47:50:00"
+    )
+  })
+}
+
+test "each threshold can be changed" with scenarios {
+  with_tool(() => {
+    expect run_command("a.csv --min-stop 5m").stdout.contains("(idling 0:00:00)")
+    expect run_command("b.csv --max-silence 9m").stdout.contains("gaps 48:00:00")
+    expect run_command("a.csv --drift 2000").stdout.contains("0 trips")
+    expect run_command("a.csv --max-speed 30").stdout.contains("Discarded: 5")
+  })
+}
+
+test "a file that can't be used ends the run, and nothing is printed" with scenarios {
+  with_tool(() => {
+    expect run_command("a.csv bad.csv")
+      == CommandResult { exit_code: 1, stderr: "trips: bad.csv: there's no time column\n" }
+    expect run_command("none.csv")
+      == CommandResult { exit_code: 1, stderr: "trips: none.csv: no such file or folder\n" }
+  })
+}
+
+test "a wrong command line is refused" with scenarios {
+  with_tool(() => {
+    for command in ["", "a.csv --zone Mars", "a.csv --min-stop 1s", "a.csv --drift 0"] {
+      expect run_command(command).exit_code == 2
+    }
+  })
+}

@@ -1,0 +1,82 @@
+// The report that people read.
+
+import printf { replace_control_chars }
+import unicode
+import zone { Zone }
+import ./fleet { Fleet, Logbook }
+import ./geo { Point }
+import ./logbook { Entry, Page }
+import ./records { Time }
+
+// `files` holds the names of the input files.
+pub fn write(fleet: Fleet, files: [Text]) -> Text {
+  sections = fleet.logbooks.map(book => logbook_section(book, fleet))
+  (sections + [discards_section(fleet, files)]).join("\n")
+}
+
+fn heading(title: Str) -> Text { "== {replace_control_chars(title)} ==\n" }
+
+fn logbook_section(book: Logbook, fleet: Fleet) -> Text {
+  var text = heading("Logbook of {book.van}")
+  for at, page in book.pages {
+    text.add("\n{fleet.zone.format("%a %F %Z", Moment.from_seconds(page.day.span.start))}\n")
+    text.add(table_of(page.entries.map(entry => entry_row(entry, page, fleet))))
+    text.add("  Day: {totals_line(book.pages[at..at + 1], book.has_ignition)}\n")
+  }
+
+  text + "\nIn all: {totals_line(book.pages, book.has_ignition)}\n"
+}
+
+fn entry_row(entry: Entry, page: Page, fleet: Fleet) -> List<Text> {
+  details: Text = match entry.activity {
+    :trip(_, _, metres) => kilometres(metres)
+    :stop(at, 0) => coordinates(at)
+    :stop(at, idling) => "{coordinates(at)} (idling {duration(idling)})"
+    :gap(some(moved)) if moved >= 100 => "resumed {kilometres(moved)} away"
+    :gap(_) => ""
+  }
+
+  start = clock(entry.span.start, fleet.zone)
+  end = if entry.span.end == page.day.span.end {
+    "24:00:00"
+  } else {
+    clock(entry.span.end, fleet.zone)
+  }
+
+  ["{start}-{end}", entry.activity.kind(), duration(entry.span.seconds()).pad_start(8), details]
+}
+
+fn totals_line(pages: [Page], has_ignition: Bool) -> Text {
+  totals = logbook.totals(pages)
+  idling = if has_ignition { duration(totals.idling) } else { "unknown" }
+  "{totals.trips.with_noun("trip", "trips")}, {kilometres(totals.metres)}, "
+    + "driving {duration(totals.driving)}, stopped {duration(totals.stopped)} "
+    + "(idling {idling}), gaps {duration(totals.gaps)}"
+}
+
+fn discards_section(fleet: Fleet, files: [Text]) -> Text {
+  rows = fleet.discards.map(discard => {
+    time = discard.time.map(time => fleet.zone.format("%F %T", Moment.from_seconds(time)))
+    line = "{files[discard.source.file]}:{discard.source.line}"
+    row: List<Text> = [line, discard.van, time else "", discard.reason.message]
+    row
+  })
+
+  heading("Discarded: {rows.size}") + table_of(rows)
+}
+
+fn table_of(rows: [List<Text>]) -> Text {
+  unicode.format_table(rows, []).lines().map(line => "  {line}\n").join("")
+}
+
+fn clock(time: Time, local: Zone) -> Text { local.format("%T", Moment.from_seconds(time)) }
+
+fn duration(seconds: Int) -> Text {
+  "{seconds / 3600}:{(seconds / 60 % 60).zero_pad(2)}:{(seconds % 60).zero_pad(2)}"
+}
+
+fn kilometres(metres: Int) -> Text { "{(F64(metres) / 1000.0).to_fixed(2)} km" }
+
+fn coordinates(point: Point) -> Text {
+  "{point.latitude().to_fixed(5)}, {point.longitude().to_fixed(5)}"
+}
