@@ -6,6 +6,7 @@ import ./cleaning
 import ./ignition
 import ./input { Input }
 import ./logbook { Page }
+import ./places { Places, Stop }
 import ./records { Discard, Time }
 import ./spans { Span }
 import ./thresholds { Thresholds }
@@ -15,7 +16,7 @@ import ./timeline { Segment }
 pub data Logbook { van: Text, has_ignition: Bool, pages: List<Page> }
 
 // The logbooks are in order of name, and the discards in the order of their lines.
-pub data Fleet { logbooks: List<Logbook>, discards: List<Discard>, zone: Zone }
+pub data Fleet { logbooks: List<Logbook>, places: Places, discards: List<Discard>, zone: Zone }
 
 type Van { name: Text, has_ignition: Bool, segments: List<Segment>, running: List<Span> }
 
@@ -47,5 +48,8 @@ pub fn analyse(take given: Input, limits: Thresholds, take local: Zone) -> Fleet
     pages: days.map(day => Page.new(day, van.segments, van.running)),
   })
 
-  Fleet { logbooks, discards, zone: local }
+  var stops = List<Stop>()
+  for at, van in vans { stops.append(places.stops_in(van.segments, at)) }
+
+  Fleet { logbooks, places: Places.learn(stops, limits), discards, zone: local }
 }

@@ -20,6 +20,7 @@ data Options {
   max_silence: Period = 10m,  // a longer wait for a reading is a gap
   drift: DriftMetres = 50,    // how far from a standing van its readings fall
   max_speed: Speed = 180,     // anything faster is an impossible jump
+  min_visits: Visits = 3,     // how many visits make a recurring place
 }
 
 Options is cli.Cli {
@@ -29,6 +30,7 @@ Options is cli.Cli {
   max_speed as "--max-speed KM/H"
 }
 
+type Visits = Int where it >= 1
 type Period = Duration where 30s <= it <= 24h, "must be from 30s to 24h"
 
 fn Options.thresholds(self) -> Thresholds {
@@ -37,6 +39,7 @@ fn Options.thresholds(self) -> Thresholds {
     max_speed: @max_speed,
     min_stop: @min_stop.seconds(),
     max_silence: @max_silence.seconds(),
+    min_visits: @min_visits,
   }
 }
 

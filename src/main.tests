@@ -45,6 +45,8 @@ test "a morning's records become a logbook" with scenarios {
 
     In all: 1 trip, 3.00 km, driving 0:04:00, stopped 1:26:00 (idling 0:04:00), gaps 22:30:00
 
+    == Recurring places: 0 ==
+
     == Discarded: 2 ==
       a.csv:7   Ada  2026-12-01 08:06:30  the van couldn't have got there and on in the time
       a.csv:11  Ada                       the time can't be read
@@ -59,13 +61,26 @@ test "a morning's records become a logbook" with scenarios {
 test "every van gets every day, and idling is unknown without ignition events" with scenarios {
   with_tool(() => {
     lines = run_command("b.csv -", input: morning).stdout.lines().map(line => copy line)
-    expect lines.filter(line => line.starts_with("=="))
-      == ["== Logbook of Ada ==", "== Logbook of Bea ==", "== Discarded: 2 =="]
+    expect lines.filter(line => line.starts_with("==")) == [
+      "== Logbook of Ada ==",
+      "== Logbook of Bea ==",
+      "== Recurring places: 1 ==",
+      "== Discarded: 2 ==",
+    ]
     expect lines.count(line => line == "Wed 2026-12-02 UTC") == 2
     expect lines.has("  00:00:00-24:00:00  gap  24:00:00")
     expect lines.has(
       "In all: 0 trips, 0.00 km, driving 0:00:00, stopped 0:10:00 (idling unknown), gaps 47:50:00"
     )
+  })
+}
+
+test "a place that the vans return to is named in their logbooks" with scenarios {
+  with_tool(() => {
+    printed = run_command("a.csv b.csv").stdout
+    expect printed.contains("  Place 1  52.00000, 5.00000  3 visits  2 vans  stopped 0:44:00\n")
+    expect printed.contains("  23:55:00-24:00:00  stop   0:05:00  Place 1\n")
+    expect run_command("a.csv b.csv --min-visits 4").stdout.contains("Recurring places: 0")
   })
 }
 

@@ -11,7 +11,7 @@ import ./records { Time }
 // `files` holds the names of the input files.
 pub fn write(fleet: Fleet, files: [Text]) -> Text {
   sections = fleet.logbooks.map(book => logbook_section(book, fleet))
-  (sections + [discards_section(fleet, files)]).join("\n")
+  (sections + [places_section(fleet), discards_section(fleet, files)]).join("\n")
 }
 
 fn heading(title: Str) -> Text { "== {replace_control_chars(title)} ==\n" }
@@ -30,8 +30,8 @@ fn logbook_section(book: Logbook, fleet: Fleet) -> Text {
 fn entry_row(entry: Entry, page: Page, fleet: Fleet) -> List<Text> {
   details: Text = match entry.activity {
     :trip(_, _, metres) => kilometres(metres)
-    :stop(at, 0) => coordinates(at)
-    :stop(at, idling) => "{coordinates(at)} (idling {duration(idling)})"
+    :stop(at, 0) => where_is(at, fleet)
+    :stop(at, idling) => "{where_is(at, fleet)} (idling {duration(idling)})"
     :gap(some(moved)) if moved >= 100 => "resumed {kilometres(moved)} away"
     :gap(_) => ""
   }
@@ -46,12 +46,26 @@ fn entry_row(entry: Entry, page: Page, fleet: Fleet) -> List<Text> {
   ["{start}-{end}", entry.activity.kind(), duration(entry.span.seconds()).pad_start(8), details]
 }
 
+fn where_is(stop: Point, fleet: Fleet) -> Text { fleet.places.name_of(stop) else coordinates(stop) }
+
 fn totals_line(pages: [Page], has_ignition: Bool) -> Text {
   totals = logbook.totals(pages)
   idling = if has_ignition { duration(totals.idling) } else { "unknown" }
   "{totals.trips.with_noun("trip", "trips")}, {kilometres(totals.metres)}, "
     + "driving {duration(totals.driving)}, stopped {duration(totals.stopped)} "
     + "(idling {idling}), gaps {duration(totals.gaps)}"
+}
+
+fn places_section(fleet: Fleet) -> Text {
+  rows: List<List<Text>> = fleet.places.recurring.map(place => [
+    place.name,
+    coordinates(place.centre),
+    place.visits.with_noun("visit", "visits"),
+    place.vans.with_noun("van", "vans"),
+    "stopped {duration(place.seconds)}",
+  ])
+
+  heading("Recurring places: {rows.size}") + table_of(rows)
 }
 
 fn discards_section(fleet: Fleet, files: [Text]) -> Text {

@@ -17,6 +17,7 @@ pub data Thresholds {
   max_speed: Speed = 180,
   min_stop: Int = 180,     // seconds
   max_silence: Int = 600,  // seconds
+  min_visits: Int = 3,
 }
 
 // How far from a standing van its readings usually fall.

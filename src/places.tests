@@ -1,0 +1,54 @@
+import ./helpers { span, spot }
+
+const limits = Thresholds {}
+
+// Stops of a minute along one road, by two vans in turn.
+fn stops_at(positions: [Int]) -> List<Stop> {
+  List.filled_by(positions.size, at => Stop {
+    van: at % 2,
+    outing: at,
+    point: spot(positions[at]),
+    seconds: 60,
+  })
+}
+
+test "three visits make a place, and the busiest is numbered first" {
+  places = Places.learn(stops_at([0, 20, -30, 5000, 5000, 5040, 5000, 9000, 9000]), limits)
+  expect places.recurring == [
+    Place { name: "Place 1", centre: spot(5000), visits: 4, vans: 2, seconds: 240 },
+    Place { name: "Place 2", centre: spot(0), visits: 3, vans: 2, seconds: 180 },
+  ]
+
+  expect places.name_of(spot(-30)) == "Place 2"
+  expect places.name_of(spot(9000)) is none
+}
+
+test "a street of single deliveries isn't one place" {
+  groups = cluster(stops_at(List.filled_by(20, at => at * 90)), 10_000)
+  expect groups.all(group => group.size <= 3)
+}
+
+test "stops that only gaps divide are one visit" {
+  parked = Segment { span: span(0, 600), from: spot(0), to: spot(0) }
+  expect Places.learn(stops_in([parked, parked, parked], van: 0), limits).recurring == []
+}
+
+type Position = Int where -300 <= it <= 300
+
+test "the grid finds what a search of every point does" (positions: List<(Position, Position)>) {
+  points = positions.map(((east, north)) => spot(east, north))
+  grid = Grid.new(points, 10_000)
+  for centre in points {
+    all = List.filled_by(points.size, at => Int(at))
+    expect grid.near(centre).sorted() == all.filter(at => points[at].is_within(10_000, centre))
+  }
+}
+
+test "each stop is in one cluster, near one of its members" (positions: List<Position>) {
+  stops = stops_at(positions.map(east => Int(east)))
+  groups = cluster(stops, 10_000)
+  expect groups.flat_map(group => group).sorted_by(stop => stop.outing) == stops
+  for group in groups {
+    expect group.any(seed => group.all(stop => stop.point.is_within(10_000, seed.point)))
+  }
+}
