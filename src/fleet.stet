@@ -1,6 +1,7 @@
 // Runs every van's records through each stage, from cleaning to its logbook.
 
 import zone { Zone }
+import ./addresses { Address }
 import ./calendar
 import ./cleaning
 import ./ignition
@@ -20,7 +21,7 @@ pub data Fleet { logbooks: List<Logbook>, places: Places, discards: List<Discard
 
 type Van { name: Text, has_ignition: Bool, segments: List<Segment>, running: List<Span> }
 
-pub fn analyse(take given: Input, limits: Thresholds, take local: Zone) -> Fleet {
+pub fn analyse(take given: Input, known: [Address], limits: Thresholds, take local: Zone) -> Fleet {
   var discards = take given.discards, vans = List<Van>(), times = List<Time>()
   for name, track in given.tracks {
     cleaned = cleaning.clean(track.readings, limits)
@@ -51,5 +52,5 @@ pub fn analyse(take given: Input, limits: Thresholds, take local: Zone) -> Fleet
   var stops = List<Stop>()
   for at, van in vans { stops.append(places.stops_in(van.segments, at)) }
 
-  Fleet { logbooks, places: Places.learn(stops, limits), discards, zone: local }
+  Fleet { logbooks, places: Places.learn(stops, known, limits), discards, zone: local }
 }

@@ -5,6 +5,7 @@ import io
 import system
 import tzdata
 import zone { Zone }
+import ./addresses { Address }
 import ./fleet
 import ./input { FileReader, Input }
 import ./report
@@ -15,6 +16,7 @@ import ./thresholds { DriftMetres, Speed, Thresholds }
 // Each FILE is CSV with the columns van, time, lat, lon and ignition, or - for standard input.
 data Options {
   files: List<cli.FileOrDash> where it.size > 0,
+  addresses: cli.File?,       // known addresses, as CSV with name, lat, lon and perhaps radius
   zone: Text = "UTC",         // the time zone of the logbooks, and of times that have no offset
   min_stop: Period = 3m,      // with the engine on, a shorter halt is part of the trip
   max_silence: Period = 10m,  // a longer wait for a reading is a gap
@@ -45,28 +47,40 @@ fn Options.thresholds(self) -> Thresholds {
 
 type Unusable { message: LogLine }
 
+// Runs `read_file`, and puts the file's name in front of whatever goes wrong.
+fn reading<T>(file: LogLine, read_file: fn() -> T fails FileError | io.Error) -> T {
+  read_file() catch e {
+    fail match e {
+      FileError(problem) => Unusable { message: "{file}: {system.unquoted_line(problem.message)}" }
+      io.Error(cause) => Unusable { message: "{file}: {cause.reason}" }
+    }
+  }
+}
+
 fn read_tracks(files: [cli.FileOrDash], local: Zone) -> Input {
   var given = Input {}
   for at, file in files {
     var reader = FileReader.new(at, local)
-    {
+    reading("{file}", () => {
       io.reader_or_stdin(file.path()).each_line(line => reader.add_line(line, edit given))
       reader.finish()
-    } catch e {
-      fail match e {
-        FileError(problem) => Unusable {
-          message: "{file}: {system.unquoted_line(problem.message)}",
-        }
-        io.Error(cause) => Unusable { message: "{file}: {cause.reason}" }
-      }
-    }
+    })
   }
 
   given
 }
 
+fn read_addresses(file: cli.File) -> List<Address> {
+  reading("{file}", () => {
+    var lines = List<List<u8>>()
+    io.reader(file.path()).each_line(line => lines.push(line))
+    addresses.parse(lines)
+  })
+}
+
 fn run(options: Options, local: Zone) -> Text {
-  analysed = fleet.analyse(read_tracks(options.files, local), options.thresholds(), local)
+  known = if options.addresses is some(file) { read_addresses(file) } else { [] }
+  analysed = fleet.analyse(read_tracks(options.files, local), known, options.thresholds(), local)
   report.write(analysed, options.files.map(file => copy file.text()))
 }
 

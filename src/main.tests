@@ -25,7 +25,13 @@ const no_ignition = """
   """
 
 fn with_tool(scene: fn()) {
-  files: [(Str, [u8])] = [("a.csv", morning), ("b.csv", no_ignition), ("bad.csv", "van,lat\n")]
+  files: [(Str, [u8])] = [
+    ("a.csv", morning),
+    ("b.csv", no_ignition),
+    ("bad.csv", "van,lat\n"),
+    ("known.csv", "name,lat,lon\nDepot,52,5\nBakery,52.0275,5\n"),
+    ("typo.csv", "name,lat,lon\nDepot,52;5\n"),
+  ]
   scenarios.run(main, autostart: false, files: files, scene)
 }
 
@@ -81,6 +87,18 @@ test "a place that the vans return to is named in their logbooks" with scenarios
     expect printed.contains("  Place 1  52.00000, 5.00000  3 visits  2 vans  stopped 0:44:00\n")
     expect printed.contains("  23:55:00-24:00:00  stop   0:05:00  Place 1\n")
     expect run_command("a.csv b.csv --min-visits 4").stdout.contains("Recurring places: 0")
+  })
+}
+
+test "stops at known addresses get their names" with scenarios {
+  with_tool(() => {
+    printed = run_command("a.csv b.csv --addresses known.csv").stdout
+    expect printed.contains("== Recurring places: 1 ==\n  Depot  52.00000, 5.00000  3 visits")
+    expect printed.contains("  07:08:00-08:00:00  stop   0:52:00  Bakery\n")
+    expect run_command("a.csv --addresses typo.csv") == CommandResult {
+      exit_code: 1,
+      stderr: "trips: typo.csv: line 2: the line doesn't have one cell for each column\n",
+    }
   })
 }
 

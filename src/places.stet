@@ -1,5 +1,6 @@
-// Learns the places that the fleet keeps returning to.
+// Learns the places that the fleet keeps returning to, and names them.
 
+import ./addresses { Address }
 import ./geo { Point }
 import ./thresholds { Thresholds }
 import ./timeline { Segment }
@@ -20,31 +21,53 @@ pub fn stops_in(segments: [Segment], van: Int) -> List<Stop> {
   stops
 }
 
-pub data Place { name: Text, centre: Point, visits: Int, vans: Int, seconds: Int }
+pub data Place { name: Text, is_known: Bool, centre: Point, visits: Int, vans: Int, seconds: Int }
 
 // `recurring` has the most visited place first.
-pub type Places { pub readonly recurring: List<Place>, learned_names: Map<Point, Text> }
-
-pub fn Places.learn(stops: [Stop], limits: Thresholds) -> Places {
-  var places = Places { recurring: [], learned_names: Map() }
-  groups = cluster(stops, 2 * limits.drift()).filter(group => visits(group) >= limits.min_visits)
-  for at, group in groups.sorted_by(group => -visits(group)) {
-    name = "Place {at + 1}"
-    places.recurring.push(summarise(name, group))
-    for stop in group { places.learned_names[stop.point] = name }
-  }
-
-  places
+pub type Places {
+  pub readonly recurring: List<Place>,
+  known: List<Address>,
+  learned_names: Map<Point, Text>,
 }
 
-pub fn Places.name_of(self, stop: Point) -> Text? { @learned_names.get(stop) }
+// Stops are matched to addresses one by one, and the rest are clustered. Clustering them all first
+// would give two neighbouring customers one name.
+pub fn Places.learn(stops: [Stop], known: [Address], limits: Thresholds) -> Places {
+  var at_address = Map<Int, List<Stop>>(), elsewhere = List<Stop>()
+  for stop in stops {
+    match addresses.find(known, stop.point) {
+      some(at) => at_address.get_or_insert(at, []).push(stop)
+      none => elsewhere.push(stop)
+    }
+  }
+
+  var all = at_address.map((at, group) => summarise(known[at].name, is_known: true, group))
+  var learned_names = Map<Point, Text>()
+  for at, group in cluster(elsewhere, 2 * limits.drift()).sorted_by(group => -visits(group)) {
+    if visits(group) < limits.min_visits { break }
+
+    name = "Place {at + 1}"
+    all.push(summarise(name, is_known: false, group))
+    for stop in group { learned_names[stop.point] = name }
+  }
+
+  recurring = all.filter(place => place.visits >= limits.min_visits).sorted_by(it => -it.visits)
+  Places { recurring, known, learned_names }
+}
+
+// The address that a point is at, or else the recurring place that a stop there belongs to.
+pub fn Places.name_of(self, point: Point) -> Text? {
+  if addresses.find(@known, point) is some(at) { return @known[at].name }
+  @learned_names.get(point)
+}
 
 // A van that's parked under a flickering signal is visiting once, however many gaps that makes.
 fn visits(group: [Stop]) -> Int { Set.of(group.map(stop => (stop.van, stop.outing))).size }
 
-fn summarise(name: Str, group: [Stop]) -> Place {
+fn summarise(name: Str, is_known: Bool, group: [Stop]) -> Place {
   Place {
     name,
+    is_known,
     centre: geo.median(group.map(stop => stop.point)),
     visits: visits(group),
     vans: Set.of(group.map(stop => stop.van)).size,

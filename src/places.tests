@@ -13,14 +13,30 @@ fn stops_at(positions: [Int]) -> List<Stop> {
 }
 
 test "three visits make a place, and the busiest is numbered first" {
-  places = Places.learn(stops_at([0, 20, -30, 5000, 5000, 5040, 5000, 9000, 9000]), limits)
+  places = Places.learn(stops_at([0, 20, -30, 5000, 5000, 5040, 5000, 9000, 9000]), [], limits)
   expect places.recurring == [
-    Place { name: "Place 1", centre: spot(5000), visits: 4, vans: 2, seconds: 240 },
-    Place { name: "Place 2", centre: spot(0), visits: 3, vans: 2, seconds: 180 },
+    Place {
+      name: "Place 1",
+      is_known: false,
+      centre: spot(5000),
+      visits: 4,
+      vans: 2,
+      seconds: 240,
+    },
+    Place { name: "Place 2", is_known: false, centre: spot(0), visits: 3, vans: 2, seconds: 180 },
   ]
 
   expect places.name_of(spot(-30)) == "Place 2"
   expect places.name_of(spot(9000)) is none
+}
+
+test "neighbouring addresses are told apart, and one visit is enough to be named" {
+  known = [Address { name: "Bakery", point: spot(0) }, Address { name: "Florist", point: spot(60) }]
+  places = Places.learn(stops_at([0, 10, 20, 50, 900, 900, 900, 900]), known, limits)
+  expect places.recurring.map(place => "{place.name} {place.is_known} {place.visits}")
+    == ["Place 1 false 4", "Bakery true 3"]
+  expect places.name_of(spot(20)) == "Bakery"
+  expect places.name_of(spot(50)) == "Florist"
 }
 
 test "a street of single deliveries isn't one place" {
@@ -30,7 +46,7 @@ test "a street of single deliveries isn't one place" {
 
 test "stops that only gaps divide are one visit" {
   parked = Segment { span: span(0, 600), from: spot(0), to: spot(0) }
-  expect Places.learn(stops_in([parked, parked, parked], van: 0), limits).recurring == []
+  expect Places.learn(stops_in([parked, parked, parked], van: 0), [], limits).recurring == []
 }
 
 type Position = Int where -300 <= it <= 300
