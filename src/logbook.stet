@@ -6,14 +6,14 @@ import ./spans { Span }
 import ./timeline { Segment }
 
 pub type Activity =
-  | trip(from: Point, to: Point, metres: Int)
+  | trip(to: Point, metres: Int)
   | stop(at: Point, idling_seconds: Int)
   | gap(moved_metres: Int?)  // The straight line across the whole gap, if both its ends are known.
 
 pub table Activity.kind(self) -> Str {
-  :trip(_, _, _) => "trip"
-  :stop(_, _)    => "stop"
-  :gap(_)        => "gap"
+  :trip(_, _) => "trip"
+  :stop(_, _) => "stop"
+  :gap(_)     => "gap"
 }
 
 pub data Entry { span: Span, activity: Activity }
@@ -58,7 +58,7 @@ pub fn Page.new(day: Day, segments: [Segment], running: [Span]) -> Page {
 
 fn activity_of(segment: Segment, part: Span, running: [Span]) -> Activity {
   match segment.trip {
-    some(trip) => :trip(segment.from, segment.to, trip.metres_during(part))
+    some(trip) => :trip(segment.to, trip.metres_during(part))
     none => :stop(segment.from, part.seconds_in(running))
   }
 }
@@ -84,7 +84,7 @@ pub fn totals(pages: [Page]) -> Totals {
   for page in pages {
     for entry in page.entries {
       match entry.activity {
-        :trip(_, _, metres) => {
+        :trip(_, metres) => {
           if not was_driving { sum.trips += 1 }
           sum.metres += metres
           sum.driving += entry.span.seconds()
@@ -96,7 +96,7 @@ pub fn totals(pages: [Page]) -> Totals {
         :gap(_) => sum.gaps += entry.span.seconds()
       }
 
-      was_driving = entry.activity is :trip(_, _, _)
+      was_driving = entry.activity is :trip(_, _)
     }
   }
 

@@ -6,6 +6,7 @@ import system
 import tzdata
 import zone { Zone }
 import ./addresses { Address }
+import ./export
 import ./fleet
 import ./input { FileReader, Input }
 import ./report
@@ -17,6 +18,7 @@ import ./thresholds { DriftMetres, Speed, Thresholds }
 data Options {
   files: List<cli.FileOrDash> where it.size > 0,
   addresses: cli.File?,       // known addresses, as CSV with name, lat, lon and perhaps radius
+  csv: export.Table?,         // print one table as CSV, in place of the report
   zone: Text = "UTC",         // the time zone of the logbooks, and of times that have no offset
   min_stop: Period = 3m,      // with the engine on, a shorter halt is part of the trip
   max_silence: Period = 10m,  // a longer wait for a reading is a gap
@@ -27,6 +29,7 @@ data Options {
 
 Options is cli.Cli {
   files as "FILE"
+  csv as "--csv"
   zone as "--zone NAME"
   drift as "--drift METRES"
   max_speed as "--max-speed KM/H"
@@ -81,7 +84,11 @@ fn read_addresses(file: cli.File) -> List<Address> {
 fn run(options: Options, local: Zone) -> Text {
   known = if options.addresses is some(file) { read_addresses(file) } else { [] }
   analysed = fleet.analyse(read_tracks(options.files, local), known, options.thresholds(), local)
-  report.write(analysed, options.files.map(file => copy file.text()))
+  names = options.files.map(file => copy file.text())
+  match options.csv {
+    some(wanted) => export.write(wanted, analysed, names)
+    none => report.write(analysed, names)
+  }
 }
 
 fn main() -> u8 {

@@ -1,4 +1,5 @@
 // These tests run the real main on a simulated machine.
+import csv
 import server/scenarios { CommandResult, run_command }
 
 // 0.009 degrees of latitude is a kilometre here. The van halts for a minute on its way out.
@@ -99,6 +100,49 @@ test "stops at known addresses get their names" with scenarios {
       exit_code: 1,
       stderr: "trips: typo.csv: line 2: the line doesn't have one cell for each column\n",
     }
+  })
+}
+
+test "the logbook can be printed as CSV" with scenarios {
+  expected = """
+    van,date,kind,start,end,seconds,metres,idling_seconds,unseen_metres,place,lat,lon
+    Ada,2026-12-01,gap,2026-12-01T00:00:00+01:00,2026-12-01T08:00:00+01:00,28800,0,,,,,
+    Ada,2026-12-01,stop,2026-12-01T08:00:00+01:00,2026-12-01T08:04:00+01:00,240,0,240,,Depot,52.00000,5.00000
+    Ada,2026-12-01,trip,2026-12-01T08:04:00+01:00,2026-12-01T08:08:00+01:00,240,3004,,,Bakery,52.02700,5.00000
+    Ada,2026-12-01,stop,2026-12-01T08:08:00+01:00,2026-12-01T09:00:00+01:00,3120,0,0,,Bakery,52.02700,5.00000
+    Ada,2026-12-01,gap,2026-12-01T09:00:00+01:00,2026-12-01T10:00:00+01:00,3600,0,,3004,,,
+    Ada,2026-12-01,stop,2026-12-01T10:00:00+01:00,2026-12-01T10:30:00+01:00,1800,0,0,,Depot,52.00000,5.00000
+    Ada,2026-12-01,gap,2026-12-01T10:30:00+01:00,2026-12-02T00:00:00+01:00,48600,0,,,,,
+
+    """
+
+  with_tool(() => {
+    expect run_command("a.csv --addresses known.csv --zone Europe/Berlin --csv logbook")
+      == CommandResult { stdout: expected }
+  })
+}
+
+test "so can the places and the discarded readings" with scenarios {
+  with_tool(() => {
+    expect run_command("a.csv b.csv --csv places").stdout
+      == "name,lat,lon,known,visits,vans,seconds\nPlace 1,52.00000,5.00000,false,3,2,2640\n"
+    expect run_command("b.csv a.csv --csv discarded").stdout == """
+      file,line,van,time,reason,explanation
+      a.csv,7,Ada,2026-12-01T07:06:30+00:00,jump,the van couldn't have got there and on in the time
+      a.csv,11,Ada,,bad_time,the time can't be read
+
+      """
+  })
+}
+
+test "a van's name can't be a formula in CSV, or put control codes in the report" with scenarios {
+  rows =
+    "van,time,lat,lon\n=1+1\u{1b},2026-12-01T07:00Z,-33,-70\n=1+1\u{1b},2026-12-01T07:05Z,-33,-70"
+  with_tool(() => {
+    stop = csv.rows(run_command("- --csv logbook", input: rows).stdout, ',')[2]
+    expect stop[0] == "'=1+1\u{1b}"
+    expect stop[5..].join(",") == "300,0,,,,-33.00000,-70.00000"
+    expect not run_command("-", input: rows).stdout.contains("\u{1b}")
   })
 }
 

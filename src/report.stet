@@ -29,7 +29,7 @@ fn logbook_section(book: Logbook, fleet: Fleet) -> Text {
 
 fn entry_row(entry: Entry, page: Page, fleet: Fleet) -> List<Text> {
   details: Text = match entry.activity {
-    :trip(_, _, metres) => kilometres(metres)
+    :trip(_, metres) => kilometres(metres)
     :stop(at, 0) => where_is(at, fleet)
     :stop(at, idling) => "{where_is(at, fleet)} (idling {duration(idling)})"
     :gap(some(moved)) if moved >= 100 => "resumed {kilometres(moved)} away"

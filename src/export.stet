@@ -1,0 +1,96 @@
+// The results as CSV, for a spreadsheet or another program.
+
+import csv
+import ./fleet { Fleet, Logbook }
+import ./geo { Point }
+import ./logbook { Entry, Page }
+import ./records { Time }
+
+pub type Table = logbook | places | discarded
+
+// `files` holds the names of the input files.
+pub fn write(wanted: Table, fleet: Fleet, files: [Text]) -> Text {
+  // Names come from the input, so a spreadsheet mustn't be able to run one as a formula.
+  var out = csv.Writer.for_people(',', line_ending: :lf)
+  match wanted {
+    :logbook => write_logbooks(fleet, edit out)
+    :places => write_places(fleet, edit out)
+    :discarded => write_discards(fleet, files, edit out)
+  }
+
+  out.take_text()
+}
+
+fn write_headings(names: Str, edit out: csv.Writer) {
+  for name in names.split(',') { out.write_cell(name) }
+  out.end_row()
+}
+
+fn write_logbooks(fleet: Fleet, edit out: csv.Writer) {
+  write_headings(
+    "van,date,kind,start,end,seconds,metres,idling_seconds,unseen_metres,place,lat,lon",
+    edit out,
+  )
+  for book in fleet.logbooks {
+    for page in book.pages {
+      for entry in page.entries { out.write_row(entry_row(entry, page, book, fleet)) }
+    }
+  }
+}
+
+// A stop's place is where it is, and a trip's is where it leads.
+fn entry_row(entry: Entry, page: Page, book: Logbook, fleet: Fleet) -> List<Text> {
+  common: List<Text> = [
+    book.van,
+    "{page.day.date}",
+    entry.activity.kind(),
+    timestamp(entry.span.start, fleet),
+    timestamp(entry.span.end, fleet),
+    "{entry.span.seconds()}",
+  ]
+
+  match entry.activity {
+    :trip(to, metres) => common + ["{metres}", "", ""] + place_cells(to, fleet)
+    :stop(at, idling) => {
+      common + ["0", if book.has_ignition { "{idling}" } else { "" }, ""] + place_cells(at, fleet)
+    }
+    :gap(moved) => common + ["0", "", moved.map(metres => "{metres}") else "", "", "", ""]
+  }
+}
+
+fn place_cells(point: Point, fleet: Fleet) -> List<Text> {
+  [fleet.places.name_of(point) else "", point.latitude().to_fixed(5), point.longitude().to_fixed(5)]
+}
+
+fn write_places(fleet: Fleet, edit out: csv.Writer) {
+  write_headings("name,lat,lon,known,visits,vans,seconds", edit out)
+  for place in fleet.places.recurring {
+    out.write_row([
+      place.name,
+      place.centre.latitude().to_fixed(5),
+      place.centre.longitude().to_fixed(5),
+      "{place.is_known}",
+      "{place.visits}",
+      "{place.vans}",
+      "{place.seconds}",
+    ])
+  }
+}
+
+fn write_discards(fleet: Fleet, files: [Text], edit out: csv.Writer) {
+  write_headings("file,line,van,time,reason,explanation", edit out)
+  for discard in fleet.discards {
+    out.write_row([
+      files[discard.source.file],
+      "{discard.source.line}",
+      discard.van,
+      discard.time.map(time => timestamp(time, fleet)) else "",
+      discard.reason.name,
+      discard.reason.message,
+    ])
+  }
+}
+
+fn timestamp(time: Time, fleet: Fleet) -> Text {
+  fleet.zone.format("%FT%T%:z", Moment.from_seconds(time))
+}
