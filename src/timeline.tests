@@ -71,6 +71,11 @@ test "a signal that sits in the wrong place while the ignition is off makes no t
   expect describe(readings, [span(305, 1215)]) == ["stop 0-1520"]
 }
 
+test "a stray at either end of the coverage isn't backed up by a parked van's drift" {
+  wandering = List.filled_by(60, at => [0, 0, 0, -150, 150][at % 5])
+  expect describe(along_road([120] + wandering + [120]), [span(10, 600)]) == ["stop 0-610"]
+}
+
 test "a short hop between two deliveries is a trip" {
   readings = along_road(stand(0, 100) + [40, 110] + stand(150, 100))
   expect describe(readings, [span(5, 95), span(135, 225)])

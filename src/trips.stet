@@ -34,6 +34,14 @@ pub fn Trip.between(
     if stands_still(readings, stray, limits) { result is none }
   }
 
+  // A stay's centre may rest on one reading. So two have to show that the van left, and two that it
+  // hadn't yet arrived, or a stray could make a trip with a parked van's drift as its witnesses.
+  having_left =
+    readings.count(it => it.time > origin.span.end and limits.are_apart(it.point, origin.centre))
+  yet_to_arrive = readings.count(
+    it => it.time < destination.span.start and limits.are_apart(it.point, destination.centre)
+  )
+  if having_left < 2 or yet_to_arrive < 2 { return none }
   if not shows_travel(readings, origin.centre, limits) { return none }
 
   Trip { marks: measure(route(origin, destination, readings, halts), limits) }
