@@ -34,6 +34,25 @@ pub fn clean(readings: [Reading], limits: Thresholds) -> Cleaned {
   cleaned
 }
 
+// If the signal jumps and stays, readings are rejected until the van could just have driven there.
+// That's no evidence that it did. Returns the time at which each such leg ends.
+pub fn Cleaned.bridged_jumps(self, limits: Thresholds) -> Set<Int> {
+  var ends = Set<Int>()
+  for rejection in @rejected {
+    if rejection.reason != :jump { continue }
+
+    next = @kept.partition_point(reading => reading.time < rejection.reading.time)
+    before = @kept.get(next - 1) else continue
+    after = @kept.get(next) else continue
+    length = before.point.distance(after.point)
+    if length > limits.wander() and 4 * length > 3 * limits.reach(after.time - before.time) {
+      ends.add(after.time)
+    }
+  }
+
+  ends
+}
+
 fn Cleaned.reject(edit self, marks: [Bool], reason: Reason) {
   require marks.size == @kept.size
   claim every wanted: Reading { @copies_of(wanted) == (old self).copies_of(wanted) }

@@ -34,7 +34,7 @@ pub fn analyse(take given: Input, known: [Address], limits: Thresholds, take loc
     times.append(track.events.map(event => event.time))
 
     engine = ignition.follow(track.events, cleaned.kept, limits)
-    segments = timeline.cut(cleaned.kept, engine.parked, limits)
+    segments = timeline.cut(cleaned.kept, cleaned.bridged_jumps(limits), engine.parked, limits)
     vans.push(Van { name, has_ignition: track.events.size > 0, segments, running: engine.running })
   }
 

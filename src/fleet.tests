@@ -2,7 +2,7 @@
 // with what really happened.
 
 import random
-import ./helpers { off, on, reading, spot }
+import ./helpers { along_road, off, on, reading, spot }
 import ./logbook { Totals }
 import ./records { Track }
 
@@ -129,6 +129,27 @@ test "the order of the records doesn't matter" {
   rng.shuffle(edit shuffled.readings)
   rng.shuffle(edit shuffled.events)
   expect analyse_track(shuffled).logbooks == analyse_track(journey.track).logbooks
+}
+
+test "a signal that jumps and stays makes gaps, and no trip" {
+  positions = List.filled(200, 0) + List.filled(150, each(2000, 5000, 25_000)) + List.filled(200, 0)
+  pages = analyse_track(Track { readings: along_road(positions) }).logbooks[0].pages
+  expect pages[0].entries.map(entry => entry.activity.kind()).join(" ")
+    == "stop gap stop gap stop gap"
+}
+
+test "but while the van is parked, a small one is only drift" {
+  positions = List.filled(900, 0) + List.filled(800, 400) + List.filled(900, 0)
+  track = Track { readings: along_road(positions, interval: 1), events: [off(0)] }
+  pages = analyse_track(track).logbooks[0].pages
+  expect pages[0].entries.map(entry => entry.activity.kind()).join(" ") == "stop gap"
+}
+
+test "a jump on the motorway doesn't break the trip" {
+  var positions = List.filled_by(20, at => at * 330)  // 119 km/h
+  positions[10] = 50_000
+  pages = analyse_track(Track { readings: along_road(positions) }).logbooks[0].pages
+  expect pages[0].entries.map(entry => entry.activity.kind()).join(" ") == "trip gap"
 }
 
 type Offset = Int where -3000 <= it <= 3000

@@ -28,7 +28,7 @@ test "gaps fill the time around stops, and say how far the van moved unseen" {
 // A stop until 200, a trip of 900 m until 230, and a stop until 430.
 fn errand() -> List<Segment> {
   positions = List.filled(21, 0) + [300, 600] + List.filled(21, 900)
-  timeline.cut(along_road(positions), [], Thresholds {})
+  timeline.cut(along_road(positions), Set(), [], Thresholds {})
 }
 
 test "idling is the time in a stop with the ignition on" {

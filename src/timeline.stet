@@ -10,8 +10,14 @@ import ./trips { Trip, stands_still }
 // A segment without a trip is a stop, which has no distance and ends where it starts.
 pub data Segment { span: Span, from: Point, to: Point, trip: Trip? = none }
 
-// Returns the segments in order of time. The readings have to be cleaned.
-pub fn cut(readings: [Reading], parked: [Span], limits: Thresholds) -> List<Segment> {
+// Returns the segments in order of time. The readings have to be cleaned, and `breaks` holds the
+// times of those that the signal jumped to.
+pub fn cut(
+  readings: [Reading],
+  breaks: Set<Int>,
+  parked: [Span],
+  limits: Thresholds,
+) -> List<Segment> {
   // A van that never leaves its spot has no trip and so no distance, even with one stray reading.
   claim every stray: Int {
     if stands_still(readings, stray, limits) { result.all(segment => segment.trip is none) }
@@ -19,7 +25,7 @@ pub fn cut(readings: [Reading], parked: [Span], limits: Thresholds) -> List<Segm
 
   var segments = List<Segment>(), first = 0
   for end in 1..readings.size + 1 {
-    if end == readings.size or is_gap(readings[end - 1], readings[end], parked, limits) {
+    if end == readings.size or is_gap(readings[end - 1], readings[end], breaks, parked, limits) {
       segments.append(cut_stretch(readings[first..end], parked, limits))
       first = end
     }
@@ -29,8 +35,15 @@ pub fn cut(readings: [Reading], parked: [Span], limits: Thresholds) -> List<Segm
 }
 
 // Many trackers sleep while the ignition is off. That's no gap if the van wakes where it was left.
-fn is_gap(before: Reading, after: Reading, parked: [Span], limits: Thresholds) -> Bool {
+fn is_gap(
+  before: Reading,
+  after: Reading,
+  breaks: Set<Int>,
+  parked: [Span],
+  limits: Thresholds,
+) -> Bool {
   silence = Span { start: before.time, end: after.time }
+  if breaks.has(after.time) and silence.seconds_in(parked) < silence.seconds() { return true }
   if silence.seconds() <= limits.max_silence { return false }
   if silence.seconds() > max_silent_days * 86_400 { return true }
 

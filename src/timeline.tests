@@ -4,7 +4,7 @@ import ./helpers { along_road, reading, span }
 const limits = Thresholds {}
 
 fn describe(readings: [Reading], parked: [Span] = []) -> List<Text> {
-  cut(readings, parked, limits).map(segment => {
+  cut(readings, Set(), parked, limits).map(segment => {
     times = "{segment.span.start}-{segment.span.end}"
     if segment.trip is some(trip) {
       "trip {times} {trip.metres_during(segment.span)} m"
@@ -62,7 +62,7 @@ test "a shuffle of a few van lengths isn't a trip, but shuffles add up to one" {
 }
 
 test "a trip ends exactly where its stop is" {
-  segments = cut(along_road(stand(0, 200) + stand(400, 200) + stand(480, 900)), [], limits)
+  segments = cut(along_road(stand(0, 200) + stand(400, 200) + stand(480, 900)), Set(), [], limits)
   expect segments.size == 3 and segments[1].to == segments[2].from
 }
 
@@ -96,7 +96,7 @@ test "a standing van with one stray reading has no trip" (
     List.filled_by(drifts.size, at => reading(at * interval, drifts[at].0, drifts[at].1))
   readings.push(reading(Int(stray.0) * interval / 4, stray.1))
   kept = cleaning.clean(readings, limits).kept
-  expect cut(kept, [], limits).all(segment => segment.trip is none)
+  expect cut(kept, Set(), [], limits).all(segment => segment.trip is none)
 }
 
 test "a parked van is one stop, however its signal wanders" (wanders: List<(Wander, Wander)>) {
