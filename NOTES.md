@@ -18,3 +18,44 @@ SPEC.md is a brief, so these were decided here. The owner may want them otherwis
 5. No van is shown making a jump that it couldn't have driven.
 6. A brief halt in traffic doesn't end a trip.
 7. A stop is never named after an address that it isn't near.
+
+## Other rules
+The distances are for the default `--drift` of 50 m, and grow with it.
+
+Readings
+- Times are cut to whole seconds. Of a van's readings in one second, the one nearest to its previous
+  reading is kept, and the rest are listed as duplicates.
+- A local time that the clocks skipped or repeated is discarded. A time with an offset never is.
+- A row's position and its ignition state are judged apart, so one can be used and the other listed.
+- Of ignition events in the same second, the last one read holds.
+- Where a track jumps, the fewest readings go that leave a drivable route. A burst that jumps away
+  and back within `--max-silence` goes whole.
+- A single reading is a stray if it's over 100 m from two neighbours that agree, or if it more than
+  doubles the way between them at over a third of the top speed.
+- One bad line in the addresses file fails the run.
+
+Trips and stops
+- A trip's distance runs from the centre of one stop to the centre of the next.
+- Stops within 100 m of each other, with no trip between, are one stop.
+- A round trip needs two readings over 250 m from where it began. Anything less is drift.
+- With the ignition off, the signal may wander 500 m. Two readings in a row beyond that mean that the
+  van was towed or an event was lost, and positions alone decide until the next `on`.
+- With the ignition on or unknown, a signal that settles over 100 m away for `--min-stop` can't be
+  told from a real move, and is shown as one.
+
+Gaps
+- The time before a van's first kept reading and after its last is a gap, whatever the ignition says.
+- So is time with too few readings to show a trip or a stop. A trip needs at least four, counting
+  those of its stops.
+- So is a jump of over 250 m that the signal doesn't come back from, unless the van is parked.
+- A sleeping tracker has to wake within 500 m of where it slept, plus what the van could have driven
+  with the ignition on, and within 31 days. Otherwise the whole silence is a gap.
+
+Logbooks and places
+- Every van gets every day from the fleet's first record to its last, except that a run of over 31
+  days with no record at all is left out.
+- Midnight splits an entry, with its distance and idling. A split trip counts on both days, and once
+  in the van's total.
+- Stops at no known address are grouped within 100 m of the one with the most neighbours.
+- A van's stops at one place count as one visit unless a trip lies between them.
+- In CSV, a name that a spreadsheet would run as a formula gets a `'` in front.

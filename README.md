@@ -1,3 +1,97 @@
 # Trips and Stops
 
-Cuts noisy vehicle positions into trips and stops. SPEC.md has the brief, and NOTES.md the rules.
+Turns a fleet's noisy positions and ignition events into a logbook for each van: its trips, stops
+and gaps in coverage, with distances and idling time. It also lists the places that the fleet keeps
+returning to, and every reading that it discarded, with the reason.
+
+## Running it
+
+    stet build -o tmp/trips
+    tmp/trips example/vans.csv --addresses example/addresses.csv --zone Europe/Amsterdam
+
+```text
+== Logbook of Van 1 ==
+
+Tue 2026-12-01 CET
+  00:00:00-07:50:00  gap    7:50:00
+  07:50:00-07:54:00  stop   0:04:00  Depot (idling 0:04:00)
+  07:54:00-08:01:00  trip   0:07:00  3.18 km
+  08:01:00-08:09:00  stop   0:08:00  Bakker Bakery
+  08:09:00-08:13:00  trip   0:04:00  2.04 km
+  08:13:00-08:17:00  stop   0:04:00  52.10298, 5.09603 (idling 0:04:00)
+  08:17:00-08:42:00  gap    0:25:00  resumed 1.34 km away
+  08:42:00-08:46:00  trip   0:04:00  1.53 km
+  08:46:00-10:47:00  stop   2:01:00  Depot (idling 0:01:00)
+  10:47:00-24:00:00  gap   13:13:00
+  Day: 3 trips, 6.74 km, driving 0:15:00, stopped 2:17:00 (idling 0:09:00), gaps 21:28:00
+
+In all: 3 trips, 6.74 km, driving 0:15:00, stopped 2:17:00 (idling 0:09:00), gaps 21:28:00
+
+== Recurring places: 0 ==
+
+== Discarded: 3 ==
+  example/vans.csv:15  Van 1  2026-12-01 08:05:00  it lies alone, away from the readings around it
+  example/vans.csv:19  Van 1  2026-12-01 08:11:00  the van couldn't have got there and on in the time
+  example/vans.csv:23  Van 1  2026-12-01 08:15:00  the position is 0, 0, which means that the tracker had no fix
+```
+
+For a spreadsheet, print one table as CSV, with `--csv logbook`, `--csv places` or `--csv discarded`:
+
+    tmp/trips example/vans.csv --zone Europe/Amsterdam --csv logbook
+
+It exits with 0 even if readings were discarded, with 1 if a file can't be used at all, with 2 for a
+wrong option, and with 3 if the output was lost. It reads only the files that you name, and writes
+none. A month of 20 vans, at a reading every 10 seconds, takes about 4 seconds and 430 MB.
+
+## Input
+
+Give any number of CSV files, or `-` for standard input. Their rows may come in any order, and
+positions and ignition events may be in the same file or in different ones.
+
+| Column | Holds |
+|-|-|
+| `van` or `vehicle` | The van's name |
+| `time` or `timestamp` | ISO 8601, such as `2026-12-01T08:00:00Z`. Without an offset, it's in `--zone`, which is UTC by default |
+| `lat` or `latitude`, and `lon`, `lng` or `longitude` | Degrees, or empty if the row is only an ignition event |
+| `ignition` | `on`, `off`, `1`, `0`, `true`, `false` or empty. Without it, idling is unknown |
+
+The `--addresses` file has the columns `name`, `lat` and `lon`, and perhaps `radius`, in metres, which
+is 100 by default. A stop is named after the nearest address whose radius reaches it.
+
+## How it decides
+
+| Option | Default | Meaning |
+|-|-|-|
+| `--max-speed` | 180 km/h | Anything faster is an impossible jump |
+| `--drift` | 50 m | How far from a standing van its readings fall. A move of up to twice this isn't a trip |
+| `--min-stop` | 3m | A shorter halt is part of the trip, unless the ignition is off for 30 seconds |
+| `--max-silence` | 10m | A longer wait for a reading is a gap. Time with the ignition off doesn't count |
+| `--min-visits` | 3 | This many visits make a recurring place. One with no address is called Place 1, Place 2 and so on |
+
+Distances follow straight lines between readings, and a stop's ends are only known to the nearest
+reading. So a tracker that reports once a minute understates distance a little, and misses much of
+the brief idling. NOTES.md has the finer rules.
+
+## What's proved
+
+These hold for every input. The distances are those at the default settings.
+
+- Each second of a logbook's day is in exactly one trip, stop or gap. Where a local day begins and
+  ends is only tested.
+- If all of a van's kept readings but one are within 100 m of each other, it has no trip, and so no
+  distance. Each single trip is held to the same rule, over the readings that it's judged by.
+  Choosing those, from the stop before it to the stop after, is only tested.
+- Cleaning loses no position and invents none: each is kept, or rejected with a reason. Reading the
+  files and printing the list are only tested.
+- Each kept reading is within the van's reach of the one before it, at the top speed plus the drift.
+- The address that's found for a point has it within its radius, no such address is nearer, and one
+  is found whenever there is one.
+
+The proofs take as given the formulas for distance and reach, which are tested.
+
+## What's only tested
+
+Which readings get the blame for a jump, telling stops from halts, that drift during a stop adds no
+distance to the trips around it, the distances and idling times themselves, the clustering of
+places, and all of the output. Besides examples, the tests compare whole logbooks with imaginary
+journeys whose truth is known, and run a month of ten vans through the built program.
