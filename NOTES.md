@@ -36,7 +36,7 @@ Readings
 
 Trips and stops
 - A trip's distance runs from the centre of one stop to the centre of the next.
-- Stops within 100 m of each other, with no trip between, are one stop.
+- Stops within 100 m of each other, with no trip or gap between, are one stop.
 - A round trip needs two readings over 250 m from where it began. Anything less is drift.
 - With the ignition off, the signal may wander 500 m. Two readings in a row beyond that mean that the
   van was towed or an event was lost, and positions alone decide until the next `on`.

@@ -34,6 +34,8 @@ pub fn Page.new(day: Day, segments: [Segment], running: [Span]) -> Page {
   var next = segments.partition_point(segment => segment.span.end <= day.span.start)
   while filled_to < day.span.end {
     invariant day.span.start <= filled_to <= day.span.end
+
+    // The entries so far cover the day up to `filled_to`, once each.
     invariant every second: Int {
       entries_at(entries, second) == if day.span.start <= second < filled_to { 1 } else { 0 }
     }
