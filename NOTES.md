@@ -58,4 +58,5 @@ Logbooks and places
   in the van's total.
 - Stops at no known address are grouped within 100 m of the one with the most neighbours.
 - A van's stops at one place count as one visit unless a trip lies between them.
+- `--csv logbook` and `--csv places` say on standard error how many readings were discarded, if any.
 - In CSV, a name that a spreadsheet would run as a formula gets a `'` in front.

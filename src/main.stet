@@ -84,6 +84,11 @@ fn read_addresses(file: cli.File) -> List<Address> {
 fn run(options: Options, local: Zone) -> Text {
   known = if options.addresses is some(file) { read_addresses(file) } else { [] }
   analysed = fleet.analyse(read_tracks(options.files, local), known, options.thresholds(), local)
+  discarded = analysed.discards.size
+  if options.csv is some(:logbook | :places) and discarded > 0 {
+    io.print_error("trips: discarded {discarded}, which --csv discarded lists")
+  }
+
   names = options.files.map(file => copy file.text())
   match options.csv {
     some(wanted) => export.write(wanted, analysed, names)

@@ -118,7 +118,10 @@ test "the logbook can be printed as CSV" with scenarios {
 
   with_tool(() => {
     expect run_command("a.csv --addresses known.csv --zone Europe/Berlin --csv logbook")
-      == CommandResult { stdout: expected }
+      == CommandResult {
+        stdout: expected,
+        stderr: "trips: discarded 2, which --csv discarded lists\n",
+      }
   })
 }
 
