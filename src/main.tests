@@ -174,3 +174,154 @@ test "a wrong command line is refused" with scenarios {
     }
   })
 }
+
+// A reading a minute from 08:00. Positions are in millionths of a degree north and east of the
+// depot, and the bakery is 3.00 km north of it.
+type Minute { north: Int, east: Int = 0, ignition: Text = "" }
+
+const bakery = 26_962
+
+fn via(norths: [Int]) -> List<Minute> { norths.map(north => Minute { north }) }
+
+fn stay(minutes: Int, north: Int, east: Int = 0) -> List<Minute> {
+  List.filled(minutes, Minute { north, east })
+}
+
+fn switch(ignition: Str, north: Int) -> List<Minute> { [Minute { north, ignition }] }
+
+fn road() -> List<Minute> { via([5392, 10_785, 16_177, 21_570]) }
+
+fn drive_out() -> List<Minute> { switch("on", 0) + stay(3, 0) + road() }
+
+fn drive_home() -> List<Minute> { road().reversed() + stay(4, 0) }
+
+// The van stands at the bakery for two minutes before it's switched off, and for two after.
+fn visit(signal: [Minute]) -> List<Minute> {
+  stay(2, bakery) + switch("off", bakery) + signal + switch("on", bakery) + stay(2, bakery)
+}
+
+const depot_only = "name,lat,lon\nDepot,52,5\n"
+const customers = "name,lat,lon\nDepot,52,5\nBakery,52.026962,5\nGarage,52.023367,5\n"
+
+fn expect_printed(minutes: [Minute], expected: Str, known: Str = customers, options: Str = "") {
+  var rows = "van,time,lat,lon,ignition\n"
+  for at, minute in minutes {
+    time = "2026-12-01T{(8 + at / 60).zero_pad(2)}:{(at % 60).zero_pad(2)}:00Z"
+    (latitude, longitude) = (52.0 + F64(minute.north) / 1e6, 5.0 + F64(minute.east) / 1e6)
+    rows.add("Van 1,{time},{latitude.to_fixed(6)},{longitude.to_fixed(6)},{minute.ignition}\n")
+  }
+
+  files: [(Str, [u8])] = [("vans.csv", rows), ("addresses.csv", known)]
+  scenarios.run(main, autostart: false, files: files, () => {
+    expect run_command("vans.csv --addresses addresses.csv{options}")
+      == CommandResult { stdout: expected }
+  })
+}
+
+fn one_day(entries: Str, totals: Str, discarded: [Str] = []) -> Text {
+  "== Logbook of Van 1 ==\n\nTue 2026-12-01 UTC\n  00:00:00-08:00:00  gap    8:00:00\n"
+    + (entries.lines() + ["Day: {totals}"]).map(line => "  {line}\n").join("")
+    + "\nIn all: {totals}\n\n== Recurring places: 0 ==\n\n== Discarded: {discarded.size} ==\n"
+    + discarded.map(line => "  {line}\n").join("")
+}
+
+test "a signal that wanders past a parked van doesn't lengthen its trips" with scenarios {
+  entries = """
+    08:00:00-08:03:00  stop   0:03:00  Depot (idling 0:03:00)
+    08:03:00-08:08:00  trip   0:05:00  3.00 km
+    08:08:00-08:32:00  stop   0:24:00  Bakery (idling 0:04:00)
+    08:32:00-08:37:00  trip   0:05:00  3.00 km
+    08:37:00-08:40:00  stop   0:03:00  Depot (idling 0:03:00)
+    08:40:00-24:00:00  gap   15:20:00
+    """
+  totals = "2 trips, 6.00 km, driving 0:10:00, stopped 0:30:00 (idling 0:10:00), gaps 23:20:00"
+  signal = via([27_636]) + stay(17, 28_310) + via([27_636])
+  expect_printed(drive_out() + visit(signal) + drive_home(), one_day(entries, totals))
+}
+
+test "a signal that wanders to a garage doesn't book the visit there" with scenarios {
+  entries = """
+    08:00:00-08:03:00  stop   0:03:00  Depot (idling 0:03:00)
+    08:03:00-08:08:00  trip   0:05:00  3.00 km
+    08:08:00-08:52:00  stop   0:44:00  Bakery (idling 0:04:00)
+    08:52:00-08:57:00  trip   0:05:00  3.00 km
+    08:57:00-09:00:00  stop   0:03:00  Depot (idling 0:03:00)
+    09:00:00-24:00:00  gap   15:00:00
+    """
+  totals = "2 trips, 6.00 km, driving 0:10:00, stopped 0:50:00 (idling 0:10:00), gaps 23:00:00"
+  away = via([26_243, 25_524, 24_805, 24_086])
+  signal = away + stay(31, 23_367) + away.reversed()
+  expect_printed(drive_out() + visit(signal) + drive_home(), one_day(entries, totals))
+}
+
+fn off_on_arrival(signal: [Minute]) -> List<Minute> {
+  drive_out() + switch("off", bakery) + signal + switch("on", bakery) + drive_home()
+}
+
+fn day_without_idling_at_bakery(discarded: [Str] = []) -> Text {
+  entries = """
+    08:00:00-08:03:00  stop   0:03:00  Depot (idling 0:03:00)
+    08:03:00-08:08:00  trip   0:05:00  3.00 km
+    08:08:00-08:30:00  stop   0:22:00  Bakery
+    08:30:00-08:35:00  trip   0:05:00  3.00 km
+    08:35:00-08:38:00  stop   0:03:00  Depot (idling 0:03:00)
+    08:38:00-24:00:00  gap   15:22:00
+    """
+  totals = "2 trips, 6.00 km, driving 0:10:00, stopped 0:28:00 (idling 0:06:00), gaps 23:22:00"
+  one_day(entries, totals, discarded)
+}
+
+test "a van that's switched off on arrival is where its first readings put it" with scenarios {
+  signal = stay(3, bakery) + stay(1, bakery, east: 1165) + stay(17, bakery, east: 2330)
+  expect_printed(off_on_arrival(signal), day_without_idling_at_bakery())
+}
+
+test "one stray among those first readings doesn't move it" with scenarios {
+  first = stay(1, bakery) + stay(1, bakery, east: 29_121) + stay(3, bakery)
+  signal = first + via([27_681]) + stay(14, 28_400) + via([27_681])
+  stray = "vans.csv:12  Van 1  2026-12-01 08:10:00  it lies alone, away from the readings around it"
+  expect_printed(off_on_arrival(signal), day_without_idling_at_bakery([stray]))
+}
+
+test "a van that stands after it's switched on was there all along" with scenarios {
+  entries = """
+    08:00:00-08:22:00  stop   0:22:00  Depot (idling 0:02:00)
+    08:22:00-08:27:00  trip   0:05:00  3.00 km
+    08:27:00-08:30:00  stop   0:03:00  Bakery (idling 0:03:00)
+    08:30:00-24:00:00  gap   15:30:00
+    """
+  totals = "1 trip, 3.00 km, driving 0:05:00, stopped 0:25:00 (idling 0:05:00), gaps 23:30:00"
+  night = switch("off", -1797) + stay(17, -1797) + via([-1168, -539])
+  minutes = night + switch("on", 0) + stay(2, 0) + road() + stay(4, bakery)
+  expect_printed(minutes, one_day(entries, totals))
+}
+
+test "three visits make a recurring place, wherever the signal went on each" with scenarios {
+  north = via([27_561, 28_160]) + stay(15, 28_760) + via([28_160, 27_561])
+  east = [971, 1941] + List.filled(15, 2912) + [1941, 971]
+  var minutes = drive_out() + visit(north) + drive_home()
+  for sign in [1, -1] {
+    minutes += road() + visit(east.map(it => Minute { north: bakery, east: sign * it }))
+    minutes += drive_home()
+  }
+
+  expected = """
+    name,lat,lon,known,visits,vans,seconds
+    Depot,52.00000,5.00000,true,4,1,720
+    Place 1,52.02696,5.00000,false,3,1,4320
+
+    """
+  expect_printed(minutes, expected, depot_only, " --csv places")
+}
+
+test "a van that's towed makes a trip" with scenarios {
+  entries = """
+    08:00:00-08:05:00  stop   0:05:00  Depot (idling 0:02:00)
+    08:05:00-08:10:00  trip   0:05:00  3.00 km
+    08:10:00-08:15:00  stop   0:05:00  Bakery
+    08:15:00-24:00:00  gap   15:45:00
+    """
+  totals = "1 trip, 3.00 km, driving 0:05:00, stopped 0:10:00 (idling 0:02:00), gaps 23:45:00"
+  parked = switch("on", 0) + stay(1, 0) + switch("off", 0) + stay(3, 0)
+  expect_printed(parked + road() + stay(6, bakery), one_day(entries, totals))
+}
