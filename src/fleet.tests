@@ -3,6 +3,7 @@
 
 import random
 import ./helpers { along_road, off, on, reading, spot }
+import ./geo { Point }
 import ./logbook { Totals }
 import ./records { Track }
 
@@ -190,4 +191,101 @@ test "whatever is reported, the days are accounted for" (happenings: List<(Pause
   expect found.driving + found.stopped + found.gaps == pages.size * 86_400
   expect 0 <= found.idling <= found.stopped
   expect pages.all(page => page.entries.all(entry => entry.span.seconds() > 0))
+}
+
+// The signal sits somewhere within 500 m of a parked van, and the tracker may then sleep.
+type Astray = Int where -350 <= it <= 350
+type Wander { east: Astray, north: Astray, readings: u8, sleeps: Bool }
+type Wanders = List<Wander> where it.size <= 5
+
+// What shows where the van is: it stands with the ignition on, or else its first readings do.
+type Sighting = before | after | both | first_readings
+
+type Visit { is_next_door: Bool, sighting: Sighting, wanders: Wanders }
+type Visits = List<Visit> where 1 <= it.size <= 4
+
+// A van whose readings are exact, except while it's switched off.
+type Round {
+  interval: Int,
+  has_wander: Bool,
+  track: Track = Track { events: [on(0)] },
+  stops: List<Point> = [],
+  time: Int = 0,
+  east: Int = 0,
+  north: Int = 0,
+}
+
+fn Round.report(edit self, east: Int = 0, north: Int = 0) {
+  @track.readings.push(reading(@time, @east + east, @north + north))
+  @time += @interval
+}
+
+fn Round.stand(edit self, seconds: Int) {
+  for _ in 0..seconds / @interval { @report() }
+}
+
+fn Round.drive(edit self, east: Int, north: Int) {
+  steps = (east + north).ceil_div(10 * @interval)
+  for _ in 0..steps {
+    @report()
+    @east += east / steps
+    @north += north / steps
+  }
+}
+
+fn Round.wander(edit self, wanders: [Wander]) {
+  for wander in wanders {
+    for _ in 0..=wander.readings {
+      if @has_wander { @report(wander.east, wander.north) } else { @report() }
+    }
+
+    if wander.sleeps { @time += 3600 }
+  }
+}
+
+fn Round.visit(edit self, visit: Visit) {
+  if visit.is_next_door {
+    @drive(180, 0)
+  } else {
+    @drive(1200, 0)
+    @drive(0, 600)
+  }
+
+  @stops.push(spot(@east, @north))
+  if visit.sighting is :before | :both { @stand(120) }
+  @track.events.push(off(@time))
+  @stand(if visit.sighting is :first_readings { 180 } else { 60 })
+  @wander(visit.wanders)
+  @track.events.push(on(@time))
+  if visit.sighting is :after | :both { @stand(120) }
+}
+
+fn round_of(visits: [Visit], interval: Int, has_wander: Bool) -> Round {
+  var round = Round { interval, has_wander, stops: [spot(0)] }
+  round.stand(300)
+  for visit in visits { round.visit(visit) }
+
+  round.drive(1200, 0)
+  round.stand(300)
+  round.stops.push(spot(round.east, round.north))
+  round
+}
+
+// Where each stop was, and how long each trip.
+fn Round.logged(self) -> (List<Point>, List<Int>) {
+  entries = analyse_track(@track).logbooks[0].pages.flat_map(page => page.entries)
+  var stops = entries.filter_map(it => if it.activity is :stop(at, _) { at } else { none })
+  stops.dedup()
+  (stops, entries.filter_map(it => if it.activity is :trip(_, metres) { metres } else { none }))
+}
+
+test "wandering with the ignition off moves no stop, and changes no trip's distance" (
+  visits: Visits,
+) {
+  for interval in [1, 10, 60] {
+    round = round_of(visits, interval, has_wander: true)
+    (stops, distances) = round.logged()
+    expect stops == round.stops
+    expect distances == round_of(visits, interval, has_wander: false).logged().1
+  }
 }
