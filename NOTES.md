@@ -1,14 +1,8 @@
 # Notes
 
 ## Open questions
-SPEC.md is a brief, so these were decided here. The owner may want them otherwise.
-
-- **What do the trackers export?** Assumed: CSV with the columns van, time, lat, lon and ignition.
-- **Is a traffic halt idling?** Assumed not. Idling is time with the ignition on during a stop.
-- **Is a silent tracker a gap, if the ignition is off?** Assumed not, as long as the van turns up
-  again where it was left. Many trackers sleep overnight.
-- **Does the distance across a gap count?** Assumed not, since the route is unknown. The logbook
-  shows the straight line beside the gap, and leaves it out of the totals.
+- **Which place holds, if a van stands in one spot before it's switched off and in another after?**
+  Assumed the first, as long as the signal stayed within 500 m of it. So a tow of less is no trip.
 
 ## Rules that must always hold
 1. Every second of a van's day is in exactly one trip, stop or gap.
@@ -18,6 +12,9 @@ SPEC.md is a brief, so these were decided here. The owner may want them otherwis
 5. No van is shown making a jump that it couldn't have driven.
 6. A brief halt in traffic doesn't end a trip.
 7. A stop is never named after an address that it isn't near.
+8. Once a van's place is known, a signal that wanders while it's switched off changes no trip's
+   distance.
+9. A stop is named after where the van stood, not where its signal went.
 
 ## Other rules
 The distances are for the default `--drift` of 50 m, and grow with it.
@@ -38,18 +35,32 @@ Trips and stops
 - A trip's distance runs from the centre of one stop to the centre of the next.
 - Stops within 100 m of each other, with no trip or gap between, are one stop.
 - A round trip needs two readings over 250 m from where it began. Anything less is drift.
-- With the ignition off, the signal may wander 500 m. Two readings in a row beyond that mean that the
-  van was towed or an event was lost, and positions alone decide until the next `on`.
-- With the ignition on or unknown, a signal that settles over 100 m away for `--min-stop` can't be
-  told from a real move, and is shown as one.
+- With the ignition on, a signal that settles over 100 m away for `--min-stop` can't be told from a
+  real move, and is shown as one.
+- Idling is time with the ignition on during a stop, so a traffic halt isn't idling.
+
+Parked vans
+- A van is seen standing if it stays put for 30 seconds, with a reading within 30 seconds of the turn
+  of the key. Its place is the middle of the three readings nearest that moment.
+- Failing that, standing up to `--max-silence` before switching off counts, if the next reading is
+  within 100 m of it. The same goes after switching on, for a van whose readings begin while it's off.
+- Where there are only two readings to place a van, the one nearest the turn of the key counts.
+- If a van is switched off more than once in a stop, standing outranks first readings, and otherwise
+  the earliest place holds.
+- Under 30 seconds with the ignition off is a stall. Wandering during one is ignored only if the van
+  is seen standing.
+- Two readings in a row over 500 m from its place mean that the van was towed or an event was lost.
+  Positions alone then decide until the next `on`, unless the tracker slept through the move. In that
+  case the van is parked where it wakes.
 
 Gaps
 - The time before a van's first kept reading and after its last is a gap, whatever the ignition says.
 - So is time with too few readings to show a trip or a stop. A trip needs at least four, counting
   those of its stops.
 - So is a jump of over 250 m that the signal doesn't come back from, unless the van is parked.
-- A sleeping tracker has to wake within 500 m of where it slept, plus what the van could have driven
+- A sleeping tracker has to wake within 500 m of the van's place, plus what the van could have driven
   with the ignition on, and within 31 days. Otherwise the whole silence is a gap.
+- The straight line across a gap is shown beside it, and left out of the totals.
 
 Logbooks and places
 - Every van gets every day from the fleet's first record to its last, except that a run of over 31

@@ -15,7 +15,7 @@ returning to, and every reading that it discarded, with the reason.
 Tue 2026-12-01 CET
   00:00:00-07:50:00  gap    7:50:00
   07:50:00-07:54:00  stop   0:04:00  Depot (idling 0:04:00)
-  07:54:00-08:01:00  trip   0:07:00  3.18 km
+  07:54:00-08:01:00  trip   0:07:00  3.17 km
   08:01:00-08:09:00  stop   0:08:00  Bakker Bakery
   08:09:00-08:13:00  trip   0:04:00  2.04 km
   08:13:00-08:17:00  stop   0:04:00  52.10298, 5.09603 (idling 0:04:00)
@@ -71,6 +71,22 @@ is 100 by default. A stop is named after the nearest address whose radius reache
 Distances follow straight lines between readings, and a stop's ends are only known to the nearest
 reading. So a tracker that reports once a minute understates distance a little, and misses much of
 the brief idling. NOTES.md has the finer rules.
+
+### Where a parked van is
+
+If the van is seen standing with its ignition on, just before it's switched off or else just after
+it's switched on, the stop is there. Otherwise it's where the first three readings after switching
+off put it, and one stray among them doesn't move it. Beyond that, the signal may wander up to 500 m
+from that place, for any length of time, and changes no stop and no distance.
+
+The readings can't always settle it, so there are limits:
+
+- Without ignition events, a stop is at the middle of its readings. A signal that settles over 100 m
+  away for `--min-stop` is shown as a real move.
+- If the signal is already wrong on arrival, the rule above still applies. The stop can then be as
+  far off as those readings, and the trips on either side are measured to that point.
+- Readings are discarded before any of this. Where the signal leaps, the true readings beside it may
+  get the blame, and a discarded reading places no van and measures no trip.
 
 ## What's proved
 

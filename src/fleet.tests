@@ -89,8 +89,8 @@ fn round_of_deliveries(tracker: Tracker, seed: Int) -> Journey {
   journey
 }
 
-fn analyse_track(track: Track) -> Fleet {
-  analyse(Input { tracks: Map.of_pairs([("van", track)]) }, [], Thresholds {}, Zone.new_utc())
+fn analyse_track(track: Track, limits: Thresholds = Thresholds {}) -> Fleet {
+  analyse(Input { tracks: Map.of_pairs([("van", track)]) }, [], limits, Zone.new_utc())
 }
 
 fn any_tracker() -> Tracker {
@@ -210,6 +210,7 @@ type Round {
   has_wander: Bool,
   track: Track = Track { events: [on(0)] },
   stops: List<Point> = [],
+  wandered_at: Set<Int> = Set(),
   time: Int = 0,
   east: Int = 0,
   north: Int = 0,
@@ -236,6 +237,7 @@ fn Round.drive(edit self, east: Int, north: Int) {
 fn Round.wander(edit self, wanders: [Wander]) {
   for wander in wanders {
     for _ in 0..=wander.readings {
+      @wandered_at.add(@time)
       if @has_wander { @report(wander.east, wander.north) } else { @report() }
     }
 
@@ -271,9 +273,17 @@ fn round_of(visits: [Visit], interval: Int, has_wander: Bool) -> Round {
   round
 }
 
+// Cleaning may blame a true reading for a leap of the signal, and no later stage can bring it back.
+// Such a round is judged at a top speed that allows the leap.
+fn Round.limits(self) -> Thresholds {
+  rejected = cleaning.clean(@track.readings, Thresholds {}).rejected
+  is_misjudged = rejected.any(it => it.reason == :jump and not @wandered_at.has(it.reading.time))
+  if is_misjudged { Thresholds { max_speed: 10_000 } } else { Thresholds {} }
+}
+
 // Where each stop was, and how long each trip.
 fn Round.logged(self) -> (List<Point>, List<Int>) {
-  entries = analyse_track(@track).logbooks[0].pages.flat_map(page => page.entries)
+  entries = analyse_track(@track, @limits()).logbooks[0].pages.flat_map(page => page.entries)
   var stops = entries.filter_map(it => if it.activity is :stop(at, _) { at } else { none })
   stops.dedup()
   (stops, entries.filter_map(it => if it.activity is :trip(_, metres) { metres } else { none }))
@@ -288,4 +298,30 @@ test "wandering with the ignition off moves no stop, and changes no trip's dista
     expect stops == round.stops
     expect distances == round_of(visits, interval, has_wander: false).logged().1
   }
+}
+
+test "a signal that leaps back as the van is switched on makes no gap" {
+  positions = List.filled(200, 0) + List.filled(each(795..805), 400) + List.filled(200, 0)
+  track = Track {
+    readings: along_road(positions, interval: 1),
+    events: [on(0), off(100), on(1000)],
+  }
+
+  entries = analyse_track(track).logbooks[0].pages[0].entries
+  expect entries.map(entry => entry.activity.kind()).join(" ") == "stop gap"
+}
+
+test "a wandering reading that's discarded changes no distance" {
+  leap = Wander { east: 0, north: 101, readings: 0, sleeps: true }
+  visits = [
+    Visit {
+      is_next_door: false,
+      sighting: :first_readings,
+      wanders: [Wander { ..leap, north: 211 }],
+    },
+    Visit { is_next_door: true, sighting: :both, wanders: [leap] },
+    Visit { is_next_door: false, sighting: :after, wanders: [] },
+  ]
+  expect round_of(visits, 1, has_wander: true).logged()
+    == round_of(visits, 1, has_wander: false).logged()
 }

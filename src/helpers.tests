@@ -1,8 +1,11 @@
 // Builds tracks on a flat map, whose units are metres east and north of a depot.
 
 import ./geo { Point }
+import ./ignition
+import ./parking { Parking }
 import ./records { IgnitionEvent, Reading, Source }
 import ./spans { Span }
+import ./thresholds { Thresholds }
 
 pub fn degrees(east: Int, north: Int) -> (F64, F64) {
   (52.0 + F64(north) / 111_267.4, 5.0 + F64(east) / 68_678.0)
@@ -27,3 +30,8 @@ pub fn on(time: Int) -> IgnitionEvent { IgnitionEvent { time, is_on: true } }
 pub fn off(time: Int) -> IgnitionEvent { IgnitionEvent { time, is_on: false } }
 
 pub fn span(start: Int, end: Int) -> Span { Span { start, end } }
+
+// The van is switched off for each of the spans.
+pub fn parked_for(spans: [Span], readings: [Reading]) -> List<Parking> {
+  ignition.follow(spans.flat_map(it => [off(it.start), on(it.end)]), readings, Thresholds {}).parked
+}

@@ -1,12 +1,14 @@
-// Turns ignition events into the times when the engine ran, and the times when the van was parked.
+// Turns ignition events into the times when the engine ran, and when and where the van was parked.
 
-import ./geo
+import ./geo { Point }
+import ./parking { Parking, Placing }
 import ./records { IgnitionEvent, Reading, Time }
 import ./spans { Span, readings_during }
+import ./stays
 import ./thresholds { Thresholds, min_halt }
 
 // Both lists are in order of time. At any other time, the ignition tells us nothing.
-pub data Ignition { running: List<Span> = [], parked: List<Span> = [] }
+pub data Ignition { running: List<Span> = [], parked: List<Parking> = [] }
 
 // The readings have to be cleaned. The last state holds until the van's last record of any kind.
 pub fn follow(events: [IgnitionEvent], readings: [Reading], limits: Thresholds) -> Ignition {
@@ -20,27 +22,110 @@ pub fn follow(events: [IgnitionEvent], readings: [Reading], limits: Thresholds) 
     span = Span { start: change.time, end: changes.get(at + 1)?.time else last_record }
     if change.is_on {
       ignition.running.push(span)
-    } else if parked_part(span, readings, limits) is some(parked) and parked.seconds() >= min_halt {
-      ignition.parked.push(parked)
+    } else {
+      until_next_off =
+        readings_during(readings, Int.min_value(), changes.get(at + 2)?.time else last_record)
+      var from: Time? = span.start
+      while from is some(start) {
+        from = ignition.park(Span { start, end: span.end }, until_next_off, limits)
+      }
     }
   }
 
   ignition
 }
 
-// A van can move with its ignition off, if it's towed or an event was lost. Two readings in a row
-// that are far from where it was left show that, and then it's only parked until it set off.
-fn parked_part(off: Span, readings: [Reading], limits: Thresholds) -> Span? {
-  during = readings_during(readings, off.start, off.end - 1)
-  if during.is_empty() { return off }
+// Parks the van from the start of `off` for as long as it stays put. It can move with its ignition
+// off, if it's towed or an event was lost. Returns when it's parked again after that, if it is.
+fn Ignition.park(edit self, off: Span, readings: [Reading], limits: Thresholds) -> Time? {
+  // With no gap in coverage, this reaches back at least two readings.
+  since = max(off.start - 2 * limits.max_silence, @parked.last()?.span.end else Int.min_value())
+  placing = find_placing(off, since, readings, limits)
+  during = readings_during(readings, off.start, off.end)
+  if placing is not some(place) or find_departure(during, place.point, limits) is not some(far) {
+    @add(Parking { span: off, placing })
+    return none
+  }
 
-  left_at = geo.median(during.first_items(3).map(reading => reading.point))
-  for at in 1..during.size {
-    if during[at - 1..at + 1].all(it => not it.point.is_within(limits.parked_drift(), left_at)) {
-      last = try during[..at].last_where(it => it.point.is_within(limits.drift(), left_at))
-      return Span { start: off.start, end: last.time }
+  last = during[..far].last_where(it => it.point.is_within(limits.drift(), place.point))
+  if last is some(set_off) {
+    @add(Parking { span: Span { start: off.start, end: set_off.time }, placing })
+  }
+
+  // A tracker that slept through the move wakes where the van is parked now.
+  silence = during[far].time - (during.get(far - 1)?.time else off.start)
+  if silence > limits.max_silence { during[far].time } else { none }
+}
+
+// A stall only counts if the van was seen standing, since it may have been rolling.
+fn Ignition.add(edit self, found: Parking) {
+  is_standing = found.placing is some(placing) and placing.basis is :standing
+  if not found.is_stall() or is_standing and found.span.seconds() > 0 { @parked.push(found) }
+}
+
+// Two readings in a row that are far from its place show that the van left. Finds the first.
+fn find_departure(readings: [Reading], place: Point, limits: Thresholds) -> Int? {
+  for at in 1..readings.size {
+    if readings[at - 1..at + 1].all(it => not it.point.is_within(limits.parked_drift(), place)) {
+      return at - 1
     }
   }
 
-  off
+  none
+}
+
+// Where the van was left, or none if no reading says. Its ignition has been on from `since`.
+fn find_placing(off: Span, since: Int, readings: [Reading], limits: Thresholds) -> Placing? {
+  during = readings_during(readings, off.start, off.end)
+  earlier = readings_during(readings, since, off.start).reversed()
+  later = readings_during(readings, off.end, Int.max_value())
+  before = find_standing(off.start, earlier, during.first(), limits)
+
+  // The last reading may have wandered to where the van went next, so it confirms nothing against
+  // an arrival that was seen.
+  saw_arrival = readings.first() is some(it) and it.time < off.start
+  var after = find_standing(off.end, later, if saw_arrival { none } else { during.last() }, limits)
+
+  // Where it stands afterwards says nothing about where it was left, if it was towed in between.
+  if after is some(it) and find_departure(during, it.point, limits) is not none { after = none }
+
+  seen = [before, after].filter_map(it => it)
+  if (seen.first_where(it => it.is_prompt) else seen.first()) is some(standing) {
+    return Placing { point: standing.point, basis: :standing, known_at: off.start }
+  }
+
+  first = during.first_items(3)
+  known_at = try first.last()?.time
+  basis = if first.size == 3 { parking.Basis.first_readings } else { :positions }
+  Placing { point: place_of(first), basis, known_at }
+}
+
+// `is_prompt` says that the van had no time to move between this and the turn of the key.
+type Standing { point: Point, is_prompt: Bool }
+
+// Where the van stood with its ignition on, if it was seen standing when the key was turned. The
+// readings lead away from that moment, and `across` is the nearest on its other side.
+fn find_standing(
+  turned: Time,
+  readings: [Reading],
+  across: Reading?,
+  limits: Thresholds,
+) -> Standing? {
+  nearest = try readings.first()
+  last = stays.last_of_cluster(readings, parked: [], limits)
+  if (readings[last].time - nearest.time).abs() < min_halt { return none }
+
+  // If the tracker reports rarely, the van might have moved unseen, unless the next reading agrees.
+  unseen = (turned - nearest.time).abs()
+  is_confirmed = across is some(other) and not limits.are_apart(other.point, nearest.point)
+  if unseen > (if is_confirmed { limits.max_silence } else { min_halt }) { return none }
+
+  Standing { point: place_of(readings[..last + 1].first_items(3)), is_prompt: unseen <= min_halt }
+}
+
+// Three readings outvote a stray. Two can't, so then the one nearest the turn of the key counts.
+fn place_of(readings: [Reading]) -> Point {
+  require not readings.is_empty()
+
+  if readings.size < 3 { readings[0].point } else { geo.median(readings.map(it => it.point)) }
 }

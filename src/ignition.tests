@@ -1,24 +1,93 @@
-import ./helpers { along_road, off, on, reading, span }
+import ./helpers { along_road, off, on, reading, span, spot }
 
 const limits = Thresholds {}
 
+fn parked_spans(events: [IgnitionEvent], readings: [Reading]) -> List<Span> {
+  follow(events, readings, limits).parked.map(it => it.span)
+}
+
 test "events may repeat and come in any order, and the last holds until the last reading" {
   events = [off(300), on(100), on(200), off(350), on(500)]
-  expect follow(events, [reading(600, 0)], limits)
-    == Ignition { running: [span(100, 300), span(500, 600)], parked: [span(300, 500)] }
+  expect follow(events, [reading(600, 0)], limits) == Ignition {
+    running: [span(100, 300), span(500, 600)],
+    parked: [Parking { span: span(300, 500) }],
+  }
+
   expect follow([], [reading(600, 0)], limits) == Ignition {}
 }
 
 test "a stall isn't parking" {
-  expect follow([off(0), on(29), off(100), on(130)], [], limits).parked == [span(100, 130)]
+  expect parked_spans([off(0), on(29), off(100), on(130)], []) == [span(100, 130)]
 }
 
 test "a wandering signal doesn't unpark a van, and nor does one far reading" {
   readings = along_road([0, 0, 0, 200, 450, 450, 900, 100, 0], interval: 60)
-  expect follow([off(0)], readings, limits).parked == [span(0, 480)]
+  expect parked_spans([off(0)], readings) == [span(0, 480)]
 }
 
 test "a van that leaves with its ignition off is parked only until it sets off" {
   readings = along_road([0, 0, 10, 200, 600, 1000, 1400], interval: 60)
-  expect follow([off(0), on(900)], readings, limits).parked == [span(0, 120)]
+  expect parked_spans([off(0), on(900)], readings) == [span(0, 120)]
+}
+
+// Where the van is placed, given a reading a minute.
+fn place(positions: [Int], switched_off: Int, switched_on: Int) -> Point? {
+  events = [on(0), off(switched_off), on(switched_on)]
+  follow(events, along_road(positions, interval: 60), limits).parked.first()?.placing?.point
+}
+
+test "standing before outranks standing after, which outranks the first readings" {
+  expect place([0, 0, 200, 200, 200, 300, 300], 60, 300) == spot(0)
+  expect place([-600, 0, 200, 200, 200, 300, 300], 60, 300) == spot(300)
+  expect place([-600, 0, 200, 200, 200, 300, 900], 60, 300) == spot(200)
+}
+
+test "one stray among the first three readings doesn't move the van" {
+  var positions = [-600, 0, 0, 0, 300, 300, 300, 900]
+  positions[each(1..4)] = each(-400, 80, 3000)
+  expect place(positions, 60, 360) == spot(0)
+}
+
+test "of only two readings, the first places the van" {
+  expect place([-600, 0, 300, 900], 60, 120) == spot(0)
+}
+
+test "a wait in traffic isn't the stop, if the van had time to drive on unseen" {
+  expect place([0, 0, 300, 300, 300, 900], 90, 250) == spot(0)
+  expect place([0, 0, 300, 300, 300, 900], 91, 250) == spot(300)
+  expect place([0, 0, 75, 150, 150, 900], 105, 250) == spot(0)
+
+  expect place([-600, 0, 0, 0, 300, 300], 60, 210) == spot(300)
+  expect place([-600, 0, 0, 0, 300, 300], 60, 209) == spot(0)
+}
+
+test "a late sight of the van standing counts only if its arrival wasn't seen" {
+  expect place([200, 200, 200, 60, 0, 0], 0, 195) == spot(0)
+  expect place([800, 200, 200, 200, 60, 0, 0], 60, 255) == spot(200)
+
+  // The reading at 120 was discarded, and the one at 420.
+  readings = along_road([0, 0, 0, 180, 180, 180, 274, 180, 360, 360], interval: 60)
+  kept = readings.filter(it => it.time != 120 and it.time != 420)
+  parked = follow([off(0), on(120), off(180), on(420)], kept, limits).parked
+  expect parked[1].placing?.point == spot(180)
+}
+
+test "standing that's seen as the key turns outranks standing that's seen a while before" {
+  readings = [(0, 0), (60, 0), (180, 80), (240, 180), (300, 180)].map(it => reading(it.0, it.1))
+  expect follow([off(120), on(240)], readings, limits).parked[0].placing?.point == spot(180)
+}
+
+test "the 500 m are measured from where the van stood" {
+  readings = along_road([0, 0, 450, 450, 450, -450, -450, 0], interval: 60)
+  expect parked_spans([off(60), on(420)], readings) == [span(60, 420)]
+}
+
+test "a towed van wasn't left where it stands afterwards" {
+  expect place([-600, 0, 0, 0, 600, 600, 600, 600], 60, 360) == spot(0)
+}
+
+test "a van that's moved while its tracker sleeps is parked where it wakes" {
+  readings = along_road([0, 0, 0, 0, 0]) + [3600, 7200, 10_800].map(time => reading(time, 3000))
+  expect follow([off(45)], readings, limits).parked.map(it => (it.span, it.placing?.point))
+    == [(span(3600, 10_800), some(spot(3000)))]
 }

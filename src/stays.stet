@@ -1,12 +1,19 @@
 // Finds where a van stood still. A stay is either a stop, or a halt that's part of a trip.
 
 import ./geo { Mean, Point }
+import ./parking { Basis, Parking }
 import ./records { Reading }
 import ./spans { Span, readings_during }
 import ./thresholds { Thresholds, min_halt }
 
-// `support` is the number of readings that the centre was worked out from.
-pub data Stay { span: Span, centre: Point, support: Int, is_parked: Bool = false }
+// `support` is the number of readings behind the centre, which counts if nothing better places it.
+pub data Stay {
+  span: Span,
+  centre: Point,
+  support: Int,
+  basis: Basis = :positions,
+  is_parked: Bool = false,
+}
 
 // Switching off makes a stop of any stay. Otherwise it has to outlast a wait in traffic.
 pub fn Stay.is_stop(self, limits: Thresholds) -> Bool {
@@ -17,7 +24,9 @@ pub fn Stay.is_stop(self, limits: Thresholds) -> Bool {
 pub fn Stay.absorb(edit self, later: Stay) {
   @span = Span { start: @span.start, end: max(@span.end, later.span.end) }
   @is_parked = @is_parked or later.is_parked
-  if later.support > @support { (@centre, @support) = (later.centre, later.support) }
+  if later.basis.outranks(@basis) or (@basis is :positions and later.support > @support) {
+    (@centre, @support, @basis) = (later.centre, later.support, later.basis)
+  }
 }
 
 // Whether the van really left between this stay and a later one. One reading can't show that.
@@ -28,10 +37,11 @@ pub fn Stay.leaves_before(self, later: Stay, readings: [Reading], limits: Thresh
 }
 
 // Returns the stays in order of time, with some time between each and the next. The readings have
-// to be cleaned, with no gap in coverage, and to span all of `parked`.
-pub fn find(readings: [Reading], parked: [Span], limits: Thresholds) -> List<Stay> {
-  seen = clusters(readings, limits)
-  pieces = seen + parked.map(span => join_neighbours(parked_stay(span, readings), seen, readings))
+// to be cleaned and steadied, with no gap in coverage.
+pub fn find(readings: [Reading], parked: [Parking], limits: Thresholds) -> List<Stay> {
+  seen = clusters(readings, parked, limits)
+  pieces =
+    seen + parked_stays(readings, parked, limits).map(it => join_neighbours(it, seen, readings))
 
   var stays = List<Stay>()
   for piece in pieces.sorted_by(piece => piece.span.start) {
@@ -61,15 +71,37 @@ fn find_continued(stays: [Stay], piece: Stay, readings: [Reading], limits: Thres
   none
 }
 
-fn parked_stay(span: Span, readings: [Reading]) -> Stay {
+// A stay for each part of a parking that the readings span.
+fn parked_stays(readings: [Reading], parked: [Parking], limits: Thresholds) -> List<Stay> {
+  last = readings.last() else return []
+  covered = Span { start: readings[0].time, end: last.time }
+  var stays = List<Stay>()
+  for parking in parked[parked.partition_point(it => it.span.end <= covered.start)..] {
+    span = covered.shared_with(parking.span) else break
+    stay = Stay { ..stay_during(span, readings), is_parked: not parking.is_stall() }
+
+    // If the tracker slept and woke somewhere else, only one side of that gap is at the place.
+    if stay.is_parked
+        and parking.placing is some(placing)
+        and stay.centre.is_within(limits.parked_drift(), placing.point) {
+      stays.push(Stay { ..stay, centre: placing.point, basis: placing.basis })
+    } else {
+      stays.push(stay)
+    }
+  }
+
+  stays
+}
+
+fn stay_during(span: Span, readings: [Reading]) -> Stay {
   during = readings_during(readings, span.start, span.end)
-  if not during.is_empty() { return Stay { ..stay_of(during), span, is_parked: true } }
+  if not during.is_empty() { return Stay { ..stay_of(during), span } }
 
   // The tracker slept, so the best guess is the reading with the least driving in between.
   next = readings.partition_point(reading => reading.time < span.start)
   (before, after) = (readings[next - 1], readings[next])
   nearest = if span.start - before.time <= after.time - span.end { before } else { after }
-  Stay { span, centre: nearest.point, support: 0, is_parked: true }
+  Stay { span, centre: nearest.point, support: 0 }
 }
 
 // If the van was seen standing just before it was switched off, or just after it was switched on,
@@ -101,10 +133,10 @@ fn stay_of(readings: [Reading]) -> Stay {
 }
 
 // The stays that the positions show by themselves.
-fn clusters(readings: [Reading], limits: Thresholds) -> List<Stay> {
+fn clusters(readings: [Reading], parked: [Parking], limits: Thresholds) -> List<Stay> {
   var stays = List<Stay>(), first = 0
   while first < readings.size {
-    last = first + last_of_cluster(readings[first..], limits)
+    last = first + last_of_cluster(readings[first..], parked, limits)
     if readings[last].time - readings[first].time >= min_halt {
       stays.push(stay_of(readings[first..last + 1]))
       first = last + 1
@@ -117,18 +149,21 @@ fn clusters(readings: [Reading], limits: Thresholds) -> List<Stay> {
 }
 
 // Grows a cluster from the first reading, until two in a row are clearly somewhere else. Returns
-// the position of the last reading that was close to its centre.
-fn last_of_cluster(readings: [Reading], limits: Thresholds) -> Int {
+// the position of the last reading that was close to its centre. Once the van is parked, that's its
+// place, so that where the cluster ends doesn't depend on how many readings were kept meanwhile.
+pub fn last_of_cluster(readings: [Reading], parked: [Parking], limits: Thresholds) -> Int {
   var mean = Mean.new(readings[0].point), last = 0, was_apart = false
+  var place = parking.placing_at(readings[0].time, parked)?.point
   for at in 1..readings.size {
     point = readings[at].point
-    centre = mean.point()
+    centre = place else mean.point()
     is_apart = limits.are_apart(point, centre)
     if is_apart and was_apart { break }
 
     was_apart = is_apart
     if point.is_within(limits.drift(), centre) {
       mean.add(point)
+      place = parking.placing_at(readings[at].time, parked)?.point else place
       last = at
     }
   }

@@ -1,9 +1,14 @@
-import ./helpers { along_road, reading, span, spot }
+import ./helpers { along_road, parked_for, reading, span, spot }
 
 const limits = Thresholds {}
 
-fn spans_of(positions: [Int], parked: [Span] = []) -> List<Span> {
-  find(along_road(positions), parked, limits).map(stay => stay.span)
+fn spans_of(positions: [Int]) -> List<Span> {
+  find(along_road(positions), [], limits).map(stay => stay.span)
+}
+
+fn find_parked(readings: [Reading], off: Span) -> List<Stay> {
+  parked = parked_for([off], readings)
+  find(parking.steadied(readings, parked, limits), parked, limits)
 }
 
 test "a van that keeps moving has no stays" {
@@ -27,14 +32,14 @@ test "a round trip ends a stay" {
 
 test "a parked van stays put, however its signal wanders" {
   positions = [0, 0, 0, 0, 200, 200, 200, 200, -300, 400, 0, 0, 0]
-  stays = find(along_road(positions), [span(5, 115)], limits)
-  expect stays.map(stay => (stay.span, stay.centre)) == [(span(0, 115), spot(0))]
+  stays = find_parked(along_road(positions), span(5, 115))
+  expect stays.map(stay => (stay.span, stay.centre)) == [(span(0, 120), spot(0))]
 }
 
 test "a van whose tracker slept is placed by the nearest reading in time" {
   readings = [reading(0, 0), reading(1000, 300)]
-  expect find(readings, [span(5, 960)], limits)[0].centre == spot(0)
-  expect find(readings, [span(40, 995)], limits)[0].centre == spot(300)
+  expect find_parked(readings, span(5, 960))[0].centre == spot(0)
+  expect find_parked(readings, span(40, 995))[0].centre == spot(300)
 }
 
 test "a stay is a stop after three minutes, or once the ignition is off" {

@@ -1,6 +1,7 @@
 // Cuts one van's readings into trips and stops. Whatever time is left over is a gap.
 
 import ./geo { Point }
+import ./parking { Parking }
 import ./records { Reading }
 import ./spans { Span, readings_during }
 import ./stays { Stay }
@@ -15,7 +16,7 @@ pub data Segment { span: Span, from: Point, to: Point, trip: Trip? = none }
 pub fn cut(
   readings: [Reading],
   breaks: Set<Int>,
-  parked: [Span],
+  parked: [Parking],
   limits: Thresholds,
 ) -> List<Segment> {
   // A van that never leaves its spot has no trip and so no distance, even with one stray reading.
@@ -23,10 +24,27 @@ pub fn cut(
     if stands_still(readings, stray, limits) { result.all(segment => segment.trip is none) }
   }
 
+  steady = parking.steadied(readings, parked, limits)
+  cut_steadied(steady, parking.witnesses(readings, parked), breaks, parked, limits)
+}
+
+// Neither `readings` nor `witnesses` says where a parked van's signal went.
+fn cut_steadied(
+  readings: [Reading],
+  witnesses: [Reading],
+  breaks: Set<Int>,
+  parked: [Parking],
+  limits: Thresholds,
+) -> List<Segment> {
+  claim every stray: Int {
+    if stands_still(witnesses, stray, limits) { result.all(segment => segment.trip is none) }
+  }
+
+  off = parked.map(it => it.span)
   var segments = List<Segment>(), first = 0
   for end in 1..readings.size + 1 {
-    if end == readings.size or is_gap(readings[end - 1], readings[end], breaks, parked, limits) {
-      segments.append(cut_stretch(readings[first..end], parked, limits))
+    if end == readings.size or is_gap(readings[end - 1], readings[end], breaks, off, limits) {
+      segments.append(cut_stretch(readings[first..end], witnesses, parked, limits))
       first = end
     }
   }
@@ -43,7 +61,10 @@ fn is_gap(
   limits: Thresholds,
 ) -> Bool {
   silence = Span { start: before.time, end: after.time }
-  if breaks.has(after.time) and silence.seconds_in(parked) < silence.seconds() { return true }
+
+  // A jump back to where the van was parked is no jump, once its readings are steadied.
+  is_break = breaks.has(after.time) and before.point.distance(after.point) > limits.wander()
+  if is_break and silence.seconds_in(parked) < silence.seconds() { return true }
   if silence.seconds() <= limits.max_silence { return false }
   if silence.seconds() > max_silent_days * 86_400 { return true }
 
@@ -53,21 +74,26 @@ fn is_gap(
 }
 
 // Cuts a stretch of readings that has no gap in coverage.
-fn cut_stretch(readings: [Reading], parked: [Span], limits: Thresholds) -> List<Segment> {
+fn cut_stretch(
+  readings: [Reading],
+  witnesses: [Reading],
+  parked: [Parking],
+  limits: Thresholds,
+) -> List<Segment> {
   require not readings.is_empty()
   claim every stray: Int {
-    if stands_still(readings, stray, limits) { result.all(segment => segment.trip is none) }
+    if stands_still(witnesses, stray, limits) { result.all(segment => segment.trip is none) }
   }
 
   (first, last) = (readings[0], readings[readings.size - 1])
-  found = stays.find(readings, Span { start: first.time, end: last.time }.parts_of(parked), limits)
+  found = stays.find(readings, parked, limits)
   halts = found.filter(stay => not stay.is_stop(limits))
   stops = found.filter(stay => stay.is_stop(limits))
 
   // The stretch's two ends stand in for stops, since coverage can begin or end on the road.
   var segments = List<Segment>(), here = instant(first)
   for next in stops + [instant(last)] {
-    if find_trip(here, next, readings, halts, limits) is some(trip) {
+    if find_trip(here, next, witnesses, halts, limits) is some(trip) {
       add_if_stop(here, limits, edit segments)
       span = Span { start: here.span.end, end: next.span.start }
       segments.push(Segment { span, from: here.centre, to: next.centre, trip })

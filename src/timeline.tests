@@ -1,10 +1,10 @@
 import ./cleaning
-import ./helpers { along_road, reading, span }
+import ./helpers { along_road, parked_for, reading, span }
 
 const limits = Thresholds {}
 
 fn describe(readings: [Reading], parked: [Span] = []) -> List<Text> {
-  cut(readings, Set(), parked, limits).map(segment => {
+  cut(readings, Set(), parked_for(parked, readings), limits).map(segment => {
     times = "{segment.span.start}-{segment.span.end}"
     if segment.trip is some(trip) {
       "trip {times} {trip.metres_during(segment.span)} m"
@@ -69,6 +69,15 @@ test "a trip ends exactly where its stop is" {
 test "a signal that sits in the wrong place while the ignition is off makes no trip" {
   readings = along_road(stand(0, 300) + stand(each(101, 400), 900) + stand(0, 300))
   expect describe(readings, [span(305, 1215)]) == ["stop 0-1520"]
+}
+
+test "wandering during a stall adds no distance, and a stall makes no stop" {
+  halt = stand(600, 40) + [340, 340] + stand(600, 40)
+  expect describe(along_road(stand(0, 200) + [300] + halt + [900] + stand(1200, 200)), [
+    span(265, 285),
+  ]) == ["stop 0-200", "trip 200-350 1200 m", "stop 350-550"]
+  expect describe(along_road(stand(0, 300) + [-250, -250] + stand(0, 290)), [span(305, 325)])
+    == ["stop 0-620"]
 }
 
 test "a stray at either end of the coverage isn't backed up by a parked van's drift" {

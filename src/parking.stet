@@ -1,0 +1,51 @@
+// A van that's switched off has one place. This keeps its wandering signal from every later stage.
+
+import ./geo { Point }
+import ./records { Reading, Time }
+import ./spans { Span }
+import ./thresholds { Thresholds, min_halt }
+
+// What a position rests on, from the weakest to the strongest.
+pub type Basis =
+  | positions       // Whatever readings there are.
+  | first_readings  // The first three after the van was switched off.
+  | standing        // The van stood there with its ignition on.
+
+pub fn Basis.outranks(self, other: Basis) -> Bool { Int(self) > Int(other) }
+
+// No reading that's taken with the ignition off after `known_at` has a say in the point.
+pub data Placing { point: Point, basis: Basis, known_at: Time }
+
+// There's no placing if the tracker slept throughout, and the van wasn't seen standing.
+pub data Parking { span: Span, placing: Placing? = none }
+
+// The engine was off too briefly to make a stop.
+pub fn Parking.is_stall(self) -> Bool { @span.seconds() < min_halt }
+
+// Moves each reading of a parked van to its place. One that's too far off to be drift is left,
+// since it may show that a sleeping tracker woke somewhere else. `parked` has to be in order of
+// time.
+pub fn steadied(readings: [Reading], parked: [Parking], limits: Thresholds) -> List<Reading> {
+  readings.map(reading => {
+    if placing_at(reading.time, parked) is some(placing)
+        and reading.point.is_within(limits.parked_drift(), placing.point) {
+      Reading { ..reading, point: placing.point }
+    } else {
+      reading
+    }
+  })
+}
+
+// The readings that may show a trip. Steadied ones can't, or one stray could count as several.
+pub fn witnesses(readings: [Reading], parked: [Parking]) -> List<Reading> {
+  readings.filter(reading => not is_placed_before(reading.time, parked))
+}
+
+fn is_placed_before(time: Time, parked: [Parking]) -> Bool {
+  placing_at(time, parked) is some(placing) and placing.known_at < time
+}
+
+pub fn placing_at(time: Time, parked: [Parking]) -> Placing? {
+  parking = try parked.get(parked.partition_point(it => it.span.end <= time))
+  if parking.span.start <= time { parking.placing } else { none }
+}
