@@ -5,7 +5,7 @@ import random
 import ./helpers { along_road, off, on, reading, spot }
 import ./geo { Point }
 import ./logbook { Totals }
-import ./records { Track }
+import ./records { IgnitionEvent, Track }
 
 type Tracker { interval: Int, sleeps: Bool, reports_ignition: Bool }
 
@@ -324,4 +324,30 @@ test "a wandering reading that's discarded changes no distance" {
   ]
   expect round_of(visits, 1, has_wander: true).logged()
     == round_of(visits, 1, has_wander: false).logged()
+}
+
+// The stops and distances, given a reading a minute along one road.
+fn logged_along(positions: [Int], events: [IgnitionEvent]) -> (List<Point>, List<Int>) {
+  track = Track { readings: along_road(positions, interval: 60), events }
+  Round { interval: 60, has_wander: true, track }.logged()
+}
+
+test "a signal that's astray when the van is towed adds no stop and no distance" {
+  wander = [0, 0, 0, 0, -75] + List.filled(20, -150)
+  expect logged_along(wander + [600, 1200, 1800, 1800, 1800, 1800], [on(0), off(120)])
+    == ([spot(0), spot(1800)], [1800])
+}
+
+test "a lost event doesn't let the signal wander at the next stop" {
+  visit = [1800, 1800, 1800, 1875] + List.filled(20, 1950) + [1875, 1800, 1800, 1800]
+  positions = [0, 0, 0, 0, 600, 1200] + visit + [2400, 3000, 3000, 3000, 3000]
+  expect logged_along(positions, [off(0), off(480), on(1860)])
+    == ([spot(0), spot(1800), spot(3000)], [1800, 1200])
+}
+
+test "turning the key for a moment doesn't move the van to where its signal is" {
+  wander = List.filled(11, 300) + List.filled(11, -300)
+  positions = [0, 0, 0, 0] + wander + [0, 600, 1200, 1200, 1200, 1200]
+  expect logged_along(positions, [on(0), off(120), on(605), off(615), on(1560)])
+    == ([spot(0), spot(1200)], [1200])
 }
