@@ -198,6 +198,8 @@ type Astray = Int where -350 <= it <= 350
 type Wander { east: Astray, north: Astray, readings: u8, sleeps: Bool }
 type Wanders = List<Wander> where it.size <= 5
 
+type Blip = Int where 1 <= it < 30
+
 // What shows where the van is: it stands with the ignition on, or else its first readings do.
 type Sighting = before | after | both | first_readings
 
@@ -297,6 +299,60 @@ test "wandering with the ignition off moves no stop, and changes no trip's dista
     (stops, distances) = round.logged()
     expect stops == round.stops
     expect distances == round_of(visits, interval, has_wander: false).logged().1
+  }
+}
+
+// The signal rests somewhere for over three minutes, and is still there at the end.
+fn Round.rest_astray(edit self, east: Int, north: Int) {
+  for _ in 0..240 / @interval {
+    @wandered_at.add(@time)
+    @report(east, north)
+  }
+}
+
+test "nor does it around a van that leaves with its ignition off" (
+  first: Wanders,
+  rest: (Astray, Astray),
+  second: Wanders,
+) {
+  for interval in [1, 10, 60] {
+    var round = Round { interval, has_wander: true }
+    round.stand(300)
+    round.track.events.push(off(round.time))
+    round.report()
+    round.wander(first)
+    round.rest_astray(rest.0, rest.1)
+    round.east += 10 * interval
+    round.drive(1800 - round.east, 0)
+
+    round.stand(120)
+    round.track.events.push(off(round.time))
+    round.stand(180)
+    round.wander(second)
+    expect round.logged() == ([spot(0), spot(1800)], [1800])
+  }
+}
+
+test "nor if the key is turned for a moment in the middle of it" (
+  first: Wanders,
+  rest: (Astray, Astray),
+  second: Wanders,
+  seconds_on: Blip,
+) {
+  for interval in [1, 10, 60] {
+    var round = Round { interval, has_wander: true }
+    round.stand(300)
+    round.track.events.push(off(round.time))
+    round.report()
+    round.wander(first)
+    round.track.events += [on(round.time + 125), off(round.time + 125 + seconds_on)]
+    round.rest_astray(rest.0, rest.1)
+    round.wander(second)
+
+    round.track.events.push(on(round.time))
+    round.drive(1800, 0)
+    round.stand(300)
+    expect round.logged() == ([spot(0), spot(1800)], [1800])
   }
 }
 
