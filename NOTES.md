@@ -3,6 +3,9 @@
 ## Open questions
 - **Which place holds, if a van stands in one spot before it's switched off and in another after?**
   Assumed the first, as long as the signal stayed within 500 m of it. So a tow of less is no trip.
+- **Is a towed van parked where it's put down?** Assumed not, unless it reports `off` again or its
+  tracker slept, since it can't be told from a van that's driving with a lost `on`. So wandering
+  there can still look like a move.
 
 ## Rules that must always hold
 1. Every second of a van's day is in exactly one trip, stop or gap.
@@ -50,8 +53,13 @@ Parked vans
 - Under 30 seconds with the ignition off is a stall. Wandering during one is ignored only if the van
   is seen standing.
 - Two readings in a row over 500 m from its place mean that the van was towed or an event was lost.
-  Positions alone then decide until the next `on`, unless the tracker slept through the move. In that
-  case the van is parked where it wakes.
+  Positions alone then decide until the next `on`, with two exceptions. If the tracker slept through
+  the move, the van is parked where it wakes. If it reports `off` again, it's parked from the last
+  such event, as long as that's `--min-stop` before the `on`.
+- Such a van set off when it was last within 50 m of its place. But if its signal then got no further
+  for `--min-stop`, or took over `--max-silence` to leave the 500 m, all of that was wandering.
+- If the ignition is on for under 30 seconds, and the readings around that agree to within 10 m, the
+  van is still parked at the same place.
 
 Gaps
 - The time before a van's first kept reading and after its last is a gap, whatever the ignition says.

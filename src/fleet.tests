@@ -288,7 +288,15 @@ fn Round.logged(self) -> (List<Point>, List<Int>) {
   entries = analyse_track(@track, @limits()).logbooks[0].pages.flat_map(page => page.entries)
   var stops = entries.filter_map(it => if it.activity is :stop(at, _) { at } else { none })
   stops.dedup()
-  (stops, entries.filter_map(it => if it.activity is :trip(_, metres) { metres } else { none }))
+
+  // Midnight splits a trip into two entries.
+  var distances = List<Int>()
+  for run in entries.chunks_by(it => it.activity.kind()) {
+    parts = run.filter_map(it => if it.activity is :trip(_, metres) { metres } else { none })
+    if not parts.is_empty() { distances.push(parts.sum()) }
+  }
+
+  (stops, distances)
 }
 
 test "wandering with the ignition off moves no stop, and changes no trip's distance" (
@@ -310,7 +318,7 @@ fn Round.rest_astray(edit self, east: Int, north: Int) {
   }
 }
 
-test "nor does it around a van that leaves with its ignition off" (
+test "wandering changes nothing around a van that leaves with its ignition off" (
   first: Wanders,
   rest: (Astray, Astray),
   second: Wanders,
@@ -333,7 +341,7 @@ test "nor does it around a van that leaves with its ignition off" (
   }
 }
 
-test "nor if the key is turned for a moment in the middle of it" (
+test "wandering changes nothing if the key is turned for a moment meanwhile" (
   first: Wanders,
   rest: (Astray, Astray),
   second: Wanders,

@@ -12,9 +12,10 @@ pub data Ignition { running: List<Span> = [], parked: List<Parking> = [] }
 
 // The readings have to be cleaned. The last state holds until the van's last record of any kind.
 pub fn follow(events: [IgnitionEvent], readings: [Reading], limits: Thresholds) -> Ignition {
-  var changes = events.sorted_by(event => event.time)
-  last_event = changes.last()?.time else return Ignition {}
+  in_order = events.sorted_by(event => event.time)
+  last_event = in_order.last()?.time else return Ignition {}
   last_record: Time = max(last_event, readings.last()?.time else last_event)
+  var changes = copy in_order
   changes.dedup_by(event => event.is_on)
 
   var ignition = Ignition {}
@@ -25,9 +26,11 @@ pub fn follow(events: [IgnitionEvent], readings: [Reading], limits: Thresholds) 
     } else {
       until_next_off =
         readings_during(readings, Int.min_value(), changes.get(at + 2)?.time else last_record)
+      said_off = in_order[..in_order.partition_point(it => it.time < span.end)].last()?.time
       var from: Time? = span.start
       while from is some(start) {
-        from = ignition.park(Span { start, end: span.end }, until_next_off, limits)
+        from =
+          ignition.park(Span { start, end: span.end }, said_off else start, until_next_off, limits)
       }
     }
   }
@@ -37,24 +40,63 @@ pub fn follow(events: [IgnitionEvent], readings: [Reading], limits: Thresholds) 
 
 // Parks the van from the start of `off` for as long as it stays put. It can move with its ignition
 // off, if it's towed or an event was lost. Returns when it's parked again after that, if it is.
-fn Ignition.park(edit self, off: Span, readings: [Reading], limits: Thresholds) -> Time? {
-  // With no gap in coverage, this reaches back at least two readings.
-  since = max(off.start - 2 * limits.max_silence, @parked.last()?.span.end else Int.min_value())
-  placing = find_placing(off, since, readings, limits)
+// `said_off` is the time of the last event in `off`.
+fn Ignition.park(
+  edit self,
+  off: Span,
+  said_off: Time,
+  readings: [Reading],
+  limits: Thresholds,
+) -> Time? {
+  whole = @parking_for(off, readings, limits)
   during = readings_during(readings, off.start, off.end)
-  if placing is not some(place) or find_departure(during, place.point, limits) is not some(far) {
-    @add(Parking { span: off, placing })
+  if whole.placing?.point is not some(place)
+      or find_departure(during, place, limits) is not some(far) {
+    @add(whole)
     return none
   }
 
-  last = during[..far].last_where(it => it.point.is_within(limits.drift(), place.point))
-  if last is some(set_off) {
-    @add(Parking { span: Span { start: off.start, end: set_off.time }, placing })
+  if find_setting_off(during[..far], place, limits) is some(end) {
+    @add(Parking { ..whole, span: Span { start: whole.span.start, end } })
   }
 
   // A tracker that slept through the move wakes where the van is parked now.
-  silence = during[far].time - (during.get(far - 1)?.time else off.start)
-  if silence > limits.max_silence { during[far].time } else { none }
+  moved_at = during[far].time
+  if moved_at - (during.get(far - 1)?.time else off.start) > limits.max_silence { return moved_at }
+
+  // If it was the `on` that was lost, the van says `off` again at its next stop. But a tracker may
+  // also repeat its state along the way, so this goes by the last `off`, and only for a long stop.
+  if said_off > off.start and said_off >= moved_at and off.end - said_off >= limits.min_stop {
+    said_off
+  } else {
+    none
+  }
+}
+
+// The parking that `off` is, if the van stays put.
+fn Ignition.parking_for(self, off: Span, readings: [Reading], limits: Thresholds) -> Parking {
+  // With no gap in coverage, this reaches back at least two readings.
+  since = max(off.start - 2 * limits.max_silence, @parked.last()?.span.end else Int.min_value())
+  placing = find_placing(off, since, readings, limits)
+  if @parked.last() is not some(last) or not goes_on(last, off, readings, limits) {
+    return Parking { span: off, placing }
+  }
+
+  is_better = placing is some(new) and new.basis.outranks(last.placing?.basis else :positions)
+  Parking {
+    span: Span { start: last.span.end, end: off.end },
+    placing: if is_better { placing } else { last.placing else placing },
+  }
+}
+
+// Whether the key was only turned for a moment since `last`, and no reading shows the van stir.
+fn goes_on(last: Parking, off: Span, readings: [Reading], limits: Thresholds) -> Bool {
+  if last.is_stall() or off.start - last.span.end >= min_halt { return false }
+
+  from = readings_during(readings, last.span.end - min_halt, last.span.end).last()?.time
+  to = readings_during(readings, off.start, off.start + min_halt).first()?.time
+  seen = readings_during(readings, from else last.span.end, to else off.start)
+  seen.all(it => it.point.is_within(limits.drift() / 5, seen[0].point))
 }
 
 // A stall only counts if the van was seen standing, since it may have been rolling.
@@ -72,6 +114,23 @@ fn find_departure(readings: [Reading], place: Point, limits: Thresholds) -> Int?
   }
 
   none
+}
+
+// When a van set off with its ignition off, given its readings until it was far from its place.
+fn find_setting_off(readings: [Reading], place: Point, limits: Thresholds) -> Time? {
+  last = try readings.last()
+  at_place = readings.find_last_where(it => it.point.is_within(limits.drift(), place))
+  away = readings[(at_place else -1) + 1..]
+
+  // A signal that gets no further in the time of a stop is wandering, so none of it is the route.
+  wanders = away.any(it => {
+    readings_during(away, Int.min_value(), it.time - limits.min_stop).last() is some(earlier)
+      and it.point.distance(place) <= earlier.point.distance(place) + limits.drift()
+  })
+
+  // So is one that takes longer than any silence, as when the tracker slept and woke nearby.
+  is_slow = last.time - readings[at_place else 0].time > limits.max_silence
+  if wanders or is_slow { last.time } else { readings[try at_place].time }
 }
 
 // Where the van was left, or none if no reading says. Its ignition has been on from `since`.

@@ -91,3 +91,31 @@ test "a van that's moved while its tracker sleeps is parked where it wakes" {
   expect follow([off(45)], readings, limits).parked.map(it => (it.span, it.placing?.point))
     == [(span(3600, 10_800), some(spot(3000)))]
 }
+
+test "a slow tow, or a red light after a lost event, is still part of the trip" {
+  road = each([100, 200, 300, 400, 490, 600, 700], [300, 300, 300, 300, 600, 900, 1200])
+  readings = along_road([0, 0, 0] + road, interval: 50)
+  expect parked_spans([off(0)], readings) == [span(0, 100)]
+}
+
+test "a tracker that wakes nearby was parked until then, even if the van drives off" {
+  woken = [(3600, 100), (3660, 700), (3720, 1300)].map(it => reading(it.0, it.1))
+  expect parked_spans([off(0)], along_road([0, 0, 0]) + woken) == [span(0, 3600)]
+}
+
+test "a tracker that says off on every row isn't parked along the way" {
+  readings = along_road([0, 0, 0, 300, 600, 900, 900, 1200, 1200, 1200], interval: 60)
+  expect parked_spans(readings.map(it => off(it.time)), readings) == [span(0, 120)]
+}
+
+test "a key that's turned for a moment while the tracker sleeps doesn't move the van" {
+  readings = along_road([0, 0, 0, 0]) + [3600, 3610, 3620].map(time => reading(time, 300))
+  parked = follow([off(30), on(1000), off(1010)], readings, limits).parked
+  expect parked.map(it => it.placing?.point) == [some(spot(0)), some(spot(0))]
+}
+
+test "a quick hop to the next door is parked afresh" {
+  readings = along_road([0, 0, 0, 0, 0, 20, 40, 40, 40, 40])
+  parked = follow([off(0), on(40), off(60)], readings, limits).parked
+  expect parked.map(it => it.placing?.point) == [some(spot(0)), some(spot(40))]
+}
