@@ -100,6 +100,9 @@ These hold for every input. The distances are those at the default settings.
 - If all of a van's kept readings but one are within 100 m of each other, it has no trip, and so no
   distance. Each single trip is held to the same rule, over the readings that it's judged by.
   Choosing those, from the stop before it to the stop after, is only tested.
+- Given when and where a van is parked, moving its later readings anywhere within 500 m of that place
+  changes none of its trips and stops: no distance, position or time. Working out when and where it's
+  parked is only tested, and so is the effect of wandering on which readings are discarded.
 - Cleaning loses no position and invents none: each is kept, or rejected with a reason. Reading the
   files and printing the list are only tested.
 - Each kept reading is within the van's reach of the one before it, at the top speed plus the drift.
@@ -110,7 +113,8 @@ The proofs take as given the formulas for distance and reach, which are tested.
 
 ## What's only tested
 
-Which readings get the blame for a jump, telling stops from halts, that drift during a stop adds no
-distance to the trips around it, the distances and idling times themselves, the clustering of
-places, and all of the output. Besides examples, the tests compare whole logbooks with imaginary
-journeys whose truth is known, and run a month of ten vans through the built program.
+Which readings get the blame for a jump, telling stops from halts, that a stop is where the van stood,
+that drift with the ignition on adds no distance, the distances and idling times themselves, the
+clustering of places, and all of the output. Besides examples, the tests compare whole logbooks with
+imaginary journeys whose truth is known, some with a signal that wanders at random while the van is
+parked, and run a month of ten vans through the built program.

@@ -49,3 +49,33 @@ pub fn placing_at(time: Time, parked: [Parking]) -> Placing? {
   parking = try parked.get(parked.partition_point(it => it.span.end <= time))
   if parking.span.start <= time { parking.placing } else { none }
 }
+
+// The two are the same, except for where the signal went once a parked van's place was known.
+pub spec fn differ_by_wandering(
+  a: [Reading],
+  b: [Reading],
+  parked: [Parking],
+  limits: Thresholds,
+) -> Bool {
+  a.size == b.size and every at in 0..a.size {
+    a[at] == b[at]
+      or a[at].time == b[at].time
+        and a[at].source == b[at].source
+        and placing_at(a[at].time, parked) is some(placing)
+        and placing.known_at < a[at].time
+        and a[at].point.is_within(limits.parked_drift(), placing.point)
+        and b[at].point.is_within(limits.parked_drift(), placing.point)
+  }
+}
+
+pub proof fn wandering_is_hidden(
+  a: [Reading],
+  b: [Reading],
+  parked: [Parking],
+  limits: Thresholds,
+) {
+  require differ_by_wandering(a, b, parked, limits)
+
+  claim steadied(a, parked, limits) == steadied(b, parked, limits)
+  claim witnesses(a, parked) == witnesses(b, parked)
+}

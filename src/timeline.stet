@@ -153,3 +153,19 @@ fn is_only_drift(here: Stay, next: Stay, readings: [Reading], limits: Thresholds
   next.centre.is_within(limits.wander(), here.centre)
     and not here.leaves_before(next, readings, limits)
 }
+
+// Once a van's place is known, a signal that wanders while it's switched off changes nothing: no
+// trip's distance, and no stop's position or times.
+pub proof fn wandering_changes_nothing(
+  a: [Reading],
+  b: [Reading],
+  breaks: Set<Int>,
+  parked: [Parking],
+  limits: Thresholds,
+) {
+  require parking.differ_by_wandering(a, b, parked, limits)
+
+  claim cut(a, breaks, parked, limits) == cut(b, breaks, parked, limits)
+
+  parking.wandering_is_hidden(a, b, parked, limits)
+}
