@@ -54,12 +54,12 @@ Parked vans
   is seen standing.
 - Two readings in a row over 500 m from its place mean that the van was towed or an event was lost.
   Positions alone then decide until the next `on`, with two exceptions. If the tracker slept through
-  the move, the van is parked where it wakes. If it reports `off` again, it's parked from the last
+  the move, the van is parked where it wakes, if it stays. If it reports `off` again, it's parked from the last
   such event, as long as that's `--min-stop` before the `on`.
 - Such a van set off when it was last within 50 m of its place. But if its signal then got no further
   for `--min-stop`, or took over `--max-silence` to leave the 500 m, all of that was wandering.
-- If the ignition is on for under 30 seconds, and the readings around that agree to within 10 m, the
-  van is still parked at the same place.
+- If the ignition is on for under 30 seconds, and the van is still parked at the same place, unless the
+  readings in that time and the nearest within a minute on each side differ by over 10 m.
 
 Gaps
 - The time before a van's first kept reading and after its last is a gap, whatever the ignition says.

@@ -85,6 +85,8 @@ The readings can't always settle it, so there are limits:
   away for `--min-stop` is shown as a real move.
 - If the signal is already wrong on arrival, the rule above still applies. The stop can then be as
   far off as those readings, and the trips on either side are measured to that point.
+- If a tracker reports only every 30 seconds or less often, a wait in traffic within 30 seconds of
+  the turn of the key can be taken for where the van stood.
 - If a van leaves with its ignition off, wandering in the last `--min-stop` before that can be taken
   for the start of the trip, and a real stop within the first 500 m is taken for wandering. Where a
   towed van is put down, its positions alone decide, unless it reports `off` again.

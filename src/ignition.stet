@@ -56,13 +56,14 @@ fn Ignition.park(
     return none
   }
 
-  if find_setting_off(during[..far], place, limits) is some(end) {
+  if find_setting_off(off.start, during[..far], place, limits) is some(end) {
     @add(Parking { ..whole, span: Span { start: whole.span.start, end } })
   }
 
-  // A tracker that slept through the move wakes where the van is parked now.
+  // A tracker that slept through the move may wake where the van is parked now.
   moved_at = during[far].time
-  if moved_at - (during.get(far - 1)?.time else off.start) > limits.max_silence { return moved_at }
+  slept = moved_at - (during.get(far - 1)?.time else off.start) > limits.max_silence
+  if slept and stays_put(during[far..], limits) { return moved_at }
 
   // If it was the `on` that was lost, the van says `off` again at its next stop. But a tracker may
   // also repeat its state along the way, so this goes by the last `off`, and only for a long stop.
@@ -93,8 +94,9 @@ fn Ignition.parking_for(self, off: Span, readings: [Reading], limits: Thresholds
 fn goes_on(last: Parking, off: Span, readings: [Reading], limits: Thresholds) -> Bool {
   if last.is_stall() or off.start - last.span.end >= min_halt { return false }
 
-  from = readings_during(readings, last.span.end - min_halt, last.span.end).last()?.time
-  to = readings_during(readings, off.start, off.start + min_halt).first()?.time
+  // A quick hop shows in the readings on either side, if the tracker reports every minute.
+  from = readings_during(readings, last.span.end - 60, last.span.end).last()?.time
+  to = readings_during(readings, off.start, off.start + 60).first()?.time
   seen = readings_during(readings, from else last.span.end, to else off.start)
   seen.all(it => it.point.is_within(limits.drift() / 5, seen[0].point))
 }
@@ -116,8 +118,19 @@ fn find_departure(readings: [Reading], place: Point, limits: Thresholds) -> Int?
   none
 }
 
+// Whether the van is near the first reading for the time of a stop, or else until the last.
+fn stays_put(readings: [Reading], limits: Thresholds) -> Bool {
+  far = find_departure(readings, readings[0].point, limits) else return true
+  readings[far - 1].time - readings[0].time >= limits.min_stop
+}
+
 // When a van set off with its ignition off, given its readings until it was far from its place.
-fn find_setting_off(readings: [Reading], place: Point, limits: Thresholds) -> Time? {
+fn find_setting_off(
+  switched_off: Time,
+  readings: [Reading],
+  place: Point,
+  limits: Thresholds,
+) -> Time? {
   last = try readings.last()
   at_place = readings.find_last_where(it => it.point.is_within(limits.drift(), place))
   away = readings[(at_place else -1) + 1..]
@@ -129,8 +142,9 @@ fn find_setting_off(readings: [Reading], place: Point, limits: Thresholds) -> Ti
   })
 
   // So is one that takes longer than any silence, as when the tracker slept and woke nearby.
-  is_slow = last.time - readings[at_place else 0].time > limits.max_silence
-  if wanders or is_slow { last.time } else { readings[try at_place].time }
+  seen_there = at_place.map(at => readings[at].time)
+  is_slow = last.time - (seen_there else switched_off) > limits.max_silence
+  if wanders or is_slow { last.time } else { seen_there }
 }
 
 // Where the van was left, or none if no reading says. Its ignition has been on from `since`.

@@ -103,6 +103,17 @@ test "a tracker that wakes nearby was parked until then, even if the van drives 
   expect parked_spans([off(0)], along_road([0, 0, 0]) + woken) == [span(0, 3600)]
 }
 
+test "so it was if the van stood there, and the tracker slept from then on" {
+  woken = [(3600, 400), (3660, 1000), (3720, 1600)].map(it => reading(it.0, it.1))
+  expect parked_spans([off(45)], along_road([0, 0, 0, 0, 0]) + woken) == [span(45, 3600)]
+}
+
+test "a tracker that wakes on the road isn't parked there" {
+  interval = each(10, 60, 300)
+  woken = List.filled_by(20, at => reading(3600 + at * interval, 600 + at * interval * 10))
+  expect parked_spans([off(45)], along_road([0, 0, 0, 0, 0]) + woken) == []
+}
+
 test "a tracker that says off on every row isn't parked along the way" {
   readings = along_road([0, 0, 0, 300, 600, 900, 900, 1200, 1200, 1200], interval: 60)
   expect parked_spans(readings.map(it => off(it.time)), readings) == [span(0, 120)]
@@ -112,6 +123,12 @@ test "a key that's turned for a moment while the tracker sleeps doesn't move the
   readings = along_road([0, 0, 0, 0]) + [3600, 3610, 3620].map(time => reading(time, 300))
   parked = follow([off(30), on(1000), off(1010)], readings, limits).parked
   expect parked.map(it => it.placing?.point) == [some(spot(0)), some(spot(0))]
+}
+
+test "a quick hop between two readings a minute apart is parked afresh" {
+  readings = along_road([0, 0, 0, 200, 200, 200], interval: 60)
+  parked = follow([off(0), on(160), off(185)], readings + [reading(400, 200)], limits).parked
+  expect parked.map(it => it.placing?.point) == [some(spot(0)), some(spot(200))]
 }
 
 test "a quick hop to the next door is parked afresh" {
