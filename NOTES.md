@@ -2,7 +2,8 @@
 
 ## Open questions
 - **Which place holds, if a van stands in one spot before it's switched off and in another after?**
-  Assumed the first, as long as the signal stayed within 500 m of it. So a tow of less is no trip.
+  Assumed the first, as long as the signal stayed within 500 m of it. So a shorter tow is no trip,
+  and nor is a shorter drive whose `on` was lost.
 - **Is a towed van parked where it's put down?** Assumed not, unless it reports `off` again or its
   tracker slept, since it can't be told from a van that's driving with a lost `on`. So wandering
   there can still look like a move.
@@ -54,11 +55,11 @@ Parked vans
   is seen standing.
 - Two readings in a row over 500 m from its place mean that the van was towed or an event was lost.
   Positions alone then decide until the next `on`, with two exceptions. If the tracker slept through
-  the move, the van is parked where it wakes, if it stays. If it reports `off` again, it's parked from the last
-  such event, as long as that's `--min-stop` before the `on`.
+  the move, the van is parked where it wakes, if it stays there. If it reports `off` again, it's
+  parked from the last such event, as long as it then stays off for `--min-stop`.
 - Such a van set off when it was last within 50 m of its place. But if its signal then got no further
   for `--min-stop`, or took over `--max-silence` to leave the 500 m, all of that was wandering.
-- If the ignition is on for under 30 seconds, and the van is still parked at the same place, unless the
+- If the ignition is on for under 30 seconds, the van is still parked at the same place, unless the
   readings in that time and the nearest within a minute on each side differ by over 10 m.
 
 Gaps

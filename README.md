@@ -104,7 +104,8 @@ These hold for every input. The distances are those at the default settings.
   Choosing those, from the stop before it to the stop after, is only tested.
 - Given when and where a van is parked, moving its later readings anywhere within 500 m of that place
   changes none of its trips and stops: no distance, position or time. Working out when and where it's
-  parked is only tested, and so is the effect of wandering on which readings are discarded.
+  parked is only tested, and so is finding the parking that a reading falls in. The proof takes the
+  same readings to be discarded, wherever the signal goes.
 - Cleaning loses no position and invents none: each is kept, or rejected with a reason. Reading the
   files and printing the list are only tested.
 - Each kept reading is within the van's reach of the one before it, at the top speed plus the drift.

@@ -103,7 +103,7 @@ test "a tracker that wakes nearby was parked until then, even if the van drives 
   expect parked_spans([off(0)], along_road([0, 0, 0]) + woken) == [span(0, 3600)]
 }
 
-test "so it was if the van stood there, and the tracker slept from then on" {
+test "a van that was seen standing is parked until its tracker wakes nearby" {
   woken = [(3600, 400), (3660, 1000), (3720, 1600)].map(it => reading(it.0, it.1))
   expect parked_spans([off(45)], along_road([0, 0, 0, 0, 0]) + woken) == [span(45, 3600)]
 }
