@@ -415,3 +415,70 @@ test "turning the key for a moment doesn't move the van to where its signal is" 
   expect logged_along(positions, [on(0), off(120), on(605), off(615), on(1560)])
     == ([spot(0), spot(1200)], [1200])
 }
+
+// A light is over ten seconds' drive from the stop, even from the edge of the drift around it.
+type SecondsAway = Int where 16 <= it <= 45
+type SecondsStanding = Int where 0 <= it <= 160
+
+// On one side of a delivery, how long the van waits at a light, and how long it idles at the door.
+type Side { light: SecondsAway, waits: SecondsStanding, idles: SecondsStanding }
+
+// Lets time pass at `speed` metres a second, whether or not that ends with a reading.
+fn Round.pass(edit self, seconds: Int, speed: Int = 0) {
+  for _ in 0..seconds {
+    if @time % @interval == 0 { @track.readings.push(reading(@time, @east)) }
+    @time += 1
+    @east += speed
+  }
+}
+
+// Drives 2 km to a delivery and 2 km on. `meanwhile` follows the first three readings there.
+fn round_with_lights(interval: Int, before: Side, after: Side, meanwhile: fn(edit Round)) -> Round {
+  var round = Round { interval, has_wander: true }
+  round.pass(300)
+  round.pass(200 - before.light, speed: 10)
+  round.pass(before.waits)
+  round.pass(before.light, speed: 10)
+  round.pass(before.idles)
+
+  round.track.events.push(off(round.time))
+  round.pass(180)
+  meanwhile(edit round)
+  round.track.events.push(on(round.time))
+
+  round.pass(after.idles)
+  round.pass(after.light, speed: 10)
+  round.pass(after.waits)
+  round.pass(200 - after.light, speed: 10)
+  round.pass(300)
+  round
+}
+
+fn Round.expect_only_the_delivery(self, before: Side, after: Side) {
+  expect @logged() == ([spot(0), spot(2000), spot(4000)], [2000, 2000])
+
+  entries = analyse_track(@track, @limits()).logbooks[0].pages[0].entries
+  delivery = entries.filter(it => it.activity is :stop(_, _))[1].span
+  switched_off = @track.events[1].time
+  switched_on = @track.events[@track.events.size - 1].time
+
+  // The last 100 m on either side, or ten seconds, may be taken for drift.
+  expect switched_off - before.idles - 10 <= delivery.start <= switched_off
+  expect switched_on <= delivery.end <= switched_on + after.idles + 10
+}
+
+test "a wait in traffic is part of the trip, however near the stop and whenever it's seen" (
+  before: Side,
+  after: Side,
+  wanders: Wanders,
+) {
+  for interval in [1, 10, 20, 30, 60] {
+    // Each side is also tried without its idling, which would hide the light.
+    for arrival in [before, Side { ..before, idles: 0 }] {
+      for departure in [after, Side { ..after, idles: 0 }] {
+        round = round_with_lights(interval, arrival, departure, (edit it) => it.wander(wanders))
+        round.expect_only_the_delivery(arrival, departure)
+      }
+    }
+  }
+}
