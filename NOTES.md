@@ -1,12 +1,11 @@
 # Notes
 
 ## Open questions
-- **Which place holds, if a van stands in one spot before it's switched off and in another after?**
-  Assumed the first, as long as the signal stayed within 500 m of it. So a shorter tow is no trip,
-  and nor is a shorter drive whose `on` was lost.
-- **Is a towed van parked where it's put down?** Assumed not, unless it reports `off` again or its
-  tracker slept, since it can't be told from a van that's driving with a lost `on`. So wandering
-  there can still look like a move.
+- **Which side holds, if only the one after the stop is seen within 10 seconds of the turn of the
+  key?** Assumed that one, even if the first readings back up the standing before the stop, or the
+  tracker sent nothing in between.
+- **Can the first readings back up a wait, once standing on the other side has placed the van over
+  100 m from it?** Assumed not, since a wandering signal would then change a trip's distance (rule 8).
 
 ## Rules that must always hold
 1. Every second of a van's day is in exactly one trip, stop or gap.
@@ -18,7 +17,8 @@
 7. A stop is never named after an address that it isn't near.
 8. Once a van's place is known, a signal that wanders while it's switched off changes no trip's
    distance.
-9. A stop is named after where the van stood, not where its signal went.
+9. A stop is named after where the van was left, not where its signal went or where it waited in
+   traffic.
 
 ## Other rules
 The distances are for the default `--drift` of 50 m, and grow with it.
@@ -44,19 +44,24 @@ Trips and stops
 - Idling is time with the ignition on during a stop, so a traffic halt isn't idling.
 
 Parked vans
-- A van is seen standing if it stays put for 30 seconds, with a reading within 30 seconds of the turn
-  of the key. Its place is the middle of the three readings nearest that moment.
-- Failing that, standing up to `--max-silence` before switching off counts, if the next reading is
-  within 100 m of it. The same goes after switching on, for a van whose readings begin while it's off.
+- A van is seen standing if it stays put for 30 seconds, in the readings next to the turn of the key,
+  and within `--max-silence` of it. Its place is the middle of the three readings nearest that moment.
+- If it stands in one spot before it's switched off and in another after, and both count, the first
+  holds as long as the signal stayed within 500 m of it. So a shorter tow is no trip, and nor is a
+  shorter drive whose `on` was lost.
+- A tracker that sleeps for over `--max-silence` after switching off, and wakes over 500 m from where
+  the van stood or on the move, counts as having sent nothing. That standing also holds if the
+  tracker wakes within 100 m of it.
 - Where there are only two readings to place a van, the one nearest the turn of the key counts.
 - If a van is switched off more than once in a stop, standing outranks first readings, and otherwise
   the earliest place holds.
-- Under 30 seconds with the ignition off is a stall. Wandering during one is ignored only if the van
-  is seen standing.
+- Under 30 seconds with the ignition off is a stall. Wandering during one is ignored only if standing
+  places the van.
 - Two readings in a row over 500 m from its place mean that the van was towed or an event was lost.
   Positions alone then decide until the next `on`, with two exceptions. If the tracker slept through
   the move, the van is parked where it wakes, if it stays there. If it reports `off` again, it's
-  parked from the last such event, as long as it then stays off for `--min-stop`.
+  parked from the last such event, as long as it then stays off for `--min-stop`. Otherwise a towed
+  van isn't parked where it's put down, so wandering there can look like a move.
 - Such a van set off when it was last within 50 m of its place. But if its signal then got no further
   for `--min-stop`, or took over `--max-silence` to leave the 500 m, all of that was wandering.
 - If the ignition is on for under 30 seconds, the van is still parked at the same place, unless the

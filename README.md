@@ -74,10 +74,21 @@ the brief idling. NOTES.md has the finer rules.
 
 ### Where a parked van is
 
-If the van is seen standing with its ignition on, just before it's switched off or else just after
-it's switched on, the stop is there. Otherwise it's where the first three readings after switching
-off put it, and one stray among them doesn't move it. Beyond that, the signal may wander up to 500 m
-from that place, for any length of time, and changes no stop and no distance.
+A van that stands with its ignition on, just before it's switched off or just after it's switched on,
+may be at its stop or waiting in traffic. The first of these that applies gives the stop's place:
+
+1. Standing that has a reading at most 10 seconds from the turn of the key.
+2. Standing that's backed up to within 100 m, by standing on the other side of the stop, or by where
+   the first readings after switching off put the van.
+3. Where the first three of those readings put it. One stray among them doesn't move it.
+
+If both sides qualify in the same way, the first holds. Standing over 100 m from that place, and over
+10 seconds from the turn of the key, is a wait in traffic. It belongs to the trip, and isn't idling
+unless it lasts for `--min-stop` and so is a stop of its own. On that side, the stop begins or ends
+with the turn of the key.
+
+Beyond that, the signal may wander up to 500 m from the place, for any length of time and even
+towards the wait, and changes no stop and no distance.
 
 The readings can't always settle it, so there are limits:
 
@@ -85,8 +96,15 @@ The readings can't always settle it, so there are limits:
   away for `--min-stop` is shown as a real move.
 - If the signal is already wrong on arrival, the rule above still applies. The stop can then be as
   far off as those readings, and the trips on either side are measured to that point.
-- If a tracker reports only every 30 seconds or less often, a wait in traffic within 30 seconds of
-  the turn of the key can be taken for where the van stood.
+- A wait in traffic is still taken for the stop if it meets the rule: if it's seen within 10 seconds
+  of the turn of the key, which includes its first or last 50 m, if the van waits at the same light
+  on its way in and out, or if the first readings are within 100 m of it.
+- Real standing is taken for a wait if it's seen on one side only, over 10 seconds from the turn of
+  the key, and the first readings are over 100 m off.
+- A tracker that sends nothing while it's switched off has no first readings. Standing within 30
+  seconds of the turn of the key then takes their place, and may have been a wait in traffic.
+- A wait that's a stop of its own can swallow a delivery within 250 m that has only one reading,
+  since one reading never makes a trip.
 - If a van leaves with its ignition off, wandering in the last `--min-stop` before that can be taken
   for the start of the trip, and a real stop within the first 500 m is taken for wandering. Where a
   towed van is put down, its positions alone decide, unless it reports `off` again.
@@ -116,8 +134,9 @@ The proofs take as given the formulas for distance and reach, which are tested.
 
 ## What's only tested
 
-Which readings get the blame for a jump, telling stops from halts, that a stop is where the van stood,
-that drift with the ignition on adds no distance, the distances and idling times themselves, the
-clustering of places, and all of the output. Besides examples, the tests compare whole logbooks with
-imaginary journeys whose truth is known, some with a signal that wanders at random while the van is
-parked, and run a month of ten vans through the built program.
+Which readings get the blame for a jump, telling stops from halts, that a stop is where the van was
+left and not where it waited in traffic, that drift with the ignition on adds no distance, the
+distances and idling times themselves, the clustering of places, and all of the output. Besides
+examples, the tests compare whole logbooks with imaginary journeys whose truth is known, some with a
+signal that wanders at random while the van is parked or with lights beside the stop, and run a month
+of ten vans through the built program.

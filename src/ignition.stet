@@ -5,7 +5,7 @@ import ./parking { Parking, Placing }
 import ./records { IgnitionEvent, Reading, Time }
 import ./spans { Span, readings_during }
 import ./stays
-import ./thresholds { Thresholds, min_halt }
+import ./thresholds { Thresholds, max_unseen, min_halt }
 
 // Both lists are in order of time. At any other time, the ignition tells us nothing.
 pub data Ignition { running: List<Span> = [], parked: List<Parking> = [] }
@@ -152,48 +152,60 @@ fn find_placing(off: Span, since: Int, readings: [Reading], limits: Thresholds) 
   during = readings_during(readings, off.start, off.end)
   earlier = readings_during(readings, since, off.start).reversed()
   later = readings_during(readings, off.end, Int.max_value())
-  before = find_standing(off.start, earlier, during.first(), limits)
-
-  // The last reading may have wandered to where the van went next, so it confirms nothing against
-  // an arrival that was seen.
-  saw_arrival = readings.first() is some(it) and it.time < off.start
-  var after = find_standing(off.end, later, if saw_arrival { none } else { during.last() }, limits)
+  before = find_standing(off.start, earlier, limits)
+  after = find_standing(off.end, later, limits)
 
   // Where it stands afterwards says nothing about where it was left, if it was towed in between.
-  if after is some(it) and find_departure(during, it.point, limits) is not none { after = none }
+  was_towed = after is some(it) and find_departure(during, it.point, limits) is not none
+  seen = [before, if was_towed { none } else { after }].filter_map(it => it)
 
-  seen = [before, after].filter_map(it => it)
-  if (seen.first_where(it => it.is_prompt) else seen.first()) is some(standing) {
+  // The signal may be wrong from the start, so it has no say if standing alone settles the place.
+  sides_agree = before is some(it) and it.is_backed_by(after?.point, limits)
+  if (seen.first_where(it => it.unseen <= max_unseen) else seen.first_where(_ => sides_agree))
+      is some(standing) {
     return Placing { point: standing.point, basis: :standing, known_at: off.start }
   }
 
   first = during.first_items(3)
-  known_at = try first.last()?.time
+  known_at = first.last()?.time else off.start
+  left_at = if first.is_empty() { none } else { some(place_of(first)) }
+  for standing in seen {
+    if standing.is_backed_by(left_at, limits) or standing.holds_asleep(off, during, limits) {
+      return Placing { point: standing.point, basis: :standing, known_at }
+    }
+  }
+
   basis = if first.size == 3 { parking.Basis.first_readings } else { :positions }
-  Placing { point: place_of(first), basis, known_at }
+  Placing { point: try left_at, basis, known_at }
 }
 
-// `is_prompt` says that the van had no time to move between this and the turn of the key.
-type Standing { point: Point, is_prompt: Bool }
+// The van stood here with its ignition on, `unseen` seconds from the turn of the key. That may have
+// been a wait in traffic, if it left time to drive.
+type Standing { point: Point, unseen: Int }
 
-// Where the van stood with its ignition on, if it was seen standing when the key was turned. The
-// readings lead away from that moment, and `across` is the nearest on its other side.
-fn find_standing(
-  turned: Time,
-  readings: [Reading],
-  across: Reading?,
-  limits: Thresholds,
-) -> Standing? {
+// The readings lead away from the moment when the key was turned.
+fn find_standing(turned: Time, readings: [Reading], limits: Thresholds) -> Standing? {
   nearest = try readings.first()
   last = stays.last_of_cluster(readings, parked: [], limits)
-  if (readings[last].time - nearest.time).abs() < min_halt { return none }
-
-  // If the tracker reports rarely, the van might have moved unseen, unless the next reading agrees.
   unseen = (turned - nearest.time).abs()
-  is_confirmed = across is some(other) and not limits.are_apart(other.point, nearest.point)
-  if unseen > (if is_confirmed { limits.max_silence } else { min_halt }) { return none }
+  if (readings[last].time - nearest.time).abs() < min_halt or unseen > limits.max_silence {
+    return none
+  }
 
-  Standing { point: place_of(readings[..last + 1].first_items(3)), is_prompt: unseen <= min_halt }
+  Standing { point: place_of(readings[..last + 1].first_items(3)), unseen }
+}
+
+fn Standing.is_backed_by(self, other: Point?, limits: Thresholds) -> Bool {
+  other is some(point) and not limits.are_apart(point, @point)
+}
+
+// A tracker that sleeps until the van is switched on or has left gives no first readings to go by.
+// Then standing near the turn of the key is the best that there is.
+fn Standing.holds_asleep(self, off: Span, during: [Reading], limits: Thresholds) -> Bool {
+  woken = during.first() else return @unseen <= min_halt
+  woken.time - off.start > limits.max_silence
+    and (@unseen <= min_halt or @is_backed_by(woken.point, limits))
+    and not (woken.point.is_within(limits.parked_drift(), @point) and stays_put(during, limits))
 }
 
 // Three readings outvote a stray. Two can't, so then the one nearest the turn of the key counts.

@@ -53,16 +53,54 @@ test "of only two readings, the first places the van" {
 }
 
 test "a wait in traffic isn't the stop, if the van had time to drive on unseen" {
-  expect place([0, 0, 300, 300, 300, 900], 90, 250) == spot(0)
-  expect place([0, 0, 300, 300, 300, 900], 91, 250) == spot(300)
-  expect place([0, 0, 75, 150, 150, 900], 105, 250) == spot(0)
+  expect place([0, 0, 300, 300, 300, 900], 70, 250) == spot(0)
+  expect place([0, 0, 300, 300, 300, 900], each(71, 90, 91), 250) == spot(300)
 
-  expect place([-600, 0, 0, 0, 300, 300], 60, 210) == spot(300)
-  expect place([-600, 0, 0, 0, 300, 300], 60, 209) == spot(0)
+  expect place([-600, 0, 0, 0, 300, 300], 60, 230) == spot(300)
+  expect place([-600, 0, 0, 0, 300, 300], 60, each(229, 210, 209)) == spot(0)
 }
 
-test "a late sight of the van standing counts only if its arrival wasn't seen" {
-  expect place([200, 200, 200, 60, 0, 0], 0, 195) == spot(0)
+test "the first readings back up standing within 100 m of where they put the van" {
+  expect place([0, 0, 300, 99, 99, 900], each(71, 105), 250) == spot(0)
+  expect place([0, 0, 75, 101, 101, 900], each(71, 105), 250) == spot(101)
+
+  expect place([-600, 0, 0, 0, 99, 99], 60, each(229, 195)) == spot(99)
+  expect place([-600, 0, 0, 0, 101, 101], 60, each(229, 195)) == spot(0)
+}
+
+test "so does standing on the other side of the stop, wherever the signal went in between" {
+  (switched_off, switched_on) = each((71, 349), (105, 315))
+  astray = each(300, -450)
+  signal = List.filled(4, astray)
+  expect place([0, 0] + signal + [99, 99], switched_off, switched_on) == spot(0)
+  expect place([0, 0] + signal + [101, 101], switched_off, switched_on) == spot(astray)
+}
+
+// The tracker sends nothing from 100 to 4000, and a reading a minute before and after.
+fn place_asleep(before: [Int], switched_off: Int, switched_on: Int, after: [Int]) -> Point? {
+  woken = List.filled_by(after.size, at => reading(4000 + 60 * at, after[at]))
+  events = [on(0), off(switched_off), on(switched_on)]
+  follow(events, along_road(before, interval: 60) + woken, limits).parked.first()?.placing?.point
+}
+
+test "if the tracker sends nothing while it's off, standing within 30 seconds needs no backing" {
+  expect place_asleep([0, 0], 90, 3975, [250, 850]) == spot(0)
+  expect place_asleep([0, 0], 91, 3975, [250, 850]) is none
+  expect place_asleep([-850, -250], 85, 3970, [0, 0]) == spot(0)
+  expect place_asleep([-850, -250], 85, 3969, [0, 0]) is none
+
+  expect place_asleep([0, 0], 85, 3975, [200, 200]) == spot(0)
+  expect place_asleep([0, 0], 85, 3990, [200, 200]) == spot(200)
+}
+
+test "a tracker that reports late has first readings, unless it woke as the van left" {
+  expect place_asleep([0, 0], 85, 5000, [200, 200, 200, 200]) == spot(200)
+  expect place_asleep([0, 0], 85, 5000, [400, 1000, 1600]) == spot(0)
+  expect place_asleep([0, 0], 105, 5000, [40, 700, 1300]) == spot(0)
+}
+
+test "a signal that wanders towards a light doesn't back it up" {
+  expect place([200, 200, 200, 60, 0, 0], 0, 195) == spot(200)
   expect place([800, 200, 200, 200, 60, 0, 0], 60, 255) == spot(200)
 
   // The reading at 120 was discarded, and the one at 420.
@@ -88,7 +126,8 @@ test "a towed van wasn't left where it stands afterwards" {
 
 test "a van that's moved while its tracker sleeps is parked where it wakes" {
   readings = along_road([0, 0, 0, 0, 0]) + [3600, 7200, 10_800].map(time => reading(time, 3000))
-  expect follow([off(45)], readings, limits).parked.map(it => (it.span, it.placing?.point))
+  expect follow([off(each(45, 65))], readings, limits).parked
+      .map(it => (it.span, it.placing?.point))
     == [(span(3600, 10_800), some(spot(3000)))]
 }
 
@@ -111,7 +150,7 @@ test "a van that was seen standing is parked until its tracker wakes nearby" {
 test "a tracker that wakes on the road isn't parked there" {
   interval = each(10, 60, 300)
   woken = List.filled_by(20, at => reading(3600 + at * interval, 600 + at * interval * 10))
-  expect parked_spans([off(45)], along_road([0, 0, 0, 0, 0]) + woken) == []
+  expect parked_spans([off(each(45, 65))], along_road([0, 0, 0, 0, 0]) + woken) == []
 }
 
 test "a tracker that says off on every row isn't parked along the way" {

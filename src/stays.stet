@@ -4,7 +4,7 @@ import ./geo { Mean, Point }
 import ./parking { Basis, Parking }
 import ./records { Reading }
 import ./spans { Span, readings_during }
-import ./thresholds { Thresholds, min_halt }
+import ./thresholds { Thresholds, max_unseen, min_halt }
 
 // `support` is the number of readings behind the centre, which counts if nothing better places it.
 pub data Stay {
@@ -40,8 +40,8 @@ pub fn Stay.leaves_before(self, later: Stay, readings: [Reading], limits: Thresh
 // to be cleaned and steadied, with no gap in coverage.
 pub fn find(readings: [Reading], parked: [Parking], limits: Thresholds) -> List<Stay> {
   seen = clusters(readings, parked, limits)
-  pieces =
-    seen + parked_stays(readings, parked, limits).map(it => join_neighbours(it, seen, readings))
+  pieces = seen
+    + parked_stays(readings, parked, limits).map(it => join_neighbours(it, seen, readings, limits))
 
   var stays = List<Stay>()
   for piece in pieces.sorted_by(piece => piece.span.start) {
@@ -104,22 +104,24 @@ fn stay_during(span: Span, readings: [Reading]) -> Stay {
   Stay { span, centre: nearest.point, support: 0 }
 }
 
-// If the van was seen standing just before it was switched off, or just after it was switched on,
-// that's the same stay, wherever the signal sat in between. This stretches `parked` to touch those.
-fn join_neighbours(parked: Stay, seen: [Stay], readings: [Reading]) -> Stay {
+// If the van was seen standing at its stop just before it was switched off, or just after it was
+// switched on, that's the same stay. This stretches `parked` to touch those.
+fn join_neighbours(parked: Stay, seen: [Stay], readings: [Reading], limits: Thresholds) -> Stay {
   var start = parked.span.start, end = parked.span.end
   before = readings_during(readings, start - min_halt, start).last()
-  if before is some(reading) and is_standing(reading.time, seen) { start = reading.time }
+  if before is some(it) and stands_at(parked, it.time, seen, limits) { start = it.time }
 
   after = readings_during(readings, end, end + min_halt).first()
-  if after is some(reading) and is_standing(reading.time, seen) { end = reading.time }
+  if after is some(it) and stands_at(parked, it.time, seen, limits) { end = it.time }
 
   Stay { ..parked, span: Span { start, end } }
 }
 
-fn is_standing(time: Int, seen: [Stay]) -> Bool {
-  seen.get(seen.partition_point(stay => stay.span.end < time)) is some(stay)
-    and stay.span.start <= time
+// Standing somewhere else is a wait in traffic, unless there was no time to drive in between.
+fn stands_at(parked: Stay, time: Int, seen: [Stay], limits: Thresholds) -> Bool {
+  stay = seen.get(seen.partition_point(it => it.span.end < time)) else return false
+  is_prompt = parked.span.start - max_unseen <= time <= parked.span.end + max_unseen
+  stay.span.start <= time and (is_prompt or not limits.are_apart(stay.centre, parked.centre))
 }
 
 fn stay_of(readings: [Reading]) -> Stay {

@@ -9,6 +9,9 @@ pub type Speed = Int where 1 <= it <= 10_000  // km/h
 // Standing for fewer seconds than this is just slow driving, or a stalled engine.
 pub const min_halt = 30
 
+// In this many seconds or fewer, a van can't get between a wait in traffic and its stop.
+pub const max_unseen = 10
+
 // A longer silence than this says that a clock was wrong, or that the files skip a month.
 pub const max_silent_days = 31
 

@@ -91,6 +91,31 @@ test "a short hop between two deliveries is a trip" {
     == ["stop 0-110", "trip 110-120 150 m", "stop 120-230"]
 }
 
+test "a hop is a trip even if the only reading between the turns of the key is at one end" {
+  readings = along_road(List.filled(5, 0) + List.filled(5, 200), interval: 60)
+  expect describe(readings, [span(0, 230), span(265, 540)])
+    == ["stop 0-240", "trip 240-265 200 m", "stop 265-540"]
+  expect describe(readings, [span(0, 275), span(310, 540)])
+    == ["stop 0-275", "trip 275-300 200 m", "stop 300-540"]
+}
+
+test "a long wait just after leaving is a stop of its own" {
+  readings = along_road(List.filled(5, 0) + List.filled(7, 200), interval: 30)
+  expect describe(readings, [span(0, 125)]) == ["stop 0-125", "trip 125-150 200 m", "stop 150-330"]
+}
+
+test "standing elsewhere is part of the stop only within 10 seconds of the turn of the key" {
+  readings = along_road([0, 0, 0, 0, 0, 200, 200, 600, 1000, 1400], interval: 30)
+  expect describe(readings, [span(30, 140)]) == ["stop 0-180", "trip 180-270 1400 m"]
+  expect describe(readings, [span(30, 139)]) == ["stop 0-139", "trip 139-270 1400 m"]
+}
+
+test "once standing has placed the van, even its first readings don't make a wait part of the stop" {
+  signal = List.filled(3, each(0, 200))
+  readings = along_road([0, 0] + signal + [200, 200, 600, 1000, 1400], interval: 30)
+  expect describe(readings, [span(35, 125)]) == ["stop 0-125", "trip 125-270 1400 m"]
+}
+
 type Drift = Int where -35 <= it <= 35
 type Wander = Int where -340 <= it <= 340
 type Anywhere = Int where -20_000 <= it <= 20_000
