@@ -482,3 +482,26 @@ test "a wait in traffic is part of the trip, however near the stop and whenever 
     }
   }
 }
+
+// The key is turned for a moment, while the signal rests `east` of the van.
+fn Round.turn_key_astray(edit self, east: Int, seconds_on: Int) {
+  @track.events += [on(@time + 125), off(@time + 125 + seconds_on)]
+  @rest_astray(east, 0)
+  @rest_astray(east, 0)
+}
+
+test "a signal that wanders to the next light doesn't back it up, even if the key is turned" (
+  before: Side,
+  after: Side,
+  seconds_on: Blip,
+) {
+  departure = Side { ..after, idles: 0 }
+  for interval in [10, 20, 30, 60] {
+    round = round_with_lights(interval, before, departure, (edit it) => {
+      it.turn_key_astray(10 * after.light, seconds_on)
+      it.pass(60)
+    })
+
+    round.expect_only_the_delivery(before, departure)
+  }
+}

@@ -175,3 +175,24 @@ test "a quick hop to the next door is parked afresh" {
   parked = follow([off(0), on(40), off(60)], readings, limits).parked
   expect parked.map(it => it.placing?.point) == [some(spot(0)), some(spot(40))]
 }
+
+// Every place that the van is given, if the key is also turned from 310 to 320.
+fn places_with_key_turned(positions: [Int]) -> List<Point?> {
+  events = [on(0), off(85), on(310), off(320), on(575)]
+  parked = follow(events, along_road(positions, interval: 60), limits).parked
+  var places = parked.map(it => it.placing?.point)
+  places.dedup()
+  places
+}
+
+test "a key that's turned for a moment gives a stop no new first readings, and no new sides" {
+  expect places_with_key_turned([-850, -250, 0, 0, 0] + List.filled(7, 200)) == [some(spot(0))]
+  expect places_with_key_turned([0, 0] + List.filled(8, 200) + [0, 0]) == [some(spot(0))]
+}
+
+test "a signal that's already astray may wander on as the key is turned, without making a hop" {
+  astray = [-850, -250, 0, 0, 0, 180]
+  expect places_with_key_turned(astray + [200, 200, 200, 200, 0, 0]) == [some(spot(0))]
+  expect places_with_key_turned(astray + [300, 300, 300, 300, 0, 0])
+    == [some(spot(0)), some(spot(300))]
+}
