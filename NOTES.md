@@ -53,7 +53,7 @@ Parked vans
   the van stood or on the move, counts as having sent nothing. That standing also holds if the
   tracker wakes within 100 m of it.
 - Where there are only two readings to place a van, the one nearest the turn of the key counts.
-- If a van is switched off more than once in a stop, standing outranks first readings, and otherwise
+- If a van is parked more than once in a stop, standing outranks first readings, and otherwise
   the earliest place holds.
 - Under 30 seconds with the ignition off is a stall. Wandering during one is ignored only if standing
   places the van.
@@ -64,8 +64,9 @@ Parked vans
   van isn't parked where it's put down, so wandering there can look like a move.
 - Such a van set off when it was last within 50 m of its place. But if its signal then got no further
   for `--min-stop`, or took over `--max-silence` to leave the 500 m, all of that was wandering.
-- If the ignition is on for under 30 seconds, the van is still parked at the same place, unless the
-  readings in that time and the nearest within a minute on each side differ by over 10 m.
+- If the ignition is on for under 30 seconds, the parking goes on, and is placed as a whole. It ends if
+  the readings in that time and the nearest within a minute on each side differ by over 10 m, unless
+  the signal was already over 50 m astray and the van next stands within 100 m of its place.
 
 Gaps
 - The time before a van's first kept reading and after its last is a gap, whatever the ignition says.

@@ -74,20 +74,25 @@ fn Ignition.park(
   }
 }
 
-// The parking that `off` is, if the van stays put.
+// The parking that `off` is, if the van stays put. If the last one goes on, this includes it, so
+// that a stop has just one set of first readings.
 fn Ignition.parking_for(self, off: Span, readings: [Reading], limits: Thresholds) -> Parking {
-  // With no gap in coverage, this reaches back at least two readings.
-  since = max(off.start - 2 * limits.max_silence, @parked.last()?.span.end else Int.min_value())
-  placing = find_placing(off, since, readings, limits)
-  if @parked.last() is not some(last) or not goes_on(last, off, readings, limits) {
-    return Parking { span: off, placing }
+  (span, previous) = if @parked.last() is some(last) and goes_on(last, off, readings, limits) {
+    (Span { start: last.span.start, end: off.end }, @parked.get(@parked.size - 2))
+  } else {
+    (off, @parked.last())
   }
 
-  is_better = placing is some(new) and new.basis.outranks(last.placing?.basis else :positions)
-  Parking {
-    span: Span { start: last.span.end, end: off.end },
-    placing: if is_better { placing } else { last.placing else placing },
+  // With no gap in coverage, this reaches back at least two readings.
+  since = max(span.start - 2 * limits.max_silence, previous?.span.end else Int.min_value())
+  placing = find_placing(span, since, readings, limits)
+
+  // If no reading places the van, each part is left to go by the reading that's nearest to it.
+  if placing is none and span != off and @parked.last() is some(last) {
+    return Parking { span: Span { start: last.span.end, end: off.end } }
   }
+
+  Parking { span, placing }
 }
 
 // Whether the key was only turned for a moment since `last`, and no reading shows the van stir.
@@ -98,11 +103,21 @@ fn goes_on(last: Parking, off: Span, readings: [Reading], limits: Thresholds) ->
   from = readings_during(readings, last.span.end - 60, last.span.end).last()?.time
   to = readings_during(readings, off.start, off.start + 60).first()?.time
   seen = readings_during(readings, from else last.span.end, to else off.start)
-  seen.all(it => it.point.is_within(limits.drift() / 5, seen[0].point))
+  if seen.all(it => it.point.is_within(limits.drift() / 5, seen[0].point)) { return true }
+
+  // A signal that was already astray only wandered on, if the van next stands where it was.
+  place = last.placing?.point else return false
+  later = readings_during(readings, off.end, Int.max_value())
+  from is not none
+    and not seen[0].point.is_within(limits.drift(), place)
+    and find_standing(off.end, later, limits) is some(after)
+    and after.is_backed_by(place, limits)
 }
 
 // A stall only counts if the van was seen standing, since it may have been rolling.
 fn Ignition.add(edit self, found: Parking) {
+  if @parked.last()?.span.start == found.span.start { _ = @parked.pop() }  // `found` includes it.
+
   is_standing = found.placing is some(placing) and placing.basis is :standing
   if not found.is_stall() or is_standing and found.span.seconds() > 0 { @parked.push(found) }
 }

@@ -161,7 +161,12 @@ test "a tracker that says off on every row isn't parked along the way" {
 test "a key that's turned for a moment while the tracker sleeps doesn't move the van" {
   readings = along_road([0, 0, 0, 0]) + [3600, 3610, 3620].map(time => reading(time, 300))
   parked = follow([off(30), on(1000), off(1010)], readings, limits).parked
-  expect parked.map(it => it.placing?.point) == [some(spot(0)), some(spot(0))]
+  expect parked.map(it => (it.span, it.placing?.point)) == [(span(30, 3620), some(spot(0)))]
+}
+
+test "if nothing places a sleeping van, a turn of the key leaves its parking in two parts" {
+  expect parked_spans([off(30), on(1000), off(1010), on(3590)], [reading(0, 0), reading(3600, 0)])
+    == [span(30, 1000), span(1000, 3590)]
 }
 
 test "a quick hop between two readings a minute apart is parked afresh" {
@@ -193,6 +198,11 @@ test "a key that's turned for a moment gives a stop no new first readings, and n
 test "a signal that's already astray may wander on as the key is turned, without making a hop" {
   astray = [-850, -250, 0, 0, 0, 180]
   expect places_with_key_turned(astray + [200, 200, 200, 200, 0, 0]) == [some(spot(0))]
-  expect places_with_key_turned(astray + [300, 300, 300, 300, 0, 0])
+  expect places_with_key_turned(astray + [300, 300, 300, 300, 300, 300])
     == [some(spot(0)), some(spot(300))]
+}
+
+test "but a steady signal shows a hop, even if the van then waits at a light by its last stop" {
+  expect places_with_key_turned([-850, -250, 0, 0, 0, 0, 200, 200, 200, 200, 0, 0])
+    == [some(spot(0)), some(spot(200))]
 }

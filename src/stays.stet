@@ -40,8 +40,8 @@ pub fn Stay.leaves_before(self, later: Stay, readings: [Reading], limits: Thresh
 // to be cleaned and steadied, with no gap in coverage.
 pub fn find(readings: [Reading], parked: [Parking], limits: Thresholds) -> List<Stay> {
   seen = clusters(readings, parked, limits)
-  pieces = seen
-    + parked_stays(readings, parked, limits).map(it => join_neighbours(it, seen, readings, limits))
+  pieces = seen + parked_stays(readings, parked, limits)
+    .map(it => join_neighbours(it, seen, readings, parked, limits))
 
   var stays = List<Stay>()
   for piece in pieces.sorted_by(piece => piece.span.start) {
@@ -104,24 +104,32 @@ fn stay_during(span: Span, readings: [Reading]) -> Stay {
   Stay { span, centre: nearest.point, support: 0 }
 }
 
-// If the van was seen standing at its stop just before it was switched off, or just after it was
-// switched on, that's the same stay. This stretches `parked` to touch those.
-fn join_neighbours(parked: Stay, seen: [Stay], readings: [Reading], limits: Thresholds) -> Stay {
-  var start = parked.span.start, end = parked.span.end
+// If the van was seen standing just before it was switched off, or just after it was switched on,
+// that's the same stay, unless it was waiting in traffic. This stretches `stop` to touch those.
+fn join_neighbours(
+  stop: Stay,
+  seen: [Stay],
+  readings: [Reading],
+  parked: [Parking],
+  limits: Thresholds,
+) -> Stay {
+  var start = stop.span.start, end = stop.span.end
   before = readings_during(readings, start - min_halt, start).last()
-  if before is some(it) and stands_at(parked, it.time, seen, limits) { start = it.time }
+  if before is some(it) and stands_at(stop, it.time, seen, parked, limits) { start = it.time }
 
   after = readings_during(readings, end, end + min_halt).first()
-  if after is some(it) and stands_at(parked, it.time, seen, limits) { end = it.time }
+  if after is some(it) and stands_at(stop, it.time, seen, parked, limits) { end = it.time }
 
-  Stay { ..parked, span: Span { start, end } }
+  Stay { ..stop, span: Span { start, end } }
 }
 
-// Standing somewhere else is a wait in traffic, unless there was no time to drive in between.
-fn stands_at(parked: Stay, time: Int, seen: [Stay], limits: Thresholds) -> Bool {
+// Standing somewhere else is a wait in traffic, if the ignition is on and there was time to drive.
+fn stands_at(stop: Stay, time: Int, seen: [Stay], parked: [Parking], limits: Thresholds) -> Bool {
   stay = seen.get(seen.partition_point(it => it.span.end < time)) else return false
-  is_prompt = parked.span.start - max_unseen <= time <= parked.span.end + max_unseen
-  stay.span.start <= time and (is_prompt or not limits.are_apart(stay.centre, parked.centre))
+  is_wait = limits.are_apart(stay.centre, stop.centre)
+    and parking.placing_at(time, parked) is none
+    and not (stop.span.start - max_unseen <= time <= stop.span.end + max_unseen)
+  stay.span.start <= time and not is_wait
 }
 
 fn stay_of(readings: [Reading]) -> Stay {

@@ -99,6 +99,11 @@ test "a hop is a trip even if the only reading between the turns of the key is a
     == ["stop 0-275", "trip 275-300 200 m", "stop 300-540"]
 }
 
+test "a signal that's astray across a brief turn of the key isn't a wait in traffic" {
+  readings = along_road([0, 0, 0, 0, 180, 200, 200, 200, 200], interval: 30)
+  expect describe(readings, [span(0, 135), span(140, 240)]) == ["stop 0-240"]
+}
+
 test "a long wait just after leaving is a stop of its own" {
   readings = along_road(List.filled(5, 0) + List.filled(7, 200), interval: 30)
   expect describe(readings, [span(0, 125)]) == ["stop 0-125", "trip 125-150 200 m", "stop 150-330"]
