@@ -135,8 +135,9 @@ fn find_departure(readings: [Reading], place: Point, limits: Thresholds) -> Int?
 
 // Whether the van is near the first reading for the time of a stop, or else until the last.
 fn stays_put(readings: [Reading], limits: Thresholds) -> Bool {
-  far = find_departure(readings, readings[0].point, limits) else return true
-  readings[far - 1].time - readings[0].time >= limits.min_stop
+  // It takes two readings to show a departure, and a later one doesn't matter.
+  early = readings.partition_point(it => it.time - readings[0].time < limits.min_stop)
+  find_departure(readings.first_items(early + 2), readings[0].point, limits) is none
 }
 
 // When a van set off with its ignition off, given its readings until it was far from its place.
