@@ -176,9 +176,9 @@ fn find_placing(off: Span, since: Int, readings: [Reading], limits: Thresholds) 
   seen = [before, if was_towed { none } else { after }].filter_map(it => it)
 
   // The signal may be wrong from the start, so it has no say if standing alone settles the place.
-  sides_agree = before is some(it) and it.is_backed_by(after?.point, limits)
-  if (seen.first_where(it => it.unseen <= max_unseen) else seen.first_where(_ => sides_agree))
-      is some(standing) {
+  prompt = seen.first_where(it => it.unseen <= max_unseen)
+  agreed = if before is some(it) and it.is_backed_by(after?.point, limits) { before } else { none }
+  if (prompt else agreed) is some(standing) {
     return Placing { point: standing.point, basis: :standing, known_at: off.start }
   }
 

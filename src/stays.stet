@@ -40,8 +40,8 @@ pub fn Stay.leaves_before(self, later: Stay, readings: [Reading], limits: Thresh
 // to be cleaned and steadied, with no gap in coverage.
 pub fn find(readings: [Reading], parked: [Parking], limits: Thresholds) -> List<Stay> {
   seen = clusters(readings, parked, limits)
-  pieces = seen + parked_stays(readings, parked, limits)
-    .map(it => join_neighbours(it, seen, readings, parked, limits))
+  switched_off = parked_stays(readings, parked, limits)
+  pieces = seen + switched_off.map(it => join_neighbours(it, seen, readings, parked, limits))
 
   var stays = List<Stay>()
   for piece in pieces.sorted_by(piece => piece.span.start) {
