@@ -73,6 +73,8 @@ Gaps
 - So is time with too few readings to show a trip or a stop. A trip needs at least four, counting
   those of its stops.
 - So is a jump of over 250 m that the signal doesn't come back from, unless the van is parked.
+- So is a trip that's over 150 m longer than the van could have driven in its time. If it stays
+  within 250 m, it's drift.
 - A sleeping tracker has to wake within 500 m of the van's place, plus what the van could have driven
   with the ignition on, and within 31 days. Otherwise the whole silence is a gap.
 - The straight line across a gap is shown beside it, and left out of the totals.

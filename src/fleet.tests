@@ -193,6 +193,63 @@ test "whatever is reported, the days are accounted for" (happenings: List<(Pause
   expect pages.all(page => page.entries.all(entry => entry.span.seconds() > 0))
 }
 
+// A few readings at a steady speed in metres a second, which may be twice what a van can do. The
+// signal may leap first, and the key may be turned.
+type Pace = Int where -100 <= it <= 100
+type Rate = Int where 1 <= it <= 60
+type Run { leap: Step, pace: Pace?, interval: Rate, readings: Count, switches_on: Bool? }
+type Count = Int where 1 <= it <= 40
+
+fn track_of(runs: [Run], start: Int) -> Track {
+  var track = Track {}, time = start, east = 0
+  for run in runs {
+    if run.switches_on is some(is_on) { track.events.push(IgnitionEvent { time, is_on }) }
+
+    east += run.leap
+    for _ in 0..run.readings {
+      track.readings.push(reading(time, east))
+      time += run.interval
+      east += (run.pace else 0) * run.interval
+    }
+  }
+
+  track
+}
+
+fn entries_of(track: Track) -> List<logbook.Entry> {
+  analyse_track(track).logbooks[0].pages.flat_map(page => page.entries)
+}
+
+fn kinds_of(track: Track) -> Text { entries_of(track).map(it => it.activity.kind()).join(" ") }
+
+// At 180 km/h a van covers 50 m a second. Drift may add 150 m, and rounding one more.
+fn expect_drivable(track: Track) {
+  for entry in entries_of(track) {
+    if entry.activity is :trip(_, metres) { expect 0 <= metres <= 50 * entry.span.seconds() + 151 }
+  }
+}
+
+test "whatever is reported, each trip could have been driven in its time" (runs: List<Run>) {
+  expect_drivable(track_of(runs, start: 0))
+}
+
+test "a signal that slides away at 320 km/h makes a gap, though no one step is a jump" {
+  positions = List.filled(200, 0) + List.filled_by(50, at => at * 90) + List.filled(200, 4500)
+  expect kinds_of(Track { readings: along_road(positions, interval: 1) }) == "stop gap stop gap"
+}
+
+test "a van at the top speed makes a trip, however short" {
+  seconds = each(3, 4, 10, 100)
+  road = List.filled_by(seconds, at => at * 50)
+  positions = List.filled(200, 0) + road + List.filled(200, seconds * 50)
+  expect kinds_of(Track { readings: along_road(positions, interval: 1) }) == "stop trip stop gap"
+}
+
+test "a van that's placed too far from where it was just seen makes no trip of 580 m in 6 seconds" {
+  readings = along_road([0, 0, 290] + List.filled(20, 580), interval: 5)
+  expect kinds_of(Track { readings, events: [off(6)] }) == "gap stop gap"
+}
+
 // The signal sits somewhere within 500 m of a parked van, and the tracker may then sleep.
 type Astray = Int where -350 <= it <= 350
 type Wander { east: Astray, north: Astray, readings: u8, sleeps: Bool }

@@ -38,6 +38,9 @@ pub fn Thresholds.are_apart(self, a: Point, b: Point) -> Bool { not a.is_within(
 // The furthest that a van could seem to go in this many seconds.
 pub fn Thresholds.reach(self, seconds: Int) -> Int { @drift() + seconds * @max_speed * 250 / 9 }
 
+// The longest that a trip could seem. Each of its ends is a stop's centre, and not a reading.
+pub fn Thresholds.longest_trip(self, seconds: Int) -> Int { @reach(seconds) + 2 * @drift() }
+
 pub fn Thresholds.can_reach(self, from: Reading, to: Reading) -> Bool {
   from.time < to.time and from.point.distance(to.point) <= @reach(to.time - from.time)
 }

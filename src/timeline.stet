@@ -101,7 +101,7 @@ fn cut_stretch(
     } else if is_only_drift(here, next, readings, limits) {
       here.absorb(next)
     } else {
-      // The van seems to have moved, but too few readings say so. That's left as a gap.
+      // The van seems to have moved, but the readings show no trip. That's left as a gap.
       add_if_stop(here, limits, edit segments)
       here = copy next
     }

@@ -44,7 +44,13 @@ pub fn Trip.between(
   if having_left < 2 or yet_to_arrive < 2 { return none }
   if not shows_travel(readings, origin.centre, limits) { return none }
 
-  Trip { marks: measure(route(origin, destination, readings, halts), limits) }
+  // Cleaning doesn't settle this. It allows the drift anew at each step, and it sees a parked van
+  // where its signal is, which may be far from the centre.
+  marks = measure(route(origin, destination, readings, halts), limits)
+  seconds = destination.span.start - origin.span.end
+  if marks[marks.size - 1].length > limits.longest_trip(seconds) { return none }
+
+  Trip { marks }
 }
 
 // Looks for two readings near the origin, and two more that are apart from both. No one of the
