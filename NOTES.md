@@ -83,7 +83,7 @@ Logbooks and places
 - Every van gets every day from the fleet's first record to its last, except that a run of over 31
   days with no record at all is left out.
 - Midnight splits an entry, with its distance and idling. A split trip counts on both days, and once
-  in the van's total.
+  in the van's total. Neither part gets more of the distance than could be driven in it.
 - Stops at no known address are grouped within 100 m of the one with the most neighbours.
 - A van's stops at one place count as one visit unless a trip lies between them.
 - `--csv logbook` and `--csv places` say on standard error how many readings were discarded, if any.

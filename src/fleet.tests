@@ -5,7 +5,7 @@ import random
 import ./helpers { along_road, off, on, reading, spot }
 import ./geo { Point }
 import ./logbook { Totals }
-import ./records { IgnitionEvent, Track }
+import ./records { IgnitionEvent, Reading, Track }
 
 type Tracker { interval: Int, sleeps: Bool, reports_ignition: Bool }
 
@@ -229,8 +229,22 @@ fn expect_drivable(track: Track) {
   }
 }
 
-test "whatever is reported, each trip could have been driven in its time" (runs: List<Run>) {
-  expect_drivable(track_of(runs, start: 0))
+test "whatever is reported, each trip could have been driven in its time" (
+  runs: List<Run>,
+  before_midnight: u8,
+) {
+  expect_drivable(track_of(runs, start: 86_400 - before_midnight))
+}
+
+test "so could each part of a trip that midnight splits, even beside a leap" {
+  // The van is towed 400 m while it's switched off, and the trip after that is measured from 0.
+  towed = List.filled(20, 0) + [200, 400, 400] + List.filled_by(20, at => 500 + at * 100)
+  readings = along_road(towed + List.filled(20, 2500))
+  midnight = each(200..240)
+  expect_drivable(Track {
+    readings: readings.map(it => Reading { ..it, time: it.time + 86_400 - midnight }),
+    events: [off(86_400 - midnight), on(86_400 - midnight + 229)],
+  })
 }
 
 test "a signal that slides away at 320 km/h makes a gap, though no one step is a jump" {

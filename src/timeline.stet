@@ -95,8 +95,7 @@ fn cut_stretch(
   for next in stops + [instant(last)] {
     if find_trip(here, next, witnesses, halts, limits) is some(trip) {
       add_if_stop(here, limits, edit segments)
-      span = Span { start: here.span.end, end: next.span.start }
-      segments.push(Segment { span, from: here.centre, to: next.centre, trip })
+      segments.push(Segment { span: trip.span, from: here.centre, to: next.centre, trip })
       here = copy next
     } else if is_only_drift(here, next, readings, limits) {
       here.absorb(next)

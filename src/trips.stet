@@ -9,7 +9,12 @@ import ./thresholds { Thresholds }
 // How far the van had gone by some time.
 type Mark { time: Time, length: Int }
 
-pub type Trip { marks: List<Mark> where it.size >= 1 }
+pub type Trip {
+  pub readonly span: Span,
+  pub readonly limits: Thresholds,
+  length: Int,
+  marks: List<Mark>,
+}
 
 // Leaving out any reading at the time `stray`, no two are further apart than drift explains.
 pub spec fn stands_still(readings: [Reading], stray: Int, limits: Thresholds) -> Bool {
@@ -47,10 +52,11 @@ pub fn Trip.between(
   // Cleaning doesn't settle this. It allows the drift anew at each step, and it sees a parked van
   // where its signal is, which may be far from the centre.
   marks = measure(route(origin, destination, readings, halts), limits)
-  seconds = destination.span.start - origin.span.end
-  if marks[marks.size - 1].length > limits.longest_trip(seconds) { return none }
+  length = marks[marks.size - 1].length
+  span = Span { start: origin.span.end, end: destination.span.start }
+  if length > limits.longest_trip(span.seconds()) { return none }
 
-  Trip { marks }
+  Trip { span, limits, length, marks }
 }
 
 // Looks for two readings near the origin, and two more that are apart from both. No one of the
@@ -117,11 +123,18 @@ pub fn Trip.metres_during(self, span: Span) -> Int {
   geo.to_metres(@length_by(span.end)) - geo.to_metres(@length_by(span.start))
 }
 
+// A leap in the readings is spread out, so that the van could have driven both the part before
+// `time` and the part after it.
 fn Trip.length_by(self, time: Time) -> Int {
-  if time <= @marks[0].time { return 0 }
+  if time <= @span.start { return 0 }
+  if time >= @span.end { return @length }
 
+  at_least = @length - @limits.longest_trip(@span.end - time)
+  min(max(@measured_by(time), at_least), @limits.longest_trip(time - @span.start))
+}
+
+fn Trip.measured_by(self, time: Time) -> Int {
   next = @marks.partition_point(mark => mark.time <= time)
-  before = @marks[next - 1]
-  after = @marks.get(next) else return before.length
+  (before, after) = (@marks[next - 1], @marks[next])
   before.length + (after.length - before.length) * (time - before.time) / (after.time - before.time)
 }
