@@ -30,7 +30,8 @@ Readings
 - A row's position and its ignition state are judged apart, so one can be used and the other listed.
 - Of ignition events in the same second, the last one read holds.
 - Where a track jumps, the fewest readings go that leave a drivable route. A burst that jumps away
-  and back within `--max-silence` goes whole.
+  and back within `--max-silence` goes whole, unless it begins in one spell with the ignition off, and
+  ends with a jump of up to 1 km in a later one.
 - A single reading is a stray if it's over 100 m from two neighbours that agree, or if it more than
   doubles the way between them at over a third of the top speed.
 - One bad line in the addresses file fails the run.

@@ -2,6 +2,7 @@
 
 import ./jumps
 import ./records { Reading, Reason }
+import ./spans { Span }
 import ./thresholds { Thresholds }
 
 pub data Rejection { reading: Reading, reason: Reason }
@@ -13,8 +14,8 @@ spec fn Cleaned.copies_of(self, wanted: Reading) -> Int {
     + @rejected.count(rejection => rejection.reading == wanted)
 }
 
-// The readings may come in any order.
-pub fn clean(readings: [Reading], limits: Thresholds) -> Cleaned {
+// The readings may come in any order. `off` has the times when the ignition was off, in order.
+pub fn clean(readings: [Reading], limits: Thresholds, off: [Span] = []) -> Cleaned {
   // Each reading is either kept or rejected with a reason, and none is made up.
   claim every wanted: Reading {
     result.copies_of(wanted) == readings.count(reading => reading == wanted)
@@ -27,7 +28,7 @@ pub fn clean(readings: [Reading], limits: Thresholds) -> Cleaned {
   in_order = readings.sorted_by(it => (it.time, it.point.x, it.point.y, it.point.z))
   var cleaned = Cleaned { kept: in_order, rejected: [] }
   cleaned.reject(mark_duplicates(cleaned.kept), :duplicate)
-  cleaned.reject(jumps.mark_bursts(cleaned.kept, limits), :jump)
+  cleaned.reject(jumps.mark_bursts(cleaned.kept, off, limits), :jump)
   cleaned.reject(jumps.mark_off_route(cleaned.kept, limits), :jump)
   cleaned.reject(jumps.mark_strays(cleaned.kept, limits), :stray)
   cleaned.reject_unreachable(limits)

@@ -1,8 +1,8 @@
-import ./helpers { along_road, reading }
+import ./helpers { along_road, reading, span }
 
 // The time and the reason of each rejected reading.
-fn rejections(readings: [Reading]) -> List<(Int, Reason)> {
-  clean(readings, Thresholds {}).rejected.map(it => (Int(it.reading.time), it.reason))
+fn rejections(readings: [Reading], off: [Span] = []) -> List<(Int, Reason)> {
+  clean(readings, Thresholds {}, off).rejected.map(it => (Int(it.reading.time), it.reason))
 }
 
 test "ordinary driving is kept, in order of time" {
@@ -81,4 +81,17 @@ test "a dart off the road is a stray, but a corner or a slow turn back isn't" {
   expect rejections(darting) == [(10, :stray)]
   expect rejections([reading(0, 0), reading(10, 250), reading(20, 250, 250)]) == []
   expect rejections(along_road([0, 600, 1200, 800, 200], interval: 60)) == []
+}
+
+test "readings between leaps in two parkings are a drive, but any other burst still goes" {
+  readings = along_road([0, 0, 600, 600, 600, 600, 0, 0])
+  spared = clean(readings, Thresholds {}, [span(0, 15), span(45, 99)]).kept
+  expect spared.has(readings[3]) and spared.has(readings[4])
+
+  off = each([span(0, 99), span(100, 200)], [span(0, 5), span(45, 99)], [span(0, 15), span(35, 45)])
+  expect rejections(readings, off) == [(20, :jump), (30, :jump), (40, :jump), (50, :jump)]
+
+  // No wandering explains a jump of over a kilometre.
+  far = along_road([0, 0] + List.filled(8, 1010) + [0, 0])
+  expect rejections(far, [span(0, 15), span(45, 200)]).size == 8
 }

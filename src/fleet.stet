@@ -24,7 +24,7 @@ type Van { name: Text, has_ignition: Bool, segments: List<Segment>, running: Lis
 pub fn analyse(take given: Input, known: [Address], limits: Thresholds, take local: Zone) -> Fleet {
   var discards = take given.discards, vans = List<Van>(), times = List<Time>()
   for name, track in given.tracks {
-    cleaned = cleaning.clean(track.readings, limits)
+    cleaned = cleaning.clean(track.readings, limits, ignition.times_off(track.events))
     for rejection in cleaned.rejected {
       (reading, reason) = (rejection.reading, rejection.reason)
       discards.push(Discard { source: reading.source, van: name, time: reading.time, reason })

@@ -461,6 +461,19 @@ test "a wandering reading that's discarded changes no distance" {
     == round_of(visits, 1, has_wander: false).logged()
 }
 
+test "two leaps of a parked van's signal don't condemn the delivery between them" {
+  // The signal is 400 m off as the van leaves one door, and goes there again at the next.
+  first = List.filled(300, 0) + List.filled_by(100, at => at * 4) + List.filled(100, 400)
+  second = List.filled_by(18, at => -10 * at) + List.filled(100, -180) + List.filled(700, 300)
+  track = Track {
+    readings: along_road(first + List.filled(60, 0) + second, interval: 1),
+    events: [on(0), off(200), on(500), off(578)],
+  }
+
+  expect kinds_of(track) == "stop trip stop gap"
+  expect entries_of(track)[1].activity == :trip(spot(-180), 180)
+}
+
 // The stops and distances, given a reading a minute along one road.
 fn logged_along(positions: [Int], events: [IgnitionEvent]) -> (List<Point>, List<Int>) {
   track = Track { readings: along_road(positions, interval: 60), events }

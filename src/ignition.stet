@@ -2,7 +2,7 @@
 
 import ./geo { Point }
 import ./parking { Parking, Placing }
-import ./records { IgnitionEvent, Reading, Time }
+import ./records { IgnitionEvent, Reading, Time, end_of_time }
 import ./spans { Span, readings_during }
 import ./stays
 import ./thresholds { Thresholds, max_unseen, min_halt }
@@ -15,8 +15,7 @@ pub fn follow(events: [IgnitionEvent], readings: [Reading], limits: Thresholds) 
   in_order = events.sorted_by(event => event.time)
   last_event = in_order.last()?.time else return Ignition {}
   last_record: Time = max(last_event, readings.last()?.time else last_event)
-  var changes = copy in_order
-  changes.dedup_by(event => event.is_on)
+  changes = changes_in(in_order)
 
   var ignition = Ignition {}
   for at, change in changes {
@@ -36,6 +35,23 @@ pub fn follow(events: [IgnitionEvent], readings: [Reading], limits: Thresholds) 
   }
 
   ignition
+}
+
+// When the events say that the ignition was off, whether or not the van stayed put.
+pub fn times_off(events: [IgnitionEvent]) -> List<Span> {
+  changes = changes_in(events.sorted_by(event => event.time))
+  var off = List<Span>()
+  for at, change in changes {
+    end = changes.get(at + 1)?.time else end_of_time
+    if not change.is_on and change.time < end { off.push(Span { start: change.time, end }) }
+  }
+
+  off
+}
+
+fn changes_in(take in_order: List<IgnitionEvent>) -> List<IgnitionEvent> {
+  in_order.dedup_by(event => event.is_on)
+  in_order
 }
 
 // Parks the van from the start of `off` for as long as it stays put. It can move with its ignition

@@ -16,6 +16,11 @@ test "events may repeat and come in any order, and the last holds until the last
   expect follow([], [reading(600, 0)], limits) == Ignition {}
 }
 
+test "the ignition is off from each `off` to the next `on`, or for good" {
+  events = [off(300), on(100), off(350), on(500), off(600), on(600), off(700)]
+  expect times_off(events) == [span(300, 500), span(700, end_of_time)]
+}
+
 test "a stall isn't parking" {
   expect parked_spans([off(0), on(29), off(100), on(130)], []) == [span(100, 130)]
 }

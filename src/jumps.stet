@@ -2,6 +2,7 @@
 // time, and returns a mark for each, which is true if it should go.
 
 import ./records { Reading }
+import ./spans { Span }
 import ./thresholds { Thresholds }
 
 // The best drivable route that ends at some reading.
@@ -50,14 +51,17 @@ pub fn mark_off_route(readings: [Reading], limits: Thresholds) -> List<Bool> {
 
 // Marks each short run of readings that lies away from the track, and ends with a jump back to it.
 // The route search alone would drop only enough of such a run to make its two ends drivable.
-pub fn mark_bursts(readings: [Reading], limits: Thresholds) -> List<Bool> {
+pub fn mark_bursts(readings: [Reading], off: [Span], limits: Thresholds) -> List<Bool> {
   claim result.size == readings.size
 
   var marks = List.filled(readings.size, false)
   var run_start: Int? = none  // The first reading since the latest jump or silence.
   for at in 1..readings.size {
     is_jump = not limits.can_reach(readings[at - 1], readings[at])
-    if is_jump and run_start is some(first) and is_burst(readings, first, at, limits) {
+    if is_jump
+        and run_start is some(first)
+        and is_burst(readings, first, at, limits)
+        and not is_between_parkings(readings, first, at, off, limits) {
       for inside in first..at { marks[inside] = true }
       run_start = none
     } else if is_jump or readings[at].time - readings[at - 1].time > limits.max_silence {
@@ -79,6 +83,29 @@ fn is_burst(readings: [Reading], first: Int, end: Int, limits: Thresholds) -> Bo
     and limits.can_reach(before, after)
     and limits.are_apart(before.point, readings[first].point)
     and before.point.distance(after.point) < before.point.distance(readings[first].point)
+}
+
+// Whether the run begins in one parking, and ends with a leap of the signal in a later one. Then
+// it holds the drive between them, and it's the readings on either side that were astray.
+fn is_between_parkings(
+  readings: [Reading],
+  first: Int,
+  end: Int,
+  off: [Span],
+  limits: Thresholds,
+) -> Bool {
+  (last, after) = (readings[end - 1], readings[end])
+  left = off.partition_point(it => it.end <= readings[first - 1].time)
+  reached = off.partition_point(it => it.start <= after.time) - 1
+  left < reached
+    and off[left].start <= readings[first].time
+    and last.time < off[reached].end
+    and is_leap(last, after, limits)
+}
+
+// A jump that a parked van's signal could make, from one side of its place to the other.
+fn is_leap(from: Reading, to: Reading, limits: Thresholds) -> Bool {
+  not limits.can_reach(from, to) and from.point.is_within(2 * limits.parked_drift(), to.point)
 }
 
 // Marks each single reading that's within a van's reach, but that its neighbours contradict.
