@@ -32,6 +32,8 @@ Readings
 - Where a track jumps, the fewest readings go that leave a drivable route. A burst that jumps away
   and back within `--max-silence` goes whole, unless it begins in one spell with the ignition off, and
   ends with a jump of up to 1 km in a later one.
+- But where a jump of up to 1 km lies between readings with the ignition off and those with it on, it's
+  those with it off that go. The first three after switching off count as on, up to any jump.
 - A single reading is a stray if it's over 100 m from two neighbours that agree, or if it more than
   doubles the way between them at over a third of the top speed.
 - One bad line in the addresses file fails the run.

@@ -29,6 +29,7 @@ pub fn clean(readings: [Reading], limits: Thresholds, off: [Span] = []) -> Clean
   var cleaned = Cleaned { kept: in_order, rejected: [] }
   cleaned.reject(mark_duplicates(cleaned.kept), :duplicate)
   cleaned.reject(jumps.mark_bursts(cleaned.kept, off, limits), :jump)
+  cleaned.reject(jumps.mark_leaps(cleaned.kept, off, limits), :jump)
   cleaned.reject(jumps.mark_off_route(cleaned.kept, limits), :jump)
   cleaned.reject(jumps.mark_strays(cleaned.kept, limits), :stray)
   cleaned.reject_unreachable(limits)

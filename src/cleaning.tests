@@ -95,3 +95,23 @@ test "readings between leaps in two parkings are a drive, but any other burst st
   far = along_road([0, 0] + List.filled(8, 1010) + [0, 0])
   expect rejections(far, [span(0, 15), span(45, 200)]).size == 8
 }
+
+test "where a parked van's signal leaps, the readings with the ignition off get the blame" {
+  // Without the ignition, it's cheaper to drop the readings that drive towards the signal.
+  astray = List.filled_by(20, at => at * 20) + List.filled(20, 390)
+  leaving = along_road(astray + List.filled_by(20, at => at * 20), interval: 1)
+  expect rejections(leaving).all(it => it.0 >= 40)
+  expect rejections(leaving, [span(0, 40)]).map(it => it.0) == [34, 35, 36, 37, 38, 39]
+
+  // The first three readings after switching off are spared too, since they may place the van.
+  arriving = along_road(List.filled(8, 0) + List.filled(30, 390), interval: 1)
+  expect rejections(arriving, [span(5, 99)]).map(it => it.0) == [8, 9, 10, 11, 12, 13]
+}
+
+test "a wild reading with the ignition on still gets its own blame" {
+  positions = List.filled(30, 0) + [each(400, 5000)] + List.filled(each(0, 30), 0)
+  expect rejections(along_road(positions, interval: 1), [span(0, 30)]) == [(30, :jump)]
+
+  first = along_road([400] + List.filled(30, 0), interval: 1)
+  expect rejections(first, [span(each(0, 1), 99)]) == [(0, :jump)]
+}

@@ -89,8 +89,8 @@ fn round_of_deliveries(tracker: Tracker, seed: Int) -> Journey {
   journey
 }
 
-fn analyse_track(track: Track, limits: Thresholds = Thresholds {}) -> Fleet {
-  analyse(Input { tracks: Map.of_pairs([("van", track)]) }, [], limits, Zone.new_utc())
+fn analyse_track(track: Track) -> Fleet {
+  analyse(Input { tracks: Map.of_pairs([("van", track)]) }, [], Thresholds {}, Zone.new_utc())
 }
 
 fn any_tracker() -> Tracker {
@@ -199,6 +199,7 @@ type Pace = Int where -100 <= it <= 100
 type Rate = Int where 1 <= it <= 60
 type Run { leap: Step, pace: Pace?, interval: Rate, readings: Count, switches_on: Bool? }
 type Count = Int where 1 <= it <= 40
+type Runs = List<Run> where it.size <= 30  // More could leave the map.
 
 fn track_of(runs: [Run], start: Int) -> Track {
   var track = Track {}, time = start, east = 0
@@ -230,7 +231,7 @@ fn expect_drivable(track: Track) {
 }
 
 test "whatever is reported, each trip could have been driven in its time" (
-  runs: List<Run>,
+  runs: Runs,
   before_midnight: u8,
 ) {
   expect_drivable(track_of(runs, start: 86_400 - before_midnight))
@@ -283,7 +284,6 @@ type Round {
   has_wander: Bool,
   track: Track = Track { events: [on(0)] },
   stops: List<Point> = [],
-  wandered_at: Set<Int> = Set(),
   time: Int = 0,
   east: Int = 0,
   north: Int = 0,
@@ -310,7 +310,6 @@ fn Round.drive(edit self, east: Int, north: Int) {
 fn Round.wander(edit self, wanders: [Wander]) {
   for wander in wanders {
     for _ in 0..=wander.readings {
-      @wandered_at.add(@time)
       if @has_wander { @report(wander.east, wander.north) } else { @report() }
     }
 
@@ -346,17 +345,15 @@ fn round_of(visits: [Visit], interval: Int, has_wander: Bool) -> Round {
   round
 }
 
-// Cleaning may blame a true reading for a leap of the signal, and no later stage can bring it back.
-// Such a round is judged at a top speed that allows the leap.
-fn Round.limits(self) -> Thresholds {
-  rejected = cleaning.clean(@track.readings, Thresholds {}).rejected
-  is_misjudged = rejected.any(it => it.reason == :jump and not @wandered_at.has(it.reading.time))
-  if is_misjudged { Thresholds { max_speed: 10_000 } } else { Thresholds {} }
+// The times of the readings that were taken with the ignition on, and discarded as jumps.
+fn Round.blamed_while_running(self) -> List<Int> {
+  blamed = analyse_track(@track).discards.filter(it => it.reason == :jump).map(it => it.source.line)
+  blamed.filter(time => @track.events.last_where(it => it.time <= time)?.is_on else true)
 }
 
 // Where each stop was, and how long each trip.
 fn Round.logged(self) -> (List<Point>, List<Int>) {
-  entries = analyse_track(@track, @limits()).logbooks[0].pages.flat_map(page => page.entries)
+  entries = analyse_track(@track).logbooks[0].pages.flat_map(page => page.entries)
   var stops = entries.filter_map(it => if it.activity is :stop(at, _) { at } else { none })
   stops.dedup()
 
@@ -377,16 +374,14 @@ test "wandering with the ignition off moves no stop, and changes no trip's dista
     round = round_of(visits, interval, has_wander: true)
     (stops, distances) = round.logged()
     expect stops == round.stops
+    expect round.blamed_while_running() == []
     expect distances == round_of(visits, interval, has_wander: false).logged().1
   }
 }
 
 // The signal rests somewhere for over three minutes, and is still there at the end.
 fn Round.rest_astray(edit self, east: Int, north: Int) {
-  for _ in 0..240 / @interval {
-    @wandered_at.add(@time)
-    @report(east, north)
-  }
+  for _ in 0..240 / @interval { @report(east, north) }
 }
 
 test "wandering changes nothing around a van that leaves with its ignition off" (
@@ -541,7 +536,7 @@ fn round_with_lights(interval: Int, before: Side, after: Side, meanwhile: fn(edi
 fn Round.expect_only_the_delivery(self, before: Side, after: Side) {
   expect @logged() == ([spot(0), spot(2000), spot(4000)], [2000, 2000])
 
-  entries = analyse_track(@track, @limits()).logbooks[0].pages[0].entries
+  entries = analyse_track(@track).logbooks[0].pages[0].entries
   delivery = entries.filter(it => it.activity is :stop(_, _))[1].span
   switched_off = @track.events[1].time
   switched_on = @track.events[@track.events.size - 1].time

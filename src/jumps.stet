@@ -103,6 +103,38 @@ fn is_between_parkings(
     and is_leap(last, after, limits)
 }
 
+// Marks the readings of a parked van that leap away from how it arrived, or back as it's switched
+// on. The route search would as soon blame the readings that place the van and measure its trips.
+pub fn mark_leaps(readings: [Reading], off: [Span], limits: Thresholds) -> List<Bool> {
+  claim result.size == readings.size
+
+  var marks = List.filled(readings.size, false)
+  for span in off {
+    first = readings.partition_point(it => it.time < span.start)
+    end = readings.partition_point(it => it.time < span.end)
+
+    // The arrival takes in the first three readings, as far as they follow on without a jump.
+    var doubted = max(first, 1)
+    while doubted < min(first + 3, end) and follows_on(readings, doubted, limits) { doubted += 1 }
+
+    is_arrival_sound = follows_on(readings, doubted - 1, limits)
+    is_departure_sound = follows_on(readings, end + 1, limits)
+    for at in doubted..end {
+      marks[at] = is_arrival_sound and is_leap(readings[doubted - 1], readings[at], limits)
+        or is_departure_sound and is_leap(readings[at], readings[end], limits)
+    }
+  }
+
+  marks
+}
+
+// Whether this reading and the one before it bear each other out.
+fn follows_on(readings: [Reading], at: Int, limits: Thresholds) -> Bool {
+  before = readings.get(at - 1) else return false
+  reading = readings.get(at) else return false
+  reading.time - before.time <= limits.max_silence and limits.can_reach(before, reading)
+}
+
 // A jump that a parked van's signal could make, from one side of its place to the other.
 fn is_leap(from: Reading, to: Reading, limits: Thresholds) -> Bool {
   not limits.can_reach(from, to) and from.point.is_within(2 * limits.parked_drift(), to.point)
