@@ -275,7 +275,14 @@ type Blip = Int where 1 <= it < 30
 // What shows where the van is: it stands with the ignition on, or else its first readings do.
 type Sighting = before | after | both | first_readings
 
-type Visit { is_next_door: Bool, sighting: Sighting, wanders: Wanders }
+// If it `wanders_at_once`, the signal goes astray after just three readings.
+type Visit {
+  is_next_door: Bool,
+  sighting: Sighting,
+  wanders: Wanders,
+  wanders_at_once: Bool = false,
+}
+
 type Visits = List<Visit> where 1 <= it.size <= 4
 
 // A van whose readings are exact, except while it's switched off.
@@ -327,9 +334,12 @@ fn Round.visit(edit self, visit: Visit) {
 
   @stops.push(spot(@east, @north))
   if visit.sighting is :before | :both { @stand(120) }
-  @track.events.push(off(@time))
-  @stand(if visit.sighting is :first_readings { 180 } else { 60 })
+  switched_off = @time
+  @track.events.push(off(switched_off))
+  settled = if visit.sighting is :first_readings { 180 } else { 60 }
+  @stand(if visit.wanders_at_once { 3 * @interval } else { settled })
   @wander(visit.wanders)
+  while @time < switched_off + 30 { @report() }  // Any less is a stall.
   @track.events.push(on(@time))
   if visit.sighting is :after | :both { @stand(120) }
 }
