@@ -76,6 +76,7 @@ Gaps
 - So is time with too few readings to show a trip or a stop. A trip needs at least four, counting
   those of its stops.
 - So is a jump of over 250 m that the signal doesn't come back from, unless the van is parked.
+  If it costs just one reading, that has to lie with two more that stand together, or it's a stray.
 - So is a trip that's over 150 m longer than the van could have driven in its time. If it stays
   within 250 m, it's drift.
 - A sleeping tracker has to wake within 500 m of the van's place, plus what the van could have driven

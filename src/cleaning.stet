@@ -39,20 +39,28 @@ pub fn clean(readings: [Reading], limits: Thresholds, off: [Span] = []) -> Clean
 // If the signal jumps and stays, readings are rejected until the van could just have driven there.
 // That's no evidence that it did. Returns the time at which each such leg ends.
 pub fn Cleaned.bridged_jumps(self, limits: Thresholds) -> Set<Int> {
+  jumped = @rejected.filter(it => it.reason == :jump).map(it => it.reading)
   var ends = Set<Int>()
-  for rejection in @rejected {
-    if rejection.reason != :jump { continue }
-
-    next = @kept.partition_point(reading => reading.time < rejection.reading.time)
+  for next, dropped in jumped.group_by(it => @kept.partition_point(kept => kept.time < it.time)) {
     before = @kept.get(next - 1) else continue
     after = @kept.get(next) else continue
     length = before.point.distance(after.point)
-    if length > limits.wander() and 4 * length > 3 * limits.reach(after.time - before.time) {
-      ends.add(after.time)
-    }
+    is_fast = length > limits.wander() and 4 * length > 3 * limits.reach(after.time - before.time)
+
+    // One reading may be a stray, which mustn't cut a fast trip in two.
+    has_stayed = dropped.size > 1
+      or stands_with(dropped[0], before, @kept.get(next - 2), limits)
+      or stands_with(dropped[0], after, @kept.get(next + 1), limits)
+    if is_fast and has_stayed { ends.add(after.time) }
   }
 
   ends
+}
+
+fn stands_with(reading: Reading, near: Reading, further: Reading?, limits: Thresholds) -> Bool {
+  further is some(it)
+    and not limits.are_apart(near.point, it.point)
+    and not limits.are_apart(near.point, reading.point)
 }
 
 fn Cleaned.reject(edit self, marks: [Bool], reason: Reason) {

@@ -115,3 +115,15 @@ test "a wild reading with the ignition on still gets its own blame" {
   first = along_road([400] + List.filled(30, 0), interval: 1)
   expect rejections(first, [span(each(0, 1), 99)]) == [(0, :jump)]
 }
+
+fn bridged(positions: [Int]) -> List<Int> {
+  clean(along_road(positions), Thresholds {}).bridged_jumps(Thresholds {}).keys()
+}
+
+test "a fast leg is a bridged jump, unless all that it lost may be one stray" {
+  expect bridged([0, 0, 0, 900, 900, 900]).size == 1
+  expect bridged(List.filled_by(40, at => at * 200 + if at < 20 { 0 } else { 1500 })).size == 1
+
+  expect bridged([0, 0, 0, 9000, 900, 900, 900]) == []
+  expect bridged([0, 400, 800, 800, 1700, 2100]) == []
+}

@@ -147,8 +147,9 @@ test "but while the van is parked, a small one is only drift" {
 }
 
 test "a jump on the motorway doesn't break the trip" {
-  var positions = List.filled_by(20, at => at * 330)  // 119 km/h
-  positions[10] = 50_000
+  step = each(330, 420, 490)  // 119, 151 and 176 km/h
+  var positions = List.filled_by(20, at => at * step)
+  positions[10] = each(50_000, positions[11] + 300)
   pages = analyse_track(Track { readings: along_road(positions) }).logbooks[0].pages
   expect pages[0].entries.map(entry => entry.activity.kind()).join(" ") == "trip gap"
 }
@@ -168,6 +169,84 @@ test "one more reading, anywhere in a working day, adds no trip" (
   time = 70_000 + Int(moment) % (journey.time - 70_000)
   track.readings.push(reading(time, east + offset.0, north + offset.1))
   expect logbook.totals(analyse_track(track).logbooks[0].pages).trips <= journey.truth.trips
+}
+
+// A day that may have motorways and hops next door, in which the van stands at both ends.
+type Leg { speed: RoadSpeed, seconds: LegSeconds, then: Halt }
+type RoadSpeed = Int where 8 <= it <= 49  // metres a second
+type LegSeconds = Int where 30 <= it <= 400
+type Halt = no_halt | red_light | idles | parks | sleeps
+type Legs = List<Leg> where 1 <= it.size <= 4
+
+// Returns the round, and how far east the van was in each second of it.
+fn day_of(legs: [Leg], interval: Int) -> (Round, List<Int>) {
+  var round = Round { interval, has_wander: false }, truth = List.filled(400, 0)
+  round.pass(400)
+  for leg in legs {
+    truth += List.filled_by(leg.seconds, at => round.east + at * leg.speed)
+    round.pass(leg.seconds, leg.speed)
+    if leg.then is :parks | :sleeps { round.track.events.push(off(round.time)) }
+
+    match leg.then {
+      :no_halt => {}
+      :red_light => round.pass(90)
+      :idles | :parks => round.pass(400)
+      :sleeps => round.time += 3600
+    }
+
+    if leg.then is :parks | :sleeps { round.track.events.push(on(round.time)) }
+    truth.grow_to(round.time, round.east)
+  }
+
+  round.pass(400)
+  truth.grow_to(round.time, round.east)
+  (round, truth)
+}
+
+fn trips_in(track: Track) -> Int { logbook.totals(analyse_track(track).logbooks[0].pages).trips }
+
+type Aside = Int where 150 <= it <= 6000
+
+test "one stray on any day makes no trip that the van didn't, even in place of a true reading" (
+  legs: Legs,
+  moment: u16,
+  east: Offset,
+  north: Aside,
+) {
+  for interval in [2, 10, 30, 60] {
+    (round, truth) = day_of(legs, interval)
+    trips = legs[..legs.size - 1].count(leg => leg.then is :idles | :parks | :sleeps) + 1
+
+    // With rarer readings, a short drive may have too few to show it.
+    is_well_seen = interval == 2 or interval == 10 and legs.all(leg => leg.then is not :sleeps)
+    if is_well_seen { expect trips_in(round.track) == trips }
+
+    second = Int(moment) * 7 % truth.size
+
+    // Besides that second, it's tried at each turn of the key and somewhere on the road.
+    driving = round.track.readings.filter(it => it.time > 0 and truth[it.time] > truth[it.time - 1])
+    on_the_road = driving.get(moment % max(driving.size, 1))?.time else second
+    for time in [second, on_the_road, on_the_road + 1]
+        + round.track.events.map(it => Int(it.time)) {
+      stray = reading(time, truth[time] + east, north)
+      others = round.track.readings.filter(it => it.time != time)
+      expect trips_in(Track { ..round.track, readings: others + [stray] }) <= trips
+    }
+  }
+}
+
+test "a hop of 240 m needs two readings near its start, which a sleeping tracker may not give" {
+  hop = Leg { speed: 8, seconds: 30, then: :sleeps }
+  legs = [Leg { ..hop, seconds: 31 }, hop]
+  expect kinds_of(day_of(legs, interval: 2).0.track) == "stop trip stop trip stop gap"
+  expect kinds_of(day_of(legs, interval: 10).0.track) == "stop trip stop gap"
+}
+
+test "a stray in place of the one reading on a fast stretch doesn't cut the trip in two" {
+  road = [220, 788, 2138, 3488, 3668, 3668, 3668, 4478]
+  var readings = along_road(List.filled(14, 0) + road + List.filled(14, 4478), interval: 30)
+  readings[16] = reading(480, 2379, 692)
+  expect kinds_of(Track { readings }) == "stop trip stop gap"
 }
 
 type Pause = Int where 0 <= it <= 900
