@@ -2,7 +2,7 @@
 // with what really happened.
 
 import random
-import ./helpers { along_road, off, on, reading, spot }
+import ./helpers { along_road, off, on, reading, span, spot }
 import ./geo { Point }
 import ./logbook { Totals }
 import ./records { IgnitionEvent, Reading, Track }
@@ -625,8 +625,9 @@ fn round_with_lights(interval: Int, before: Side, after: Side, meanwhile: fn(edi
 fn Round.expect_only_the_delivery(self, before: Side, after: Side) {
   expect @logged() == ([spot(0), spot(2000), spot(4000)], [2000, 2000])
 
-  entries = analyse_track(@track).logbooks[0].pages[0].entries
-  delivery = entries.filter(it => it.activity is :stop(_, _))[1].span
+  // Midnight may split the delivery.
+  parts = entries_of(@track).filter(it => it.activity is :stop(at, _) and at == spot(2000))
+  delivery = span(parts[0].span.start, parts[parts.size - 1].span.end)
   switched_off = @track.events[1].time
   switched_on = @track.events[@track.events.size - 1].time
 
@@ -649,6 +650,13 @@ test "a wait in traffic is part of the trip, however near the stop and whenever 
       }
     }
   }
+}
+
+test "and so it is if the delivery runs past midnight" {
+  side = Side { light: 16, waits: 40, idles: 0 }
+  night = List.filled(5, Wander { east: 0, north: 0, readings: 230, sleeps: true })
+  round_with_lights(60, side, side, (edit it) => it.wander(night))
+    .expect_only_the_delivery(side, side)
 }
 
 // The key is turned for a moment, while the signal rests `east` of the van.
