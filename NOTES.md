@@ -89,6 +89,7 @@ Logbooks and places
 - Midnight splits an entry, with its distance and idling. A split trip counts on both days, and once
   in the van's total. Neither part gets more of the distance than could be driven in it.
 - Stops at no known address are grouped within 100 m of the one with the most neighbours.
+- Numbering the recurring places skips any name, such as Place 1, that's in the addresses file.
 - A van's stops at one place count as one visit unless a trip lies between them.
 - `--csv logbook` and `--csv places` say on standard error how many readings were discarded, if any.
 - In CSV, a name that a spreadsheet would run as a formula gets a `'` in front.

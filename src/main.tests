@@ -466,3 +466,68 @@ test "a wait that's long enough is a stop of its own, before the delivery" with 
   norths = to_the_light() + still(4, 1800) + still(20, 2000) + idle_and_return()
   expect_delivery(norths, 535, 1115, entries, totals)
 }
+
+// An address on the road north of the depot, in metres. Few names and places make them overlap.
+type Door { name: DoorName, north: Block, radius: Reach }
+type Block = Int where 0 <= it <= 20  // of 50 m
+type Reach = Int where 0 <= it <= 5   // 25 m, and this many blocks
+type Doors = List<Door> where it.size <= 5
+type Calls = List<Block> where it.size <= 8
+
+table DoorName | text: Str {
+  bakery       | "Bakery"
+  garage       | "Garage"
+  like_a_place | "Place 1"
+}
+
+fn Door.metres_from(self, block: Int) -> Int { (@north - block).abs() * 50 }
+
+fn Door.reaches(self, block: Int) -> Bool { @metres_from(block) <= 25 + 50 * @radius }
+
+fn latitude(north: Int) -> Text { degrees(0, north).0.to_fixed(7) }
+
+// The name of each stop in the report, and then in the CSV. Each call is by another van.
+fn printed_names(doors: [Door], calls: [Block]) -> (List<Text>, List<Text>) {
+  var known = "name,lat,lon,radius\n", rows = "van,time,lat,lon\n"
+  for door in doors {
+    known.add("{door.name.text},{latitude(50 * door.north)},5,{25 + 50 * door.radius}\n")
+  }
+
+  for van, block in calls {
+    for minute in 0..=5 {
+      rows.add("{van},2026-12-01T08:0{minute}Z,{latitude(50 * block)},5\n")
+    }
+  }
+
+  var report = "", sheet = ""
+  files: [(Str, [u8])] = [("vans.csv", rows), ("known.csv", known)]
+  scenarios.run(main, autostart: false, files: files, () => {
+    report = run_command("vans.csv --addresses known.csv").stdout
+    sheet = run_command("vans.csv --addresses known.csv --csv logbook").stdout
+  })
+
+  (
+    report.lines().filter_map(line => line.cut_text("  stop   0:05:00  ").1.map(it => copy it)),
+    csv.rows(sheet, ',').filter(row => row[2] == "stop").map(row => row[9]),
+  )
+}
+
+test "a stop is printed with the name of the nearest address that reaches it, and of no other" (
+  doors: Doors,
+  calls: Calls,
+) with scenarios {
+  (in_report, in_sheet) = printed_names(doors, calls)
+  expect in_report.size == calls.size and in_sheet.size == calls.size
+  for at, block in calls {
+    near = doors.filter(door => door.reaches(block))
+    least = near.map(door => door.metres_from(block)).min()
+    nearest = near.filter(door => door.metres_from(block) == least)
+    for name in [in_report[at], in_sheet[at]] {
+      if near.is_empty() {
+        expect not doors.any(door => door.name.text == name)
+      } else {
+        expect nearest.any(door => door.name.text == name)
+      }
+    }
+  }
+}

@@ -26,13 +26,16 @@ pub data Place { name: Text, is_known: Bool, centre: Point, visits: Int, vans: I
 // `recurring` has the most visited place first.
 pub type Places {
   pub readonly recurring: List<Place>,
-  known: List<Address>,
+  pub readonly known: List<Address>,
   learned_names: Map<Point, Text>,
 }
+  claim every _, name in @learned_names { @known.all(address => address.name != name) }
 
 // Stops are matched to addresses one by one, and the rest are clustered. Clustering them all first
 // would give two neighbouring customers one name.
 pub fn Places.learn(stops: [Stop], known: [Address], limits: Thresholds) -> Places {
+  claim result.known == known
+
   var at_address = Map<Int, List<Stop>>(), elsewhere = List<Stop>()
   for stop in stops {
     match addresses.find(known, stop.point) {
@@ -42,11 +45,11 @@ pub fn Places.learn(stops: [Stop], known: [Address], limits: Thresholds) -> Plac
   }
 
   var all = at_address.map((at, group) => summarise(known[at].name, is_known: true, group))
-  var learned_names = Map<Point, Text>()
-  for at, group in cluster(elsewhere, 2 * limits.drift()).sorted_by(group => -visits(group)) {
+  var learned_names = Map<Point, Text>(), number = 0
+  for group in cluster(elsewhere, 2 * limits.drift()).sorted_by(group => -visits(group)) {
     if visits(group) < limits.min_visits { break }
 
-    name = "Place {at + 1}"
+    name = next_name(edit number, known)
     all.push(summarise(name, is_known: false, group))
     for stop in group { learned_names[stop.point] = name }
   }
@@ -55,8 +58,25 @@ pub fn Places.learn(stops: [Stop], known: [Address], limits: Thresholds) -> Plac
   Places { recurring, known, learned_names }
 }
 
+// A firm may well have copied a name such as Place 1 from an earlier report to its addresses.
+fn next_name(edit number: Int, known: [Address]) -> Text {
+  loop {
+    number += 1
+    name = "Place {number}"
+    if known.all(address => address.name != name) { return name }
+  }
+}
+
 // The address that a point is at, or else the recurring place that a stop there belongs to.
 pub fn Places.name_of(self, point: Point) -> Text? {
+  // A point only gets an address's name if it's within the radius of an address of that name.
+  claim if result is some(name) and @known.any(address => address.name == name) {
+    @known.any(address => address.name == name and point.is_within(address.radius, address.point))
+  }
+
+  // A point that any address reaches is named after the nearest of them.
+  claim if addresses.find(@known, point) is some(at) { result == @known[at].name }
+
   if addresses.find(@known, point) is some(at) { return @known[at].name }
   @learned_names.get(point)
 }

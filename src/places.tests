@@ -39,6 +39,13 @@ test "neighbouring addresses are told apart, and one visit is enough to be named
   expect places.name_of(spot(50)) == "Florist"
 }
 
+test "a learned place doesn't take the name of an address" {
+  known = ["Place 1", "Place 3"].map(name => Address { name, point: spot(9000) })
+  places = Places.learn(stops_at([0, 0, 0, 0, 900, 900, 900]), known, limits)
+  expect places.recurring.map(place => place.name) == ["Place 2", "Place 4"]
+  expect places.name_of(spot(0)) == "Place 2"
+}
+
 test "a street of single deliveries isn't one place" {
   groups = cluster(stops_at(List.filled_by(20, at => at * 90)), 10_000)
   expect groups.all(group => group.size <= 3)
