@@ -21,6 +21,10 @@ pub fn clean(readings: [Reading], limits: Thresholds, off: [Span] = []) -> Clean
     result.copies_of(wanted) == readings.count(reading => reading == wanted)
   }
 
+  claim every reading in readings {
+    result.kept.has(reading) or result.rejected.any(it => it.reading == reading)
+  }
+
   // What's kept is in order of time, and a van could have driven from each reading to the next.
   claim every at in 1..result.kept.size { limits.can_reach(result.kept[at - 1], result.kept[at]) }
 

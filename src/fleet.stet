@@ -3,12 +3,12 @@
 import zone { Zone }
 import ./addresses { Address }
 import ./calendar
-import ./cleaning
+import ./cleaning { Cleaned }
 import ./ignition
 import ./input { Input }
 import ./logbook { Page }
 import ./places { Places, Stop }
-import ./records { Discard, Time }
+import ./records { Discard, Reading, Time, Track }
 import ./spans { Span }
 import ./thresholds { Thresholds }
 import ./timeline { Segment }
@@ -21,15 +21,52 @@ pub data Fleet { logbooks: List<Logbook>, places: Places, discards: List<Discard
 
 type Van { name: Text, has_ignition: Bool, segments: List<Segment>, running: List<Span> }
 
+spec fn is_listed(reading: Reading, van: Str, discards: [Discard]) -> Bool {
+  discards.any(it => it.source == reading.source and it.van == van and it.time == reading.time)
+}
+
+// Returns the readings that are kept, and adds the rest to `discards`.
+fn clean_track(
+  van: Str,
+  track: Track,
+  limits: Thresholds,
+  edit discards: List<Discard>,
+) -> Cleaned {
+  claim result == cleaned_of(track, limits)
+  claim every reading in track.readings {
+    result.kept.has(reading) or is_listed(reading, van, discards)
+  }
+
+  claim every discard in old discards { discards.has(discard) }
+
+  cleaned = cleaned_of(track, limits)
+  for rejection in cleaned.rejected {
+    (reading, reason) = (rejection.reading, rejection.reason)
+    discards.push(Discard { source: reading.source, van, time: reading.time, reason })
+  }
+
+  cleaned
+}
+
+fn cleaned_of(track: Track, limits: Thresholds) -> Cleaned {
+  cleaning.clean(track.readings, limits, ignition.times_off(track.events))
+}
+
 pub fn analyse(take given: Input, known: [Address], limits: Thresholds, take local: Zone) -> Fleet {
+  // A line that couldn't be read is still listed, and so is each reading that isn't kept.
+  claim every discard in (old given).discards { result.discards.has(discard) }
+  claim every van, track in (old given).tracks {
+    every reading in track.readings {
+      cleaned_of(track, limits).kept.has(reading) or is_listed(reading, van, result.discards)
+    }
+  }
+
+  // The stops are named from these addresses.
+  claim result.places.known == known
+
   var discards = take given.discards, vans = List<Van>(), times = List<Time>()
   for name, track in given.tracks {
-    cleaned = cleaning.clean(track.readings, limits, ignition.times_off(track.events))
-    for rejection in cleaned.rejected {
-      (reading, reason) = (rejection.reading, rejection.reason)
-      discards.push(Discard { source: reading.source, van: name, time: reading.time, reason })
-    }
-
+    cleaned = clean_track(name, track, limits, edit discards)
     times.append(cleaned.kept.map(reading => reading.time))
     times.append(track.events.map(event => event.time))
 

@@ -7,6 +7,12 @@ import ./sheet { FileError, Sheet }
 
 pub data Input { tracks: Map<Text, Track> = Map(), discards: List<Discard> = [] }
 
+// The position on this line is among a van's readings, or there's a reason why it isn't.
+spec fn Input.accounts_for(self, source: Source) -> Bool {
+  @discards.any(it => it.source == source and it.reason != :bad_ignition)
+    or any _, track in @tracks { track.readings.any(it => it.source == source) }
+}
+
 type Columns { van: Int, time: Int, latitude: Int?, longitude: Int?, ignition: Int? }
 
 fn find_columns(rows: Sheet) -> Columns {
@@ -33,11 +39,18 @@ pub fn FileReader.new(file: Size, take local: Zone) -> FileReader {
 }
 
 pub fn FileReader.add_line(edit self, line: [u8], edit input: Input) {
+  claim every earlier: Source {
+    if (old input).accounts_for(earlier) { input.accounts_for(earlier) }
+  }
+
   @source.line += 1
   match @rows.add_line(line) {
     :blank => {}
     :headings => @columns = find_columns(@rows)
-    :row => @add_row(@columns else panic("the headings come first"), edit input)
+    :row => {
+      columns = @columns else panic("the headings come first")
+      input.add_row(columns.row_of(@rows), @source, @zone)
+    }
     :malformed => input.discards.push(Discard { source: @source, reason: :malformed_row })
     :wrong_width => input.discards.push(Discard { source: @source, reason: :wrong_width })
   }
@@ -45,40 +58,53 @@ pub fn FileReader.add_line(edit self, line: [u8], edit input: Input) {
 
 pub fn FileReader.finish(self) { @rows.require_headings() }
 
+// A row's cells. One is empty if the file has no such column.
+type Row { van: Str, time: Str, latitude: Str, longitude: Str, ignition: Str }
+
+fn Columns.row_of(self, rows: Sheet) -> Row {
+  Row {
+    van: rows.cell(@van),
+    time: rows.cell(@time),
+    latitude: rows.cell(@latitude),
+    longitude: rows.cell(@longitude),
+    ignition: rows.cell(@ignition),
+  }
+}
+
 // A row's position and its ignition state are judged apart, since either is of use alone.
-fn FileReader.add_row(self, columns: Columns, edit input: Input) {
-  source = @source
-  van = @rows.cell(columns.van)
-  if van.is_empty() {
-    return input.discards.push(Discard { source, reason: :no_van })
+fn Input.add_row(edit self, row: Row, source: Source, local: Zone) {
+  claim if row.latitude != "" or row.longitude != "" { @accounts_for(source) }
+  claim every line: Source {
+    if (old self).accounts_for(line) { @accounts_for(line) }
   }
 
-  time = parse_time(@rows.cell(columns.time), @zone) catch reason {
-    return input.discards.push(Discard { source, van, reason })
+  van = row.van
+  if van.is_empty() { return @discards.push(Discard { source, reason: :no_van }) }
+
+  time = parse_time(row.time, local) catch reason {
+    return @discards.push(Discard { source, van, reason })
   }
 
-  latitude = @rows.cell(columns.latitude)
-  longitude = @rows.cell(columns.longitude)
-  ignition = @rows.cell(columns.ignition)
+  (latitude, longitude, ignition) = (row.latitude, row.longitude, row.ignition)
   has_position = not (latitude.is_empty() and longitude.is_empty())
   if not has_position and ignition.is_empty() {
-    return input.discards.push(Discard { source, van, time, reason: :empty_row })
+    return @discards.push(Discard { source, van, time, reason: :empty_row })
   }
 
-  edit track = input.tracks.get_or_insert_by(van, () => Track {})
+  edit track = @tracks.get_or_insert_by(van, () => Track {})
   if has_position {
     track.readings.push(Reading {
       time,
       point: parse_point(latitude, longitude),
       source,
     }) catch reason {
-      input.discards.push(Discard { source, van, time, reason })
+      @discards.push(Discard { source, van, time, reason })
     }
   }
 
   if not ignition.is_empty() {
     track.events.push(IgnitionEvent { time, is_on: parse_ignition(ignition) }) catch reason {
-      input.discards.push(Discard { source, van, time, reason })
+      @discards.push(Discard { source, van, time, reason })
     }
   }
 }
