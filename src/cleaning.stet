@@ -1,7 +1,7 @@
 // Separates a van's believable readings from the rest.
 
 import ./jumps
-import ./records { Reading, Reason }
+import ./records { Reading, Reason, are_in_time_order }
 import ./spans { Span }
 import ./thresholds { Thresholds }
 
@@ -26,6 +26,7 @@ pub fn clean(readings: [Reading], limits: Thresholds, off: [Span] = []) -> Clean
   }
 
   // What's kept is in order of time, and a van could have driven from each reading to the next.
+  claim are_in_time_order(result.kept)
   claim every at in 1..result.kept.size { limits.can_reach(result.kept[at - 1], result.kept[at]) }
 
   // The point is in the key so that the order of the lines can't change the outcome.
@@ -80,6 +81,7 @@ fn Cleaned.reject(edit self, marks: [Bool], reason: Reason) {
 // This has the last word, so that no jump is left whatever the earlier passes removed.
 fn Cleaned.reject_unreachable(edit self, limits: Thresholds) {
   claim every wanted: Reading { @copies_of(wanted) == (old self).copies_of(wanted) }
+  claim are_in_time_order(@kept)
   claim every at in 1..@kept.size { limits.can_reach(@kept[at - 1], @kept[at]) }
 
   readings = replace(edit @kept, [])

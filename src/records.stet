@@ -15,6 +15,12 @@ pub data Source { file: Size, line: Int }
 
 pub data Reading { time: Time, point: Point, source: Source }
 
+pub spec fn are_in_time_order(readings: [Reading]) -> Bool {
+  every later in 0..readings.size {
+    every earlier in 0..later { readings[earlier].time < readings[later].time }
+  }
+}
+
 pub data IgnitionEvent { time: Time, is_on: Bool }
 
 // All that one van reported, in the order that it was read.

@@ -4,6 +4,15 @@ import ./records { Reading, Time }
 
 pub data Span { start: Time, end: Time } where start <= end
 
+pub spec fn Span.covers(self, part: Span) -> Bool { @start <= part.start and part.end <= @end }
+
+pub spec fn Span.overlaps(self, other: Span) -> Bool { @start < other.end and other.start < @end }
+
+// It takes some time, all of it between the first reading and the last.
+pub spec fn Span.is_among(self, readings: [Reading]) -> Bool {
+  readings.size > 0 and readings[0].time <= @start < @end <= readings[readings.size - 1].time
+}
+
 pub fn Span.seconds(self) -> Int { @end - @start }
 
 // The time that both cover, or none if there isn't any.

@@ -2,7 +2,7 @@
 
 import ./geo { Mean, Point }
 import ./parking { Basis, Parking }
-import ./records { Reading }
+import ./records { Reading, are_in_time_order }
 import ./spans { Span, readings_during }
 import ./thresholds { Thresholds, max_unseen, min_halt }
 
@@ -36,9 +36,19 @@ pub fn Stay.leaves_before(self, later: Stay, readings: [Reading], limits: Thresh
     >= 2
 }
 
-// Returns the stays in order of time, with some time between each and the next. The readings have
-// to be cleaned and steadied, with no gap in coverage.
+// They're in order of time, with some time between each and the next.
+pub spec fn are_spaced(stays: [Stay]) -> Bool {
+  every later in 0..stays.size {
+    every earlier in 0..later { stays[earlier].span.end < stays[later].span.start }
+  }
+}
+
+// The readings have to be cleaned and steadied, with no gap in coverage.
 pub fn find(readings: [Reading], parked: [Parking], limits: Thresholds) -> List<Stay> {
+  proved require are_in_time_order(readings)
+  claim are_spaced(result)
+  claim every stay in result { stay.span.is_among(readings) }
+
   seen = clusters(readings, parked, limits)
   switched_off = parked_stays(readings, parked, limits)
   pieces = seen + switched_off.map(it => join_neighbours(it, seen, readings, parked, limits))
@@ -59,6 +69,9 @@ pub fn find(readings: [Reading], parked: [Parking], limits: Thresholds) -> List<
 // Finds the stay that `piece` is more of. A signal that wanders off and lingers looks like a halt,
 // so this looks back past the halts that are nearby.
 fn find_continued(stays: [Stay], piece: Stay, readings: [Reading], limits: Thresholds) -> Int? {
+  claim if result is some(at) { 0 <= at < stays.size }
+  claim if result is none and stays.last() is some(last) { last.span.end < piece.span.start }
+
   for at, stay in reverse stays {
     if piece.span.start <= stay.span.end { return at }
     if stay.centre.is_within(limits.drift(), piece.centre) {
@@ -73,6 +86,8 @@ fn find_continued(stays: [Stay], piece: Stay, readings: [Reading], limits: Thres
 
 // A stay for each part of a parking that the readings span.
 fn parked_stays(readings: [Reading], parked: [Parking], limits: Thresholds) -> List<Stay> {
+  claim every stay in result { stay.span.is_among(readings) }
+
   last = readings.last() else return []
   covered = Span { start: readings[0].time, end: last.time }
   var stays = List<Stay>()
@@ -113,6 +128,9 @@ fn join_neighbours(
   parked: [Parking],
   limits: Thresholds,
 ) -> Stay {
+  proved require are_in_time_order(readings)
+  claim if stop.span.is_among(readings) { result.span.is_among(readings) }
+
   var start = stop.span.start, end = stop.span.end
   before = readings_during(readings, start - min_halt, start).last()
   if before is some(it) and stands_at(stop, it.time, seen, parked, limits) { start = it.time }
@@ -144,6 +162,9 @@ fn stay_of(readings: [Reading]) -> Stay {
 
 // The stays that the positions show by themselves.
 fn clusters(readings: [Reading], parked: [Parking], limits: Thresholds) -> List<Stay> {
+  proved require are_in_time_order(readings)
+  claim every stay in result { stay.span.is_among(readings) }
+
   var stays = List<Stay>(), first = 0
   while first < readings.size {
     last = first + last_of_cluster(readings[first..], parked, limits)

@@ -5,6 +5,7 @@ import ./records { Reading }
 
 pub type DriftMetres = Int where 1 <= it <= 10_000
 pub type Speed = Int where 1 <= it <= 10_000  // km/h
+pub type Seconds = Int where min_halt <= it <= 86_400
 
 // Standing for fewer seconds than this is just slow driving, or a stalled engine.
 pub const min_halt = 30
@@ -18,8 +19,8 @@ pub const max_silent_days = 31
 pub data Thresholds {
   drift_metres: DriftMetres = 50,
   max_speed: Speed = 180,
-  min_stop: Int = 180,     // seconds
-  max_silence: Int = 600,  // seconds
+  min_stop: Seconds = 180,
+  max_silence: Seconds = 600,
   min_visits: Int = 3,
 }
 

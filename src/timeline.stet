@@ -2,7 +2,7 @@
 
 import ./geo { Point }
 import ./parking { Parking }
-import ./records { Reading }
+import ./records { Reading, are_in_time_order }
 import ./spans { Span, readings_during }
 import ./stays { Stay }
 import ./thresholds { Thresholds, max_silent_days }
@@ -11,14 +11,24 @@ import ./trips { Trip, stands_still }
 // A segment without a trip is a stop, which has no distance and ends where it starts.
 pub data Segment { span: Span, from: Point, to: Point, trip: Trip? = none }
 
-// Returns the segments in order of time. The readings have to be cleaned, and `breaks` holds the
-// times of those that the signal jumped to.
+// Each takes some time, and ends before any later one starts.
+pub spec fn are_in_order(segments: [Segment]) -> Bool {
+  every later in 0..segments.size {
+    segments[later].span.start < segments[later].span.end
+      and every earlier in 0..later { segments[earlier].span.end <= segments[later].span.start }
+  }
+}
+
+// The readings have to be cleaned, and `breaks` holds the times of those that the signal jumped to.
 pub fn cut(
   readings: [Reading],
   breaks: Set<Int>,
   parked: [Parking],
   limits: Thresholds,
 ) -> List<Segment> {
+  proved require are_in_time_order(readings)
+  claim are_in_order(result)
+
   // A van that never leaves its spot has no trip and so no distance, even with one stray reading.
   claim every stray: Int {
     if stands_still(readings, stray, limits) { result.all(segment => segment.trip is none) }
@@ -36,6 +46,8 @@ fn cut_steadied(
   parked: [Parking],
   limits: Thresholds,
 ) -> List<Segment> {
+  proved require are_in_time_order(readings)
+  claim are_in_order(result)
   claim every stray: Int {
     if stands_still(witnesses, stray, limits) { result.all(segment => segment.trip is none) }
   }
@@ -43,6 +55,10 @@ fn cut_steadied(
   off = parked.map(it => it.span)
   var segments = List<Segment>(), first = 0
   for end in 1..readings.size + 1 {
+    invariant 0 <= first < end
+    invariant are_in_order(segments)
+    invariant first == readings.size or every it in segments { it.span.end < readings[first].time }
+
     if end == readings.size or is_gap(readings[end - 1], readings[end], breaks, off, limits) {
       segments.append(cut_stretch(readings[first..end], witnesses, parked, limits))
       first = end
@@ -81,6 +97,9 @@ fn cut_stretch(
   limits: Thresholds,
 ) -> List<Segment> {
   require not readings.is_empty()
+  proved require are_in_time_order(readings)
+  claim are_in_order(result)
+  claim every segment in result { segment.span.is_among(readings) }
   claim every stray: Int {
     if stands_still(witnesses, stray, limits) { result.all(segment => segment.trip is none) }
   }
@@ -92,7 +111,17 @@ fn cut_stretch(
 
   // The stretch's two ends stand in for stops, since coverage can begin or end on the road.
   var segments = List<Segment>(), here = instant(first)
-  for next in stops + [instant(last)] {
+  prove stays.are_spaced(stops)
+  ahead = stops + [instant(last)]
+  for at, next in ahead {
+    invariant first.time <= here.span.start and here.span.end <= last.time
+    invariant every later in at..ahead.size { here.span.end <= ahead[later].span.start }
+    invariant not here.is_parked or here.span.start < here.span.end
+    invariant are_in_order(segments)
+    invariant every it in segments {
+      first.time <= it.span.start and it.span.end <= here.span.start
+    }
+
     if find_trip(here, next, witnesses, halts, limits) is some(trip) {
       add_if_stop(here, limits, edit segments)
       segments.push(Segment { span: trip.span, from: here.centre, to: next.centre, trip })
@@ -132,6 +161,12 @@ fn find_trip(
   halts: [Stay],
   limits: Thresholds,
 ) -> Trip? {
+  claim if result is some(trip) {
+    trip.span.start == here.span.end
+      and trip.span.end == next.span.start
+      and here.span.end < next.span.start
+  }
+
   claim every stray: Int {
     if stands_still(readings, stray, limits) { result is none }
   }
@@ -162,6 +197,7 @@ pub proof fn wandering_changes_nothing(
   parked: [Parking],
   limits: Thresholds,
 ) {
+  require are_in_time_order(a), are_in_time_order(b)
   require parking.differ_by_wandering(a, b, parked, limits)
 
   claim cut(a, breaks, parked, limits) == cut(b, breaks, parked, limits)

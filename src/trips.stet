@@ -34,6 +34,10 @@ pub fn Trip.between(
   halts: [Stay],
   limits: Thresholds,
 ) -> Trip? {
+  claim if result is some(trip) {
+    trip.span.start == origin.span.end and trip.span.end == destination.span.start
+  }
+
   // One stray reading never creates a trip.
   claim every stray: Int {
     if stands_still(readings, stray, limits) { result is none }
