@@ -20,6 +20,7 @@ pub data Logbook { van: Text, has_ignition: Bool, pages: List<Page> }
 pub data Fleet { logbooks: List<Logbook>, places: Places, discards: List<Discard>, zone: Zone }
 
 type Van { name: Text, has_ignition: Bool, segments: List<Segment>, running: List<Span> }
+  claim timeline.are_in_order(@segments)
 
 spec fn is_listed(reading: Reading, van: Str, discards: [Discard]) -> Bool {
   discards.any(it => it.source == reading.source and it.van == van and it.time == reading.time)

@@ -22,6 +22,17 @@ spec fn entries_at(entries: [Entry], second: Int) -> Int {
   entries.count(entry => entry.span.start <= second < entry.span.end)
 }
 
+// The entry is all of the segment that falls in the day.
+pub spec fn Entry.shows(self, segment: Segment, day: Span) -> Bool {
+  @span.start == max(segment.span.start, day.start)
+    and @span.end == min(segment.span.end, day.end)
+    and match @activity {
+      :trip(to, _) => segment.trip is not none and to == segment.to
+      :stop(at, _) => segment.trip is none and at == segment.from
+      :gap(_) => false
+    }
+}
+
 pub type Page { pub readonly day: Day, pub readonly entries: List<Entry> }
   // Each second of the day is in exactly one entry, and no other second is in any.
   claim every second: Int {
@@ -30,6 +41,21 @@ pub type Page { pub readonly day: Day, pub readonly entries: List<Entry> }
 
 // `segments` is the van's whole timeline, and `running` the times when its ignition was on.
 pub fn Page.new(day: Day, segments: [Segment], running: [Span]) -> Page {
+  proved require timeline.are_in_order(segments)
+  claim result.day == day
+
+  // Each trip and stop of the day is on the page, so that none of them is lost in a gap.
+  claim every segment in segments {
+    if segment.span.overlaps(day.span) and day.span.start < day.span.end {
+      result.entries.any(entry => entry.shows(segment, day.span))
+    }
+  }
+
+  // And no other is.
+  claim every entry in result.entries {
+    entry.activity is :gap(_) or segments.any(segment => entry.shows(segment, day.span))
+  }
+
   var entries = List<Entry>(), filled_to = day.span.start
   var next = segments.partition_point(segment => segment.span.end <= day.span.start)
   while filled_to < day.span.end {
@@ -38,6 +64,22 @@ pub fn Page.new(day: Day, segments: [Segment], running: [Span]) -> Page {
     // The entries so far cover the day up to `filled_to`, once each.
     invariant every second: Int {
       entries_at(entries, second) == if day.span.start <= second < filled_to { 1 } else { 0 }
+    }
+
+    // The segments before `next` are done, and no more than midnight has cut into the rest.
+    invariant 0 <= next <= segments.size
+    invariant every at in 0..next {
+      segments[at].span.end <= day.span.start
+        or entries.any(entry => entry.shows(segments[at], day.span))
+    }
+
+    invariant every at in next..segments.size {
+      day.span.start < segments[at].span.end
+        and (filled_to == day.span.start or filled_to <= segments[at].span.start)
+    }
+
+    invariant every entry in entries {
+      entry.activity is :gap(_) or segments.any(segment => entry.shows(segment, day.span))
     }
 
     rest = Span { start: filled_to, end: day.span.end }
