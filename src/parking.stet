@@ -22,6 +22,11 @@ pub data Parking { span: Span, placing: Placing? = none }
 // The engine was off too briefly to make a stop.
 pub fn Parking.is_stall(self) -> Bool { @span.seconds() < min_halt }
 
+// The van is switched off for half a minute or more, at least part of it in `span`.
+pub spec fn is_parked_during(span: Span, parked: [Parking]) -> Bool {
+  parked.any(it => it.span.end - it.span.start >= 30 and it.span.overlaps(span))
+}
+
 // Moves each reading of a parked van to its place. One that's too far off to be drift is left,
 // since it may show that a sleeping tracker woke somewhere else. `parked` has to be in order of
 // time.

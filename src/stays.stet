@@ -1,7 +1,7 @@
 // Finds where a van stood still. A stay is either a stop, or a halt that's part of a trip.
 
 import ./geo { Mean, Point }
-import ./parking { Basis, Parking }
+import ./parking { Basis, Parking, is_parked_during }
 import ./records { Reading, are_in_time_order }
 import ./spans { Span, readings_during }
 import ./thresholds { Thresholds, max_unseen, min_halt }
@@ -47,6 +47,7 @@ pub spec fn are_spaced(stays: [Stay]) -> Bool {
 pub fn find(readings: [Reading], parked: [Parking], limits: Thresholds) -> List<Stay> {
   proved require are_in_time_order(readings)
   claim are_spaced(result)
+  claim every stay in result { not stay.is_parked or is_parked_during(stay.span, parked) }
   claim every stay in result { stay.span.is_among(readings) }
 
   seen = clusters(readings, parked, limits)
@@ -54,7 +55,14 @@ pub fn find(readings: [Reading], parked: [Parking], limits: Thresholds) -> List<
   pieces = seen + switched_off.map(it => join_neighbours(it, seen, readings, parked, limits))
 
   var stays = List<Stay>()
-  for piece in pieces.sorted_by(piece => piece.span.start) {
+  in_order = pieces.sorted_by(piece => piece.span.start)
+  for next, piece in in_order {
+    invariant every stay in stays {
+      every later in next..in_order.size { stay.span.start <= in_order[later].span.start }
+    }
+
+    invariant every stay in stays { not stay.is_parked or is_parked_during(stay.span, parked) }
+
     if find_continued(stays, piece, readings, limits) is some(at) {
       stays.truncate(at + 1)
       stays[at].absorb(piece)
@@ -87,6 +95,7 @@ fn find_continued(stays: [Stay], piece: Stay, readings: [Reading], limits: Thres
 // A stay for each part of a parking that the readings span.
 fn parked_stays(readings: [Reading], parked: [Parking], limits: Thresholds) -> List<Stay> {
   claim every stay in result { stay.span.is_among(readings) }
+  claim every stay in result { not stay.is_parked or is_parked_during(stay.span, parked) }
 
   last = readings.last() else return []
   covered = Span { start: readings[0].time, end: last.time }
@@ -129,6 +138,7 @@ fn join_neighbours(
   limits: Thresholds,
 ) -> Stay {
   proved require are_in_time_order(readings)
+  claim result.span.covers(stop.span) and result.is_parked == stop.is_parked
   claim if stop.span.is_among(readings) { result.span.is_among(readings) }
 
   var start = stop.span.start, end = stop.span.end
@@ -163,7 +173,7 @@ fn stay_of(readings: [Reading]) -> Stay {
 // The stays that the positions show by themselves.
 fn clusters(readings: [Reading], parked: [Parking], limits: Thresholds) -> List<Stay> {
   proved require are_in_time_order(readings)
-  claim every stay in result { stay.span.is_among(readings) }
+  claim every stay in result { stay.span.is_among(readings) and not stay.is_parked }
 
   var stays = List<Stay>(), first = 0
   while first < readings.size {

@@ -1,7 +1,7 @@
 // Cuts one van's readings into trips and stops. Whatever time is left over is a gap.
 
 import ./geo { Point }
-import ./parking { Parking }
+import ./parking { Parking, is_parked_during }
 import ./records { Reading, are_in_time_order }
 import ./spans { Span, readings_during }
 import ./stays { Stay }
@@ -19,6 +19,29 @@ pub spec fn are_in_order(segments: [Segment]) -> Bool {
   }
 }
 
+pub spec fn Segment.is_brief_halt(self, parked: [Parking], limits: Thresholds) -> Bool {
+  @trip is none
+    and @span.end - @span.start < limits.min_stop
+    and not is_parked_during(@span, parked)
+}
+
+spec fn stops_at(time: Int, segments: [Segment]) -> Bool {
+  segments.any(it => it.trip is none and it.span.start == time)
+}
+
+// The next reading comes soon enough after this one, and the signal didn't jump to it.
+spec fn is_followed(readings: [Reading], at: Int, breaks: Set<Int>, limits: Thresholds) -> Bool {
+  0 <= at < readings.size - 1
+    and readings[at + 1].time - readings[at].time <= limits.max_silence
+    and not breaks.has(readings[at + 1].time)
+}
+
+spec fn is_lost_at(time: Int, readings: [Reading], breaks: Set<Int>, limits: Thresholds) -> Bool {
+  any at, it in readings {
+    it.time == time and not is_followed(readings, at, breaks, limits)
+  }
+}
+
 // The readings have to be cleaned, and `breaks` holds the times of those that the signal jumped to.
 pub fn cut(
   readings: [Reading],
@@ -28,6 +51,14 @@ pub fn cut(
 ) -> List<Segment> {
   proved require are_in_time_order(readings)
   claim are_in_order(result)
+
+  // A brief halt is never a stop, and a trip only ends at a stop or where the readings break off.
+  claim every it in result { not it.is_brief_halt(parked, limits) }
+  claim every it in result {
+    it.trip is none
+      or stops_at(it.span.end, result)
+      or is_lost_at(it.span.end, readings, breaks, limits)
+  }
 
   // A van that never leaves its spot has no trip and so no distance, even with one stray reading.
   claim every stray: Int {
@@ -48,6 +79,13 @@ fn cut_steadied(
 ) -> List<Segment> {
   proved require are_in_time_order(readings)
   claim are_in_order(result)
+  claim every it in result { not it.is_brief_halt(parked, limits) }
+  claim every it in result {
+    it.trip is none
+      or stops_at(it.span.end, result)
+      or is_lost_at(it.span.end, readings, breaks, limits)
+  }
+
   claim every stray: Int {
     if stands_still(witnesses, stray, limits) { result.all(segment => segment.trip is none) }
   }
@@ -99,7 +137,16 @@ fn cut_stretch(
   require not readings.is_empty()
   proved require are_in_time_order(readings)
   claim are_in_order(result)
-  claim every segment in result { segment.span.is_among(readings) }
+  claim every it in result {
+    it.span.is_among(readings) and not it.is_brief_halt(parked, limits)
+  }
+
+  claim every it in result {
+    it.trip is none
+      or stops_at(it.span.end, result)
+      or it.span.end == readings[readings.size - 1].time
+  }
+
   claim every stray: Int {
     if stands_still(witnesses, stray, limits) { result.all(segment => segment.trip is none) }
   }
@@ -116,7 +163,15 @@ fn cut_stretch(
   for at, next in ahead {
     invariant first.time <= here.span.start and here.span.end <= last.time
     invariant every later in at..ahead.size { here.span.end <= ahead[later].span.start }
-    invariant not here.is_parked or here.span.start < here.span.end
+    invariant not here.is_parked
+      or here.span.start < here.span.end and is_parked_during(here.span, parked)
+    invariant every it in segments {
+      it.trip is none
+        or stops_at(it.span.end, segments)
+        or it.span.end == last.time
+        or it.span.end == here.span.start and here.is_stop(limits)
+    }
+
     invariant are_in_order(segments)
     invariant every it in segments {
       first.time <= it.span.start and it.span.end <= here.span.start
