@@ -62,11 +62,20 @@ pub fn analyse(take given: Input, known: [Address], limits: Thresholds, take loc
     }
   }
 
+  // Each trip in a logbook could have been driven in its time.
+  claim every book in result.logbooks {
+    every page in book.pages {
+      page.entries.all(entry => entry.is_drivable(page.day.span, limits))
+    }
+  }
+
   // The stops are named from these addresses.
   claim result.places.known == known
 
   var discards = take given.discards, vans = List<Van>(), times = List<Time>()
   for name, track in given.tracks {
+    invariant every van in vans { van.segments.all(segment => segment.keeps_to(limits)) }
+
     cleaned = clean_track(name, track, limits, edit discards)
     times.append(cleaned.kept.map(reading => reading.time))
     times.append(track.events.map(event => event.time))

@@ -3,7 +3,9 @@
 import ./calendar { Day }
 import ./geo { Point }
 import ./spans { Span }
+import ./thresholds { Thresholds }
 import ./timeline { Segment }
+import ./trips
 
 pub type Activity =
   | trip(to: Point, metres: Int)
@@ -33,6 +35,15 @@ pub spec fn Entry.shows(self, segment: Segment, day: Span) -> Bool {
     }
 }
 
+// A trip that takes up a whole day may have begun before it and go on after it, and isn't covered.
+pub spec fn Entry.is_drivable(self, day: Span, limits: Thresholds) -> Bool {
+  if @activity is :trip(_, metres) and @span != day {
+    trips.are_drivable(metres, @span, limits)
+  } else {
+    true
+  }
+}
+
 pub type Page { pub readonly day: Day, pub readonly entries: List<Entry> }
   // Each second of the day is in exactly one entry, and no other second is in any.
   claim every second: Int {
@@ -54,6 +65,12 @@ pub fn Page.new(day: Day, segments: [Segment], running: [Span]) -> Page {
   // And no other is.
   claim every entry in result.entries {
     entry.activity is :gap(_) or segments.any(segment => entry.shows(segment, day.span))
+  }
+
+  claim every limits: Thresholds {
+    if segments.all(segment => segment.keeps_to(limits)) {
+      result.entries.all(entry => entry.is_drivable(day.span, limits))
+    }
   }
 
   var entries = List<Entry>(), filled_to = day.span.start

@@ -1,6 +1,5 @@
 import time { Date }
 import ./helpers { along_road, span, spot }
-import ./thresholds { Thresholds }
 
 fn page(start: Int, end: Int, segments: [Segment], running: [Span] = []) -> Page {
   date = Date.of(2026, 12, 1) else panic("that's a date")

@@ -19,6 +19,11 @@ pub spec fn are_in_order(segments: [Segment]) -> Bool {
   }
 }
 
+// Any trip that it has was held to the top speed over just this time.
+pub spec fn Segment.keeps_to(self, limits: Thresholds) -> Bool {
+  if @trip is some(trip) { trip.span == @span and trip.limits == limits } else { true }
+}
+
 pub spec fn Segment.is_brief_halt(self, parked: [Parking], limits: Thresholds) -> Bool {
   @trip is none
     and @span.end - @span.start < limits.min_stop
@@ -51,6 +56,7 @@ pub fn cut(
 ) -> List<Segment> {
   proved require are_in_time_order(readings)
   claim are_in_order(result)
+  claim every it in result { it.keeps_to(limits) }
 
   // A brief halt is never a stop, and a trip only ends at a stop or where the readings break off.
   claim every it in result { not it.is_brief_halt(parked, limits) }
@@ -79,6 +85,7 @@ fn cut_steadied(
 ) -> List<Segment> {
   proved require are_in_time_order(readings)
   claim are_in_order(result)
+  claim every it in result { it.keeps_to(limits) }
   claim every it in result { not it.is_brief_halt(parked, limits) }
   claim every it in result {
     it.trip is none
@@ -137,6 +144,7 @@ fn cut_stretch(
   require not readings.is_empty()
   proved require are_in_time_order(readings)
   claim are_in_order(result)
+  claim every it in result { it.keeps_to(limits) }
   claim every it in result {
     it.span.is_among(readings) and not it.is_brief_halt(parked, limits)
   }
@@ -220,6 +228,7 @@ fn find_trip(
     trip.span.start == here.span.end
       and trip.span.end == next.span.start
       and here.span.end < next.span.start
+      and trip.limits == limits
   }
 
   claim every stray: Int {

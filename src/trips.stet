@@ -15,6 +15,18 @@ pub type Trip {
   length: Int,
   marks: List<Mark>,
 }
+  claim is_drivable(@length, @span, @limits)
+
+// The top speed allows so many centimetres in the time, plus three times the drift.
+spec fn is_drivable(length: Int, span: Span, limits: Thresholds) -> Bool {
+  3600 * (length - 300 * limits.drift_metres)
+    <= 100_000 * limits.max_speed * (span.end - span.start)
+}
+
+// The same for whole metres, which rounding may have made one more.
+pub spec fn are_drivable(metres: Int, span: Span, limits: Thresholds) -> Bool {
+  is_drivable(100 * (metres - 1), span, limits)
+}
 
 // Leaving out any reading at the time `stray`, no two are further apart than drift explains.
 pub spec fn stands_still(readings: [Reading], stray: Int, limits: Thresholds) -> Bool {
@@ -35,7 +47,9 @@ pub fn Trip.between(
   limits: Thresholds,
 ) -> Trip? {
   claim if result is some(trip) {
-    trip.span.start == origin.span.end and trip.span.end == destination.span.start
+    trip.span.start == origin.span.end
+      and trip.span.end == destination.span.start
+      and trip.limits == limits
   }
 
   // One stray reading never creates a trip.
@@ -124,6 +138,10 @@ fn measure(waypoints: [Waypoint], limits: Thresholds) -> List<Mark> {
 
 // The metres of this trip that fall in `span`. The parts of a trip add up to exactly the whole.
 pub fn Trip.metres_during(self, span: Span) -> Int {
+  claim if @span.covers(span) and (span.start == @span.start or span.end == @span.end) {
+    are_drivable(result, span, @limits)
+  }
+
   geo.to_metres(@length_by(span.end)) - geo.to_metres(@length_by(span.start))
 }
 
