@@ -1,6 +1,6 @@
 // Stretches of time.
 
-import ./records { Reading, Time }
+import ./records { Reading, Time, are_in_time_order }
 
 pub data Span { start: Time, end: Time } where start <= end
 
@@ -34,6 +34,10 @@ pub fn Span.seconds_in(self, spans: [Span]) -> Int { @parts_of(spans).sum(part =
 
 // The readings from `first` to `last`, both included. They have to be in order of time.
 pub fn readings_during(readings: [Reading], first: Int, last: Int) -> [Reading] {
+  claim if are_in_time_order(readings) {
+    every it in result { first <= it.time <= last and readings.has(it) }
+  }
+
   from_first = readings[readings.partition_point(reading => reading.time < first)..]
   from_first[..from_first.partition_point(reading => reading.time <= last)]
 }

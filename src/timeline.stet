@@ -6,7 +6,7 @@ import ./records { Reading, are_in_time_order }
 import ./spans { Span, readings_during }
 import ./stays { Stay }
 import ./thresholds { Thresholds, max_silent_days }
-import ./trips { Trip, stands_still }
+import ./trips { Trip, moves_during, stands_still }
 
 // A segment without a trip is a stop, which has no distance and ends where it starts.
 pub data Segment { span: Span, from: Point, to: Point, trip: Trip? = none }
@@ -32,6 +32,26 @@ pub spec fn Segment.is_brief_halt(self, parked: [Parking], limits: Thresholds) -
 
 spec fn stops_at(time: Int, segments: [Segment]) -> Bool {
   segments.any(it => it.trip is none and it.span.start == time)
+}
+
+// The period covers this trip, and the stop at either end of it.
+spec fn holds_errand(period: Span, trip: Span, segments: [Segment]) -> Bool {
+  period.covers(trip) and every it in segments {
+    if it.trip is none and (it.span.end == trip.start or it.span.start == trip.end) {
+      period.covers(it.span)
+    }
+  }
+}
+
+// No trip rests on one reading.
+spec fn trips_are_seen(segments: [Segment], readings: [Reading], limits: Thresholds) -> Bool {
+  every it in segments {
+    every period: Span {
+      if it.trip is not none and holds_errand(period, it.span, segments) {
+        moves_during(period, readings, limits)
+      }
+    }
+  }
 }
 
 // The next reading comes soon enough after this one, and the signal didn't jump to it.
@@ -71,6 +91,9 @@ pub fn cut(
     if stands_still(readings, stray, limits) { result.all(segment => segment.trip is none) }
   }
 
+  // Nor does one stray reading make any trip of a day that has real ones.
+  claim trips_are_seen(result, readings, limits)
+
   steady = parking.steadied(readings, parked, limits)
   cut_steadied(steady, parking.witnesses(readings, parked), breaks, parked, limits)
 }
@@ -83,7 +106,7 @@ fn cut_steadied(
   parked: [Parking],
   limits: Thresholds,
 ) -> List<Segment> {
-  proved require are_in_time_order(readings)
+  proved require are_in_time_order(readings), are_in_time_order(witnesses)
   claim are_in_order(result)
   claim every it in result { it.keeps_to(limits) }
   claim every it in result { not it.is_brief_halt(parked, limits) }
@@ -96,6 +119,8 @@ fn cut_steadied(
   claim every stray: Int {
     if stands_still(witnesses, stray, limits) { result.all(segment => segment.trip is none) }
   }
+
+  claim trips_are_seen(result, witnesses, limits)
 
   off = parked.map(it => it.span)
   var segments = List<Segment>(), first = 0
@@ -142,7 +167,7 @@ fn cut_stretch(
   limits: Thresholds,
 ) -> List<Segment> {
   require not readings.is_empty()
-  proved require are_in_time_order(readings)
+  proved require are_in_time_order(readings), are_in_time_order(witnesses)
   claim are_in_order(result)
   claim every it in result { it.keeps_to(limits) }
   claim every it in result {
@@ -158,6 +183,8 @@ fn cut_stretch(
   claim every stray: Int {
     if stands_still(witnesses, stray, limits) { result.all(segment => segment.trip is none) }
   }
+
+  claim trips_are_seen(result, witnesses, limits)
 
   (first, last) = (readings[0], readings[readings.size - 1])
   found = stays.find(readings, parked, limits)
@@ -175,11 +202,12 @@ fn cut_stretch(
       or here.span.start < here.span.end and is_parked_during(here.span, parked)
     invariant every it in segments {
       it.trip is none
-        or stops_at(it.span.end, segments)
+        or stops_at(it.span.end, segments + pending_stop(here, limits))
         or it.span.end == last.time
-        or it.span.end == here.span.start and here.is_stop(limits)
     }
 
+    invariant at == ahead.size or here.is_stop(limits) or here.span.start == here.span.end
+    invariant trips_are_seen(segments + pending_stop(here, limits), witnesses, limits)
     invariant are_in_order(segments)
     invariant every it in segments {
       first.time <= it.span.start and it.span.end <= here.span.start
@@ -200,6 +228,14 @@ fn cut_stretch(
 
   add_if_stop(here, limits, edit segments)
   segments
+}
+
+spec fn pending_stop(here: Stay, limits: Thresholds) -> [Segment] {
+  if here.is_stop(limits) {
+    [Segment { span: here.span, from: here.centre, to: here.centre }]
+  } else {
+    []
+  }
 }
 
 fn instant(reading: Reading) -> Stay {
@@ -233,6 +269,14 @@ fn find_trip(
 
   claim every stray: Int {
     if stands_still(readings, stray, limits) { result is none }
+  }
+
+  claim if result is not none and are_in_time_order(readings) {
+    every period: Span {
+      if period.start <= here.span.start and next.span.end <= period.end {
+        moves_during(period, readings, limits)
+      }
+    }
   }
 
   if here.span.end == next.span.start { return none }

@@ -37,6 +37,21 @@ pub spec fn stands_still(readings: [Reading], stray: Int, limits: Thresholds) ->
   }
 }
 
+// Whichever one reading is left out, two others in `period` are further apart than drift explains.
+pub spec fn moves_during(period: Span, readings: [Reading], limits: Thresholds) -> Bool {
+  every stray: Int {
+    any a in readings {
+      any b in readings {
+        period.start <= a.time <= period.end
+          and period.start <= b.time <= period.end
+          and a.time != stray
+          and b.time != stray
+          and limits.are_apart(a.point, b.point)
+      }
+    }
+  }
+}
+
 // Returns the trip from one stay to a later one, or none if the readings don't show one. They are
 // those of both stays and the time between, and `halts` are the stays along the way.
 pub fn Trip.between(
