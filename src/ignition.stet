@@ -2,7 +2,7 @@
 
 import ./geo { Point }
 import ./parking { Parking, Placing }
-import ./records { IgnitionEvent, Reading, Time, end_of_time }
+import ./records { IgnitionEvent, Reading, Time, are_in_time_order, end_of_time }
 import ./spans { Span, readings_during }
 import ./stays
 import ./thresholds { Thresholds, max_unseen, min_halt }
@@ -10,15 +10,27 @@ import ./thresholds { Thresholds, max_unseen, min_halt }
 // Both lists are in order of time. At any other time, the ignition tells us nothing.
 pub data Ignition { running: List<Span> = [], parked: List<Parking> = [] }
 
+spec fn Ignition.ends_by(self, time: Int) -> Bool { @parked.all(it => it.span.end <= time) }
+
 // The readings have to be cleaned. The last state holds until the van's last record of any kind.
 pub fn follow(events: [IgnitionEvent], readings: [Reading], limits: Thresholds) -> Ignition {
+  proved require are_in_time_order(readings)
+  claim parking.are_in_order(result.parked)
+
   in_order = events.sorted_by(event => event.time)
   last_event = in_order.last()?.time else return Ignition {}
   last_record: Time = max(last_event, readings.last()?.time else last_event)
   changes = changes_in(in_order)
 
   var ignition = Ignition {}
+  prove every later in 0..changes.size {
+    every earlier in 0..later { changes[earlier].time <= changes[later].time }
+  }
+
   for at, change in changes {
+    invariant parking.are_in_order(ignition.parked)
+    invariant at == changes.size or ignition.ends_by(changes[at].time)
+
     span = Span { start: change.time, end: changes.get(at + 1)?.time else last_record }
     if change.is_on {
       ignition.running.push(span)
@@ -28,6 +40,10 @@ pub fn follow(events: [IgnitionEvent], readings: [Reading], limits: Thresholds) 
       said_off = in_order[..in_order.partition_point(it => it.time < span.end)].last()?.time
       var from: Time? = span.start
       while from is some(start) {
+        invariant parking.are_in_order(ignition.parked)
+        invariant ignition.ends_by(span.end)
+        invariant if from is some(it) { ignition.ends_by(it) }
+
         from =
           ignition.park(Span { start, end: span.end }, said_off else start, until_next_off, limits)
       }
@@ -64,6 +80,10 @@ fn Ignition.park(
   readings: [Reading],
   limits: Thresholds,
 ) -> Time? {
+  proved require are_in_time_order(readings), parking.are_in_order(@parked), @ends_by(off.start)
+  claim parking.are_in_order(@parked) and @ends_by(off.end)
+  claim if result is some(again) { @ends_by(again) }
+
   whole = @parking_for(off, readings, limits)
   during = readings_during(readings, off.start, off.end)
   if whole.placing?.point is not some(place)
@@ -93,6 +113,11 @@ fn Ignition.park(
 // The parking that `off` is, if the van stays put. If the last one goes on, this includes it, so
 // that a stop has just one set of first readings.
 fn Ignition.parking_for(self, off: Span, readings: [Reading], limits: Thresholds) -> Parking {
+  claim result.span.end == off.end
+  claim result.span.start == off.start
+    or @parked.last() is some(last)
+      and (result.span.start == last.span.start or result.span.start == last.span.end)
+
   (span, previous) = if @parked.last() is some(last) and goes_on(last, off, readings, limits) {
     (Span { start: last.span.start, end: off.end }, @parked.get(@parked.size - 2))
   } else {
@@ -163,6 +188,8 @@ fn find_setting_off(
   place: Point,
   limits: Thresholds,
 ) -> Time? {
+  claim if result is some(end) { readings.any(it => it.time == end) }
+
   last = try readings.last()
   at_place = readings.find_last_where(it => it.point.is_within(limits.drift(), place))
   away = readings[(at_place else -1) + 1..]

@@ -27,6 +27,18 @@ pub spec fn is_parked_during(span: Span, parked: [Parking]) -> Bool {
   parked.any(it => it.span.end - it.span.start >= 30 and it.span.overlaps(span))
 }
 
+pub spec fn is_parked_at(second: Int, parked: [Parking]) -> Bool {
+  parked.any(it => it.span.end - it.span.start >= 30 and it.span.holds(second))
+}
+
+// Each takes some time, and ends before any later one starts.
+pub spec fn are_in_order(parked: [Parking]) -> Bool {
+  every later in 0..parked.size {
+    parked[later].span.start < parked[later].span.end
+      and every earlier in 0..later { parked[earlier].span.end <= parked[later].span.start }
+  }
+}
+
 // Moves each reading of a parked van to its place. One that's too far off to be drift is left,
 // since it may show that a sleeping tracker woke somewhere else. `parked` has to be in order of
 // time.

@@ -4,6 +4,8 @@ import ./records { Reading, Time, are_in_time_order }
 
 pub data Span { start: Time, end: Time } where start <= end
 
+pub spec fn Span.holds(self, second: Int) -> Bool { @start <= second < @end }
+
 pub spec fn Span.covers(self, part: Span) -> Bool { @start <= part.start and part.end <= @end }
 
 pub spec fn Span.overlaps(self, other: Span) -> Bool { @start < other.end and other.start < @end }
@@ -35,7 +37,8 @@ pub fn Span.seconds_in(self, spans: [Span]) -> Int { @parts_of(spans).sum(part =
 // The readings from `first` to `last`, both included. They have to be in order of time.
 pub fn readings_during(readings: [Reading], first: Int, last: Int) -> [Reading] {
   claim if are_in_time_order(readings) {
-    every it in result { first <= it.time <= last and readings.has(it) }
+    are_in_time_order(result)
+      and every it in result { first <= it.time <= last and readings.has(it) }
   }
 
   from_first = readings[readings.partition_point(reading => reading.time < first)..]

@@ -1,7 +1,7 @@
 // Finds where a van stood still. A stay is either a stop, or a halt that's part of a trip.
 
 import ./geo { Mean, Point }
-import ./parking { Basis, Parking, is_parked_during }
+import ./parking { Basis, Parking, is_parked_at, is_parked_during }
 import ./records { Reading, are_in_time_order }
 import ./spans { Span, readings_during }
 import ./thresholds { Thresholds, max_unseen, min_halt }
@@ -43,10 +43,22 @@ pub spec fn are_spaced(stays: [Stay]) -> Bool {
   }
 }
 
+// Each second that the van is parked, between its first reading and its last, is in a parked stay.
+pub spec fn cover_parking(stays: [Stay], readings: [Reading], parked: [Parking]) -> Bool {
+  every second: Int {
+    if readings.size > 0
+        and readings[0].time <= second < readings[readings.size - 1].time
+        and is_parked_at(second, parked) {
+      stays.any(stay => stay.is_parked and stay.span.holds(second))
+    }
+  }
+}
+
 // The readings have to be cleaned and steadied, with no gap in coverage.
 pub fn find(readings: [Reading], parked: [Parking], limits: Thresholds) -> List<Stay> {
-  proved require are_in_time_order(readings)
+  proved require are_in_time_order(readings), parking.are_in_order(parked)
   claim are_spaced(result)
+  claim cover_parking(result, readings, parked)
   claim every stay in result { not stay.is_parked or is_parked_during(stay.span, parked) }
   claim every stay in result { stay.span.is_among(readings) }
 
@@ -56,7 +68,13 @@ pub fn find(readings: [Reading], parked: [Parking], limits: Thresholds) -> List<
 
   var stays = List<Stay>()
   in_order = pieces.sorted_by(piece => piece.span.start)
+  prove cover_parking(in_order, readings, parked)
   for next, piece in in_order {
+    invariant are_spaced(stays)
+    invariant every done in in_order[..next] {
+      not done.is_parked or stays.any(stay => stay.is_parked and stay.span.covers(done.span))
+    }
+
     invariant every stay in stays {
       every later in next..in_order.size { stay.span.start <= in_order[later].span.start }
     }
@@ -78,6 +96,10 @@ pub fn find(readings: [Reading], parked: [Parking], limits: Thresholds) -> List<
 // so this looks back past the halts that are nearby.
 fn find_continued(stays: [Stay], piece: Stay, readings: [Reading], limits: Thresholds) -> Int? {
   claim if result is some(at) { 0 <= at < stays.size }
+  claim if result is some(at) {
+    every skipped in stays[at + 1..] { not skipped.is_parked }
+  }
+
   claim if result is none and stays.last() is some(last) { last.span.end < piece.span.start }
 
   for at, stay in reverse stays {
@@ -94,6 +116,8 @@ fn find_continued(stays: [Stay], piece: Stay, readings: [Reading], limits: Thres
 
 // A stay for each part of a parking that the readings span.
 fn parked_stays(readings: [Reading], parked: [Parking], limits: Thresholds) -> List<Stay> {
+  proved require are_in_time_order(readings), parking.are_in_order(parked)
+  claim cover_parking(result, readings, parked)
   claim every stay in result { stay.span.is_among(readings) }
   claim every stay in result { not stay.is_parked or is_parked_during(stay.span, parked) }
 

@@ -1,7 +1,7 @@
 // Cuts one van's readings into trips and stops. Whatever time is left over is a gap.
 
 import ./geo { Point }
-import ./parking { Parking, is_parked_during }
+import ./parking { Parking, is_parked_at, is_parked_during }
 import ./records { Reading, are_in_time_order }
 import ./spans { Span, readings_during }
 import ./stays { Stay }
@@ -67,6 +67,27 @@ spec fn is_lost_at(time: Int, readings: [Reading], breaks: Set<Int>, limits: Thr
   }
 }
 
+spec fn is_stopped_at(second: Int, segments: [Segment]) -> Bool {
+  segments.any(it => it.trip is none and it.span.holds(second))
+}
+
+// Each second that the van is parked is in a stop, as long as its readings follow each other.
+spec fn shows_parking(
+  segments: [Segment],
+  readings: [Reading],
+  breaks: Set<Int>,
+  parked: [Parking],
+  limits: Thresholds,
+) -> Bool {
+  every at in 0..readings.size - 1 {
+    every second in readings[at].time..readings[at + 1].time {
+      if is_followed(readings, at, breaks, limits) and is_parked_at(second, parked) {
+        is_stopped_at(second, segments)
+      }
+    }
+  }
+}
+
 // The readings have to be cleaned, and `breaks` holds the times of those that the signal jumped to.
 pub fn cut(
   readings: [Reading],
@@ -74,9 +95,12 @@ pub fn cut(
   parked: [Parking],
   limits: Thresholds,
 ) -> List<Segment> {
-  proved require are_in_time_order(readings)
+  proved require are_in_time_order(readings), parking.are_in_order(parked)
   claim are_in_order(result)
   claim every it in result { it.keeps_to(limits) }
+
+  // A parked van is shown as stopped, and not as driving or in a gap.
+  claim shows_parking(result, readings, breaks, parked, limits)
 
   // A brief halt is never a stop, and a trip only ends at a stop or where the readings break off.
   claim every it in result { not it.is_brief_halt(parked, limits) }
@@ -107,6 +131,7 @@ fn cut_steadied(
   limits: Thresholds,
 ) -> List<Segment> {
   proved require are_in_time_order(readings), are_in_time_order(witnesses)
+  proved require parking.are_in_order(parked)
   claim are_in_order(result)
   claim every it in result { it.keeps_to(limits) }
   claim every it in result { not it.is_brief_halt(parked, limits) }
@@ -121,11 +146,22 @@ fn cut_steadied(
   }
 
   claim trips_are_seen(result, witnesses, limits)
+  claim shows_parking(result, readings, breaks, parked, limits)
 
   off = parked.map(it => it.span)
   var segments = List<Segment>(), first = 0
   for end in 1..readings.size + 1 {
     invariant 0 <= first < end
+    invariant every at in 0..first {
+      every second: Int {
+        if is_followed(readings, at, breaks, limits)
+            and readings[at].time <= second < readings[at + 1].time
+            and is_parked_at(second, parked) {
+          is_stopped_at(second, segments)
+        }
+      }
+    }
+
     invariant are_in_order(segments)
     invariant first == readings.size or every it in segments { it.span.end < readings[first].time }
 
@@ -168,6 +204,7 @@ fn cut_stretch(
 ) -> List<Segment> {
   require not readings.is_empty()
   proved require are_in_time_order(readings), are_in_time_order(witnesses)
+  proved require parking.are_in_order(parked)
   claim are_in_order(result)
   claim every it in result { it.keeps_to(limits) }
   claim every it in result {
@@ -185,6 +222,9 @@ fn cut_stretch(
   }
 
   claim trips_are_seen(result, witnesses, limits)
+  claim every second in readings[0].time..readings[readings.size - 1].time {
+    if is_parked_at(second, parked) { is_stopped_at(second, result) }
+  }
 
   (first, last) = (readings[0], readings[readings.size - 1])
   found = stays.find(readings, parked, limits)
@@ -207,6 +247,14 @@ fn cut_stretch(
     }
 
     invariant at == ahead.size or here.is_stop(limits) or here.span.start == here.span.end
+    invariant every done in ahead[..at] {
+      every second in done.span.start..done.span.end {
+        not done.is_parked
+          or is_stopped_at(second, segments)
+          or here.is_parked and here.span.holds(second)
+      }
+    }
+
     invariant trips_are_seen(segments + pending_stop(here, limits), witnesses, limits)
     invariant are_in_order(segments)
     invariant every it in segments {
@@ -305,7 +353,7 @@ pub proof fn wandering_changes_nothing(
   parked: [Parking],
   limits: Thresholds,
 ) {
-  require are_in_time_order(a), are_in_time_order(b)
+  require are_in_time_order(a), are_in_time_order(b), parking.are_in_order(parked)
   require parking.differ_by_wandering(a, b, parked, limits)
 
   claim cut(a, breaks, parked, limits) == cut(b, breaks, parked, limits)
