@@ -208,11 +208,39 @@ fn find_setting_off(
 
 // Where the van was left, or none if no reading says. Its ignition has been on from `since`.
 fn find_placing(off: Span, since: Int, readings: [Reading], limits: Thresholds) -> Placing? {
-  during = readings_during(readings, off.start, off.end)
   earlier = readings_during(readings, since, off.start).reversed()
   later = readings_during(readings, off.end, Int.max_value())
   before = find_standing(off.start, earlier, limits)
   after = find_standing(off.end, later, limits)
+  choose_placing(off, before, readings_during(readings, off.start, off.end), after, limits)
+}
+
+// Weighs any standing on either side of `off` against the readings during it.
+fn choose_placing(
+  off: Span,
+  before: Standing?,
+  during: [Reading],
+  after: Standing?,
+  limits: Thresholds,
+) -> Placing? {
+  claim result is not none or during.is_empty()
+  claim if before is some(it) and it.unseen <= 10 { result?.point == it.point }
+
+  // It isn't where the signal went later.
+  claim if result is some(placing) {
+    placing.point == before?.point
+      or placing.point == after?.point
+      or not during.is_empty() and placing.point == place_of(during.first_items(3))
+  }
+
+  // Nor is it a wait in traffic, if the tracker is awake to say otherwise.
+  claim if result is some(placing)
+      and during.first() is some(woken)
+      and woken.time - off.start <= limits.max_silence {
+    not limits.are_apart(place_of(during.first_items(3)), placing.point)
+      or is_sure(placing.point, before, after, limits)
+      or is_sure(placing.point, after, before, limits)
+  }
 
   // Where it stands afterwards says nothing about where it was left, if it was towed in between.
   was_towed = after is some(it) and find_departure(during, it.point, limits) is not none
@@ -242,6 +270,14 @@ fn find_placing(off: Span, since: Int, readings: [Reading], limits: Thresholds) 
 // been a wait in traffic, if it left time to drive.
 type Standing { point: Point, unseen: Int }
 
+// The van stood at `point` on one side of the stop, too near the turn of the key to have driven on,
+// or else about where it stood on the other side.
+spec fn is_sure(point: Point, side: Standing?, other: Standing?, limits: Thresholds) -> Bool {
+  side is some(it)
+    and it.point == point
+    and (it.unseen <= 10 or other is some(again) and not limits.are_apart(again.point, point))
+}
+
 // The readings lead away from the moment when the key was turned.
 fn find_standing(turned: Time, readings: [Reading], limits: Thresholds) -> Standing? {
   nearest = try readings.first()
@@ -270,6 +306,13 @@ fn Standing.holds_asleep(self, off: Span, during: [Reading], limits: Thresholds)
 // Three readings outvote a stray. Two can't, so then the one nearest the turn of the key counts.
 fn place_of(readings: [Reading]) -> Point {
   require not readings.is_empty()
+  claim if readings.size == 3 {
+    every a in 0..3 {
+      every b in 0..a {
+        if readings[a].point == readings[b].point { result == readings[a].point }
+      }
+    }
+  }
 
   if readings.size < 3 { readings[0].point } else { geo.median(readings.map(it => it.point)) }
 }

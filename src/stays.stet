@@ -22,6 +22,10 @@ pub fn Stay.is_stop(self, limits: Thresholds) -> Bool {
 
 // Extends this stay over one that starts no earlier, and over the time between them.
 pub fn Stay.absorb(edit self, later: Stay) {
+  // No number of readings moves a stop from where the van was placed, or outvotes a place.
+  claim if later.basis is :positions and old @basis is not :positions { @centre == old @centre }
+  claim if old @basis is :positions and later.basis is not :positions { @centre == later.centre }
+
   @span = Span { start: @span.start, end: max(@span.end, later.span.end) }
   @is_parked = @is_parked or later.is_parked
   if later.basis.outranks(@basis) or (@basis is :positions and later.support > @support) {
