@@ -165,6 +165,8 @@ fn Ignition.add(edit self, found: Parking) {
 
 // Two readings in a row that are far from its place show that the van left. Finds the first.
 fn find_departure(readings: [Reading], place: Point, limits: Thresholds) -> Int? {
+  claim if readings.all(it => it.point.is_within(limits.parked_drift(), place)) { result is none }
+
   for at in 1..readings.size {
     if readings[at - 1..at + 1].all(it => not it.point.is_within(limits.parked_drift(), place)) {
       return at - 1
@@ -256,19 +258,51 @@ fn choose_placing(
   first = during.first_items(3)
   known_at = first.last()?.time else off.start
   left_at = if first.is_empty() { none } else { some(place_of(first)) }
-  for standing in seen {
-    if standing.is_backed_by(left_at, limits) or standing.holds_asleep(off, during, limits) {
-      return Placing { point: standing.point, basis: :standing, known_at }
-    }
+  backed =
+    seen.first_where(it => it.is_backed_by(left_at, limits) or it.holds_asleep(off, during, limits))
+  if backed is some(standing) {
+    return Placing { point: standing.point, basis: :standing, known_at }
   }
 
   basis = if first.size == 3 { parking.Basis.first_readings } else { :positions }
   Placing { point: try left_at, basis, known_at }
 }
 
+// If the tracker is awake, then after its first three readings the signal may wander anywhere
+// within 500 m of the van's place, for any time, and that stays its place. `steady` shows no tow.
+pub proof fn wandering_keeps_the_place(
+  off: Span,
+  before: Standing?,
+  steady: [Reading],
+  wandering: [Reading],
+  after: Standing?,
+  limits: Thresholds,
+) {
+  require steady.size >= 3, wandering.size >= 3, steady[..3] == wandering[..3]
+  require steady[0].time - off.start <= limits.max_silence
+  require if after is some(it) {
+    steady.all(reading => reading.point.is_within(limits.parked_drift(), it.point))
+  } else {
+    true
+  }
+
+  claim if choose_placing(off, before, steady, after, limits) is some(placing)
+      and wandering[3..].all(it => it.point.is_within(limits.parked_drift(), placing.point)) {
+    choose_placing(off, before, wandering, after, limits) == placing
+  }
+
+  prove steady.first_items(3) == wandering.first_items(3)
+  prove steady[0] == wandering[0]
+  prove if after is some(it) { find_departure(steady, it.point, limits) is none }
+  prove if after is some(it)
+      and wandering[3..].all(r => r.point.is_within(limits.parked_drift(), it.point)) {
+    find_departure(wandering, it.point, limits) is none
+  }
+}
+
 // The van stood here with its ignition on, `unseen` seconds from the turn of the key. That may have
 // been a wait in traffic, if it left time to drive.
-type Standing { point: Point, unseen: Int }
+pub type Standing { point: Point, unseen: Int }
 
 // The van stood at `point` on one side of the stop, too near the turn of the key to have driven on,
 // or else about where it stood on the other side.
