@@ -31,3 +31,38 @@ test "the first and the last time that a record can have get their days" {
   zone_name = each("Pacific/Kiritimati", "Pacific/Pago_Pago")
   expect days(["0001-01-01T00:00:00Z", "9998-12-31T23:59:59Z"], zone_name).size == 2
 }
+
+// Quarters of an hour from a change of the clocks, for up to 40 days either way.
+type Quarters = Int where -3840 <= it <= 3840
+
+// Where the clocks changed at midnight, by half an hour, or by a whole day.
+const changes = [
+  ("Europe/Berlin", "2026-10-25T01:00:00Z"),
+  ("America/Havana", "2026-11-01T05:00:00Z"),
+  ("America/Santiago", "2026-09-06T04:00:00Z"),
+  ("America/St_Johns", "2010-11-07T02:31:00Z"),
+  ("Australia/Lord_Howe", "2026-04-04T15:00:00Z"),
+  ("Pacific/Apia", "2011-12-30T10:00:00Z"),
+]
+
+test "each record is in exactly one day, and days meet unless some are left out" (
+  offsets: List<Quarters>,
+) {
+  for (zone_name, change) in changes {
+    changed = (time.parse(change) else panic("that's a time")).seconds()
+    times = offsets.map(quarters => Time(changed + 900 * quarters))
+    found = days_covering(times, tzdata.load(zone_name) else panic("that's a zone"))
+    for second in times {
+      expect found.count(day => day.span.start <= second < day.span.end) == 1
+    }
+
+    for at in 1..found.size {
+      (before, day) = (found[at - 1], found[at])
+      if time.days_between(before.date, day.date) == 1 {
+        expect before.span.end == day.span.start
+      } else {
+        expect before.span.end + 31 * 86_400 <= day.span.start
+      }
+    }
+  }
+}
