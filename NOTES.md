@@ -35,7 +35,9 @@ Readings
 - But where a jump of up to 1 km lies between readings with the ignition off and those with it on, it's
   those with it off that go. The first three after switching off count as on, up to any jump.
 - A single reading is a stray if it's over 100 m from two neighbours that agree, or if it more than
-  doubles the way between them at over a third of the top speed.
+  doubles the way between them at over a third of the top speed. So is one that a sleeping
+  tracker sends from over 500 m further than the van could have driven, both there and back, with its
+  ignition on, unless the neighbours are that far apart too.
 - One bad line in the addresses file fails the run.
 
 Trips and stops

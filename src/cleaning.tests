@@ -127,3 +127,15 @@ test "a fast leg is a bridged jump, unless all that it lost may be one stray" {
   expect bridged([0, 0, 0, 9000, 900, 900, 900]) == []
   expect bridged([0, 400, 800, 800, 1700, 2100]) == []
 }
+
+test "a sleeping van's one far reading is a stray, unless it may have been driven or towed there" {
+  asleep = [span(15, 3995)]
+  readings =
+    [(0, 0), (10, 100), (2000, 3000), (4000, 300), (4010, 400)].map(it => reading(it.0, it.1))
+  expect rejections(readings, asleep) == [(2000, :stray)]
+  expect rejections(readings, [span(70, 3995)]) == []
+  expect rejections(readings, [span(15, 3940)]) == []
+
+  towed = readings[..3] + [reading(4000, 6000), reading(4010, 6100)]
+  expect rejections(towed, asleep) == []
+}

@@ -242,6 +242,13 @@ test "a hop of 240 m needs two readings near its start, which a sleeping tracker
   expect kinds_of(day_of(legs, interval: 10).0.track) == "stop trip stop gap"
 }
 
+test "a sleeping tracker's one reading, kilometres off, makes no stop and no trip there" {
+  legs = [Halt.sleeps, :idles].map(then => Leg { speed: 10, seconds: 300, then })
+  track = day_of(legs, interval: 30).0.track
+  stray = reading(each(1000, 2500, 4000), 3000, 3000)
+  expect entries_of(Track { ..track, readings: track.readings + [stray] }) == entries_of(track)
+}
+
 test "a stray in place of the one reading on a fast stretch doesn't cut the trip in two" {
   road = [220, 788, 2138, 3488, 3668, 3668, 3668, 4478]
   var readings = along_road(List.filled(14, 0) + road + List.filled(14, 4478), interval: 30)

@@ -141,15 +141,16 @@ fn is_leap(from: Reading, to: Reading, limits: Thresholds) -> Bool {
 }
 
 // Marks each single reading that's within a van's reach, but that its neighbours contradict.
-pub fn mark_strays(readings: [Reading], limits: Thresholds) -> List<Bool> {
+pub fn mark_strays(readings: [Reading], off: [Span], limits: Thresholds) -> List<Bool> {
   claim result.size == readings.size
 
   var marks = List.filled(readings.size, false), spared = List<Reading>()
   for at, reading in readings {
     // The first and the last reading have both their neighbours on one side.
     marks[at] = match (spared.last_items(2), readings[at + 1..].first_items(2)) {
-      ([.., before], [after, ..]) =>
-        is_alone(reading, before, after, limits) or is_sharp_detour(before, reading, after, limits)
+      ([.., before], [after, ..]) => is_alone(reading, before, after, limits)
+        or is_sharp_detour(before, reading, after, limits)
+        or is_sleepwalk(before, reading, after, off, limits)
       ([], [a, b]) | ([a, b], []) => is_alone(reading, a, b, limits)
       else => false
     }
@@ -175,4 +176,19 @@ fn is_sharp_detour(before: Reading, reading: Reading, after: Reading, limits: Th
   out + back > 2 * (before.point.distance(after.point) + limits.drift())
     and 3 * out > limits.reach(reading.time - before.time)
     and 3 * back > limits.reach(after.time - reading.time)
+}
+
+// The tracker slept, and the van would have to have gone to `reading` and back with its ignition
+// off, though it could have driven from one neighbour to the other with it on.
+fn is_sleepwalk(
+  before: Reading,
+  reading: Reading,
+  after: Reading,
+  off: [Span],
+  limits: Thresholds,
+) -> Bool {
+  after.time - before.time > limits.max_silence
+    and limits.can_wake_at(before, after, off)
+    and not limits.can_wake_at(before, reading, off)
+    and not limits.can_wake_at(reading, after, off)
 }

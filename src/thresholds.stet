@@ -2,6 +2,7 @@
 
 import ./geo { Point, metre }
 import ./records { Reading }
+import ./spans { Span }
 
 pub type DriftMetres = Int where 1 <= it <= 10_000
 pub type Speed = Int where 1 <= it <= 10_000  // km/h
@@ -44,4 +45,11 @@ pub fn Thresholds.longest_trip(self, seconds: Int) -> Int { @reach(seconds) + 2 
 
 pub fn Thresholds.can_reach(self, from: Reading, to: Reading) -> Bool {
   from.time < to.time and from.point.distance(to.point) <= @reach(to.time - from.time)
+}
+
+// Whether a parked van's drift, and driving while its ignition isn't `off`, explain the distance.
+pub fn Thresholds.can_wake_at(self, from: Reading, to: Reading, off: [Span]) -> Bool {
+  silence = Span { start: from.time, end: to.time }
+  awake = silence.seconds() - silence.seconds_in(off)
+  from.point.distance(to.point) <= @reach(awake) + @parked_drift()
 }

@@ -191,8 +191,7 @@ fn is_gap(
   if silence.seconds() > max_silent_days * 86_400 { return true }
 
   awake = silence.seconds() - silence.seconds_in(parked)
-  awake > limits.max_silence
-    or before.point.distance(after.point) > limits.reach(awake) + limits.parked_drift()
+  awake > limits.max_silence or not limits.can_wake_at(before, after, parked)
 }
 
 // Cuts a stretch of readings that has no gap in coverage.
