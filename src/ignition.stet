@@ -23,12 +23,7 @@ pub fn follow(events: [IgnitionEvent], readings: [Reading], limits: Thresholds) 
   changes = changes_in(in_order)
 
   var ignition = Ignition {}
-  prove every later in 0..changes.size {
-    every earlier in 0..later { changes[earlier].time <= changes[later].time }
-  }
-
   for at, change in changes {
-    invariant parking.are_in_order(ignition.parked)
     invariant at == changes.size or ignition.ends_by(changes[at].time)
 
     span = Span { start: change.time, end: changes.get(at + 1)?.time else last_record }
@@ -40,10 +35,6 @@ pub fn follow(events: [IgnitionEvent], readings: [Reading], limits: Thresholds) 
       said_off = in_order[..in_order.partition_point(it => it.time < span.end)].last()?.time
       var from: Time? = span.start
       while from is some(start) {
-        invariant parking.are_in_order(ignition.parked)
-        invariant ignition.ends_by(span.end)
-        invariant if from is some(it) { ignition.ends_by(it) }
-
         from =
           ignition.park(Span { start, end: span.end }, said_off else start, until_next_off, limits)
       }

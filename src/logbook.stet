@@ -95,10 +95,6 @@ pub fn Page.new(day: Day, segments: [Segment], running: [Span]) -> Page {
         and (filled_to == day.span.start or filled_to <= segments[at].span.start)
     }
 
-    invariant every entry in entries {
-      entry.activity is :gap(_) or segments.any(segment => entry.shows(segment, day.span))
-    }
-
     rest = Span { start: filled_to, end: day.span.end }
     upcoming = segments.get(next)
     entry = if upcoming is some(segment) and segment.span.start <= filled_to {

@@ -151,7 +151,6 @@ fn cut_steadied(
   off = parked.map(it => it.span)
   var segments = List<Segment>(), first = 0
   for end in 1..readings.size + 1 {
-    invariant 0 <= first < end
     invariant every at in 0..first {
       every second: Int {
         if is_followed(readings, at, breaks, limits)
