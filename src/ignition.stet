@@ -286,7 +286,7 @@ pub proof fn wandering_keeps_the_place(
   prove steady[0] == wandering[0]
   prove if after is some(it) { find_departure(steady, it.point, limits) is none }
   prove if after is some(it)
-      and wandering[3..].all(r => r.point.is_within(limits.parked_drift(), it.point)) {
+      and wandering[3..].all(reading => reading.point.is_within(limits.parked_drift(), it.point)) {
     find_departure(wandering, it.point, limits) is none
   }
 }

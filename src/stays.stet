@@ -74,6 +74,7 @@ pub fn find(readings: [Reading], parked: [Parking], limits: Thresholds) -> List<
   in_order = pieces.sorted_by(piece => piece.span.start)
   prove cover_parking(in_order, readings, parked)
   for next, piece in in_order {
+    // No parked piece is lost, and a stay only ever grows at its end.
     invariant are_spaced(stays)
     invariant every done in in_order[..next] {
       not done.is_parked or stays.any(stay => stay.is_parked and stay.span.covers(done.span))

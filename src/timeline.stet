@@ -1,5 +1,7 @@
 // Cuts one van's readings into trips and stops. Whatever time is left over is a gap.
 
+part timeline_terms
+
 import ./geo { Point }
 import ./parking { Parking, is_parked_at, is_parked_during }
 import ./records { Reading, are_in_time_order }
@@ -11,83 +13,6 @@ import ./trips { Trip, moves_during, stands_still }
 // A segment without a trip is a stop, which has no distance and ends where it starts.
 pub data Segment { span: Span, from: Point, to: Point, trip: Trip? = none }
 
-// Each takes some time, and ends before any later one starts.
-pub spec fn are_in_order(segments: [Segment]) -> Bool {
-  every later in 0..segments.size {
-    segments[later].span.start < segments[later].span.end
-      and every earlier in 0..later { segments[earlier].span.end <= segments[later].span.start }
-  }
-}
-
-// Any trip that it has was held to the top speed over just this time.
-pub spec fn Segment.keeps_to(self, limits: Thresholds) -> Bool {
-  if @trip is some(trip) { trip.span == @span and trip.limits == limits } else { true }
-}
-
-pub spec fn Segment.is_brief_halt(self, parked: [Parking], limits: Thresholds) -> Bool {
-  @trip is none
-    and @span.end - @span.start < limits.min_stop
-    and not is_parked_during(@span, parked)
-}
-
-spec fn stops_at(time: Int, segments: [Segment]) -> Bool {
-  segments.any(it => it.trip is none and it.span.start == time)
-}
-
-// The period covers this trip, and the stop at either end of it.
-spec fn holds_errand(period: Span, trip: Span, segments: [Segment]) -> Bool {
-  period.covers(trip) and every it in segments {
-    if it.trip is none and (it.span.end == trip.start or it.span.start == trip.end) {
-      period.covers(it.span)
-    }
-  }
-}
-
-// No trip rests on one reading.
-spec fn trips_are_seen(segments: [Segment], readings: [Reading], limits: Thresholds) -> Bool {
-  every it in segments {
-    every period: Span {
-      if it.trip is not none and holds_errand(period, it.span, segments) {
-        moves_during(period, readings, limits)
-      }
-    }
-  }
-}
-
-// The next reading comes soon enough after this one, and the signal didn't jump to it.
-spec fn is_followed(readings: [Reading], at: Int, breaks: Set<Int>, limits: Thresholds) -> Bool {
-  0 <= at < readings.size - 1
-    and readings[at + 1].time - readings[at].time <= limits.max_silence
-    and not breaks.has(readings[at + 1].time)
-}
-
-spec fn is_lost_at(time: Int, readings: [Reading], breaks: Set<Int>, limits: Thresholds) -> Bool {
-  any at, it in readings {
-    it.time == time and not is_followed(readings, at, breaks, limits)
-  }
-}
-
-spec fn is_stopped_at(second: Int, segments: [Segment]) -> Bool {
-  segments.any(it => it.trip is none and it.span.holds(second))
-}
-
-// Each second that the van is parked is in a stop, as long as its readings follow each other.
-spec fn shows_parking(
-  segments: [Segment],
-  readings: [Reading],
-  breaks: Set<Int>,
-  parked: [Parking],
-  limits: Thresholds,
-) -> Bool {
-  every at in 0..readings.size - 1 {
-    every second in readings[at].time..readings[at + 1].time {
-      if is_followed(readings, at, breaks, limits) and is_parked_at(second, parked) {
-        is_stopped_at(second, segments)
-      }
-    }
-  }
-}
-
 // The readings have to be cleaned, and `breaks` holds the times of those that the signal jumped to.
 pub fn cut(
   readings: [Reading],
@@ -97,6 +22,8 @@ pub fn cut(
 ) -> List<Segment> {
   proved require are_in_time_order(readings), parking.are_in_order(parked)
   claim are_in_order(result)
+
+  // Each trip could have been driven in its time.
   claim every it in result { it.keeps_to(limits) }
 
   // A parked van is shown as stopped, and not as driving or in a gap.
@@ -115,7 +42,7 @@ pub fn cut(
     if stands_still(readings, stray, limits) { result.all(segment => segment.trip is none) }
   }
 
-  // Nor does one stray reading make any trip of a day that has real ones.
+  // On any day, each trip shows in the readings of its time and its stops', with any one left out.
   claim trips_are_seen(result, readings, limits)
 
   steady = parking.steadied(readings, parked, limits)
@@ -151,6 +78,7 @@ fn cut_steadied(
   off = parked.map(it => it.span)
   var segments = List<Segment>(), first = 0
   for end in 1..readings.size + 1 {
+    // The segments so far are those of the readings before `first`.
     invariant every at in 0..first {
       every second: Int {
         if is_followed(readings, at, breaks, limits)
@@ -234,29 +162,33 @@ fn cut_stretch(
   prove stays.are_spaced(stops)
   ahead = stops + [instant(last)]
   for at, next in ahead {
+    // The segments so far come before `here`, and it comes before what's ahead.
     invariant first.time <= here.span.start and here.span.end <= last.time
     invariant every later in at..ahead.size { here.span.end <= ahead[later].span.start }
+    invariant are_in_order(segments)
+    invariant every it in segments {
+      first.time <= it.span.start and it.span.end <= here.span.start
+    }
+
+    // `here` is a real stop, or else an end of the stretch.
+    invariant at == ahead.size or here.is_stop(limits) or here.span.start == here.span.end
     invariant not here.is_parked
       or here.span.start < here.span.end and is_parked_during(here.span, parked)
+
+    // The claims hold of what's done, once `here` is added.
+    invariant trips_are_seen(segments + pending_stop(here, limits), witnesses, limits)
     invariant every it in segments {
       it.trip is none
         or stops_at(it.span.end, segments + pending_stop(here, limits))
         or it.span.end == last.time
     }
 
-    invariant at == ahead.size or here.is_stop(limits) or here.span.start == here.span.end
     invariant every done in ahead[..at] {
       every second in done.span.start..done.span.end {
         not done.is_parked
           or is_stopped_at(second, segments)
           or here.is_parked and here.span.holds(second)
       }
-    }
-
-    invariant trips_are_seen(segments + pending_stop(here, limits), witnesses, limits)
-    invariant are_in_order(segments)
-    invariant every it in segments {
-      first.time <= it.span.start and it.span.end <= here.span.start
     }
 
     if find_trip(here, next, witnesses, halts, limits) is some(trip) {
@@ -274,14 +206,6 @@ fn cut_stretch(
 
   add_if_stop(here, limits, edit segments)
   segments
-}
-
-spec fn pending_stop(here: Stay, limits: Thresholds) -> [Segment] {
-  if here.is_stop(limits) {
-    [Segment { span: here.span, from: here.centre, to: here.centre }]
-  } else {
-    []
-  }
 }
 
 fn instant(reading: Reading) -> Stay {
