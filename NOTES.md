@@ -1,6 +1,10 @@
 # Notes
 
 ## Open questions
+- **Does rule 3 cover a stray that no other reading contradicts?** Assumed not, since it can't be told
+  from a true one. README.md's "Strays" has the two cases in which one can still add a trip.
+- **May keeping rules 3, 8 and 9 change which readings are discarded?** Two earlier tickets left that
+  as it was. Assumed that the rules come first, so cleaning now goes by the ignition too.
 - **Which side holds, if only the one after the stop is seen within 10 seconds of the turn of the
   key?** Assumed that one, even if the first readings back up the standing before the stop, or the
   tracker sent nothing in between.

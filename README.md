@@ -108,35 +108,80 @@ The readings can't always settle it, so there are limits:
 - If a van leaves with its ignition off, wandering in the last `--min-stop` before that can be taken
   for the start of the trip, and a real stop within the first 500 m is taken for wandering. Where a
   towed van is put down, its positions alone decide, unless it reports `off` again.
-- Readings are discarded before any of this. Where the signal leaps, the true readings beside it may
-  get the blame, and a discarded reading places no van and measures no trip.
+- A hop of up to 250 m is taken for drift if fewer than two readings show where it began, as when the
+  tracker sleeps at both stops. The two stops are then shown as one.
+- Readings are discarded before any of this, and a discarded one places no van and measures no trip.
+  A leap of a parked van's signal is blamed on the readings with the ignition off. Without ignition
+  events, the true readings beside it may get the blame.
+
+### Strays
+
+A reading is only known to be a stray if the others contradict it. One that they don't is believed:
+
+- Where a real drive has too few readings to be a trip, or lies in a silence, a stray can be the one
+  that shows it, with the wrong distance. It can also place a van whose tracker sent nothing else.
+- With readings about two minutes apart, a stray that falls where the van will be `--min-stop` later
+  looks like a stop there, and cuts the trip in two.
 
 ## What's proved
 
-These hold for every input. The distances are those at the default settings.
+These hold for every input. The distances and speeds are those at the default settings.
 
-- Each second of a logbook's day is in exactly one trip, stop or gap. Where a local day begins and
-  ends is only tested.
-- If all of a van's kept readings but one are within 100 m of each other, it has no trip, and so no
-  distance. Each single trip is held to the same rule, over the readings that it's judged by.
-  Choosing those, from the stop before it to the stop after, is only tested.
-- Given when and where a van is parked, moving its later readings anywhere within 500 m of that place
-  changes none of its trips and stops: no distance, position or time. Working out when and where it's
-  parked is only tested, and so is finding the parking that a reading falls in. The proof takes the
-  same readings to be discarded, wherever the signal goes.
-- Cleaning loses no position and invents none: each is kept, or rejected with a reason. Reading the
-  files and printing the list are only tested.
+The day
+- A van's trips and stops are in order and don't overlap. A day's page shows each of those that fall
+  in it, cut only at midnight, and no other. Each second of the day is in exactly one trip, stop or
+  gap. Where a local day begins and ends is only tested.
+- A van that's parked for 30 seconds or more is shown as stopped, wherever one kept reading follows
+  another within `--max-silence` and the signal didn't jump and stay. Working out when it's parked,
+  and where the signal jumped, is only tested.
+- A stop lasts for `--min-stop`, or else the van is parked in it. A trip only ends at such a stop, or
+  where the readings break off. So a brief halt ends no trip. How long a halt lasted is only tested.
+
+Jumps and strays
 - Each kept reading is within the van's reach of the one before it, at the top speed plus the drift.
-- The address that's found for a point has it within its radius, no such address is nearer, and one
-  is found whenever there is one.
+- No trip in a logbook is over 151 m longer than the top speed allows in its time, and nor is its part
+  on either side of midnight. Each trip is checked for this as it's made, and is left out if it fails.
+  A trip's part that fills a whole day isn't covered.
+- No trip rests on one reading. Whichever one is left out, two of the kept readings from the trip and
+  the stops at its ends are over 100 m apart. So if all of a van's kept readings but one are within
+  100 m of each other, it has no trip and no distance. That a stray doesn't cut a real trip in two is
+  only tested.
 
-The proofs take as given the formulas for distance and reach, which are tested.
+Parked vans
+- A van's place is where it stood just before or after, or where its first three readings put it,
+  and never where a later one does. Two of three readings that agree outvote the third.
+- If the tracker reports within `--max-silence` of switching off, the place is within 100 m of where
+  those readings put it, unless the van stood there within 10 seconds of the turn of the key, or on
+  both sides of the stop. So it's no other wait in traffic.
+- With such a tracker, moving the readings after the third anywhere within 500 m of the place doesn't
+  change it, as long as none showed a tow before.
+- Given when and where a van is parked, moving its later readings anywhere within 500 m of that place
+  changes none of its trips and stops: no distance, position or time.
+- These proofs stop short in the same ways. Finding the standing, the readings of a parking and when
+  it ends is only tested, and so is that the stop is put at the place. They take the same readings to
+  be discarded, wherever the signal goes.
+
+Discards and names
+- A position in a row of the right width becomes a reading or a discard, and each reading is kept or
+  is in the list of discards. Cleaning invents none. Splitting a file into rows, listing the lines that
+  can't be split, and printing the list are only tested.
+- A point is only given an address's name if it's within the radius of an address of that name. If
+  any address reaches it, it gets the name of the nearest that does. Printing that name beside the
+  right stop is only tested.
+
+The proofs take as given the formulas for distance and for a reading's reach, and the multiples of
+`--drift`, which are tested.
 
 ## What's only tested
 
-Which readings get the blame for a jump, telling stops from halts, that a stop is where the van was
-left and not where it waited in traffic, that drift with the ignition on adds no distance, the
-distances and idling times themselves, the clustering of places, and all of the output. Besides
-examples, the tests compare whole logbooks with imaginary journeys whose truth is known, some with a
-signal that wanders at random while the van is parked or with lights beside the stop, and run a month
-of ten vans through the built program.
+Besides the above: that a real drive is shown as a trip, and standing with the ignition on as a stop,
+which readings get the blame for a jump, that drift with the ignition on adds no distance, the
+distances and idling times themselves, the clustering of places, that each van gets its own pages, and
+all of the output. Besides examples, the tests:
+
+- compare whole logbooks with imaginary journeys whose truth is known, at the default settings. Some
+  have a signal that wanders and leaps while the van is parked, some have lights beside the stop, and
+  some have a stray anywhere in the day
+- run the command on drawn files with every kind of flawed row, and on drawn addresses, and check each
+  discard and each name that it prints, in the report and in CSV
+- run a month of ten vans through the built program
