@@ -552,6 +552,25 @@ test "a wandering reading that's discarded changes no distance" {
     == round_of(visits, 1, has_wander: false).logged()
 }
 
+test "a drawn round that lost a delivery next door, before cleaning went by the ignition" {
+  leap = Wander { east: 0, north: 144, readings: 0, sleeps: false }
+  visits = [
+    Visit {
+      is_next_door: false,
+      sighting: :first_readings,
+      wanders: [leap, Wander { ..leap, east: 94, north: 35 }],
+    },
+    Visit { is_next_door: true, sighting: :first_readings, wanders: [] },
+    Visit {
+      is_next_door: true,
+      sighting: :both,
+      wanders: [Wander { east: -173, north: 0, readings: 0, sleeps: true }],
+    },
+  ]
+  round = round_of(visits, 1, has_wander: true)
+  expect round.logged() == (round.stops, round_of(visits, 1, has_wander: false).logged().1)
+}
+
 test "two leaps of a parked van's signal don't condemn the delivery between them" {
   // The signal is 400 m off as the van leaves one door, and goes there again at the next.
   first = List.filled(300, 0) + List.filled_by(100, at => at * 4) + List.filled(100, 400)
