@@ -149,12 +149,12 @@ Jumps and strays
 
 Parked vans
 - A van's place is where it stood just before or after, or where its first three readings put it,
-  and never where a later one does. Two of three readings that agree outvote the third.
+  and never where a later one does. Two of three readings at the same point outvote the third.
 - If the tracker reports within `--max-silence` of switching off, the place is within 100 m of where
   those readings put it, unless the van stood there within 10 seconds of the turn of the key, or on
   both sides of the stop. So it's no other wait in traffic.
 - With such a tracker, moving the readings after the third anywhere within 500 m of the place doesn't
-  change it, as long as none showed a tow before.
+  change it, as long as they were all within 500 m of any standing after the stop.
 - Given when and where a van is parked, moving its later readings anywhere within 500 m of that place
   changes none of its trips and stops: no distance, position or time.
 - These proofs stop short in the same ways. Finding the standing, the readings of a parking and when
