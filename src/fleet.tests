@@ -256,6 +256,40 @@ test "a stray in place of the one reading on a fast stretch doesn't cut the trip
   expect kinds_of(Track { readings }) == "stop trip stop gap"
 }
 
+// A reading every ten seconds at one position.
+fn standing(from: Int, until: Int, east: Int) -> List<Reading> {
+  List.filled_by((until - from) / 10, at => reading(from + 10 * at, east))
+}
+
+fn discarded_times(track: Track) -> List<Int> {
+  analyse_track(track).discards.map(it => it.source.line)
+}
+
+test "a stray on the way home doesn't cost the delivery that followed a silence" {
+  home = List.filled_by(120, at => reading(3900 + 10 * at, 18_000 - 150 * at))
+  truth = standing(0, 300, 0) + standing(3600, 3900, 18_000) + home + standing(5100, 5400, 0)
+  readings = truth.map(it => if it.time == 4100 { reading(4100, 14_500) } else { it })
+  expect discarded_times(Track { readings }) == [4100]
+  expect kinds_of(Track { readings }) == "stop gap stop trip stop gap"
+}
+
+test "two strays at one spot don't move a standing van there" {
+  readings = standing(0, 300, 0)
+    + [reading(350, 1000)]
+    + standing(355, 600, 0)
+    + [reading(600, 1000)]
+    + standing(660, 1000, 0)
+  expect discarded_times(Track { readings }) == [350, 600]
+  expect kinds_of(Track { readings }) == "stop gap"
+}
+
+test "a signal that's mostly right is believed, even if its first readings are wrong" {
+  readings = along_road(List.filled_by(360, at => if at % 20 < 2 { 5000 } else { 0 }))
+  expect discarded_times(Track { readings }).size == 36
+  expect entries_of(Track { readings }).map(it => it.activity)
+    == [:gap(none), :stop(spot(0), 0), :gap(none)]
+}
+
 type Pause = Int where 0 <= it <= 900
 type Step = Int where -700 <= it <= 700
 type Happening = position(Step) | same_place | switch(Bool)
