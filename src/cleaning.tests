@@ -1,4 +1,6 @@
+import random
 import ./helpers { along_road, reading, span }
+import ./records { Source }
 
 // The time and the reason of each rejected reading.
 fn rejections(readings: [Reading], off: [Span] = []) -> List<(Int, Reason)> {
@@ -138,4 +140,56 @@ test "a sleeping van's one far reading is a stray, unless it may have been drive
 
   towed = readings[..3] + [reading(4000, 6000), reading(4010, 6100)]
   expect rejections(towed, asleep) == []
+}
+
+// A van stands or drives along one road, and its tracker now and then falls silent. Between spells
+// of true readings come up to three bad fixes, on the road ahead or behind or else at one mast.
+// Those have the source file 1.
+//
+// Only a standing van has uneven waits and a mast nearby. On the move, they can make bad fixes
+// blend into the drive, which then looks just like a burst.
+fn spoiled_track(seed: Int) -> List<Reading> {
+  var rng = random.new(seed), readings = List<Reading>(), time = 0, east = 0
+  interval = [1, 10, 30, 60][rng.below(4)]
+  speed = if rng.chance(0.5) { 0 } else { rng.between(-30, 30) }
+  mast = (rng.between(-1500, 1500), rng.between(100, 1500) + if speed == 0 { 0 } else { 10_000 })
+  for _ in 0..rng.between(1, 6) {
+    off_by = rng.between(-150, 150) * (interval + 1)
+    is_at_mast = rng.chance(0.5)
+    bad_fixes = rng.between(0, 3)
+    for at in 0..bad_fixes + rng.between(8, 30) {
+      wait = if speed == 0 and at <= bad_fixes and rng.chance(0.3) {
+        5 * interval
+      } else {
+        interval
+      }
+
+      time += wait
+      east += speed * wait
+      if at >= bad_fixes {
+        readings.push(reading(time, east))
+      } else {
+        (x, y) = if is_at_mast { mast } else { (east + off_by, 0) }
+        readings.push(Reading { ..reading(time, x, y), source: Source { file: 1, line: time } })
+      }
+    }
+
+    if rng.chance(0.3) {
+      time += 3600
+      east += rng.between(-5000, 5000)
+    }
+  }
+
+  readings
+}
+
+test "bad fixes never get more true readings discarded as jumps than there are of them" (
+  seed: u16,
+) {
+  for nth in 0..20 {
+    readings = spoiled_track(20 * Int(seed) + nth)
+    lost = clean(readings, Thresholds {}).rejected
+      .count(it => it.reason == :jump and it.reading.source.file == 0)
+    expect lost <= readings.count(it => it.source.file == 1)
+  }
 }
