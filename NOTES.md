@@ -36,6 +36,9 @@ Readings
 - Where a track jumps, the fewest readings go that leave a drivable route. A burst that jumps away
   and back within `--max-silence` goes whole, unless it begins in one spell with the ignition off, and
   ends with a jump of up to 1 km in a later one.
+- It's only a burst if it has no more readings than the steady ones within `--max-silence` on its two
+  sides, or if those after it are the van's last. Steady means in steps of up to a quarter of the
+  jump. A run with a step of over half the jump is no burst.
 - But where a jump of up to 1 km lies between readings with the ignition off and those with it on, it's
   those with it off that go. The first three after switching off count as on, up to any jump.
 - A single reading is a stray if it's over 100 m from two neighbours that agree, or if it more than

@@ -55,6 +55,25 @@ test "so is a burst of bad fixes after a long silence" {
   expect rejections(readings) == [(9000, :jump), (9010, :jump), (9020, :jump)]
 }
 
+test "a burst goes if as many readings on its two sides speak against it" {
+  sides = List.filled(4, 0)
+  later = [reading(9000, 0)]
+  expect rejections(along_road(sides + List.filled(8, 600) + sides) + later).size == 8
+  expect rejections(along_road(sides + List.filled(9, 600) + sides) + later).size == 2
+}
+
+test "bursts go even if they outlast the true readings between them" {
+  flicker = List.filled(10, 5000) + [0, 0, 0]
+  readings = along_road(List.filled(30, 0) + flicker + flicker + flicker)
+  expect clean(readings, Thresholds {}).kept == readings.filter(it => it.point == readings[0].point)
+}
+
+test "a signal that flickers as the tracker wakes is rejected until it settles" {
+  woken = List.filled(10, 900) + [0, 0, 0] + List.filled(5, 900) + List.filled(30, 0)
+  readings = [reading(0, 0)] + List.filled_by(woken.size, at => reading(9000 + 10 * at, woken[at]))
+  expect clean(readings, Thresholds {}).kept == readings[..1] + readings[19..]
+}
+
 test "one stale fix doesn't condemn the readings since a silence" {
   readings = [(0, 0), (900, 9000), (910, 9200), (920, 0), (930, 9600), (940, 9800)].map(
     ((time, east)) => reading(time, east)

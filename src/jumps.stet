@@ -55,17 +55,22 @@ pub fn mark_bursts(readings: [Reading], off: [Span], limits: Thresholds) -> List
   claim result.size == readings.size
 
   var marks = List.filled(readings.size, false)
-  var run_start: Int? = none  // The first reading since the latest jump or silence.
+
+  // A run begins after each jump or silence. When a burst goes, the run before it goes on.
+  var run_starts = List<Int>()
   for at in 1..readings.size {
-    is_jump = not limits.can_reach(readings[at - 1], readings[at])
-    if is_jump
-        and run_start is some(first)
+    if follows_on(readings, at, limits) { continue }
+
+    if not limits.can_reach(readings[at - 1], readings[at])
+        and run_starts.last() is some(first)
         and is_burst(readings, first, at, limits)
+        and stays_away(readings, marks, first, at)
+        and is_outnumbered(readings, marks, first, at, limits)
         and not is_between_parkings(readings, first, at, off, limits) {
       for inside in first..at { marks[inside] = true }
-      run_start = none
-    } else if is_jump or readings[at].time - readings[at - 1].time > limits.max_silence {
-      run_start = at
+      _ = run_starts.pop()
+    } else {
+      run_starts.push(at)
     }
   }
 
@@ -83,6 +88,65 @@ fn is_burst(readings: [Reading], first: Int, end: Int, limits: Thresholds) -> Bo
     and limits.can_reach(before, after)
     and limits.are_apart(before.point, readings[first].point)
     and before.point.distance(after.point) < before.point.distance(readings[first].point)
+}
+
+// A step of over half a jump may be the signal coming back, in a wait that made it drivable.
+fn stays_away(readings: [Reading], marks: [Bool], first: Int, end: Int) -> Bool {
+  away = readings[first - 1].point.distance(readings[first].point)
+  back = readings[end - 1].point.distance(readings[end].point)
+  var previous = readings[first].point
+  for at in first + 1..end {
+    if marks[at] { continue }
+    if 2 * previous.distance(readings[at].point) > min(away, back) { return false }
+
+    previous = readings[at].point
+  }
+
+  true
+}
+
+// Seen from a few bad fixes, it's the true readings that jump away and back. So a run only goes if
+// as many readings on its two sides speak against it, or if the track ends before they could.
+fn is_outnumbered(
+  readings: [Reading],
+  marks: [Bool],
+  first: Int,
+  end: Int,
+  limits: Thresholds,
+) -> Bool {
+  needed = end - first
+  before = count_witnesses(readings, marks, first, step: -1, needed, limits)
+  after = count_witnesses(readings, marks, end - 1, step: 1, needed, limits)
+  before + after >= needed or end + after == readings.size
+}
+
+// Counts up to `needed` readings across the jump from `edge`, within --max-silence of it. A step of
+// over a quarter of the jump ends the count, since it may be the signal coming back. At any steady
+// speed, one of the two steps after a stray is that long.
+fn count_witnesses(
+  readings: [Reading],
+  marks: [Bool],
+  edge: Int,
+  step: Int,
+  needed: Int,
+  limits: Thresholds,
+) -> Int {
+  var count = 0, at = edge + step, previous = readings[at].point
+  jump = readings[edge].point.distance(previous)
+  while count < needed
+      and readings.get(at) is some(reading)
+      and (reading.time - readings[edge].time).abs() <= limits.max_silence {
+    if not marks[at] {
+      if 4 * previous.distance(reading.point) > jump { break }
+
+      count += 1
+      previous = reading.point
+    }
+
+    at += step
+  }
+
+  count
 }
 
 // Whether the run begins in one parking, and ends with a leap of the signal in a later one. Then
