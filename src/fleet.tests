@@ -741,3 +741,9 @@ test "a signal that wanders to the next light doesn't back it up, even if the ke
     round.expect_only_the_delivery(before, departure)
   }
 }
+
+test "a delivery up a dead end is where its one reading puts it" {
+  out = List.filled(5, 0) + [600, 1200, 1800]
+  expect logged_along(out + [2100] + out.reversed(), [on(0), off(450), on(510)])
+    == ([spot(0), spot(2100), spot(0)], [2100, 2100])
+}
