@@ -747,3 +747,42 @@ test "a delivery up a dead end is where its one reading puts it" {
   expect logged_along(out + [2100] + out.reversed(), [on(0), off(450), on(510)])
     == ([spot(0), spot(2100), spot(0)], [2100, 2100])
 }
+
+// The van drives up a dead end, is switched off at the door, and drives back.
+type Call { speed: TownSpeed, drive: DriveSeconds, off_for: OffSeconds, reports: Reports }
+type TownSpeed = Int where 5 <= it <= 15  // metres a second
+type DriveSeconds = Int where 150 <= it <= 210
+type OffSeconds = Int where 60 <= it <= 900
+
+// When the tracker sends a position, while the ignition is off.
+type Reports = as_usual | at_off | at_on | halfway
+
+fn round_to_dead_end(call: Call, interval: Int) -> Round {
+  var round = Round { interval, has_wander: false }
+  round.pass(300)
+  round.pass(call.drive, call.speed)
+
+  (switched_off, switched_on) = (round.time, round.time + call.off_for)
+  round.track.events += [off(switched_off), on(switched_on)]
+  match call.reports {
+    :as_usual => round.pass(call.off_for)
+    :at_off => round.track.readings.push(reading(switched_off, round.east))
+    :at_on => round.track.readings.push(reading(switched_on - 1, round.east))
+    :halfway => round.track.readings.push(reading((switched_off + switched_on) / 2, round.east))
+  }
+
+  round.time = switched_on
+  round.pass(call.drive, -call.speed)
+  round.pass(300)
+  round
+}
+
+test "a van that turns back is placed at the door, if any reading was taken there" (call: Call) {
+  for interval in [5, 10, 30, 60] {
+    round = round_to_dead_end(call, interval)
+    expect discarded_times(round.track) == []
+
+    (stops, _) = round.logged()
+    expect stops.size == 3 and stops[1].is_within(10_000, spot(call.speed * call.drive))
+  }
+}
