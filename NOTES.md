@@ -45,6 +45,8 @@ Readings
   doubles the way between them at over a third of the top speed. So is one that a sleeping
   tracker sends from over 500 m further than the van could have driven, both there and back, with its
   ignition on, unless the neighbours are that far apart too.
+- Neighbours that agree make no stray if the van was moving at both, was switched off for 30 seconds in
+  between, and could have driven to the reading and back at a third of the top speed.
 - One bad line in the addresses file fails the run.
 
 Trips and stops

@@ -93,6 +93,16 @@ test "a lone reading away from a standing van is a stray, wherever it comes" {
   expect rejections(along_road(positions)) == [(at * 10, :stray)]
 }
 
+test "but not if the van was only passing on both sides, and had time to go and park there" {
+  there_and_back = along_road([0, 600, 900, 600, 0, -600], interval: 60)
+  expect rejections(there_and_back, [span(90, 150)]) == []
+  expect rejections(there_and_back, [each(span(70, 150), span(90, 170), span(110, 139))])
+    == [(120, :stray)]
+
+  standing = each([600, 600, 900, 600, 0, -600, -1200], [0, 600, 900, 600, 600, 0, -600])
+  expect rejections(along_road(standing, interval: 60), [span(90, 150)]) == [(120, :stray)]
+}
+
 test "a reading between two strays is kept" {
   expect rejections(along_road([0, 0, 300, 0, 300, 0, 0])) == [(20, :stray), (40, :stray)]
 }

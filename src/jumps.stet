@@ -3,7 +3,7 @@
 
 import ./records { Reading }
 import ./spans { Span }
-import ./thresholds { Thresholds }
+import ./thresholds { Thresholds, min_halt }
 
 // The best drivable route that ends at some reading.
 type Route { readings: Int, length: Int, previous: Int? }
@@ -211,8 +211,10 @@ pub fn mark_strays(readings: [Reading], off: [Span], limits: Thresholds) -> List
   var marks = List.filled(readings.size, false), spared = List<Reading>()
   for at, reading in readings {
     // The first and the last reading have both their neighbours on one side.
-    marks[at] = match (spared.last_items(2), readings[at + 1..].first_items(2)) {
+    (earlier, later) = (spared.last_items(2), readings[at + 1..].first_items(2))
+    marks[at] = match (earlier, later) {
       ([.., before], [after, ..]) => is_alone(reading, before, after, limits)
+          and not is_dead_end(earlier, reading, later, off, limits)
         or is_sharp_detour(before, reading, after, limits)
         or is_sleepwalk(before, reading, after, off, limits)
       ([], [a, b]) | ([a, b], []) => is_alone(reading, a, b, limits)
@@ -230,6 +232,26 @@ fn is_alone(reading: Reading, a: Reading, b: Reading, limits: Thresholds) -> Boo
   not limits.are_apart(a.point, b.point)
     and limits.are_apart(reading.point, a.point)
     and limits.are_apart(reading.point, b.point)
+}
+
+// The neighbours only agree because the van went back the way it came. It was moving at both, was
+// switched off in between, and had time to get to `reading` and back at a third of the top speed.
+fn is_dead_end(
+  earlier: [Reading],
+  reading: Reading,
+  later: [Reading],
+  off: [Span],
+  limits: Thresholds,
+) -> Bool {
+  [coming, before] = earlier else return false
+  [after, going] = later else return false
+  way_in = Span { start: before.time, end: reading.time }
+  way_out = Span { start: reading.time, end: after.time }
+  not coming.point.is_within(limits.drift(), before.point)
+    and not going.point.is_within(limits.drift(), after.point)
+    and way_in.seconds_in(off) + way_out.seconds_in(off) >= min_halt
+    and 3 * before.point.distance(reading.point) <= limits.reach(way_in.seconds_outside(off))
+    and 3 * reading.point.distance(after.point) <= limits.reach(way_out.seconds_outside(off))
 }
 
 // Going by way of `reading` more than doubles the distance, and at over a third of the top speed

@@ -34,6 +34,8 @@ pub fn Span.parts_of(self, spans: [Span]) -> List<Span> {
 
 pub fn Span.seconds_in(self, spans: [Span]) -> Int { @parts_of(spans).sum(part => part.seconds()) }
 
+pub fn Span.seconds_outside(self, spans: [Span]) -> Int { @seconds() - @seconds_in(spans) }
+
 // The readings from `first` to `last`, both included. They have to be in order of time.
 pub fn readings_during(readings: [Reading], first: Int, last: Int) -> [Reading] {
   claim if are_in_time_order(readings) {

@@ -221,6 +221,7 @@ fn clusters(readings: [Reading], parked: [Parking], limits: Thresholds) -> List<
 // Grows a cluster from the first reading, until two in a row are clearly somewhere else. Returns
 // the position of the last reading that was close to its centre. Once the van is parked, that's its
 // place, so that where the cluster ends doesn't depend on how many readings were kept meanwhile.
+// Until then, one reading elsewhere is enough if the van went there to park.
 pub fn last_of_cluster(readings: [Reading], parked: [Parking], limits: Thresholds) -> Int {
   var mean = Mean.new(readings[0].point), last = 0, was_apart = false
   var place = parking.placing_at(readings[0].time, parked)?.point
@@ -228,7 +229,9 @@ pub fn last_of_cluster(readings: [Reading], parked: [Parking], limits: Threshold
     point = readings[at].point
     centre = place else mean.point()
     is_apart = limits.are_apart(point, centre)
-    if is_apart and was_apart { break }
+    if is_apart and (was_apart or place is none and is_beside_parking(readings, at, parked)) {
+      break
+    }
 
     was_apart = is_apart
     if point.is_within(limits.drift(), centre) {
@@ -239,4 +242,11 @@ pub fn last_of_cluster(readings: [Reading], parked: [Parking], limits: Threshold
   }
 
   last
+}
+
+// Whether the van is parked at some time between this reading's two neighbours.
+fn is_beside_parking(readings: [Reading], at: Int, parked: [Parking]) -> Bool {
+  after = readings.get(at + 1) else return false
+  next = parked.get(parked.partition_point(it => it.span.end <= readings[at - 1].time))
+  next is some(parking) and parking.span.start < after.time
 }

@@ -49,7 +49,6 @@ pub fn Thresholds.can_reach(self, from: Reading, to: Reading) -> Bool {
 
 // Whether a parked van's drift, and driving while its ignition isn't `off`, explain the distance.
 pub fn Thresholds.can_wake_at(self, from: Reading, to: Reading, off: [Span]) -> Bool {
-  silence = Span { start: from.time, end: to.time }
-  awake = silence.seconds() - silence.seconds_in(off)
+  awake = Span { start: from.time, end: to.time }.seconds_outside(off)
   from.point.distance(to.point) <= @reach(awake) + @parked_drift()
 }
