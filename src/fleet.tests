@@ -235,11 +235,11 @@ test "one stray on any day makes no trip that the van didn't, even in place of a
   }
 }
 
-test "a hop of 240 m needs two readings near its start, which a sleeping tracker may not give" {
+test "a hop of 240 m is a gap, if a sleeping tracker gives too few readings to show a trip" {
   hop = Leg { speed: 8, seconds: 30, then: :sleeps }
   legs = [Leg { ..hop, seconds: 31 }, hop]
   expect kinds_of(day_of(legs, interval: 2).0.track) == "stop trip stop trip stop gap"
-  expect kinds_of(day_of(legs, interval: 10).0.track) == "stop trip stop gap"
+  expect kinds_of(day_of(legs, interval: 10).0.track) == "stop trip stop gap stop gap"
 }
 
 test "a sleeping tracker's one reading, kilometres off, makes no stop and no trip there" {

@@ -99,6 +99,12 @@ test "a hop is a trip even if the only reading between the turns of the key is a
     == ["stop 0-275", "trip 275-300 200 m", "stop 300-540"]
 }
 
+test "and even if the next reading comes from the second stop, soon after the van left the first" {
+  readings = along_road(List.filled(5, 0) + List.filled(5, 200), interval: 60)
+  expect describe(readings, [span(0, 272), span(297, 540)])
+    == ["stop 0-272", "trip 272-297 200 m", "stop 297-540"]
+}
+
 test "a signal that's astray across a brief turn of the key isn't a wait in traffic" {
   readings = along_road([0, 0, 0, 0, 180, 200, 200, 200, 200], interval: 30)
   expect describe(readings, [span(0, 135), span(140, 240)]) == ["stop 0-240"]
