@@ -786,3 +786,33 @@ test "a van that turns back is placed at the door, if any reading was taken ther
     expect stops.size == 3 and stops[1].is_within(10_000, spot(call.speed * call.drive))
   }
 }
+
+// The van hops along a street, and its tracker sleeps at each door after one last position.
+type Hop { metres: HopMetres, seconds: HopSeconds, off_for: OffSeconds }
+type HopMetres = Int where 160 <= it <= 400  // Less can be a crawl that passes for standing.
+type HopSeconds = Int where 30 <= it <= 60   // After less, the parking may go on.
+type Hops = List<Hop> where 1 <= it.size <= 5
+
+test "each delivery along a street is a stop at its own door, however few the readings" (
+  hops: Hops,
+) {
+  for interval in [2, 10, 30, 60] {
+    var round = Round { interval, has_wander: false }, calls = List<(Int, Point)>()
+    round.pass(300)
+    round.pass(200, speed: 10)
+    for hop in hops {
+      round.pass(hop.seconds, speed: hop.metres.ceil_div(hop.seconds))
+      round.track.readings.push(reading(round.time, round.east))
+      round.track.events += [off(round.time), on(round.time + hop.off_for)]
+      calls.push((round.time + hop.off_for / 2, spot(round.east)))
+      round.time += hop.off_for
+    }
+
+    round.pass(200, speed: 10)
+    entries = entries_of(round.track)
+    for (time, door) in calls {
+      shown = entries.first_where(it => time < it.span.end)?.activity
+      expect shown is some(:stop(at, _)) and at.is_within(10_000, door)
+    }
+  }
+}
