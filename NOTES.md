@@ -90,6 +90,8 @@ Gaps
   If it costs just one reading, that has to lie with two more that stand together, or it's a stray.
 - So is a trip that's over 150 m longer than the van could have driven in its time. If it stays
   within 250 m, it's drift.
+- So is a hop of over 100 m between two parkings that too few readings show, as long as each has a
+  reading in it or within 10 seconds. Otherwise one of up to 250 m is drift.
 - A sleeping tracker has to wake within 500 m of the van's place, plus what the van could have driven
   with the ignition on, and within 31 days. Otherwise the whole silence is a gap.
 - The straight line across a gap is shown beside it, and left out of the totals.

@@ -108,8 +108,9 @@ The readings can't always settle it, so there are limits:
 - If a van leaves with its ignition off, wandering in the last `--min-stop` before that can be taken
   for the start of the trip, and a real stop within the first 500 m is taken for wandering. Where a
   towed van is put down, its positions alone decide, unless it reports `off` again.
-- A hop of up to 250 m is taken for drift if fewer than two readings show where it began, as when the
-  tracker sleeps at both stops. The two stops are then shown as one.
+- A hop that too few readings show is a gap between its two stops. But if it's of up to 250 m, the two
+  are shown as one when either has no reading within 10 seconds. So they can be if the ignition was on
+  for under 30 seconds, or if the van crawled for about 150 m or less.
 - Readings are discarded before any of this, and a discarded one places no van and measures no trip.
   A leap of a parked van's signal is blamed on the readings with the ignition off. Without ignition
   events, the true readings beside it may get the blame.

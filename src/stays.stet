@@ -2,7 +2,7 @@
 
 import ./geo { Mean, Point }
 import ./parking { Basis, Parking, is_parked_at, is_parked_during }
-import ./records { Reading, are_in_time_order }
+import ./records { Reading, Time, are_in_time_order }
 import ./spans { Span, readings_during }
 import ./thresholds { Thresholds, max_unseen, min_halt }
 
@@ -180,13 +180,13 @@ fn join_neighbours(
   Stay { ..stop, span: Span { start, end } }
 }
 
-// Standing somewhere else is a wait in traffic, if the ignition is on and there was time to drive.
-fn stands_at(stop: Stay, time: Int, seen: [Stay], parked: [Parking], limits: Thresholds) -> Bool {
+// Standing somewhere else is a wait in traffic or another stop, if there was time to drive there.
+fn stands_at(stop: Stay, time: Time, seen: [Stay], parked: [Parking], limits: Thresholds) -> Bool {
   stay = seen.get(seen.partition_point(it => it.span.end < time)) else return false
-  is_wait = limits.are_apart(stay.centre, stop.centre)
-    and parking.placing_at(time, parked) is none
-    and not (stop.span.start - max_unseen <= time <= stop.span.end + max_unseen)
-  stay.span.start <= time and not is_wait
+  stretched = Span { start: min(time, stop.span.start), end: max(time, stop.span.end) }
+  is_elsewhere = limits.are_apart(stay.centre, stop.centre)
+    and parking.seconds_unparked(stretched, parked) > max_unseen
+  stay.span.start <= time and not is_elsewhere
 }
 
 fn stay_of(readings: [Reading]) -> Stay {

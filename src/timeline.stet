@@ -7,7 +7,7 @@ import ./parking { Parking, is_parked_at, is_parked_during }
 import ./records { Reading, are_in_time_order }
 import ./spans { Span, readings_during }
 import ./stays { Stay }
-import ./thresholds { Thresholds, max_silent_days }
+import ./thresholds { Thresholds, max_silent_days, max_unseen }
 import ./trips { Trip, moves_during, stands_still }
 
 // A segment without a trip is a stop, which has no distance and ends where it starts.
@@ -262,8 +262,21 @@ fn find_trip(
 }
 
 fn is_only_drift(here: Stay, next: Stay, readings: [Reading], limits: Thresholds) -> Bool {
+  // A van that was left in two places made two stops, even if too few readings show the hop.
+  if is_seen_parked(here, readings)
+      and is_seen_parked(next, readings)
+      and limits.are_apart(here.centre, next.centre) {
+    return false
+  }
+
   next.centre.is_within(limits.wander(), here.centre)
     and not here.leaves_before(next, readings, limits)
+}
+
+// Without a reading this near, the stay's centre may be a point on the road to it.
+fn is_seen_parked(stay: Stay, readings: [Reading]) -> Bool {
+  near = readings_during(readings, stay.span.start - max_unseen, stay.span.end + max_unseen)
+  stay.is_parked and not near.is_empty()
 }
 
 // Once a van's place is known, a signal that wanders while it's switched off changes nothing: no
