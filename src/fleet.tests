@@ -230,9 +230,27 @@ test "one stray on any day makes no trip that the van didn't, even in place of a
         + round.track.events.map(it => Int(it.time)) {
       stray = reading(time, truth[time] + east, north)
       others = round.track.readings.filter(it => it.time != time)
-      expect trips_in(Track { ..round.track, readings: others + [stray] }) <= trips
+      found = trips_in(Track { ..round.track, readings: others + [stray] })
+
+      // The true readings alone can show a trip too many, as in the next test.
+      if found > trips {
+        expect legs.any(leg => leg.then is :sleeps) and legs.any(leg => leg.then is :red_light)
+        expect found <= trips_in(Track { ..round.track, readings: others })
+      }
     }
   }
+}
+
+test "a sleeping van is taken to be at a light, if that's the only standing within 30 seconds" {
+  // It waits at 600 until 24 seconds before it's switched off, and is next seen at the door.
+  woken = List.filled_by(6, at => reading(4036 + 60 * at, 840))
+  track = Track {
+    readings: along_road([0, 0, 0, 0, 0, 600, 600], interval: 60) + woken,
+    events: [on(0), off(384), on(4000)],
+  }
+
+  expect Round { interval: 60, has_wander: false, track }.logged()
+    == ([spot(0), spot(600), spot(840)], [600, 240])
 }
 
 test "a hop of 240 m is a gap, if a sleeping tracker gives too few readings to show a trip" {
