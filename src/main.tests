@@ -604,3 +604,17 @@ test "each line that isn't used is printed with its reason, and no other is" (ro
     expect logged.stderr.contains("discarded {listed.size},") == not listed.is_empty()
   })
 }
+
+// The van stands from 08:00 to 08:20, and these rows follow its readings.
+fn idling_with(events: [Text]) -> Text {
+  rows = List.filled_by(21, at => "Van 1,{after_eight(60 * at)},52,5,") + events
+  input = "van,time,lat,lon,ignition\n" + rows.join("\n")
+  csv.rows(run_command("- --csv logbook", input: input).stdout, ',')[2][7]
+}
+
+test "an export that has the newest row first doesn't leave the engine running" with scenarios {
+  events = ["08:01:00.8Z,,,off", "08:01:00.2Z,,,on", "08:00:00Z,,,on"]
+  with_tool(() => {
+    expect idling_with(events.map(it => "Van 1,2026-12-01T{it}")) == "60"
+  })
+}
