@@ -618,3 +618,23 @@ test "an export that has the newest row first doesn't leave the engine running" 
     expect idling_with(events.map(it => "Van 1,2026-12-01T{it}")) == "60"
   })
 }
+
+// Few times make the events share a second.
+type KeyTurn { minute: Few, tenth: Few, is_on: Bool }
+type Few = Int where 0 <= it <= 3
+type KeyTurns = List<KeyTurn> where 1 <= it.size <= 8
+
+fn KeyTurn.row(self) -> Text { "Van 1,2026-12-01T08:0{@minute}:00.{@tenth}Z,,,{@is_on}" }
+
+test "the latest ignition event holds, and only of two at one instant the last that's read" (
+  turns: KeyTurns,
+) with scenarios {
+  minutes_on = List.filled_by(20, minute => {
+    so_far = turns.filter(it => it.minute <= minute)
+    so_far.sorted_by(it => (it.minute, it.tenth)).last()?.is_on else false
+  })
+
+  with_tool(() => {
+    expect idling_with(turns.map(it => it.row())) == "{60 * minutes_on.count(it => it)}"
+  })
+}
