@@ -32,7 +32,7 @@ Readings
   reading is kept, and the rest are listed as duplicates.
 - A local time that the clocks skipped or repeated is discarded. A time with an offset never is.
 - A row's position and its ignition state are judged apart, so one can be used and the other listed.
-- Of ignition events in the same second, the last one read holds.
+- Of ignition events in the same second, the latest holds, and of two at one instant the last one read.
 - Where a track jumps, the fewest readings go that leave a drivable route. A burst that jumps away
   and back within `--max-silence` goes whole, unless it begins in one spell with the ignition off, and
   ends with a jump of up to 1 km in a later one.

@@ -17,7 +17,7 @@ pub fn follow(events: [IgnitionEvent], readings: [Reading], limits: Thresholds) 
   proved require are_in_time_order(readings)
   claim parking.are_in_order(result.parked)
 
-  in_order = events.sorted_by(event => event.time)
+  in_order = in_time_order(events)
   last_event = in_order.last()?.time else return Ignition {}
   last_record: Time = max(last_event, readings.last()?.time else last_event)
   changes = changes_in(in_order)
@@ -46,7 +46,7 @@ pub fn follow(events: [IgnitionEvent], readings: [Reading], limits: Thresholds) 
 
 // When the events say that the ignition was off, whether or not the van stayed put.
 pub fn times_off(events: [IgnitionEvent]) -> List<Span> {
-  changes = changes_in(events.sorted_by(event => event.time))
+  changes = changes_in(in_time_order(events))
   var off = List<Span>()
   for at, change in changes {
     end = changes.get(at + 1)?.time else end_of_time
@@ -54,6 +54,10 @@ pub fn times_off(events: [IgnitionEvent]) -> List<Span> {
   }
 
   off
+}
+
+fn in_time_order(events: [IgnitionEvent]) -> List<IgnitionEvent> {
+  events.sorted_by(event => (event.time, event.microsecond))
 }
 
 fn changes_in(take in_order: List<IgnitionEvent>) -> List<IgnitionEvent> {

@@ -81,7 +81,7 @@ fn Input.add_row(edit self, row: Row, source: Source, local: Zone) {
   van = row.van
   if van.is_empty() { return @discards.push(Discard { source, reason: :no_van }) }
 
-  time = parse_time(row.time, local) catch reason {
+  (time, microsecond) = parse_time(row.time, local) catch reason {
     return @discards.push(Discard { source, van, reason })
   }
 
@@ -103,19 +103,25 @@ fn Input.add_row(edit self, row: Row, source: Source, local: Zone) {
   }
 
   if not ignition.is_empty() {
-    track.events.push(IgnitionEvent { time, is_on: parse_ignition(ignition) }) catch reason {
+    track.events.push(IgnitionEvent {
+      time,
+      microsecond,
+      is_on: parse_ignition(ignition),
+    }) catch reason {
       @discards.push(Discard { source, van, time, reason })
     }
   }
 }
 
-fn parse_time(text: Str, local: Zone) -> Time {
+// Returns the whole second, and the microseconds past it.
+fn parse_time(text: Str, local: Zone) -> (Time, Int) {
   // A date alone would be read as midnight.
   if text.size <= "2027-01-06".size { fail Reason.bad_time }
 
   parsed = zone.parse_iso8601(text) else fail Reason.bad_time
   :unique(moment) = parsed.moment_in(local) else fail Reason.unclear_time
-  RecordTime.of(moment.ms().floor_div(1000)) else fail Reason.bad_time
+  second = RecordTime.of(moment.micros().floor_div(1_000_000)) else fail Reason.bad_time
+  (second, moment.micros().floor_mod(1_000_000))
 }
 
 pub fn parse_point(latitude: Str, longitude: Str) -> Point {

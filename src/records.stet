@@ -21,7 +21,8 @@ pub spec fn are_in_time_order(readings: [Reading]) -> Bool {
   }
 }
 
-pub data IgnitionEvent { time: Time, is_on: Bool }
+// `microsecond` only puts the events of one second in order.
+pub data IgnitionEvent { time: Time, microsecond: Int = 0, is_on: Bool }
 
 // All that one van reported, in the order that it was read.
 pub data Track { readings: List<Reading> = [], events: List<IgnitionEvent> = [] }
