@@ -1,5 +1,5 @@
 // Decides which readings to blame where a track jumps. Each function takes readings in order of
-// time, and returns a mark for each, which is true if it should go.
+// time, one to a second, and returns a mark for each, which is true if it should go.
 
 import ./records { Reading }
 import ./spans { Span }
@@ -18,24 +18,38 @@ fn Route.is_better_than(self, other: Route) -> Bool {
 pub fn mark_off_route(readings: [Reading], limits: Thresholds) -> List<Bool> {
   claim result.size == readings.size
 
-  var routes = List<Route>()
-  var most_so_far = List<Int>()  // The most readings in any of the routes up to each position.
+  // Both lists let the search pass over readings that can't matter, which may be days of them. For
+  // each route, `fuller` has the latest earlier one with more readings, or -1.
+  slack = slack_of(readings, limits)
+  var routes = List<Route>(), fuller = List<Int>()
   for at, reading in readings {
-    var best = Route { readings: 1, length: 0, previous: none }
-    for earlier in reverse 0..at {
-      if most_so_far[earlier] + 1 < best.readings { break }
-      if not limits.can_reach(readings[earlier], reading) { continue }
+    var best = Route { readings: 1, length: 0, previous: none }, earlier = at - 1
+    while earlier >= 0 {
+      if routes[earlier].readings + 1 < best.readings {
+        earlier = fuller[earlier]
+        continue
+      }
+
+      step = readings[earlier].point.distance(reading.point)
+      too_far_by = step - limits.reach(reading.time - readings[earlier].time)
+      if too_far_by > 0 {
+        earlier = slack[..earlier].partition_point(it => slack[earlier] - it >= too_far_by) - 1
+        continue
+      }
 
       longer = Route {
         readings: routes[earlier].readings + 1,
-        length: routes[earlier].length + readings[earlier].point.distance(reading.point),
+        length: routes[earlier].length + step,
         previous: earlier,
       }
 
       if longer.is_better_than(best) { best = longer }
+      earlier -= 1
     }
 
-    most_so_far.push(max(most_so_far.last() else 0, best.readings))
+    var latest = at - 1
+    while latest >= 0 and routes[latest].readings <= best.readings { latest = fuller[latest] }
+    fuller.push(latest)
     routes.push(best)
   }
 
@@ -47,6 +61,20 @@ pub fn mark_off_route(readings: [Reading], limits: Thresholds) -> List<Bool> {
   }
 
   marks
+}
+
+// Going back a reading brings a later one nearer by at most the step, and adds that time to the
+// reach. This is the running total of both, with each rounded up.
+fn slack_of(readings: [Reading], limits: Thresholds) -> List<Int> {
+  var slack = List.filled(readings.size, 0)
+  for at in 1..readings.size {
+    (from, to) = (readings[at - 1], readings[at])
+    nearer = from.point.distance(to.point) + 1
+    further = limits.reach(to.time - from.time) - limits.reach(0) + 1
+    slack[at] = slack[at - 1] + nearer + further
+  }
+
+  slack
 }
 
 // Marks each short run of readings that lies away from the track, and ends with a jump back to it.
