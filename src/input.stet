@@ -43,6 +43,11 @@ pub fn FileReader.add_line(edit self, line: [u8], edit input: Input) {
     if (old input).accounts_for(earlier) { input.accounts_for(earlier) }
   }
 
+  // Each line gets its own number, and each row of the right width is handed on with it.
+  claim @source.line == old @source.line + 1
+  claim after Sheet.add_line(_, _) returned :row { Input.add_row called }
+  claim before Input.add_row(_, _, source, _) { source.line == old @source.line + 1 }
+
   @source.line += 1
   match @rows.add_line(line) {
     :blank => {}
