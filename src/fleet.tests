@@ -662,6 +662,13 @@ test "turning the key for a moment doesn't move the van to where its signal is" 
     == ([spot(0), spot(1200)], [1200])
 }
 
+test "nor if the signal shakes by 20 m just then" {
+  wander = List.filled(7, 300) + List.filled(8, 320) + List.filled(7, 0)
+  positions = [0, 0, 0, 0] + wander + [0, 600, 1200, 1200, 1200, 1200]
+  expect logged_along(positions, [on(0), off(120), on(615), off(635), on(1560)])
+    == ([spot(0), spot(1200)], [1200])
+}
+
 // A light is over ten seconds' drive from the stop, even from the edge of the drift around it.
 type SecondsAway = Int where 16 <= it <= 45
 type SecondsStanding = Int where 0 <= it <= 160
