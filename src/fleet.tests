@@ -578,6 +578,35 @@ test "wandering changes nothing if the key is turned for a moment meanwhile" (
   }
 }
 
+type Shake = Int where -15 <= it <= 15
+type Shakes = List<(Shake, Shake)> where 1 <= it.size <= 7
+
+test "and so it is if the signal shakes, as a real one does" (
+  rest: (Astray, Astray),
+  shakes: Shakes,
+  turned_at: u8,
+  seconds_on: Blip,
+) {
+  for interval in [1, 10, 30, 60] {
+    var round = Round { interval, has_wander: true }
+    round.stand(300)
+    round.track.events.push(off(round.time))
+    round.stand(180)
+
+    turned = round.time + 120 + turned_at
+    round.track.events += [on(turned), off(turned + seconds_on)]
+    for at in 0..900 / interval {
+      (east, north) = shakes[at % shakes.size]
+      round.report(rest.0 * 9 / 10 + east, rest.1 * 9 / 10 + north)
+    }
+
+    round.track.events.push(on(round.time))
+    round.drive(1800, 0)
+    round.stand(300)
+    expect round.logged() == ([spot(0), spot(1800)], [1800])
+  }
+}
+
 test "a signal that leaps back as the van is switched on makes no gap" {
   positions = List.filled(200, 0) + List.filled(each(795..805), 400) + List.filled(200, 0)
   track = Track {
