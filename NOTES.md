@@ -80,7 +80,8 @@ Parked vans
   for `--min-stop`, or took over `--max-silence` to leave the 500 m, all of that was wandering.
 - If the ignition is on for under 30 seconds, the parking goes on, and is placed as a whole. It ends if
   the readings in that time and the nearest within a minute on each side differ by over 10 m, unless
-  the signal was already over 50 m astray and the van next stands within 100 m of its place.
+  the signal was already over 50 m astray, and they either differ by up to 50 m or the van next stands
+  within 100 m of its place.
 
 Gaps
 - The time before a van's first kept reading and after its last is a gap, whatever the ignition says.

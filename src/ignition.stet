@@ -141,13 +141,14 @@ fn goes_on(last: Parking, off: Span, readings: [Reading], limits: Thresholds) ->
   seen = readings_during(readings, from else last.span.end, to else off.start)
   if seen.all(it => it.point.is_within(limits.drift() / 5, seen[0].point)) { return true }
 
-  // A signal that was already astray only wandered on, if the van next stands where it was.
+  // A signal that was already astray only wandered on, if it got no further than drift explains, or
+  // if the van next stands where it was.
   place = last.placing?.point else return false
+  if from is none or seen[0].point.is_within(limits.drift(), place) { return false }
+
   later = readings_during(readings, off.end, Int.max_value())
-  from is not none
-    and not seen[0].point.is_within(limits.drift(), place)
-    and find_standing(off.end, later, limits) is some(after)
-    and after.is_backed_by(place, limits)
+  seen.all(it => it.point.is_within(limits.drift(), seen[0].point))
+    or find_standing(off.end, later, limits) is some(after) and after.is_backed_by(place, limits)
 }
 
 // A stall only counts if the van was seen standing, since it may have been rolling.
