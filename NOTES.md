@@ -2,9 +2,21 @@
 
 ## Open questions
 - **Does rule 3 cover a stray that no other reading contradicts?** Assumed not, since it can't be told
-  from a true one. README.md's "Strays" has the two cases in which one can still add a trip.
-- **May keeping rules 3, 8 and 9 change which readings are discarded?** Two earlier tickets left that
-  as it was. Assumed that the rules come first, so cleaning now goes by the ignition too.
+  from a true one. README.md's "Strays" has the cases in which one can still add a trip or a stop.
+- **May keeping the rules below change which readings are discarded?** Two earlier tickets left that
+  as it was. Assumed that the rules come first, so cleaning now goes by the ignition too, and a few
+  readings can't get more discarded as a burst.
+- **Is a return to a place a new visit, if the drives in between were gaps?** Assumed not, so that a
+  signal that jumps and stays makes no recurring place. But a van that shuttles between two places, and
+  is never seen on the road, makes one visit to each. A stop elsewhere could count as leaving.
+- **Should a stop get a name if no reading was taken there?** Assumed so. It's placed at a reading on
+  the road or a wait at a light, which bends rule 9. It could be left unnamed, or marked as a guess.
+- **Is one reading between two that agree a stray, or a U-turn?** Assumed a stray, unless the van
+  parked there. With a reading a minute, a real U-turn at 36 km/h can then lose 1.2 km.
+- **Is a long crawl in traffic a stop?** Assumed so, if it's slow enough to stay within `--drift` of a
+  spot for `--min-stop`. So 600 m in 25 minutes is three stops, and counts as idling.
+- **With the ignition on or unknown, does a signal that goes 200 m off and back as the van leaves add
+  distance?** Assumed so, since the van may have gone there to turn. Rule 2 then doesn't hold.
 - **Which side holds, if only the one after the stop is seen within 10 seconds of the turn of the
   key?** Assumed that one, even if the first readings back up the standing before the stop, or the
   tracker sent nothing in between.

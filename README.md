@@ -102,15 +102,18 @@ The readings can't always settle it, so there are limits:
 - Real standing is taken for a wait if it's seen on one side only, over 10 seconds from the turn of
   the key, and the first readings are over 100 m off.
 - A tracker that sends nothing while it's switched off has no first readings. Standing within 30
-  seconds of the turn of the key then takes their place, and may have been a wait in traffic.
+  seconds of the turn of the key then takes their place, and may have been a wait in traffic. A short
+  trip to the real door may then follow. With no such standing, the stop is at the reading nearest in
+  time, which at one a minute can be hundreds of metres down the road.
 - A wait that's a stop of its own can swallow a delivery within 250 m that has only one reading,
-  since one reading never makes a trip.
+  since one reading never makes a trip. So can any wait at a spot that the van passes again on its way
+  out, since the reading at the door is then taken for a stray.
 - If a van leaves with its ignition off, wandering in the last `--min-stop` before that can be taken
   for the start of the trip, and a real stop within the first 500 m is taken for wandering. Where a
   towed van is put down, its positions alone decide, unless it reports `off` again.
-- A hop that too few readings show is a gap between its two stops. But if it's of up to 250 m, the two
-  are shown as one when either has no reading within 10 seconds. So they can be if the ignition was on
-  for under 30 seconds, or if the van crawled for about 150 m or less.
+- If too few readings show a hop, it's a gap between its two stops. The two can still be shown as one
+  if the ignition was on for under 30 seconds, if the van crawled for about 150 m or less, or if the hop
+  is of up to 250 m and one of the stops has no reading in it or within 10 seconds.
 - Readings are discarded before any of this, and a discarded one places no van and measures no trip.
   A leap of a parked van's signal is blamed on the readings with the ignition off. Without ignition
   events, the true readings beside it may get the blame.
@@ -120,9 +123,14 @@ The readings can't always settle it, so there are limits:
 A reading is only known to be a stray if the others contradict it. One that they don't is believed:
 
 - Where a real drive has too few readings to be a trip, or lies in a silence, a stray can be the one
-  that shows it, with the wrong distance. It can also place a van whose tracker sent nothing else.
+  that shows it, with the wrong distance. It can also place a van whose tracker sent nothing else, or
+  be a stop of its own if a parked tracker reports less often than `--max-silence`.
 - With readings about two minutes apart, a stray that falls where the van will be `--min-stop` later
   looks like a stop there, and cuts the trip in two.
+
+It goes the other way too. The one reading at the tip of a U-turn is taken for a stray, unless the van
+parked there. And if bad fixes blend into a drive with no jump, up to `--max-silence` of true readings
+beside them can look like a burst, and be discarded.
 
 ## What's proved
 
@@ -134,7 +142,7 @@ The day
   gap. Where a local day begins and ends is only tested.
 - A van that's parked for 30 seconds or more is shown as stopped, wherever one kept reading follows
   another within `--max-silence` and the signal didn't jump and stay. Working out when it's parked,
-  and where the signal jumped, is only tested.
+  and where the signal jumped, is only tested. So is that two parkings are two stops.
 - A stop lasts for `--min-stop`, or else the van is parked in it. A trip only ends at such a stop, or
   where the readings break off. So a brief halt ends no trip. How long a halt lasted is only tested.
 
@@ -165,7 +173,7 @@ Parked vans
 Discards and names
 - A position in a row of the right width becomes a reading or a discard, and each reading is kept or
   is in the list of discards. Cleaning invents none. Splitting a file into rows, listing the lines that
-  can't be split, and printing the list are only tested.
+  can't be split, and printing the list are only tested. So is that the discards are the bad readings.
 - A point is only given an address's name if it's within the radius of an address of that name. If
   any address reaches it, it gets the name of the nearest that does. Printing that name beside the
   right stop is only tested.
@@ -182,7 +190,9 @@ all of the output. Besides examples, the tests:
 
 - compare whole logbooks with imaginary journeys whose truth is known, at the default settings. Some
   have a signal that wanders and leaps while the van is parked, some have lights beside the stop, and
-  some have a stray anywhere in the day
+  some have a stray anywhere in the day. Others hop along a street or turn back at a door
+- spoil drawn tracks with short spells of bad fixes, and check that these cost no more true readings
+  than their own number
 - run the command on drawn files with every kind of flawed row, and on drawn addresses, and check each
   discard and each name that it prints, in the report and in CSV
-- run a month of ten vans through the built program
+- run a month of ten vans through the built program, and days of readings that are 6,600 km off
