@@ -213,6 +213,8 @@ test "one stray on any day makes no trip that the van didn't, even in place of a
   east: Offset,
   north: Aside,
 ) {
+  may_be_left_at_light =
+    legs.any(it => it.then is :sleeps) and legs.any(it => it.then is :red_light)
   for interval in [2, 10, 30, 60] {
     (round, truth) = day_of(legs, interval)
     trips = legs[..legs.size - 1].count(leg => leg.then is :idles | :parks | :sleeps) + 1
@@ -233,10 +235,8 @@ test "one stray on any day makes no trip that the van didn't, even in place of a
       found = trips_in(Track { ..round.track, readings: others + [stray] })
 
       // The true readings alone can show a trip too many, as in the next test.
-      if found > trips {
-        expect legs.any(leg => leg.then is :sleeps) and legs.any(leg => leg.then is :red_light)
-        expect found <= trips_in(Track { ..round.track, readings: others })
-      }
+      expect found <= trips
+        or may_be_left_at_light and found <= trips_in(Track { ..round.track, readings: others })
     }
   }
 }
