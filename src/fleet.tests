@@ -1,11 +1,13 @@
 // Drives an imaginary van, spoils its records as a real tracker would, and compares the logbook
 // with what really happened.
 
+import csv
 import random
+import ./export
 import ./helpers { along_road, off, on, reading, span, spot }
 import ./geo { Point }
 import ./logbook { Totals }
-import ./records { IgnitionEvent, Reading, Track }
+import ./records { IgnitionEvent, Reading, Source, Track }
 
 type Tracker { interval: Int, sleeps: Bool, reports_ignition: Bool }
 
@@ -867,6 +869,114 @@ test "each delivery along a street is a stop at its own door, however few the re
     for (time, door) in calls {
       shown = entries.first_where(it => time < it.span.end)?.activity
       expect shown is some(:stop(at, _)) and at.is_within(10_000, door)
+    }
+  }
+}
+
+// Each entry of the logbook, and the last cell of its row in CSV, which says whether it's guessed.
+fn marked_entries(track: Track) -> List<(logbook.Entry, Text)> {
+  rows = csv.rows(export.write(:logbook, analyse_track(track), []), ',')[1..]
+  entries = entries_of(track)
+  List.filled_by(entries.size, at => (entries[at], rows[at][rows[at].size - 1]))
+}
+
+// A drive through town, with a light near its end, and then a delivery.
+type Errand { speed: TownSpeed, drive: DriveSeconds, arrival: Side, off_for: OffSeconds }
+type Errands = List<Errand> where 1 <= it.size <= 4
+
+// Returns the round, and for each delivery a second of it and where its door is.
+fn town_round(errands: [Errand], tracker: Tracker) -> (Round, List<(Int, Point)>) {
+  var round = Round { interval: tracker.interval, has_wander: false }, calls = List<(Int, Point)>()
+  round.pass(300)
+  for errand in errands {
+    round.pass(errand.drive, errand.speed)
+    round.pass(errand.arrival.waits)
+    round.pass(errand.arrival.light, errand.speed)
+    round.pass(errand.arrival.idles / 4)
+    round.track.events += [off(round.time), on(round.time + errand.off_for)]
+    calls.push((round.time + errand.off_for / 2, spot(round.east)))
+    if tracker.sleeps { round.time += errand.off_for } else { round.pass(errand.off_for) }
+  }
+
+  round.pass(200, speed: 10)
+  (round, calls)
+}
+
+test "a delivery that's shown away from its door is marked, unless its readings span 3 minutes" (
+  errands: Errands,
+) {
+  for interval in [5, 30, 60] {
+    (round, calls) = town_round(errands, Tracker { interval, sleeps: true, reports_ignition: true })
+    entries = marked_entries(round.track)
+    for (time, door) in calls {
+      (shown, mark) = entries.first_where(it => time < it.0.span.end) else panic("it's in the day")
+      inside = round.track.readings.filter(it => shown.span.start <= it.time <= shown.span.end)
+      is_long = inside.any(it => it.time - inside[0].time >= 180)
+
+      // The reading that bears it out may be 100 m off, and ten seconds' drive from the door.
+      expect shown.activity is :stop(at, _)
+        and (at.is_within(25_100, door) or mark == "true" or is_long)
+    }
+  }
+}
+
+test "nothing is marked if the tracker reports from each door" (errands: Errands) {
+  for interval in [5, 30, 60] {
+    tracker = Tracker { interval, sleeps: false, reports_ignition: true }
+    for (_, mark) in marked_entries(town_round(errands, tracker).0.track) { expect mark != "true" }
+  }
+}
+
+// Steps and pauses that often fall on either side of 100 m, 10 seconds and three minutes.
+fn fidgeting_track(seed: Int) -> Track {
+  var rng = random.new(seed), track = Track {}, time = 85_000, east = 0, is_on = true
+  for _ in 0..60 {
+    time += [0, 5, 10, 11, 20, 30, 60, 120][rng.below(8)]
+    if rng.chance(0.3) {
+      is_on = not is_on
+      track.events.push(IgnitionEvent { time, is_on })
+    } else if is_on or rng.chance(0.2) {
+      east += [0, 0, 0, 60, -99, 101, 300, 600][rng.below(8)]
+      track.readings.push(Reading {
+        ..reading(time, east),
+        source: Source { file: 0, line: track.readings.size },
+      })
+    }
+  }
+
+  track
+}
+
+// The rule for a guess, second by second.
+fn should_be_guessed(stop: Span, place: Point, kept: [Reading], events: [IgnitionEvent]) -> Bool {
+  seconds_off = List
+    .filled_by(stop.seconds(), at => stop.start + at)
+    .filter(second => events.last_where(it => it.time <= second)?.is_on == false)
+  is_borne_out = kept.any(it => {
+    it.point.is_within(10_000, place)
+      and seconds_off.any(second => second - 10 <= it.time <= second + 1 + 10)
+  })
+
+  inside = kept.filter(it => stop.start <= it.time <= stop.end)
+  is_long = inside.any(it => it.time - inside[0].time >= 180)
+  not seconds_off.is_empty() and not is_borne_out and not is_long
+}
+
+test "whatever is reported, just the guessed stops and the trips to them are marked" (seed: u16) {
+  track = fidgeting_track(seed)
+  discarded = analyse_track(track).discards.map(it => it.source)
+  kept = track.readings.filter(it => not discarded.has(it.source)).sorted_by(it => it.time)
+
+  // Midnight may split an entry, so each run of one kind is judged whole.
+  entries = marked_entries(track)
+  runs = entries.chunks_by(it => it.0.activity.kind()).list()
+  for at, run in runs {
+    judged = if run[0].0.activity is :trip(_, _) { runs.get(at + 1) else run } else { run }
+    whole = span(judged[0].0.span.start, judged[judged.size - 1].0.span.end)
+    is_guessed = judged[0].0.activity is :stop(place, _)
+      and should_be_guessed(whole, place, kept, track.events)
+    for (entry, mark) in run {
+      expect mark == if entry.activity is :gap(_) { "" } else { "{is_guessed}" }
     }
   }
 }
