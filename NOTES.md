@@ -9,8 +9,6 @@
 - **Is a return to a place a new visit, if the drives in between were gaps?** Assumed not, so that a
   signal that jumps and stays makes no recurring place. But a van that shuttles between two places, and
   is never seen on the road, makes one visit to each. A stop elsewhere could count as leaving.
-- **Should a stop get a name if no reading was taken there?** Assumed so. It's placed at a reading on
-  the road or a wait at a light, which bends rule 9. It could be left unnamed, or marked as a guess.
 - **Is one reading between two that agree a stray, or a U-turn?** Assumed a stray, unless the van
   parked there. With a reading a minute, a real U-turn at 36 km/h can then lose 1.2 km.
 - **Is a long crawl in traffic a stop?** Assumed so, if it's slow enough to stay within `--drift` of a
@@ -34,7 +32,8 @@
 8. Once a van's place is known, a signal that wanders while it's switched off changes no trip's
    distance.
 9. A stop is named after where the van was left, not where its signal went or where it waited in
-   traffic.
+   traffic, or else it's marked as a guess.
+10. A stop whose place no reading bears out is never shown unmarked. README.md says what bears it out.
 
 ## Other rules
 The distances are for the default `--drift` of 50 m, and grow with it.
@@ -68,6 +67,8 @@ Trips and stops
 - With the ignition on, a signal that settles over 100 m away for `--min-stop` can't be told from a
   real move, and is shown as one.
 - Idling is time with the ignition on during a stop, so a traffic halt isn't idling.
+- In judging a guess, all the time that the ignition was off in the stop counts, even a stall, and no
+  time outside it. A trip that a gap divides from a guessed stop doesn't lead to it.
 
 Parked vans
 - A van is seen standing if it stays put for 30 seconds, in the readings next to the turn of the key,

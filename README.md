@@ -118,6 +118,20 @@ The readings can't always settle it, so there are limits:
   A leap of a parked van's signal is blamed on the readings with the ignition off. Without ignition
   events, the true readings beside it may get the blame.
 
+### Guessed stops
+
+A stop is guessed if the van was switched off in it, and no kept reading within 100 m of its place was
+taken while it was off, or at most 10 seconds before or after that. But it's never guessed if the kept
+readings in it, counting both its ends, span `--min-stop`. Here 100 m is twice `--drift`.
+
+The report shows `Garage (guessed)` or `Garage (guessed, idling 0:01:25)`, on both sides of midnight.
+In `--csv logbook`, the last column, `guessed`, is `true` for such a stop and for the trip that leads
+to it, `false` for other stops and trips, and empty for a gap. A guessed stop keeps its place, name,
+times and visit.
+
+An unmarked stop can still be off. The reading that bears it out may be wrong, or from 10 seconds down
+the road, and readings that span `--min-stop` may be those of a wait in traffic.
+
 ### Strays
 
 A reading is only known to be a stray if the others contradict it. One that they don't is believed:

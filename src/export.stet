@@ -28,7 +28,7 @@ fn write_headings(names: Str, edit out: csv.Writer) {
 
 fn write_logbooks(fleet: Fleet, edit out: csv.Writer) {
   write_headings(
-    "van,date,kind,start,end,seconds,metres,idling_seconds,unseen_metres,place,lat,lon",
+    "van,date,kind,start,end,seconds,metres,idling_seconds,unseen_metres,place,lat,lon,guessed",
     edit out,
   )
   for book in fleet.logbooks {
@@ -50,16 +50,23 @@ fn entry_row(entry: Entry, page: Page, book: Logbook, fleet: Fleet) -> List<Text
   ]
 
   match entry.activity {
-    :trip(to, metres) => common + ["{metres}", "", ""] + place_cells(to, fleet)
+    :trip(to, metres) => common + ["{metres}", "", ""] + place_cells(to, entry.is_guessed, fleet)
     :stop(at, idling) => {
-      common + ["0", if book.has_ignition { "{idling}" } else { "" }, ""] + place_cells(at, fleet)
+      common
+        + ["0", if book.has_ignition { "{idling}" } else { "" }, ""]
+        + place_cells(at, entry.is_guessed, fleet)
     }
-    :gap(moved) => common + ["0", "", moved.map(metres => "{metres}") else "", "", "", ""]
+    :gap(moved) => common + ["0", "", moved.map(metres => "{metres}") else "", "", "", "", ""]
   }
 }
 
-fn place_cells(point: Point, fleet: Fleet) -> List<Text> {
-  [fleet.places.name_of(point) else "", point.latitude().to_fixed(5), point.longitude().to_fixed(5)]
+fn place_cells(point: Point, is_guessed: Bool, fleet: Fleet) -> List<Text> {
+  [
+    fleet.places.name_of(point) else "",
+    point.latitude().to_fixed(5),
+    point.longitude().to_fixed(5),
+    "{is_guessed}",
+  ]
 }
 
 fn write_places(fleet: Fleet, edit out: csv.Writer) {

@@ -4,6 +4,7 @@ import zone { Zone }
 import ./addresses { Address }
 import ./calendar
 import ./cleaning { Cleaned }
+import ./guesses
 import ./ignition
 import ./input { Input }
 import ./logbook { Page }
@@ -81,7 +82,8 @@ pub fn analyse(take given: Input, known: [Address], limits: Thresholds, take loc
     times.append(track.events.map(event => event.time))
 
     engine = ignition.follow(track.events, cleaned.kept, limits)
-    segments = timeline.cut(cleaned.kept, cleaned.bridged_jumps(limits), engine.parked, limits)
+    unmarked = timeline.cut(cleaned.kept, cleaned.bridged_jumps(limits), engine.parked, limits)
+    segments = guesses.mark(unmarked, cleaned.kept, ignition.times_off(track.events), limits)
     vans.push(Van { name, has_ignition: track.events.size > 0, segments, running: engine.running })
   }
 

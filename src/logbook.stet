@@ -18,7 +18,8 @@ pub table Activity.kind(self) -> Str {
   :gap(_)     => "gap"
 }
 
-pub data Entry { span: Span, activity: Activity }
+// `is_guessed` is about where a stop is, or where a trip leads.
+pub data Entry { span: Span, activity: Activity, is_guessed: Bool = false }
 
 spec fn entries_at(entries: [Entry], second: Int) -> Int {
   entries.count(entry => entry.span.start <= second < entry.span.end)
@@ -28,6 +29,7 @@ spec fn entries_at(entries: [Entry], second: Int) -> Int {
 pub spec fn Entry.shows(self, segment: Segment, day: Span) -> Bool {
   @span.start == max(segment.span.start, day.start)
     and @span.end == min(segment.span.end, day.end)
+    and @is_guessed == segment.is_guessed
     and match @activity {
       :trip(to, _) => segment.trip is not none and to == segment.to
       :stop(at, _) => segment.trip is none and at == segment.from
@@ -100,7 +102,7 @@ pub fn Page.new(day: Day, segments: [Segment], running: [Span]) -> Page {
     entry = if upcoming is some(segment) and segment.span.start <= filled_to {
       next += 1
       span = rest.shared_with(segment.span) else panic("the segments don't overlap")
-      Entry { span, activity: activity_of(segment, span, running) }
+      Entry { span, activity: activity_of(segment, span, running), is_guessed: segment.is_guessed }
     } else {
       end = min(upcoming?.span.start else rest.end, rest.end)
       Entry { span: Span { start: filled_to, end }, activity: gap_before(next, segments) }

@@ -107,14 +107,14 @@ test "stops at known addresses get their names" with scenarios {
 
 test "the logbook can be printed as CSV" with scenarios {
   expected = """
-    van,date,kind,start,end,seconds,metres,idling_seconds,unseen_metres,place,lat,lon
-    Ada,2026-12-01,gap,2026-12-01T00:00:00+01:00,2026-12-01T08:00:00+01:00,28800,0,,,,,
-    Ada,2026-12-01,stop,2026-12-01T08:00:00+01:00,2026-12-01T08:04:00+01:00,240,0,240,,Depot,52.00000,5.00000
-    Ada,2026-12-01,trip,2026-12-01T08:04:00+01:00,2026-12-01T08:08:00+01:00,240,3004,,,Bakery,52.02700,5.00000
-    Ada,2026-12-01,stop,2026-12-01T08:08:00+01:00,2026-12-01T09:00:00+01:00,3120,0,0,,Bakery,52.02700,5.00000
-    Ada,2026-12-01,gap,2026-12-01T09:00:00+01:00,2026-12-01T10:00:00+01:00,3600,0,,3004,,,
-    Ada,2026-12-01,stop,2026-12-01T10:00:00+01:00,2026-12-01T10:30:00+01:00,1800,0,0,,Depot,52.00000,5.00000
-    Ada,2026-12-01,gap,2026-12-01T10:30:00+01:00,2026-12-02T00:00:00+01:00,48600,0,,,,,
+    van,date,kind,start,end,seconds,metres,idling_seconds,unseen_metres,place,lat,lon,guessed
+    Ada,2026-12-01,gap,2026-12-01T00:00:00+01:00,2026-12-01T08:00:00+01:00,28800,0,,,,,,
+    Ada,2026-12-01,stop,2026-12-01T08:00:00+01:00,2026-12-01T08:04:00+01:00,240,0,240,,Depot,52.00000,5.00000,false
+    Ada,2026-12-01,trip,2026-12-01T08:04:00+01:00,2026-12-01T08:08:00+01:00,240,3004,,,Bakery,52.02700,5.00000,false
+    Ada,2026-12-01,stop,2026-12-01T08:08:00+01:00,2026-12-01T09:00:00+01:00,3120,0,0,,Bakery,52.02700,5.00000,false
+    Ada,2026-12-01,gap,2026-12-01T09:00:00+01:00,2026-12-01T10:00:00+01:00,3600,0,,3004,,,,
+    Ada,2026-12-01,stop,2026-12-01T10:00:00+01:00,2026-12-01T10:30:00+01:00,1800,0,0,,Depot,52.00000,5.00000,false
+    Ada,2026-12-01,gap,2026-12-01T10:30:00+01:00,2026-12-02T00:00:00+01:00,48600,0,,,,,,
 
     """
 
@@ -146,7 +146,7 @@ test "a van's name can't be a formula in CSV, or put control codes in the report
   with_tool(() => {
     stop = csv.rows(run_command("- --csv logbook", input: rows).stdout, ',')[2]
     expect stop[0] == "'=1+1\u{1b}"
-    expect stop[5..].join(",") == "300,0,,,,-33.00000,-70.00000"
+    expect stop[5..].join(",") == "300,0,,,,-33.00000,-70.00000,false"
     expect not run_command("-", input: rows).stdout.contains("\u{1b}")
   })
 }

@@ -30,8 +30,7 @@ fn logbook_section(book: Logbook, fleet: Fleet) -> Text {
 fn entry_row(entry: Entry, page: Page, fleet: Fleet) -> List<Text> {
   details: Text = match entry.activity {
     :trip(_, metres) => kilometres(metres)
-    :stop(at, 0) => where_is(at, fleet)
-    :stop(at, idling) => "{where_is(at, fleet)} (idling {duration(idling)})"
+    :stop(at, idling) => where_is(at, fleet) + remarks(entry.is_guessed, idling)
     :gap(some(moved)) if moved >= 100 => "resumed {kilometres(moved)} away"
     :gap(_) => ""
   }
@@ -47,6 +46,15 @@ fn entry_row(entry: Entry, page: Page, fleet: Fleet) -> List<Text> {
 }
 
 fn where_is(stop: Point, fleet: Fleet) -> Text { fleet.places.name_of(stop) else coordinates(stop) }
+
+fn remarks(is_guessed: Bool, idling: Int) -> Text {
+  match (is_guessed, idling) {
+    (false, 0) => ""
+    (false, _) => " (idling {duration(idling)})"
+    (true, 0) => " (guessed)"
+    (true, _) => " (guessed, idling {duration(idling)})"
+  }
+}
 
 fn totals_line(pages: [Page], has_ignition: Bool) -> Text {
   totals = logbook.totals(pages)

@@ -11,7 +11,14 @@ import ./thresholds { Thresholds, max_silent_days, max_unseen }
 import ./trips { Trip, moves_during, stands_still }
 
 // A segment without a trip is a stop, which has no distance and ends where it starts.
-pub data Segment { span: Span, from: Point, to: Point, trip: Trip? = none }
+// `is_guessed` says that no reading bears out `to`, and is only set by `guesses.mark`.
+pub data Segment {
+  span: Span,
+  from: Point,
+  to: Point,
+  trip: Trip? = none,
+  is_guessed: Bool = false,
+}
 
 // The readings have to be cleaned, and `breaks` holds the times of those that the signal jumped to.
 pub fn cut(
