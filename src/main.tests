@@ -605,6 +605,73 @@ test "a guess is marked on both sides of midnight, and standing on both sides is
   expect_output(headings + rows, expected, town)
 }
 
+test "a van that's never seen on the road still visits the places that it stops at" with scenarios {
+  expected = """
+    == Logbook of Van 1 ==
+
+    Tue 2026-12-01 UTC
+      00:00:00-08:00:00  gap    8:00:00
+      08:00:00-08:20:00  stop   0:20:00  Depot
+      08:20:00-08:35:00  gap    0:15:00  resumed 2.00 km away
+      08:35:00-08:55:00  stop   0:20:00  Bakery
+      08:55:00-09:10:00  gap    0:15:00  resumed 2.00 km away
+      09:10:00-09:30:00  stop   0:20:00  Depot
+      09:30:00-09:45:00  gap    0:15:00  resumed 2.00 km away
+      09:45:00-10:05:00  stop   0:20:00  Bakery
+      10:05:00-10:20:00  gap    0:15:00  resumed 2.00 km away
+      10:20:00-10:40:00  stop   0:20:00  Depot
+      10:40:00-10:55:00  gap    0:15:00  resumed 2.00 km away
+      10:55:00-11:15:00  stop   0:20:00  Bakery
+      11:15:00-11:30:00  gap    0:15:00  resumed 2.00 km away
+      11:30:00-11:50:00  stop   0:20:00  Depot
+      11:50:00-24:00:00  gap   12:10:00
+      Day: 0 trips, 0.00 km, driving 0:00:00, stopped 2:20:00 (idling 0:00:00), gaps 21:40:00
+
+    In all: 0 trips, 0.00 km, driving 0:00:00, stopped 2:20:00 (idling 0:00:00), gaps 21:40:00
+
+    == Recurring places: 2 ==
+      Depot   52.00000, 5.00000  4 visits  1 van  stopped 1:20:00
+      Bakery  52.01797, 5.00000  3 visits  1 van  stopped 1:00:00
+
+    == Discarded: 0 ==
+
+    """
+  var rows = copy headings
+  for call in 0..7 {
+    arrival = 2100 * call
+    rows += "Van 1,{after_eight(arrival)},,,off\nVan 1,{after_eight(arrival + 1200)},,,on\n"
+    rows += seen(arrival, still(3, call % 2 * 2000), interval: 600)
+  }
+
+  expect_output(rows, expected, town)
+}
+
+const places_headings = "name,lat,lon,known,visits,vans,seconds\n"
+
+test "so does one with no ignition events, but not by a silence at one place" with scenarios {
+  var rows = copy headings
+  for call, north in [0, 9000, 0, 0, 9000, 9000, 0, 9000, 0] {
+    rows += seen(1500 * call, still(3, north), interval: 300)
+  }
+
+  places = "Depot,52.00000,5.00000,true,4,1,3000\nPlace 1,52.08089,5.00000,false,3,1,2400\n"
+  expect_output(rows, places_headings + places, town, " --csv places")
+}
+
+test "a signal that jumps makes no visit, and nor does a move with the ignition off"
+    with scenarios {
+  jumping = seen(0, [0, 5000, 0, 5000, 0].flat_map(north => still(15, north)))
+  switched_off = "Van 2,{after_eight(0)},,,off\n"
+    + seen(0, [4000, 2000, 4000, 2000, 4000].flat_map(north => still(2, north)), 900, van: 2)
+  files: [(Str, [u8])] = [("vans.csv", headings + jumping + switched_off), ("known.csv", town)]
+  scenarios.run(main, autostart: false, files: files, () => {
+    expect run_command("vans.csv --addresses known.csv --csv places") == CommandResult {
+      stdout: places_headings,
+      stderr: "trips: discarded 4, which --csv discarded lists\n",
+    }
+  })
+}
+
 // An address on the road north of the depot, in metres. Few names and places make them overlap.
 type Door { name: DoorName, north: Block, radius: Reach }
 type Block = Int where 0 <= it <= 20  // of 50 m
