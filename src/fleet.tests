@@ -980,3 +980,125 @@ test "whatever is reported, just the guessed stops and the trips to them are mar
     }
   }
 }
+
+// The visits to each of these spots along the road.
+fn visits_to(easts: [Int], track: Track) -> List<Int> {
+  given = Input { tracks: Map.of_pairs([("van", track)]) }
+  found = analyse(given, [], Thresholds { min_visits: 1 }, Zone.new_utc()).places.recurring
+  easts.map(
+    east => found.filter(it => it.centre.is_within(10_000, spot(east))).sum(it => it.visits)
+  )
+}
+
+// How a van gets to the next of three places. Its tracker is silent for all but the first.
+type Passage =
+  | seen
+  | silent
+  | strays(Minutes, Strays)  // It sends a few readings from 90 km off, this far into the silence.
+  | stale_fix                // It wakes with the position that it had last.
+  | slow_fix(FirstFixes)     // It wakes with this many readings 600 m off.
+  | towed
+
+type Minutes = Int where 1 <= it <= 14
+type Strays = Int where 1 <= it <= 3
+type FirstFixes = Int where 1 <= it <= 12
+type Move { passage: Passage, skips_one: Bool }
+type Moves = List<Move> where it.size <= 6
+
+fn Round.go_to(edit self, east: Int, passage: Passage) {
+  (left, set_off) = (@east, @time)
+  if passage is :seen {
+    @pass((east - left).abs() / 10, speed: 10 * (east - left).sign())
+    return
+  }
+
+  (@time, @east) = (set_off + 900, east)
+  match passage {
+    :strays(minutes, count) => for at in 0..count {
+      @track.readings.push(reading(set_off + 60 * minutes + 10 * at, left, 90_000))
+    }
+    :stale_fix => @report(east: left - east)
+    :slow_fix(readings) => for _ in 0..readings { @report(north: 600) }
+    :towed => @track.events += [off(set_off - @interval), on(@time)]
+    :seen | :silent => {}
+  }
+}
+
+test "a van that's driven away and back has made a new visit, whether or not it's seen on the way" (
+  moves: Moves,
+) {
+  easts = [0, 1800, 3600]
+  for interval in [2, 10, 60] {
+    var round = Round { interval, has_wander: false }, place = 0, drives = 0
+    var calls = Set.of([(place, drives)])
+    round.pass(900)
+    for move in moves {
+      place = (place + if move.skips_one { 2 } else { 1 }) % 3
+      round.go_to(easts[place], move.passage)
+      round.pass(900)
+      if move.passage is not :towed { drives += 1 }
+      calls.add((place, drives))
+    }
+
+    expect visits_to(easts, round.track)
+      == List.filled_by(3, at => calls.count(call => call.0 == at))
+  }
+}
+
+// The signal of a standing van goes further than it could have driven, and stays for an hour. On
+// the way it may flicker, or spend 20 minutes 200 km off.
+type Jump { beyond_reach: JumpMetres, flickers: Flickers, has_detour: Bool }
+type JumpMetres = Int where 300 <= it <= 40_000
+type Flickers = Int where 0 <= it <= 4
+
+test "a signal that only jumps makes no visit, unless a jump is taken for a trip" (jump: Jump) {
+  for interval in [5, 60, 200, 360, 600] {
+    far = 50 * interval + jump.beyond_reach
+    var positions = List<Int>()
+    for east in [0, far, 0, far, 0] {
+      if not positions.is_empty() {
+        for _ in 0..jump.flickers { positions += [east, far - east] }
+        if jump.has_detour { positions += List.filled(1200 / interval, -200_000) }
+      }
+
+      positions += List.filled(3600 / interval, east)
+    }
+
+    track = Track { readings: along_road(positions, interval) }
+    expect visits_to([0, far], track).all(visits => visits <= 1 + trips_in(track))
+  }
+}
+
+test "nor does one that slides away at 320 km/h, though no one step is a jump" {
+  // It may overshoot, so that the van could have driven the straight line.
+  out = List.filled_by(50, at => at * 90) + List.filled_by(each(0, 40), at => 4500 - at * 90)
+  far = out[out.size - 1]
+  positions =
+    List.filled(200, 0) + out + List.filled(200, far) + out.reversed() + List.filled(200, 0)
+  track = Track { readings: along_road(positions, interval: 1) }
+  expect kinds_of(track) == "stop gap stop gap stop gap"
+  expect visits_to([0, far], track) == [1, 1]
+}
+
+// The van stands at the depot, at `east` and at the depot again, with a long silence between each.
+fn unseen_errand(east: Int) -> List<Reading> {
+  standing(0, 300, 0) + standing(1200, 1500, east) + standing(2400, 2700, 0)
+}
+
+test "an unseen move has to be of over 100 m to make a visit" {
+  expect visits_to([0], Track { readings: unseen_errand(99) }) == [1]
+  expect visits_to([-50], Track { readings: unseen_errand(101) }) == [2]
+}
+
+test "and the ignition has to be on for some of it" {
+  (switched_on, visits) = each((1200, 1), (1199, 2))
+  events = [off(290), on(switched_on), off(1490), on(2400)]
+  expect visits_to([0], Track { readings: unseen_errand(2000), events }) == [visits]
+}
+
+test "hops that too few readings show are drives too" {
+  doors = [reading(0, 0), reading(400, 200), reading(800, 100, 200), reading(1200, 0)]
+  events = [off(0), on(300), off(340), on(700), off(740), on(1100), off(1140)]
+  expect kinds_of(Track { readings: doors, events }) == "stop gap stop gap stop gap stop gap"
+  expect visits_to([0, 200], Track { readings: doors, events }) == [2, 1]
+}
