@@ -6,9 +6,6 @@
 - **May keeping the rules below change which readings are discarded?** Two earlier tickets left that
   as it was. Assumed that the rules come first, so cleaning now goes by the ignition too, and a few
   readings can't get more discarded as a burst.
-- **Is a return to a place a new visit, if the drives in between were gaps?** Assumed not, so that a
-  signal that jumps and stays makes no recurring place. But a van that shuttles between two places, and
-  is never seen on the road, makes one visit to each. A stop elsewhere could count as leaving.
 - **Is one reading between two that agree a stray, or a U-turn?** Assumed a stray, unless the van
   parked there. With a reading a minute, a real U-turn at 36 km/h can then lose 1.2 km.
 - **Is a long crawl in traffic a stop?** Assumed so, if it's slow enough to stay within `--drift` of a
@@ -34,6 +31,8 @@
 9. A stop is named after where the van was left, not where its signal went or where it waited in
    traffic, or else it's marked as a guess.
 10. A stop whose place no reading bears out is never shown unmarked. README.md says what bears it out.
+11. A van that's seen to stop somewhere else and come back has made a new visit, and a signal that only
+    jumps makes none.
 
 ## Other rules
 The distances are for the default `--drift` of 50 m, and grow with it.
@@ -117,6 +116,12 @@ Logbooks and places
   in the van's total. Neither part gets more of the distance than could be driven in it.
 - Stops at no known address are grouped within 100 m of the one with the most neighbours.
 - Numbering the recurring places skips any name, such as Place 1, that's in the addresses file.
-- A van's stops at one place count as one visit unless a trip lies between them.
+- For counting visits, a gap is there because the signal jumped if:
+  - the way through it, from stop to stop, is too long for a trip in its time
+  - it holds a jump that the signal doesn't come back from, or
+  - it holds a silence that only comes of discarding a jump's readings. Those have to jump from one
+    end of it to the other, or fill all but `--max-silence` of it, which one stray never does.
+- The last two don't count if the van also moved over 100 m in another silence in that gap. So a few
+  bad fixes as a tracker wakes don't cost the visit.
 - `--csv logbook` and `--csv places` say on standard error how many readings were discarded, if any.
 - In CSV, a name that a spreadsheet would run as a formula gets a `'` in front.

@@ -132,6 +132,14 @@ times and visit.
 An unmarked stop can still be off. The reading that bears it out may be wrong, or from 10 seconds down
 the road, and readings that span `--min-stop` may be those of a wait in traffic.
 
+### Visits
+
+A van's stops at one place are one visit, unless it was driven in between. A trip shows that. So does a
+gap between two stops that are over 100 m apart, which is twice `--drift`, unless the gap is there
+because the signal jumped, or the ignition was off throughout it. It stays a gap, and adds no distance.
+
+A signal that moves while its tracker is silent can't be told from a drive, and makes a visit too.
+
 ### Strays
 
 A reading is only known to be a stray if the others contradict it. One that they don't is believed:

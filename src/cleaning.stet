@@ -44,9 +44,8 @@ pub fn clean(readings: [Reading], limits: Thresholds, off: [Span] = []) -> Clean
 // If the signal jumps and stays, readings are rejected until the van could just have driven there.
 // That's no evidence that it did. Returns the time at which each such leg ends.
 pub fn Cleaned.bridged_jumps(self, limits: Thresholds) -> Set<Int> {
-  jumped = @rejected.filter(it => it.reason == :jump).map(it => it.reading)
   var ends = Set<Int>()
-  for next, dropped in jumped.group_by(it => @kept.partition_point(kept => kept.time < it.time)) {
+  for next, dropped in @jumped_before() {
     before = @kept.get(next - 1) else continue
     after = @kept.get(next) else continue
     length = before.point.distance(after.point)
@@ -60,6 +59,56 @@ pub fn Cleaned.bridged_jumps(self, limits: Thresholds) -> Set<Int> {
   }
 
   ends
+}
+
+// Rejecting the readings of a jump can also leave a silence, in which the van could have driven it
+// at ease. Returns the time at which each such silence ends.
+pub fn Cleaned.silenced_jumps(self, off: [Span], limits: Thresholds) -> Set<Int> {
+  var ends = Set<Int>()
+  for next, dropped in @jumped_before() {
+    before = @kept.get(next - 1) else continue
+    after = @kept.get(next) else continue
+    signal = [before] + dropped.sorted_by(it => it.time) + [after]
+    if limits.is_silence(before, after, off) and jumps_across(signal, off, limits) {
+      ends.add(after.time)
+    }
+  }
+
+  ends
+}
+
+// The readings that were rejected as jumps, by the position of the next one that's kept.
+fn Cleaned.jumped_before(self) -> Map<Int, List<Reading>> {
+  jumped = @rejected.filter(it => it.reason == :jump).map(it => it.reading)
+  jumped.group_by(it => @kept.partition_point(kept => kept.time < it.time))
+}
+
+// Whether the signal jumps from its first point to its last, at once or by way of somewhere else.
+// It doesn't if the tracker was silent anyway, and only sent a few bad fixes meanwhile.
+fn jumps_across(signal: [Reading], off: [Span], limits: Thresholds) -> Bool {
+  (first, last) = (signal[0], signal[signal.size - 1])
+  var jumps_at_once = false
+  for at in 1..signal.size {
+    (from, to) = (signal[at - 1], signal[at])
+    if not limits.can_reach(from, to)
+        and not limits.are_apart(from.point, first.point)
+        and not limits.are_apart(to.point, last.point) {
+      jumps_at_once = true
+    } else if limits.is_silence(from, to, off) {
+      return false
+    }
+  }
+
+  awake = Span { start: first.time, end: last.time }.seconds_outside(off)
+  jumps_at_once or awake - seconds_reported(signal[1..signal.size - 1], off) <= limits.max_silence
+}
+
+// Each of the readings stands for the usual wait between them, and one alone for no time.
+fn seconds_reported(run: [Reading], off: [Span]) -> Int {
+  if run.size < 2 { return 0 }
+
+  whole = Span { start: run[0].time, end: run[run.size - 1].time }
+  whole.seconds_outside(off) * run.size / (run.size - 1)
 }
 
 fn stands_with(reading: Reading, near: Reading, further: Reading?, limits: Thresholds) -> Bool {

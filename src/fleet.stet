@@ -4,12 +4,13 @@ import zone { Zone }
 import ./addresses { Address }
 import ./calendar
 import ./cleaning { Cleaned }
+import ./gaps
 import ./guesses
 import ./ignition
 import ./input { Input }
 import ./logbook { Page }
 import ./places { Places, Stop }
-import ./records { Discard, Reading, Time, Track }
+import ./records { Discard, IgnitionEvent, Reading, Time, Track, are_in_time_order }
 import ./spans { Span }
 import ./thresholds { Thresholds }
 import ./timeline { Segment }
@@ -20,8 +21,28 @@ pub data Logbook { van: Text, has_ignition: Bool, pages: List<Page> }
 // The logbooks are in order of name, and the discards in the order of their lines.
 pub data Fleet { logbooks: List<Logbook>, places: Places, discards: List<Discard>, zone: Zone }
 
-type Van { name: Text, has_ignition: Bool, segments: List<Segment>, running: List<Span> }
+type Van {
+  name: Text,
+  has_ignition: Bool,
+  segments: List<Segment>,
+  unseen_arrivals: Set<Int>,
+  running: List<Span>,
+}
   claim timeline.are_in_order(@segments)
+
+fn Van.new(name: Str, cleaned: Cleaned, events: [IgnitionEvent], limits: Thresholds) -> Van {
+  proved require are_in_time_order(cleaned.kept)
+  claim result.segments.all(segment => segment.keeps_to(limits))
+
+  engine = ignition.follow(events, cleaned.kept, limits)
+  (off, breaks) = (ignition.times_off(events), cleaned.bridged_jumps(limits))
+  unmarked = timeline.cut(cleaned.kept, breaks, engine.parked, limits)
+  segments = guesses.mark(unmarked, cleaned.kept, off, limits)
+
+  jumps = breaks.union(cleaned.silenced_jumps(off, limits))
+  unseen_arrivals = gaps.unseen_arrivals(segments, cleaned.kept, jumps, off, limits)
+  Van { name, has_ignition: events.size > 0, segments, unseen_arrivals, running: engine.running }
+}
 
 spec fn is_listed(reading: Reading, van: Str, discards: [Discard]) -> Bool {
   discards.any(it => it.source == reading.source and it.van == van and it.time == reading.time)
@@ -81,10 +102,7 @@ pub fn analyse(take given: Input, known: [Address], limits: Thresholds, take loc
     times.append(cleaned.kept.map(reading => reading.time))
     times.append(track.events.map(event => event.time))
 
-    engine = ignition.follow(track.events, cleaned.kept, limits)
-    unmarked = timeline.cut(cleaned.kept, cleaned.bridged_jumps(limits), engine.parked, limits)
-    segments = guesses.mark(unmarked, cleaned.kept, ignition.times_off(track.events), limits)
-    vans.push(Van { name, has_ignition: track.events.size > 0, segments, running: engine.running })
+    vans.push(Van.new(name, cleaned, track.events, limits))
   }
 
   vans.sort_by(van => van.name[..])
@@ -99,7 +117,9 @@ pub fn analyse(take given: Input, known: [Address], limits: Thresholds, take loc
   })
 
   var stops = List<Stop>()
-  for at, van in vans { stops.append(places.stops_in(van.segments, at)) }
+  for at, van in vans {
+    stops.append(places.stops_in(van.segments, van.unseen_arrivals, at))
+  }
 
   Fleet { logbooks, places: Places.learn(stops, known, limits), discards, zone: local }
 }

@@ -5,13 +5,15 @@ import ./geo { Point }
 import ./thresholds { Thresholds }
 import ./timeline { Segment }
 
-// `outing` counts the van's trips so far. Two stops that only a gap divides have the same one.
+// `outing` counts the van's drives so far, whether they're shown as trips or as gaps.
 pub data Stop { van: Int, outing: Int, point: Point, seconds: Int }
 
-pub fn stops_in(segments: [Segment], van: Int) -> List<Stop> {
+// `unseen_arrivals` holds the start of each stop that the van was driven to in a gap.
+pub fn stops_in(segments: [Segment], unseen_arrivals: Set<Int>, van: Int) -> List<Stop> {
   var stops = List<Stop>(), outing = 0
   for segment in segments {
     if segment.trip is none {
+      if unseen_arrivals.has(segment.span.start) { outing += 1 }
       stops.push(Stop { van, outing, point: segment.from, seconds: segment.span.seconds() })
     } else {
       outing += 1

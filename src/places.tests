@@ -51,9 +51,9 @@ test "a street of single deliveries isn't one place" {
   expect groups.all(group => group.size <= 3)
 }
 
-test "stops that only gaps divide are one visit" {
+test "stops that no drive divides are one visit" {
   parked = Segment { span: span(0, 600), from: spot(0), to: spot(0) }
-  expect Places.learn(stops_in([parked, parked, parked], van: 0), [], limits).recurring == []
+  expect Places.learn(stops_in([parked, parked, parked], Set(), van: 0), [], limits).recurring == []
 }
 
 type Position = Int where -300 <= it <= 300

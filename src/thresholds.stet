@@ -47,6 +47,11 @@ pub fn Thresholds.can_reach(self, from: Reading, to: Reading) -> Bool {
   from.time < to.time and from.point.distance(to.point) <= @reach(to.time - from.time)
 }
 
+// Whether the wait for `to` is a gap. Time with the ignition `off` doesn't count.
+pub fn Thresholds.is_silence(self, from: Reading, to: Reading, off: [Span]) -> Bool {
+  Span { start: from.time, end: to.time }.seconds_outside(off) > @max_silence
+}
+
 // Whether a parked van's drift, and driving while its ignition isn't `off`, explain the distance.
 pub fn Thresholds.can_wake_at(self, from: Reading, to: Reading, off: [Span]) -> Bool {
   awake = Span { start: from.time, end: to.time }.seconds_outside(off)

@@ -124,8 +124,7 @@ fn is_gap(
   if silence.seconds() <= limits.max_silence { return false }
   if silence.seconds() > max_silent_days * 86_400 { return true }
 
-  silence.seconds_outside(parked) > limits.max_silence
-    or not limits.can_wake_at(before, after, parked)
+  limits.is_silence(before, after, parked) or not limits.can_wake_at(before, after, parked)
 }
 
 // Cuts a stretch of readings that has no gap in coverage.
