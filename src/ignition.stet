@@ -46,9 +46,13 @@ pub fn follow(events: [IgnitionEvent], readings: [Reading], limits: Thresholds) 
 
 // When the events say that the ignition was off, whether or not the van stayed put.
 pub fn times_off(events: [IgnitionEvent]) -> List<Span> {
+  claim spans.are_in_order(result)
+
   changes = changes_in(in_time_order(events))
   var off = List<Span>()
   for at, change in changes {
+    invariant at == changes.size or off.all(it => it.end <= changes[at].time)
+
     end = changes.get(at + 1)?.time else end_of_time
     if not change.is_on and change.time < end { off.push(Span { start: change.time, end }) }
   }

@@ -15,6 +15,14 @@ pub spec fn Span.is_among(self, readings: [Reading]) -> Bool {
   readings.size > 0 and readings[0].time <= @start < @end <= readings[readings.size - 1].time
 }
 
+// Each takes some time, and ends before any later one starts.
+pub spec fn are_in_order(spans: [Span]) -> Bool {
+  every later in 0..spans.size {
+    spans[later].start < spans[later].end
+      and every earlier in 0..later { spans[earlier].end <= spans[later].start }
+  }
+}
+
 pub fn Span.seconds(self) -> Int { @end - @start }
 
 // The time that both cover, or none if there isn't any.
@@ -26,6 +34,13 @@ pub fn Span.shared_with(self, other: Span) -> Span? {
 
 // The parts of `spans` that are inside this one. They have to be in order, and not overlap.
 pub fn Span.parts_of(self, spans: [Span]) -> List<Span> {
+  claim every part in result { spans.any(it => @shared_with(it) == part) }
+  claim if are_in_order(spans) {
+    every it in spans {
+      if @shared_with(it) is some(part) { result.has(part) }
+    }
+  }
+
   from_first = spans[spans.partition_point(span => span.end <= @start)..]
   from_first[..from_first.partition_point(span => span.start < @end)].filter_map(
     span => @shared_with(span)
@@ -41,6 +56,12 @@ pub fn readings_during(readings: [Reading], first: Int, last: Int) -> [Reading] 
   claim if are_in_time_order(readings) {
     are_in_time_order(result)
       and every it in result { first <= it.time <= last and readings.has(it) }
+  }
+
+  claim if are_in_time_order(readings) {
+    every it in readings {
+      if first <= it.time <= last { result.has(it) }
+    }
   }
 
   from_first = readings[readings.partition_point(reading => reading.time < first)..]
