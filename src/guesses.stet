@@ -66,10 +66,6 @@ pub fn mark(
   claim every at in 0..result.size { is_marked_rightly(result, at, kept, off, limits) }
 
   for at in reverse 0..segments.size {
-    invariant every done in at..segments.size {
-      is_marked_rightly(segments, done, kept, off, limits)
-    }
-
     segments[at].is_guessed = if segments[at].trip is none {
       is_guess(segments[at], kept, off, limits)
     } else {
