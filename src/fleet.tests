@@ -1102,3 +1102,30 @@ test "hops that too few readings show are drives too" {
   expect kinds_of(Track { readings: doors, events }) == "stop gap stop gap stop gap stop gap"
   expect visits_to([0, 200], Track { readings: doors, events }) == [2, 1]
 }
+
+test "readings that span three minutes leave a stop unmarked, even if none is near its place" {
+  // The place is the middle of the first three, which are far apart.
+  (last, mark) = each((539, "true"), (540, "false"))
+  scattered = [
+    reading(360, 1800),
+    reading(420, 2100, 150),
+    reading(480, 1950, 300),
+    reading(last, 2100, 300),
+  ]
+  track = Track {
+    readings: along_road([0, 0, 0, 0, 600, 1200], interval: 60)
+      + scattered
+      + [reading(600, 2400), reading(660, 3000)],
+    events: [on(0), off(355), on(560)],
+  }
+
+  (stop, shown) = marked_entries(track)[2]
+  expect stop.activity is :stop(at, _) and scattered.all(it => not it.point.is_within(10_000, at))
+  expect shown == mark
+}
+
+test "the drawn tracks have guessed stops, and others" {
+  marks = List.filled_by(20, seed => marked_entries(fidgeting_track(seed))).flatten()
+  stops = marks.filter(it => it.0.activity is :stop(_, _))
+  expect stops.count(it => it.1 == "true") >= 10 and stops.count(it => it.1 == "false") >= 10
+}

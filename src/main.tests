@@ -672,6 +672,22 @@ test "a signal that jumps makes no visit, and nor does a move with the ignition 
   })
 }
 
+test "the 100 m of a guess and of an unseen drive grow with --drift" with scenarios {
+  // The one reading near a turn of the key is 150 m from where the van waited.
+  delivery = key_turns([0, 445, 1045])
+    + seen(0, past_the_garage() + [1700])
+    + seen(1050, [1850, 2600, 3300] + still(4, 4000))
+  shuttle = List.filled_by(5, call => seen(1500 * call, still(3, call % 2 * 150), 300)).join("")
+  with_tool(() => {
+    for (drift, are_apart) in [(74, true), (76, false)] {
+      expect run_command("- --drift {drift}", input: headings + delivery).stdout.contains("guessed")
+        == are_apart
+      expect run_command("- --drift {drift}", input: headings + shuttle).stdout.contains("3 visits")
+        == are_apart
+    }
+  })
+}
+
 // An address on the road north of the depot, in metres. Few names and places make them overlap.
 type Door { name: DoorName, north: Block, radius: Reach }
 type Block = Int where 0 <= it <= 20  // of 50 m
