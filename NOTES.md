@@ -1,22 +1,11 @@
 # Notes
 
 ## Open questions
-- **Does rule 3 cover a stray that no other reading contradicts?** Assumed not, since it can't be told
-  from a true one. README.md's "Strays" has the cases in which one can still add a trip or a stop.
-- **May keeping the rules below change which readings are discarded?** Two earlier tickets left that
-  as it was. Assumed that the rules come first, so cleaning now goes by the ignition too, and a few
-  readings can't get more discarded as a burst.
-- **Is one reading between two that agree a stray, or a U-turn?** Assumed a stray, unless the van
-  parked there. With a reading a minute, a real U-turn at 36 km/h can then lose 1.2 km.
-- **Is a long crawl in traffic a stop?** Assumed so, if it's slow enough to stay within `--drift` of a
-  spot for `--min-stop`. So 600 m in 25 minutes is three stops, and counts as idling.
-- **With the ignition on or unknown, does a signal that goes 200 m off and back as the van leaves add
-  distance?** Assumed so, since the van may have gone there to turn. Rule 2 then doesn't hold.
-- **Which side holds, if only the one after the stop is seen within 10 seconds of the turn of the
-  key?** Assumed that one, even if the first readings back up the standing before the stop, or the
-  tracker sent nothing in between.
-- **Can the first readings back up a wait, once standing on the other side has placed the van over
-  100 m from it?** Assumed not, since a wandering signal would then change a trip's distance (rule 8).
+- **Should a stop whose readings span `--min-stop` be marked, if none of them is near its place?**
+  Assumed not, since such a stop is "never guessed", though that bends rule 10. It takes a signal so
+  scattered that the middle of the first three readings is over 100 m from every one.
+- **Should a jump that's shown as a trip make a visit?** Assumed so, as any trip does, though that bends
+  rule 11. README.md's "Visits" says when it happens. Showing it as a gap would change logbooks.
 
 ## Rules that must always hold
 1. Every second of a van's day is in exactly one trip, stop or gap.

@@ -104,13 +104,18 @@ The readings can't always settle it, so there are limits:
 - A tracker that sends nothing while it's switched off has no first readings. Standing within 30
   seconds of the turn of the key then takes their place, and may have been a wait in traffic. A short
   trip to the real door may then follow. With no such standing, the stop is at the reading nearest in
-  time, which at one a minute can be hundreds of metres down the road.
+  time, which at one a minute can be hundreds of metres down the road. "Guessed stops" says when
+  such a stop is marked.
 - A wait that's a stop of its own can swallow a delivery within 250 m that has only one reading,
   since one reading never makes a trip. So can any wait at a spot that the van passes again on its way
   out, since the reading at the door is then taken for a stray.
 - If a van leaves with its ignition off, wandering in the last `--min-stop` before that can be taken
   for the start of the trip, and a real stop within the first 500 m is taken for wandering. Where a
   towed van is put down, its positions alone decide, unless it reports `off` again.
+- A long crawl in traffic is a stop, if it's slow enough to stay within `--drift` of a spot for
+  `--min-stop`. So 600 m in 25 minutes is three stops, and counts as idling.
+- With the ignition on or unknown, a signal that goes 200 m out and back as the van leaves adds that
+  way to the trip, since the van may have gone there to turn.
 - If too few readings show a hop, it's a gap between its two stops. The two can still be shown as one
   if the ignition was on for under 30 seconds, if the van crawled for about 150 m or less, or if the hop
   is of up to 250 m and one of the stops has no reading in it or within 10 seconds.
@@ -138,7 +143,9 @@ A van's stops at one place are one visit, unless it was driven in between. A tri
 gap between two stops that are over 100 m apart, which is twice `--drift`, unless the gap is there
 because the signal jumped, or the ignition was off throughout it. It stays a gap, and adds no distance.
 
-A signal that moves while its tracker is silent can't be told from a drive, and makes a visit too.
+A signal that moves while its tracker is silent can't be told from a drive, and makes a visit too. So
+does a jump that's shown as a trip. That can be one of up to 250 m, or one that takes under three
+quarters of the top speed once its readings are discarded, such as 4 km at a reading a minute.
 
 ### Strays
 
@@ -192,6 +199,12 @@ Parked vans
   it ends is only tested, and so is that the stop is put at the place. They take the same readings to
   be discarded, wherever the signal goes.
 
+Guesses
+- Given the kept readings and when the ignition was off, a stop is marked exactly if the rule above
+  says so, and a trip exactly if it ends at a marked stop. Marking changes nothing else, and each day's
+  part of an entry has the mark of the whole. Working out when the ignition was off, passing the right
+  readings to the rule, and printing the mark are only tested.
+
 Discards and names
 - A position in a row of the right width becomes a reading or a discard, and each reading is kept or
   is in the list of discards. Cleaning invents none. Splitting a file into rows, listing the lines that
@@ -207,12 +220,14 @@ The proofs take as given the formulas for distance and for a reading's reach, an
 
 Besides the above: that a real drive is shown as a trip, and standing with the ignition on as a stop,
 which readings get the blame for a jump, that drift with the ignition on adds no distance, the
-distances and idling times themselves, the clustering of places, that each van gets its own pages, and
-all of the output. Besides examples, the tests:
+distances and idling times themselves, the clustering of places, the counting of visits, that each van
+gets its own pages, and all of the output. Besides examples, the tests:
 
 - compare whole logbooks with imaginary journeys whose truth is known, at the default settings. Some
   have a signal that wanders and leaps while the van is parked, some have lights beside the stop, and
   some have a stray anywhere in the day. Others hop along a street or turn back at a door
+- check the marks on drawn rounds with a sleeping tracker, and the visits on drawn days with unseen
+  drives, tows and jumps
 - spoil drawn tracks with short spells of bad fixes, and check that these cost no more true readings
   than their own number
 - run the command on drawn files with every kind of flawed row, and on drawn addresses, and check each
