@@ -109,7 +109,7 @@ Logbooks and places
   - the way through it, from stop to stop, is too long for a trip in its time
   - it holds a jump that the signal doesn't come back from, or
   - it holds a silence that only comes of discarding a jump's readings. Those have to jump from one
-    end of it to the other, or fill all but `--max-silence` of it, which one stray never does.
+    end of it to the other, or else be two or more that fill all but `--max-silence` of it.
 - The last two don't count if the van also moved over 100 m in another silence in that gap. So a few
   bad fixes as a tracker wakes don't cost the visit.
 - `--csv logbook` and `--csv places` say on standard error how many readings were discarded, if any.

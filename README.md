@@ -200,10 +200,11 @@ Parked vans
   be discarded, wherever the signal goes.
 
 Guesses
-- Given the kept readings and when the ignition was off, a stop is marked exactly if the rule above
-  says so, and a trip exactly if it ends at a marked stop. Marking changes nothing else, and each day's
-  part of an entry has the mark of the whole. Working out when the ignition was off, passing the right
-  readings to the rule, and printing the mark are only tested.
+- Given the kept readings and when the ignition was off, a stop is marked exactly if it's guessed,
+  going by the time off that lies in the stop. A trip is marked exactly if it ends at a marked stop.
+  Marking changes nothing else, and each day's part of an entry has the mark of the whole. Working out
+  when the ignition was off, passing the right readings to the rule, and printing the mark are only
+  tested.
 
 Discards and names
 - A position in a row of the right width becomes a reading or a discard, and each reading is kept or
