@@ -1,11 +1,9 @@
 # Notes
 
 ## Open questions
-- **Should a stop whose readings span `--min-stop` be marked, if none of them is near its place?**
-  Assumed not, since such a stop is "never guessed", though that bends rule 10. It takes a signal so
-  scattered that the middle of the first three readings is over 100 m from every one.
-- **Should a jump that's shown as a trip make a visit?** Assumed so, as any trip does, though that bends
-  rule 11. README.md's "Visits" says when it happens. Showing it as a gap would change logbooks.
+- **Do identical deliveries count once in the report's heading and totals?** Assumed not. They're one
+  delivery when calls are shared out, but each line has its row and is counted, so the totals add up
+  to the rows.
 
 ## Rules that must always hold
 1. Every second of a van's day is in exactly one trip, stop or gap.
@@ -19,9 +17,13 @@
    distance.
 9. A stop is named after where the van was left, not where its signal went or where it waited in
    traffic, or else it's marked as a guess.
-10. A stop whose place no reading bears out is never shown unmarked. README.md says what bears it out.
+10. A stop whose place no reading bears out is never shown unmarked, unless the kept readings in it span
+    `--min-stop`. README.md says what bears it out.
 11. A van that's seen to stop somewhere else and come back has made a new visit, and a signal that only
-    jumps makes none.
+    jumps makes none, unless the jump is shown as a trip.
+12. A delivery is never shown as made, unmarked, unless its van has an unguessed stop at that address.
+13. A delivery is never called missed if, at any moment of its window, the van was seen there or the
+    logbook can't say where it was.
 
 ## Other rules
 The distances are for the default `--drift` of 50 m, and grow with it.
@@ -112,5 +114,20 @@ Logbooks and places
     end of it to the other, or else be two or more that fill all but `--max-silence` of it.
 - The last two don't count if the van also moved over 100 m in another silence in that gap. So a few
   bad fixes as a tracker wakes don't cost the visit.
-- `--csv logbook` and `--csv places` say on standard error how many readings were discarded, if any.
+- `--csv logbook`, `--csv places` and `--csv deliveries` say on standard error how many readings were
+  discarded, if any.
 - In CSV, a name that a spreadsheet would run as a formula gets a `'` in front.
+
+Deliveries
+- A plan's van and address have to be spelled as in the other files, capitals included. Other columns
+  are ignored. A line's number counts the headings and any blank lines.
+- A plan's times are cut to whole seconds before they're compared. A local time that the clocks skipped
+  or repeated is unusable. Deliveries are identical if their times are the same moments.
+- A bad plan fails the run whichever table is printed. One with only headings has 0 deliveries.
+- A trip's readings include those at its two ends. A halt's run may pass from one entry of a name to
+  another, and a stop that two entries reach is one call.
+- A doubtful call that touches any window of its van and address is early or late for none, even if a
+  sure call has settled that window.
+- A gap of one second inside a window makes it unknown. A trip that leads to a guessed stop doesn't.
+- Only a kept reading counts as the van being seen, and one that wandered from a parked van does too.
+- The report gives a call's times without dates, even on another day. `--csv deliveries` has the dates.
