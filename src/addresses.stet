@@ -3,7 +3,7 @@
 import ./geo { Point, metre }
 import ./input
 import ./records { Reason }
-import ./sheet { FileError, Sheet }
+import ./sheet { Sheet, bad_line }
 
 const default_radius = 100 * metre
 
@@ -81,8 +81,4 @@ fn parse_row(rows: Sheet, columns: Columns, line: Int) -> Address {
   }
 
   fail bad_line(line, "the radius must be a whole number of metres, from 1 to 100000")
-}
-
-fn bad_line(line: Int, problem: Str) -> FileError {
-  FileError { message: "line {line}: {problem}" }
 }

@@ -1,4 +1,5 @@
 import ./helpers { spot }
+import ./sheet { FileError }
 
 fn parse_lines(lines: [Str]) -> List<Address> { parse(lines.map(line => copy line.bytes)) }
 

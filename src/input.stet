@@ -119,7 +119,7 @@ fn Input.add_row(edit self, row: Row, source: Source, local: Zone) {
 }
 
 // Returns the whole second, and the microseconds past it.
-fn parse_time(text: Str, local: Zone) -> (Time, Int) {
+pub fn parse_time(text: Str, local: Zone) -> (Time, Int) {
   // A date alone would be read as midnight.
   if text.size <= "2027-01-06".size { fail Reason.bad_time }
 

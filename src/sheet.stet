@@ -5,6 +5,10 @@ import csv
 // A problem that makes a whole file unusable.
 pub data FileError { message: Text }
 
+pub fn bad_line(line: Int, problem: Str) -> FileError {
+  FileError { message: "line {line}: {problem}" }
+}
+
 // Each row is one line, so that a quote that's never closed costs only its own line.
 pub unique type Sheet { reader: csv.LineReader, headings: List<Text> = [] }
 
