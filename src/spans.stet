@@ -25,6 +25,14 @@ pub spec fn are_in_order(spans: [Span]) -> Bool {
 
 pub fn Span.seconds(self) -> Int { @end - @start }
 
+// Whether they have a moment in common, counting the ends of both.
+pub fn Span.touches(self, other: Span) -> Bool { @start <= other.end and other.start <= @end }
+
+// The time between the two, which is 0 if they touch.
+pub fn Span.seconds_from(self, other: Span) -> Int {
+  max(0, max(other.start - @end, @start - other.end))
+}
+
 // The time that both cover, or none if there isn't any.
 pub fn Span.shared_with(self, other: Span) -> Span? {
   start = max(@start, other.start)

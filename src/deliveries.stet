@@ -1,0 +1,100 @@
+// Gives each of a van's deliveries its result.
+
+import ./addresses { Address }
+import ./plan { Delivery }
+import ./spans { Span }
+import ./thresholds { Thresholds }
+import ./whereabouts { Call, Whereabouts }
+
+// A call that's further than this from a window has nothing to do with it.
+const max_seconds_off = 12 * 3600
+
+pub type Outcome =
+  | on_time(Call)
+  | early(Call, seconds: Int)
+  | late(Call, seconds: Int)
+  | unknown
+  | passed
+  | missed
+
+// `planned` has one van's deliveries, in the plan's order, and `known` the entries of each name.
+pub fn judge(
+  planned: [Delivery],
+  van: Whereabouts,
+  known: Map<Text, List<Address>>,
+  limits: Thresholds,
+) -> Map<Delivery, Outcome> {
+  var outcomes = Map<Delivery, Outcome>()
+  for address, group in Set.of(planned).keys().group_by(delivery => delivery.address) {
+    entries = known.get(address) else panic("a plan only names known addresses")
+    found = judge_windows(group.map(delivery => delivery.window), van, entries, limits)
+    for at, delivery in group { outcomes[delivery] = found[at] }
+  }
+
+  outcomes
+}
+
+// The windows are those of one address, each once, in the plan's order.
+fn judge_windows(
+  windows: [Span],
+  van: Whereabouts,
+  entries: [Address],
+  limits: Thresholds,
+) -> List<Outcome> {
+  first = windows.map(window => window.start).min() else return []
+  last = windows.map(window => window.end).max() else return []
+  found = van.calls_at(entries, first - max_seconds_off, last + max_seconds_off, limits)
+
+  var served = List<Call?>.filled(windows.size, none)
+  serve(windows, found.filter(call => not call.evidence.is_doubtful), edit served)
+  serve(windows, found.filter(call => call.evidence.is_doubtful), edit served)
+  List.filled_by(windows.size, at => outcome_of(windows[at], served[at], van, entries))
+}
+
+// Finds a call for each window that has none in `served`, if it can. `found` is in order of time.
+fn serve(windows: [Span], found: [Call], edit served: List<Call?>) {
+  for at, window in windows {
+    if served[at] is none {
+      served[at] = found.first_where(call => call.span.touches(window))
+    }
+  }
+
+  spare = found.filter(call => not windows.any(window => call.span.touches(window)))
+  var is_used = List.filled(spare.size, false)
+  for pair in nearest_first(windows, served, spare) {
+    if served[pair.window] is none and not is_used[pair.call] {
+      served[pair.window] = spare[pair.call]
+      is_used[pair.call] = true
+    }
+  }
+}
+
+// The positions of a window and a call, and the time between them.
+type Pair { window: Int, call: Int, seconds: Int }
+
+// The sort is stable, so ties go to the earlier window, and then to the earlier call.
+fn nearest_first(windows: [Span], served: [Call?], spare: [Call]) -> List<Pair> {
+  var pairs = List<Pair>()
+  for window in 0..windows.size {
+    if served[window] is not none { continue }
+
+    for call in 0..spare.size {
+      seconds = spare[call].span.seconds_from(windows[window])
+      if seconds <= max_seconds_off { pairs.push(Pair { window, call, seconds }) }
+    }
+  }
+
+  pairs.sort_by_int(pair => pair.seconds)
+  pairs
+}
+
+fn outcome_of(window: Span, served: Call?, van: Whereabouts, entries: [Address]) -> Outcome {
+  match served {
+    some(call) if call.span.end < window.start => :early(call, call.span.seconds_from(window))
+    some(call) if call.span.start > window.end => :late(call, call.span.seconds_from(window))
+    some(call) => :on_time(call)
+    none if not van.are_known_throughout(window) => :unknown
+    none if van.is_seen_at(entries, window) => :passed
+    none => :missed
+  }
+}
