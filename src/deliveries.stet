@@ -1,7 +1,7 @@
 // Gives each of a van's deliveries its result.
 
 import ./addresses { Address }
-import ./plan { Delivery }
+import ./plan { Delivery, Line }
 import ./spans { Span }
 import ./thresholds { Thresholds }
 import ./whereabouts { Call, Whereabouts }
@@ -17,21 +17,42 @@ pub type Outcome =
   | passed
   | missed
 
-// `planned` has one van's deliveries, in the plan's order, and `known` the entries of each name.
+pub table Outcome.words(self) -> Str {
+  :on_time(_)  => "on time"
+  :early(_, _) => "early"
+  :late(_, _)  => "late"
+  :unknown     => "unknown"
+  :passed      => "passed"
+  :missed      => "missed"
+}
+
+pub fn Outcome.call(self) -> Call? {
+  match self {
+    :on_time(call) | :early(call, _) | :late(call, _) => call
+    :unknown | :passed | :missed => none
+  }
+}
+
+pub fn Outcome.seconds_off(self) -> Int {
+  if self is :early(_, seconds) | :late(_, seconds) { seconds } else { 0 }
+}
+
+pub data Checked { line: Line, outcome: Outcome }
+
+// Adds the result of each of a van's deliveries to `outcomes`. They have to be in the plan's order,
+// and `known` has the entries of each name.
 pub fn judge(
   planned: [Delivery],
   van: Whereabouts,
   known: Map<Text, List<Address>>,
   limits: Thresholds,
-) -> Map<Delivery, Outcome> {
-  var outcomes = Map<Delivery, Outcome>()
+  edit outcomes: Map<Delivery, Outcome>,
+) {
   for address, group in Set.of(planned).keys().group_by(delivery => delivery.address) {
     entries = known.get(address) else panic("a plan only names known addresses")
     found = judge_windows(group.map(delivery => delivery.window), van, entries, limits)
     for at, delivery in group { outcomes[delivery] = found[at] }
   }
-
-  outcomes
 }
 
 // The windows are those of one address, each once, in the plan's order.

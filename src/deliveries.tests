@@ -13,7 +13,8 @@ fn results(segments: [Segment], windows: [(Int, Int)]) -> Text {
   planned =
     windows.map(((from, to)) => Delivery { van: "Ada", address: "Door", window: span(from, to) })
   known = [Address { name: "Door", point: spot(0) }].group_by(address => address.name)
-  outcomes = judge(planned, Whereabouts.new(segments, [reading(5000, 0)]), known, Thresholds {})
+  var outcomes = Map<Delivery, Outcome>()
+  judge(planned, Whereabouts.new(segments, [reading(5000, 0)]), known, Thresholds {}, edit outcomes)
   planned
     .map(delivery => match outcomes.get(delivery) else panic("each has a result") {
       :on_time(call) => "on time at {call.span.start}"

@@ -1,12 +1,13 @@
 // The results as CSV, for a spreadsheet or another program.
 
 import csv
+import ./deliveries { Outcome }
 import ./fleet { Fleet, Logbook }
 import ./geo { Point }
 import ./logbook { Entry, Page }
 import ./records { Time }
 
-pub type Table = logbook | places | discarded
+pub type Table = logbook | places | discarded | deliveries
 
 // `files` holds the names of the input files.
 pub fn write(wanted: Table, fleet: Fleet, files: [Text]) -> Text {
@@ -16,6 +17,7 @@ pub fn write(wanted: Table, fleet: Fleet, files: [Text]) -> Text {
     :logbook => write_logbooks(fleet, edit out)
     :places => write_places(fleet, edit out)
     :discarded => write_discards(fleet, files, edit out)
+    :deliveries => write_deliveries(fleet, edit out)
   }
 
   out.take_text()
@@ -96,6 +98,33 @@ fn write_discards(fleet: Fleet, files: [Text], edit out: csv.Writer) {
       discard.reason.message,
     ])
   }
+}
+
+fn write_deliveries(fleet: Fleet, edit out: csv.Writer) {
+  write_headings("line,van,address,from,to,result,evidence,start,end,seconds_off", edit out)
+  for checked in fleet.deliveries {
+    delivery = checked.line.delivery
+    common: List<Text> = [
+      "{checked.line.number}",
+      delivery.van,
+      delivery.address,
+      timestamp(delivery.window.start, fleet),
+      timestamp(delivery.window.end, fleet),
+      checked.outcome.words(),
+    ]
+
+    out.write_row(common + call_cells(checked.outcome, fleet))
+  }
+}
+
+fn call_cells(outcome: Outcome, fleet: Fleet) -> List<Text> {
+  call = outcome.call() else return ["", "", "", ""]
+  [
+    call.evidence.name,
+    timestamp(call.span.start, fleet),
+    timestamp(call.span.end, fleet),
+    "{outcome.seconds_off()}",
+  ]
 }
 
 fn timestamp(time: Time, fleet: Fleet) -> Text {

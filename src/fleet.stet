@@ -4,22 +4,31 @@ import zone { Zone }
 import ./addresses { Address }
 import ./calendar
 import ./cleaning { Cleaned }
+import ./deliveries { Checked, Outcome }
 import ./gaps
 import ./guesses
 import ./ignition
 import ./input { Input }
 import ./logbook { Page }
 import ./places { Places, Stop }
+import ./plan { Delivery, Line }
 import ./records { Discard, IgnitionEvent, Reading, Time, Track, are_in_time_order }
 import ./spans { Span }
 import ./thresholds { Thresholds }
 import ./timeline { Segment }
+import ./whereabouts { Whereabouts }
 
 // Without any ignition events, a van's idling time is unknown rather than zero.
 pub data Logbook { van: Text, has_ignition: Bool, pages: List<Page> }
 
-// The logbooks are in order of name, and the discards in the order of their lines.
-pub data Fleet { logbooks: List<Logbook>, places: Places, discards: List<Discard>, zone: Zone }
+// The logbooks are in order of name, and the discards and deliveries in the order of their lines.
+pub data Fleet {
+  logbooks: List<Logbook>,
+  places: Places,
+  discards: List<Discard>,
+  deliveries: List<Checked>,
+  zone: Zone,
+}
 
 type Van {
   name: Text,
@@ -75,7 +84,14 @@ fn cleaned_of(track: Track, limits: Thresholds) -> Cleaned {
   cleaning.clean(track.readings, limits, ignition.times_off(track.events))
 }
 
-pub fn analyse(take given: Input, known: [Address], limits: Thresholds, take local: Zone) -> Fleet {
+// Each address in `planned` has to be in `known`.
+pub fn analyse(
+  take given: Input,
+  known: [Address],
+  limits: Thresholds,
+  take local: Zone,
+  planned: [Line] = [],
+) -> Fleet {
   // A line that couldn't be read is still listed, and so is each reading that isn't kept.
   claim every discard in (old given).discards { result.discards.has(discard) }
   claim every van, track in (old given).tracks {
@@ -94,6 +110,9 @@ pub fn analyse(take given: Input, known: [Address], limits: Thresholds, take loc
   // The stops are named from these addresses.
   claim result.places.known == known
 
+  rounds = planned.map(line => line.delivery).group_by(delivery => delivery.van)
+  entries = known.group_by(address => address.name)
+  var outcomes = Map<Delivery, Outcome>()
   var discards = take given.discards, vans = List<Van>(), times = List<Time>()
   for name, track in given.tracks {
     invariant every van in vans { van.segments.all(segment => segment.keeps_to(limits)) }
@@ -102,8 +121,23 @@ pub fn analyse(take given: Input, known: [Address], limits: Thresholds, take loc
     times.append(cleaned.kept.map(reading => reading.time))
     times.append(track.events.map(event => event.time))
 
-    vans.push(Van.new(name, cleaned, track.events, limits))
+    van = Van.new(name, cleaned, track.events, limits)
+    if rounds.get(name) is some(round) {
+      deliveries.judge(
+        round,
+        Whereabouts.new(van.segments, cleaned.kept),
+        entries,
+        limits,
+        edit outcomes,
+      )
+    }
+
+    vans.push(van)
   }
+
+  // A van that has no records has no outcomes either.
+  checked =
+    planned.map(line => Checked { line, outcome: outcomes.get(line.delivery) else :unknown })
 
   vans.sort_by(van => van.name[..])
   discards.sort_by(discard => (discard.source.file, discard.source.line))
@@ -121,5 +155,11 @@ pub fn analyse(take given: Input, known: [Address], limits: Thresholds, take loc
     stops.append(places.stops_in(van.segments, van.unseen_arrivals, at))
   }
 
-  Fleet { logbooks, places: Places.learn(stops, known, limits), discards, zone: local }
+  Fleet {
+    logbooks,
+    places: Places.learn(stops, known, limits),
+    discards,
+    deliveries: checked,
+    zone: local,
+  }
 }

@@ -9,6 +9,7 @@ import ./addresses { Address }
 import ./export
 import ./fleet
 import ./input { FileReader, Input }
+import ./plan { Line }
 import ./report
 import ./sheet { FileError }
 import ./thresholds { DriftMetres, Speed, Thresholds }
@@ -18,6 +19,7 @@ import ./thresholds { DriftMetres, Speed, Thresholds }
 data Options {
   files: List<cli.FileOrDash> where it.size > 0,
   addresses: cli.File?,       // known addresses, as CSV with name, lat, lon and perhaps radius
+  plan: cli.File?,            // deliveries to check, as CSV with van, address, from and to
   csv: export.Table?,         // print one table as CSV, in place of the report
   zone: Text = "UTC",         // the time zone of the logbooks, and of times that have no offset
   min_stop: Period = 3m,      // with the engine on, a shorter halt is part of the trip
@@ -26,6 +28,8 @@ data Options {
   max_speed: Speed = 180,     // anything faster is an impossible jump
   min_visits: Visits = 3,     // how many visits make a recurring place
 }
+  where plan is none or addresses is not none, "--plan needs --addresses",
+    csv != :deliveries or plan is not none, "--csv deliveries needs --plan"
 
 Options is cli.Cli {
   files as "FILE"
@@ -73,19 +77,27 @@ fn read_tracks(files: [cli.FileOrDash], local: Zone) -> Input {
   given
 }
 
+fn read_lines(file: cli.File) -> List<List<u8>> {
+  var lines = List<List<u8>>()
+  io.reader(file.path()).each_line(line => lines.push(line))
+  lines
+}
+
 fn read_addresses(file: cli.File) -> List<Address> {
-  reading("{file}", () => {
-    var lines = List<List<u8>>()
-    io.reader(file.path()).each_line(line => lines.push(line))
-    addresses.parse(lines)
-  })
+  reading("{file}", () => addresses.parse(read_lines(file)))
+}
+
+fn read_plan(file: cli.File, known: [Address], local: Zone) -> List<Line> {
+  reading("{file}", () => plan.parse(read_lines(file), known, local))
 }
 
 fn run(options: Options, local: Zone) -> Text {
   known = if options.addresses is some(file) { read_addresses(file) } else { [] }
-  analysed = fleet.analyse(read_tracks(options.files, local), known, options.thresholds(), local)
+  planned = if options.plan is some(file) { read_plan(file, known, local) } else { [] }
+  given = read_tracks(options.files, local)
+  analysed = fleet.analyse(given, known, options.thresholds(), local, planned)
   discarded = analysed.discards.size
-  if options.csv is some(:logbook | :places) and discarded > 0 {
+  if options.csv is some(:logbook | :places | :deliveries) and discarded > 0 {
     io.print_error("trips: discarded {discarded}, which --csv discarded lists")
   }
 

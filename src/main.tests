@@ -858,3 +858,178 @@ test "the latest ignition event holds, and only of two at one instant the last t
     expect idling_with(turns.map(it => it.row())) == "{60 * minutes_on.count(it => it)}"
   })
 }
+
+fn with_plan(rows: Str, known: Str, plan_text: Str, scene: fn()) {
+  files: [(Str, [u8])] = [
+    ("vans.csv", headings + rows),
+    ("addresses.csv", known),
+    ("plan.csv", plan_text),
+  ]
+  scenarios.run(main, autostart: false, files: files, scene)
+}
+
+const check_plan = "vans.csv --addresses addresses.csv --plan plan.csv"
+const delivery_headings = "line,van,address,from,to,result,evidence,start,end,seconds_off\n"
+
+// Each delivery is Van 1's, and is written as its address and two times on 1 December.
+fn plan_of(deliveries: [Str]) -> Text {
+  "van,address,from,to\n"
+    + deliveries
+      .map(delivery => {
+        words = delivery.words().list()
+        "Van 1,{words[0]},2026-12-01T{words[1]}Z,2026-12-01T{words[2]}Z\n"
+      })
+      .join("")
+}
+
+// In `expected`, <08:00:00> is short for that time on 1 December.
+fn expect_deliveries(rows: Str, known: Str, deliveries: [Str], expected: Str, stderr: Str = "") {
+  stdout = delivery_headings + expected.replace("<", "2026-12-01T").replace(">", "+00:00") + "\n"
+  with_plan(rows, known, plan_of(deliveries), () => {
+    expect run_command("{check_plan} --csv deliveries") == CommandResult { stdout, stderr }
+  })
+}
+
+// The van parks at the bakery, which is 80 m from the florist. It waits for a minute at the
+// chemist's, drives past the garage, and ends at the school.
+fn shop_round() -> Text {
+  key_turns([0, 365, 715]) + seen(
+    0,
+    still(4, 0) + [600, 1200] + still(7, 1800) + [2400, 3000, 3000, 3600, 4200] + still(5, 4800),
+  )
+}
+
+const shops = """
+  name,lat,lon
+  Depot,52.000000,5.000000
+  Bakery,52.016177,5.000000
+  Florist,52.016896,5.000000
+  Chemist,52.026962,5.000000
+  Garage,52.032354,5.000000
+  School,52.043139,5.000000
+  Library,52.021570,5.014561
+  """
+
+test "a window includes its ends, and a call counts for up to 12 hours" with scenarios {
+  deliveries = [
+    "Bakery 07:00 08:06",
+    "Bakery 08:12 09:00",
+    "Florist 07:00 08:05:59",
+    "School 20:22 21:00",
+    "Depot 20:03:01 21:00",
+    "Garage 08:16 08:16",
+    "Garage 08:16:01 08:20",
+  ]
+  expect_deliveries(shop_round(), shops, deliveries, """
+    2,Van 1,Bakery,<07:00:00>,<08:06:00>,on time,stop,<08:06:00>,<08:12:00>,0
+    3,Van 1,Bakery,<08:12:00>,<09:00:00>,on time,stop,<08:06:00>,<08:12:00>,0
+    4,Van 1,Florist,<07:00:00>,<08:05:59>,late,stop,<08:06:00>,<08:12:00>,1
+    5,Van 1,School,<20:22:00>,<21:00:00>,early,stop,<08:18:00>,<08:22:00>,43200
+    6,Van 1,Depot,<20:03:01>,<21:00:00>,unknown,,,,
+    7,Van 1,Garage,<08:16:00>,<08:16:00>,passed,,,,
+    8,Van 1,Garage,<08:16:01>,<08:20:00>,missed,,,,
+    """)
+}
+
+test "a call that's off time serves one delivery, and identical ones share it" with scenarios {
+  deliveries = [
+    "Bakery 08:00 08:10",
+    "Bakery 08:15 08:20",
+    "Florist 08:00 08:02",
+    "Florist 08:15 08:20",
+    "Florist 08:15 08:20",
+    "Chemist 08:17 08:20",
+    "Chemist 08:00 08:12",
+  ]
+  expect_deliveries(shop_round(), shops, deliveries, """
+    2,Van 1,Bakery,<08:00:00>,<08:10:00>,on time,stop,<08:06:00>,<08:12:00>,0
+    3,Van 1,Bakery,<08:15:00>,<08:20:00>,missed,,,,
+    4,Van 1,Florist,<08:00:00>,<08:02:00>,missed,,,,
+    5,Van 1,Florist,<08:15:00>,<08:20:00>,early,stop,<08:06:00>,<08:12:00>,180
+    6,Van 1,Florist,<08:15:00>,<08:20:00>,early,stop,<08:06:00>,<08:12:00>,180
+    7,Van 1,Chemist,<08:17:00>,<08:20:00>,early,halt,<08:14:00>,<08:15:00>,120
+    8,Van 1,Chemist,<08:00:00>,<08:12:00>,missed,,,,
+    """)
+}
+
+test "each entry of a name counts, with its own radius, and a discarded reading doesn't"
+    with scenarios {
+  rows = key_turns([0])
+    + seen(0, [0])
+    + "Van 1,{after_eight(60)},52,5.436821,\n"
+    + seen(120, [0, 0, 600, 1200, 1200, 1800, 2400, 3000] + still(5, 3600))
+  known = """
+    name,lat,lon,radius
+    Hospital,52.010785,5.000000,
+    Hospital,52.032354,5.000000,
+    Market,52.018873,5.000000,400
+    Farm,52.000000,5.436821,
+    Kiosk,52.032354,5.000874,50
+    """
+  deliveries = [
+    "Hospital 08:00 08:07",
+    "Market 08:00 08:14",
+    "Farm 08:00 08:14",
+    "Kiosk 08:00 08:14",
+  ]
+  expected = """
+    2,Van 1,Hospital,<08:00:00>,<08:07:00>,late,stop,<08:10:00>,<08:14:00>,180
+    3,Van 1,Market,<08:00:00>,<08:14:00>,passed,,,,
+    4,Van 1,Farm,<08:00:00>,<08:14:00>,missed,,,,
+    5,Van 1,Kiosk,<08:00:00>,<08:14:00>,missed,,,,
+    """
+  expect_deliveries(
+    rows,
+    known,
+    deliveries,
+    expected,
+    "trips: discarded 1, which --csv discarded lists\n",
+  )
+}
+
+// From 23:50 in Amsterdam. The van stands at the bakery from 23:56 to 00:04.
+fn midnight_round() -> Text {
+  key_turns([53_400])
+    + seen(53_400, still(4, 0) + [600, 1200] + still(9, 1800) + [2400, 3000] + still(4, 3600))
+}
+
+const midnight_shops = "name,lat,lon\nDepot,52,5\nBakery,52.016177,5\nSchool,52.032354,5\n"
+const midnight_plan = """
+  order,address,van,from,to
+  41,Bakery,Van 1,2026-12-02T00:02:00,2026-12-02T00:30:00
+  42,School,Van 1,2026-12-01T23:00:00,2026-12-01T22:45:00Z
+  """
+
+test "a plan's times are in --zone, and midnight doesn't split a call" with scenarios {
+  expected = """
+    2,Van 1,Bakery,2026-12-02T00:02:00+01:00,2026-12-02T00:30:00+01:00,on time,stop,2026-12-01T23:56:00+01:00,2026-12-02T00:04:00+01:00,0
+    3,Van 1,School,2026-12-01T23:00:00+01:00,2026-12-01T23:45:00+01:00,late,stop,2026-12-02T00:07:00+01:00,2026-12-02T00:10:00+01:00,1320
+
+    """
+  with_plan(midnight_round(), midnight_shops, midnight_plan, () => {
+    expect run_command("{check_plan} --csv deliveries --zone Europe/Amsterdam")
+      == CommandResult { stdout: delivery_headings + expected }
+  })
+}
+
+test "a bad line in the plan ends the run, whatever was to be printed" with scenarios {
+  with_plan(shop_round(), shops, plan_of(["Bakery 08:00 09:00", "Butcher 08:00 09:00"]), () => {
+    for wanted in ["", " --csv deliveries", " --csv logbook"] {
+      expect run_command(check_plan + wanted) == CommandResult {
+        exit_code: 1,
+        stderr: "trips: plan.csv: line 3: the address isn't in the addresses file\n",
+      }
+    }
+  })
+}
+
+test "--plan needs --addresses, and --csv deliveries needs --plan" with scenarios {
+  (options, message) = each(
+    ("--plan plan.csv", "--plan needs --addresses"),
+    ("--addresses addresses.csv --csv deliveries", "--csv deliveries needs --plan"),
+  )
+  with_plan(shop_round(), shops, plan_of(["Bakery 08:00 09:00"]), () => {
+    refused = run_command("vans.csv {options}")
+    expect refused.exit_code == 2 and refused.stdout == "" and refused.stderr.contains(message)
+  })
+}
