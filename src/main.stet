@@ -104,7 +104,7 @@ fn run(options: Options, local: Zone) -> Text {
   names = options.files.map(file => copy file.text())
   match options.csv {
     some(wanted) => export.write(wanted, analysed, names)
-    none => report.write(analysed, names)
+    none => report.write(analysed, names, has_plan: options.plan is not none)
   }
 }
 

@@ -1033,3 +1033,103 @@ test "--plan needs --addresses, and --csv deliveries needs --plan" with scenario
     expect refused.exit_code == 2 and refused.stdout == "" and refused.stderr.contains(message)
   })
 }
+
+test "the report begins with each delivery's result, and a count of them" with scenarios {
+  deliveries = [
+    "Bakery 08:00 08:20",
+    "Florist 08:15 08:20",
+    "Chemist 08:00 08:20",
+    "Garage 08:00 08:20",
+    "School 07:00 08:00",
+    "Library 08:00 08:20",
+  ]
+  results = """
+    == Deliveries: 6 ==
+      Van 1  Bakery   2026-12-01 08:00:00  on time           08:06:00-08:12:00
+      Van 1  Florist  2026-12-01 08:15:00  early by 0:03:00  08:06:00-08:12:00
+      Van 1  Chemist  2026-12-01 08:00:00  on time           08:14:00-08:15:00 (halt)
+      Van 1  Garage   2026-12-01 08:00:00  passed
+      Van 1  School   2026-12-01 07:00:00  late by 0:18:00   08:18:00-08:22:00
+      Van 1  Library  2026-12-01 08:00:00  missed
+      In all: 1 on time, 1 early, 1 late, 1 doubtful, 0 unknown, 1 passed, 1 missed
+    """
+  entries = """
+    08:00:00-08:03:00  stop   0:03:00  Depot (idling 0:03:00)
+    08:03:00-08:06:00  trip   0:03:00  1.80 km
+    08:06:00-08:12:00  stop   0:06:00  Bakery (idling 0:00:10)
+    08:12:00-08:18:00  trip   0:06:00  3.00 km
+    08:18:00-08:22:00  stop   0:04:00  School (idling 0:04:00)
+    08:22:00-24:00:00  gap   15:38:00
+    """
+  totals = "2 trips, 4.80 km, driving 0:09:00, stopped 0:13:00 (idling 0:07:10), gaps 23:38:00"
+  with_plan(shop_round(), shops, plan_of(deliveries), () => {
+    expect run_command(check_plan)
+      == CommandResult { stdout: "{results}\n\n{one_day(entries, totals)}" }
+  })
+}
+
+test "a guessed stop is a doubtful call, and leaves other deliveries unknown" with scenarios {
+  rows = key_turns([0, 390, 990]) + seen(0, past_the_garage()) + seen(1040, on_to_school())
+  deliveries = [
+    "Garage 07:00 08:00",
+    "Bakery 08:00 08:20",
+    "Library 08:16:30 08:23:20",
+    "Library 08:20 08:23:21",
+  ]
+  plan_text = plan_of(deliveries) + "Van 2,School,2026-12-01T08:00:00Z,2026-12-01T09:00:00Z\n"
+  results = """
+    == Deliveries: 5 ==
+      Van 1  Garage   2026-12-01 07:00:00  late by 0:06:30  08:06:30-08:16:30 (guessed)
+      Van 1  Bakery   2026-12-01 08:00:00  unknown
+      Van 1  Library  2026-12-01 08:16:30  missed
+      Van 1  Library  2026-12-01 08:20:00  unknown
+      Van 2  School   2026-12-01 08:00:00  unknown
+      In all: 0 on time, 0 early, 0 late, 1 doubtful, 3 unknown, 0 passed, 1 missed
+    """
+  with_plan(rows, "{town}\nLibrary,52.021570,5.014561", plan_text, () => {
+    rest = run_command("vans.csv --addresses addresses.csv").stdout
+    expect run_command(check_plan) == CommandResult { stdout: "{results}\n\n{rest}" }
+  })
+}
+
+test "the trip to a guessed stop still says where the van was" with scenarios {
+  rows = key_turns([0, 390, 990]) + seen(0, past_the_garage()) + seen(1040, on_to_school())
+  expect_deliveries(rows, town, ["Bakery 08:00 08:06:30", "Bakery 08:00 08:06:31"], """
+    2,Van 1,Bakery,<08:00:00>,<08:06:30>,missed,,,,
+    3,Van 1,Bakery,<08:00:00>,<08:06:31>,unknown,,,,
+    """)
+}
+
+test "the report gives a call's times in --zone, on either side of midnight" with scenarios {
+  with_plan(midnight_round(), midnight_shops, midnight_plan, () => {
+    expect run_command("{check_plan} --zone Europe/Amsterdam").stdout.lines()[1..3] == [
+      "  Van 1  Bakery  2026-12-02 00:02:00  on time          23:56:00-00:04:00",
+      "  Van 1  School  2026-12-01 23:00:00  late by 0:22:00  00:07:00-00:10:00",
+    ]
+  })
+}
+
+test "a plan adds no van or day to what else is printed, even if it's empty" with scenarios {
+  (line, results) = each(
+    ("", "== Deliveries: 0 ==\n  In all: 0 on time, 0 early, 0 late, 0 doubtful, 0 unknown"),
+    ("Van 9,Depot,2026-12-03T08:00Z,2026-12-05T08:00Z", "== Deliveries: 1 ==\n  Van 9  Depot"),
+  )
+  with_plan(shop_round(), shops, "van,address,from,to\n{line}", () => {
+    without = "vans.csv --addresses addresses.csv"
+    (section, rest) = run_command(check_plan).stdout.cut_text("\n\n")
+    expect section.starts_with(results) and rest == run_command(without).stdout
+    for wanted in ["logbook", "places", "discarded"] {
+      expect run_command("{check_plan} --csv {wanted}") == run_command("{without} --csv {wanted}")
+    }
+  })
+}
+
+test "a name in the plan can't be a formula in CSV, or put control codes in the report"
+    with scenarios {
+  plan_text = "van,address,from,to\n=1\u{1b},@A\u{1b},2026-12-01T08:00Z,2026-12-01T09:00Z"
+  with_plan(shop_round(), "name,lat,lon\n@A\u{1b},52,5", plan_text, () => {
+    row = csv.rows(run_command("{check_plan} --csv deliveries").stdout, ',')[1]
+    expect row[1..3] == ["'=1\u{1b}", "'@A\u{1b}"]
+    expect not run_command(check_plan).stdout.contains("\u{1b}")
+  })
+}

@@ -3,18 +3,56 @@
 import printf { replace_control_chars }
 import unicode
 import zone { Zone }
+import ./deliveries { Checked, Outcome }
 import ./fleet { Fleet, Logbook }
 import ./geo { Point }
 import ./logbook { Entry, Page }
 import ./records { Time }
+import ./whereabouts { Call }
 
 // `files` holds the names of the input files.
-pub fn write(fleet: Fleet, files: [Text]) -> Text {
-  sections = fleet.logbooks.map(book => logbook_section(book, fleet))
+pub fn write(fleet: Fleet, files: [Text], has_plan: Bool) -> Text {
+  var sections = fleet.logbooks.map(book => logbook_section(book, fleet))
+  if has_plan { sections.insert(0, deliveries_section(fleet)) }
+
   (sections + [places_section(fleet), discards_section(fleet, files)]).join("\n")
 }
 
 fn heading(title: Str) -> Text { "== {replace_control_chars(title)} ==\n" }
+
+fn deliveries_section(fleet: Fleet) -> Text {
+  rows = fleet.deliveries.map(checked => delivery_row(checked, fleet.zone))
+  counts = ["on time", "early", "late", "doubtful", "unknown", "passed", "missed"].map(
+    words => "{fleet.deliveries.count(checked => counted_as(checked.outcome) == words)} {words}"
+  )
+
+  heading("Deliveries: {rows.size}") + table_of(rows) + "  In all: {counts.join(", ")}\n"
+}
+
+fn counted_as(outcome: Outcome) -> Str {
+  if outcome.call() is some(call) and call.evidence.is_doubtful {
+    "doubtful"
+  } else {
+    outcome.words()
+  }
+}
+
+fn delivery_row(checked: Checked, local: Zone) -> List<Text> {
+  (delivery, outcome) = (checked.line.delivery, checked.outcome)
+  off_by = if outcome.seconds_off() > 0 { " by {duration(outcome.seconds_off())}" } else { "" }
+  [
+    delivery.van,
+    delivery.address,
+    local.format("%F %T", Moment.from_seconds(delivery.window.start)),
+    "{outcome.words()}{off_by}",
+    outcome.call().map(call => call_times(call, local)) else "",
+  ]
+}
+
+fn call_times(call: Call, local: Zone) -> Text {
+  times = "{clock(call.span.start, local)}-{clock(call.span.end, local)}"
+  if call.evidence.is_doubtful { "{times} ({call.evidence.name})" } else { times }
+}
 
 fn logbook_section(book: Logbook, fleet: Fleet) -> Text {
   var text = heading("Logbook of {book.van}")
