@@ -2,6 +2,7 @@
 
 import ./addresses { Address }
 import ./geo { Point }
+import ./grid { Grid }
 import ./thresholds { Thresholds }
 import ./timeline { Segment }
 
@@ -100,47 +101,17 @@ fn summarise(name: Str, is_known: Bool, group: [Stop]) -> Place {
 // The stop with the most neighbours takes them all, and so on down. Joining neighbours of
 // neighbours would instead make one place of a whole street of deliveries.
 fn cluster(stops: [Stop], radius: geo.Radius) -> List<List<Stop>> {
-  grid = Grid.new(stops.map(stop => stop.point), radius)
-  crowds = stops.map(stop => grid.near(stop.point).size)
+  filed = Grid.new(stops.map(stop => stop.point), side: radius)
+  crowds = stops.map(stop => filed.near(radius, stop.point, 0, stops.size).size)
 
   var groups = List<List<Stop>>(), is_taken = List.filled(stops.size, false)
   for seed in List.filled_by(stops.size, at => at).sorted_by(at => -crowds[at]) {
     if is_taken[seed] { continue }
 
-    members = grid.near(stops[seed].point).filter(at => not is_taken[at])
+    members = filed.near(radius, stops[seed].point, 0, stops.size).filter(at => not is_taken[at])
     for at in members { is_taken[at] = true }
     groups.push(members.map(at => stops[at]))
   }
 
   groups
-}
-
-// Points, filed by the cube that they're in. A cube's side is `radius`.
-type Grid { cubes: Map<(Int, Int, Int), List<(Int, Point)>>, radius: geo.Radius }
-
-fn Grid.new(points: [Point], radius: geo.Radius) -> Grid {
-  var grid = Grid { cubes: Map(), radius }
-  for at, point in points {
-    grid.cubes.get_or_insert(grid.cube_of(point), []).push((at, point))
-  }
-
-  grid
-}
-
-fn Grid.cube_of(self, point: Point) -> (Int, Int, Int) {
-  (point.x.floor_div(@radius), point.y.floor_div(@radius), point.z.floor_div(@radius))
-}
-
-// The positions, in the original list, of the points that are within the radius.
-fn Grid.near(self, centre: Point) -> List<Int> {
-  var found = List<Int>()
-  (x, y, z) = @cube_of(centre)
-  for n in 0..27 {
-    cube = @cubes.get((x + n / 9 - 1, y + n / 3 % 3 - 1, z + n % 3 - 1)) else continue
-    for (at, point) in cube {
-      if point.is_within(@radius, centre) { found.push(at) }
-    }
-  }
-
-  found
 }

@@ -63,7 +63,8 @@ test "the grid finds what a search of every point does" (positions: List<(Positi
   grid = Grid.new(points, 10_000)
   for centre in points {
     all = List.filled_by(points.size, at => Int(at))
-    expect grid.near(centre).sorted() == all.filter(at => points[at].is_within(10_000, centre))
+    expect grid.near(10_000, centre, 0, points.size).sorted()
+      == all.filter(at => points[at].is_within(10_000, centre))
   }
 }
 
