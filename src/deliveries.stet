@@ -62,14 +62,31 @@ fn judge_windows(
   entries: [Address],
   limits: Thresholds,
 ) -> List<Outcome> {
-  first = windows.map(window => window.start).min() else return []
-  last = windows.map(window => window.end).max() else return []
-  found = van.calls_at(entries, first - max_seconds_off, last + max_seconds_off, limits)
-
   var served = List<Call?>.filled(windows.size, none)
-  serve(windows, found.filter(call => not call.evidence.is_doubtful), edit served)
-  serve(windows, found.filter(call => call.evidence.is_doubtful), edit served)
+  period = period_to_search(windows, served) else return []
+  stops = van.stops_at(entries, period)
+  serve(windows, stops.filter(call => not call.evidence.is_doubtful), edit served)
+
+  // Halts take far longer to find than stops, so they're only looked for where they could serve.
+  if period_to_search(windows, served) is some(rest) {
+    doubtful = stops.filter(call => call.evidence.is_doubtful) + van.halts_at(entries, rest, limits)
+    serve(windows, doubtful.sorted_by(call => call.span.start), edit served)
+  }
+
   List.filled_by(windows.size, at => outcome_of(windows[at], served[at], van, entries))
+}
+
+// The time in which a call could serve a window that's still open, or none if no window is.
+fn period_to_search(windows: [Span], served: [Call?]) -> Span? {
+  var period: Span? = none
+  for at, window in windows {
+    if served[at] is not none { continue }
+
+    start = min(window.start - max_seconds_off, period?.start else window.start)
+    period = Span { start, end: max(window.end + max_seconds_off, period?.end else window.end) }
+  }
+
+  period
 }
 
 // Finds a call for each window that has none in `served`, if it can. `found` is in order of time.

@@ -2,12 +2,12 @@
 // `entries`, which are all those of one name.
 
 import ./addresses { Address }
-import ./geo { Point }
+import ./geo { Point, metre }
+import ./grid { Grid }
 import ./records { Reading }
 import ./spans { Span, readings_during }
 import ./thresholds { Thresholds, min_halt }
 import ./timeline { Segment }
-import ./trail { Trail }
 
 pub table Evidence | is_doubtful: Bool {
   stop             | false
@@ -17,96 +17,99 @@ pub table Evidence | is_doubtful: Bool {
 
 pub data Call { evidence: Evidence, span: Span }
 
-// `drives` has a trail for each segment, which is empty for a stop.
-pub type Whereabouts { segments: [Segment], kept: Trail, drives: List<Trail> }
+// This only affects speed. It suits an address of the usual radius.
+const cube_side = 200 * metre
+
+// `filed` has the point of each kept reading.
+pub type Whereabouts { segments: [Segment], kept: [Reading], filed: Grid }
 
 pub fn Whereabouts.new(segments: [Segment], kept: [Reading]) -> Whereabouts {
-  var drives = List<Trail>()
-  for segment in segments {
-    during = readings_during(kept, segment.span.start, segment.span.end)
-    drives.push(Trail.new(if segment.trip is none { during[..0] } else { during }))
-  }
-
-  Whereabouts { segments, kept: Trail.new(kept), drives }
+  Whereabouts { segments, kept, filed: Grid.new(kept.map(reading => reading.point), cube_side) }
 }
 
 fn is_at(entries: [Address], point: Point) -> Bool {
   entries.any(entry => point.is_within(entry.radius, entry.point))
 }
 
-// The calls in each trip and stop that has a moment from `first` to `last`, in order of time.
-pub fn Whereabouts.calls_at(
-  self,
-  entries: [Address],
-  first: Int,
-  last: Int,
-  limits: Thresholds,
-) -> List<Call> {
-  var found = List<Call>()
-  for at in @segments.partition_point(segment => segment.span.end < first)..@segments.size {
-    segment = @segments[at]
-    if segment.span.start > last { break }
-
-    if segment.trip is not none {
-      found.append(halts_at(entries, @drives[at], limits))
-    } else if is_at(entries, segment.from) {
-      evidence: Evidence = if segment.is_guessed { :guessed } else { :stop }
-      found.push(Call { evidence, span: segment.span })
-    }
-  }
-
-  found
+// The trips and stops that have a moment in the period.
+fn Whereabouts.during(self, period: Span) -> [Segment] {
+  from_first = @segments[@segments.partition_point(it => it.span.end < period.start)..]
+  from_first[..from_first.partition_point(it => it.span.start <= period.end)]
 }
 
-fn halts_at(entries: [Address], drive: Trail, limits: Thresholds) -> List<Call> {
-  readings = drive.readings
-  var halts = List<Call>(), end = 0
-  while first_at(entries, drive, end, readings.size) is some(first) {
-    end = first + 1
-    while end < readings.size and is_at(entries, readings[end].point) { end += 1 }
+// The stops at the address that have a moment in the period, in order of time.
+pub fn Whereabouts.stops_at(self, entries: [Address], period: Span) -> List<Call> {
+  @during(period).filter_map(segment => {
+    if segment.trip is not none or not is_at(entries, segment.from) { return none }
+    Call { evidence: if segment.is_guessed { :guessed } else { :stop }, span: segment.span }
+  })
+}
 
-    if stands_in(drive, first, end, limits) {
-      span = Span { start: readings[first].time, end: readings[end - 1].time }
-      halts.push(Call { evidence: :halt, span })
+// The halts at the address that have a moment in the period, and perhaps some beside it.
+pub fn Whereabouts.halts_at(
+  self,
+  entries: [Address],
+  period: Span,
+  limits: Thresholds,
+) -> List<Call> {
+  var halts = List<Call>()
+  for run in @runs_at(entries, period) {
+    if span_of(run).seconds() < min_halt { continue }
+
+    for segment in @during(span_of(run)) {
+      on_trip = readings_during(run, segment.span.start, segment.span.end)
+      if segment.trip is not none and shows_standing(on_trip, limits) {
+        halts.push(Call { evidence: :halt, span: span_of(on_trip) })
+      }
     }
   }
 
   halts
 }
 
-// The position of the first reading in `from..until` that's at the address.
-fn first_at(entries: [Address], readings: Trail, from: Int, until: Int) -> Int? {
-  var first: Int? = none
-  for entry in entries {
-    first = readings.first_within(entry.radius, entry.point, from, first else until) else first
-  }
+fn span_of(run: [Reading]) -> Span { Span { start: run[0].time, end: run[run.size - 1].time } }
 
-  first
+fn shows_standing(run: [Reading], limits: Thresholds) -> Bool {
+  run.any(first => {
+    run[run.partition_point(it => it.time < first.time + min_halt)..].any(
+      later => later.point.is_within(limits.drift(), first.point)
+    )
+  })
 }
 
-// Whether two of the readings in `first..end` are 30 seconds or more apart, and within the drift.
-fn stands_in(drive: Trail, first: Int, end: Int, limits: Thresholds) -> Bool {
-  var later = first
-  for reading in drive.readings[first..end] {
-    while later < end and drive.readings[later].time < reading.time + min_halt { later += 1 }
+// The unbroken runs of kept readings at the address. One that's only partly in the period is whole.
+fn Whereabouts.runs_at(self, entries: [Address], period: Span) -> List<[Reading]> {
+  var from = @count_before(period.start), until = @count_before(period.end + 1)
+  while from > 0 and is_at(entries, @kept[from - 1].point) { from -= 1 }
+  while until < @kept.size and is_at(entries, @kept[until].point) { until += 1 }
 
-    if drive.first_within(limits.drift(), reading.point, later, end) is not none { return true }
+  var found = entries.flat_map(entry => @filed.near(entry.radius, entry.point, from, until))
+  found.sort_by_int(at => at)
+  found.dedup()
+
+  var runs = List<[Reading]>(), first = 0
+  for next in 1..found.size + 1 {
+    if next == found.size or found[next] > found[next - 1] + 1 {
+      runs.push(@kept[found[first]..found[next - 1] + 1])
+      first = next
+    }
   }
 
-  false
+  runs
 }
+
+fn Whereabouts.count_before(self, time: Int) -> Int { @kept.partition_point(it => it.time < time) }
 
 // Whether a kept reading in the window is at the address.
 pub fn Whereabouts.is_seen_at(self, entries: [Address], window: Span) -> Bool {
-  from = @kept.readings.partition_point(reading => reading.time < window.start)
-  until = @kept.readings.partition_point(reading => reading.time <= window.end)
-  first_at(entries, @kept, from, until) is not none
+  (from, until) = (@count_before(window.start), @count_before(window.end + 1))
+  entries.any(entry => not @filed.near(entry.radius, entry.point, from, until).is_empty())
 }
 
 // Whether each moment of the window is in a trip or an unguessed stop, ends included.
 pub fn Whereabouts.are_known_throughout(self, window: Span) -> Bool {
   var known_to = window.start
-  for segment in @segments[@segments.partition_point(it => it.span.end < window.start)..] {
+  for segment in @during(window) {
     if segment.trip is none and segment.is_guessed { continue }
     if segment.span.start > known_to { return false }
     if segment.span.end >= window.end { return true }

@@ -15,15 +15,16 @@ fn stop(start: Int, end: Int, east: Int = 0, is_guessed: Bool = false) -> Segmen
 fn calls_along(road: [Int], entries: [Address], limits: Thresholds = Thresholds {}) -> Text {
   kept = along_road(List.filled(20, 0) + road + List.filled(20, 2000))
   segments = timeline.cut(kept, Set(), [], Thresholds {})
-  Whereabouts.new(segments, kept)
-    .calls_at(entries, 0, 1000, limits)
+  van = Whereabouts.new(segments, kept)
+  (van.stops_at(entries, span(0, 1000)) + van.halts_at(entries, span(0, 1000), limits))
+    .sorted_by(call => call.span.start)
     .map(call => "{call.evidence.name} {call.span.start}-{call.span.end}")
     .join(", ")
 }
 
 test "a stop is one call, however many entries reach it, and is marked if it's guessed" {
   segments = [stop(0, 200), stop(300, 500, east: 400), stop(600, 800, east: 90, is_guessed: true)]
-  expect Whereabouts.new(segments, []).calls_at([door(0), door(50)], 200, 600, Thresholds {}) == [
+  expect Whereabouts.new(segments, []).stops_at([door(0), door(50)], span(200, 600)) == [
     Call { evidence: :stop, span: span(0, 200) },
     Call { evidence: :guessed, span: span(600, 800) },
   ]
@@ -56,6 +57,15 @@ test "one trip can have a halt at each entry" {
 test "a trip's readings include those at its ends, and no other of a stop's" {
   road = [500] + List.filled(4, 1000) + [1500]
   expect calls_along(road, [door(1000, radius: 1100)]) == "stop 0-190, halt 190-260, stop 260-450"
+}
+
+test "a halt that's only partly in the period is found whole" {
+  kept =
+    along_road(List.filled(20, 0) + [500] + List.filled(6, 1000) + [1500] + List.filled(20, 2000))
+  segments = timeline.cut(kept, Set(), [], Thresholds {})
+  period = each(span(0, 210), span(231, 239), span(260, 900))
+  expect Whereabouts.new(segments, kept).halts_at([door(1000)], period, Thresholds {})
+    == [Call { evidence: :halt, span: span(210, 260) }]
 }
 
 test "a van is seen by a reading at either end of the window" {
