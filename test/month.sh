@@ -29,3 +29,23 @@ grep -qx "== Discarded: $(cat jumps) ==" report
   $1 == van && $4 != end { print "a hole or an overlap: " $0; exit 1 }
   { van = $1; end = $5; seconds[$1 $2] += $6 }
   END { for (day in seconds) if (seconds[day] == 86400) whole++; if (whole != 310) exit 1 }'
+
+# Each of 10,000 deliveries has an address of its own, on the road or 1 km beside it. Its window is
+# one morning or the whole month. Only those at the road's two ends are made.
+awk 'BEGIN {
+  print "name,lat,lon" > "addresses.csv"
+  print "van,address,from,to" > "plan.csv"
+  for (at = 0; at < 10000; at++) {
+    metres = 25 + 50 * (at % 121); is_beside = at % 7 == 0
+    first = last = 1 + at % 31
+    if (at % 3 == 0) { first = 1; last = 31 }
+    printf "Door %d,%.6f,%.6f\n", at, 52 + metres / 111267, 5 + is_beside / 68.678 > "addresses.csv"
+    printf "van %d,Door %d,2026-12-%02dT08:00Z,2026-12-%02dT08:30Z\n", at % 10, at, first, last > "plan.csv"
+    print (is_beside ? "missed" : metres < 100 || metres > 5900 ? "on time" : "passed") > "results"
+  }
+}'
+
+start=$(date +%s)
+timeout 30 "$PROGRAM" month.csv --addresses addresses.csv --plan plan.csv --csv deliveries > checked
+echo "with 10,000 deliveries, they took $(( $(date +%s) - start )) s"
+sed 1d checked | cut -d, -f6 | cmp - results
