@@ -38,6 +38,12 @@ pub fn find(known: [Address], point: Point) -> Int? {
   nearest
 }
 
+pub fn by_name(known: [Address]) -> Map<Text, List<Address>> {
+  claim every name, entries in result { entries == known.filter(address => address.name == name) }
+
+  known.group_by(address => address.name)
+}
+
 type Columns { name: Int, latitude: Int, longitude: Int, radius: Int? }
 
 // People keep this file by hand and can mend it, so unlike a tracker's, one bad line fails it all.

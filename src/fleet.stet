@@ -4,7 +4,7 @@ import zone { Zone }
 import ./addresses { Address }
 import ./calendar
 import ./cleaning { Cleaned }
-import ./deliveries { Checked, Outcome }
+import ./deliveries { Checked, Outcome, is_judged }
 import ./gaps
 import ./guesses
 import ./ignition
@@ -84,6 +84,16 @@ fn cleaned_of(track: Track, limits: Thresholds) -> Cleaned {
   cleaning.clean(track.readings, limits, ignition.times_off(track.events))
 }
 
+fn by_van(planned: [Line]) -> Map<Text, List<Delivery>> {
+  claim every line in planned {
+    result.get(line.delivery.van) is some(round) and round.has(line.delivery)
+  }
+
+  claim every van, round in result { round.all(delivery => delivery.van == van) }
+
+  planned.map(line => line.delivery).group_by(delivery => delivery.van)
+}
+
 // Each address in `planned` has to be in `known`.
 pub fn analyse(
   take given: Input,
@@ -110,12 +120,54 @@ pub fn analyse(
   // The stops are named from these addresses.
   claim result.places.known == known
 
-  rounds = planned.map(line => line.delivery).group_by(delivery => delivery.van)
-  entries = known.group_by(address => address.name)
+  // Each line of the plan has a result that its own van's records bear out, at its own address.
+  claim result.deliveries.map(it => it.line) == planned
+  claim every it in result.deliveries {
+    (old given).tracks.has(it.line.delivery.van) or it.outcome is :unknown
+  }
+
+  claim every name, track in (old given).tracks {
+    if cleaned_of(track, limits) returns cleaned {
+      if Van.new(name, cleaned, track.events, limits) returns van {
+        every it in result.deliveries {
+          it.line.delivery.van != name
+            or is_judged(
+              it.line.delivery,
+              it.outcome,
+              van.segments,
+              cleaned.kept,
+              addresses.by_name(known),
+            )
+        }
+      }
+    }
+  }
+
+  rounds = by_van(planned)
+  entries = addresses.by_name(known)
   var outcomes = Map<Delivery, Outcome>()
   var discards = take given.discards, vans = List<Van>(), times = List<Time>()
-  for name, track in given.tracks {
+  tracks = take given.tracks
+  for name, track in tracks {
     invariant every van in vans { van.segments.all(segment => segment.keeps_to(limits)) }
+    invariant every it: Delivery { tracks.has(it.van) or outcomes.get(it) is none }
+    invariant every done, records in tracks {
+      if cleaned_of(records, limits) returns cleaned {
+        if Van.new(done, cleaned, records.events, limits) returns van {
+          every line in planned {
+            _rest.has(done)
+              or line.delivery.van != done
+              or is_judged(
+                line.delivery,
+                outcomes.get(line.delivery),
+                van.segments,
+                cleaned.kept,
+                entries,
+              )
+          }
+        }
+      }
+    }
 
     cleaned = clean_track(name, track, limits, edit discards)
     times.append(cleaned.kept.map(reading => reading.time))
