@@ -108,27 +108,8 @@ fn cubes_between(low: Cube, high: Cube) -> List<Cube> {
 
   var cubes = List<Cube>()
   for x in low.0..high.0 + 1 {
-    invariant every cube: Cube {
-      if is_between(cube, low, high) and cube.0 < x { cubes.has(cube) }
-    }
-
     for y in low.1..high.1 + 1 {
-      invariant every cube: Cube {
-        if is_between(cube, low, high) and (cube.0 < x or cube.0 == x and cube.1 < y) {
-          cubes.has(cube)
-        }
-      }
-
-      for z in low.2..high.2 + 1 {
-        invariant every cube: Cube {
-          if is_between(cube, low, high)
-              and (cube.0 < x or cube.0 == x and (cube.1 < y or cube.1 == y and cube.2 < z)) {
-            cubes.has(cube)
-          }
-        }
-
-        cubes.push((x, y, z))
-      }
+      for z in low.2..high.2 + 1 { cubes.push((x, y, z)) }
     }
   }
 
@@ -145,9 +126,12 @@ proof fn near_is_between(point: Point, radius: geo.Radius, centre: Point, side: 
   }
 
   if point.is_within(radius, centre) {
+    // On each axis, the point is no further off than the radius.
     prove (point.x - centre.x).abs() <= radius
-    prove (point.y - centre.y).abs() <= radius
-    prove (point.z - centre.z).abs() <= radius
+      and (point.y - centre.y).abs() <= radius
+      and (point.z - centre.z).abs() <= radius
+
+    // Rounding down to a cube keeps that order.
     keeps_order(centre.x - radius, point.x, centre.x + radius, side)
     keeps_order(centre.y - radius, point.y, centre.y + radius, side)
     keeps_order(centre.z - radius, point.z, centre.z + radius, side)

@@ -179,23 +179,19 @@ pub fn Whereabouts.are_known_throughout(self, window: Span) -> Bool {
   spec var unplaced = 2 * window.start
   nearby = @during(window)
   for at, segment in nearby {
+    // `unplaced` is the window's first half second that the segments so far leave out.
     invariant 2 * known_to <= unplaced <= 2 * known_to + 1
       and 2 * window.start <= unplaced <= 2 * window.end
     invariant every half in 2 * window.start..unplaced { is_placed_at(half, @segments) }
     invariant not is_placed_at(unplaced, nearby[..at])
 
     if segment.trip is none and segment.is_guessed { continue }
-    if segment.span.start > known_to {
-      prove not is_placed_at(unplaced, @segments)
-      return false
-    }
-
+    if segment.span.start > known_to { return false }
     if segment.span.end >= window.end { return true }
 
     known_to = segment.span.end
     spec unplaced = 2 * known_to + 1
   }
 
-  prove not is_placed_at(unplaced, @segments)
   false
 }
