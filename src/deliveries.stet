@@ -58,7 +58,7 @@ pub spec fn Outcome.is_fair(
 
   // A stop there in the window is never overlooked, and an unguessed one is on time.
   counts_stops = every it in segments {
-    if stops_at(it, entries) and it.span.touches(window) {
+    if stops_at(it, entries) and it.span.start <= window.end and window.start <= it.span.end {
       @call() is some(call) and (it.is_guessed or self is :on_time(_) and call.evidence == :stop)
     }
   }
