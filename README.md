@@ -2,7 +2,8 @@
 
 Turns a fleet's noisy positions and ignition events into a logbook for each van: its trips, stops
 and gaps in coverage, with distances and idling time. It also lists the places that the fleet keeps
-returning to, and every reading that it discarded, with the reason.
+returning to, and every reading that it discarded, with the reason. Given a plan, it checks each
+delivery against where the van was.
 
 ## Running it
 
@@ -35,7 +36,8 @@ In all: 3 trips, 6.74 km, driving 0:15:00, stopped 2:17:00 (idling 0:09:00), gap
   example/vans.csv:23  Van 1  2026-12-01 08:15:00  the position is 0, 0, which means that the tracker had no fix
 ```
 
-For a spreadsheet, print one table as CSV, with `--csv logbook`, `--csv places` or `--csv discarded`:
+For a spreadsheet, print one table as CSV, with `--csv logbook`, `--csv places`, `--csv discarded` or
+`--csv deliveries`:
 
     tmp/trips example/vans.csv --zone Europe/Amsterdam --csv logbook
 
@@ -57,6 +59,69 @@ positions and ignition events may be in the same file or in different ones.
 
 The `--addresses` file has the columns `name`, `lat` and `lon`, and perhaps `radius`, in metres, which
 is 100 by default. A stop is named after the nearest address whose radius reaches it.
+
+## Checking deliveries
+
+`--plan` takes a CSV file with the columns `van`, `address`, `from` and `to`. Each line is a delivery
+and its window, both ends included. Times are read as a tracker's are. An address is a name in
+`--addresses`, and means every entry of that name.
+
+    tmp/trips example/vans.csv --addresses example/addresses.csv --zone Europe/Amsterdam \
+      --plan example/plan.csv
+
+The report then begins with a row for each line, and the rest of it is unchanged. A row has the van,
+the address, the window's start, the result and the times of any call:
+
+```text
+== Deliveries: 4 ==
+  Van 1  Bakker Bakery  2026-12-01 08:00:00  on time          08:01:00-08:09:00
+  Van 1  Bakker Bakery  2026-12-01 08:20:00  unknown
+  Van 1  Bakker Bakery  2026-12-01 09:00:00  missed
+  Van 1  Depot          2026-12-01 08:15:00  late by 0:06:00  08:46:00-10:47:00
+  In all: 1 on time, 0 early, 1 late, 0 doubtful, 1 unknown, 0 passed, 1 missed
+```
+
+`--csv deliveries` prints `line,van,address,from,to,result,evidence,start,end,seconds_off`. `evidence`
+is the kind of call, and `seconds_off` is 0 if it's on time. Without a call, the last four are empty.
+
+A line with no van, an address that isn't listed, an unusable time, or `to` before `from` fails the
+run with exit 1, and its number. `--plan` without `--addresses` exits with 2, as does `--csv deliveries`
+without `--plan`. 10,000 deliveries add about 0.2 seconds to a month of ten vans.
+
+### Calls
+
+A van calls at an address in three ways:
+
+- `stop`: a stop whose place is within the address's radius, even if it's named after a nearer one.
+  Midnight doesn't split it.
+- `guessed`: the same, but the stop is guessed.
+- `halt`: an unbroken run of one trip's kept readings within the radius, two of which are at least 30
+  seconds apart and within `--drift` of each other. It lasts from the run's first reading to its last.
+
+The last two are doubtful, since the van may have been elsewhere, or in traffic. The report marks them
+`(guessed)` or `(halt)`, and counts their results only under `doubtful`.
+
+### Results
+
+Each van and address is taken separately. Identical deliveries count as one, and share a result. Rules
+1 and 2 are applied with the sure calls, and then with the doubtful ones for the deliveries that are
+still open. The first result found holds.
+
+1. `on time`, by the first call that touches the window. One call can do for several deliveries.
+2. `early` or `late`, by the time between call and window, up to 12 hours. This takes a call that
+   touches none of the windows, and each serves one delivery at most. The nearest pair goes first, with
+   ties to the earlier line, and then the earlier call.
+3. `unknown`, if some moment of the window is in none of the van's trips or unguessed stops, ends
+   included. So it is for a van with no records, or one whose name is misspelled.
+4. `passed`, if a kept reading in the window is within the radius.
+5. `missed`.
+
+There are limits:
+
+- A call doesn't prove that goods changed hands.
+- A van that parks outside the radius, or stays too briefly for two readings, makes no call. Its
+  delivery can then be shown as passed or missed, though it was made.
+- A sure call up to 12 hours off outranks a halt in the window, so that delivery is early or late.
 
 ## How it decides
 
@@ -214,6 +279,21 @@ Discards and names
   any address reaches it, it gets the name of the nearest that does. Printing that name beside the
   right stop is only tested.
 
+Deliveries
+- Each line of the plan gets one result, from its own van's trips, stops and kept readings, and the
+  entries of its own address. It's `unknown` if the van has no records.
+- A result by a sure call has an unguessed stop behind it, at that address and with the call's times.
+  One by a `guessed` call has a guessed stop. An unguessed stop there that touches the window always
+  makes the delivery on time, by a sure call.
+- An on-time call touches the window. An early or late one is off by just the time given, which is at
+  most 12 hours.
+- A delivery is only `missed` if each moment of its window is in a trip or an unguessed stop, no kept
+  reading in it is within the radius, and no stop at the address touches it. It's only `passed` if
+  the first holds and there is such a reading, and only `unknown` if the first doesn't hold.
+- Finding halts is only tested. So are which call is chosen, that a delivery which could be early or
+  late is shown so, that a call is early or late for just one, reading the plan, and printing the
+  results with their marks.
+
 The proofs take as given the formulas for distance and for a reading's reach, and the multiples of
 `--drift`, which are tested.
 
@@ -233,4 +313,6 @@ gets its own pages, and all of the output. Besides examples, the tests:
   than their own number
 - run the command on drawn files with every kind of flawed row, and on drawn addresses, and check each
   discard and each name that it prints, in the report and in CSV
-- run a month of ten vans through the built program, and days of readings that are 6,600 km off
+- compare the results of drawn plans with those that a slow model reads from the logbook
+- run a month of ten vans through the built program, with and without 10,000 deliveries, and days of
+  readings that are 6,600 km off

@@ -5,8 +5,12 @@ set -eu
 project=$(cd "$(dirname "$0")/.." && pwd)
 here=$(pwd)
 cd "$project"
-"$PROGRAM" example/vans.csv --addresses example/addresses.csv --zone Europe/Amsterdam > "$here/out"
-sed -n '/^```text$/,/^```$/p' README.md | sed '1d;$d' | diff - "$here/out"
+set -- example/vans.csv --addresses example/addresses.csv --zone Europe/Amsterdam
+"$PROGRAM" "$@" > "$here/out"
+
+# With the plan, it shows just the first section.
+"$PROGRAM" "$@" --plan example/plan.csv | sed '/^$/,$d' >> "$here/out"
+sed -n '/^```text$/,/^```$/p' README.md | sed '/^```/d' | diff - "$here/out"
 
 # It fails if it can't write its output.
 if [ -c /dev/full ]; then
