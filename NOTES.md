@@ -1,9 +1,10 @@
 # Notes
 
 ## Open questions
-- **Do identical deliveries count once in the report's heading and totals?** Assumed not. They're one
-  delivery when calls are shared out, but each line has its row and is counted, so the totals add up
-  to the rows.
+- **Should `--count-gaps` count a line that may be only the signal's?** The ticket counts every line
+  over 100 m, but on some gaps that would break rules 2 and 5. Assumed that the rules come first, so
+  a jump and a parked van's wandering aren't counted, as "Counted gaps" says. The price is that an
+  unseen tow, or a drive whose `on` was lost, is left out if the van stays switched off where it ends.
 
 ## Rules that must always hold
 1. Every second of a van's day is in exactly one trip, stop or gap.
@@ -24,6 +25,8 @@
 12. A delivery is never shown as made, unmarked, unless its van has an unguessed stop at that address.
 13. A delivery is never called missed if, at any moment of its window, the van was seen there or the
     logbook can't say where it was.
+14. No gap's distance is counted twice, and a van's days add up to its total, but for rounding.
+15. `--count-gaps` changes no trip, stop, time, visit or delivery's result.
 
 ## Other rules
 The distances are for the default `--drift` of 50 m, and grow with it.
@@ -98,7 +101,17 @@ Gaps
   reading in it or within 10 seconds. Otherwise one of up to 250 m is drift.
 - A sleeping tracker has to wake within 500 m of the van's place, plus what the van could have driven
   with the ignition on, and within 31 days. Otherwise the whole silence is a gap.
-- The straight line across a gap is shown beside it, and left out of the totals.
+- The straight line across a gap is shown beside it if it's 100 m or more, whatever `--drift` is, or
+  if it's counted. It's left out of the totals unless it's counted.
+
+Counted gaps
+- With `--count-gaps`, a line of over 100 m counts whole, on the day that holds the gap's last second.
+  If that day is left out of the logbooks, it counts on the gap's last row.
+- For rule 5, a gap isn't counted if it's there because the signal jumped, as for visits.
+- For rule 2, nor is one that leads to a stop where the signal may only have wandered. That's a stop
+  with the ignition on for under 30 seconds, which the van couldn't have reached in the time that its
+  ignition was on in the gap.
+- Nor is the gap after such stops, if it ends within 500 m of where the van was before them.
 
 Logbooks and places
 - Every van gets every day from the fleet's first record to its last, except that a run of over 31
@@ -123,6 +136,8 @@ Deliveries
   are ignored. A line's number counts the headings and any blank lines.
 - A plan's times are cut to whole seconds before they're compared. A local time that the clocks skipped
   or repeated is unusable. Deliveries are identical if their times are the same moments.
+- Identical deliveries are one when calls are shared out, but each has its row, and is counted in the
+  report's heading and totals.
 - A bad plan fails the run whichever table is printed. One with only headings has 0 deliveries.
 - A trip's readings include those at its two ends. A halt's run may pass from one entry of a name to
   another, and a stop that two entries reach is one call.
