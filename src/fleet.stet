@@ -199,7 +199,7 @@ pub fn analyse(
   logbooks = vans.map(van => Logbook {
     van: van.name,
     has_ignition: van.has_ignition,
-    pages: days.map(day => Page.new(day, van.segments, van.running)),
+    pages: logbook.lay_out(days, van.segments, van.running, Set()),
   })
 
   var stops = List<Stop>()

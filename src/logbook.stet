@@ -18,8 +18,18 @@ pub table Activity.kind(self) -> Str {
   :gap(_)     => "gap"
 }
 
-// `is_guessed` is about where a stop is, or where a trip leads.
-pub data Entry { span: Span, activity: Activity, is_guessed: Bool = false }
+// `is_guessed` is about where a stop is, or where a trip leads. `is_counted` says that the line
+// across a gap counts as distance, on this part of it.
+pub data Entry {
+  span: Span,
+  activity: Activity,
+  is_guessed: Bool = false,
+  is_counted: Bool = false,
+}
+
+pub fn Entry.counted_metres(self) -> Int {
+  if @is_counted and @activity is :gap(some(moved)) { moved } else { 0 }
+}
 
 spec fn entries_at(entries: [Entry], second: Int) -> Int {
   entries.count(entry => entry.span.start <= second < entry.span.end)
@@ -52,8 +62,26 @@ pub type Page { pub readonly day: Day, pub readonly entries: List<Entry> }
     entries_at(@entries, second) == if @day.span.start <= second < @day.span.end { 1 } else { 0 }
   }
 
-// `segments` is the van's whole timeline, and `running` the times when its ignition was on.
-pub fn Page.new(day: Day, segments: [Segment], running: [Span]) -> Page {
+// `segments` is the van's whole timeline, `running` the times when its ignition was on, and
+// `counted` holds the end of each gap whose line counts as distance.
+pub fn lay_out(days: [Day], segments: [Segment], running: [Span], counted: Set<Int>) -> List<Page> {
+  proved require timeline.are_in_order(segments)
+
+  List.filled_by(days.size, at => {
+    next_page = days.get(at + 1)?.span.start else days[at].span.end
+    Page.new(days[at], segments, running, counted, next_page)
+  })
+}
+
+// A gap counts here if it ends by the start of the `next_page`. That's later than the day's end if
+// days are left out, so that a gap whose last second is in one of those isn't lost.
+fn Page.new(
+  day: Day,
+  segments: [Segment],
+  running: [Span],
+  counted: Set<Int>,
+  next_page: Int,
+) -> Page {
   proved require timeline.are_in_order(segments)
   claim result.day == day
 
@@ -105,7 +133,13 @@ pub fn Page.new(day: Day, segments: [Segment], running: [Span]) -> Page {
       Entry { span, activity: activity_of(segment, span, running), is_guessed: segment.is_guessed }
     } else {
       end = min(upcoming?.span.start else rest.end, rest.end)
-      Entry { span: Span { start: filled_to, end }, activity: gap_before(next, segments) }
+      is_counted =
+        upcoming?.span.start is some(resumed) and resumed <= next_page and counted.has(resumed)
+      Entry {
+        span: Span { start: filled_to, end },
+        activity: gap_before(next, segments),
+        is_counted,
+      }
     }
 
     entries.push(entry)
@@ -131,7 +165,8 @@ fn gap_before(next: Int, segments: [Segment]) -> Activity {
 pub data Totals {
   trips: Int = 0,
   metres: Int = 0,
-  driving: Int = 0,  // This and the rest are in seconds.
+  unseen_metres: Int = 0,  // The part of `metres` that's from counted gaps.
+  driving: Int = 0,        // This and the rest are in seconds.
   stopped: Int = 0,
   idling: Int = 0,
   gaps: Int = 0,
@@ -152,7 +187,11 @@ pub fn totals(pages: [Page]) -> Totals {
           sum.stopped += entry.span.seconds()
           sum.idling += idling
         }
-        :gap(_) => sum.gaps += entry.span.seconds()
+        :gap(_) => {
+          sum.metres += entry.counted_metres()
+          sum.unseen_metres += entry.counted_metres()
+          sum.gaps += entry.span.seconds()
+        }
       }
 
       was_driving = entry.activity is :trip(_, _)

@@ -1,9 +1,12 @@
 import time { Date }
 import ./helpers { along_road, span, spot }
 
+fn day_from(start: Int, end: Int) -> Day {
+  Day { date: Date.of(2026, 12, 1) else panic("that's a date"), span: span(start, end) }
+}
+
 fn page(start: Int, end: Int, segments: [Segment], running: [Span] = []) -> Page {
-  date = Date.of(2026, 12, 1) else panic("that's a date")
-  Page.new(Day { date, span: span(start, end) }, segments, running)
+  lay_out([day_from(start, end)], segments, running, Set())[0]
 }
 
 fn stop(start: Int, end: Int, east: Int) -> Segment {
@@ -42,4 +45,35 @@ test "wherever midnight falls, the totals are the same" {
     pages = [page(0, midnight, segments, running), page(midnight, 500, segments, running)]
     expect totals(pages) == whole
   }
+}
+
+// The van moves 2 km in a gap from 300 to 500, which is counted, and 3 km in one that isn't.
+fn unseen_on(days: [Day]) -> List<Int> {
+  segments = [stop(100, 300, 0), stop(500, 600, 2000), stop(700, 800, 5000)]
+  pages = lay_out(days, segments, [], Set.of([500]))
+  expect totals(pages) == Totals {
+    metres: 2000,
+    unseen_metres: 2000,
+    stopped: 400,
+    gaps: days.sum(day => day.span.seconds()) - 400,
+  }
+
+  pages.map(it => totals([it]).unseen_metres)
+}
+
+test "wherever midnight falls, a gap counts whole on the day of its last second" {
+  for midnight in 0..=900 {
+    expect unseen_on([day_from(0, midnight), day_from(midnight, 900)])
+      == if midnight >= 500 { [2000, 0] } else { [0, 2000] }
+  }
+}
+
+test "a day that lies wholly in the gap only counts it if the gap ends with it" {
+  expect unseen_on([day_from(0, 350), day_from(350, 499), day_from(499, 900)]) == [0, 0, 2000]
+  expect unseen_on([day_from(0, 350), day_from(350, 500), day_from(500, 900)]) == [0, 2000, 0]
+}
+
+test "if the day of its last second is left out, a gap counts on its last row" {
+  expect unseen_on([day_from(0, 350), day_from(499, 900)]) == [0, 2000]
+  expect unseen_on([day_from(0, 350), day_from(500, 900)]) == [2000, 0]
 }
