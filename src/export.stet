@@ -58,7 +58,10 @@ fn entry_row(entry: Entry, page: Page, book: Logbook, fleet: Fleet) -> List<Text
         + ["0", if book.has_ignition { "{idling}" } else { "" }, ""]
         + place_cells(at, entry.is_guessed, fleet)
     }
-    :gap(moved) => common + ["0", "", moved.map(metres => "{metres}") else "", "", "", "", ""]
+    :gap(moved) => {
+      unseen = moved.map(metres => "{metres}") else ""
+      common + ["{entry.counted_metres()}", "", unseen, "", "", "", ""]
+    }
   }
 }
 

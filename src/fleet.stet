@@ -35,6 +35,7 @@ type Van {
   has_ignition: Bool,
   segments: List<Segment>,
   unseen_arrivals: Set<Int>,
+  countable_gaps: Set<Int>,
   running: List<Span>,
 }
   claim timeline.are_in_order(@segments)
@@ -50,7 +51,15 @@ fn Van.new(name: Str, cleaned: Cleaned, events: [IgnitionEvent], limits: Thresho
 
   jumps = breaks.union(cleaned.silenced_jumps(off, limits))
   unseen_arrivals = gaps.unseen_arrivals(segments, cleaned.kept, jumps, off, limits)
-  Van { name, has_ignition: events.size > 0, segments, unseen_arrivals, running: engine.running }
+  countable_gaps = gaps.countable(segments, limits)
+  Van {
+    name,
+    has_ignition: events.size > 0,
+    segments,
+    unseen_arrivals,
+    countable_gaps,
+    running: engine.running,
+  }
 }
 
 spec fn is_listed(reading: Reading, van: Str, discards: [Discard]) -> Bool {
@@ -101,6 +110,7 @@ pub fn analyse(
   limits: Thresholds,
   take local: Zone,
   planned: [Line] = [],
+  counts_gaps: Bool = false,
 ) -> Fleet {
   // A line that couldn't be read is still listed, and so is each reading that isn't kept.
   claim every discard in (old given).discards { result.discards.has(discard) }
@@ -199,7 +209,12 @@ pub fn analyse(
   logbooks = vans.map(van => Logbook {
     van: van.name,
     has_ignition: van.has_ignition,
-    pages: logbook.lay_out(days, van.segments, van.running, Set()),
+    pages: logbook.lay_out(
+      days,
+      van.segments,
+      van.running,
+      if counts_gaps { van.countable_gaps } else { Set() },
+    ),
   })
 
   var stops = List<Stop>()

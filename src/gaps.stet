@@ -31,6 +31,19 @@ pub fn unseen_arrivals(
   arrivals
 }
 
+// Returns the end of each gap whose straight line counts as distance, with --count-gaps.
+pub fn countable(segments: [Segment], limits: Thresholds) -> Set<Int> {
+  var ends = Set<Int>()
+  for at in 1..segments.size {
+    (left, reached) = (segments[at - 1], segments[at])
+    if left.span.end < reached.span.start and limits.are_apart(left.to, reached.from) {
+      ends.add(reached.span.start)
+    }
+  }
+
+  ends
+}
+
 fn gap_between(left: Segment, reached: Segment) -> Span {
   Span { start: left.span.end, end: reached.span.start }
 }

@@ -21,6 +21,7 @@ data Options {
   addresses: cli.File?,       // known addresses, as CSV with name, lat, lon and perhaps radius
   plan: cli.File?,            // deliveries to check, as CSV with van, address, from and to
   csv: export.Table?,         // print one table as CSV, in place of the report
+  count_gaps: Bool,           // count the straight line across a gap as distance
   zone: Text = "UTC",         // the time zone of the logbooks, and of times that have no offset
   min_stop: Period = 3m,      // with the engine on, a shorter halt is part of the trip
   max_silence: Period = 10m,  // a longer wait for a reading is a gap
@@ -95,7 +96,7 @@ fn run(options: Options, local: Zone) -> Text {
   known = if options.addresses is some(file) { read_addresses(file) } else { [] }
   planned = if options.plan is some(file) { read_plan(file, known, local) } else { [] }
   given = read_tracks(options.files, local)
-  analysed = fleet.analyse(given, known, options.thresholds(), local, planned)
+  analysed = fleet.analyse(given, known, options.thresholds(), local, planned, options.count_gaps)
   discarded = analysed.discards.size
   if options.csv is some(:logbook | :places | :deliveries) and discarded > 0 {
     io.print_error("trips: discarded {discarded}, which --csv discarded lists")

@@ -69,6 +69,7 @@ fn entry_row(entry: Entry, page: Page, fleet: Fleet) -> List<Text> {
   details: Text = match entry.activity {
     :trip(_, metres) => kilometres(metres)
     :stop(at, idling) => where_is(at, fleet) + remarks(entry.is_guessed, idling)
+    :gap(some(moved)) if entry.is_counted => "resumed {kilometres(moved)} away (counted)"
     :gap(some(moved)) if moved >= 100 => "resumed {kilometres(moved)} away"
     :gap(_) => ""
   }
@@ -97,7 +98,13 @@ fn remarks(is_guessed: Bool, idling: Int) -> Text {
 fn totals_line(pages: [Page], has_ignition: Bool) -> Text {
   totals = logbook.totals(pages)
   idling = if has_ignition { duration(totals.idling) } else { "unknown" }
-  "{totals.trips.with_noun("trip", "trips")}, {kilometres(totals.metres)}, "
+  unseen = if totals.unseen_metres > 0 {
+    " ({kilometres(totals.unseen_metres)} unseen)"
+  } else {
+    ""
+  }
+
+  "{totals.trips.with_noun("trip", "trips")}, {kilometres(totals.metres)}{unseen}, "
     + "driving {duration(totals.driving)}, stopped {duration(totals.stopped)} "
     + "(idling {idling}), gaps {duration(totals.gaps)}"
 }
