@@ -51,7 +51,7 @@ fn Van.new(name: Str, cleaned: Cleaned, events: [IgnitionEvent], limits: Thresho
 
   jumps = breaks.union(cleaned.silenced_jumps(off, limits))
   unseen_arrivals = gaps.unseen_arrivals(segments, cleaned.kept, jumps, off, limits)
-  countable_gaps = gaps.countable(segments, limits)
+  countable_gaps = gaps.countable(segments, cleaned.kept, jumps, off, limits)
   Van {
     name,
     has_ignition: events.size > 0,

@@ -91,8 +91,9 @@ fn round_of_deliveries(tracker: Tracker, seed: Int) -> Journey {
   journey
 }
 
-fn analyse_track(track: Track) -> Fleet {
-  analyse(Input { tracks: Map.of_pairs([("van", track)]) }, [], Thresholds {}, Zone.new_utc())
+fn analyse_track(track: Track, counts_gaps: Bool = false) -> Fleet {
+  given = Input { tracks: Map.of_pairs([("van", track)]) }
+  analyse(given, [], Thresholds {}, Zone.new_utc(), counts_gaps: counts_gaps)
 }
 
 fn any_tracker() -> Tracker {
@@ -1051,20 +1052,25 @@ type Jump { beyond_reach: JumpMetres, flickers: Flickers, has_detour: Bool }
 type JumpMetres = Int where 300 <= it <= 40_000
 type Flickers = Int where 0 <= it <= 4
 
-test "a signal that only jumps makes no visit, unless a jump is taken for a trip" (jump: Jump) {
-  for interval in [5, 60, 200, 360, 600] {
-    far = 50 * interval + jump.beyond_reach
-    var positions = List<Int>()
-    for east in [0, far, 0, far, 0] {
-      if not positions.is_empty() {
-        for _ in 0..jump.flickers { positions += [east, far - east] }
-        if jump.has_detour { positions += List.filled(1200 / interval, -200_000) }
-      }
-
-      positions += List.filled(3600 / interval, east)
+// Returns the track, and how far east its signal goes.
+fn jumping_track(jump: Jump, interval: Int) -> (Track, Int) {
+  far = 50 * interval + jump.beyond_reach
+  var positions = List<Int>()
+  for east in [0, far, 0, far, 0] {
+    if not positions.is_empty() {
+      for _ in 0..jump.flickers { positions += [east, far - east] }
+      if jump.has_detour { positions += List.filled(1200 / interval, -200_000) }
     }
 
-    track = Track { readings: along_road(positions, interval) }
+    positions += List.filled(3600 / interval, east)
+  }
+
+  (Track { readings: along_road(positions, interval) }, far)
+}
+
+test "a signal that only jumps makes no visit, unless a jump is taken for a trip" (jump: Jump) {
+  for interval in [5, 60, 200, 360, 600] {
+    (track, far) = jumping_track(jump, interval)
     expect visits_to([0, far], track).all(visits => visits <= 1 + trips_in(track))
   }
 }
@@ -1078,6 +1084,7 @@ test "nor does one that slides away at 320 km/h, though no one step is a jump" {
   track = Track { readings: along_road(positions, interval: 1) }
   expect kinds_of(track) == "stop gap stop gap stop gap"
   expect visits_to([0, far], track) == [1, 1]
+  expect counted_in(track) == []
 }
 
 // The van stands at the depot, at `east` and at the depot again, with a long silence between each.
@@ -1128,4 +1135,37 @@ test "the drawn tracks have guessed stops, and others" {
   marks = List.filled_by(20, seed => marked_entries(fidgeting_track(seed))).flatten()
   stops = marks.filter(it => it.0.activity is :stop(_, _))
   expect stops.count(it => it.1 == "true") >= 10 and stops.count(it => it.1 == "false") >= 10
+}
+
+// The metres of each gap that --count-gaps counts.
+fn counted_in(track: Track) -> List<Int> {
+  entries = analyse_track(track, counts_gaps: true).logbooks[0].pages.flat_map(page => page.entries)
+  entries.filter(it => it.is_counted).map(it => it.counted_metres())
+}
+
+test "a gap's line has to be over 100 m to count" {
+  expect counted_in(Track { readings: unseen_errand(99) }) == []
+  expect counted_in(Track { readings: unseen_errand(101) }) == [101, 101]
+}
+
+test "a gap counts whether trips or stops lie on either side of it" {
+  (speed_before, speed_after) = (each(0, 10), each(0, 10))
+  var round = Round { interval: 10, has_wander: false }
+  round.pass(300, speed_before)
+  round.go_to(round.east - 10 * speed_before + 5000, :silent)
+  round.pass(300, speed_after)
+  expect counted_in(round.track) == [5000]
+}
+
+test "a signal that only jumps has no gap counted" (jump: Jump) {
+  for interval in [5, 60, 200, 360, 600] {
+    expect counted_in(jumping_track(jump, interval).0) == []
+  }
+}
+
+test "nor is a jump counted in the middle of a drive" {
+  road = List.filled_by(200, at => 100 * at + if at < 100 { 0 } else { 5000 })
+  track = Track { readings: along_road(road) }
+  expect kinds_of(track) == "trip gap trip gap"
+  expect counted_in(track) == []
 }

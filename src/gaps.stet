@@ -32,11 +32,20 @@ pub fn unseen_arrivals(
 }
 
 // Returns the end of each gap whose straight line counts as distance, with --count-gaps.
-pub fn countable(segments: [Segment], limits: Thresholds) -> Set<Int> {
+pub fn countable(
+  segments: [Segment],
+  kept: [Reading],
+  jumps: Set<Int>,
+  off: [Span],
+  limits: Thresholds,
+) -> Set<Int> {
   var ends = Set<Int>()
   for at in 1..segments.size {
     (left, reached) = (segments[at - 1], segments[at])
-    if left.span.end < reached.span.start and limits.are_apart(left.to, reached.from) {
+    if left.span.end < reached.span.start
+        and limits.are_apart(left.to, reached.from)
+        and not is_too_far(left, reached, kept, limits)
+        and not is_only_a_jump(gap_between(left, reached), kept, jumps, off, limits) {
       ends.add(reached.span.start)
     }
   }

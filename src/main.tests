@@ -1340,3 +1340,12 @@ test "the metres of counted gaps are added before they're rounded" with scenario
     expect printed.count("0 trips, 0.31 km (0.31 km unseen), ") == 2
   })
 }
+
+test "a jump of 5 km in a minute is shown beside its gap, and isn't counted" with scenarios {
+  rows = headings + key_turns([0]) + seen(0, still(15, 0) + still(15, 5000))
+  with_tool(() => {
+    printed = run_command("- --count-gaps", input: rows)
+    expect printed.stdout.contains("resumed 5.00 km away\n")
+    expect printed == run_command("-", input: rows)
+  })
+}
