@@ -4,7 +4,8 @@
 - **Should `--count-gaps` count a line that may be only the signal's?** The ticket counts every line
   over 100 m, but on some gaps that would break rules 2 and 5. Assumed that the rules come first, so
   a jump and a parked van's wandering aren't counted, as "Counted gaps" says. The price is that an
-  unseen tow, or a drive whose `on` was lost, is left out if the van stays switched off where it ends.
+  unseen tow, or a drive whose `on` was lost, is left out unless the van is seen at both its ends,
+  either on the road or standing with its ignition on.
 
 ## Rules that must always hold
 1. Every second of a van's day is in exactly one trip, stop or gap.
@@ -108,10 +109,11 @@ Counted gaps
 - With `--count-gaps`, a line of over 100 m counts whole, on the day that holds the gap's last second.
   If that day is left out of the logbooks, it counts on the gap's last row.
 - For rule 5, a gap isn't counted if it's there because the signal jumped, as for visits.
-- For rule 2, nor is one that leads to a stop where the signal may only have wandered. That's a stop
-  with the ignition on for under 30 seconds, which the van couldn't have reached in the time that its
-  ignition was on in the gap.
-- Nor is the gap after such stops, if it ends within 500 m of where the van was before them.
+- For rule 2, nor is a gap that the tracker slept through, if a stop at either end may be astray. It
+  slept if the ignition was off for 30 seconds or more, and on for at most `--max-silence`. A stop may be
+  astray unless the ignition is on for 30 seconds between its first and last reading within 100 m of it.
+- If such gaps led to stops that may be astray, the gap after those isn't counted either, if it ends
+  within 500 m of where the van was before them.
 
 Logbooks and places
 - Every van gets every day from the fleet's first record to its last, except that a run of over 31

@@ -1108,6 +1108,7 @@ test "hops that too few readings show are drives too" {
   events = [off(0), on(300), off(340), on(700), off(740), on(1100), off(1140)]
   expect kinds_of(Track { readings: doors, events }) == "stop gap stop gap stop gap stop gap"
   expect visits_to([0, 200], Track { readings: doors, events }) == [2, 1]
+  expect counted_in(Track { readings: doors, events }) == [200, 224, 224]
 }
 
 test "readings that span three minutes leave a stop unmarked, even if none is near its place" {
@@ -1168,4 +1169,107 @@ test "nor is a jump counted in the middle of a drive" {
   track = Track { readings: along_road(road) }
   expect kinds_of(track) == "trip gap trip gap"
   expect counted_in(track) == []
+}
+
+// A sleeping tracker wakes, and sends a few readings from up to 3 km off.
+type Waking { east: Offset, north: Offset, readings: Strays }
+type Wakings = List<Waking> where it.size <= 5
+
+test "a parked van's signal isn't counted, wherever it is each time that the tracker wakes" (
+  wakings: Wakings,
+  seconds_before_off: Blip,
+  seconds_unseen: u8,
+  drives_off: Bool,
+) {
+  for interval in [10, 60, 1200] {
+    var round = Round { interval: 10, has_wander: true }
+    round.stand(300)
+    round.time += seconds_before_off
+    round.track.events.push(off(round.time))
+    round.interval = interval
+    for waking in wakings {
+      round.time += 1200
+      for _ in 0..waking.readings { round.report(waking.east, waking.north) }
+    }
+
+    round.time += 1200
+    round.track.events.push(on(round.time))
+    (round.time, round.interval) = (round.time + seconds_unseen, 10)
+    (set_off, speed) = (round.time, if drives_off { 10 } else { 0 })
+    round.pass(300, speed)
+    entries = analyse_track(round.track, counts_gaps: true).logbooks[0].pages[0].entries
+    switched_off = span(round.track.events[1].time, round.track.events[2].time)
+
+    // The signal can be wrong on arrival, as in the next test.
+    left_in = entries.first_where(it => switched_off.start < it.span.end)?.activity
+    is_misplaced = left_in is some(:stop(at, _)) and not at.is_within(10_000, spot(0))
+    expect entries.filter(it => it.is_counted).all(gap => {
+      // A gap may take in the first seconds of the drive.
+      is_driven = gap.counted_metres() == speed * (gap.span.end - set_off)
+      is_driven or is_misplaced and gap.span.shared_with(switched_off) is none
+    })
+  }
+}
+
+test "a signal that's wrong on arrival can't be told from a hop, if there was time for one" {
+  (switched_off, counted) = each((300, List<Int>()), (321, [250]))
+  road = List.filled_by(30, at => reading(3950 + 10 * at, 90 + 100 * at))
+  readings = standing(0, 300, 0) + [reading(1521, 0, -250), reading(2731, 0, 301)] + road
+  expect counted_in(Track { readings, events: [on(0), off(switched_off), on(3941)] }) == counted
+}
+
+// The van stands at the depot until it's switched off at 290, and is next seen 3 km away at 1200.
+fn counted_after_parking(later: [Reading], events: [IgnitionEvent]) -> List<Int> {
+  counted_in(Track { readings: standing(0, 300, 0) + later, events: [on(0), off(290)] + events })
+}
+
+test "a move with the ignition off counts once the van stands there for 30 seconds with it on" {
+  there = standing(1200, 1800, 3000)
+  expect counted_after_parking(there, []) == []
+  expect counted_after_parking(there, [on(1761)]) == []
+  expect counted_after_parking(there, [on(1760)]) == [3000]
+}
+
+test "but not if it stands at the depot again, in a stop that's placed where its signal was" {
+  later = standing(1200, 1220, 501) + standing(2400, 2700, 0)
+  expect counted_after_parking(later, [on(2400)]) == []
+}
+
+test "nor if the ignition was still on for 10 seconds after the last reading" {
+  readings = standing(0, 300, 0) + standing(1500, 1520, -500) + standing(2720, 3020, 0)
+  expect counted_in(Track { readings, events: [on(0), off(300), on(2720)] }) == []
+}
+
+test "nor if it was the first of the two stops that the signal misplaced" {
+  astray = [
+    reading(1526, -183, -446),
+    reading(1536, -183, -446),
+    reading(2746, 4, 18),
+    reading(2756, 4, 18),
+  ]
+  road = List.filled_by(30, at => reading(4000 + 10 * at, 50 + 100 * at))
+  track = Track {
+    readings: standing(0, 300, 0) + astray + road,
+    events: [on(0), off(326), on(3966)],
+  }
+
+  expect kinds_of(track) == "stop trip stop gap stop trip gap"
+  expect counted_in(track) == []
+}
+
+test "a move also counts if the tracker was silent for over 10 minutes with the ignition on" {
+  there = standing(1200, 1800, 40_000)
+  expect counted_after_parking(there, [on(400), off(1000)]) == []
+  expect counted_after_parking(there, [on(400), off(1001)]) == [40_000]
+}
+
+test "or if it's next seen on the road, as when its `on` was lost" {
+  road = List.filled_by(30, at => reading(1200 + 10 * at, 3000 + 100 * at))
+  expect counted_after_parking(road, []) == [3000]
+}
+
+test "an unseen drive after such a move counts, unless it ends where the van was before" {
+  (east, counted) = each((499, List<Int>()), (501, [2499]), (9000, [6000]))
+  later = standing(1200, 1800, 3000) + standing(3000, 3300, east)
+  expect counted_after_parking(later, [on(1800)]) == counted
 }

@@ -1,8 +1,9 @@
 // Tells the gaps in which a van was driven from those that a jump of its signal or a tow left.
 
+import ./geo { Point }
 import ./records { Reading }
 import ./spans { Span, readings_during }
-import ./thresholds { Thresholds }
+import ./thresholds { Thresholds, min_halt }
 import ./timeline { Segment }
 
 // Returns the start of each stop that the van was driven to, unseen, from the stop before it.
@@ -31,7 +32,8 @@ pub fn unseen_arrivals(
   arrivals
 }
 
-// Returns the end of each gap whose straight line counts as distance, with --count-gaps.
+// Returns the end of each gap whose straight line counts as distance, with --count-gaps. A line
+// that may be only the signal's doesn't, whether it jumped, or wandered from a parked van.
 pub fn countable(
   segments: [Segment],
   kept: [Reading],
@@ -40,17 +42,40 @@ pub fn countable(
   limits: Thresholds,
 ) -> Set<Int> {
   var ends = Set<Int>()
+  var parked_at: Point? = none  // Where the van was, for as long as its signal may be astray.
   for at in 1..segments.size {
     (left, reached) = (segments[at - 1], segments[at])
-    if left.span.end < reached.span.start
+    gap = gap_between(left, reached)
+    has_slept = gap.seconds_in(off) >= min_halt and gap.seconds_outside(off) <= limits.max_silence
+    if has_slept and may_be_astray(reached, kept, off, limits) {
+      if parked_at is none { parked_at = left.to }
+      continue
+    }
+
+    is_back =
+      parked_at.take() is some(place) and reached.from.is_within(limits.parked_drift(), place)
+    if is_back or has_slept and may_be_astray(left, kept, off, limits) { continue }
+
+    if gap.seconds() > 0
         and limits.are_apart(left.to, reached.from)
         and not is_too_far(left, reached, kept, limits)
-        and not is_only_a_jump(gap_between(left, reached), kept, jumps, off, limits) {
+        and not is_only_a_jump(gap, kept, jumps, off, limits) {
       ends.add(reached.span.start)
     }
   }
 
   ends
+}
+
+// Whether it's a stop at which the van isn't seen standing with its ignition on. Idling in it isn't
+// enough, since a stop that's placed by a wandering signal can take in the van's own.
+fn may_be_astray(segment: Segment, kept: [Reading], off: [Span], limits: Thresholds) -> Bool {
+  if segment.trip is not none { return false }
+
+  there = readings_during(kept, segment.span.start, segment.span.end)
+    .filter(it => not limits.are_apart(it.point, segment.from))
+  last = there.last() else return true
+  Span { start: there[0].time, end: last.time }.seconds_outside(off) < min_halt
 }
 
 fn gap_between(left: Segment, reached: Segment) -> Span {

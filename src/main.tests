@@ -1349,3 +1349,16 @@ test "a jump of 5 km in a minute is shown beside its gap, and isn't counted" wit
     expect printed == run_command("-", input: rows)
   })
 }
+
+test "a parked van's signal that wakes 700 m off, and comes back, adds no distance" with scenarios {
+  rows = headings
+    + key_turns([0, 240, 9000])
+    + seen(0, still(8, 0))
+    + seen(1800, [700, 700, 700, 0, 0], interval: 1200)
+    + seen(9000, still(5, 0))
+  with_tool(() => {
+    printed = run_command("- --count-gaps", input: rows)
+    expect printed.stdout.count("resumed 0.70 km away\n") == 2
+    expect printed == run_command("-", input: rows)
+  })
+}
