@@ -1273,3 +1273,95 @@ test "an unseen drive after such a move counts, unless it ends where the van was
   later = standing(1200, 1800, 3000) + standing(3000, 3300, east)
   expect counted_after_parking(later, [on(1800)]) == counted
 }
+
+test "each unseen drive is counted, even if the tracker sends bad fixes meanwhile" (moves: Moves) {
+  for interval in [2, 10, 60] {
+    var round = Round { interval, has_wander: false }, place = 0, unseen = List<Int>()
+    round.pass(900)
+    for move in moves {
+      place = (place + if move.skips_one { 2 } else { 1 }) % 3
+      if move.passage is not :seen { unseen.push((1800 * place - round.east).abs()) }
+      round.go_to(1800 * place, move.passage)
+      round.pass(900)
+    }
+
+    // Slow first fixes can misplace the gap's end by their 600 m.
+    slack = if moves.any(it => it.passage is :slow_fix(_)) { 600 } else { 0 }
+    counted = counted_in(round.track)
+    expect counted.size == unseen.size
+    for at, metres in unseen { expect (counted[at] - metres).abs() <= slack }
+  }
+}
+
+// The tracker is silent for some minutes or days before each run of readings.
+type Silence = minutes(u8) | days(SilentDays) | until_midnight(SilentDays)
+type SilentDays = Int where 0 <= it <= 40
+type Sightings = List<(Silence, Run)> where it.size <= 8
+
+fn patchy_track(sightings: [(Silence, Run)]) -> Track {
+  var track = Track {}, time = 80_000
+  for (silence, run) in sightings {
+    time += match silence {
+      :minutes(minutes) => 60 * Int(minutes)
+      :days(days) => 86_400 * days
+      :until_midnight(days) => 86_400 * (days + 1) - time % 86_400
+    }
+
+    seen = track_of([run], start: time)
+    track.readings += seen.readings
+    track.events += seen.events
+    time += run.interval * run.readings
+  }
+
+  track
+}
+
+test "whatever is reported, a gap counts at most once, on its last row, and the days add up" (
+  sightings: Sightings,
+) {
+  pages = analyse_track(patchy_track(sightings), counts_gaps: true).logbooks[0].pages
+  entries = pages.flat_map(page => page.entries)
+  for rows in entries.chunks_by(it => it.activity.kind()) {
+    expect rows[..rows.size - 1].all(it => not it.is_counted)
+
+    (first, last) = (rows[0], rows[rows.size - 1])
+    if last.is_counted {
+      expect last.activity is :gap(some(metres))
+        and 100 <= metres <= 50 * (last.span.end - first.span.start) + 151
+    }
+  }
+
+  (whole, days) = (logbook.totals(pages), pages.map(page => logbook.totals([page])))
+  expect whole.metres == days.sum(day => day.metres)
+  expect whole.unseen_metres == days.sum(day => day.unseen_metres)
+}
+
+test "whatever is reported, --count-gaps changes nothing but the gaps that it counts" (
+  sightings: Sightings,
+) {
+  given = Input { tracks: Map.of_pairs([("van", patchy_track(sightings))]) }
+  known = [Address { name: "Depot", point: spot(0), radius: 30_000 }]
+  planned = List.filled_by(4, at => Line {
+    number: at + 2,
+    delivery: Delivery {
+      van: "van",
+      address: "Depot",
+      window: span(80_000 + 3000 * at, 81_000 + 3000 * at),
+    },
+  })
+
+  limits = Thresholds { min_visits: 1 }
+  plain = analyse(given, known, limits, Zone.new_utc(), planned)
+  counting = analyse(given, known, limits, Zone.new_utc(), planned, counts_gaps: true)
+  for wanted in [export.Table.places, :discarded, :deliveries] {
+    expect export.write(wanted, counting, ["a.csv"]) == export.write(wanted, plain, ["a.csv"])
+  }
+
+  (before, after) = (plain.logbooks[0].pages, counting.logbooks[0].pages)
+  expect after.flat_map(page => page.entries).map(it => logbook.Entry { ..it, is_counted: false })
+    == before.flat_map(page => page.entries)
+
+  sum = logbook.totals(after)
+  expect Totals { ..sum, metres: sum.metres - sum.unseen_metres, unseen_metres: 0 }
+    == logbook.totals(before)
+}

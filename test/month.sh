@@ -49,3 +49,12 @@ start=$(date +%s)
 timeout 30 "$PROGRAM" month.csv --addresses addresses.csv --plan plan.csv --csv deliveries > checked
 echo "with 10,000 deliveries, they took $(( $(date +%s) - start )) s"
 sed 1d checked | cut -d, -f6 | cmp - results
+
+# The vans lose coverage for 15 minutes on their way out, and 6 km of each day is then unseen.
+grep -vE 'T08:(0[0-9]|1[0-4]):[0-5]0Z.*,$' month.csv | grep -v 'T08:10:00Z' |
+  sed 's/\(T08:15:00Z.*,\)$/\1off/' > patchy.csv
+start=$(date +%s)
+"$PROGRAM" patchy.csv --count-gaps > report
+echo "with 310 gaps to count, they took $(( $(date +%s) - start )) s"
+[ "$(grep -c 'resumed 6.00 km away (counted)$' report)" = 310 ]
+[ "$(grep -c '^In all: 31 trips, 37[12]\... km (186.0. km unseen)' report)" = 10 ]
