@@ -110,8 +110,8 @@ Counted gaps
   If that day is left out of the logbooks, it counts on the gap's last row.
 - For rule 5, a gap isn't counted if it's there because the signal jumped, as for visits.
 - For rule 2, nor is a gap that the tracker slept through, if a stop at either end may be astray. It
-  slept if the ignition was off for 30 seconds or more, and on for at most `--max-silence`. A stop may be
-  astray unless the ignition is on for 30 seconds between its first and last reading within 100 m of it.
+  slept if the ignition was off for 30 seconds or throughout, and on for at most `--max-silence`. A stop
+  may be astray unless the ignition is on for 30 seconds between its first and last reading within 100 m.
 - If such gaps led to stops that may be astray, the gap after those isn't counted either, if it ends
   within 500 m of where the van was before them.
 

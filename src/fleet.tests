@@ -1365,3 +1365,26 @@ test "whatever is reported, --count-gaps changes nothing but the gaps that it co
   expect Totals { ..sum, metres: sum.metres - sum.unseen_metres, unseen_metres: 0 }
     == logbook.totals(before)
 }
+
+test "nor is a parked van's signal counted if the tracker is awake, unless it's taken for a tow" (
+  wakings: Wakings,
+  pause: Rate,
+) {
+  for interval in [5, 20, 60] {
+    var round = Round { interval, has_wander: true }
+    round.stand(300)
+    round.track.events.push(off(round.time))
+    round.stand(180)
+    for waking in wakings {
+      round.time += pause
+      for _ in 0..waking.readings * waking.readings * 5 {
+        round.report(waking.east / 3, waking.north / 3)
+      }
+    }
+
+    round.stand(180)
+    round.track.events.push(on(round.time))
+    round.stand(300)
+    expect counted_in(round.track) == [] or trips_in(round.track) > 0
+  }
+}

@@ -46,7 +46,13 @@ pub fn countable(
   for at in 1..segments.size {
     (left, reached) = (segments[at - 1], segments[at])
     gap = gap_between(left, reached)
-    has_slept = gap.seconds_in(off) >= min_halt and gap.seconds_outside(off) <= limits.max_silence
+    if gap.seconds() == 0 {
+      parked_at = none
+      continue
+    }
+
+    has_slept = gap.seconds_in(off) >= min(min_halt, gap.seconds())
+      and gap.seconds_outside(off) <= limits.max_silence
     if has_slept and may_be_astray(reached, kept, off, limits) {
       if parked_at is none { parked_at = left.to }
       continue
@@ -56,8 +62,8 @@ pub fn countable(
       parked_at.take() is some(place) and reached.from.is_within(limits.parked_drift(), place)
     if is_back or has_slept and may_be_astray(left, kept, off, limits) { continue }
 
-    if gap.seconds() > 0
-        and limits.are_apart(left.to, reached.from)
+    if limits.are_apart(left.to, reached.from)
+        and left.to.distance(reached.from) <= limits.longest_trip(gap.seconds())
         and not is_too_far(left, reached, kept, limits)
         and not is_only_a_jump(gap, kept, jumps, off, limits) {
       ends.add(reached.span.start)
