@@ -9,6 +9,12 @@ import ./thresholds { max_silent_days }
 // Where the clocks change, a day isn't 24 hours long.
 pub data Day { date: Date, span: Span }
 
+pub spec fn are_in_order(days: [Day]) -> Bool {
+  every later in 0..days.size {
+    every earlier in 0..later { days[earlier].span.end <= days[later].span.start }
+  }
+}
+
 // Returns each day from the first of these times to the last. A long run of days without any is
 // left out, so that a tracker whose clock fell back to 1970 doesn't add decades of empty pages.
 pub fn days_covering(take times: List<Time>, local: Zone) -> List<Day> {

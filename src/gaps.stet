@@ -1,7 +1,7 @@
 // Tells the gaps in which a van was driven from those that a jump of its signal or a tow left.
 
 import ./geo { Point }
-import ./records { Reading }
+import ./records { Reading, are_in_time_order }
 import ./spans { Span, readings_during }
 import ./thresholds { Thresholds, min_halt }
 import ./timeline { Segment }
@@ -32,6 +32,21 @@ pub fn unseen_arrivals(
   arrivals
 }
 
+// There's a gap between the two, whose line is over twice the drift and could be driven in its
+// time.
+spec fn could_be_driven(left: Segment, reached: Segment, limits: Thresholds) -> Bool {
+  left.span.end < reached.span.start
+    and limits.are_apart(left.to, reached.from)
+    and 3600 * (left.to.distance(reached.from) - 300 * limits.drift_metres)
+      <= 100_000 * limits.max_speed * (reached.span.start - left.span.end)
+}
+
+// The van is switched off from the start of the gap to the end of the stop after it.
+spec fn stays_off(left: Segment, reached: Segment, off: [Span]) -> Bool {
+  reached.trip is none
+    and off.any(spell => spell.start <= left.span.end and reached.span.end <= spell.end)
+}
+
 // Returns the end of each gap whose straight line counts as distance, with --count-gaps. A line
 // that may be only the signal's doesn't, whether it jumped, or wandered from a parked van.
 pub fn countable(
@@ -41,6 +56,20 @@ pub fn countable(
   off: [Span],
   limits: Thresholds,
 ) -> Set<Int> {
+  proved require timeline.are_in_order(segments), are_in_time_order(kept), spans.are_in_order(off)
+
+  // No van is given a distance that it couldn't have driven, or a switched-off van's wandering.
+  claim every at in 1..segments.size {
+    if result.has(segments[at].span.start) {
+      could_be_driven(segments[at - 1], segments[at], limits)
+        and not stays_off(segments[at - 1], segments[at], off)
+    }
+  }
+
+  claim every end in result {
+    any at in 1..segments.size { segments[at].span.start == end }
+  }
+
   var ends = Set<Int>()
   var parked_at: Point? = none  // Where the van was, for as long as its signal may be astray.
   for at in 1..segments.size {

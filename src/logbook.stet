@@ -56,6 +56,20 @@ pub spec fn Entry.is_drivable(self, day: Span, limits: Thresholds) -> Bool {
   }
 }
 
+// The entry is the part of the gap before the segment `at` that falls in the day, and has its line.
+spec fn Entry.shows_gap(self, segments: [Segment], at: Int, day: Span) -> Bool {
+  1 <= at < segments.size
+    and @span.start == max(segments[at - 1].span.end, day.start)
+    and @span.end == min(segments[at].span.start, day.end)
+    and @span.start < @span.end
+    and @activity is :gap(some(metres))
+    and metres == geo.to_metres(segments[at - 1].to.distance(segments[at].from))
+}
+
+spec fn are_divided(a: Entry, b: Entry, segments: [Segment]) -> Bool {
+  segments.any(it => a.span.end <= it.span.start and it.span.end <= b.span.start)
+}
+
 pub type Page { pub readonly day: Day, pub readonly entries: List<Entry> }
   // Each second of the day is in exactly one entry, and no other second is in any.
   claim every second: Int {
@@ -66,6 +80,29 @@ pub type Page { pub readonly day: Day, pub readonly entries: List<Entry> }
 // `counted` holds the end of each gap whose line counts as distance.
 pub fn lay_out(days: [Day], segments: [Segment], running: [Span], counted: Set<Int>) -> List<Page> {
   proved require timeline.are_in_order(segments)
+
+  // No gap is counted twice: a trip or a stop lies between any two counted rows.
+  claim every page in result {
+    every a in page.entries {
+      every b in page.entries {
+        if a.is_counted and b.is_counted and a.span.start < b.span.start {
+          are_divided(a, b, segments)
+        }
+      }
+    }
+  }
+
+  claim if calendar.are_in_order(days) {
+    every later in 0..result.size {
+      every earlier in 0..later {
+        every a in result[earlier].entries {
+          every b in result[later].entries {
+            if a.is_counted and b.is_counted { are_divided(a, b, segments) }
+          }
+        }
+      }
+    }
+  }
 
   List.filled_by(days.size, at => {
     next_page = days.get(at + 1)?.span.start else days[at].span.end
@@ -103,6 +140,25 @@ fn Page.new(
     }
   }
 
+  // A counted row has the whole line of a gap that counts, and that ends by the next page.
+  claim every entry in result.entries {
+    not entry.is_counted or any at in 1..segments.size {
+      entry.shows_gap(segments, at, day.span)
+        and counted.has(segments[at].span.start)
+        and segments[at].span.start <= next_page
+    }
+  }
+
+  // And each such gap is counted, if any of it is in the day.
+  claim every at in 1..segments.size {
+    if counted.has(segments[at].span.start)
+        and segments[at].span.start <= next_page
+        and max(segments[at - 1].span.end, day.span.start)
+          < min(segments[at].span.start, day.span.end) {
+      result.entries.any(entry => entry.is_counted and entry.shows_gap(segments, at, day.span))
+    }
+  }
+
   var entries = List<Entry>(), filled_to = day.span.start
   var next = segments.partition_point(segment => segment.span.end <= day.span.start)
   while filled_to < day.span.end {
@@ -125,6 +181,28 @@ fn Page.new(
         and (filled_to == day.span.start or filled_to <= segments[at].span.start)
     }
 
+    // What's filled ends where the last segment did, or with the day, and each gap so far is right.
+    invariant next == 0
+      or filled_to == day.span.end
+      or filled_to == max(segments[next - 1].span.end, day.span.start)
+      or next < segments.size and filled_to == segments[next].span.start
+    invariant every entry in entries {
+      not entry.is_counted or any at in 1..segments.size {
+        entry.shows_gap(segments, at, day.span)
+          and counted.has(segments[at].span.start)
+          and segments[at].span.start <= next_page
+      }
+    }
+
+    invariant every at in 1..segments.size {
+      if counted.has(segments[at].span.start)
+          and segments[at].span.start <= next_page
+          and max(segments[at - 1].span.end, day.span.start)
+            < min(segments[at].span.start, filled_to) {
+        entries.any(entry => entry.is_counted and entry.shows_gap(segments, at, day.span))
+      }
+    }
+
     rest = Span { start: filled_to, end: day.span.end }
     upcoming = segments.get(next)
     entry = if upcoming is some(segment) and segment.span.start <= filled_to {
@@ -133,8 +211,10 @@ fn Page.new(
       Entry { span, activity: activity_of(segment, span, running), is_guessed: segment.is_guessed }
     } else {
       end = min(upcoming?.span.start else rest.end, rest.end)
-      is_counted =
-        upcoming?.span.start is some(resumed) and resumed <= next_page and counted.has(resumed)
+      is_counted = next > 0
+        and upcoming?.span.start is some(resumed)
+        and resumed <= next_page
+        and counted.has(resumed)
       Entry {
         span: Span { start: filled_to, end },
         activity: gap_before(next, segments),
@@ -172,8 +252,21 @@ pub data Totals {
   gaps: Int = 0,
 }
 
+spec fn seen_in(entry: Entry) -> Int {
+  if entry.activity is :trip(_, metres) { metres } else { 0 }
+}
+
+spec fn unseen_in(entry: Entry) -> Int {
+  if entry.activity is :gap(some(metres)) and entry.is_counted { metres } else { 0 }
+}
+
 // A trip that runs past midnight is counted once, though it has an entry on each page.
 pub fn totals(pages: [Page]) -> Totals {
+  // The distance is that of the trips and the counted gaps, so the days add up to the whole.
+  claim result.unseen_metres == pages.sum(page => page.entries.sum(it => unseen_in(it)))
+  claim result.metres
+    == result.unseen_metres + pages.sum(page => page.entries.sum(it => seen_in(it)))
+
   var sum = Totals {}, was_driving = false
   for page in pages {
     for entry in page.entries {
