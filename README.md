@@ -60,6 +60,38 @@ positions and ignition events may be in the same file or in different ones.
 The `--addresses` file has the columns `name`, `lat` and `lon`, and perhaps `radius`, in metres, which
 is 100 by default. A stop is named after the nearest address whose radius reaches it.
 
+## Counting gaps
+
+A van that drives through a spot with no coverage leaves a gap, such as `resumed 9.00 km away`, which
+isn't in the totals. With `--count-gaps`, that straight line counts as distance if it's over 100 m, which
+is twice `--drift`, whether trips or stops lie on either side. The time before a van's first trip or
+stop, and after its last, has no such line.
+
+The distance counts whole, on the day that holds the gap's last second:
+
+- That day's row reads `resumed 9.00 km away (counted)`.
+- `Day:` and `In all:` include it, and say how much came from gaps, if any did:
+  `2 trips, 14.40 km (9.00 km unseen), driving 0:09:00`.
+- In `--csv logbook`, that row's `metres` has it. The gap's rows on other days keep 0, and
+  `unseen_metres` still has the line on each of them, so add up `metres` alone.
+
+A counted gap is still a gap. It adds no trip and no driving time, and changes no stop, visit or
+delivery's result.
+
+Two kinds of gap aren't counted, since it may be only the signal that moved. NOTES.md has the details.
+
+- One that's there because the signal jumped.
+- One that a switched-off van's tracker slept through, unless the van is seen at both its ends, either
+  on the road or standing for 30 seconds with its ignition on. Nor does the way back from such a spot
+  count, if it ends within 500 m of where the van was left.
+
+There are limits:
+
+- Roads aren't straight, and a van may come back within a gap, so the distance can still be short.
+  It's also short by any tow, or drive whose `on` was lost, that's left out as above.
+- A signal that moves in a silence with the ignition on or unknown can't be told from a drive, and is
+  counted. Nor can one that's already wrong on arrival, or that's shown as a tow.
+
 ## Checking deliveries
 
 `--plan` takes a CSV file with the columns `van`, `address`, `from` and `to`. Each line is a delivery
@@ -206,7 +238,8 @@ the road, and readings that span `--min-stop` may be those of a wait in traffic.
 
 A van's stops at one place are one visit, unless it was driven in between. A trip shows that. So does a
 gap between two stops that are over 100 m apart, which is twice `--drift`, unless the gap is there
-because the signal jumped, or the ignition was off throughout it. It stays a gap, and adds no distance.
+because the signal jumped, or the ignition was off throughout it. It stays a gap, and adds no distance
+without `--count-gaps`.
 
 A signal that moves while its tracker is silent can't be told from a drive, and makes a visit too. So
 does a jump that's shown as a trip. That can be one of up to 250 m, or one that takes under three
@@ -247,8 +280,8 @@ Jumps and strays
   A trip's part that fills a whole day isn't covered.
 - No trip rests on one reading. Whichever one is left out, two of the kept readings from the trip and
   the stops at its ends are over 100 m apart. So if all of a van's kept readings but one are within
-  100 m of each other, it has no trip and no distance. That a stray doesn't cut a real trip in two is
-  only tested.
+  100 m of each other, it has no trip, and so no distance without `--count-gaps`. That a stray doesn't
+  cut a real trip in two is only tested.
 
 Parked vans
 - A van's place is where it stood just before or after, or where its first three readings put it,
@@ -263,6 +296,17 @@ Parked vans
 - These proofs stop short in the same ways. Finding the standing, the readings of a parking and when
   it ends is only tested, and so is that the stop is put at the place. They take the same readings to
   be discarded, wherever the signal goes.
+
+Counted gaps
+- No gap is counted twice: a trip or a stop lies between any two counted rows. That the days are in
+  order is taken as given here, and is only tested.
+- A counted row has its gap's whole line. Given which gaps count, each is counted on the page of its
+  last row. Finding where the next page starts is only tested.
+- A total's metres are exactly those of its trips and counted gaps, so a van's days add up to its total.
+- A gap only counts if its line is over 100 m, and at most 150 m longer than the top speed allows in its
+  time. It never counts if the van is switched off from its start to the end of a stop that follows it.
+- That the other jumps and wandering are left out, and that a real drive's gap does count, is only
+  tested. So are the printed totals, and that the option changes nothing else.
 
 Guesses
 - Given the kept readings and when the ignition was off, a stop is marked exactly if it's guessed,
@@ -314,5 +358,7 @@ gets its own pages, and all of the output. Besides examples, the tests:
 - run the command on drawn files with every kind of flawed row, and on drawn addresses, and check each
   discard and each name that it prints, in the report and in CSV
 - compare the results of drawn plans with those that a slow model reads from the logbook
-- run a month of ten vans through the built program, with and without 10,000 deliveries, and days of
-  readings that are 6,600 km off
+- check the counted gaps on drawn days with unseen drives, jumps and a parked van's wandering, and
+  compare drawn tracks with and without `--count-gaps`
+- run a month of ten vans through the built program, with and without 10,000 deliveries or counted
+  gaps, and days of readings that are 6,600 km off
