@@ -263,6 +263,9 @@ beside them can look like a burst, and be discarded.
 
 These hold for every input. The distances and speeds are those at the default settings.
 
+None of them says that a stop's place and times are where and when the van really stood. That's only
+tested. REVIEWS.md has two cases in which an unmarked stop is wrong, and gives a delivery a wrong result.
+
 The day
 - A van's trips and stops are in order and don't overlap. A day's page shows each of those that fall
   in it, cut only at midnight, and no other. Each second of the day is in exactly one trip, stop or
@@ -280,33 +283,34 @@ Jumps and strays
   A trip's part that fills a whole day isn't covered.
 - No trip rests on one reading. Whichever one is left out, two of the kept readings from the trip and
   the stops at its ends are over 100 m apart. So if all of a van's kept readings but one are within
-  100 m of each other, it has no trip, and so no distance without `--count-gaps`. That a stray doesn't
-  cut a real trip in two is only tested.
+  100 m of each other, it has no trip. That a stray doesn't cut a real trip in two, or add to a trip's
+  distance or a counted gap's, is only tested.
 
 Parked vans
-- A van's place is where it stood just before or after, or where its first three readings put it,
-  and never where a later one does. Two of three readings at the same point outvote the third.
+- A parked van's place is where it stood just before or after it was parked, or where the first three
+  readings after switching off put it. If two of the three are at one point, they outvote the third.
 - If the tracker reports within `--max-silence` of switching off, the place is within 100 m of where
-  those readings put it, unless the van stood there within 10 seconds of the turn of the key, or on
-  both sides of the stop. So it's no other wait in traffic.
-- With such a tracker, moving the readings after the third anywhere within 500 m of the place doesn't
-  change it, as long as they were all within 500 m of any standing after the stop.
+  those three put it. It's only elsewhere if the van stood there within 10 seconds of the turn of the
+  key, or on both sides of the stop.
+- With such a tracker, the later readings can wander anywhere within 500 m of the place, and it stays
+  the same. This leaves out a van that may have been towed: one with a reading over 500 m from where it
+  stands afterwards.
 - Given when and where a van is parked, moving its later readings anywhere within 500 m of that place
   changes none of its trips and stops: no distance, position or time.
-- These proofs stop short in the same ways. Finding the standing, the readings of a parking and when
-  it ends is only tested, and so is that the stop is put at the place. They take the same readings to
-  be discarded, wherever the signal goes.
+- For all four, it's only tested how the program finds where a van stood and when it was parked, and
+  that it puts the stop at the place. The last two assume that the wandering doesn't change which
+  readings are discarded, or where the signal is found to have jumped.
 
 Counted gaps
 - No gap is counted twice: a trip or a stop lies between any two counted rows. That the days are in
   order is taken as given here, and is only tested.
-- A counted row has its gap's whole line. Given which gaps count, each is counted on the page of its
-  last row. Finding where the next page starts is only tested.
+- A counted row has its gap's whole line. That it's on the right day is only tested.
 - A total's metres are exactly those of its trips and counted gaps, so a van's days add up to its total.
 - A gap only counts if its line is over 100 m, and at most 150 m longer than the top speed allows in its
   time. It never counts if the van is switched off from its start to the end of a stop that follows it.
 - That the other jumps and wandering are left out, and that a real drive's gap does count, is only
-  tested. So are the printed totals, and that the option changes nothing else.
+  tested. So are working out when the ignition was off, passing the chosen gaps to the logbook, the
+  printed totals, and that the option changes nothing else.
 
 Guesses
 - Given the kept readings and when the ignition was off, a stop is marked exactly if it's guessed,
@@ -317,8 +321,9 @@ Guesses
 
 Discards and names
 - A position in a row of the right width becomes a reading or a discard, and each reading is kept or
-  is in the list of discards. Cleaning invents none. Splitting a file into rows, listing the lines that
-  can't be split, and printing the list are only tested. So is that the discards are the bad readings.
+  is in the list of discards. Cleaning invents none. Splitting a file into rows, reading a row's van,
+  time and position, listing the lines that can't be split, and printing the list are only tested. So is
+  that the discards are the bad readings.
 - A point is only given an address's name if it's within the radius of an address of that name. If
   any address reaches it, it gets the name of the nearest that does. Printing that name beside the
   right stop is only tested.
@@ -332,8 +337,10 @@ Deliveries
 - An on-time call touches the window. An early or late one is off by just the time given, which is at
   most 12 hours.
 - A delivery is only `missed` if each moment of its window is in a trip or an unguessed stop, no kept
-  reading in it is within the radius, and no stop at the address touches it. It's only `passed` if
-  the first holds and there is such a reading, and only `unknown` if the first doesn't hold.
+  reading in it is within the radius, and no stop at the address touches it. The tracker may have been
+  silent for some or all of that time.
+- It's only `passed` if trips and unguessed stops cover its window, and a kept reading in it is within
+  the radius. It's only `unknown` if they don't cover it.
 - Finding halts is only tested. So are which call is chosen, that a delivery which could be early or
   late is shown so, that a call is early or late for just one, reading the plan, and printing the
   results with their marks.
