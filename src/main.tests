@@ -1362,3 +1362,85 @@ test "a parked van's signal that wakes 700 m off, and comes back, adds no distan
     expect printed == run_command("-", input: rows)
   })
 }
+
+// Rows from `first` seconds after 08:00, in millionths of a degree north and east of the depot.
+fn fixes(first: Int, norths: [Int], interval: Int = 60, east: Int = 0) -> Text {
+  List
+    .filled_by(norths.size, at => {
+      (latitude, longitude) = (52.0 + F64(norths[at]) / 1e6, 5.0 + F64(east) / 1e6)
+      "Van 1,{after_eight(first + interval * at)},{latitude.to_fixed(6)},{longitude.to_fixed(6)},\n"
+    })
+    .join("")
+}
+
+// The report begins with `results`, which are the rows and the totals of its deliveries.
+fn expect_report(rows: Str, known: Str, deliveries: [Str], results: Str, day: Str) {
+  checked = results.lines().map(line => "  {line}\n").join("")
+  with_plan(rows, known, plan_of(deliveries), () => {
+    expect run_command(check_plan)
+      == CommandResult { stdout: "== Deliveries: {deliveries.size} ==\n{checked}\n{day}" }
+  })
+}
+
+const countryside = "name,lat,lon\nDepot,52,5\nBakery,52.006,5\nFarm,52.045,5\nShop,52.081,5\n"
+
+fn out_of_the_depot() -> List<Int> { still(5, 0) + [6000, 12_000, 18_000, 24_000] }
+
+test "an hour switched off out of coverage isn't part of the next stop" with scenarios {
+  rows = key_turns([0, 780, 4380, 4620])
+    + fixes(0, out_of_the_depot())
+    + fixes(4620, still(3, 81_000), interval: 300)
+  results = """
+    Van 1  Farm  2026-12-01 08:00:00  unknown
+    Van 1  Shop  2026-12-01 08:00:00  late by 0:32:00  09:17:00-09:27:00
+    In all: 0 on time, 0 early, 1 late, 0 doubtful, 1 unknown, 0 passed, 0 missed
+    """
+  entries = """
+    08:00:00-08:04:00  stop   0:04:00  Depot (idling 0:04:00)
+    08:04:00-08:13:00  trip   0:09:00  9.01 km
+    08:13:00-09:13:00  stop   1:00:00  Shop (guessed)
+    09:13:00-09:17:00  gap    0:04:00
+    09:17:00-09:27:00  stop   0:10:00  Shop
+    09:27:00-24:00:00  gap   14:33:00
+    """
+  totals = "1 trip, 9.01 km, driving 0:09:00, stopped 1:14:00 (idling 0:04:00), gaps 22:37:00"
+  deliveries = ["Farm 08:00 08:45", "Shop 08:00 08:45"]
+  expect_report(rows, countryside, deliveries, results, one_day(entries, totals))
+}
+
+// The van is switched off again 45 seconds after a stop, and sends nothing for 20 minutes.
+fn unseen_after_stop(later: [Int]) -> Text {
+  headings
+    + key_turns([0, 540, 1140, 1185, 2385])
+    + fixes(0, out_of_the_depot() + [30_000])
+    + fixes(1140, [30_000])
+    + fixes(2440, later + [39_000, 45_000, 51_000] + still(5, 57_000))
+}
+
+test "nor is a spell with no readings part of the stop before it" with scenarios {
+  entries = """
+    08:00:00-08:04:00  stop   0:04:00  52.00000, 5.00000 (idling 0:04:00)
+    08:04:00-08:09:00  trip   0:05:00  3.34 km
+    08:09:00-08:19:00  stop   0:10:00  52.03000, 5.00000
+    08:19:00-08:19:45  gap    0:00:45
+    08:19:45-08:39:45  stop   0:20:00  52.03000, 5.00000 (guessed)
+    08:39:45-08:43:40  trip   0:03:55  3.00 km
+    08:43:40-08:47:40  stop   0:04:00  52.05700, 5.00000 (idling 0:04:00)
+    08:47:40-24:00:00  gap   15:12:20
+    """
+  totals = "2 trips, 6.34 km, driving 0:08:55, stopped 0:38:00 (idling 0:08:00), gaps 23:13:05"
+  expect_output(unseen_after_stop([]), one_day(entries, totals), no_addresses)
+}
+
+test "unless the van is next seen at that stop" with scenarios {
+  entries = """
+    08:00:00-08:04:00  stop   0:04:00  52.00000, 5.00000 (idling 0:04:00)
+    08:04:00-08:09:00  trip   0:05:00  3.34 km
+    08:09:00-08:41:40  stop   0:32:40  52.03000, 5.00000 (idling 0:02:40)
+    08:41:40-08:45:40  trip   0:04:00  3.00 km
+    08:45:40-08:49:40  stop   0:04:00  52.05700, 5.00000 (idling 0:04:00)
+    08:49:40-24:00:00  gap   15:10:20
+    """
+  totals = "2 trips, 6.34 km, driving 0:09:00, stopped 0:40:40 (idling 0:10:40), gaps 23:10:20"
+  expect_output(unseen_after_stop(still(2, 30_000)), one_day(entries, totals), no_addresses)
+}
