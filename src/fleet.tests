@@ -1388,3 +1388,58 @@ test "nor is a parked van's signal counted if the tracker is awake, unless it's 
     expect counted_in(round.track) == [] or trips_in(round.track) > 0
   }
 }
+
+// A delivery at which the van is switched off. It may be out of coverage, for so long on each side.
+type Drop { speed: TownSpeed, drive: HopTime, idles: u8, off_for: OffSeconds, hole: (Lag, Lag)? }
+type HopTime = Int where 30 <= it <= 240
+type Lag = Int where 30 <= it <= 200
+type Drops = List<Drop> where 1 <= it.size <= 5
+
+// Returns the track, and when and where the van was switched off. It begins with a night's parking.
+fn round_with_holes(drops: [Drop], interval: Int) -> (Track, List<(Span, Point)>) {
+  var round = Round { interval, has_wander: false, track: Track { events: [off(0), on(600)] } }
+  var calls: List<(Span, Point)> = [(span(0, 600), spot(0))], holes = List<Span>()
+  round.pass(600)
+  for drop in drops {
+    round.pass(drop.drive, drop.speed)
+    round.pass(drop.idles)
+
+    spell = span(round.time, round.time + drop.off_for)
+    round.track.events += [off(spell.start), on(spell.end)]
+    calls.push((spell, spot(round.east)))
+    if drop.hole is some((before, after)) {
+      holes.push(span(spell.start - before, spell.end + after))
+    }
+
+    round.pass(drop.off_for)
+  }
+
+  round.pass(400, speed: 10)
+  round.track.readings.retain(it => not holes.any(hole => hole.start < it.time < hole.end))
+  (round.track, calls)
+}
+
+test "a delivery out of coverage has a stop to itself, which is at its door or else is guessed" (
+  drops: Drops,
+) {
+  for interval in [5, 30, 60] {
+    (track, calls) = round_with_holes(drops, interval)
+    stops = entries_of(track).filter(it => it.activity is :stop(_, _))
+    for (spell, door) in calls {
+      if track.readings.any(it => spell.start - 30 < it.time < spell.end + 30) { continue }
+
+      for stop in stops.filter(it => it.span.shared_with(spell) is not none) {
+        expect calls.count(call => stop.span.shared_with(call.0) is not none) == 1
+        expect stop.is_guessed
+          or stop.activity is :stop(at, _) and at.is_within(10_000, door)
+          or idles_in(stop.span, track)
+      }
+    }
+  }
+}
+
+// Readings that span three minutes leave a stop unmarked, as README.md says.
+fn idles_in(stop: Span, track: Track) -> Bool {
+  inside = track.readings.filter(it => stop.start <= it.time <= stop.end)
+  inside.any(it => it.time - inside[0].time >= 180)
+}
