@@ -99,7 +99,10 @@ Gaps
 - So is a trip that's over 150 m longer than the van could have driven in its time. If it stays
   within 250 m, it's drift.
 - So is a hop of over 100 m between two parkings that too few readings show, as long as each has a
-  reading in it or within 10 seconds. Otherwise one of up to 250 m is drift.
+  reading in it or within 10 seconds. Otherwise one of up to 250 m is drift, unless a spell is unseen,
+  as README.md's "Guessed stops" says.
+- A stall isn't such a spell, nor the other one that it shares a stop with. Parts of a spell that a turn
+  of the key divides are one. A trip to or from its stop can't count the other stop's readings.
 - A sleeping tracker has to wake within 500 m of the van's place, plus what the van could have driven
   with the ignition on, and within 31 days. Otherwise the whole silence is a gap.
 - The straight line across a gap is shown beside it if it's 100 m or more, whatever `--drift` is, or

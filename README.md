@@ -215,7 +215,7 @@ The readings can't always settle it, so there are limits:
   way to the trip, since the van may have gone there to turn.
 - If too few readings show a hop, it's a gap between its two stops. The two can still be shown as one
   if the ignition was on for under 30 seconds, if the van crawled for about 150 m or less, or if the hop
-  is of up to 250 m and one of the stops has no reading in it or within 10 seconds.
+  is of up to 250 m and one of the stops has no reading in it or within 10 seconds, but isn't unseen.
 - Readings are discarded before any of this, and a discarded one places no van and measures no trip.
   A leap of a parked van's signal is blamed on the readings with the ignition off. Without ignition
   events, the true readings beside it may get the blame.
@@ -225,6 +225,11 @@ The readings can't always settle it, so there are limits:
 A stop is guessed if the van was switched off in it, and no kept reading within 100 m of its place was
 taken while it was off, or at most 10 seconds before or after that. But it's never guessed if the kept
 readings in it, counting both its ends, span `--min-stop`. Here 100 m is twice `--drift`.
+
+A spell switched off is unseen if it holds no reading, the readings on either side are over 100 m apart,
+and the ignition is on for 30 seconds or more between it and the one that places it. It never shares a
+stop with another spell switched off. It's a guessed stop of its own instead, with a gap between the
+two, even if both are shown at one place.
 
 The report shows `Garage (guessed)` or `Garage (guessed, idling 0:01:25)`, on both sides of midnight.
 In `--csv logbook`, the last column, `guessed`, is `true` for such a stop and for the trip that leads

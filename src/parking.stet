@@ -67,11 +67,15 @@ pub fn placing_at(time: Time, parked: [Parking]) -> Placing? {
   if parking.span.start <= time { parking.placing } else { none }
 }
 
+// The parkings that have some time in `span`.
+pub fn during(span: Span, parked: [Parking]) -> [Parking] {
+  from_first = parked[parked.partition_point(it => it.span.end <= span.start)..]
+  from_first[..from_first.partition_point(it => it.span.start < span.end)]
+}
+
 // How long the van had for driving in `span`.
 pub fn seconds_unparked(span: Span, parked: [Parking]) -> Int {
-  from_first = parked[parked.partition_point(it => it.span.end <= span.start)..]
-  during = from_first[..from_first.partition_point(it => it.span.start < span.end)]
-  span.seconds_outside(during.map(it => it.span))
+  span.seconds_outside(during(span, parked).map(it => it.span))
 }
 
 // The two are the same, except for where the signal went once a parked van's place was known.

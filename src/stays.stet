@@ -1,5 +1,6 @@
 // Finds where a van stood still. A stay is either a stop, or a halt that's part of a trip.
 
+import ./borders { Borders }
 import ./geo { Mean, Point }
 import ./parking { Basis, Parking, is_parked_at, is_parked_during }
 import ./records { Reading, Time, are_in_time_order }
@@ -58,17 +59,25 @@ pub spec fn cover_parking(stays: [Stay], readings: [Reading], parked: [Parking])
   }
 }
 
-// The readings have to be cleaned and steadied, with no gap in coverage.
-pub fn find(readings: [Reading], parked: [Parking], limits: Thresholds) -> List<Stay> {
+// The readings have to be cleaned and steadied, with no gap in coverage. Each of the `lone` spells
+// is a stay by itself.
+pub fn find(
+  readings: [Reading],
+  parked: [Parking],
+  limits: Thresholds,
+  lone: [Span] = [],
+) -> List<Stay> {
   proved require are_in_time_order(readings), parking.are_in_order(parked)
   claim are_spaced(result)
   claim cover_parking(result, readings, parked)
   claim every stay in result { not stay.is_parked or is_parked_during(stay.span, parked) }
   claim every stay in result { stay.span.is_among(readings) }
 
-  seen = clusters(readings, parked, limits)
+  kept_apart = Borders.around(lone)
+  seen = clusters(readings, parked, kept_apart, limits)
   switched_off = parked_stays(readings, parked, limits)
-  pieces = seen + switched_off.map(it => join_neighbours(it, seen, readings, parked, limits))
+  pieces =
+    seen + switched_off.map(it => join_neighbours(it, seen, readings, parked, kept_apart, limits))
 
   var stays = List<Stay>()
   in_order = pieces.sorted_by(piece => piece.span.start)
@@ -86,7 +95,7 @@ pub fn find(readings: [Reading], parked: [Parking], limits: Thresholds) -> List<
 
     invariant every stay in stays { not stay.is_parked or is_parked_during(stay.span, parked) }
 
-    if find_continued(stays, piece, readings, limits) is some(at) {
+    if find_continued(stays, piece, readings, kept_apart, limits) is some(at) {
       stays.truncate(at + 1)
       stays[at].absorb(piece)
     } else {
@@ -99,7 +108,13 @@ pub fn find(readings: [Reading], parked: [Parking], limits: Thresholds) -> List<
 
 // Finds the stay that `piece` is more of. A signal that wanders off and lingers looks like a halt,
 // so this looks back past the halts that are nearby.
-fn find_continued(stays: [Stay], piece: Stay, readings: [Reading], limits: Thresholds) -> Int? {
+fn find_continued(
+  stays: [Stay],
+  piece: Stay,
+  readings: [Reading],
+  kept_apart: Borders,
+  limits: Thresholds,
+) -> Int? {
   claim if result is some(at) { 0 <= at < stays.size }
   claim if result is some(at) {
     every skipped in stays[at + 1..] { not skipped.is_parked }
@@ -109,6 +124,7 @@ fn find_continued(stays: [Stay], piece: Stay, readings: [Reading], limits: Thres
 
   for at, stay in reverse stays {
     if piece.span.start <= stay.span.end { return at }
+    if kept_apart.divide(stay.span.end, piece.span.start) { break }
     if stay.centre.is_within(limits.drift(), piece.centre) {
       return if stay.leaves_before(piece, readings, limits) { none } else { at }
     }
@@ -131,19 +147,24 @@ fn parked_stays(readings: [Reading], parked: [Parking], limits: Thresholds) -> L
   var stays = List<Stay>()
   for parking in parked[parked.partition_point(it => it.span.end <= covered.start)..] {
     span = covered.shared_with(parking.span) else break
-    stay = Stay { ..stay_during(span, readings), is_parked: not parking.is_stall() }
-
-    // If the tracker slept and woke somewhere else, only one side of that gap is at the place.
-    if stay.is_parked
-        and parking.placing is some(placing)
-        and stay.centre.is_within(limits.parked_drift(), placing.point) {
-      stays.push(Stay { ..stay, centre: placing.point, basis: placing.basis })
-    } else {
-      stays.push(stay)
-    }
+    stays.push(parked_stay(parking, span, readings, limits))
   }
 
   stays
+}
+
+// The stay for the part of a parking that's in `span`.
+pub fn parked_stay(spell: Parking, span: Span, readings: [Reading], limits: Thresholds) -> Stay {
+  stay = Stay { ..stay_during(span, readings), is_parked: not spell.is_stall() }
+
+  // If the tracker slept and woke somewhere else, only one side of that gap is at the place.
+  if stay.is_parked
+      and spell.placing is some(placing)
+      and stay.centre.is_within(limits.parked_drift(), placing.point) {
+    Stay { ..stay, centre: placing.point, basis: placing.basis }
+  } else {
+    stay
+  }
 }
 
 fn stay_during(span: Span, readings: [Reading]) -> Stay {
@@ -164,6 +185,7 @@ fn join_neighbours(
   seen: [Stay],
   readings: [Reading],
   parked: [Parking],
+  kept_apart: Borders,
   limits: Thresholds,
 ) -> Stay {
   proved require are_in_time_order(readings)
@@ -172,10 +194,18 @@ fn join_neighbours(
 
   var start = stop.span.start, end = stop.span.end
   before = readings_during(readings, start - min_halt, start).last()
-  if before is some(it) and stands_at(stop, it.time, seen, parked, limits) { start = it.time }
+  if before is some(it)
+      and not kept_apart.divide(it.time, start)
+      and stands_at(stop, it.time, seen, parked, limits) {
+    start = it.time
+  }
 
   after = readings_during(readings, end, end + min_halt).first()
-  if after is some(it) and stands_at(stop, it.time, seen, parked, limits) { end = it.time }
+  if after is some(it)
+      and not kept_apart.divide(end, it.time)
+      and stands_at(stop, it.time, seen, parked, limits) {
+    end = it.time
+  }
 
   Stay { ..stop, span: Span { start, end } }
 }
@@ -200,13 +230,23 @@ fn stay_of(readings: [Reading]) -> Stay {
 }
 
 // The stays that the positions show by themselves.
-fn clusters(readings: [Reading], parked: [Parking], limits: Thresholds) -> List<Stay> {
+fn clusters(
+  readings: [Reading],
+  parked: [Parking],
+  kept_apart: Borders,
+  limits: Thresholds,
+) -> List<Stay> {
   proved require are_in_time_order(readings)
   claim every stay in result { stay.span.is_among(readings) and not stay.is_parked }
 
   var stays = List<Stay>(), first = 0
   while first < readings.size {
-    last = first + last_of_cluster(readings[first..], parked, limits)
+    var ahead = readings[first..]
+    if kept_apart.next_after(readings[first].time) is some(border) {
+      ahead = ahead[..ahead.partition_point(it => it.time < border)]
+    }
+
+    last = first + last_of_cluster(ahead, parked, limits)
     if readings[last].time - readings[first].time >= min_halt {
       stays.push(stay_of(readings[first..last + 1]))
       first = last + 1

@@ -2,6 +2,7 @@
 
 part timeline_terms
 
+import ./borders
 import ./geo { Point }
 import ./parking { Parking, is_parked_at, is_parked_during }
 import ./records { Reading, are_in_time_order }
@@ -100,7 +101,15 @@ fn cut_steadied(
     invariant first == readings.size or every it in segments { it.span.end < readings[first].time }
 
     if end == readings.size or is_gap(readings[end - 1], readings[end], breaks, off, limits) {
-      segments.append(cut_stretch(readings[first..end], witnesses, parked, limits))
+      // It takes a first cut to see which spells would share a stop.
+      stretch = readings[first..end]
+      joined = cut_stretch(stretch, witnesses, parked, lone: [], limits)
+      lone = joined
+        .filter(it => it.trip is none)
+        .flat_map(stop => borders.lone_spells(stop.span, stretch, parked, limits))
+      segments.append(
+        if lone.is_empty() { joined } else { cut_stretch(stretch, witnesses, parked, lone, limits) }
+      )
       first = end
     }
   }
@@ -127,11 +136,12 @@ fn is_gap(
   limits.is_silence(before, after, parked) or not limits.can_wake_at(before, after, parked)
 }
 
-// Cuts a stretch of readings that has no gap in coverage.
+// Cuts a stretch of readings that has no gap in coverage. Each `lone` spell is a stop by itself.
 fn cut_stretch(
   readings: [Reading],
   witnesses: [Reading],
   parked: [Parking],
+  lone: [Span],
   limits: Thresholds,
 ) -> List<Segment> {
   require not readings.is_empty()
@@ -159,7 +169,7 @@ fn cut_stretch(
   }
 
   (first, last) = (readings[0], readings[readings.size - 1])
-  found = stays.find(readings, parked, limits)
+  found = stays.find(readings, parked, limits, lone)
   halts = found.filter(stay => not stay.is_stop(limits))
   stops = found.filter(stay => stay.is_stop(limits))
 
@@ -201,7 +211,7 @@ fn cut_stretch(
       add_if_stop(here, limits, edit segments)
       segments.push(Segment { span: trip.span, from: here.centre, to: next.centre, trip })
       here = copy next
-    } else if is_only_drift(here, next, readings, limits) {
+    } else if is_only_drift(here, next, readings, limits) and may_join(here, next, lone) {
       here.absorb(next)
     } else {
       // The van seems to have moved, but the readings show no trip. That's left as a gap.
@@ -277,6 +287,10 @@ fn is_only_drift(here: Stay, next: Stay, readings: [Reading], limits: Thresholds
 
   next.centre.is_within(limits.wander(), here.centre)
     and not here.leaves_before(next, readings, limits)
+}
+
+fn may_join(here: Stay, next: Stay, lone: [Span]) -> Bool {
+  here.span.seconds_in(lone) == 0 and next.span.seconds_in(lone) == 0
 }
 
 // Without a reading this near, the stay's centre may be a point on the road to it.
