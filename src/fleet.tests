@@ -1443,3 +1443,12 @@ fn idles_in(stop: Span, track: Track) -> Bool {
   inside = track.readings.filter(it => stop.start <= it.time <= stop.end)
   inside.any(it => it.time - inside[0].time >= 180)
 }
+
+test "a van that's switched off at doors 45 m apart has a stop for every three" {
+  doors = List.filled_by(6, door => List.filled(5, 1800 + 45 * door)).flatten()
+  var events = List<IgnitionEvent>()
+  for door in 0..6 { events += [off(420 + 300 * door), on(660 + 300 * door)] }
+
+  expect logged_along(List.filled(5, 0) + [600, 1200] + doors + List.filled(5, 3000), events)
+    == ([spot(0), spot(1800), spot(1935), spot(3000)], [1800, 135, 1065])
+}

@@ -1444,3 +1444,27 @@ test "unless the van is next seen at that stop" with scenarios {
   totals = "2 trips, 6.34 km, driving 0:09:00, stopped 0:40:40 (idling 0:10:40), gaps 23:10:20"
   expect_output(unseen_after_stop(still(2, 30_000)), one_day(entries, totals), no_addresses)
 }
+
+const street = "name,lat,lon\nA,52.01,5\nB,52.01055,5\nC,52.01135,5\nD,52.0119,5\n"
+
+test "four doors along 210 m are two stops, though each is near the one before" with scenarios {
+  doors = still(5, 10_000) + still(6, 10_550) + still(12, 11_350) + still(24, 11_900)
+  rows = key_turns([0]) + fixes(0, still(5, 0) + [5000] + doors + [18_000] + still(5, 23_000))
+  results = """
+    Van 1  A  2026-12-01 08:00:00  on time          08:06:00-08:16:00
+    Van 1  D  2026-12-01 08:00:00  late by 0:02:00  08:17:00-08:52:00
+    In all: 1 on time, 0 early, 1 late, 0 doubtful, 0 unknown, 0 passed, 0 missed
+    """
+  entries = """
+    08:00:00-08:04:00  stop   0:04:00  52.00000, 5.00000 (idling 0:04:00)
+    08:04:00-08:06:00  trip   0:02:00  1.11 km
+    08:06:00-08:16:00  stop   0:10:00  B (idling 0:10:00)
+    08:16:00-08:17:00  trip   0:01:00  0.15 km
+    08:17:00-08:52:00  stop   0:35:00  D (idling 0:35:00)
+    08:52:00-08:54:00  trip   0:02:00  1.24 km
+    08:54:00-08:58:00  stop   0:04:00  52.02300, 5.00000 (idling 0:04:00)
+    08:58:00-24:00:00  gap   15:02:00
+    """
+  totals = "3 trips, 2.50 km, driving 0:05:00, stopped 0:53:00 (idling 0:53:00), gaps 23:02:00"
+  expect_report(rows, street, ["A 08:00 08:15", "D 08:00 08:15"], results, one_day(entries, totals))
+}
