@@ -1452,3 +1452,51 @@ test "a van that's switched off at doors 45 m apart has a stop for every three" 
   expect logged_along(List.filled(5, 0) + [600, 1200] + doors + List.filled(5, 3000), events)
     == ([spot(0), spot(1800), spot(1935), spot(3000)], [1800, 135, 1065])
 }
+
+// The next door along a street, where the van idles throughout, or else is switched off a while.
+type NextDoor { metres: DoorMetres, minutes: DoorMinutes, parks: Bool }
+type DoorMetres = Int where 20 <= it <= 140
+type DoorMinutes = Int where 4 <= it <= 30
+type Street = List<NextDoor> where 1 <= it.size <= 8
+
+// Returns the round, and for each door a second of the stay there and where it is.
+fn street_round(street: [NextDoor], interval: Int) -> (Round, List<(Int, Point)>) {
+  var round = Round { interval, has_wander: false }, calls = List<(Int, Point)>()
+  round.stand(300)
+  round.drive(1800, 0)
+  for at, door in street {
+    // Standing within 50 m is one stay, unless the van is switched off at both spots.
+    is_told_apart = door.parks and street.get(at - 1)?.parks == true
+    round.east += if is_told_apart { door.metres } else { max(door.metres, 51) }
+    round.stand(2 * interval + 60)
+    if door.parks {
+      round.track.events += [off(round.time), on(round.time + 60 * door.minutes)]
+    }
+
+    calls.push((round.time + 60, spot(round.east)))
+    round.stand(60 * door.minutes + 2 * interval + 60)
+  }
+
+  round.east += 200
+  round.drive(1800, 0)
+  round.stand(300)
+  (round, calls)
+}
+
+test "each door of a street is within 100 m of its stop, and doors that are all so near are one" (
+  street: Street,
+) {
+  for interval in [5, 30, 60] {
+    (round, calls) = street_round(street, interval)
+    entries = entries_of(round.track)
+    for (time, door) in calls {
+      shown = entries.first_where(it => time < it.span.end)?.activity
+      expect shown is some(:stop(at, _)) and at.is_within(10_000, door)
+    }
+
+    is_short = calls[0].1.is_within(10_000, calls[calls.size - 1].1)
+    if is_short {
+      expect kinds_of(round.track) == "stop trip stop trip stop gap"
+    }
+  }
+}
