@@ -28,6 +28,8 @@
     logbook can't say where it was.
 14. No gap's distance is counted twice, and a van's days add up to its total, but for rounding.
 15. `--count-gaps` changes no trip, stop, time, visit or delivery's result.
+16. Joining nearby stays never leaves one over 100 m from its stop's place. README.md has the limits on
+    hops.
 
 ## Other rules
 The distances are for the default `--drift` of 50 m, and grow with it.
@@ -55,8 +57,13 @@ Readings
 - One bad line in the addresses file fails the run.
 
 Trips and stops
-- A trip's distance runs from the centre of one stop to the centre of the next.
-- Stops within 100 m of each other, with no trip or gap between, are one stop.
+- A trip's distance runs from the centre of one stop to the centre of the next. A nearby stay that joins
+  that stop later doesn't change it.
+- Stops within 100 m of each other, with no trip or gap between, are joined in order of time, as long as
+  each stays within 100 m of the place. Otherwise a new stop begins. The way to it is a trip if the two
+  places end up over 100 m apart and the readings show one, and else a gap.
+- Only a stay that would be a stop by itself has to be within those 100 m. Nor does one that the signal
+  leaps to, by over 100 m in 10 seconds, as the key is turned.
 - A round trip needs two readings over 250 m from where it began. Anything less is drift.
 - With the ignition on, a signal that settles over 100 m away for `--min-stop` can't be told from a
   real move, and is shown as one.

@@ -169,6 +169,16 @@ Distances follow straight lines between readings, and a stop's ends are only kno
 reading. So a tracker that reports once a minute understates distance a little, and misses much of
 the brief idling. NOTES.md has the finer rules.
 
+### Nearby stays
+
+Stays within 100 m of each other are one stop, but only while each is within 100 m of that stop's place.
+So a street of doors is several stops, whether the van idles at them or is switched off. A stop is where
+the van was first parked in it, with standing outranking first readings, or else at the stay with the
+most readings.
+
+A door can still be further off than that. Standing at two doors within 50 m can be one stay, and a
+parked van can be placed by its standing at the door before, as below.
+
 ### Where a parked van is
 
 A van that stands with its ignition on, just before it's switched off or just after it's switched on,

@@ -7,18 +7,49 @@ import ./records { Reading, Time, are_in_time_order }
 import ./spans { Span, readings_during }
 import ./thresholds { Thresholds, max_unseen, min_halt }
 
+// Where and when the van stood, in a stay that's a stop by itself.
+pub data Door { span: Span, point: Point, is_parked: Bool }
+
 // `support` is the number of readings behind the centre, which counts if nothing better places it.
+// `doors` has the stops that it's made of.
 pub data Stay {
   span: Span,
   centre: Point,
   support: Int,
   basis: Basis = :positions,
   is_parked: Bool = false,
+  doors: List<Door> = [],
 }
 
 // Switching off makes a stop of any stay. Otherwise it has to outlast a wait in traffic.
 pub fn Stay.is_stop(self, limits: Thresholds) -> Bool {
   @is_parked or @span.seconds() >= limits.min_stop
+}
+
+// A stay that has just become a stop is its own first door.
+fn Stay.note_door(edit self, limits: Thresholds) {
+  if @doors.is_empty() and @is_stop(limits) {
+    @doors.push(Door { span: @span, point: @centre, is_parked: @is_parked })
+  }
+}
+
+// Whether `later` gives the place, if the two are joined.
+fn Stay.yields_to(self, later: Stay) -> Bool {
+  later.basis.outranks(@basis) or (@basis is :positions and later.support > @support)
+}
+
+// Whether joining the two keeps their doors within 100 m of the place.
+pub fn Stay.has_room_for(self, later: Stay, limits: Thresholds) -> Bool {
+  if @yields_to(later) {
+    @can_move_to(later.centre, limits)
+  } else {
+    later.can_move_to(@centre, limits)
+  }
+}
+
+// A door that's far off already was taken for a wandering signal, and has no say.
+fn Stay.can_move_to(self, place: Point, limits: Thresholds) -> Bool {
+  @doors.all(it => not limits.are_apart(it.point, place) or limits.are_apart(it.point, @centre))
 }
 
 // Extends this stay over one that starts no earlier, and over the time between them.
@@ -29,7 +60,8 @@ pub fn Stay.absorb(edit self, later: Stay) {
 
   @span = Span { start: @span.start, end: max(@span.end, later.span.end) }
   @is_parked = @is_parked or later.is_parked
-  if later.basis.outranks(@basis) or (@basis is :positions and later.support > @support) {
+  @doors.extend(later.doors)
+  if @yields_to(later) {
     (@centre, @support, @basis) = (later.centre, later.support, later.basis)
   }
 }
@@ -73,7 +105,27 @@ pub fn find(
   claim every stay in result { not stay.is_parked or is_parked_during(stay.span, parked) }
   claim every stay in result { stay.span.is_among(readings) }
 
-  kept_apart = Borders.around(lone)
+  var kept_apart = Borders.around(lone)
+  whole = find_between(kept_apart, readings, parked, limits)
+  in_streets = whole.flat_map(stay => borders.along_street(stay, readings, parked, limits))
+  if in_streets.is_empty() { return whole }
+
+  kept_apart.add(in_streets)
+  find_between(kept_apart, readings, parked, limits)
+}
+
+fn find_between(
+  kept_apart: Borders,
+  readings: [Reading],
+  parked: [Parking],
+  limits: Thresholds,
+) -> List<Stay> {
+  proved require are_in_time_order(readings), parking.are_in_order(parked)
+  claim are_spaced(result)
+  claim cover_parking(result, readings, parked)
+  claim every stay in result { not stay.is_parked or is_parked_during(stay.span, parked) }
+  claim every stay in result { stay.span.is_among(readings) }
+
   seen = clusters(readings, parked, kept_apart, limits)
   switched_off = parked_stays(readings, parked, limits)
   pieces =
@@ -98,6 +150,7 @@ pub fn find(
     if find_continued(stays, piece, readings, kept_apart, limits) is some(at) {
       stays.truncate(at + 1)
       stays[at].absorb(piece)
+      stays[at].note_door(limits)
     } else {
       stays.push(piece)
     }
@@ -155,16 +208,17 @@ fn parked_stays(readings: [Reading], parked: [Parking], limits: Thresholds) -> L
 
 // The stay for the part of a parking that's in `span`.
 pub fn parked_stay(spell: Parking, span: Span, readings: [Reading], limits: Thresholds) -> Stay {
-  stay = Stay { ..stay_during(span, readings), is_parked: not spell.is_stall() }
+  var stay = Stay { ..stay_during(span, readings), is_parked: not spell.is_stall() }
 
   // If the tracker slept and woke somewhere else, only one side of that gap is at the place.
   if stay.is_parked
       and spell.placing is some(placing)
       and stay.centre.is_within(limits.parked_drift(), placing.point) {
-    Stay { ..stay, centre: placing.point, basis: placing.basis }
-  } else {
-    stay
+    (stay.centre, stay.basis) = (placing.point, placing.basis)
   }
+
+  stay.note_door(limits)
+  stay
 }
 
 fn stay_during(span: Span, readings: [Reading]) -> Stay {
@@ -248,7 +302,9 @@ fn clusters(
 
     last = first + last_of_cluster(ahead, parked, limits)
     if readings[last].time - readings[first].time >= min_halt {
-      stays.push(stay_of(readings[first..last + 1]))
+      var stay = stay_of(readings[first..last + 1])
+      stay.note_door(limits)
+      stays.push(stay)
       first = last + 1
     } else {
       first += 1

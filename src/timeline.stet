@@ -177,7 +177,8 @@ fn cut_stretch(
   var segments = List<Segment>(), here = instant(first)
   prove stays.are_spaced(stops)
   ahead = stops + [instant(last)]
-  for at, next in ahead {
+  var at = 0
+  while at < ahead.size {
     // The segments so far come before `here`, and it comes before what's ahead.
     invariant first.time <= here.span.start and here.span.end <= last.time
     invariant every later in at..ahead.size { here.span.end <= ahead[later].span.start }
@@ -207,11 +208,20 @@ fn cut_stretch(
       }
     }
 
+    // A stop that begins only because `here` has no room may end up far enough away for a trip.
+    (next, count) = if is_nearby(here, ahead[at], readings, limits)
+        and not may_join(here, ahead[at], lone, limits) {
+      gather(ahead[at..], readings, lone, limits)
+    } else {
+      (copy ahead[at], 1)
+    }
+
+    at += count
     if find_trip(here, next, witnesses, halts, limits) is some(trip) {
       add_if_stop(here, limits, edit segments)
       segments.push(Segment { span: trip.span, from: here.centre, to: next.centre, trip })
       here = copy next
-    } else if is_only_drift(here, next, readings, limits) and may_join(here, next, lone) {
+    } else if is_only_drift(here, next, readings, limits) and may_join(here, next, lone, limits) {
       here.absorb(next)
     } else {
       // The van seems to have moved, but the readings show no trip. That's left as a gap.
@@ -289,8 +299,35 @@ fn is_only_drift(here: Stay, next: Stay, readings: [Reading], limits: Thresholds
     and not here.leaves_before(next, readings, limits)
 }
 
-fn may_join(here: Stay, next: Stay, lone: [Span]) -> Bool {
-  here.span.seconds_in(lone) == 0 and next.span.seconds_in(lone) == 0
+fn is_nearby(here: Stay, next: Stay, readings: [Reading], limits: Thresholds) -> Bool {
+  not limits.are_apart(here.centre, next.centre) and not here.leaves_before(next, readings, limits)
+}
+
+fn may_join(here: Stay, next: Stay, lone: [Span], limits: Thresholds) -> Bool {
+  if here.span.seconds_in(lone) > 0 or next.span.seconds_in(lone) > 0 { return false }
+
+  // A parked van's place may rest on a stray or on a reading from the road. So a hop to or from it
+  // can be drift, though that leaves a door over 100 m off.
+  is_doubtful_hop = (here.is_parked or next.is_parked)
+    and limits.are_apart(here.centre, next.centre)
+    and here.doors.last() is some(left)
+    and next.doors.first() is some(reached)
+    and limits.are_apart(left.point, reached.point)
+  is_end = here.doors.is_empty() or next.doors.is_empty()
+  is_end or is_doubtful_hop or here.has_room_for(next, limits)
+}
+
+// Joins the first of these stops with the nearby ones that follow it, and says how many it took.
+fn gather(stops: [Stay], readings: [Reading], lone: [Span], limits: Thresholds) -> (Stay, Int) {
+  var whole = copy stops[0], count = 1
+  while stops.get(count) is some(next)
+      and is_nearby(whole, next, readings, limits)
+      and may_join(whole, next, lone, limits) {
+    whole.absorb(next)
+    count += 1
+  }
+
+  (whole, count)
 }
 
 // Without a reading this near, the stay's centre may be a point on the road to it.
