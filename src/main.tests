@@ -1468,3 +1468,18 @@ test "four doors along 210 m are two stops, though each is near the one before" 
   totals = "3 trips, 2.50 km, driving 0:05:00, stopped 0:53:00 (idling 0:53:00), gaps 23:02:00"
   expect_report(rows, street, ["A 08:00 08:15", "D 08:00 08:15"], results, one_day(entries, totals))
 }
+
+test "two brief waits at a corner, around a drop up a dead end, are halts" with scenarios {
+  rows = key_turns([0])
+    + fixes(0, still(5, 0) + [5000])
+    + fixes(360, still(2, 10_000), interval: 30)
+    + fixes(420, still(4, 10_000), interval: 30, east: 3000)
+    + fixes(540, still(2, 10_000), interval: 30)
+    + fixes(630, [15_000] + still(5, 20_000))
+  expected = """
+    2,Van 1,Corner,<08:00:00>,<08:15:00>,on time,halt,<08:06:00>,<08:06:30>,0
+    3,Van 1,Door,<08:00:00>,<08:15:00>,on time,halt,<08:07:00>,<08:08:30>,0
+    """
+  known = "name,lat,lon\nCorner,52.01,5\nDoor,52.01,5.003\n"
+  expect_deliveries(rows, known, ["Corner 08:00 08:15", "Door 08:00 08:15"], expected)
+}
