@@ -1500,3 +1500,52 @@ test "each door of a street is within 100 m of its stop, and doors that are all 
     }
   }
 }
+
+// The van waits at a corner, and then stands at a door nearby. Both times are in tens of seconds.
+type Detour { waits: Tens, north: DetourMetres, stands: Tens }
+type Tens = Int where 3 <= it <= 17
+type DetourMetres = Int where 101 <= it <= 249
+type Detours = List<Detour> where 1 <= it.size <= 3
+
+test "waits at a corner are a stop just if they add up to three minutes, however long the detours" (
+  detours: Detours,
+  last_wait: Tens,
+) {
+  var round = Round { interval: 10, has_wander: false }
+  round.stand(300)
+  round.drive(1800, 0)
+  for at, detour in detours {
+    for _ in 0..=detour.waits { round.report() }
+
+    // No two doors are close together.
+    (east, north) = [(0, detour.north), (0, -detour.north), (detour.north, 0)][at]
+    for _ in 0..=detour.stands { round.report(east, north) }
+  }
+
+  round.stand(10 * last_wait)
+  round.drive(1800, 0)
+  round.stand(300)
+  waited = 10 * (detours.sum(it => it.waits) + last_wait)
+  corner = if waited >= 180 { [spot(1800)] } else { List<Point>() }
+  expect round.logged().0 == [spot(0)] + corner + [spot(3600)]
+}
+
+test "whatever is reported, a van that isn't switched off is seen near each stop for three minutes" (
+  seed: u16,
+) {
+  track = Track { readings: fidgeting_track(seed).readings }
+  discarded = analyse_track(track).discards.map(it => it.source)
+  kept = track.readings.filter(it => not discarded.has(it.source)).sorted_by(it => it.time)
+  for run in entries_of(track).chunks_by(it => it.activity.kind()) {
+    :stop(place, _) = run[0].activity else continue
+    inside = kept.filter(it => run[0].span.start <= it.time <= run[run.size - 1].span.end)
+    var seconds = 0
+    for at in 1..inside.size {
+      if inside[at - 1..at + 1].all(it => it.point.is_within(10_000, place)) {
+        seconds += inside[at].time - inside[at - 1].time
+      }
+    }
+
+    expect seconds >= 180
+  }
+}
