@@ -30,6 +30,7 @@
 15. `--count-gaps` changes no trip, stop, time, visit or delivery's result.
 16. Joining nearby stays never leaves one over 100 m from its stop's place. README.md has the limits on
     hops.
+17. Time spent away from a spot never makes a stop there, unless the van is switched off.
 
 ## Other rules
 The distances are for the default `--drift` of 50 m, and grow with it.
@@ -64,7 +65,8 @@ Trips and stops
   places end up over 100 m apart and the readings show one, and else a gap.
 - Only a stay that would be a stop by itself has to be within those 100 m. Nor does one that the signal
   leaps to, by over 100 m in 10 seconds, as the key is turned.
-- A round trip needs two readings over 250 m from where it began. Anything less is drift.
+- A round trip needs two readings over 250 m from where it began. Anything less is drift, and adds no
+  distance. If the waits on either side of it add up to `--min-stop`, it's part of that stop.
 - With the ignition on, a signal that settles over 100 m away for `--min-stop` can't be told from a
   real move, and is shown as one.
 - Idling is time with the ignition on during a stop, so a traffic halt isn't idling.

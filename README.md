@@ -165,6 +165,11 @@ There are limits:
 | `--max-silence` | 10m | A longer wait for a reading is a gap. Time with the ignition off doesn't count |
 | `--min-visits` | 3 | This many visits make a recurring place. One with no address is called Place 1, Place 2 and so on |
 
+Unless the van is switched off, only the time between consecutive kept readings within 100 m of a spot
+counts towards `--min-stop` there. So two brief waits at a corner, around a drop up a dead end, are halts,
+though a detour of up to 250 m stays out of the distance. The limit is that a short stop whose signal
+strays can pass for a halt.
+
 Distances follow straight lines between readings, and a stop's ends are only known to the nearest
 reading. So a tracker that reports once a minute understates distance a little, and misses much of
 the brief idling. NOTES.md has the finer rules.

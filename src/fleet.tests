@@ -1530,7 +1530,7 @@ test "waits at a corner are a stop just if they add up to three minutes, however
   expect round.logged().0 == [spot(0)] + corner + [spot(3600)]
 }
 
-test "whatever is reported, a van that isn't switched off is seen near each stop for three minutes" (
+test "whatever is reported, a van that isn't switched off is near one spot for 3 minutes of a stop" (
   seed: u16,
 ) {
   track = Track { readings: fidgeting_track(seed).readings }
@@ -1539,13 +1539,21 @@ test "whatever is reported, a van that isn't switched off is seen near each stop
   for run in entries_of(track).chunks_by(it => it.activity.kind()) {
     :stop(place, _) = run[0].activity else continue
     inside = kept.filter(it => run[0].span.start <= it.time <= run[run.size - 1].span.end)
-    var seconds = 0
-    for at in 1..inside.size {
-      if inside[at - 1..at + 1].all(it => it.point.is_within(10_000, place)) {
-        seconds += inside[at].time - inside[at - 1].time
-      }
-    }
 
-    expect seconds >= 180
+    // A halt beside that spot gives the stop's place, if it has more readings.
+    east = ((place.longitude() - 5.0) * 68_678.0).round().to_int() else panic("it's on the map")
+    expect seconds_near(place, inside) >= 180
+      or List.filled_by(201, at => spot(east - 100 + at)).any(it => seconds_near(it, inside) >= 180)
   }
+}
+
+fn seconds_near(place: Point, readings: [Reading]) -> Int {
+  var seconds = 0
+  for at in 1..readings.size {
+    if readings[at - 1..at + 1].all(it => it.point.is_within(10_000, place)) {
+      seconds += readings[at].time - readings[at - 1].time
+    }
+  }
+
+  seconds
 }

@@ -23,14 +23,30 @@ pub data Stay {
 
 // Switching off makes a stop of any stay. Otherwise it has to outlast a wait in traffic.
 pub fn Stay.is_stop(self, limits: Thresholds) -> Bool {
-  @is_parked or @span.seconds() >= limits.min_stop
+  @is_parked or @span.seconds() >= limits.min_stop and not @doors.is_empty()
 }
 
-// A stay that has just become a stop is its own first door.
-fn Stay.note_door(edit self, limits: Thresholds) {
-  if @doors.is_empty() and @is_stop(limits) {
+// A stay that has just become a stop is its own first door. Time away from it doesn't count.
+pub fn Stay.note_door(edit self, readings: [Reading], limits: Thresholds) {
+  if @doors.is_empty() and (@is_parked or @has_lasted(readings, limits)) {
     @doors.push(Door { span: @span, point: @centre, is_parked: @is_parked })
   }
+}
+
+// Only the time between consecutive readings that are both within 100 m of the centre counts.
+fn Stay.has_lasted(self, readings: [Reading], limits: Thresholds) -> Bool {
+  if @span.seconds() < limits.min_stop { return false }
+
+  during = readings_during(readings, @span.start, @span.end)
+  var seconds = 0
+  for at in 1..during.size {
+    if during[at - 1..at + 1].all(it => not limits.are_apart(it.point, @centre)) {
+      seconds += during[at].time - during[at - 1].time
+      if seconds >= limits.min_stop { return true }
+    }
+  }
+
+  false
 }
 
 // Whether `later` gives the place, if the two are joined.
@@ -150,7 +166,7 @@ fn find_between(
     if find_continued(stays, piece, readings, kept_apart, limits) is some(at) {
       stays.truncate(at + 1)
       stays[at].absorb(piece)
-      stays[at].note_door(limits)
+      stays[at].note_door(readings, limits)
     } else {
       stays.push(piece)
     }
@@ -217,7 +233,7 @@ pub fn parked_stay(spell: Parking, span: Span, readings: [Reading], limits: Thre
     (stay.centre, stay.basis) = (placing.point, placing.basis)
   }
 
-  stay.note_door(limits)
+  stay.note_door(readings, limits)
   stay
 }
 
@@ -303,7 +319,7 @@ fn clusters(
     last = first + last_of_cluster(ahead, parked, limits)
     if readings[last].time - readings[first].time >= min_halt {
       var stay = stay_of(readings[first..last + 1])
-      stay.note_door(limits)
+      stay.note_door(readings, limits)
       stays.push(stay)
       first = last + 1
     } else {

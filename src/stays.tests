@@ -43,8 +43,8 @@ test "a van whose tracker slept is placed by the nearest reading in time" {
 }
 
 test "a stay is a stop after three minutes, or once the ignition is off" {
-  halt = Stay { span: span(0, 179), centre: spot(0), support: 2 }
-  expect not halt.is_stop(limits)
-  expect Stay { ..halt, span: span(0, 180) }.is_stop(limits)
-  expect Stay { ..halt, span: span(0, 30), is_parked: true }.is_stop(limits)
+  (seconds, is_stop) = each((179, false), (180, true))
+  readings = along_road([0, 0], interval: seconds)
+  expect find(readings, [], limits)[0].is_stop(limits) == is_stop
+  expect find_parked(readings, span(0, 30))[0].is_stop(limits)
 }

@@ -223,6 +223,7 @@ fn cut_stretch(
       here = copy next
     } else if is_only_drift(here, next, readings, limits) and may_join(here, next, lone, limits) {
       here.absorb(next)
+      here.note_door(readings, limits)
     } else {
       // The van seems to have moved, but the readings show no trip. That's left as a gap.
       add_if_stop(here, limits, edit segments)
