@@ -1483,3 +1483,22 @@ test "two brief waits at a corner, around a drop up a dead end, are halts" with 
   known = "name,lat,lon\nCorner,52.01,5\nDoor,52.01,5.003\n"
   expect_deliveries(rows, known, ["Corner 08:00 08:15", "Door 08:00 08:15"], expected)
 }
+
+test "a drive whose `on` was lost counts, from a stop that the van was driven to" with scenarios {
+  rows = headings
+    + key_turns([0, 550])
+    + fixes(0, out_of_the_depot() + still(6, 30_000))
+    + fixes(2400, [111_000, 117_000, 123_000] + still(5, 129_000))
+  entries = """
+    08:00:00-08:04:00  stop   0:04:00  52.00000, 5.00000 (idling 0:04:00)
+    08:04:00-08:09:00  trip   0:05:00  3.34 km
+    08:09:00-08:14:00  stop   0:05:00  52.03000, 5.00000 (idling 0:00:10)
+    08:14:00-08:40:00  gap    0:26:00  resumed 9.01 km away (counted)
+    08:40:00-08:43:00  trip   0:03:00  2.00 km
+    08:43:00-08:47:00  stop   0:04:00  52.12900, 5.00000
+    08:47:00-24:00:00  gap   15:13:00
+    """
+  totals = "2 trips, 14.35 km (9.01 km unseen), driving 0:08:00, stopped 0:13:00 (idling 0:04:10), "
+    + "gaps 23:39:00"
+  expect_output(rows, one_day(entries, totals), no_addresses, " --count-gaps")
+}
