@@ -1557,3 +1557,33 @@ fn seconds_near(place: Point, readings: [Reading]) -> Int {
 
   seconds
 }
+
+// The van is switched off at a stop, and its `on` is lost with the coverage for so many minutes.
+type LostStart { idles: u8, off_for: ParkedSeconds, unseen: LostMinutes, resumes_standing: Bool }
+type ParkedSeconds = Int where 240 <= it <= 3000
+type LostMinutes = Int where 11 <= it <= 60
+type LostStarts = List<LostStart> where 1 <= it.size <= 4
+
+test "a round's whole distance is counted, however long the van idled before each lost `on`" (
+  starts: LostStarts,
+) {
+  for interval in [5, 30, 60] {
+    var round = Round { interval, has_wander: false }
+    round.pass(300)
+    for start in starts {
+      round.pass(300, speed: 10)
+      round.pass(start.idles)
+      round.track.events.push(off(round.time))
+      round.pass(start.off_for)
+      (round.time, round.east) = (round.time + 60 * start.unseen, round.east + 300 * start.unseen)
+
+      // The tracker says that it's on again as it stands, or else further along the road.
+      if not start.resumes_standing { round.pass(300, speed: 10) }
+      round.track.events.push(on(round.time))
+      round.pass(300)
+    }
+
+    pages = analyse_track(round.track, counts_gaps: true).logbooks[0].pages
+    expect (logbook.totals(pages).metres - round.east).abs() <= 3 * starts.size
+  }
+}
