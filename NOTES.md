@@ -1,11 +1,9 @@
 # Notes
 
 ## Open questions
-- **Should `--count-gaps` count a line that may be only the signal's?** The ticket counts every line
-  over 100 m, but on some gaps that would break rules 2 and 5. Assumed that the rules come first, so
-  a jump and a parked van's wandering aren't counted, as "Counted gaps" says. The price is that an
-  unseen tow, or a drive whose `on` was lost, is left out unless the van is seen at both its ends,
-  either on the road or standing with its ignition on.
+- **Is a van seen at a stop if the trip to it only shows when its tracker wakes?** A van that's switched
+  off where it stood, and wakes 20 minutes later with bad fixes, can be shown as making a trip to them.
+  Counting the gap back would break rule 2, so assumed that it isn't. "Counted gaps" has the rule.
 
 ## Rules that must always hold
 1. Every second of a van's day is in exactly one trip, stop or gap.
@@ -124,6 +122,8 @@ Counted gaps
 - For rule 2, nor is a gap that the tracker slept through, if a stop at either end may be astray. It
   slept if the ignition was off for 30 seconds or throughout, and on for at most `--max-silence`. A stop
   may be astray unless the ignition is on for 30 seconds between its first and last reading within 100 m.
+- Nor is the stop at a gap's start astray if a trip led to it, with the ignition on as it ended. That takes
+  a kept reading over 100 m from the trip's start, in the trip or in the stop's first `--max-silence`.
 - If such gaps led to stops that may be astray, the gap after those isn't counted either, if it ends
   within 500 m of where the van was before them.
 

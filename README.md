@@ -82,7 +82,8 @@ Two kinds of gap aren't counted, since it may be only the signal that moved. NOT
 
 - One that's there because the signal jumped.
 - One that a switched-off van's tracker slept through, unless the van is seen at both its ends, either
-  on the road or standing for 30 seconds with its ignition on. Nor does the way back from such a spot
+  on the road or standing for 30 seconds with its ignition on. At the gap's start, it's also seen at a
+  stop that a trip with its ignition on led to. Nor does the way back from a spot where it isn't seen
   count, if it ends within 500 m of where the van was left.
 
 There are limits:

@@ -1577,7 +1577,8 @@ test "a round's whole distance is counted, however long the van idled before eac
       round.pass(start.off_for)
       (round.time, round.east) = (round.time + 60 * start.unseen, round.east + 300 * start.unseen)
 
-      // The tracker says that it's on again as it stands, or else further along the road.
+      // The tracker says that it's on with its first position, or else further along the road.
+      round.time = round.time.round_up(interval)
       if not start.resumes_standing { round.pass(300, speed: 10) }
       round.track.events.push(on(round.time))
       round.pass(300)
@@ -1586,4 +1587,22 @@ test "a round's whole distance is counted, however long the van idled before eac
     pages = analyse_track(round.track, counts_gaps: true).logbooks[0].pages
     expect (logbook.totals(pages).metres - round.east).abs() <= 3 * starts.size
   }
+}
+
+test "an `on` that comes before the first position is believed, though the drive is then too fast" {
+  road = List.filled_by(30, at => reading(300 + 10 * at, 100 * at))
+  readings = standing(0, 300, 0) + road + standing(600, 1030, 3000) + standing(1740, 2040, 6300)
+  (switched_on, counted) = each((1681, List<Int>()), (1740, [3300]))
+  expect counted_in(Track { readings, events: [on(0), off(600), on(switched_on)] }) == counted
+}
+
+test "a lost `on` doesn't count from a stop that the van was towed to, or that a gap led to" {
+  road = List.filled_by(30, at => reading(300 + 10 * at, 100 * at))
+  resumed = List.filled_by(30, at => reading(9000 + 10 * at, 12_000 + 100 * at))
+  readings = standing(0, 300, 0) + road + standing(600, 900, 3000) + resumed
+  expect counted_in(Track { readings, events: [on(0), off(600)] }) == [9000]
+  expect counted_in(Track { readings, events: [on(0), off(290)] }) == []
+
+  unseen = standing(0, 300, 0) + standing(4200, 4500, 3000) + resumed
+  expect counted_in(Track { readings: unseen, events: [on(0), off(4200)] }) == [3000]
 }

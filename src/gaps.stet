@@ -89,7 +89,10 @@ pub fn countable(
 
     is_back =
       parked_at.take() is some(place) and reached.from.is_within(limits.parked_drift(), place)
-    if is_back or has_slept and may_be_astray(left, kept, off, limits) { continue }
+    is_left_unseen = has_slept
+      and may_be_astray(left, kept, off, limits)
+      and not is_driven_to(left, segments.get(at - 2), kept, off, limits)
+    if is_back or is_left_unseen { continue }
 
     if limits.are_apart(left.to, reached.from)
         and left.to.distance(reached.from) <= limits.longest_trip(gap.seconds())
@@ -111,6 +114,25 @@ fn may_be_astray(segment: Segment, kept: [Reading], off: [Span], limits: Thresho
     .filter(it => not limits.are_apart(it.point, segment.from))
   last = there.last() else return true
   Span { start: there[0].time, end: last.time }.seconds_outside(off) < min_halt
+}
+
+// Whether a trip led to the stop with the ignition on. One that only shows in what a sleeping
+// tracker says when it wakes may itself be a parked van's wandering.
+fn is_driven_to(
+  stop: Segment,
+  before: read Segment?,
+  kept: [Reading],
+  off: [Span],
+  limits: Thresholds,
+) -> Bool {
+  arrival = before else return false
+  if arrival.trip is none or arrival.span.end != stop.span.start { return false }
+
+  last_second = Span { start: arrival.span.end - 1, end: arrival.span.end }
+  awake_until = min(stop.span.start + limits.max_silence, stop.span.end)
+  last_second.seconds_in(off) == 0
+    and readings_during(kept, arrival.span.start + 1, awake_until)
+      .any(it => limits.are_apart(it.point, arrival.from))
 }
 
 fn gap_between(left: Segment, reached: Segment) -> Span {
