@@ -1502,3 +1502,54 @@ test "a drive whose `on` was lost counts, from a stop that the van was driven to
     + "gaps 23:39:00"
   expect_output(rows, one_day(entries, totals), no_addresses, " --count-gaps")
 }
+
+// The van idles at the depot, and is switched off at 08:04. Its tracker wakes at 09:00 with so many
+// fixes at the bakery, five minutes apart. The van then idles at the depot again, and drives south.
+fn waking_at_bakery(bad_fixes: Int) -> Text {
+  switched_on = 3600 + 300 * bad_fixes
+  key_turns([0, 240, switched_on, switched_on + 600])
+    + fixes(0, still(3, 0), interval: 120)
+    + fixes(3600, still(bad_fixes, 6000), interval: 300)
+    + fixes(switched_on, still(4, 0) + [-9000, -18_000], interval: 120)
+    + fixes(switched_on + 900, [-18_000])
+}
+
+test "a van that idles where it was left never went to its tracker's bad fixes" with scenarios {
+  results = """
+    Van 1  Bakery  2026-12-01 09:10:00  missed
+    Van 1  Depot   2026-12-01 09:10:00  on time  08:00:00-09:16:00
+    In all: 1 on time, 0 early, 0 late, 0 doubtful, 0 unknown, 0 passed, 1 missed
+    """
+  entries = """
+    08:00:00-09:16:00  stop   1:16:00  Depot (idling 0:10:00)
+    09:16:00-09:20:00  trip   0:04:00  2.00 km
+    09:20:00-09:25:00  stop   0:05:00  51.98200, 5.00000
+    09:25:00-24:00:00  gap   14:35:00
+    """
+  totals = "1 trip, 2.00 km, driving 0:04:00, stopped 1:21:00 (idling 0:10:00), gaps 22:35:00"
+  deliveries = ["Bakery 09:10 09:15", "Depot 09:10 09:15"]
+  expect_report(waking_at_bakery(2), countryside, deliveries, results, one_day(entries, totals))
+}
+
+test "nor to one bad fix that's too far from the next to be a stray" with scenarios {
+  rows = headings
+    + key_turns([0, 300, 5040])
+    + fixes(0, still(10, 0), interval: 30)
+    + fixes(4200, [6300])
+    + fixes(4980, [0], east: 5800)
+    + fixes(5045, still(9, 0), interval: 30)
+  entries = """
+    08:00:00-09:28:05  stop   1:28:05  52.00000, 5.00000 (idling 0:09:05)
+    09:28:05-24:00:00  gap   14:31:55
+    """
+  totals = "0 trips, 0.00 km, driving 0:00:00, stopped 1:28:05 (idling 0:09:05), gaps 22:31:55"
+  expect_output(rows, one_day(entries, totals), no_addresses, " --count-gaps")
+}
+
+test "bad fixes that span 15 minutes are believed, but the idling is still at the depot"
+    with scenarios {
+  expected = """
+    2,Van 1,Depot,<09:21:00>,<09:25:00>,on time,stop,<09:20:00>,<09:26:00>,0
+    """
+  expect_deliveries(waking_at_bakery(4), countryside, ["Depot 09:21 09:25"], expected)
+}
