@@ -47,6 +47,7 @@ Readings
   jump. A run with a step of over half the jump is no burst.
 - But where a jump of up to 1 km lies between readings with the ignition off and those with it on, it's
   those with it off that go. The first three after switching off count as on, up to any jump.
+- So it is with a jump of any length, if the van stands at one spot on both sides of the spell.
 - A single reading is a stray if it's over 100 m from two neighbours that agree, or if it more than
   doubles the way between them at over a third of the top speed. So is one that a sleeping
   tracker sends from over 500 m further than the van could have driven, both there and back, with its
@@ -85,8 +86,10 @@ Parked vans
   the earliest place holds.
 - Under 30 seconds with the ignition off is a stall. Wandering during one is ignored only if standing
   places the van.
-- Two readings in a row over 500 m from its place mean that the van was towed or an event was lost.
-  Positions alone then decide until the next `on`, with two exceptions. If the tracker slept through
+- For a van that stands at one spot on both sides, as README.md says, a far reading is a kept one over
+  500 m from both standings. If those are believed, its parking at them ends with the last reading there.
+- Otherwise, two readings in a row over 500 m from its place mean that the van was towed or an event was
+  lost. Positions alone then decide until the next `on`, with two exceptions. If the tracker slept through
   the move, the van is parked where it wakes, if it stays there. If it reports `off` again, it's
   parked from the last such event, as long as it then stays off for `--min-stop`. Otherwise a towed
   van isn't parked where it's put down, so wandering there can look like a move.

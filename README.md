@@ -203,10 +203,16 @@ with the turn of the key.
 Beyond that, the signal may wander up to 500 m from the place, for any length of time and even
 towards the wait, and changes no stop and no distance.
 
+It may go further if the van stands within 100 m of one spot before it's switched off and after it's next
+switched on, on at least one side within 10 seconds of the key. If the kept readings over 500 m away in
+between span at most `--max-silence`, they're wandering, and the van never moved.
+
 The readings can't always settle it, so there are limits:
 
 - Without ignition events, a stop is at the middle of its readings. A signal that settles over 100 m
   away for `--min-stop` is shown as a real move.
+- If those far readings span more than `--max-silence`, they're believed, as a tow would be, and can
+  make a stop and add distance. The standing is still never part of a stop over 500 m away.
 - If the signal is already wrong on arrival, the rule above still applies. The stop can then be as
   far off as those readings, and the trips on either side are measured to that point.
 - A wait in traffic is still taken for the stop if it meets the rule: if it's seen within 10 seconds

@@ -35,6 +35,7 @@ pub fn clean(readings: [Reading], limits: Thresholds, off: [Span] = []) -> Clean
   cleaned.reject(mark_duplicates(cleaned.kept), :duplicate)
   cleaned.reject(jumps.mark_bursts(cleaned.kept, off, limits), :jump)
   cleaned.reject(jumps.mark_leaps(cleaned.kept, off, limits), :jump)
+  cleaned.reject(jumps.mark_far_from_standing(cleaned.kept, off, limits), :jump)
   cleaned.reject(jumps.mark_off_route(cleaned.kept, limits), :jump)
   cleaned.reject(jumps.mark_strays(cleaned.kept, off, limits), :stray)
   cleaned.reject_unreachable(limits)

@@ -1670,3 +1670,40 @@ test "a van that stands at one spot on both sides is there, wherever its signal 
       == ([spot(0), spot(1800), spot(3600)], [1800, 1800])
   }
 }
+
+// The van idles at the depot until 290, and from 5000. Its tracker wakes with readings 700 m off.
+fn woken_astray(times: [Int], switched_off: Int = 290, switched_on: Int = 5000) -> Track {
+  Track {
+    readings: standing(0, 300, 0) + times.map(time => reading(time, 700)) + standing(5000, 5300, 0),
+    events: [on(0), off(switched_off), on(switched_on)],
+  }
+}
+
+test "far readings are wandering for up to ten minutes, if one side is within 10 seconds of the key" {
+  expect kinds_of(woken_astray([4000, 4300, 4600])) == "stop gap"
+  expect kinds_of(woken_astray([4000, 4300, 4601])) == "stop gap stop trip stop gap"
+
+  expect kinds_of(woken_astray([4000, 4300], 300, 4989)) == "stop gap"
+  expect kinds_of(woken_astray([4000, 4300], 301, 4990)) == "stop gap"
+  expect kinds_of(woken_astray([4000, 4300], 301, 4989)) != "stop gap"
+}
+
+test "the standing isn't put at a believed reading, if the tracker says `off` again just before it" {
+  var track = woken_astray([3500, 3800, 4100, 4400, 4700])
+  track.readings =
+    standing(0, 300, 0) + [reading(800, 2000), reading(900, 2000)] + track.readings[30..]
+  track.events.push(off(4699))
+  shown = entries_of(track).first_where(it => 5100 < it.span.end)?.activity
+  expect shown is some(:stop(at, _)) and at == spot(0)
+}
+
+test "a bad fix that's out of reach of the standing is discarded, and the standing isn't" {
+  bad = [reading(360, -2216, -2773), reading(380, -2216, -2773)]
+  track = Track {
+    readings: standing(0, 300, 0) + bad + standing(471, 771, 0),
+    events: [on(0), off(300), on(460)],
+  }
+
+  expect discarded_times(track) == [360, 380]
+  expect kinds_of(track) == "stop gap"
+}

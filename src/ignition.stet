@@ -1,7 +1,7 @@
 // Turns ignition events into the times when the engine ran, and when and where the van was parked.
 
 import ./geo { Point }
-import ./parking { Parking, Placing }
+import ./parking { Meanwhile, Parking, Placing }
 import ./records { IgnitionEvent, Reading, Time, are_in_time_order, end_of_time }
 import ./spans { Span, readings_during }
 import ./stays
@@ -33,10 +33,10 @@ pub fn follow(events: [IgnitionEvent], readings: [Reading], limits: Thresholds) 
       until_next_off =
         readings_during(readings, Int.min_value(), changes.get(at + 2)?.time else last_record)
       said_off = in_order[..in_order.partition_point(it => it.time < span.end)].last()?.time
-      var from: Time? = span.start
+      var from: Time? = span.start, meanwhile = Meanwhile.unknown
       while from is some(start) {
-        from =
-          ignition.park(Span { start, end: span.end }, said_off else start, until_next_off, limits)
+        rest = Span { start, end: span.end }
+        from = ignition.park(rest, said_off else start, edit meanwhile, until_next_off, limits)
       }
     }
   }
@@ -71,11 +71,13 @@ fn changes_in(take in_order: List<IgnitionEvent>) -> List<IgnitionEvent> {
 
 // Parks the van from the start of `off` for as long as it stays put. It can move with its ignition
 // off, if it's towed or an event was lost. Returns when it's parked again after that, if it is.
-// `said_off` is the time of the last event in `off`.
+// `said_off` is the time of the last event in `off`, and `meanwhile` carries what's known of the
+// whole spell from one of its parkings to the next.
 fn Ignition.park(
   edit self,
   off: Span,
   said_off: Time,
+  edit meanwhile: Meanwhile,
   readings: [Reading],
   limits: Thresholds,
 ) -> Time? {
@@ -83,11 +85,17 @@ fn Ignition.park(
   claim parking.are_in_order(@parked) and @ends_by(off.end)
   claim if result is some(again) { @ends_by(again) }
 
-  whole = @parking_for(off, readings, limits)
+  var whole = @parking_for(off, readings, limits)
+  if edit whole.placing is some(placing) {
+    if placing.meanwhile is :unknown { placing.meanwhile = meanwhile }
+    meanwhile = placing.meanwhile
+  }
+
   during = readings_during(readings, off.start, off.end)
-  if whole.placing?.point is not some(place)
+  if meanwhile is :never_left
+      or whole.placing?.point is not some(place)
       or find_departure(during, place, limits) is not some(far) {
-    @add(whole)
+    @add(until_return(whole, readings, limits))
     return none
   }
 
@@ -107,6 +115,19 @@ fn Ignition.park(
   } else {
     none
   }
+}
+
+// A van that's parked far off, and stands at its first place again as it's switched on, had come
+// back by then. So that parking ends when it was last seen there, and doesn't take in the standing.
+fn until_return(away: Parking, readings: [Reading], limits: Thresholds) -> Parking {
+  if away.placing is not some(placing) or placing.meanwhile is not :came_back { return away }
+
+  next = readings_during(readings, away.span.end, away.span.end + max_unseen).first()
+  if next is not some(back) or back.point.is_within(limits.wander(), placing.point) { return away }
+
+  last_seen = readings_during(readings, away.span.start, away.span.end - 1)
+    .last_where(it => placing.explains(it.point, limits))
+  Parking { ..away, span: Span { ..away.span, end: last_seen?.time else away.span.start } }
 }
 
 // The parking that `off` is, if the van stays put. If the last one goes on, this includes it, so
@@ -210,11 +231,20 @@ fn find_setting_off(
 
 // Where the van was left, or none if no reading says. Its ignition has been on from `since`.
 fn find_placing(off: Span, since: Int, readings: [Reading], limits: Thresholds) -> Placing? {
+  (before, after) = find_sides(off, since, readings, limits)
+  choose_placing(off, before, readings_during(readings, off.start, off.end), after, limits)
+}
+
+// The standing before `off`, and the standing after it.
+fn find_sides(
+  off: Span,
+  since: Int,
+  readings: [Reading],
+  limits: Thresholds,
+) -> (Standing?, Standing?) {
   earlier = readings_during(readings, since, off.start).reversed()
   later = readings_during(readings, off.end, Int.max_value())
-  before = find_standing(off.start, earlier, limits)
-  after = find_standing(off.end, later, limits)
-  choose_placing(off, before, readings_during(readings, off.start, off.end), after, limits)
+  (find_standing(off.start, earlier, limits), find_standing(off.end, later, limits))
 }
 
 // Weighs any standing on either side of `off` against the readings during it.
@@ -245,14 +275,17 @@ fn choose_placing(
   }
 
   // Where it stands afterwards says nothing about where it was left, if it was towed in between.
-  was_towed = after is some(it) and find_departure(during, it.point, limits) is not none
+  meanwhile = judge_meanwhile(before, during, after, limits)
+  was_towed = meanwhile is not :never_left
+    and after is some(it)
+    and find_departure(during, it.point, limits) is not none
   seen = [before, if was_towed { none } else { after }].filter_map(it => it)
 
   // The signal may be wrong from the start, so it has no say if standing alone settles the place.
   prompt = seen.first_where(it => it.unseen <= max_unseen)
   agreed = if before is some(it) and it.is_backed_by(after?.point, limits) { before } else { none }
   if (prompt else agreed) is some(standing) {
-    return Placing { point: standing.point, basis: :standing, known_at: off.start }
+    return Placing { point: standing.point, basis: :standing, known_at: off.start, meanwhile }
   }
 
   first = during.first_items(3)
@@ -266,6 +299,25 @@ fn choose_placing(
 
   basis = if first.size == 3 { parking.Basis.first_readings } else { :positions }
   Placing { point: try left_at, basis, known_at }
+}
+
+// A van that stands at one spot on both sides never left it. But readings that are far from both
+// sides for longer than a silence are believed.
+fn judge_meanwhile(
+  before: Standing?,
+  during: [Reading],
+  after: Standing?,
+  limits: Thresholds,
+) -> Meanwhile {
+  (some(left), some(found)) = (before, after) else return :unknown
+  if not left.is_resumed_by(found, limits) { return :unknown }
+
+  far = during.filter(it => {
+    not it.point.is_within(limits.parked_drift(), left.point)
+      and not it.point.is_within(limits.parked_drift(), found.point)
+  })
+
+  if far.all(it => it.time - far[0].time <= limits.max_silence) { :never_left } else { :came_back }
 }
 
 // If the tracker is awake, then after its first three readings the signal may wander anywhere
@@ -326,6 +378,17 @@ fn find_standing(turned: Time, readings: [Reading], limits: Thresholds) -> Stand
 
 fn Standing.is_backed_by(self, other: Point?, limits: Thresholds) -> Bool {
   other is some(point) and not limits.are_apart(point, @point)
+}
+
+// Whether the van stands at the same spot `after`, on at least one side as the key is turned.
+fn Standing.is_resumed_by(self, after: Standing, limits: Thresholds) -> Bool {
+  @is_backed_by(after.point, limits) and min(@unseen, after.unseen) <= max_unseen
+}
+
+// The readings are those from the `on` before this spell to the `off` after it.
+pub fn stands_on_both_sides(off: Span, readings: [Reading], limits: Thresholds) -> Bool {
+  (before, after) = find_sides(off, off.start - 2 * limits.max_silence, readings, limits)
+  before is some(left) and after is some(found) and left.is_resumed_by(found, limits)
 }
 
 // A tracker that sleeps until the van is switched on or has left gives no first readings to go by.

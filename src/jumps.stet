@@ -1,8 +1,9 @@
 // Decides which readings to blame where a track jumps. Each function takes readings in order of
 // time, one to a second, and returns a mark for each, which is true if it should go.
 
+import ./ignition
 import ./records { Reading }
-import ./spans { Span }
+import ./spans { Span, readings_during }
 import ./thresholds { Thresholds, min_halt }
 
 // The best drivable route that ends at some reading.
@@ -214,6 +215,31 @@ pub fn mark_leaps(readings: [Reading], off: [Span], limits: Thresholds) -> List<
     for at in doubted..end {
       marks[at] = is_arrival_sound and is_leap(readings[doubted - 1], readings[at], limits)
         or is_departure_sound and is_leap(readings[at], readings[end], limits)
+    }
+  }
+
+  marks
+}
+
+// Marks the readings of a switched-off van that are out of reach of its standing, however far they
+// jump, if it stands at one spot on both sides. The route search could blame that standing instead.
+pub fn mark_far_from_standing(readings: [Reading], off: [Span], limits: Thresholds) -> List<Bool> {
+  claim result.size == readings.size
+
+  var marks = List.filled(readings.size, false)
+  for nth, span in off {
+    first = readings.partition_point(it => it.time <= span.start)
+    end = readings.partition_point(it => it.time < span.end)
+    (some(before), some(after)) = (readings.get(first - 1), readings.get(end)) else continue
+    since = off.get(nth - 1)?.end else Int.min_value()
+    until = off.get(nth + 1)?.start else Int.max_value()
+    if not ignition.stands_on_both_sides(span, readings_during(readings, since, until), limits) {
+      continue
+    }
+
+    for at in first..end {
+      marks[at] =
+        not (limits.can_reach(before, readings[at]) and limits.can_reach(readings[at], after))
     }
   }
 

@@ -13,8 +13,19 @@ pub type Basis =
 
 pub fn Basis.outranks(self, other: Basis) -> Bool { Int(self) > Int(other) }
 
+// What standing at one spot on both sides of a parking says about the time between.
+pub type Meanwhile =
+  | unknown     // The van isn't seen to stand so.
+  | never_left  // Its signal only wandered, however far.
+  | came_back   // Its signal was far off for long enough to be believed.
+
 // No reading that's taken with the ignition off after `known_at` has a say in the point.
-pub data Placing { point: Point, basis: Basis, known_at: Time }
+pub data Placing { point: Point, basis: Basis, known_at: Time, meanwhile: Meanwhile = :unknown }
+
+// Whether a reading there is only the parked van's signal wandering.
+pub fn Placing.explains(self, point: Point, limits: Thresholds) -> Bool {
+  @meanwhile is :never_left or point.is_within(limits.parked_drift(), @point)
+}
 
 // There's no placing if the tracker slept throughout, and the van wasn't seen standing.
 pub data Parking { span: Span, placing: Placing? = none }
@@ -45,7 +56,7 @@ pub spec fn are_in_order(parked: [Parking]) -> Bool {
 pub fn steadied(readings: [Reading], parked: [Parking], limits: Thresholds) -> List<Reading> {
   readings.map(reading => {
     if placing_at(reading.time, parked) is some(placing)
-        and reading.point.is_within(limits.parked_drift(), placing.point) {
+        and placing.explains(reading.point, limits) {
       Reading { ..reading, point: placing.point }
     } else {
       reading
@@ -91,8 +102,9 @@ pub spec fn differ_by_wandering(
         and a[at].source == b[at].source
         and placing_at(a[at].time, parked) is some(placing)
         and placing.known_at < a[at].time
-        and a[at].point.is_within(limits.parked_drift(), placing.point)
-        and b[at].point.is_within(limits.parked_drift(), placing.point)
+        and (placing.meanwhile is :never_left
+          or a[at].point.is_within(limits.parked_drift(), placing.point)
+            and b[at].point.is_within(limits.parked_drift(), placing.point))
   }
 }
 
