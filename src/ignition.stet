@@ -309,6 +309,15 @@ fn judge_meanwhile(
   after: Standing?,
   limits: Thresholds,
 ) -> Meanwhile {
+  claim (result is not :unknown)
+    == (before is some(a) and after is some(b) and a.is_resumed_by(b, limits))
+  claim if before is some(a) and after is some(b) and during.all(it => {
+    it.point.is_within(limits.parked_drift(), a.point)
+      or it.point.is_within(limits.parked_drift(), b.point)
+  }) {
+    result is not :came_back
+  }
+
   (some(left), some(found)) = (before, after) else return :unknown
   if not left.is_resumed_by(found, limits) { return :unknown }
 
@@ -350,6 +359,8 @@ pub proof fn wandering_keeps_the_place(
       and wandering[3..].all(reading => reading.point.is_within(limits.parked_drift(), it.point)) {
     find_departure(wandering, it.point, limits) is none
   }
+
+  prove judge_meanwhile(before, steady, after, limits) is not :came_back
 }
 
 // The van stood here with its ignition on, `unseen` seconds from the turn of the key. That may have

@@ -177,8 +177,19 @@ fn cut_stretch(
   var segments = List<Segment>(), here = instant(first)
   prove stays.are_spaced(stops)
   ahead = stops + [instant(last)]
+  prove every it in ahead { first.time <= it.span.start and it.span.end <= last.time }
+  prove every later in 0..ahead.size {
+    every earlier in 0..later { ahead[earlier].span.end <= ahead[later].span.start }
+  }
+
+  prove every it in ahead {
+    not it.is_parked or it.span.start < it.span.end and is_parked_during(it.span, parked)
+  }
+
   var at = 0
   while at < ahead.size {
+    invariant 0 <= at <= ahead.size
+
     // The segments so far come before `here`, and it comes before what's ahead.
     invariant first.time <= here.span.start and here.span.end <= last.time
     invariant every later in at..ahead.size { here.span.end <= ahead[later].span.start }
@@ -208,14 +219,12 @@ fn cut_stretch(
       }
     }
 
-    // A stop that begins only because `here` has no room may end up far enough away for a trip.
-    (next, count) = if is_nearby(here, ahead[at], readings, limits)
-        and not may_join(here, ahead[at], lone, limits) {
-      gather(ahead[at..], readings, lone, limits)
-    } else {
-      (copy ahead[at], 1)
-    }
-
+    (next, count) = next_stop(here, ahead, at, readings, lone, limits)
+    prove here.span.end <= next.span.start and next.span.end <= last.time
+    prove every later in at + count..ahead.size { next.span.end <= ahead[later].span.start }
+    prove not next.is_parked
+      or next.span.start < next.span.end and is_parked_during(next.span, parked)
+    prove at + count == ahead.size or next.is_stop(limits)
     at += count
     if find_trip(here, next, witnesses, halts, limits) is some(trip) {
       add_if_stop(here, limits, edit segments)
@@ -318,17 +327,40 @@ fn may_join(here: Stay, next: Stay, lone: [Span], limits: Thresholds) -> Bool {
   is_end or is_doubtful_hop or here.has_room_for(next, limits)
 }
 
-// Joins the first of these stops with the nearby ones that follow it, and says how many it took.
-fn gather(stops: [Stay], readings: [Reading], lone: [Span], limits: Thresholds) -> (Stay, Int) {
-  var whole = copy stops[0], count = 1
-  while stops.get(count) is some(next)
-      and is_nearby(whole, next, readings, limits)
-      and may_join(whole, next, lone, limits) {
-    whole.absorb(next)
+// The stop that follows `here`, and how many of those `ahead` it's made of. One that only begins
+// because `here` has no room for it is taken whole, since it may end up far enough off for a trip.
+fn next_stop(
+  here: Stay,
+  ahead: [Stay],
+  at: Int,
+  readings: [Reading],
+  lone: [Span],
+  limits: Thresholds,
+) -> (Stay, Int) {
+  require 0 <= at < ahead.size
+  proved require every later in 0..ahead.size {
+    every earlier in 0..later { ahead[earlier].span.end <= ahead[later].span.start }
+  }
+
+  claim 1 <= result.1 <= ahead.size - at
+  claim result.0.span.start == ahead[at].span.start
+  claim result.0.span.end == ahead[at + result.1 - 1].span.end
+  claim result.0.is_parked == any taken in at..at + result.1 { ahead[taken].is_parked }
+  claim if ahead[at].is_stop(limits) { result.0.is_stop(limits) }
+
+  var next = copy ahead[at], count = 1
+  if not is_nearby(here, next, readings, limits) or may_join(here, next, lone, limits) {
+    return (next, count)
+  }
+
+  while ahead.get(at + count) is some(later)
+      and is_nearby(next, later, readings, limits)
+      and may_join(next, later, lone, limits) {
+    next.absorb(later)
     count += 1
   }
 
-  (whole, count)
+  (next, count)
 }
 
 // Without a reading this near, the stay's centre may be a point on the road to it.
