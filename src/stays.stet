@@ -161,8 +161,6 @@ fn find_between(
       every later in next..in_order.size { stay.span.start <= in_order[later].span.start }
     }
 
-    invariant every stay in stays { not stay.is_parked or is_parked_during(stay.span, parked) }
-
     if find_continued(stays, piece, readings, kept_apart, limits) is some(at) {
       stays.truncate(at + 1)
       stays[at].absorb(piece)

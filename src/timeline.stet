@@ -177,6 +177,8 @@ fn cut_stretch(
   var segments = List<Segment>(), here = instant(first)
   prove stays.are_spaced(stops)
   ahead = stops + [instant(last)]
+
+  // What's ahead is in order, within the stretch, and only parked where the van was.
   prove every it in ahead { first.time <= it.span.start and it.span.end <= last.time }
   prove every later in 0..ahead.size {
     every earlier in 0..later { ahead[earlier].span.end <= ahead[later].span.start }
@@ -220,11 +222,14 @@ fn cut_stretch(
     }
 
     (next, count) = next_stop(here, ahead, at, readings, lone, limits)
+
+    // That holds of `next` too, however many stops it's made of.
     prove here.span.end <= next.span.start and next.span.end <= last.time
     prove every later in at + count..ahead.size { next.span.end <= ahead[later].span.start }
     prove not next.is_parked
       or next.span.start < next.span.end and is_parked_during(next.span, parked)
     prove at + count == ahead.size or next.is_stop(limits)
+
     at += count
     if find_trip(here, next, witnesses, halts, limits) is some(trip) {
       add_if_stop(here, limits, edit segments)
