@@ -62,8 +62,8 @@ Trips and stops
 - Stops within 100 m of each other, with no trip or gap between, are joined in order of time, as long as
   each stays within 100 m of the place. Otherwise a new stop begins. The way to it is a trip if the two
   places end up over 100 m apart and the readings show one, and else a gap.
-- Only a stay that would be a stop by itself has to be within those 100 m. Nor does one that the signal
-  leaps to, by over 100 m in 10 seconds, as the key is turned.
+- Those 100 m don't bind a halt, or a stay that the signal leaps to as the key is turned, by over 100 m
+  in 10 seconds or less.
 - A round trip needs two readings over 250 m from where it began. Anything less is drift, and adds no
   distance. If the waits on either side of it add up to `--min-stop`, it's part of that stop.
 - With the ignition on, a signal that settles over 100 m away for `--min-stop` can't be told from a
@@ -88,11 +88,11 @@ Parked vans
   places the van.
 - For a van that stands at one spot on both sides, as README.md says, a far reading is a kept one over
   500 m from both standings. If those are believed, its parking at them ends with the last reading there.
-- Otherwise, two readings in a row over 500 m from its place mean that the van was towed or an event was
-  lost. Positions alone then decide until the next `on`, with two exceptions. If the tracker slept through
-  the move, the van is parked where it wakes, if it stays there. If it reports `off` again, it's
-  parked from the last such event, as long as it then stays off for `--min-stop`. Otherwise a towed
-  van isn't parked where it's put down, so wandering there can look like a move.
+- Unless they're such wandering, two readings in a row over 500 m from its place mean that the van was
+  towed or an event was lost. Positions alone then decide until the next `on`, with two exceptions. If
+  the tracker slept through the move, the van is parked where it wakes, if it stays there. If it reports
+  `off` again, it's parked from the last such event, as long as it then stays off for `--min-stop`.
+  Otherwise a towed van isn't parked where it's put down, so wandering there can look like a move.
 - Such a van set off when it was last within 50 m of its place. But if its signal then got no further
   for `--min-stop`, or took over `--max-silence` to leave the 500 m, all of that was wandering.
 - If the ignition is on for under 30 seconds, the parking goes on, and is placed as a whole. It ends if
@@ -107,12 +107,12 @@ Gaps
 - So is a jump of over 250 m that the signal doesn't come back from, unless the van is parked.
   If it costs just one reading, that has to lie with two more that stand together, or it's a stray.
 - So is a trip that's over 150 m longer than the van could have driven in its time. If it stays
-  within 250 m, it's drift.
+  within 250 m, it's drift, as long as that keeps to rule 16.
 - So is a hop of over 100 m between two parkings that too few readings show, as long as each has a
   reading in it or within 10 seconds. Otherwise one of up to 250 m is drift, unless a spell is unseen,
   as README.md's "Guessed stops" says.
-- A stall isn't such a spell, nor the other one that it shares a stop with. Parts of a spell that a turn
-  of the key divides are one. A trip to or from its stop can't count the other stop's readings.
+- For that rule, a stall is no spell, and a spell goes on if the key is turned for under 30 seconds. An
+  unseen spell's stop has no readings, so the drive to or from it is a gap unless it's seen on the road.
 - A sleeping tracker has to wake within 500 m of the van's place, plus what the van could have driven
   with the ignition on, and within 31 days. Otherwise the whole silence is a gap.
 - The straight line across a gap is shown beside it if it's 100 m or more, whatever `--drift` is, or
@@ -125,7 +125,7 @@ Counted gaps
 - For rule 2, nor is a gap that the tracker slept through, if a stop at either end may be astray. It
   slept if the ignition was off for 30 seconds or throughout, and on for at most `--max-silence`. A stop
   may be astray unless the ignition is on for 30 seconds between its first and last reading within 100 m.
-- Nor is the stop at a gap's start astray if a trip led to it, with the ignition on as it ended. That takes
+- The stop at a gap's start isn't astray if a trip led to it, with the ignition on as it ended. That takes
   a kept reading over 100 m from the trip's start, in the trip or in the stop's first `--max-silence`.
 - If such gaps led to stops that may be astray, the gap after those isn't counted either, if it ends
   within 500 m of where the van was before them.

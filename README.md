@@ -182,8 +182,9 @@ So a street of doors is several stops, whether the van idles at them or is switc
 the van was first parked in it, with standing outranking first readings, or else at the stay with the
 most readings.
 
-A door can still be further off than that. Standing at two doors within 50 m can be one stay, and a
-parked van can be placed by its standing at the door before, as below.
+A door can still be further off than that. Standing at two doors is one stay if they're within about
+50 m, or within 100 m if the van comes back to the first. A parked van can be placed by its standing at
+the next door, and a hop that too few readings show can be lost, as below.
 
 ### Where a parked van is
 
@@ -291,7 +292,7 @@ beside them can look like a burst, and be discarded.
 These hold for every input. The distances and speeds are those at the default settings.
 
 None of them says that a stop's place and times are where and when the van really stood. That's only
-tested. REVIEWS.md has two cases in which an unmarked stop is wrong, and gives a delivery a wrong result.
+tested. So is that nearby stays are within 100 m of their stop, and that an unseen spell has its own.
 
 The day
 - A van's trips and stops are in order and don't overlap. A day's page shows each of those that fall
@@ -301,7 +302,8 @@ The day
   another within `--max-silence` and the signal didn't jump and stay. Working out when it's parked,
   and where the signal jumped, is only tested. So is that two parkings are two stops.
 - A stop lasts for `--min-stop`, or else the van is parked in it. A trip only ends at such a stop, or
-  where the readings break off. So a brief halt ends no trip. How long a halt lasted is only tested.
+  where the readings break off. So a brief halt ends no trip. How long a halt lasted is only tested,
+  and so is that time away from a spot doesn't count.
 
 Jumps and strays
 - Each kept reading is within the van's reach of the one before it, at the top speed plus the drift.
@@ -323,10 +325,11 @@ Parked vans
   the same. This leaves out a van that may have been towed: one with a reading over 500 m from where it
   stands afterwards.
 - Given when and where a van is parked, moving its later readings anywhere within 500 m of that place
-  changes none of its trips and stops: no distance, position or time.
-- For all four, it's only tested how the program finds where a van stood and when it was parked, and
-  that it puts the stop at the place. The last two assume that the wandering doesn't change which
-  readings are discarded, or where the signal is found to have jumped.
+  changes none of its trips and stops: no distance, position or time. Given that it never moved, they
+  can be anywhere at all.
+- For all four, it's only tested how the program finds where a van stood, when it was parked and that
+  it never moved, and that it puts the stop at the place. The last two assume that the wandering doesn't
+  change which readings are discarded, or where the signal is found to have jumped.
 
 Counted gaps
 - No gap is counted twice: a trip or a stop lies between any two counted rows. That the days are in
@@ -385,6 +388,8 @@ gets its own pages, and all of the output. Besides examples, the tests:
 - compare whole logbooks with imaginary journeys whose truth is known, at the default settings. Some
   have a signal that wanders and leaps while the van is parked, some have lights beside the stop, and
   some have a stray anywhere in the day. Others hop along a street or turn back at a door
+- check each stop's place on drawn streets, detours from a corner, deliveries out of coverage, and nights
+  on which the tracker wakes with bad fixes
 - check the marks on drawn rounds with a sleeping tracker, and the visits on drawn days with unseen
   drives, tows and jumps
 - spoil drawn tracks with short spells of bad fixes, and check that these cost no more true readings
@@ -392,7 +397,7 @@ gets its own pages, and all of the output. Besides examples, the tests:
 - run the command on drawn files with every kind of flawed row, and on drawn addresses, and check each
   discard and each name that it prints, in the report and in CSV
 - compare the results of drawn plans with those that a slow model reads from the logbook
-- check the counted gaps on drawn days with unseen drives, jumps and a parked van's wandering, and
-  compare drawn tracks with and without `--count-gaps`
+- check the counted gaps on drawn days with unseen drives, lost events, jumps and a parked van's
+  wandering, and compare drawn tracks with and without `--count-gaps`
 - run a month of ten vans through the built program, with and without 10,000 deliveries or counted
   gaps, and days of readings that are 6,600 km off

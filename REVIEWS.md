@@ -1,5 +1,7 @@
 # Reviews
 
+Each review describes the program at its commit. Of the bugs below, 4 and 6 are still open.
+
 ## 2027-01-07, at 8a4f240
 
 Tried, on the built program: drives through spots with no coverage, with and without stops, bad fixes
