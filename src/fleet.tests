@@ -1319,6 +1319,19 @@ fn patchy_track(sightings: [(Silence, Run)]) -> Track {
 test "whatever is reported, a gap counts at most once, on its last row, and the days add up" (
   sightings: Sightings,
 ) {
+  expect_gaps_counted_once(sightings)
+}
+
+test "and so it is if the gap ends at midnight, and its only row is short" {
+  idling = Run { leap: 0, pace: none, interval: 9, readings: 22, switches_on: none }
+  expect_gaps_counted_once([
+    (:minutes(50), idling),
+    (:days(0), Run { ..idling, pace: 49, interval: 60, readings: 28 }),
+    (:until_midnight(32), Run { ..idling, pace: -25, interval: 2, readings: 5 }),
+  ])
+}
+
+fn expect_gaps_counted_once(sightings: [(Silence, Run)]) {
   pages = analyse_track(patchy_track(sightings), counts_gaps: true).logbooks[0].pages
   entries = pages.flat_map(page => page.entries)
   for rows in entries.chunks_by(it => it.activity.kind()) {
@@ -1326,8 +1339,11 @@ test "whatever is reported, a gap counts at most once, on its last row, and the 
 
     (first, last) = (rows[0], rows[rows.size - 1])
     if last.is_counted {
+      // The gap runs on through any days that are left out.
+      resumed =
+        entries.first_where(it => it.span.start >= last.span.end) else panic("it has an end")
       expect last.activity is :gap(some(metres))
-        and 100 <= metres <= 50 * (last.span.end - first.span.start) + 151
+        and 100 <= metres <= 50 * (resumed.span.start - first.span.start) + 151
     }
   }
 
