@@ -1723,3 +1723,15 @@ test "a bad fix that's out of reach of the standing is discarded, and the standi
   expect discarded_times(track) == [360, 380]
   expect kinds_of(track) == "stop gap"
 }
+
+test "nor if the signal is back before the van is switched on, and within 500 m of where it was" {
+  back = List.filled_by(each(1, 3), at => reading(4900 + 20 * at, if at == 0 { 20 } else { 0 }))
+  far = List.filled_by(3, at => reading(4000 + 301 * at, 510))
+  track = Track {
+    readings: standing(0, 300, 0) + far + back + standing(5000, 5300, 0),
+    events: [on(0), off(290), on(5000)],
+  }
+
+  shown = entries_of(track).first_where(it => 5100 < it.span.end)?.activity
+  expect shown is some(:stop(at, _)) and at == spot(0)
+}

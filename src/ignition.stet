@@ -95,12 +95,13 @@ fn Ignition.park(
   if meanwhile is :never_left
       or whole.placing?.point is not some(place)
       or find_departure(during, place, limits) is not some(far) {
-    @add(until_return(whole, readings, limits))
+    @add(until_return(whole, off.end, readings, limits))
     return none
   }
 
   if find_setting_off(off.start, during[..far], place, limits) is some(end) {
-    @add(Parking { ..whole, span: Span { start: whole.span.start, end } })
+    part = Parking { ..whole, span: Span { start: whole.span.start, end } }
+    @add(until_return(part, off.end, readings, limits))
   }
 
   // A tracker that slept through the move may wake where the van is parked now.
@@ -117,16 +118,25 @@ fn Ignition.park(
   }
 }
 
-// A van that's parked far off, and stands at its first place again as it's switched on, had come
-// back by then. So that parking ends when it was last seen there, and doesn't take in the standing.
-fn until_return(away: Parking, readings: [Reading], limits: Thresholds) -> Parking {
+// A van that's parked far off, and next stands at its first place again, came back in between. So
+// that parking ends when it was last seen there, if it could otherwise take in the standing.
+fn until_return(
+  away: Parking,
+  switched_on: Time,
+  readings: [Reading],
+  limits: Thresholds,
+) -> Parking {
   if away.placing is not some(placing) or placing.meanwhile is not :came_back { return away }
 
-  next = readings_during(readings, away.span.end, away.span.end + max_unseen).first()
-  if next is not some(back) or back.point.is_within(limits.wander(), placing.point) { return away }
+  back = readings_during(readings, switched_on, Int.max_value()).first() else return away
+  has_time_to_drive = away.span.end == switched_on and back.time - switched_on > max_unseen
+  if has_time_to_drive or back.point.is_within(limits.wander(), placing.point) { return away }
 
-  last_seen = readings_during(readings, away.span.start, away.span.end - 1)
-    .last_where(it => placing.explains(it.point, limits))
+  last_seen = readings_during(readings, away.span.start, away.span.end).last_where(it => {
+    placing.explains(it.point, limits)
+      and it.point.distance(placing.point) < it.point.distance(back.point)
+  })
+
   Parking { ..away, span: Span { ..away.span, end: last_seen?.time else away.span.start } }
 }
 
