@@ -1,34 +1,26 @@
 # Notes
 
-## Open questions
-- **Is a van seen at a stop if the trip to it only shows when its tracker wakes?** A van that's switched
-  off where it stood, and wakes 20 minutes later with bad fixes, can be shown as making a trip to them.
-  Counting the gap back would break rule 2, so assumed that it isn't. "Counted gaps" has the rule.
-
 ## Rules that must always hold
 1. Every second of a van's day is in exactly one trip, stop or gap.
-2. A parked van's wandering signal adds no distance.
+2. A parked van's wandering signal adds no distance. Once the van's place is known, it changes no trip's
+   distance at all.
 3. One stray reading never creates a trip.
 4. No reading vanishes: it's used, or it's listed with the reason why not.
 5. No van is shown making a jump that it couldn't have driven.
-6. A brief halt in traffic doesn't end a trip.
+6. A brief halt in traffic doesn't end a trip. Time spent away from a spot never makes a stop there,
+   unless the van is switched off.
 7. A stop is never named after an address that it isn't near.
-8. Once a van's place is known, a signal that wanders while it's switched off changes no trip's
-   distance.
-9. A stop is named after where the van was left, not where its signal went or where it waited in
-   traffic, or else it's marked as a guess.
-10. A stop whose place no reading bears out is never shown unmarked, unless the kept readings in it span
-    `--min-stop`. README.md says what bears it out.
-11. A van that's seen to stop somewhere else and come back has made a new visit, and a signal that only
+8. A stop is named after where the van was left, and not where its signal went or where it waited in
+   traffic, or else it's marked as a guess. One whose place no reading bears out is always marked, unless
+   the kept readings in it span `--min-stop`.
+9. Joining nearby stays never leaves one over 100 m from its stop's place. README.md has the limits on
+   hops.
+10. A van that's seen to stop somewhere else and come back has made a new visit, and a signal that only
     jumps makes none, unless the jump is shown as a trip.
-12. A delivery is never shown as made, unmarked, unless its van has an unguessed stop at that address.
-13. A delivery is never called missed if, at any moment of its window, the van was seen there or the
+11. A delivery is never shown as made, unmarked, unless its van has an unguessed stop at that address.
+12. A delivery is never called missed if, at any moment of its window, the van was seen there or the
     logbook can't say where it was.
-14. No gap's distance is counted twice, and a van's days add up to its total, but for rounding.
-15. `--count-gaps` changes no trip, stop, time, visit or delivery's result.
-16. Joining nearby stays never leaves one over 100 m from its stop's place. README.md has the limits on
-    hops.
-17. Time spent away from a spot never makes a stop there, unless the van is switched off.
+13. No gap's distance is counted twice, and a van's days add up to its total, but for rounding.
 
 ## Other rules
 The distances are for the default `--drift` of 50 m, and grow with it.
@@ -36,7 +28,8 @@ The distances are for the default `--drift` of 50 m, and grow with it.
 Readings
 - Times are cut to whole seconds. Of a van's readings in one second, the one nearest to its previous
   reading is kept, and the rest are listed as duplicates.
-- A local time that the clocks skipped or repeated is discarded. A time with an offset never is.
+- A local time that the clocks skipped or repeated is discarded, or in a plan is unusable. A time with an
+  offset never is.
 - A row's position and its ignition state are judged apart, so one can be used and the other listed.
 - Of ignition events in the same second, the latest holds, and of two at one instant the last one read.
 - Where a track jumps, the fewest readings go that leave a drivable route. A burst that jumps away
@@ -45,13 +38,13 @@ Readings
 - It's only a burst if it has no more readings than the steady ones within `--max-silence` on its two
   sides, or if those after it are the van's last. Steady means in steps of up to a quarter of the
   jump. A run with a step of over half the jump is no burst.
-- But where a jump of up to 1 km lies between readings with the ignition off and those with it on, it's
-  those with it off that go. The first three after switching off count as on, up to any jump.
-- So it is with a jump of any length, if the van stands at one spot on both sides of the spell.
+- Where a jump lies between readings with the ignition off and those with it on, it's those with it off
+  that go, if the jump is of up to 1 km. The first three after switching off count as on, up to any jump.
+  If the van stands at one spot on both sides of the spell, those with it off go for a jump of any length.
 - A single reading is a stray if it's over 100 m from two neighbours that agree, or if it more than
-  doubles the way between them at over a third of the top speed. So is one that a sleeping
-  tracker sends from over 500 m further than the van could have driven, both there and back, with its
-  ignition on, unless the neighbours are that far apart too.
+  doubles the way between them at over a third of the top speed.
+- A sleeping tracker's single reading is a stray if it's over 500 m further than the van could have driven,
+  both there and back, with its ignition on, unless the neighbours are that far apart too.
 - Neighbours that agree make no stray if the van was moving at both, was switched off for 30 seconds in
   between, and could have driven to the reading and back at a third of the top speed.
 - One bad line in the addresses file fails the run.
@@ -59,16 +52,13 @@ Readings
 Trips and stops
 - A trip's distance runs from the centre of one stop to the centre of the next. A nearby stay that joins
   that stop later doesn't change it.
-- Stops within 100 m of each other, with no trip or gap between, are joined in order of time, as long as
-  each stays within 100 m of the place. Otherwise a new stop begins. The way to it is a trip if the two
-  places end up over 100 m apart and the readings show one, and else a gap.
-- Those 100 m don't bind a halt, or a stay that the signal leaps to as the key is turned, by over 100 m
-  in 10 seconds or less.
+- Nearby stays are joined in order of time, and only if no trip or gap lies between them. Where a stop has
+  no room for the next stay, a new one begins. The way to it is a trip if the two places end up over 100 m
+  apart and the readings show one, and else a gap.
+- The 100 m of rule 9 don't bind a halt, or a stay that the signal leaps to as the key is turned, by over
+  100 m in 10 seconds or less.
 - A round trip needs two readings over 250 m from where it began. Anything less is drift, and adds no
   distance. If the waits on either side of it add up to `--min-stop`, it's part of that stop.
-- With the ignition on, a signal that settles over 100 m away for `--min-stop` can't be told from a
-  real move, and is shown as one.
-- Idling is time with the ignition on during a stop, so a traffic halt isn't idling.
 - In judging a guess, all the time that the ignition was off in the stop counts, even a stall, and no
   time outside it. A trip that a gap divides from a guessed stop doesn't lead to it.
 
@@ -82,8 +72,6 @@ Parked vans
   the van stood or on the move, counts as having sent nothing. That standing also holds if the
   tracker wakes within 100 m of it.
 - Where there are only two readings to place a van, the one nearest the turn of the key counts.
-- If a van is parked more than once in a stop, standing outranks first readings, and otherwise
-  the earliest place holds.
 - Under 30 seconds with the ignition off is a stall. Wandering during one is ignored only if standing
   places the van.
 - For a van that stands at one spot on both sides, as README.md says, a far reading is a kept one over
@@ -93,8 +81,9 @@ Parked vans
   the tracker slept through the move, the van is parked where it wakes, if it stays there. If it reports
   `off` again, it's parked from the last such event, as long as it then stays off for `--min-stop`.
   Otherwise a towed van isn't parked where it's put down, so wandering there can look like a move.
-- Such a van set off when it was last within 50 m of its place. But if its signal then got no further
-  for `--min-stop`, or took over `--max-silence` to leave the 500 m, all of that was wandering.
+- A van that left with its ignition off set off when it was last within 50 m of its place. But if its
+  signal then got no further for `--min-stop`, or took over `--max-silence` to leave the 500 m, all of
+  that was wandering.
 - If the ignition is on for under 30 seconds, the parking goes on, and is placed as a whole. It ends if
   the readings in that time and the nearest within a minute on each side differ by over 10 m, unless
   the signal was already over 50 m astray, and they either differ by up to 50 m or the van next stands
@@ -102,33 +91,33 @@ Parked vans
 
 Gaps
 - The time before a van's first kept reading and after its last is a gap, whatever the ignition says.
-- So is time with too few readings to show a trip or a stop. A trip needs at least four, counting
+- Time with too few readings to show a trip or a stop is a gap. A trip needs at least four, counting
   those of its stops.
-- So is a jump of over 250 m that the signal doesn't come back from, unless the van is parked.
+- A jump of over 250 m that the signal doesn't come back from is a gap, unless the van is parked.
   If it costs just one reading, that has to lie with two more that stand together, or it's a stray.
-- So is a trip that's over 150 m longer than the van could have driven in its time. If it stays
-  within 250 m, it's drift, as long as that keeps to rule 16.
-- So is a hop of over 100 m between two parkings that too few readings show, as long as each has a
-  reading in it or within 10 seconds. Otherwise one of up to 250 m is drift, unless a spell is unseen,
-  as README.md's "Guessed stops" says.
-- For that rule, a stall is no spell, and a spell goes on if the key is turned for under 30 seconds. An
-  unseen spell's stop has no readings, so the drive to or from it is a gap unless it's seen on the road.
+- A trip that's over 150 m longer than the van could have driven in its time is a gap. If it stays
+  within 250 m, it's drift, as long as that keeps to rule 9.
+- A hop of over 100 m between two parkings that too few readings show is a gap, as long as each has a
+  reading in it or within 10 seconds. Otherwise one of up to 250 m is drift, unless a spell is unseen.
+- In judging whether a spell is unseen, a stall is no spell, and a spell goes on if the key is turned for
+  under 30 seconds. Its stop has no readings, so the drive to or from it is a gap unless it's seen on the
+  road.
 - A sleeping tracker has to wake within 500 m of the van's place, plus what the van could have driven
   with the ignition on, and within 31 days. Otherwise the whole silence is a gap.
 - The straight line across a gap is shown beside it if it's 100 m or more, whatever `--drift` is, or
-  if it's counted. It's left out of the totals unless it's counted.
+  if it's counted.
 
 Counted gaps
-- With `--count-gaps`, a line of over 100 m counts whole, on the day that holds the gap's last second.
-  If that day is left out of the logbooks, it counts on the gap's last row.
-- For rule 5, a gap isn't counted if it's there because the signal jumped, as for visits.
-- For rule 2, nor is a gap that the tracker slept through, if a stop at either end may be astray. It
-  slept if the ignition was off for 30 seconds or throughout, and on for at most `--max-silence`. A stop
-  may be astray unless the ignition is on for 30 seconds between its first and last reading within 100 m.
+- If the day that holds a gap's last second is left out of the logbooks, the gap counts on its last row.
+- A gap is there because the signal jumped in the same cases as for visits, below.
+- A tracker slept through a gap if the ignition was off for 30 seconds or throughout, and on for at most
+  `--max-silence`. Such a gap doesn't count if a stop at either end may be astray, which it may unless the
+  ignition is on for 30 seconds between its first and last reading within 100 m.
 - The stop at a gap's start isn't astray if a trip led to it, with the ignition on as it ended. That takes
-  a kept reading over 100 m from the trip's start, in the trip or in the stop's first `--max-silence`.
-- If such gaps led to stops that may be astray, the gap after those isn't counted either, if it ends
-  within 500 m of where the van was before them.
+  a kept reading over 100 m from the trip's start, in the trip or in the stop's first `--max-silence`. So
+  a trip that only shows in the fixes of a tracker that has slept doesn't lead to a stop.
+- If gaps that the tracker slept through led to stops that may be astray, the gap after those doesn't
+  count either, if it ends within 500 m of where the van was before them.
 
 Logbooks and places
 - Every van gets every day from the fleet's first record to its last, except that a run of over 31
@@ -151,10 +140,8 @@ Logbooks and places
 Deliveries
 - A plan's van and address have to be spelled as in the other files, capitals included. Other columns
   are ignored. A line's number counts the headings and any blank lines.
-- A plan's times are cut to whole seconds before they're compared. A local time that the clocks skipped
-  or repeated is unusable. Deliveries are identical if their times are the same moments.
-- Identical deliveries are one when calls are shared out, but each has its row, and is counted in the
-  report's heading and totals.
+- A plan's times are cut to whole seconds before they're compared. Deliveries are identical if their
+  times are the same moments. Each of them still has its row, and counts in the report's heading and totals.
 - A bad plan fails the run whichever table is printed. One with only headings has 0 deliveries.
 - A trip's readings include those at its two ends. A halt's run may pass from one entry of a name to
   another, and a stop that two entries reach is one call.

@@ -171,6 +171,8 @@ counts towards `--min-stop` there. So two brief waits at a corner, around a drop
 though a detour of up to 250 m stays out of the distance. The limit is that a short stop whose signal
 strays can pass for a halt.
 
+Idling is time with the ignition on during a stop, so a halt in traffic isn't idling.
+
 Distances follow straight lines between readings, and a stop's ends are only known to the nearest
 reading. So a tracker that reports once a minute understates distance a little, and misses much of
 the brief idling. NOTES.md has the finer rules.
@@ -210,8 +212,8 @@ between span at most `--max-silence`, they're wandering, and the van never moved
 
 The readings can't always settle it, so there are limits:
 
-- Without ignition events, a stop is at the middle of its readings. A signal that settles over 100 m
-  away for `--min-stop` is shown as a real move.
+- Without ignition events, a stop is at the middle of its readings. With the ignition on or unknown, a
+  signal that settles over 100 m away for `--min-stop` is shown as a real move.
 - If those far readings span more than `--max-silence`, they're believed, as a tow would be, and can
   make a stop and add distance. The standing is still never part of a stop over 500 m away.
 - If the signal is already wrong on arrival, the rule above still applies. The stop can then be as
