@@ -2,17 +2,13 @@ import random
 import zone { Zone }
 import ./fleet { Fleet }
 import ./geo { Point }
-import ./helpers { off, on, reading, span, spot }
+import ./helpers { off, on, reading, span, spot, stop }
 import ./input { Input }
 import ./logbook
 import ./records { Reading, Track }
 import ./timeline { Segment }
 
-fn stop(start: Int, end: Int, east: Int = 0) -> Segment {
-  Segment { span: span(start, end), from: spot(east), to: spot(east) }
-}
-
-fn guess(start: Int, end: Int) -> Segment { Segment { ..stop(start, end), is_guessed: true } }
+fn guess(start: Int, end: Int) -> Segment { stop(start, end, is_guessed: true) }
 
 // The result for each window, and the start of its call. The door is at 0, and the van has one
 // reading, which is there at second 5000.

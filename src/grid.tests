@@ -24,3 +24,15 @@ test "going by the cubes finds what looking at every point does" (seed: u16) {
       .filter(at => from <= at < until and points[at].is_within(radius, centre))
   }
 }
+
+type Position = Int where -300 <= it <= 300
+
+test "the grid finds what a search of every point does" (positions: List<(Position, Position)>) {
+  points = positions.map(((east, north)) => spot(east, north))
+  grid = Grid.new(points, 10_000)
+  for centre in points {
+    all = List.filled_by(points.size, at => Int(at))
+    expect grid.near(10_000, centre, 0, points.size).sorted()
+      == all.filter(at => points[at].is_within(10_000, centre))
+  }
+}

@@ -6,6 +6,7 @@ import ./parking { Parking }
 import ./records { IgnitionEvent, Reading, Source }
 import ./spans { Span }
 import ./thresholds { Thresholds }
+import ./timeline { Segment }
 
 pub fn degrees(east: Int, north: Int) -> (F64, F64) {
   (52.0 + F64(north) / 111_267.4, 5.0 + F64(east) / 68_678.0)
@@ -30,6 +31,10 @@ pub fn on(time: Int) -> IgnitionEvent { IgnitionEvent { time, is_on: true } }
 pub fn off(time: Int) -> IgnitionEvent { IgnitionEvent { time, is_on: false } }
 
 pub fn span(start: Int, end: Int) -> Span { Span { start, end } }
+
+pub fn stop(start: Int, end: Int, east: Int = 0, is_guessed: Bool = false) -> Segment {
+  Segment { span: span(start, end), from: spot(east), to: spot(east), is_guessed }
+}
 
 // The van is switched off for each of the spans.
 pub fn parked_for(spans: [Span], readings: [Reading]) -> List<Parking> {

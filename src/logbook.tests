@@ -1,5 +1,5 @@
 import time { Date }
-import ./helpers { along_road, span, spot }
+import ./helpers { along_road, span, spot, stop }
 
 fn day_from(start: Int, end: Int) -> Day {
   Day { date: Date.of(2026, 12, 1) else panic("that's a date"), span: span(start, end) }
@@ -7,10 +7,6 @@ fn day_from(start: Int, end: Int) -> Day {
 
 fn page(start: Int, end: Int, segments: [Segment], running: [Span] = []) -> Page {
   lay_out([day_from(start, end)], segments, running, Set())[0]
-}
-
-fn stop(start: Int, end: Int, east: Int) -> Segment {
-  Segment { span: span(start, end), from: spot(east), to: spot(east) }
 }
 
 test "a day with nothing in it is one gap" {

@@ -1,4 +1,4 @@
-import ./helpers { span, spot }
+import ./helpers { spot, stop }
 
 const limits = Thresholds {}
 
@@ -52,21 +52,11 @@ test "a street of single deliveries isn't one place" {
 }
 
 test "stops that no drive divides are one visit" {
-  parked = Segment { span: span(0, 600), from: spot(0), to: spot(0) }
+  parked = stop(0, 600)
   expect Places.learn(stops_in([parked, parked, parked], Set(), van: 0), [], limits).recurring == []
 }
 
 type Position = Int where -300 <= it <= 300
-
-test "the grid finds what a search of every point does" (positions: List<(Position, Position)>) {
-  points = positions.map(((east, north)) => spot(east, north))
-  grid = Grid.new(points, 10_000)
-  for centre in points {
-    all = List.filled_by(points.size, at => Int(at))
-    expect grid.near(10_000, centre, 0, points.size).sorted()
-      == all.filter(at => points[at].is_within(10_000, centre))
-  }
-}
 
 test "each stop is in one cluster, near one of its members" (positions: List<Position>) {
   stops = stops_at(positions.map(east => Int(east)))

@@ -1,13 +1,9 @@
 import ./geo { metre }
-import ./helpers { along_road, span, spot }
+import ./helpers { along_road, span, spot, stop }
 import ./timeline
 
 fn door(east: Int, radius: Int = 100) -> Address {
   Address { name: "Door", point: spot(east), radius: radius * metre }
-}
-
-fn stop(start: Int, end: Int, east: Int = 0, is_guessed: Bool = false) -> Segment {
-  Segment { span: span(start, end), from: spot(east), to: spot(east), is_guessed }
 }
 
 // The van has a reading every 10 seconds, and those along `road` begin at second 200. It stands at
