@@ -48,7 +48,7 @@ test "a burst of readings that jumps away and back is rejected whole" {
   expect rejections(readings) == [(20, :jump), (30, :jump), (40, :jump), (50, :jump)]
 }
 
-test "so is a burst of bad fixes after a long silence" {
+test "a burst of bad fixes after a long silence is rejected whole" {
   readings = [(0, 0), (9000, 700), (9010, 700), (9020, 700), (9030, 0), (9040, 0)].map(
     ((time, east)) => reading(time, east)
   )
@@ -93,7 +93,7 @@ test "a lone reading away from a standing van is a stray, wherever it comes" {
   expect rejections(along_road(positions)) == [(at * 10, :stray)]
 }
 
-test "but not if the van was only passing on both sides, and had time to go and park there" {
+test "a lone reading is kept if the van was passing on both sides, and had time to park there" {
   there_and_back = along_road([0, 600, 900, 600, 0, -600], interval: 60)
   expect rejections(there_and_back, [span(90, 150)]) == []
   expect rejections(there_and_back, [each(span(70, 150), span(90, 170), span(110, 139))])

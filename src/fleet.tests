@@ -142,7 +142,7 @@ test "a signal that jumps and stays makes gaps, and no trip" {
     == "stop gap stop gap stop gap"
 }
 
-test "but while the van is parked, a small one is only drift" {
+test "a small jump that stays is only drift while the van is parked" {
   positions = List.filled(900, 0) + List.filled(800, 400) + List.filled(900, 0)
   track = Track { readings: along_road(positions, interval: 1), events: [off(0)] }
   pages = analyse_track(track).logbooks[0].pages
@@ -378,7 +378,7 @@ test "whatever is reported, each trip could have been driven in its time" (
   expect_drivable(track_of(runs, start: 86_400 - before_midnight))
 }
 
-test "so could each part of a trip that midnight splits, even beside a leap" {
+test "each part of a trip that midnight splits could have been driven, even beside a leap" {
   // The van is towed 400 m while it's switched off, and the trip after that is measured from 0.
   towed = List.filled(20, 0) + [200, 400, 400] + List.filled_by(20, at => 500 + at * 100)
   readings = along_road(towed + List.filled(20, 2500))
@@ -584,7 +584,7 @@ test "wandering changes nothing if the key is turned for a moment meanwhile" (
 type Shake = Int where -15 <= it <= 15
 type Shakes = List<(Shake, Shake)> where 1 <= it.size <= 7
 
-test "and so it is if the signal shakes, as a real one does" (
+test "a brief turn of the key changes nothing while a wandering signal shakes" (
   rest: (Astray, Astray),
   shakes: Shakes,
   turned_at: u8,
@@ -636,7 +636,7 @@ test "a wandering reading that's discarded changes no distance" {
     == round_of(visits, 1, has_wander: false).logged()
 }
 
-test "a drawn round that lost a delivery next door, before cleaning went by the ignition" {
+test "a parked van's leaping signal doesn't cost a delivery next door" {
   leap = Wander { east: 0, north: 144, readings: 0, sleeps: false }
   visits = [
     Visit {
@@ -694,7 +694,7 @@ test "turning the key for a moment doesn't move the van to where its signal is" 
     == ([spot(0), spot(1200)], [1200])
 }
 
-test "nor if the signal shakes by 20 m just then" {
+test "turning the key for a moment doesn't move the van if its signal shakes by 20 m just then" {
   wander = List.filled(7, 300) + List.filled(8, 320) + List.filled(7, 0)
   positions = [0, 0, 0, 0] + wander + [0, 600, 1200, 1200, 1200, 1200]
   expect logged_along(positions, [on(0), off(120), on(615), off(635), on(1560)])
@@ -769,7 +769,7 @@ test "a wait in traffic is part of the trip, however near the stop and whenever 
   }
 }
 
-test "and so it is if the delivery runs past midnight" {
+test "a wait in traffic is part of the trip, even beside a delivery that runs past midnight" {
   side = Side { light: 16, waits: 40, idles: 0 }
   night = List.filled(5, Wander { east: 0, north: 0, readings: 230, sleeps: true })
   round_with_lights(60, side, side, (edit it) => it.wander(night))
@@ -1075,7 +1075,7 @@ test "a signal that only jumps makes no visit, unless a jump is taken for a trip
   }
 }
 
-test "nor does one that slides away at 320 km/h, though no one step is a jump" {
+test "a signal that slides away at 320 km/h makes no visit, and has no gap counted" {
   // It may overshoot, so that the van could have driven the straight line.
   out = List.filled_by(50, at => at * 90) + List.filled_by(each(0, 40), at => 4500 - at * 90)
   far = out[out.size - 1]
@@ -1097,7 +1097,7 @@ test "an unseen move has to be of over 100 m to make a visit" {
   expect visits_to([-50], Track { readings: unseen_errand(101) }) == [2]
 }
 
-test "and the ignition has to be on for some of it" {
+test "an unseen move only makes a visit if the ignition is on for some of it" {
   (switched_on, visits) = each((1200, 1), (1199, 2))
   events = [off(290), on(switched_on), off(1490), on(2400)]
   expect visits_to([0], Track { readings: unseen_errand(2000), events }) == [visits]
@@ -1164,7 +1164,7 @@ test "a signal that only jumps has no gap counted" (jump: Jump) {
   }
 }
 
-test "nor is a jump counted in the middle of a drive" {
+test "a jump in the middle of a drive isn't counted" {
   road = List.filled_by(200, at => 100 * at + if at < 100 { 0 } else { 5000 })
   track = Track { readings: along_road(road) }
   expect kinds_of(track) == "trip gap trip gap"
@@ -1230,17 +1230,17 @@ test "a move with the ignition off counts once the van stands there for 30 secon
   expect counted_after_parking(there, [on(1760)]) == [3000]
 }
 
-test "but not if it stands at the depot again, in a stop that's placed where its signal was" {
+test "standing at the depot again doesn't make the way to a wandering signal count" {
   later = standing(1200, 1220, 501) + standing(2400, 2700, 0)
   expect counted_after_parking(later, [on(2400)]) == []
 }
 
-test "nor if the ignition was still on for 10 seconds after the last reading" {
+test "wandering isn't counted if the ignition was still on for 10 seconds after the last reading" {
   readings = standing(0, 300, 0) + standing(1500, 1520, -500) + standing(2720, 3020, 0)
   expect counted_in(Track { readings, events: [on(0), off(300), on(2720)] }) == []
 }
 
-test "nor if it was the first of the two stops that the signal misplaced" {
+test "a gap isn't counted if it starts at a stop that a wandering signal misplaced" {
   astray = [
     reading(1526, -183, -446),
     reading(1536, -183, -446),
@@ -1257,18 +1257,18 @@ test "nor if it was the first of the two stops that the signal misplaced" {
   expect counted_in(track) == []
 }
 
-test "a move also counts if the tracker was silent for over 10 minutes with the ignition on" {
+test "a move counts if the tracker was silent for over 10 minutes with the ignition on" {
   there = standing(1200, 1800, 40_000)
   expect counted_after_parking(there, [on(400), off(1000)]) == []
   expect counted_after_parking(there, [on(400), off(1001)]) == [40_000]
 }
 
-test "or if it's next seen on the road, as when its `on` was lost" {
+test "a move with the ignition off counts if the van is next seen on the road" {
   road = List.filled_by(30, at => reading(1200 + 10 * at, 3000 + 100 * at))
   expect counted_after_parking(road, []) == [3000]
 }
 
-test "an unseen drive after such a move counts, unless it ends where the van was before" {
+test "an unseen drive after a move with the ignition off counts, unless it ends where that began" {
   (east, counted) = each((499, List<Int>()), (501, [2499]), (9000, [6000]))
   later = standing(1200, 1800, 3000) + standing(3000, 3300, east)
   expect counted_after_parking(later, [on(1800)]) == counted
@@ -1322,7 +1322,7 @@ test "whatever is reported, a gap counts at most once, on its last row, and the 
   expect_gaps_counted_once(sightings)
 }
 
-test "and so it is if the gap ends at midnight, and its only row is short" {
+test "a gap counts once if it ends at midnight, and its only row is short" {
   idling = Run { leap: 0, pace: none, interval: 9, readings: 22, switches_on: none }
   expect_gaps_counted_once([
     (:minutes(50), idling),
@@ -1382,7 +1382,7 @@ test "whatever is reported, --count-gaps changes nothing but the gaps that it co
     == logbook.totals(before)
 }
 
-test "nor is a parked van's signal counted if the tracker is awake, unless it's taken for a tow" (
+test "a parked van's signal isn't counted while the tracker is awake, unless it's taken for a tow" (
   wakings: Wakings,
   pause: Rate,
 ) {
@@ -1724,7 +1724,7 @@ test "a bad fix that's out of reach of the standing is discarded, and the standi
   expect kinds_of(track) == "stop gap"
 }
 
-test "nor if the signal is back before the van is switched on, and within 500 m of where it was" {
+test "the standing isn't put at believed readings 510 m off, if the signal is back before the `on`" {
   back = List.filled_by(each(1, 3), at => reading(4900 + 20 * at, if at == 0 { 20 } else { 0 }))
   far = List.filled_by(3, at => reading(4000 + 301 * at, 510))
   track = Track {

@@ -73,7 +73,7 @@ test "the first readings back up standing within 100 m of where they put the van
   expect place([-600, 0, 0, 0, 101, 101], 60, each(229, 195)) == spot(0)
 }
 
-test "so does standing on the other side of the stop, wherever the signal went in between" {
+test "standing on one side of a stop backs up the other, wherever the signal went in between" {
   (switched_off, switched_on) = each((71, 349), (105, 315))
   astray = each(300, -450)
   signal = List.filled(4, astray)
@@ -207,7 +207,7 @@ test "a signal that's already astray may wander on as the key is turned, without
     == [some(spot(0)), some(spot(300))]
 }
 
-test "but a steady signal shows a hop, even if the van then waits at a light by its last stop" {
+test "a steady signal shows a hop, even if the van then waits at a light by its last stop" {
   expect places_with_key_turned([-850, -250, 0, 0, 0, 0, 200, 200, 200, 200, 0, 0])
     == [some(spot(0)), some(spot(200))]
 }

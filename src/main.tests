@@ -127,7 +127,7 @@ test "the logbook can be printed as CSV" with scenarios {
   })
 }
 
-test "so can the places and the discarded readings" with scenarios {
+test "the places and the discarded readings can be printed as CSV" with scenarios {
   with_tool(() => {
     expect run_command("a.csv b.csv --csv places").stdout
       == "name,lat,lon,known,visits,vans,seconds\nPlace 1,52.00000,5.00000,false,3,2,2640\n"
@@ -282,7 +282,7 @@ test "a van that's switched off on arrival is where its first readings put it" w
   expect_printed(off_on_arrival(signal), day_without_idling_at_bakery())
 }
 
-test "one stray among those first readings doesn't move it" with scenarios {
+test "one stray among a parked van's first readings doesn't move it" with scenarios {
   first = stay(1, bakery) + stay(1, bakery, east: 29_121) + stay(3, bakery)
   signal = first + via([27_681]) + stay(14, 28_400) + via([27_681])
   stray = "vans.csv:12  Van 1  2026-12-01 08:10:00  it lies alone, away from the readings around it"
@@ -521,7 +521,7 @@ fn expect_guess_at_the_light(leaving: Str, entries: Str, totals: Str) {
   expect_output(headings + rows, one_day("{arrival}\n{entries}", totals), town)
 }
 
-test "so is one that's placed at a wait 25 seconds before switching off" with scenarios {
+test "a stop that's placed at a wait 25 seconds before switching off is a guess" with scenarios {
   entries = """
     08:17:25-08:21:20  trip   0:03:55  2.30 km
     08:21:20-08:24:20  stop   0:03:00  School (idling 0:03:00)
@@ -648,7 +648,8 @@ test "a van that's never seen on the road still visits the places that it stops 
 
 const places_headings = "name,lat,lon,known,visits,vans,seconds\n"
 
-test "so does one with no ignition events, but not by a silence at one place" with scenarios {
+test "a van with no ignition events makes visits by unseen moves, and not by a silence"
+    with scenarios {
   var rows = copy headings
   for call, north in [0, 9000, 0, 0, 9000, 9000, 0, 9000, 0] {
     rows += seen(1500 * call, still(3, north), interval: 300)
@@ -1270,7 +1271,7 @@ test "a gap over midnight is counted on the second day alone" with scenarios {
   expect_output(unseen_at_midnight(), expected, no_addresses, " --count-gaps")
 }
 
-test "and on neither without the option" with scenarios {
+test "a gap over midnight is counted on neither day without --count-gaps" with scenarios {
   expected = """
     == Logbook of Van 1 ==
 
@@ -1417,7 +1418,7 @@ fn unseen_after_stop(later: [Int]) -> Text {
     + fixes(2440, later + [39_000, 45_000, 51_000] + still(5, 57_000))
 }
 
-test "nor is a spell with no readings part of the stop before it" with scenarios {
+test "a spell with no readings isn't part of the stop before it" with scenarios {
   entries = """
     08:00:00-08:04:00  stop   0:04:00  52.00000, 5.00000 (idling 0:04:00)
     08:04:00-08:09:00  trip   0:05:00  3.34 km
@@ -1432,7 +1433,8 @@ test "nor is a spell with no readings part of the stop before it" with scenarios
   expect_output(unseen_after_stop([]), one_day(entries, totals), no_addresses)
 }
 
-test "unless the van is next seen at that stop" with scenarios {
+test "a spell with no readings is part of the stop before it, if the van is next seen there"
+    with scenarios {
   entries = """
     08:00:00-08:04:00  stop   0:04:00  52.00000, 5.00000 (idling 0:04:00)
     08:04:00-08:09:00  trip   0:05:00  3.34 km
@@ -1531,7 +1533,8 @@ test "a van that idles where it was left never went to its tracker's bad fixes" 
   expect_report(waking_at_bakery(2), countryside, deliveries, results, one_day(entries, totals))
 }
 
-test "nor to one bad fix that's too far from the next to be a stray" with scenarios {
+test "a van that idles where it was left never went to a bad fix that passes for no stray"
+    with scenarios {
   rows = headings
     + key_turns([0, 300, 5040])
     + fixes(0, still(10, 0), interval: 30)

@@ -99,7 +99,7 @@ test "a hop is a trip even if the only reading between the turns of the key is a
     == ["stop 0-275", "trip 275-300 200 m", "stop 300-540"]
 }
 
-test "and even if the next reading comes from the second stop, soon after the van left the first" {
+test "a hop is a trip even if a reading comes from the second stop soon after the van left" {
   readings = along_road(List.filled(5, 0) + List.filled(5, 200), interval: 60)
   expect describe(readings, [span(0, 272), span(297, 540)])
     == ["stop 0-272", "trip 272-297 200 m", "stop 297-540"]

@@ -31,7 +31,7 @@ test "a halt takes two readings that are 30 seconds apart, and lasts for its who
   expect calls_along([500, 920, 1000, 1000, 1000, 1080, 1500], [door(1000)]) == ""
 }
 
-test "the two have to be within the drift, but those between them needn't be" {
+test "a halt's two readings have to be within the drift, but those between them needn't be" {
   expect calls_along([500, 920, 1080, 1080, 969, 1400, 1700], [door(1000)]) == "halt 210-240"
   road = [500, 920, 1080, 1080, 971, 1400, 1700]
   expect calls_along(road, [door(1000)]) == ""
