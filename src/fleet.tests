@@ -4,10 +4,14 @@
 import csv
 import random
 import ./export
-import ./helpers { along_road, off, on, reading, span, spot }
 import ./geo { Point }
-import ./logbook { Totals }
+import ./helpers { along_road, off, on, reading, span, spot }
+import ./logbook { Entry, Totals }
 import ./records { IgnitionEvent, Reading, Source, Track }
+import ./journeys/results {
+  analyse_track, counted_in, discarded_times, entries_of, kept_in, kinds_of, logged, logged_along,
+  pages_of, shown_at, trips_in, visits_to,
+}
 
 type Tracker { interval: Int, sleeps: Bool, reports_ignition: Bool }
 
@@ -91,11 +95,6 @@ fn round_of_deliveries(tracker: Tracker, seed: Int) -> Journey {
   journey
 }
 
-fn analyse_track(track: Track, counts_gaps: Bool = false) -> Fleet {
-  given = Input { tracks: Map.of_pairs([("van", track)]) }
-  analyse(given, [], Thresholds {}, Zone.new_utc(), counts_gaps: counts_gaps)
-}
-
 fn any_tracker() -> Tracker {
   (sleeps, reports_ignition) = each((false, false), (false, true), (true, true))
   Tracker { interval: each(1, 10, 30), sleeps, reports_ignition }
@@ -137,24 +136,20 @@ test "the order of the records doesn't matter" {
 
 test "a signal that jumps and stays makes gaps, and no trip" {
   positions = List.filled(200, 0) + List.filled(150, each(2000, 5000, 25_000)) + List.filled(200, 0)
-  pages = analyse_track(Track { readings: along_road(positions) }).logbooks[0].pages
-  expect pages[0].entries.map(entry => entry.activity.kind()).join(" ")
-    == "stop gap stop gap stop gap"
+  expect kinds_of(Track { readings: along_road(positions) }) == "stop gap stop gap stop gap"
 }
 
 test "a small jump that stays is only drift while the van is parked" {
   positions = List.filled(900, 0) + List.filled(800, 400) + List.filled(900, 0)
   track = Track { readings: along_road(positions, interval: 1), events: [off(0)] }
-  pages = analyse_track(track).logbooks[0].pages
-  expect pages[0].entries.map(entry => entry.activity.kind()).join(" ") == "stop gap"
+  expect kinds_of(track) == "stop gap"
 }
 
 test "a jump on the motorway doesn't break the trip" {
   step = each(330, 420, 490)  // 119, 151 and 176 km/h
   var positions = List.filled_by(20, at => at * step)
   positions[10] = each(50_000, positions[11] + 300)
-  pages = analyse_track(Track { readings: along_road(positions) }).logbooks[0].pages
-  expect pages[0].entries.map(entry => entry.activity.kind()).join(" ") == "trip gap"
+  expect kinds_of(Track { readings: along_road(positions) }) == "trip gap"
 }
 
 type Offset = Int where -3000 <= it <= 3000
@@ -171,7 +166,7 @@ test "one more reading, anywhere in a working day, adds no trip" (
   var track = copy journey.track
   time = 70_000 + Int(moment) % (journey.time - 70_000)
   track.readings.push(reading(time, east + offset.0, north + offset.1))
-  expect logbook.totals(analyse_track(track).logbooks[0].pages).trips <= journey.truth.trips
+  expect trips_in(track) <= journey.truth.trips
 }
 
 // A day that may have motorways and hops next door, in which the van stands at both ends.
@@ -205,8 +200,6 @@ fn day_of(legs: [Leg], interval: Int) -> (Round, List<Int>) {
   truth.grow_to(round.time, round.east)
   (round, truth)
 }
-
-fn trips_in(track: Track) -> Int { logbook.totals(analyse_track(track).logbooks[0].pages).trips }
 
 type Aside = Int where 150 <= it <= 6000
 
@@ -252,8 +245,7 @@ test "a sleeping van is taken to be at a light, if that's the only standing with
     events: [on(0), off(384), on(4000)],
   }
 
-  expect Round { interval: 60, has_wander: false, track }.logged()
-    == ([spot(0), spot(600), spot(840)], [600, 240])
+  expect logged(track) == ([spot(0), spot(600), spot(840)], [600, 240])
 }
 
 test "a hop of 240 m is a gap, if a sleeping tracker gives too few readings to show a trip" {
@@ -280,10 +272,6 @@ test "a stray in place of the one reading on a fast stretch doesn't cut the trip
 // A reading every ten seconds at one position.
 fn standing(from: Int, until: Int, east: Int) -> List<Reading> {
   List.filled_by((until - from) / 10, at => reading(from + 10 * at, east))
-}
-
-fn discarded_times(track: Track) -> List<Int> {
-  analyse_track(track).discards.map(it => it.source.line)
 }
 
 test "a stray on the way home doesn't cost the delivery that followed a silence" {
@@ -327,7 +315,7 @@ test "whatever is reported, the days are accounted for" (happenings: List<(Pause
     }
   }
 
-  pages = analyse_track(track).logbooks[0].pages
+  pages = pages_of(track)
   found = logbook.totals(pages)
   expect found.driving + found.stopped + found.gaps == pages.size * 86_400
   expect 0 <= found.idling <= found.stopped
@@ -357,12 +345,6 @@ fn track_of(runs: [Run], start: Int) -> Track {
 
   track
 }
-
-fn entries_of(track: Track) -> List<logbook.Entry> {
-  analyse_track(track).logbooks[0].pages.flat_map(page => page.entries)
-}
-
-fn kinds_of(track: Track) -> Text { entries_of(track).map(it => it.activity.kind()).join(" ") }
 
 // At 180 km/h a van covers 50 m a second. Drift may add 150 m, and rounding one more.
 fn expect_drivable(track: Track) {
@@ -502,31 +484,15 @@ fn Round.blamed_while_running(self) -> List<Int> {
   blamed.filter(time => @track.events.last_where(it => it.time <= time)?.is_on else true)
 }
 
-// Where each stop was, and how long each trip.
-fn Round.logged(self) -> (List<Point>, List<Int>) {
-  entries = analyse_track(@track).logbooks[0].pages.flat_map(page => page.entries)
-  var stops = entries.filter_map(it => if it.activity is :stop(at, _) { at } else { none })
-  stops.dedup()
-
-  // Midnight splits a trip into two entries.
-  var distances = List<Int>()
-  for run in entries.chunks_by(it => it.activity.kind()) {
-    parts = run.filter_map(it => if it.activity is :trip(_, metres) { metres } else { none })
-    if not parts.is_empty() { distances.push(parts.sum()) }
-  }
-
-  (stops, distances)
-}
-
 test "wandering with the ignition off moves no stop, and changes no trip's distance" (
   visits: Visits,
 ) {
   for interval in [1, 10, 60] {
     round = round_of(visits, interval, has_wander: true)
-    (stops, distances) = round.logged()
+    (stops, distances) = logged(round.track)
     expect stops == round.stops
     expect round.blamed_while_running() == []
-    expect distances == round_of(visits, interval, has_wander: false).logged().1
+    expect distances == logged(round_of(visits, interval, has_wander: false).track).1
   }
 }
 
@@ -554,7 +520,7 @@ test "wandering changes nothing around a van that leaves with its ignition off" 
     round.track.events.push(off(round.time))
     round.stand(180)
     round.wander(second)
-    expect round.logged() == ([spot(0), spot(1800)], [1800])
+    expect logged(round.track) == ([spot(0), spot(1800)], [1800])
   }
 }
 
@@ -577,7 +543,7 @@ test "wandering changes nothing if the key is turned for a moment meanwhile" (
     round.track.events.push(on(round.time))
     round.drive(1800, 0)
     round.stand(300)
-    expect round.logged() == ([spot(0), spot(1800)], [1800])
+    expect logged(round.track) == ([spot(0), spot(1800)], [1800])
   }
 }
 
@@ -606,7 +572,7 @@ test "a brief turn of the key changes nothing while a wandering signal shakes" (
     round.track.events.push(on(round.time))
     round.drive(1800, 0)
     round.stand(300)
-    expect round.logged() == ([spot(0), spot(1800)], [1800])
+    expect logged(round.track) == ([spot(0), spot(1800)], [1800])
   }
 }
 
@@ -617,8 +583,7 @@ test "a signal that leaps back as the van is switched on makes no gap" {
     events: [on(0), off(100), on(1000)],
   }
 
-  entries = analyse_track(track).logbooks[0].pages[0].entries
-  expect entries.map(entry => entry.activity.kind()).join(" ") == "stop gap"
+  expect kinds_of(track) == "stop gap"
 }
 
 test "a wandering reading that's discarded changes no distance" {
@@ -632,8 +597,8 @@ test "a wandering reading that's discarded changes no distance" {
     Visit { is_next_door: true, sighting: :both, wanders: [leap] },
     Visit { is_next_door: false, sighting: :after, wanders: [] },
   ]
-  expect round_of(visits, 1, has_wander: true).logged()
-    == round_of(visits, 1, has_wander: false).logged()
+  expect logged(round_of(visits, 1, has_wander: true).track)
+    == logged(round_of(visits, 1, has_wander: false).track)
 }
 
 test "a parked van's leaping signal doesn't cost a delivery next door" {
@@ -652,7 +617,8 @@ test "a parked van's leaping signal doesn't cost a delivery next door" {
     },
   ]
   round = round_of(visits, 1, has_wander: true)
-  expect round.logged() == (round.stops, round_of(visits, 1, has_wander: false).logged().1)
+  expect logged(round.track)
+    == (round.stops, logged(round_of(visits, 1, has_wander: false).track).1)
 }
 
 test "two leaps of a parked van's signal don't condemn the delivery between them" {
@@ -666,12 +632,6 @@ test "two leaps of a parked van's signal don't condemn the delivery between them
 
   expect kinds_of(track) == "stop trip stop gap"
   expect entries_of(track)[1].activity == :trip(spot(-180), 180)
-}
-
-// The stops and distances, given a reading a minute along one road.
-fn logged_along(positions: [Int], events: [IgnitionEvent]) -> (List<Point>, List<Int>) {
-  track = Track { readings: along_road(positions, interval: 60), events }
-  Round { interval: 60, has_wander: true, track }.logged()
 }
 
 test "a signal that's astray when the van is towed adds no stop and no distance" {
@@ -740,7 +700,7 @@ fn round_with_lights(interval: Int, before: Side, after: Side, meanwhile: fn(edi
 }
 
 fn Round.expect_only_the_delivery(self, before: Side, after: Side) {
-  expect @logged() == ([spot(0), spot(2000), spot(4000)], [2000, 2000])
+  expect logged(@track) == ([spot(0), spot(2000), spot(4000)], [2000, 2000])
 
   // Midnight may split the delivery.
   parts = entries_of(@track).filter(it => it.activity is :stop(at, _) and at == spot(2000))
@@ -839,7 +799,7 @@ test "a van that turns back is placed at the door, if any reading was taken ther
     round = round_to_dead_end(call, interval)
     expect discarded_times(round.track) == []
 
-    (stops, _) = round.logged()
+    (stops, _) = logged(round.track)
     expect stops.size == 3 and stops[1].is_within(10_000, spot(call.speed * call.drive))
   }
 }
@@ -868,14 +828,14 @@ test "each delivery along a street is a stop at its own door, however few the re
     round.pass(200, speed: 10)
     entries = entries_of(round.track)
     for (time, door) in calls {
-      shown = entries.first_where(it => time < it.span.end)?.activity
+      shown = shown_at(time, entries)
       expect shown is some(:stop(at, _)) and at.is_within(10_000, door)
     }
   }
 }
 
 // Each entry of the logbook, and the last cell of its row in CSV, which says whether it's guessed.
-fn marked_entries(track: Track) -> List<(logbook.Entry, Text)> {
+fn marked_entries(track: Track) -> List<(Entry, Text)> {
   rows = csv.rows(export.write(:logbook, analyse_track(track), []), ',')[1..]
   entries = entries_of(track)
   List.filled_by(entries.size, at => (entries[at], rows[at][rows[at].size - 1]))
@@ -965,8 +925,7 @@ fn should_be_guessed(stop: Span, place: Point, kept: [Reading], events: [Ignitio
 
 test "whatever is reported, just the guessed stops and the trips to them are marked" (seed: u16) {
   track = fidgeting_track(seed)
-  discarded = analyse_track(track).discards.map(it => it.source)
-  kept = track.readings.filter(it => not discarded.has(it.source)).sorted_by(it => it.time)
+  kept = kept_in(track)
 
   // Midnight may split an entry, so each run of one kind is judged whole.
   entries = marked_entries(track)
@@ -980,15 +939,6 @@ test "whatever is reported, just the guessed stops and the trips to them are mar
       expect mark == if entry.activity is :gap(_) { "" } else { "{is_guessed}" }
     }
   }
-}
-
-// The visits to each of these spots along the road.
-fn visits_to(easts: [Int], track: Track) -> List<Int> {
-  given = Input { tracks: Map.of_pairs([("van", track)]) }
-  found = analyse(given, [], Thresholds { min_visits: 1 }, Zone.new_utc()).places.recurring
-  easts.map(
-    east => found.filter(it => it.centre.is_within(10_000, spot(east))).sum(it => it.visits)
-  )
 }
 
 // How a van gets to the next of three places. Its tracker is silent for all but the first.
@@ -1138,12 +1088,6 @@ test "the drawn tracks have guessed stops, and others" {
   expect stops.count(it => it.1 == "true") >= 10 and stops.count(it => it.1 == "false") >= 10
 }
 
-// The metres of each gap that --count-gaps counts.
-fn counted_in(track: Track) -> List<Int> {
-  entries = analyse_track(track, counts_gaps: true).logbooks[0].pages.flat_map(page => page.entries)
-  entries.filter(it => it.is_counted).map(it => it.counted_metres())
-}
-
 test "a gap's line has to be over 100 m to count" {
   expect counted_in(Track { readings: unseen_errand(99) }) == []
   expect counted_in(Track { readings: unseen_errand(101) }) == [101, 101]
@@ -1197,11 +1141,11 @@ test "a parked van's signal isn't counted, wherever it is each time that the tra
     (round.time, round.interval) = (round.time + seconds_unseen, 10)
     (set_off, speed) = (round.time, if drives_off { 10 } else { 0 })
     round.pass(300, speed)
-    entries = analyse_track(round.track, counts_gaps: true).logbooks[0].pages[0].entries
+    entries = pages_of(round.track, counts_gaps: true)[0].entries
     switched_off = span(round.track.events[1].time, round.track.events[2].time)
 
     // The signal can be wrong on arrival, as in the next test.
-    left_in = entries.first_where(it => switched_off.start < it.span.end)?.activity
+    left_in = shown_at(switched_off.start, entries)
     is_misplaced = left_in is some(:stop(at, _)) and not at.is_within(10_000, spot(0))
     expect entries.filter(it => it.is_counted).all(gap => {
       // A gap may take in the first seconds of the drive.
@@ -1332,7 +1276,7 @@ test "a gap counts once if it ends at midnight, and its only row is short" {
 }
 
 fn expect_gaps_counted_once(sightings: [(Silence, Run)]) {
-  pages = analyse_track(patchy_track(sightings), counts_gaps: true).logbooks[0].pages
+  pages = pages_of(patchy_track(sightings), counts_gaps: true)
   entries = pages.flat_map(page => page.entries)
   for rows in entries.chunks_by(it => it.activity.kind()) {
     expect rows[..rows.size - 1].all(it => not it.is_counted)
@@ -1374,7 +1318,7 @@ test "whatever is reported, --count-gaps changes nothing but the gaps that it co
   }
 
   (before, after) = (plain.logbooks[0].pages, counting.logbooks[0].pages)
-  expect after.flat_map(page => page.entries).map(it => logbook.Entry { ..it, is_counted: false })
+  expect after.flat_map(page => page.entries).map(it => Entry { ..it, is_counted: false })
     == before.flat_map(page => page.entries)
 
   sum = logbook.totals(after)
@@ -1506,7 +1450,7 @@ test "each door of a street is within 100 m of its stop, and doors that are all 
     (round, calls) = street_round(street, interval)
     entries = entries_of(round.track)
     for (time, door) in calls {
-      shown = entries.first_where(it => time < it.span.end)?.activity
+      shown = shown_at(time, entries)
       expect shown is some(:stop(at, _)) and at.is_within(10_000, door)
     }
 
@@ -1543,15 +1487,14 @@ test "waits at a corner are a stop just if they add up to three minutes, however
   round.stand(300)
   waited = 10 * (detours.sum(it => it.waits) + last_wait)
   corner = if waited >= 180 { [spot(1800)] } else { List<Point>() }
-  expect round.logged().0 == [spot(0)] + corner + [spot(3600)]
+  expect logged(round.track).0 == [spot(0)] + corner + [spot(3600)]
 }
 
 test "whatever is reported, a van that isn't switched off is near one spot for 3 minutes of a stop" (
   seed: u16,
 ) {
   track = Track { readings: fidgeting_track(seed).readings }
-  discarded = analyse_track(track).discards.map(it => it.source)
-  kept = track.readings.filter(it => not discarded.has(it.source)).sorted_by(it => it.time)
+  kept = kept_in(track)
   for run in entries_of(track).chunks_by(it => it.activity.kind()) {
     :stop(place, _) = run[0].activity else continue
     inside = kept.filter(it => run[0].span.start <= it.time <= run[run.size - 1].span.end)
@@ -1600,7 +1543,7 @@ test "a round's whole distance is counted, however long the van idled before eac
       round.pass(300)
     }
 
-    pages = analyse_track(round.track, counts_gaps: true).logbooks[0].pages
+    pages = pages_of(round.track, counts_gaps: true)
     expect (logbook.totals(pages).metres - round.east).abs() <= 3 * starts.size
   }
 }
@@ -1682,8 +1625,7 @@ test "a van that stands at one spot on both sides is there, wherever its signal 
 
   if far.all(it => it.time - far[0].time <= 600) {
     expect kinds_of(track) == "stop trip stop trip stop gap"
-    expect Round { interval: 10, has_wander: true, track }.logged()
-      == ([spot(0), spot(1800), spot(3600)], [1800, 1800])
+    expect logged(track) == ([spot(0), spot(1800), spot(3600)], [1800, 1800])
   }
 }
 
@@ -1709,7 +1651,7 @@ test "the standing isn't put at a believed reading, if the tracker says `off` ag
   track.readings =
     standing(0, 300, 0) + [reading(800, 2000), reading(900, 2000)] + track.readings[30..]
   track.events.push(off(4699))
-  shown = entries_of(track).first_where(it => 5100 < it.span.end)?.activity
+  shown = shown_at(5100, entries_of(track))
   expect shown is some(:stop(at, _)) and at == spot(0)
 }
 
@@ -1732,6 +1674,6 @@ test "the standing isn't put at believed readings 510 m off, if the signal is ba
     events: [on(0), off(290), on(5000)],
   }
 
-  shown = entries_of(track).first_where(it => 5100 < it.span.end)?.activity
+  shown = shown_at(5100, entries_of(track))
   expect shown is some(:stop(at, _)) and at == spot(0)
 }
