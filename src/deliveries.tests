@@ -4,6 +4,7 @@ import ./fleet { Fleet }
 import ./geo { Point }
 import ./helpers { off, on, reading, span, spot, stop }
 import ./input { Input }
+import ./journeys/rounds { Round }
 import ./logbook
 import ./records { Reading, Track }
 import ./timeline { Segment }
@@ -75,19 +76,9 @@ test "without a call, a delivery is unknown, or else passed, or else missed" {
     == "unknown, passed, missed"
 }
 
-type Driver { interval: Int, track: Track = Track {}, time: Int = 83_000, east: Int = 0 }
-
-fn Driver.pass(edit self, seconds: Int, speed: Int = 0) {
-  for _ in 0..seconds {
-    if @time % @interval == 0 { @track.readings.push(reading(@time, @east)) }
-    @time += 1
-    @east += speed
-  }
-}
-
 // Drives up and down one road, past midnight, with halts, stops, silences and a sleeping tracker.
 fn restless_track(edit rng: random.Rng) -> Track {
-  var van = Driver { interval: [10, 15, 30][rng.below(3)] }
+  var van = Round { interval: [10, 15, 30][rng.below(3)], track: Track {}, time: 83_000 }
   for _ in 0..14 {
     speed = [2, 7, 10][rng.below(3)]
     van.pass(30 * rng.between(1, 4), if van.east > 500 { -speed } else { speed })

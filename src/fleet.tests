@@ -12,6 +12,7 @@ import ./journeys/results {
   analyse_track, counted_in, discarded_times, entries_of, kept_in, kinds_of, logged, logged_along,
   pages_of, shown_at, trips_in, visits_to,
 }
+import ./journeys/rounds { Astray, Moves, Round, Strays, Wander, Wanders }
 
 type Tracker { interval: Int, sleeps: Bool, reports_ignition: Bool }
 
@@ -178,7 +179,7 @@ type Legs = List<Leg> where 1 <= it.size <= 4
 
 // Returns the round, and how far east the van was in each second of it.
 fn day_of(legs: [Leg], interval: Int) -> (Round, List<Int>) {
-  var round = Round { interval, has_wander: false }, truth = List.filled(400, 0)
+  var round = Round { interval }, truth = List.filled(400, 0)
   round.pass(400)
   for leg in legs {
     truth += List.filled_by(leg.seconds, at => round.east + at * leg.speed)
@@ -388,11 +389,6 @@ test "a van that's placed too far from where it was just seen makes no trip of 5
   expect kinds_of(Track { readings, events: [off(6)] }) == "gap stop gap"
 }
 
-// The signal sits somewhere within 500 m of a parked van, and the tracker may then sleep.
-type Astray = Int where -350 <= it <= 350
-type Wander { east: Astray, north: Astray, readings: u8, sleeps: Bool }
-type Wanders = List<Wander> where it.size <= 5
-
 type Blip = Int where 1 <= it < 30
 
 // What shows where the van is: it stands with the ignition on, or else its first readings do.
@@ -408,45 +404,6 @@ type Visit {
 
 type Visits = List<Visit> where 1 <= it.size <= 4
 
-// A van whose readings are exact, except while it's switched off.
-type Round {
-  interval: Int,
-  has_wander: Bool,
-  track: Track = Track { events: [on(0)] },
-  stops: List<Point> = [],
-  time: Int = 0,
-  east: Int = 0,
-  north: Int = 0,
-}
-
-fn Round.report(edit self, east: Int = 0, north: Int = 0) {
-  @track.readings.push(reading(@time, @east + east, @north + north))
-  @time += @interval
-}
-
-fn Round.stand(edit self, seconds: Int) {
-  for _ in 0..seconds / @interval { @report() }
-}
-
-fn Round.drive(edit self, east: Int, north: Int) {
-  steps = (east + north).ceil_div(10 * @interval)
-  for _ in 0..steps {
-    @report()
-    @east += east / steps
-    @north += north / steps
-  }
-}
-
-fn Round.wander(edit self, wanders: [Wander]) {
-  for wander in wanders {
-    for _ in 0..=wander.readings {
-      if @has_wander { @report(wander.east, wander.north) } else { @report() }
-    }
-
-    if wander.sleeps { @time += 3600 }
-  }
-}
-
 fn Round.visit(edit self, visit: Visit) {
   if visit.is_next_door {
     @drive(180, 0)
@@ -455,7 +412,6 @@ fn Round.visit(edit self, visit: Visit) {
     @drive(0, 600)
   }
 
-  @stops.push(spot(@east, @north))
   if visit.sighting is :before | :both { @stand(120) }
   switched_off = @time
   @track.events.push(off(switched_off))
@@ -467,38 +423,45 @@ fn Round.visit(edit self, visit: Visit) {
   if visit.sighting is :after | :both { @stand(120) }
 }
 
-fn round_of(visits: [Visit], interval: Int, has_wander: Bool) -> Round {
-  var round = Round { interval, has_wander, stops: [spot(0)] }
+// Returns the track, and where the van stopped.
+fn round_of(visits: [Visit], interval: Int) -> (Track, List<Point>) {
+  var round = Round { interval }, stops: List<Point> = [spot(0)]
   round.stand(300)
-  for visit in visits { round.visit(visit) }
+  for visit in visits {
+    round.visit(visit)
+    stops.push(spot(round.east, round.north))
+  }
 
   round.drive(1200, 0)
   round.stand(300)
-  round.stops.push(spot(round.east, round.north))
-  round
+  stops.push(spot(round.east, round.north))
+  (round.track, stops)
+}
+
+// The same visits, with a signal that stays where the van is.
+fn steadied(visits: [Visit]) -> List<Visit> {
+  visits.map(visit => Visit {
+    ..visit,
+    wanders: visit.wanders.map(it => Wander { ..it, east: 0, north: 0 }),
+  })
 }
 
 // The times of the readings that were taken with the ignition on, and discarded as jumps.
-fn Round.blamed_while_running(self) -> List<Int> {
-  blamed = analyse_track(@track).discards.filter(it => it.reason == :jump).map(it => it.source.line)
-  blamed.filter(time => @track.events.last_where(it => it.time <= time)?.is_on else true)
+fn blamed_while_running(track: Track) -> List<Int> {
+  blamed = analyse_track(track).discards.filter(it => it.reason == :jump).map(it => it.source.line)
+  blamed.filter(time => track.events.last_where(it => it.time <= time)?.is_on else true)
 }
 
 test "wandering with the ignition off moves no stop, and changes no trip's distance" (
   visits: Visits,
 ) {
   for interval in [1, 10, 60] {
-    round = round_of(visits, interval, has_wander: true)
-    (stops, distances) = logged(round.track)
-    expect stops == round.stops
-    expect round.blamed_while_running() == []
-    expect distances == logged(round_of(visits, interval, has_wander: false).track).1
+    (track, doors) = round_of(visits, interval)
+    (stops, distances) = logged(track)
+    expect stops == doors
+    expect blamed_while_running(track) == []
+    expect distances == logged(round_of(steadied(visits), interval).0).1
   }
-}
-
-// The signal rests somewhere for over three minutes, and is still there at the end.
-fn Round.rest_astray(edit self, east: Int, north: Int) {
-  for _ in 0..240 / @interval { @report(east, north) }
 }
 
 test "wandering changes nothing around a van that leaves with its ignition off" (
@@ -507,7 +470,7 @@ test "wandering changes nothing around a van that leaves with its ignition off" 
   second: Wanders,
 ) {
   for interval in [1, 10, 60] {
-    var round = Round { interval, has_wander: true }
+    var round = Round { interval }
     round.stand(300)
     round.track.events.push(off(round.time))
     round.report()
@@ -531,7 +494,7 @@ test "wandering changes nothing if the key is turned for a moment meanwhile" (
   seconds_on: Blip,
 ) {
   for interval in [1, 10, 60] {
-    var round = Round { interval, has_wander: true }
+    var round = Round { interval }
     round.stand(300)
     round.track.events.push(off(round.time))
     round.report()
@@ -557,7 +520,7 @@ test "a brief turn of the key changes nothing while a wandering signal shakes" (
   seconds_on: Blip,
 ) {
   for interval in [1, 10, 30, 60] {
-    var round = Round { interval, has_wander: true }
+    var round = Round { interval }
     round.stand(300)
     round.track.events.push(off(round.time))
     round.stand(180)
@@ -597,8 +560,7 @@ test "a wandering reading that's discarded changes no distance" {
     Visit { is_next_door: true, sighting: :both, wanders: [leap] },
     Visit { is_next_door: false, sighting: :after, wanders: [] },
   ]
-  expect logged(round_of(visits, 1, has_wander: true).track)
-    == logged(round_of(visits, 1, has_wander: false).track)
+  expect logged(round_of(visits, 1).0) == logged(round_of(steadied(visits), 1).0)
 }
 
 test "a parked van's leaping signal doesn't cost a delivery next door" {
@@ -616,9 +578,8 @@ test "a parked van's leaping signal doesn't cost a delivery next door" {
       wanders: [Wander { east: -173, north: 0, readings: 0, sleeps: true }],
     },
   ]
-  round = round_of(visits, 1, has_wander: true)
-  expect logged(round.track)
-    == (round.stops, logged(round_of(visits, 1, has_wander: false).track).1)
+  (track, doors) = round_of(visits, 1)
+  expect logged(track) == (doors, logged(round_of(steadied(visits), 1).0).1)
 }
 
 test "two leaps of a parked van's signal don't condemn the delivery between them" {
@@ -668,18 +629,9 @@ type SecondsStanding = Int where 0 <= it <= 160
 // On one side of a delivery, how long the van waits at a light, and how long it idles at the door.
 type Side { light: SecondsAway, waits: SecondsStanding, idles: SecondsStanding }
 
-// Lets time pass at `speed` metres a second, whether or not that ends with a reading.
-fn Round.pass(edit self, seconds: Int, speed: Int = 0) {
-  for _ in 0..seconds {
-    if @time % @interval == 0 { @track.readings.push(reading(@time, @east)) }
-    @time += 1
-    @east += speed
-  }
-}
-
 // Drives 2 km to a delivery and 2 km on. `meanwhile` follows the first three readings there.
 fn round_with_lights(interval: Int, before: Side, after: Side, meanwhile: fn(edit Round)) -> Round {
-  var round = Round { interval, has_wander: true }
+  var round = Round { interval }
   round.pass(300)
   round.pass(200 - before.light, speed: 10)
   round.pass(before.waits)
@@ -775,7 +727,7 @@ type OffSeconds = Int where 60 <= it <= 900
 type Reports = as_usual | at_off | at_on | halfway
 
 fn round_to_dead_end(call: Call, interval: Int) -> Round {
-  var round = Round { interval, has_wander: false }
+  var round = Round { interval }
   round.pass(300)
   round.pass(call.drive, call.speed)
 
@@ -814,7 +766,7 @@ test "each delivery along a street is a stop at its own door, however few the re
   hops: Hops,
 ) {
   for interval in [2, 10, 30, 60] {
-    var round = Round { interval, has_wander: false }, calls = List<(Int, Point)>()
+    var round = Round { interval }, calls = List<(Int, Point)>()
     round.pass(300)
     round.pass(200, speed: 10)
     for hop in hops {
@@ -847,7 +799,7 @@ type Errands = List<Errand> where 1 <= it.size <= 4
 
 // Returns the round, and for each delivery a second of it and where its door is.
 fn town_round(errands: [Errand], tracker: Tracker) -> (Round, List<(Int, Point)>) {
-  var round = Round { interval: tracker.interval, has_wander: false }, calls = List<(Int, Point)>()
+  var round = Round { interval: tracker.interval }, calls = List<(Int, Point)>()
   round.pass(300)
   for errand in errands {
     round.pass(errand.drive, errand.speed)
@@ -941,46 +893,12 @@ test "whatever is reported, just the guessed stops and the trips to them are mar
   }
 }
 
-// How a van gets to the next of three places. Its tracker is silent for all but the first.
-type Passage =
-  | seen
-  | silent
-  | strays(Minutes, Strays)  // It sends a few readings from 90 km off, this far into the silence.
-  | stale_fix                // It wakes with the position that it had last.
-  | slow_fix(FirstFixes)     // It wakes with this many readings 600 m off.
-  | towed
-
-type Minutes = Int where 1 <= it <= 14
-type Strays = Int where 1 <= it <= 3
-type FirstFixes = Int where 1 <= it <= 12
-type Move { passage: Passage, skips_one: Bool }
-type Moves = List<Move> where it.size <= 6
-
-fn Round.go_to(edit self, east: Int, passage: Passage) {
-  (left, set_off) = (@east, @time)
-  if passage is :seen {
-    @pass((east - left).abs() / 10, speed: 10 * (east - left).sign())
-    return
-  }
-
-  (@time, @east) = (set_off + 900, east)
-  match passage {
-    :strays(minutes, count) => for at in 0..count {
-      @track.readings.push(reading(set_off + 60 * minutes + 10 * at, left, 90_000))
-    }
-    :stale_fix => @report(east: left - east)
-    :slow_fix(readings) => for _ in 0..readings { @report(north: 600) }
-    :towed => @track.events += [off(set_off - @interval), on(@time)]
-    :seen | :silent => {}
-  }
-}
-
 test "a van that's driven away and back has made a new visit, whether or not it's seen on the way" (
   moves: Moves,
 ) {
   easts = [0, 1800, 3600]
   for interval in [2, 10, 60] {
-    var round = Round { interval, has_wander: false }, place = 0, drives = 0
+    var round = Round { interval }, place = 0, drives = 0
     var calls = Set.of([(place, drives)])
     round.pass(900)
     for move in moves {
@@ -1095,7 +1013,7 @@ test "a gap's line has to be over 100 m to count" {
 
 test "a gap counts whether trips or stops lie on either side of it" {
   (speed_before, speed_after) = (each(0, 10), each(0, 10))
-  var round = Round { interval: 10, has_wander: false }
+  var round = Round { interval: 10 }
   round.pass(300, speed_before)
   round.go_to(round.east - 10 * speed_before + 5000, :silent)
   round.pass(300, speed_after)
@@ -1126,7 +1044,7 @@ test "a parked van's signal isn't counted, wherever it is each time that the tra
   drives_off: Bool,
 ) {
   for interval in [10, 60, 1200] {
-    var round = Round { interval: 10, has_wander: true }
+    var round = Round { interval: 10 }
     round.stand(300)
     round.time += seconds_before_off
     round.track.events.push(off(round.time))
@@ -1220,7 +1138,7 @@ test "an unseen drive after a move with the ignition off counts, unless it ends 
 
 test "each unseen drive is counted, even if the tracker sends bad fixes meanwhile" (moves: Moves) {
   for interval in [2, 10, 60] {
-    var round = Round { interval, has_wander: false }, place = 0, unseen = List<Int>()
+    var round = Round { interval }, place = 0, unseen = List<Int>()
     round.pass(900)
     for move in moves {
       place = (place + if move.skips_one { 2 } else { 1 }) % 3
@@ -1331,7 +1249,7 @@ test "a parked van's signal isn't counted while the tracker is awake, unless it'
   pause: Rate,
 ) {
   for interval in [5, 20, 60] {
-    var round = Round { interval, has_wander: true }
+    var round = Round { interval }
     round.stand(300)
     round.track.events.push(off(round.time))
     round.stand(180)
@@ -1357,7 +1275,7 @@ type Drops = List<Drop> where 1 <= it.size <= 5
 
 // Returns the track, and when and where the van was switched off. It begins with a night's parking.
 fn round_with_holes(drops: [Drop], interval: Int) -> (Track, List<(Span, Point)>) {
-  var round = Round { interval, has_wander: false, track: Track { events: [off(0), on(600)] } }
+  var round = Round { interval, track: Track { events: [off(0), on(600)] } }
   var calls: List<(Span, Point)> = [(span(0, 600), spot(0))], holes = List<Span>()
   round.pass(600)
   for drop in drops {
@@ -1421,7 +1339,7 @@ type Street = List<NextDoor> where 1 <= it.size <= 8
 
 // Returns the round, and for each door a second of the stay there and where it is.
 fn street_round(street: [NextDoor], interval: Int) -> (Round, List<(Int, Point)>) {
-  var round = Round { interval, has_wander: false }, calls = List<(Int, Point)>()
+  var round = Round { interval }, calls = List<(Int, Point)>()
   round.stand(300)
   round.drive(1800, 0)
   for at, door in street {
@@ -1471,7 +1389,7 @@ test "waits at a corner are a stop just if they add up to three minutes, however
   detours: Detours,
   last_wait: Tens,
 ) {
-  var round = Round { interval: 10, has_wander: false }
+  var round = Round { interval: 10 }
   round.stand(300)
   round.drive(1800, 0)
   for at, detour in detours {
@@ -1527,7 +1445,7 @@ test "a round's whole distance is counted, however long the van idled before eac
   starts: LostStarts,
 ) {
   for interval in [5, 30, 60] {
-    var round = Round { interval, has_wander: false }
+    var round = Round { interval }
     round.pass(300)
     for start in starts {
       round.pass(300, speed: 10)
@@ -1578,7 +1496,7 @@ type IdleSeconds = Int where 60 <= it <= 300
 
 // The van drives to the depot at 1800, is switched off and on again, and drives on.
 fn night_at_depot(night: [BadFixes], sleeps: Bool, idling: Idling) -> Track {
-  var round = Round { interval: 10, has_wander: true }
+  var round = Round { interval: 10 }
   round.stand(300)
   round.drive(1800, 0)
   round.stand(idling.idles)
