@@ -7,12 +7,18 @@ import ./export
 import ./geo { Point }
 import ./helpers { along_road, off, on, reading, span, spot }
 import ./logbook { Entry, Totals }
-import ./records { IgnitionEvent, Reading, Source, Track }
+import ./records { IgnitionEvent, Reading, Track }
 import ./journeys/results {
   analyse_track, counted_in, discarded_times, entries_of, kept_in, kinds_of, logged, logged_along,
   pages_of, shown_at, trips_in, visits_to,
 }
-import ./journeys/rounds { Astray, Moves, Round, Strays, Wander, Wanders }
+import ./journeys/rounds {
+  Astray, DriveSeconds, Moves, OffSeconds, Round, Side, Strays, TownSpeed, Wander, Wanders,
+}
+import ./journeys/tracks {
+  Blip, Jump, Offset, Pause, Rate, Run, Runs, Step, fidgeting_track, jumping_track, standing,
+  track_of, unseen_errand,
+}
 
 type Tracker { interval: Int, sleeps: Bool, reports_ignition: Bool }
 
@@ -153,8 +159,6 @@ test "a jump on the motorway doesn't break the trip" {
   expect kinds_of(Track { readings: along_road(positions) }) == "trip gap"
 }
 
-type Offset = Int where -3000 <= it <= 3000
-
 test "one more reading, anywhere in a working day, adds no trip" (
   seed: u8,
   moment: u16,
@@ -270,11 +274,6 @@ test "a stray in place of the one reading on a fast stretch doesn't cut the trip
   expect kinds_of(Track { readings }) == "stop trip stop gap"
 }
 
-// A reading every ten seconds at one position.
-fn standing(from: Int, until: Int, east: Int) -> List<Reading> {
-  List.filled_by((until - from) / 10, at => reading(from + 10 * at, east))
-}
-
 test "a stray on the way home doesn't cost the delivery that followed a silence" {
   home = List.filled_by(120, at => reading(3900 + 10 * at, 18_000 - 150 * at))
   truth = standing(0, 300, 0) + standing(3600, 3900, 18_000) + home + standing(5100, 5400, 0)
@@ -300,8 +299,6 @@ test "a signal that's mostly right is believed, even if its first readings are w
     == [:gap(none), :stop(spot(0), 0), :gap(none)]
 }
 
-type Pause = Int where 0 <= it <= 900
-type Step = Int where -700 <= it <= 700
 type Happening = position(Step) | same_place | switch(Bool)
 
 test "whatever is reported, the days are accounted for" (happenings: List<(Pause, Happening)>) {
@@ -321,30 +318,6 @@ test "whatever is reported, the days are accounted for" (happenings: List<(Pause
   expect found.driving + found.stopped + found.gaps == pages.size * 86_400
   expect 0 <= found.idling <= found.stopped
   expect pages.all(page => page.entries.all(entry => entry.span.seconds() > 0))
-}
-
-// A few readings at a steady speed in metres a second, which may be twice what a van can do. The
-// signal may leap first, and the key may be turned.
-type Pace = Int where -100 <= it <= 100
-type Rate = Int where 1 <= it <= 60
-type Run { leap: Step, pace: Pace?, interval: Rate, readings: Count, switches_on: Bool? }
-type Count = Int where 1 <= it <= 40
-type Runs = List<Run> where it.size <= 30  // More could leave the map.
-
-fn track_of(runs: [Run], start: Int) -> Track {
-  var track = Track {}, time = start, east = 0
-  for run in runs {
-    if run.switches_on is some(is_on) { track.events.push(IgnitionEvent { time, is_on }) }
-
-    east += run.leap
-    for _ in 0..run.readings {
-      track.readings.push(reading(time, east))
-      time += run.interval
-      east += (run.pace else 0) * run.interval
-    }
-  }
-
-  track
 }
 
 // At 180 km/h a van covers 50 m a second. Drift may add 150 m, and rounding one more.
@@ -388,8 +361,6 @@ test "a van that's placed too far from where it was just seen makes no trip of 5
   readings = along_road([0, 0, 290] + List.filled(20, 580), interval: 5)
   expect kinds_of(Track { readings, events: [off(6)] }) == "gap stop gap"
 }
-
-type Blip = Int where 1 <= it < 30
 
 // What shows where the van is: it stands with the ignition on, or else its first readings do.
 type Sighting = before | after | both | first_readings
@@ -622,13 +593,6 @@ test "turning the key for a moment doesn't move the van if its signal shakes by 
     == ([spot(0), spot(1200)], [1200])
 }
 
-// A light is over ten seconds' drive from the stop, even from the edge of the drift around it.
-type SecondsAway = Int where 16 <= it <= 45
-type SecondsStanding = Int where 0 <= it <= 160
-
-// On one side of a delivery, how long the van waits at a light, and how long it idles at the door.
-type Side { light: SecondsAway, waits: SecondsStanding, idles: SecondsStanding }
-
 // Drives 2 km to a delivery and 2 km on. `meanwhile` follows the first three readings there.
 fn round_with_lights(interval: Int, before: Side, after: Side, meanwhile: fn(edit Round)) -> Round {
   var round = Round { interval }
@@ -719,9 +683,6 @@ test "a delivery up a dead end is where its one reading puts it" {
 
 // The van drives up a dead end, is switched off at the door, and drives back.
 type Call { speed: TownSpeed, drive: DriveSeconds, off_for: OffSeconds, reports: Reports }
-type TownSpeed = Int where 5 <= it <= 15  // metres a second
-type DriveSeconds = Int where 150 <= it <= 210
-type OffSeconds = Int where 60 <= it <= 900
 
 // When the tracker sends a position, while the ignition is off.
 type Reports = as_usual | at_off | at_on | halfway
@@ -840,26 +801,6 @@ test "nothing is marked if the tracker reports from each door" (errands: Errands
   }
 }
 
-// Steps and pauses that often fall on either side of 100 m, 10 seconds and three minutes.
-fn fidgeting_track(seed: Int) -> Track {
-  var rng = random.new(seed), track = Track {}, time = 85_000, east = 0, is_on = true
-  for _ in 0..60 {
-    time += [0, 5, 10, 11, 20, 30, 60, 120][rng.below(8)]
-    if rng.chance(0.3) {
-      is_on = not is_on
-      track.events.push(IgnitionEvent { time, is_on })
-    } else if is_on or rng.chance(0.2) {
-      east += [0, 0, 0, 60, -99, 101, 300, 600][rng.below(8)]
-      track.readings.push(Reading {
-        ..reading(time, east),
-        source: Source { file: 0, line: track.readings.size },
-      })
-    }
-  }
-
-  track
-}
-
 // The rule for a guess, second by second.
 fn should_be_guessed(stop: Span, place: Point, kept: [Reading], events: [IgnitionEvent]) -> Bool {
   seconds_off = List
@@ -914,28 +855,6 @@ test "a van that's driven away and back has made a new visit, whether or not it'
   }
 }
 
-// The signal of a standing van goes further than it could have driven, and stays for an hour. On
-// the way it may flicker, or spend 20 minutes 200 km off.
-type Jump { beyond_reach: JumpMetres, flickers: Flickers, has_detour: Bool }
-type JumpMetres = Int where 300 <= it <= 40_000
-type Flickers = Int where 0 <= it <= 4
-
-// Returns the track, and how far east its signal goes.
-fn jumping_track(jump: Jump, interval: Int) -> (Track, Int) {
-  far = 50 * interval + jump.beyond_reach
-  var positions = List<Int>()
-  for east in [0, far, 0, far, 0] {
-    if not positions.is_empty() {
-      for _ in 0..jump.flickers { positions += [east, far - east] }
-      if jump.has_detour { positions += List.filled(1200 / interval, -200_000) }
-    }
-
-    positions += List.filled(3600 / interval, east)
-  }
-
-  (Track { readings: along_road(positions, interval) }, far)
-}
-
 test "a signal that only jumps makes no visit, unless a jump is taken for a trip" (jump: Jump) {
   for interval in [5, 60, 200, 360, 600] {
     (track, far) = jumping_track(jump, interval)
@@ -953,11 +872,6 @@ test "a signal that slides away at 320 km/h makes no visit, and has no gap count
   expect kinds_of(track) == "stop gap stop gap stop gap"
   expect visits_to([0, far], track) == [1, 1]
   expect counted_in(track) == []
-}
-
-// The van stands at the depot, at `east` and at the depot again, with a long silence between each.
-fn unseen_errand(east: Int) -> List<Reading> {
-  standing(0, 300, 0) + standing(1200, 1500, east) + standing(2400, 2700, 0)
 }
 
 test "an unseen move has to be of over 100 m to make a visit" {

@@ -90,3 +90,14 @@ pub fn Round.go_to(edit self, east: Int, passage: Passage) {
     :seen | :silent => {}
   }
 }
+
+pub type TownSpeed = Int where 5 <= it <= 15  // metres a second
+pub type DriveSeconds = Int where 150 <= it <= 210
+pub type OffSeconds = Int where 60 <= it <= 900
+
+// A light is over ten seconds' drive from the stop, even from the edge of the drift around it.
+pub type SecondsAway = Int where 16 <= it <= 45
+pub type SecondsStanding = Int where 0 <= it <= 160
+
+// On one side of a delivery, how long the van waits at a light, and how long it idles at the door.
+pub data Side { light: SecondsAway, waits: SecondsStanding, idles: SecondsStanding }
