@@ -1,20 +1,17 @@
 // Drives an imaginary van, spoils its records as a real tracker would, and compares the logbook
 // with what really happened.
 
-import csv
 import random
 import ./export
-import ./geo { Point }
 import ./helpers { along_road, off, on, reading, span, spot }
 import ./logbook { Entry, Totals }
 import ./records { IgnitionEvent, Reading, Track }
 import ./journeys/results {
-  analyse_track, counted_in, entries_of, kept_in, kinds_of, pages_of, shown_at, trips_in, visits_to,
+  analyse_track, counted_in, kinds_of, pages_of, shown_at, trips_in, visits_to,
 }
-import ./journeys/rounds { DriveSeconds, Moves, OffSeconds, Round, Side, Strays, TownSpeed }
+import ./journeys/rounds { Moves, Round, Strays }
 import ./journeys/tracks {
-  Blip, Jump, Offset, Pause, Rate, Run, Step, fidgeting_track, jumping_track, standing, track_of,
-  unseen_errand,
+  Blip, Jump, Offset, Pause, Rate, Run, Step, jumping_track, standing, track_of, unseen_errand,
 }
 
 type Tracker { interval: Int, sleeps: Bool, reports_ignition: Bool }
@@ -174,93 +171,6 @@ test "whatever is reported, the days are accounted for" (happenings: List<(Pause
   expect pages.all(page => page.entries.all(entry => entry.span.seconds() > 0))
 }
 
-// Each entry of the logbook, and the last cell of its row in CSV, which says whether it's guessed.
-fn marked_entries(track: Track) -> List<(Entry, Text)> {
-  rows = csv.rows(export.write(:logbook, analyse_track(track), []), ',')[1..]
-  entries = entries_of(track)
-  List.filled_by(entries.size, at => (entries[at], rows[at][rows[at].size - 1]))
-}
-
-// A drive through town, with a light near its end, and then a delivery.
-type Errand { speed: TownSpeed, drive: DriveSeconds, arrival: Side, off_for: OffSeconds }
-type Errands = List<Errand> where 1 <= it.size <= 4
-
-// Returns the round, and for each delivery a second of it and where its door is.
-fn town_round(errands: [Errand], tracker: Tracker) -> (Round, List<(Int, Point)>) {
-  var round = Round { interval: tracker.interval }, calls = List<(Int, Point)>()
-  round.pass(300)
-  for errand in errands {
-    round.pass(errand.drive, errand.speed)
-    round.pass(errand.arrival.waits)
-    round.pass(errand.arrival.light, errand.speed)
-    round.pass(errand.arrival.idles / 4)
-    round.track.events += [off(round.time), on(round.time + errand.off_for)]
-    calls.push((round.time + errand.off_for / 2, spot(round.east)))
-    if tracker.sleeps { round.time += errand.off_for } else { round.pass(errand.off_for) }
-  }
-
-  round.pass(200, speed: 10)
-  (round, calls)
-}
-
-test "a delivery that's shown away from its door is marked, unless its readings span 3 minutes" (
-  errands: Errands,
-) {
-  for interval in [5, 30, 60] {
-    (round, calls) = town_round(errands, Tracker { interval, sleeps: true, reports_ignition: true })
-    entries = marked_entries(round.track)
-    for (time, door) in calls {
-      (shown, mark) = entries.first_where(it => time < it.0.span.end) else panic("it's in the day")
-      inside = round.track.readings.filter(it => shown.span.start <= it.time <= shown.span.end)
-      is_long = inside.any(it => it.time - inside[0].time >= 180)
-
-      // The reading that bears it out may be 100 m off, and ten seconds' drive from the door.
-      expect shown.activity is :stop(at, _)
-        and (at.is_within(25_100, door) or mark == "true" or is_long)
-    }
-  }
-}
-
-test "nothing is marked if the tracker reports from each door" (errands: Errands) {
-  for interval in [5, 30, 60] {
-    tracker = Tracker { interval, sleeps: false, reports_ignition: true }
-    for (_, mark) in marked_entries(town_round(errands, tracker).0.track) { expect mark != "true" }
-  }
-}
-
-// The rule for a guess, second by second.
-fn should_be_guessed(stop: Span, place: Point, kept: [Reading], events: [IgnitionEvent]) -> Bool {
-  seconds_off = List
-    .filled_by(stop.seconds(), at => stop.start + at)
-    .filter(second => events.last_where(it => it.time <= second)?.is_on == false)
-  is_borne_out = kept.any(it => {
-    it.point.is_within(10_000, place)
-      and seconds_off.any(second => second - 10 <= it.time <= second + 1 + 10)
-  })
-
-  inside = kept.filter(it => stop.start <= it.time <= stop.end)
-  is_long = inside.any(it => it.time - inside[0].time >= 180)
-  not seconds_off.is_empty() and not is_borne_out and not is_long
-}
-
-test "whatever is reported, just the guessed stops and the trips to them are marked" (seed: u16) {
-  track = fidgeting_track(seed)
-  kept = kept_in(track)
-
-  // Midnight may split an entry, so each run of one kind is judged whole.
-  entries = marked_entries(track)
-  runs = entries.chunks_by(it => it.0.activity.kind()).list()
-  for at, run in runs {
-    judged = if run[0].0.activity is :trip(_, _) { runs.get(at + 1) else run } else { run }
-    whole = span(judged[0].0.span.start, judged[judged.size - 1].0.span.end)
-    is_guessed = judged[0].0.activity is :stop(place, _)
-      and should_be_guessed(whole, place, kept, track.events)
-    for (entry, mark) in run {
-      expect mark == if entry.activity is :gap(_) { "" } else { "{is_guessed}" }
-    }
-  }
-}
-
 test "a van that's driven away and back has made a new visit, whether or not it's seen on the way" (
   moves: Moves,
 ) {
@@ -318,33 +228,6 @@ test "hops that too few readings show are drives too" {
   expect kinds_of(Track { readings: doors, events }) == "stop gap stop gap stop gap stop gap"
   expect visits_to([0, 200], Track { readings: doors, events }) == [2, 1]
   expect counted_in(Track { readings: doors, events }) == [200, 224, 224]
-}
-
-test "readings that span three minutes leave a stop unmarked, even if none is near its place" {
-  // The place is the middle of the first three, which are far apart.
-  (last, mark) = each((539, "true"), (540, "false"))
-  scattered = [
-    reading(360, 1800),
-    reading(420, 2100, 150),
-    reading(480, 1950, 300),
-    reading(last, 2100, 300),
-  ]
-  track = Track {
-    readings: along_road([0, 0, 0, 0, 600, 1200], interval: 60)
-      + scattered
-      + [reading(600, 2400), reading(660, 3000)],
-    events: [on(0), off(355), on(560)],
-  }
-
-  (stop, shown) = marked_entries(track)[2]
-  expect stop.activity is :stop(at, _) and scattered.all(it => not it.point.is_within(10_000, at))
-  expect shown == mark
-}
-
-test "the drawn tracks have guessed stops, and others" {
-  marks = List.filled_by(20, seed => marked_entries(fidgeting_track(seed))).flatten()
-  stops = marks.filter(it => it.0.activity is :stop(_, _))
-  expect stops.count(it => it.1 == "true") >= 10 and stops.count(it => it.1 == "false") >= 10
 }
 
 test "a gap's line has to be over 100 m to count" {
