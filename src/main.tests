@@ -1,6 +1,7 @@
 // These tests run the real main on a simulated machine.
 import csv
 import server/scenarios { CommandResult, run_command }
+import ./commands/rows { after_eight, headings, key_turns, seen, still }
 import ./helpers { degrees }
 import ./records { Reason }
 
@@ -177,47 +178,26 @@ test "a wrong command line is refused" with scenarios {
   })
 }
 
-// A reading a minute from 08:00. Positions are in millionths of a degree north and east of the
-// depot, and the bakery is 3.00 km north of it.
-type Minute { north: Int, east: Int = 0, ignition: Text = "" }
+const bakery = 3000
 
-const bakery = 26_962
+fn road() -> List<Int> { [600, 1200, 1800, 2400] }
 
-fn via(norths: [Int]) -> List<Minute> { norths.map(north => Minute { north }) }
+// The van reaches the bakery at 08:08.
+fn drive_out() -> List<Int> { still(4, 0) + road() }
 
-fn stay(minutes: Int, north: Int, east: Int = 0) -> List<Minute> {
-  List.filled(minutes, Minute { north, east })
-}
-
-fn switch(ignition: Str, north: Int) -> List<Minute> { [Minute { north, ignition }] }
-
-fn road() -> List<Minute> { via([5392, 10_785, 16_177, 21_570]) }
-
-fn drive_out() -> List<Minute> { switch("on", 0) + stay(3, 0) + road() }
-
-fn drive_home() -> List<Minute> { road().reversed() + stay(4, 0) }
+fn drive_home() -> List<Int> { road().reversed() + still(4, 0) }
 
 // The van stands at the bakery for two minutes before it's switched off, and for two after.
-fn visit(signal: [Minute]) -> List<Minute> {
-  stay(2, bakery) + switch("off", bakery) + signal + switch("on", bakery) + stay(2, bakery)
+fn visit(signal: [Int]) -> Text {
+  key_turns([0, 600, 660 + 60 * signal.size])
+    + seen(0, drive_out() + still(3, bakery) + signal + still(3, bakery) + drive_home())
 }
 
 const depot_only = "name,lat,lon\nDepot,52,5\n"
 const customers = "name,lat,lon\nDepot,52,5\nBakery,52.026962,5\nGarage,52.023367,5\n"
 
-fn expect_printed(minutes: [Minute], expected: Str, known: Str = customers, options: Str = "") {
-  var rows = "van,time,lat,lon,ignition\n"
-  for at, minute in minutes {
-    time = "2026-12-01T{(8 + at / 60).zero_pad(2)}:{(at % 60).zero_pad(2)}:00Z"
-    (latitude, longitude) = (52.0 + F64(minute.north) / 1e6, 5.0 + F64(minute.east) / 1e6)
-    rows.add("Van 1,{time},{latitude.to_fixed(6)},{longitude.to_fixed(6)},{minute.ignition}\n")
-  }
-
-  expect_output(rows, expected, known, options)
-}
-
 fn expect_output(rows: Str, expected: Str, known: Str, options: Str = "") {
-  files: [(Str, [u8])] = [("vans.csv", rows), ("addresses.csv", known)]
+  files: [(Str, [u8])] = [("vans.csv", headings + rows), ("addresses.csv", known)]
   scenarios.run(main, autostart: false, files: files, () => {
     expect run_command("vans.csv --addresses addresses.csv{options}")
       == CommandResult { stdout: expected }
@@ -241,8 +221,8 @@ test "a signal that wanders past a parked van doesn't lengthen its trips" with s
     08:40:00-24:00:00  gap   15:20:00
     """
   totals = "2 trips, 6.00 km, driving 0:10:00, stopped 0:30:00 (idling 0:10:00), gaps 23:20:00"
-  signal = via([27_636]) + stay(17, 28_310) + via([27_636])
-  expect_printed(drive_out() + visit(signal) + drive_home(), one_day(entries, totals))
+  signal = [3075] + still(17, 3150) + [3075]
+  expect_output(visit(signal), one_day(entries, totals), customers)
 }
 
 test "a signal that wanders to a garage doesn't book the visit there" with scenarios {
@@ -255,13 +235,17 @@ test "a signal that wanders to a garage doesn't book the visit there" with scena
     09:00:00-24:00:00  gap   15:00:00
     """
   totals = "2 trips, 6.00 km, driving 0:10:00, stopped 0:50:00 (idling 0:10:00), gaps 23:00:00"
-  away = via([26_243, 25_524, 24_805, 24_086])
-  signal = away + stay(31, 23_367) + away.reversed()
-  expect_printed(drive_out() + visit(signal) + drive_home(), one_day(entries, totals))
+  away = [2920, 2840, 2760, 2680]
+  signal = away + still(31, 2600) + away.reversed()
+  expect_output(visit(signal), one_day(entries, totals), customers)
 }
 
-fn off_on_arrival(signal: [Minute]) -> List<Minute> {
-  drive_out() + switch("off", bakery) + signal + switch("on", bakery) + drive_home()
+// The van is switched off as it reaches the bakery, and `signal` has the rows from 08:09 to 08:29.
+fn off_on_arrival(signal: Str) -> Text {
+  seen(0, drive_out() + [bakery])
+    + signal
+    + seen(1800, [bakery] + drive_home())
+    + key_turns([0, 480, 1800])
 }
 
 fn day_without_idling_at_bakery(discarded: [Str] = []) -> Text {
@@ -278,15 +262,17 @@ fn day_without_idling_at_bakery(discarded: [Str] = []) -> Text {
 }
 
 test "a van that's switched off on arrival is where its first readings put it" with scenarios {
-  signal = stay(3, bakery) + stay(1, bakery, east: 1165) + stay(17, bakery, east: 2330)
-  expect_printed(off_on_arrival(signal), day_without_idling_at_bakery())
+  signal = seen(540, still(3, bakery))
+    + seen(720, [bakery], east: 80)
+    + seen(780, still(17, bakery), east: 160)
+  expect_output(off_on_arrival(signal), day_without_idling_at_bakery(), customers)
 }
 
 test "one stray among a parked van's first readings doesn't move it" with scenarios {
-  first = stay(1, bakery) + stay(1, bakery, east: 29_121) + stay(3, bakery)
-  signal = first + via([27_681]) + stay(14, 28_400) + via([27_681])
+  first = seen(540, [bakery]) + seen(600, [bakery], east: 2000) + seen(660, still(3, bakery))
+  signal = first + seen(840, [3080] + still(14, 3160) + [3080])
   stray = "vans.csv:12  Van 1  2026-12-01 08:10:00  it lies alone, away from the readings around it"
-  expect_printed(off_on_arrival(signal), day_without_idling_at_bakery([stray]))
+  expect_output(off_on_arrival(signal), day_without_idling_at_bakery([stray]), customers)
 }
 
 test "a van that stands after it's switched on was there all along" with scenarios {
@@ -297,18 +283,24 @@ test "a van that stands after it's switched on was there all along" with scenari
     08:30:00-24:00:00  gap   15:30:00
     """
   totals = "1 trip, 3.00 km, driving 0:05:00, stopped 0:25:00 (idling 0:05:00), gaps 23:30:00"
-  night = switch("off", -1797) + stay(17, -1797) + via([-1168, -539])
-  minutes = night + switch("on", 0) + stay(2, 0) + road() + stay(4, bakery)
-  expect_printed(minutes, one_day(entries, totals))
+  night = still(18, -200) + [-130, -60]
+  rows = key_turns([0, 1200], starts_off: true)
+    + seen(0, night + still(3, 0) + road() + still(4, bakery))
+  expect_output(rows, one_day(entries, totals), customers)
 }
 
 test "three visits make a recurring place, wherever the signal went on each" with scenarios {
-  north = via([27_561, 28_160]) + stay(15, 28_760) + via([28_160, 27_561])
-  east = [971, 1941] + List.filled(15, 2912) + [1941, 971]
-  var minutes = drive_out() + visit(north) + drive_home()
-  for sign in [1, -1] {
-    minutes += road() + visit(east.map(it => Minute { north: bakery, east: sign * it }))
-    minutes += drive_home()
+  wander = [67, 133] + still(15, 200) + [133, 67]
+  var rows = key_turns([0]) + seen(0, still(4, 0))
+  for round, (east, north) in [(0, 1), (1, 0), (-1, 0)] {
+    start = 240 + 2220 * round
+    rows += seen(start, road() + still(3, bakery))
+    for at, metres in wander {
+      rows += seen(start + 420 + 60 * at, [bakery + north * metres], east: east * metres)
+    }
+
+    rows += seen(start + 1560, still(3, bakery) + drive_home())
+    rows += key_turns([start + 360, start + 1560], starts_off: true)
   }
 
   expected = """
@@ -317,7 +309,7 @@ test "three visits make a recurring place, wherever the signal went on each" wit
     Place 1,52.02696,5.00000,false,3,1,4320
 
     """
-  expect_printed(minutes, expected, depot_only, " --csv places")
+  expect_output(rows, expected, depot_only, " --csv places")
 }
 
 test "a van that's towed makes a trip" with scenarios {
@@ -328,8 +320,8 @@ test "a van that's towed makes a trip" with scenarios {
     08:15:00-24:00:00  gap   15:45:00
     """
   totals = "1 trip, 3.00 km, driving 0:05:00, stopped 0:10:00 (idling 0:02:00), gaps 23:45:00"
-  parked = switch("on", 0) + stay(1, 0) + switch("off", 0) + stay(3, 0)
-  expect_printed(parked + road() + stay(6, bakery), one_day(entries, totals))
+  rows = key_turns([0, 120]) + seen(0, still(6, 0) + road() + still(6, bakery))
+  expect_output(rows, one_day(entries, totals), customers)
 }
 
 const high_street = """
@@ -340,26 +332,11 @@ const high_street = """
   School,52.035949,5
   """
 
-fn after_eight(seconds: Int) -> Text {
-  "{Moment.from_seconds(1_796_112_000 + seconds)}"  // From 08:00 on 1 December 2026.
+// A reading every 30 seconds, and the times when the van is switched off and on again. On the high
+// street, the garage is at 1800 and the bakery at 2000.
+fn delivery(norths: [Int], off: Int, on: Int) -> Text {
+  key_turns([0, off, on]) + seen(0, norths, interval: 30)
 }
-
-// A reading every 30 seconds from 08:00, in metres north of the depot. The garage is at 1800 and
-// the bakery at 2000. The van is switched off and on again at the given seconds after 08:00.
-fn expect_delivery(norths: [Int], off: Int, on: Int, entries: Str, totals: Str) {
-  var rows = "van,time,lat,lon,ignition\n"
-  for (time, state) in [(0, "on"), (off, "off"), (on, "on")] {
-    rows.add("Van 1,{after_eight(time)},,,{state}\n")
-  }
-
-  for at, north in norths {
-    rows.add("Van 1,{after_eight(30 * at)},{degrees(0, north).0.to_fixed(6)},5,\n")
-  }
-
-  expect_output(rows, one_day(entries, totals), high_street)
-}
-
-fn still(readings: Int, north: Int) -> List<Int> { List.filled(readings, north) }
 
 fn to_the_light() -> List<Int> { still(7, 0) + [400, 800, 1200, 1500] + still(3, 1800) }
 
@@ -378,7 +355,11 @@ test "a wait at a light isn't the delivery, even if the signal wanders there lat
     """
   totals = "2 trips, 4.00 km, driving 0:06:25, stopped 0:17:35 (idling 0:07:55), gaps 23:36:00"
   signal = each(still(20, 2000), still(4, 2000) + [1935, 1870] + still(12, 1800) + [1870, 1935])
-  expect_delivery(to_the_light() + signal + idle_and_return(), 415, 995, entries, totals)
+  expect_output(
+    delivery(to_the_light() + signal + idle_and_return(), 415, 995),
+    one_day(entries, totals),
+    high_street,
+  )
 }
 
 test "the first readings alone show that a wait at a light wasn't the delivery" with scenarios {
@@ -392,7 +373,7 @@ test "the first readings alone show that a wait at a light wasn't the delivery" 
     """
   totals = "2 trips, 4.00 km, driving 0:06:20, stopped 0:16:10 (idling 0:06:30), gaps 23:37:30"
   norths = to_the_light() + still(20, 2000) + [1750, 1400, 1000, 500] + still(8, 0)
-  expect_delivery(norths, 415, 995, entries, totals)
+  expect_output(delivery(norths, 415, 995), one_day(entries, totals), high_street)
 }
 
 test "a wait at a light just after leaving is part of the next trip" with scenarios {
@@ -406,7 +387,7 @@ test "a wait at a light just after leaving is part of the next trip" with scenar
     """
   totals = "2 trips, 4.00 km, driving 0:05:53, stopped 0:16:07 (idling 0:06:30), gaps 23:38:00"
   norths = to_the_bakery() + still(20, 2000) + still(3, 1800) + [1400, 1000, 500] + still(8, 0)
-  expect_delivery(norths, 328, 905, entries, totals)
+  expect_output(delivery(norths, 328, 905), one_day(entries, totals), high_street)
 }
 
 test "waits at two different lights don't back each other up" with scenarios {
@@ -420,7 +401,7 @@ test "waits at two different lights don't back each other up" with scenarios {
     """
   totals = "2 trips, 4.00 km, driving 0:07:20, stopped 0:16:10 (idling 0:06:30), gaps 23:36:30"
   norths = to_the_light() + still(20, 2000) + still(3, 2200) + [2600, 3000, 3500] + still(8, 4000)
-  expect_delivery(norths, 415, 995, entries, totals)
+  expect_output(delivery(norths, 415, 995), one_day(entries, totals), high_street)
 }
 
 test "standing 10 seconds before switching off outweighs the first readings" with scenarios {
@@ -435,7 +416,7 @@ test "standing 10 seconds before switching off outweighs the first readings" wit
   totals = "2 trips, 4.00 km, driving 0:04:55, stopped 0:17:35 (idling 0:07:40), gaps 23:37:30"
   home = [1700, 1400, 1000, 500] + still(8, 0)
   norths = to_the_bakery() + still(3, 2000) + still(20, 1800) + home
-  expect_delivery(norths, 400, 995, entries, totals)
+  expect_output(delivery(norths, 400, 995), one_day(entries, totals), high_street)
 }
 
 test "standing in one spot on both sides outweighs the first readings" with scenarios {
@@ -449,7 +430,7 @@ test "standing in one spot on both sides outweighs the first readings" with scen
     """
   totals = "2 trips, 4.00 km, driving 0:05:00, stopped 0:19:00 (idling 0:09:20), gaps 23:36:00"
   norths = to_the_bakery() + still(3, 2000) + still(20, 1800) + idle_and_return()
-  expect_delivery(norths, 415, 995, entries, totals)
+  expect_output(delivery(norths, 415, 995), one_day(entries, totals), high_street)
 }
 
 test "a wait that's long enough is a stop of its own, before the delivery" with scenarios {
@@ -465,9 +446,10 @@ test "a wait that's long enough is a stop of its own, before the delivery" with 
     """
   totals = "3 trips, 4.00 km, driving 0:05:25, stopped 0:20:35 (idling 0:10:55), gaps 23:34:00"
   norths = to_the_light() + still(4, 1800) + still(20, 2000) + idle_and_return()
-  expect_delivery(norths, 535, 1115, entries, totals)
+  expect_output(delivery(norths, 535, 1115), one_day(entries, totals), high_street)
 }
 
+// The garage is at 1700, the bakery at 2000 and the school at 4000.
 const town = """
   name,lat,lon
   Depot,52,5
@@ -475,23 +457,6 @@ const town = """
   Bakery,52.017975,5
   School,52.035949,5
   """
-
-const headings = "van,time,lat,lon,ignition\n"
-
-// Rows from `first` seconds after 08:00, in metres north of the depot. In this town, the garage is
-// at 1700, the bakery at 2000 and the school at 4000.
-fn seen(first: Int, norths: [Int], interval: Int = 60, van: Int = 1) -> Text {
-  List
-    .filled_by(norths.size, at => {
-      "Van {van},{after_eight(first + interval * at)},{degrees(0, norths[at]).0.to_fixed(6)},5,\n"
-    })
-    .join("")
-}
-
-// The ignition is switched on at the first of these seconds after 08:00, and then off and on.
-fn key_turns(times: [Int], van: Int = 1) -> Text {
-  List.filled_by(times.size, at => "Van {van},{after_eight(times[at])},,,{at % 2 == 0}\n").join("")
-}
 
 fn past_the_garage() -> List<Int> { still(4, 0) + [500, 1100, 1700] }
 
@@ -508,7 +473,7 @@ test "a stop that's placed at a reading on the road is marked as a guess" with s
     """
   totals = "2 trips, 4.00 km, driving 0:07:20, stopped 0:16:00 (idling 0:06:00), gaps 23:36:40"
   rows = key_turns([0, 390, 990]) + seen(0, past_the_garage()) + seen(1040, on_to_school())
-  expect_output(headings + rows, one_day(entries, totals), town)
+  expect_output(rows, one_day(entries, totals), town)
 }
 
 fn expect_guess_at_the_light(leaving: Str, entries: Str, totals: Str) {
@@ -518,7 +483,7 @@ fn expect_guess_at_the_light(leaving: Str, entries: Str, totals: Str) {
     08:06:00-08:17:25  stop   0:11:25  Garage (guessed, idling 0:01:25)
     """
   rows = key_turns([0, 445, 1045]) + seen(0, past_the_garage() + [1700]) + leaving
-  expect_output(headings + rows, one_day("{arrival}\n{entries}", totals), town)
+  expect_output(rows, one_day("{arrival}\n{entries}", totals), town)
 }
 
 test "a stop that's placed at a wait 25 seconds before switching off is a guess" with scenarios {
@@ -560,7 +525,7 @@ test "a reading 10 seconds before switching off bears a stop out, and 11 doesn't
     Van 2,2026-12-01,gap,2026-12-01T08:23:20+00:00,2026-12-02T00:00:00+00:00,56200,0,,,,,,
 
     """
-  var rows = copy headings
+  var rows = ""
   for van in 1..=2 {
     rows += key_turns([0, 369 + van, 990], van)
     rows += seen(0, still(4, 0) + [700, 1350, 1950], van: van)
@@ -602,7 +567,7 @@ test "a guess is marked on both sides of midnight, and standing on both sides is
     + seen(0, still(4, 0) + [700, 1350, 2000, 2000])
     + seen(1060, [2000, 2000, 2400, 2800, 3200])
     + seen(86_450, [2900, 2300, 1500, 700] + still(4, 0))
-  expect_output(headings + rows, expected, town)
+  expect_output(rows, expected, town)
 }
 
 test "a van that's never seen on the road still visits the places that it stops at" with scenarios {
@@ -636,10 +601,10 @@ test "a van that's never seen on the road still visits the places that it stops 
     == Discarded: 0 ==
 
     """
-  var rows = copy headings
+  var rows = ""
   for call in 0..7 {
     arrival = 2100 * call
-    rows += "Van 1,{after_eight(arrival)},,,off\nVan 1,{after_eight(arrival + 1200)},,,on\n"
+    rows += key_turns([arrival, arrival + 1200], starts_off: true)
     rows += seen(arrival, still(3, call % 2 * 2000), interval: 600)
   }
 
@@ -650,7 +615,7 @@ const places_headings = "name,lat,lon,known,visits,vans,seconds\n"
 
 test "a van with no ignition events makes visits by unseen moves, and not by a silence"
     with scenarios {
-  var rows = copy headings
+  var rows = ""
   for call, north in [0, 9000, 0, 0, 9000, 9000, 0, 9000, 0] {
     rows += seen(1500 * call, still(3, north), interval: 300)
   }
@@ -662,7 +627,7 @@ test "a van with no ignition events makes visits by unseen moves, and not by a s
 test "a signal that jumps makes no visit, and nor does a move with the ignition off"
     with scenarios {
   jumping = seen(0, [0, 5000, 0, 5000, 0].flat_map(north => still(15, north)))
-  switched_off = "Van 2,{after_eight(0)},,,off\n"
+  switched_off = key_turns([0], van: 2, starts_off: true)
     + seen(0, [4000, 2000, 4000, 2000, 4000].flat_map(north => still(2, north)), 900, van: 2)
   files: [(Str, [u8])] = [("vans.csv", headings + jumping + switched_off), ("known.csv", town)]
   scenarios.run(main, autostart: false, files: files, () => {
@@ -675,13 +640,13 @@ test "a signal that jumps makes no visit, and nor does a move with the ignition 
 
 test "the 100 m of a guess and of an unseen drive grow with --drift" with scenarios {
   // The one reading near a turn of the key is 150 m from where the van waited.
-  delivery = key_turns([0, 445, 1045])
+  guess = key_turns([0, 445, 1045])
     + seen(0, past_the_garage() + [1700])
     + seen(1050, [1850, 2600, 3300] + still(4, 4000))
   shuttle = List.filled_by(5, call => seen(1500 * call, still(3, call % 2 * 150), 300)).join("")
   with_tool(() => {
     for (drift, are_apart) in [(74, true), (76, false)] {
-      expect run_command("- --drift {drift}", input: headings + delivery).stdout.contains("guessed")
+      expect run_command("- --drift {drift}", input: headings + guess).stdout.contains("guessed")
         == are_apart
       expect run_command("- --drift {drift}", input: headings + shuttle).stdout.contains("3 visits")
         == are_apart
@@ -828,8 +793,7 @@ test "each line that isn't used is printed with its reason, and no other is" (ro
 
 // The van stands from 08:00 to 08:20, and these rows follow its readings.
 fn idling_with(events: [Text]) -> Text {
-  rows = List.filled_by(21, at => "Van 1,{after_eight(60 * at)},52,5,") + events
-  input = "van,time,lat,lon,ignition\n" + rows.join("\n")
+  input = headings + seen(0, still(21, 0)) + events.join("\n")
   csv.rows(run_command("- --csv logbook", input: input).stdout, ',')[2][7]
 }
 
@@ -876,8 +840,8 @@ const delivery_headings = "line,van,address,from,to,result,evidence,start,end,se
 fn plan_of(deliveries: [Str]) -> Text {
   "van,address,from,to\n"
     + deliveries
-      .map(delivery => {
-        words = delivery.words().list()
+      .map(line => {
+        words = line.words().list()
         "Van 1,{words[0]},2026-12-01T{words[1]}Z,2026-12-01T{words[2]}Z\n"
       })
       .join("")
@@ -957,7 +921,7 @@ test "each entry of a name counts, with its own radius, and a discarded reading 
     with scenarios {
   rows = key_turns([0])
     + seen(0, [0])
-    + "Van 1,{after_eight(60)},52,5.436821,\n"
+    + seen(60, [0], east: 30_000)
     + seen(120, [0, 0, 600, 1200, 1200, 1800, 2400, 3000] + still(5, 3600))
   known = """
     name,lat,lon,radius
@@ -1162,7 +1126,7 @@ fn dead_spot_day() -> Text {
 
 test "--count-gaps adds the line across a gap to the distance, and no trip or driving time"
     with scenarios {
-  expect_output(headings + through_dead_spot(), dead_spot_day(), school_run, " --count-gaps")
+  expect_output(through_dead_spot(), dead_spot_day(), school_run, " --count-gaps")
 }
 
 test "a delivery in a counted gap is still unknown, and identical ones each count" with scenarios {
@@ -1184,7 +1148,7 @@ const no_addresses = "name,lat,lon\n"
 
 // The van moves 3 km, 80 m, 300 m and 900 m, and is never seen on the road.
 fn unseen_hops() -> Text {
-  var rows = headings + key_turns([0]) + seen(0, still(5, 0))
+  var rows = key_turns([0]) + seen(0, still(5, 0))
   for at, north in [3000, 3080, 3380, 4280] { rows += seen(1200 + 1200 * at, still(6, north)) }
   rows
 }
@@ -1229,7 +1193,8 @@ test "a gap only counts if its line is over twice --drift" with scenarios {
 test "a counted gap says so, even if it's under 100 m" with scenarios {
   with_tool(() => {
     for (drift, details) in [(39, "  resumed 0.08 km away (counted)"), (41, "")] {
-      printed = run_command("- --count-gaps --drift {drift}", input: unseen_hops()).stdout
+      printed =
+        run_command("- --count-gaps --drift {drift}", input: headings + unseen_hops()).stdout
       expect printed.lines().has("  08:25:00-08:40:00  gap    0:15:00{details}")
     }
   })
@@ -1237,8 +1202,7 @@ test "a counted gap says so, even if it's under 100 m" with scenarios {
 
 // From 23:30. The van moves 12 km in a gap from 23:45 to 00:15.
 fn unseen_at_midnight() -> Text {
-  headings
-    + key_turns([55_800])
+  key_turns([55_800])
     + seen(55_800, still(5, 0) + [600, 1200, 1800] + still(8, 2400))
     + seen(58_500, still(6, 14_400))
 }
@@ -1315,7 +1279,7 @@ test "a gap that ends at midnight in --zone is counted on the day before" with s
     Van 2,2026-12-02,gap,2026-12-02T00:15:00+01:00,2026-12-03T00:00:00+01:00,85500,0,,,,,,
 
     """
-  var rows = copy headings
+  var rows = ""
   for (van, resumed, north) in [(1, 54_000, 5000), (2, 54_600, 7000)] {
     rows += key_turns([52_200], van) + seen(52_200, still(11, 0), van: van)
     rows += seen(resumed, still(6, north), van: van)
@@ -1364,16 +1328,6 @@ test "a parked van's signal that wakes 700 m off, and comes back, adds no distan
   })
 }
 
-// Rows from `first` seconds after 08:00, in millionths of a degree north and east of the depot.
-fn fixes(first: Int, norths: [Int], interval: Int = 60, east: Int = 0) -> Text {
-  List
-    .filled_by(norths.size, at => {
-      (latitude, longitude) = (52.0 + F64(norths[at]) / 1e6, 5.0 + F64(east) / 1e6)
-      "Van 1,{after_eight(first + interval * at)},{latitude.to_fixed(6)},{longitude.to_fixed(6)},\n"
-    })
-    .join("")
-}
-
 // The report begins with `results`, which are the rows and the totals of its deliveries.
 fn expect_report(rows: Str, known: Str, deliveries: [Str], results: Str, day: Str) {
   checked = results.lines().map(line => "  {line}\n").join("")
@@ -1385,12 +1339,12 @@ fn expect_report(rows: Str, known: Str, deliveries: [Str], results: Str, day: St
 
 const countryside = "name,lat,lon\nDepot,52,5\nBakery,52.006,5\nFarm,52.045,5\nShop,52.081,5\n"
 
-fn out_of_the_depot() -> List<Int> { still(5, 0) + [6000, 12_000, 18_000, 24_000] }
+fn out_of_the_depot() -> List<Int> { still(5, 0) + [668, 1335, 2003, 2670] }
 
 test "an hour switched off out of coverage isn't part of the next stop" with scenarios {
   rows = key_turns([0, 780, 4380, 4620])
-    + fixes(0, out_of_the_depot())
-    + fixes(4620, still(3, 81_000), interval: 300)
+    + seen(0, out_of_the_depot())
+    + seen(4620, still(3, 9013), interval: 300)
   results = """
     Van 1  Farm  2026-12-01 08:00:00  unknown
     Van 1  Shop  2026-12-01 08:00:00  late by 0:32:00  09:17:00-09:27:00
@@ -1411,11 +1365,10 @@ test "an hour switched off out of coverage isn't part of the next stop" with sce
 
 // The van is switched off again 45 seconds after a stop, and sends nothing for 20 minutes.
 fn unseen_after_stop(later: [Int]) -> Text {
-  headings
-    + key_turns([0, 540, 1140, 1185, 2385])
-    + fixes(0, out_of_the_depot() + [30_000])
-    + fixes(1140, [30_000])
-    + fixes(2440, later + [39_000, 45_000, 51_000] + still(5, 57_000))
+  key_turns([0, 540, 1140, 1185, 2385])
+    + seen(0, out_of_the_depot() + [3338])
+    + seen(1140, [3338])
+    + seen(2440, later + [4339, 5007, 5675] + still(5, 6342))
 }
 
 test "a spell with no readings isn't part of the stop before it" with scenarios {
@@ -1444,14 +1397,14 @@ test "a spell with no readings is part of the stop before it, if the van is next
     08:49:40-24:00:00  gap   15:10:20
     """
   totals = "2 trips, 6.34 km, driving 0:09:00, stopped 0:40:40 (idling 0:10:40), gaps 23:10:20"
-  expect_output(unseen_after_stop(still(2, 30_000)), one_day(entries, totals), no_addresses)
+  expect_output(unseen_after_stop(still(2, 3338)), one_day(entries, totals), no_addresses)
 }
 
 const street = "name,lat,lon\nA,52.01,5\nB,52.01055,5\nC,52.01135,5\nD,52.0119,5\n"
 
 test "four doors along 210 m are two stops, though each is near the one before" with scenarios {
-  doors = still(5, 10_000) + still(6, 10_550) + still(12, 11_350) + still(24, 11_900)
-  rows = key_turns([0]) + fixes(0, still(5, 0) + [5000] + doors + [18_000] + still(5, 23_000))
+  doors = still(5, 1113) + still(6, 1174) + still(12, 1263) + still(24, 1324)
+  rows = key_turns([0]) + seen(0, still(5, 0) + [556] + doors + [2003] + still(5, 2559))
   results = """
     Van 1  A  2026-12-01 08:00:00  on time          08:06:00-08:16:00
     Van 1  D  2026-12-01 08:00:00  late by 0:02:00  08:17:00-08:52:00
@@ -1473,11 +1426,11 @@ test "four doors along 210 m are two stops, though each is near the one before" 
 
 test "two brief waits at a corner, around a drop up a dead end, are halts" with scenarios {
   rows = key_turns([0])
-    + fixes(0, still(5, 0) + [5000])
-    + fixes(360, still(2, 10_000), interval: 30)
-    + fixes(420, still(4, 10_000), interval: 30, east: 3000)
-    + fixes(540, still(2, 10_000), interval: 30)
-    + fixes(630, [15_000] + still(5, 20_000))
+    + seen(0, still(5, 0) + [556])
+    + seen(360, still(2, 1113), interval: 30)
+    + seen(420, still(4, 1113), interval: 30, east: 206)
+    + seen(540, still(2, 1113), interval: 30)
+    + seen(630, [1669] + still(5, 2225))
   expected = """
     2,Van 1,Corner,<08:00:00>,<08:15:00>,on time,halt,<08:06:00>,<08:06:30>,0
     3,Van 1,Door,<08:00:00>,<08:15:00>,on time,halt,<08:07:00>,<08:08:30>,0
@@ -1487,10 +1440,9 @@ test "two brief waits at a corner, around a drop up a dead end, are halts" with 
 }
 
 test "a drive whose `on` was lost counts, from a stop that the van was driven to" with scenarios {
-  rows = headings
-    + key_turns([0, 550])
-    + fixes(0, out_of_the_depot() + still(6, 30_000))
-    + fixes(2400, [111_000, 117_000, 123_000] + still(5, 129_000))
+  rows = key_turns([0, 550])
+    + seen(0, out_of_the_depot() + still(6, 3338))
+    + seen(2400, [12_351, 13_018, 13_686] + still(5, 14_353))
   entries = """
     08:00:00-08:04:00  stop   0:04:00  52.00000, 5.00000 (idling 0:04:00)
     08:04:00-08:09:00  trip   0:05:00  3.34 km
@@ -1510,10 +1462,10 @@ test "a drive whose `on` was lost counts, from a stop that the van was driven to
 fn waking_at_bakery(bad_fixes: Int) -> Text {
   switched_on = 3600 + 300 * bad_fixes
   key_turns([0, 240, switched_on, switched_on + 600])
-    + fixes(0, still(3, 0), interval: 120)
-    + fixes(3600, still(bad_fixes, 6000), interval: 300)
-    + fixes(switched_on, still(4, 0) + [-9000, -18_000], interval: 120)
-    + fixes(switched_on + 900, [-18_000])
+    + seen(0, still(3, 0), interval: 120)
+    + seen(3600, still(bad_fixes, 668), interval: 300)
+    + seen(switched_on, still(4, 0) + [-1001, -2003], interval: 120)
+    + seen(switched_on + 900, [-2003])
 }
 
 test "a van that idles where it was left never went to its tracker's bad fixes" with scenarios {
@@ -1535,12 +1487,11 @@ test "a van that idles where it was left never went to its tracker's bad fixes" 
 
 test "a van that idles where it was left never went to a bad fix that passes for no stray"
     with scenarios {
-  rows = headings
-    + key_turns([0, 300, 5040])
-    + fixes(0, still(10, 0), interval: 30)
-    + fixes(4200, [6300])
-    + fixes(4980, [0], east: 5800)
-    + fixes(5045, still(9, 0), interval: 30)
+  rows = key_turns([0, 300, 5040])
+    + seen(0, still(10, 0), interval: 30)
+    + seen(4200, [701])
+    + seen(4980, [0], east: 398)
+    + seen(5045, still(9, 0), interval: 30)
   entries = """
     08:00:00-09:28:05  stop   1:28:05  52.00000, 5.00000 (idling 0:09:05)
     09:28:05-24:00:00  gap   14:31:55
