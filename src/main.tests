@@ -1,9 +1,17 @@
-// These tests run the real main on a simulated machine.
+// These tests run the real main on a simulated machine. Those in commands/ do too, by subject.
+
 import csv
 import server/scenarios { CommandResult, run_command }
-import ./commands/rows { after_eight, headings, key_turns, seen, still }
 import ./helpers { degrees }
 import ./records { Reason }
+import ./commands/rows { after_eight, headings, key_turns, seen, still }
+import ./commands/runs {
+  check_plan, delivery_headings, expect_deliveries, expect_output, expect_report, one_day, plan_of,
+  with_plan,
+}
+import ./commands/towns {
+  countryside, no_addresses, on_to_school, out_of_the_depot, past_the_garage, town,
+}
 
 // 0.009 degrees of latitude is a kilometre here. The van halts for a minute on its way out.
 const morning = """
@@ -28,6 +36,10 @@ const no_ignition = """
   Bea,2026-12-02 00:05,52,5
   """
 
+pub fn with_files(files: [(Str, [u8])], scene: fn()) {
+  scenarios.run(main, autostart: false, files: files, scene)
+}
+
 fn with_tool(scene: fn()) {
   files: [(Str, [u8])] = [
     ("a.csv", morning),
@@ -36,7 +48,7 @@ fn with_tool(scene: fn()) {
     ("known.csv", "name,lat,lon\nDepot,52,5\nBakery,52.0275,5\n"),
     ("typo.csv", "name,lat,lon\nDepot,52;5\n"),
   ]
-  scenarios.run(main, autostart: false, files: files, scene)
+  with_files(files, scene)
 }
 
 test "a morning's records become a logbook" with scenarios {
@@ -195,21 +207,6 @@ fn visit(signal: [Int]) -> Text {
 
 const depot_only = "name,lat,lon\nDepot,52,5\n"
 const customers = "name,lat,lon\nDepot,52,5\nBakery,52.026962,5\nGarage,52.023367,5\n"
-
-fn expect_output(rows: Str, expected: Str, known: Str, options: Str = "") {
-  files: [(Str, [u8])] = [("vans.csv", headings + rows), ("addresses.csv", known)]
-  scenarios.run(main, autostart: false, files: files, () => {
-    expect run_command("vans.csv --addresses addresses.csv{options}")
-      == CommandResult { stdout: expected }
-  })
-}
-
-fn one_day(entries: Str, totals: Str, discarded: [Str] = []) -> Text {
-  "== Logbook of Van 1 ==\n\nTue 2026-12-01 UTC\n  00:00:00-08:00:00  gap    8:00:00\n"
-    + (entries.lines() + ["Day: {totals}"]).map(line => "  {line}\n").join("")
-    + "\nIn all: {totals}\n\n== Recurring places: 0 ==\n\n== Discarded: {discarded.size} ==\n"
-    + discarded.map(line => "  {line}\n").join("")
-}
 
 test "a signal that wanders past a parked van doesn't lengthen its trips" with scenarios {
   entries = """
@@ -449,19 +446,6 @@ test "a wait that's long enough is a stop of its own, before the delivery" with 
   expect_output(delivery(norths, 535, 1115), one_day(entries, totals), high_street)
 }
 
-// The garage is at 1700, the bakery at 2000 and the school at 4000.
-const town = """
-  name,lat,lon
-  Depot,52,5
-  Garage,52.015279,5
-  Bakery,52.017975,5
-  School,52.035949,5
-  """
-
-fn past_the_garage() -> List<Int> { still(4, 0) + [500, 1100, 1700] }
-
-fn on_to_school() -> List<Int> { [2400, 3000, 3600] + still(4, 4000) }
-
 test "a stop that's placed at a reading on the road is marked as a guess" with scenarios {
   entries = """
     08:00:00-08:03:00  stop   0:03:00  Depot (idling 0:03:00)
@@ -630,7 +614,7 @@ test "a signal that jumps makes no visit, and nor does a move with the ignition 
   switched_off = key_turns([0], van: 2, starts_off: true)
     + seen(0, [4000, 2000, 4000, 2000, 4000].flat_map(north => still(2, north)), 900, van: 2)
   files: [(Str, [u8])] = [("vans.csv", headings + jumping + switched_off), ("known.csv", town)]
-  scenarios.run(main, autostart: false, files: files, () => {
+  with_files(files, () => {
     expect run_command("vans.csv --addresses known.csv --csv places") == CommandResult {
       stdout: places_headings,
       stderr: "trips: discarded 4, which --csv discarded lists\n",
@@ -644,7 +628,7 @@ test "the 100 m of a guess and of an unseen drive grow with --drift" with scenar
     + seen(0, past_the_garage() + [1700])
     + seen(1050, [1850, 2600, 3300] + still(4, 4000))
   shuttle = List.filled_by(5, call => seen(1500 * call, still(3, call % 2 * 150), 300)).join("")
-  with_tool(() => {
+  with_files([], () => {
     for (drift, are_apart) in [(74, true), (76, false)] {
       expect run_command("- --drift {drift}", input: headings + guess).stdout.contains("guessed")
         == are_apart
@@ -688,7 +672,7 @@ fn printed_names(doors: [Door], calls: [Block]) -> (List<Text>, List<Text>) {
 
   var report = "", sheet = ""
   files: [(Str, [u8])] = [("vans.csv", rows), ("known.csv", known)]
-  scenarios.run(main, autostart: false, files: files, () => {
+  with_files(files, () => {
     report = run_command("vans.csv --addresses known.csv").stdout
     sheet = run_command("vans.csv --addresses known.csv --csv logbook").stdout
   })
@@ -770,7 +754,7 @@ test "each line that isn't used is printed with its reason, and no other is" (ro
   (texts, listed) = flawed_files(rows)
   files: [(Str, [u8])] = [("0.csv", texts[0]), ("1.csv", texts[1])]
   command = "0.csv 1.csv --zone Europe/Berlin"
-  scenarios.run(main, autostart: false, files: files, () => {
+  with_files(files, () => {
     sheet = csv.rows(run_command("{command} --csv discarded").stdout, ',')
     expect sheet[1..].map(row => "{row[0]} {row[1]} {row[4]}")
       == listed.map(((file, line, reason)) => "{file}.csv {line} {reason.name}")
@@ -799,7 +783,7 @@ fn idling_with(events: [Text]) -> Text {
 
 test "an export that has the newest row first doesn't leave the engine running" with scenarios {
   events = ["08:01:00.8Z,,,off", "08:01:00.2Z,,,on", "08:00:00Z,,,on"]
-  with_tool(() => {
+  with_files([], () => {
     expect idling_with(events.map(it => "Van 1,2026-12-01T{it}")) == "60"
   })
 }
@@ -819,39 +803,8 @@ test "the latest ignition event holds, and only of two at one instant the last t
     so_far.sorted_by(it => (it.minute, it.tenth)).last()?.is_on else false
   })
 
-  with_tool(() => {
+  with_files([], () => {
     expect idling_with(turns.map(it => it.row())) == "{60 * minutes_on.count(it => it)}"
-  })
-}
-
-fn with_plan(rows: Str, known: Str, plan_text: Str, scene: fn()) {
-  files: [(Str, [u8])] = [
-    ("vans.csv", headings + rows),
-    ("addresses.csv", known),
-    ("plan.csv", plan_text),
-  ]
-  scenarios.run(main, autostart: false, files: files, scene)
-}
-
-const check_plan = "vans.csv --addresses addresses.csv --plan plan.csv"
-const delivery_headings = "line,van,address,from,to,result,evidence,start,end,seconds_off\n"
-
-// Each delivery is Van 1's, and is written as its address and two times on 1 December.
-fn plan_of(deliveries: [Str]) -> Text {
-  "van,address,from,to\n"
-    + deliveries
-      .map(line => {
-        words = line.words().list()
-        "Van 1,{words[0]},2026-12-01T{words[1]}Z,2026-12-01T{words[2]}Z\n"
-      })
-      .join("")
-}
-
-// In `expected`, <08:00:00> is short for that time on 1 December.
-fn expect_deliveries(rows: Str, known: Str, deliveries: [Str], expected: Str, stderr: Str = "") {
-  stdout = delivery_headings + expected.replace("<", "2026-12-01T").replace(">", "+00:00") + "\n"
-  with_plan(rows, known, plan_of(deliveries), () => {
-    expect run_command("{check_plan} --csv deliveries") == CommandResult { stdout, stderr }
   })
 }
 
@@ -1144,8 +1097,6 @@ test "a delivery in a counted gap is still unknown, and identical ones each coun
   })
 }
 
-const no_addresses = "name,lat,lon\n"
-
 // The van moves 3 km, 80 m, 300 m and 900 m, and is never seen on the road.
 fn unseen_hops() -> Text {
   var rows = key_turns([0]) + seen(0, still(5, 0))
@@ -1191,7 +1142,7 @@ test "a gap only counts if its line is over twice --drift" with scenarios {
 }
 
 test "a counted gap says so, even if it's under 100 m" with scenarios {
-  with_tool(() => {
+  with_files([], () => {
     for (drift, details) in [(39, "  resumed 0.08 km away (counted)"), (41, "")] {
       printed =
         run_command("- --count-gaps --drift {drift}", input: headings + unseen_hops()).stdout
@@ -1290,7 +1241,7 @@ test "a gap that ends at midnight in --zone is counted on the day before" with s
 
 test "a gap still counts if it ends at midnight, after days that are left out" with scenarios {
   rows = headings + seen(0, still(5, 0)) + seen(57_600 + 40 * 86_400, still(5, 9000))
-  with_tool(() => {
+  with_files([], () => {
     printed = run_command("- --count-gaps", input: rows).stdout
     expect printed.contains("  08:04:00-24:00:00  gap   15:56:00  resumed 9.00 km away (counted)\n")
     expect printed.contains("In all: 0 trips, 9.00 km (9.00 km unseen), ")
@@ -1299,7 +1250,7 @@ test "a gap still counts if it ends at midnight, after days that are left out" w
 
 test "the metres of counted gaps are added before they're rounded" with scenarios {
   rows = List.filled_by(4, call => seen(1200 * call, still(5, 104 * call))).join("")
-  with_tool(() => {
+  with_files([], () => {
     printed = run_command("- --count-gaps", input: headings + rows).stdout
     expect printed.count("resumed 0.10 km away (counted)") == 3
     expect printed.count("0 trips, 0.31 km (0.31 km unseen), ") == 2
@@ -1308,7 +1259,7 @@ test "the metres of counted gaps are added before they're rounded" with scenario
 
 test "a jump of 5 km in a minute is shown beside its gap, and isn't counted" with scenarios {
   rows = headings + key_turns([0]) + seen(0, still(15, 0) + still(15, 5000))
-  with_tool(() => {
+  with_files([], () => {
     printed = run_command("- --count-gaps", input: rows)
     expect printed.stdout.contains("resumed 5.00 km away\n")
     expect printed == run_command("-", input: rows)
@@ -1321,25 +1272,12 @@ test "a parked van's signal that wakes 700 m off, and comes back, adds no distan
     + seen(0, still(8, 0))
     + seen(1800, [700, 700, 700, 0, 0], interval: 1200)
     + seen(9000, still(5, 0))
-  with_tool(() => {
+  with_files([], () => {
     printed = run_command("- --count-gaps", input: rows)
     expect printed.stdout.count("resumed 0.70 km away\n") == 2
     expect printed == run_command("-", input: rows)
   })
 }
-
-// The report begins with `results`, which are the rows and the totals of its deliveries.
-fn expect_report(rows: Str, known: Str, deliveries: [Str], results: Str, day: Str) {
-  checked = results.lines().map(line => "  {line}\n").join("")
-  with_plan(rows, known, plan_of(deliveries), () => {
-    expect run_command(check_plan)
-      == CommandResult { stdout: "== Deliveries: {deliveries.size} ==\n{checked}\n{day}" }
-  })
-}
-
-const countryside = "name,lat,lon\nDepot,52,5\nBakery,52.006,5\nFarm,52.045,5\nShop,52.081,5\n"
-
-fn out_of_the_depot() -> List<Int> { still(5, 0) + [668, 1335, 2003, 2670] }
 
 test "an hour switched off out of coverage isn't part of the next stop" with scenarios {
   rows = key_turns([0, 780, 4380, 4620])
