@@ -2,6 +2,9 @@
 
 import csv
 import server/scenarios { CommandResult, run_command }
+import ./commands/rows { seen, still }
+import ./commands/runs { expect_output }
+import ./commands/towns { no_addresses }
 
 // 0.009 degrees of latitude is a kilometre here. The van halts for a minute on its way out.
 const morning = """
@@ -176,6 +179,65 @@ test "a wrong command line is refused" with scenarios {
   with_tool(() => {
     for command in ["", "a.csv --zone Mars", "a.csv --min-stop 1s", "a.csv --drift 0"] {
       expect run_command(command).exit_code == 2
+    }
+  })
+}
+
+test "a stop in which the clocks go back has its real length, on a day of 25 hours" with scenarios {
+  rows = """
+    van,time,lat,lon
+    V,2026-10-25T00:50:00Z,52,5
+    V,2026-10-25T01:00:00Z,52,5
+    V,2026-10-25T01:10:00Z,52,5
+    """
+  expected = """
+    van,date,kind,start,end,seconds,metres,idling_seconds,unseen_metres,place,lat,lon,guessed
+    V,2026-10-25,gap,2026-10-25T00:00:00+02:00,2026-10-25T02:50:00+02:00,10200,0,,,,,,
+    V,2026-10-25,stop,2026-10-25T02:50:00+02:00,2026-10-25T02:10:00+01:00,1200,0,,,,52.00000,5.00000,false
+    V,2026-10-25,gap,2026-10-25T02:10:00+01:00,2026-10-26T00:00:00+01:00,78600,0,,,,,,
+
+    """
+  with_files([("vans.csv", rows)], () => {
+    expect run_command("vans.csv --zone Europe/Amsterdam --csv logbook")
+      == CommandResult { stdout: expected }
+  })
+}
+
+test "several thresholds can be changed at once" with scenarios {
+  rows = seen(0, still(3, 0) + [668, 1335, 2003, 2003, 1335, 668, 0]) + seen(1440, [0, 0, 1335])
+  expected = """
+    == Logbook of Van 1 ==
+
+    Tue 2026-12-01 UTC
+      00:00:00-08:00:00  gap    8:00:00
+      08:00:00-08:02:00  stop   0:02:00  Place 1
+      08:02:00-08:05:00  trip   0:03:00  2.00 km
+      08:05:00-08:06:00  stop   0:01:00  52.01800, 5.00000
+      08:06:00-08:09:00  trip   0:03:00  2.00 km
+      08:09:00-08:25:00  stop   0:16:00  Place 1
+      08:25:00-24:00:00  gap   15:35:00
+      Day: 2 trips, 4.01 km, driving 0:06:00, stopped 0:19:00 (idling unknown), gaps 23:35:00
+
+    In all: 2 trips, 4.01 km, driving 0:06:00, stopped 0:19:00 (idling unknown), gaps 23:35:00
+
+    == Recurring places: 1 ==
+      Place 1  52.00000, 5.00000  2 visits  1 van  stopped 0:18:00
+
+    == Discarded: 1 ==
+      vans.csv:14  Van 1  2026-12-01 08:26:00  the van couldn't have got there and on in the time
+
+    """
+  options = " --min-stop 1m --max-silence 20m --max-speed 60 --min-visits 2"
+  expect_output(rows, expected, no_addresses, options)
+}
+
+test "a bad radius ends the run, and its line's number counts the blank lines" with scenarios {
+  known = "name,lat,lon,radius\nDepot,52,5,\n\nShop,52.081,5,0\n"
+  with_files([("a.csv", morning), ("known.csv", known)], () => {
+    expect run_command("a.csv --addresses known.csv") == CommandResult {
+      exit_code: 1,
+      stderr: "trips: known.csv: line 4: "
+        + "the radius must be a whole number of metres, from 1 to 100000\n",
     }
   })
 }

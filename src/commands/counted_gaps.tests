@@ -250,3 +250,21 @@ test "a drive whose `on` was lost counts, from a stop that the van was driven to
     + "gaps 23:39:00"
   expect_output(rows, one_day(entries, totals), no_addresses, " --count-gaps")
 }
+
+test "a gap that the tracker slept through isn't counted from a stop that the van was towed to"
+    with scenarios {
+  rows = key_turns([0, 120])
+    + seen(0, out_of_the_depot() + still(6, 3338))
+    + seen(2400, [12_351, 13_018, 13_686] + still(5, 14_353))
+  entries = """
+    08:00:00-08:04:00  stop   0:04:00  52.00000, 5.00000 (idling 0:02:00)
+    08:04:00-08:09:00  trip   0:05:00  3.34 km
+    08:09:00-08:14:00  stop   0:05:00  52.03000, 5.00000
+    08:14:00-08:40:00  gap    0:26:00  resumed 9.01 km away
+    08:40:00-08:43:00  trip   0:03:00  2.00 km
+    08:43:00-08:47:00  stop   0:04:00  52.12900, 5.00000
+    08:47:00-24:00:00  gap   15:13:00
+    """
+  totals = "2 trips, 5.34 km, driving 0:08:00, stopped 0:13:00 (idling 0:02:00), gaps 23:39:00"
+  expect_output(rows, one_day(entries, totals), no_addresses, " --count-gaps")
+}

@@ -87,3 +87,57 @@ test "a spell with no readings is part of the stop before it, if the van is next
   totals = "2 trips, 6.34 km, driving 0:09:00, stopped 0:40:40 (idling 0:10:40), gaps 23:10:20"
   expect_output(unseen_after_stop(still(2, 3338)), one_day(entries, totals), no_addresses)
 }
+
+test "a stop with no room for the next door is followed by a trip, or by a gap if it's within 100 m"
+    with scenarios {
+  expected = """
+    == Logbook of Van 1 ==
+
+    Tue 2026-12-01 UTC
+      00:00:00-08:00:00  gap    8:00:00
+      08:00:00-08:04:00  stop   0:04:00  52.00000, 5.00000 (idling 0:04:00)
+      08:04:00-08:07:00  trip   0:03:00  2.00 km
+      08:07:00-08:21:00  stop   0:14:00  52.01800, 5.00000 (idling 0:02:00)
+      08:21:00-08:22:00  trip   0:01:00  0.13 km
+      08:22:00-08:36:00  stop   0:14:00  52.01920, 5.00000 (idling 0:02:00)
+      08:36:00-08:38:00  trip   0:02:00  1.42 km
+      08:38:00-08:42:00  stop   0:04:00  52.03200, 5.00000 (idling 0:04:00)
+      08:42:00-24:00:00  gap   15:18:00
+      Day: 3 trips, 3.56 km, driving 0:06:00, stopped 0:36:00 (idling 0:12:00), gaps 23:18:00
+
+    In all: 3 trips, 3.56 km, driving 0:06:00, stopped 0:36:00 (idling 0:12:00), gaps 23:18:00
+
+    == Logbook of Van 2 ==
+
+    Tue 2026-12-01 UTC
+      00:00:00-08:00:00  gap    8:00:00
+      08:00:00-08:04:00  stop   0:04:00  52.00000, 5.00000 (idling 0:04:00)
+      08:04:00-08:06:00  trip   0:02:00  1.11 km
+      08:06:00-08:16:00  stop   0:10:00  52.01080, 5.00000 (idling 0:10:00)
+      08:16:00-08:17:00  gap    0:01:00
+      08:17:00-08:23:00  stop   0:06:00  52.01160, 5.00000 (idling 0:06:00)
+      08:23:00-08:25:00  trip   0:02:00  1.27 km
+      08:25:00-08:29:00  stop   0:04:00  52.02300, 5.00000 (idling 0:04:00)
+      08:29:00-24:00:00  gap   15:31:00
+      Day: 2 trips, 2.38 km, driving 0:04:00, stopped 0:24:00 (idling 0:24:00), gaps 23:32:00
+
+    In all: 2 trips, 2.38 km, driving 0:04:00, stopped 0:24:00 (idling 0:24:00), gaps 23:32:00
+
+    == Recurring places: 0 ==
+
+    == Discarded: 0 ==
+
+    """
+
+  // One van is switched off at six doors 45 m apart, and the other idles at three 89 m apart.
+  six = [2003, 2047, 2092, 2136, 2181, 2225].flat_map(north => still(5, north))
+  three = still(5, 1113) + still(6, 1202) + still(7, 1291)
+  var rows = key_turns([0]) + seen(0, still(5, 0) + [668, 1335] + six + [2893] + still(5, 3560))
+  for door in 0..6 {
+    rows += key_turns([420 + 300 * door, 660 + 300 * door], starts_off: true)
+  }
+
+  rows += key_turns([0], van: 2)
+  rows += seen(0, still(5, 0) + [556] + three + [2003] + still(5, 2559), van: 2)
+  expect_output(rows, expected, no_addresses)
+}

@@ -1,7 +1,7 @@
 // What's made of each row of a tracker's file, whatever is wrong with it or with their order.
 
 import csv
-import server/scenarios { run_command }
+import server/scenarios { CommandResult, run_command }
 import ../main { with_files }
 import ../records { Reason }
 import ./rows { after_eight, headings, seen, still }
@@ -108,5 +108,86 @@ test "the latest ignition event holds, and only of two at one instant the last t
 
   with_files([], () => {
     expect idling_with(turns.map(it => it.row())) == "{60 * minutes_on.count(it => it)}"
+  })
+}
+
+test "columns go by any of their names, rows by their times, and events may have their own file"
+    with scenarios {
+  expected = """
+    == Logbook of V ==
+
+    Tue 2026-12-01 UTC
+      00:00:00-23:50:00  gap   23:50:00
+      23:50:00-23:54:00  stop   0:04:00  52.00000, 5.00000 (idling 0:04:00)
+      23:54:00-24:00:00  trip   0:06:00  4.01 km
+      Day: 1 trip, 4.01 km, driving 0:06:00, stopped 0:04:00 (idling 0:04:00), gaps 23:50:00
+
+    Wed 2026-12-02 UTC
+      00:00:00-00:02:00  trip   0:02:00  1.45 km
+      00:02:00-00:07:00  stop   0:05:00  52.04900, 5.00000 (idling 0:01:00)
+      00:07:00-24:00:00  gap   23:53:00
+      Day: 1 trip, 1.45 km, driving 0:02:00, stopped 0:05:00 (idling 0:01:00), gaps 23:53:00
+
+    In all: 1 trip, 5.45 km, driving 0:08:00, stopped 0:09:00 (idling 0:05:00), gaps 47:43:00
+
+    == Recurring places: 0 ==
+
+    == Discarded: 0 ==
+
+    """
+  var rows = "Speed,LNG,Latitude,Timestamp,Vehicle\n"
+  for at, thousandths in reverse still(5, 0) + [6, 12, 18, 24, 30, 36, 42] + still(6, 49) {
+    rows.add("40,5,52.{thousandths.zero_pad(3)},{after_eight(57_000 + 60 * at)},V\n")
+  }
+
+  events = "van,time,ignition\nV,2026-12-02T00:03:00Z,0\nV,2026-12-01T23:50:00Z,1\n"
+  with_files([("keys.csv", events)], () => {
+    expect run_command("- keys.csv", input: rows) == CommandResult { stdout: expected }
+  })
+}
+
+test "each reason for a discard has its name and its explanation in CSV" with scenarios {
+  rows = """
+    van,time,lat,lon,ignition
+    V,2026-12-01T08:00:00,52,5,
+    V,2026-12-01T08:01:00,52,5,
+    V,2026-12-01T08:02:00,52,5,
+    "V,2026-12-01T08:03:00,52,5,
+    V,2026-12-01T08:03:00,52,5
+    ,2026-12-01T08:03:00,52,5,
+    V,noon,52,5,
+    V,2026-10-25T02:30:00,52,5,
+    V,2026-12-01T08:03:00,,,
+    V,2026-12-01T08:03:00,52,5,maybe
+    V,2026-12-01T08:04:00,91,5,
+    V,2026-12-01T08:04:00,0,0,
+    V,2026-12-01T08:05:00,52,5,
+    V,2026-12-01T08:05:00,52.0001,5,
+    V,2026-12-01T08:06:00,53,5,
+    V,2026-12-01T08:07:00,52,5,
+    V,2026-12-01T08:08:00,52,5,
+    V,2026-12-01T08:09:00,52.003,5,
+    V,2026-12-01T08:10:00,52,5,
+    V,2026-12-01T08:11:00,52,5,
+    """
+  expected = """
+    file,line,van,time,reason,explanation
+    vans.csv,5,,,malformed_row,the line isn't valid CSV in UTF-8
+    vans.csv,6,,,wrong_width,the line doesn't have one cell for each column
+    vans.csv,7,,,no_van,it names no van
+    vans.csv,8,V,,bad_time,the time can't be read
+    vans.csv,9,V,,unclear_time,the clocks skipped or repeated this local time
+    vans.csv,10,V,2026-12-01T08:03:00+01:00,empty_row,it has neither a position nor an ignition state
+    vans.csv,11,V,2026-12-01T08:03:00+01:00,bad_ignition,the ignition is neither on nor off
+    vans.csv,12,V,2026-12-01T08:04:00+01:00,bad_position,"the position can't be read, or is out of range"
+    vans.csv,13,V,2026-12-01T08:04:00+01:00,no_fix,"the position is 0, 0, which means that the tracker had no fix"
+    vans.csv,15,V,2026-12-01T08:05:00+01:00,duplicate,the van has another reading for the same second
+    vans.csv,16,V,2026-12-01T08:06:00+01:00,jump,the van couldn't have got there and on in the time
+    vans.csv,19,V,2026-12-01T08:09:00+01:00,stray,"it lies alone, away from the readings around it"
+
+    """
+  with_files([("vans.csv", rows)], () => {
+    expect run_command("vans.csv --zone Europe/Amsterdam --csv discarded")
+      == CommandResult { stdout: expected }
   })
 }

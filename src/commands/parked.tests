@@ -186,3 +186,47 @@ test "bad fixes that span 15 minutes are believed, but the idling is still at th
     """
   expect_deliveries(waking_at_bakery(4), countryside, ["Depot 09:21 09:25"], expected)
 }
+
+test "a parked van is one stop through a turn of the key, and through fixes that are out of reach"
+    with scenarios {
+  expected = """
+    == Logbook of Van 1 ==
+
+    Tue 2026-12-01 UTC
+      00:00:00-08:00:00  gap    8:00:00
+      08:00:00-08:20:00  stop   0:20:00  52.00000, 5.00000 (idling 0:04:10)
+      08:20:00-08:23:00  trip   0:03:00  2.00 km
+      08:23:00-08:27:00  stop   0:04:00  52.01800, 5.00000 (idling 0:04:00)
+      08:27:00-24:00:00  gap   15:33:00
+      Day: 1 trip, 2.00 km, driving 0:03:00, stopped 0:24:00 (idling 0:08:10), gaps 23:33:00
+
+    In all: 1 trip, 2.00 km, driving 0:03:00, stopped 0:24:00 (idling 0:08:10), gaps 23:33:00
+
+    == Logbook of Van 2 ==
+
+    Tue 2026-12-01 UTC
+      00:00:00-08:00:00  gap    8:00:00
+      08:00:00-08:12:00  stop   0:12:00  52.00000, 5.00000 (idling 0:09:20)
+      08:12:00-24:00:00  gap   15:48:00
+      Day: 0 trips, 0.00 km, driving 0:00:00, stopped 0:12:00 (idling 0:09:20), gaps 23:48:00
+
+    In all: 0 trips, 0.00 km, driving 0:00:00, stopped 0:12:00 (idling 0:09:20), gaps 23:48:00
+
+    == Recurring places: 0 ==
+
+    == Discarded: 2 ==
+      vans.csv:68  Van 2  2026-12-01 08:06:00  the van couldn't have got there and on in the time
+      vans.csv:69  Van 2  2026-12-01 08:06:20  it lies alone, away from the readings around it
+
+    """
+
+  // The first van's signal is 300 m off as its key is turned. The second's jumps 3.5 km.
+  rows = key_turns([0, 240, 605, 615, 1200])
+    + seen(0, still(5, 0) + still(15, 300) + [0, 668, 1335] + still(5, 2003))
+    + seen(0, still(31, 0), interval: 10, van: 2)
+    + key_turns([0, 300], van: 2)
+    + seen(360, still(2, 3561), interval: 20, van: 2)
+    + key_turns([460], van: 2)
+    + seen(470, still(26, 0), interval: 10, van: 2)
+  expect_output(rows, expected, no_addresses)
+}
