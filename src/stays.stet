@@ -11,23 +11,45 @@ import ./thresholds { Thresholds, max_unseen, min_halt }
 pub data Door { span: Span, point: Point, is_parked: Bool }
 
 // `support` is the number of readings behind the centre, which counts if nothing better places it.
-// `doors` has the stops that it's made of.
-pub data Stay {
-  span: Span,
-  centre: Point,
+// `doors` has the stops that it's made of. Only this module makes or grows a stay, so that each one
+// has been held to --min-stop.
+pub type Stay {
+  pub readonly span: Span,
+  pub readonly centre: Point,
+  pub readonly is_parked: Bool = false,
+  pub readonly doors: List<Door> = [],
   support: Int,
   basis: Basis = :positions,
-  is_parked: Bool = false,
-  doors: List<Door> = [],
 }
+
+// The van stands for all of these readings.
+pub fn Stay.of(readings: [Reading], limits: Thresholds) -> Stay {
+  require not readings.is_empty()
+
+  var stay = Stay {
+    span: Span { start: readings[0].time, end: readings[readings.size - 1].time },
+    centre: centre_of(readings),
+    support: readings.size,
+  }
+
+  stay.apply_min_stop(readings, limits)
+  stay
+}
+
+// A stay of no time, which is never a stop.
+pub fn Stay.instant(reading: Reading) -> Stay {
+  Stay { span: Span { start: reading.time, end: reading.time }, centre: reading.point, support: 0 }
+}
+
+fn centre_of(readings: [Reading]) -> Point { geo.median(readings.map(reading => reading.point)) }
 
 // Switching off makes a stop of any stay. Otherwise it has to outlast a wait in traffic.
 pub fn Stay.is_stop(self, limits: Thresholds) -> Bool {
   @is_parked or @span.seconds() >= limits.min_stop and not @doors.is_empty()
 }
 
-// A stay that has just become a stop is its own first door. Time away from it doesn't count.
-pub fn Stay.note_door(edit self, readings: [Reading], limits: Thresholds) {
+// A halt becomes a stop, and its own first door, once it's parked or has lasted for --min-stop.
+fn Stay.apply_min_stop(edit self, readings: [Reading], limits: Thresholds) {
   if @doors.is_empty() and (@is_parked or @has_lasted(readings, limits)) {
     @doors.push(Door { span: @span, point: @centre, is_parked: @is_parked })
   }
@@ -69,7 +91,7 @@ fn Stay.can_move_to(self, place: Point, limits: Thresholds) -> Bool {
 }
 
 // Extends this stay over one that starts no earlier, and over the time between them.
-pub fn Stay.absorb(edit self, later: Stay) {
+pub fn Stay.absorb(edit self, later: Stay, readings: [Reading], limits: Thresholds) {
   // No number of readings moves a stop from where the van was placed, or outvotes a place.
   claim if later.basis is :positions and old @basis is not :positions { @centre == old @centre }
   claim if old @basis is :positions and later.basis is not :positions { @centre == later.centre }
@@ -80,6 +102,8 @@ pub fn Stay.absorb(edit self, later: Stay) {
   if @yields_to(later) {
     (@centre, @support, @basis) = (later.centre, later.support, later.basis)
   }
+
+  @apply_min_stop(readings, limits)
 }
 
 // Whether the van really left between this stay and a later one. One reading can't show that.
@@ -163,8 +187,7 @@ fn find_between(
 
     if find_continued(stays, piece, readings, kept_apart, limits) is some(at) {
       stays.truncate(at + 1)
-      stays[at].absorb(piece)
-      stays[at].note_door(readings, limits)
+      stays[at].absorb(piece, readings, limits)
     } else {
       stays.push(piece)
     }
@@ -232,7 +255,7 @@ pub fn parked_stay(spell: Parking, span: Span, readings: [Reading], limits: Thre
     (stay.centre, stay.basis) = (placing.point, placing.basis)
   }
 
-  stay.note_door(readings, limits)
+  stay.apply_min_stop(readings, limits)
   stay
 }
 
@@ -245,7 +268,9 @@ fn is_seen_at_place(placing: Placing, part: Span, readings: [Reading], limits: T
 
 fn stay_during(span: Span, readings: [Reading]) -> Stay {
   during = readings_during(readings, span.start, span.end)
-  if not during.is_empty() { return Stay { ..stay_of(during), span } }
+  if not during.is_empty() {
+    return Stay { span, centre: centre_of(during), support: during.size }
+  }
 
   // The tracker slept, so the best guess is the reading with the least driving in between.
   next = readings.partition_point(reading => reading.time < span.start)
@@ -295,16 +320,6 @@ fn stands_at(stop: Stay, time: Time, seen: [Stay], parked: [Parking], limits: Th
   stay.span.start <= time and not is_elsewhere
 }
 
-fn stay_of(readings: [Reading]) -> Stay {
-  require not readings.is_empty()
-
-  Stay {
-    span: Span { start: readings[0].time, end: readings[readings.size - 1].time },
-    centre: geo.median(readings.map(reading => reading.point)),
-    support: readings.size,
-  }
-}
-
 // The stays that the positions show by themselves.
 fn clusters(
   readings: [Reading],
@@ -324,9 +339,7 @@ fn clusters(
 
     last = first + last_of_cluster(ahead, parked, limits)
     if readings[last].time - readings[first].time >= min_halt {
-      var stay = stay_of(readings[first..last + 1])
-      stay.note_door(readings, limits)
-      stays.push(stay)
+      stays.push(Stay.of(readings[first..last + 1], limits))
       first = last + 1
     } else {
       first += 1

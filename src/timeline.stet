@@ -174,9 +174,9 @@ fn cut_stretch(
   stops = found.filter(stay => stay.is_stop(limits))
 
   // The stretch's two ends stand in for stops, since coverage can begin or end on the road.
-  var segments = List<Segment>(), here = instant(first)
+  var segments = List<Segment>(), here = Stay.instant(first)
   prove stays.are_spaced(stops)
-  ahead = stops + [instant(last)]
+  ahead = stops + [Stay.instant(last)]
 
   // What's ahead is in order, within the stretch, and only parked where the van was.
   prove every it in ahead { first.time <= it.span.start and it.span.end <= last.time }
@@ -236,8 +236,7 @@ fn cut_stretch(
       segments.push(Segment { span: trip.span, from: here.centre, to: next.centre, trip })
       here = copy next
     } else if is_only_drift(here, next, readings, limits) and may_join(here, next, lone, limits) {
-      here.absorb(next)
-      here.note_door(readings, limits)
+      here.absorb(next, readings, limits)
     } else {
       // The van seems to have moved, but the readings show no trip. That's left as a gap.
       add_if_stop(here, limits, edit segments)
@@ -247,10 +246,6 @@ fn cut_stretch(
 
   add_if_stop(here, limits, edit segments)
   segments
-}
-
-fn instant(reading: Reading) -> Stay {
-  Stay { span: Span { start: reading.time, end: reading.time }, centre: reading.point, support: 0 }
 }
 
 fn add_if_stop(stay: Stay, limits: Thresholds, edit segments: List<Segment>) {
@@ -361,7 +356,7 @@ fn next_stop(
   while ahead.get(at + count) is some(later)
       and is_nearby(next, later, readings, limits)
       and may_join(next, later, lone, limits) {
-    next.absorb(later)
+    next.absorb(later, readings, limits)
     count += 1
   }
 

@@ -1,7 +1,7 @@
-import ./helpers { along_road, span, spot }
+import ./helpers { along_road, reading, span }
 
 fn stay(start: Int, end: Int, east: Int) -> Stay {
-  Stay { span: span(start, end), centre: spot(east), support: 2 }
+  Stay.of([reading(start, east), reading(end, east)], Thresholds {})
 }
 
 // The van stands for the first two readings and the last two.
