@@ -72,22 +72,8 @@ fn Stay.has_lasted(self, readings: [Reading], limits: Thresholds) -> Bool {
 }
 
 // Whether `later` gives the place, if the two are joined.
-fn Stay.yields_to(self, later: Stay) -> Bool {
+pub fn Stay.yields_to(self, later: Stay) -> Bool {
   later.basis.outranks(@basis) or (@basis is :positions and later.support > @support)
-}
-
-// Whether joining the two keeps their doors within 100 m of the place.
-pub fn Stay.has_room_for(self, later: Stay, limits: Thresholds) -> Bool {
-  if @yields_to(later) {
-    @can_move_to(later.centre, limits)
-  } else {
-    later.can_move_to(@centre, limits)
-  }
-}
-
-// A door that's far off already was taken for a wandering signal, and has no say.
-fn Stay.can_move_to(self, place: Point, limits: Thresholds) -> Bool {
-  @doors.all(it => not limits.are_apart(it.point, place) or limits.are_apart(it.point, @centre))
 }
 
 // Extends this stay over one that starts no earlier, and over the time between them.
@@ -113,13 +99,6 @@ pub fn Stay.leaves_before(self, later: Stay, readings: [Reading], limits: Thresh
     >= 2
 }
 
-// They're in order of time, with some time between each and the next.
-pub spec fn are_spaced(stays: [Stay]) -> Bool {
-  every later in 0..stays.size {
-    every earlier in 0..later { stays[earlier].span.end < stays[later].span.start }
-  }
-}
-
 // Each second that the van is parked, between its first reading and its last, is in a parked stay.
 pub spec fn cover_parking(stays: [Stay], readings: [Reading], parked: [Parking]) -> Bool {
   every second: Int {
@@ -131,98 +110,19 @@ pub spec fn cover_parking(stays: [Stay], readings: [Reading], parked: [Parking])
   }
 }
 
-// The readings have to be cleaned and steadied, with no gap in coverage. Each of the `lone` spells
-// is a stay by itself.
-pub fn find(
+// The pieces that joining.stet makes whole stays of, which may overlap: where the positions show
+// the van standing, and where it's parked. The readings have to be cleaned and steadied.
+pub fn pieces(
   readings: [Reading],
   parked: [Parking],
-  limits: Thresholds,
-  lone: [Span] = [],
-) -> List<Stay> {
-  proved require are_in_time_order(readings), parking.are_in_order(parked)
-  claim are_spaced(result)
-  claim cover_parking(result, readings, parked)
-  claim every stay in result { not stay.is_parked or is_parked_during(stay.span, parked) }
-  claim every stay in result { stay.span.is_among(readings) }
-
-  var kept_apart = Borders.around(lone)
-  whole = find_between(kept_apart, readings, parked, limits)
-  in_streets = whole.flat_map(stay => borders.along_street(stay, readings, parked, limits))
-  if in_streets.is_empty() { return whole }
-
-  kept_apart.add(in_streets)
-  find_between(kept_apart, readings, parked, limits)
-}
-
-fn find_between(
   kept_apart: Borders,
-  readings: [Reading],
-  parked: [Parking],
   limits: Thresholds,
 ) -> List<Stay> {
   proved require are_in_time_order(readings), parking.are_in_order(parked)
-  claim are_spaced(result)
-  claim cover_parking(result, readings, parked)
-  claim every stay in result { not stay.is_parked or is_parked_during(stay.span, parked) }
-  claim every stay in result { stay.span.is_among(readings) }
 
   seen = clusters(readings, parked, kept_apart, limits)
   switched_off = parked_stays(readings, parked, limits)
-  pieces =
-    seen + switched_off.map(it => join_neighbours(it, seen, readings, parked, kept_apart, limits))
-
-  var stays = List<Stay>()
-  in_order = pieces.sorted_by(piece => piece.span.start)
-  prove cover_parking(in_order, readings, parked)
-  for next, piece in in_order {
-    // No parked piece is lost, and a stay only ever grows at its end.
-    invariant are_spaced(stays)
-    invariant every done in in_order[..next] {
-      not done.is_parked or stays.any(stay => stay.is_parked and stay.span.covers(done.span))
-    }
-
-    invariant every stay in stays {
-      every later in next..in_order.size { stay.span.start <= in_order[later].span.start }
-    }
-
-    if find_continued(stays, piece, readings, kept_apart, limits) is some(at) {
-      stays.truncate(at + 1)
-      stays[at].absorb(piece, readings, limits)
-    } else {
-      stays.push(piece)
-    }
-  }
-
-  stays
-}
-
-// Finds the stay that `piece` is more of. A signal that wanders off and lingers looks like a halt,
-// so this looks back past the halts that are nearby.
-fn find_continued(
-  stays: [Stay],
-  piece: Stay,
-  readings: [Reading],
-  kept_apart: Borders,
-  limits: Thresholds,
-) -> Int? {
-  claim if result is some(at) { 0 <= at < stays.size }
-  claim if result is some(at) {
-    every skipped in stays[at + 1..] { not skipped.is_parked }
-  }
-
-  claim if result is none and stays.last() is some(last) { last.span.end < piece.span.start }
-
-  for at, stay in reverse stays {
-    if piece.span.start <= stay.span.end { return at }
-    if kept_apart.divide(stay.span.end, piece.span.start) { break }
-    if stay.centre.is_within(limits.drift(), piece.centre) {
-      return if stay.leaves_before(piece, readings, limits) { none } else { at }
-    }
-
-    if stay.is_stop(limits) or not stay.centre.is_within(limits.wander(), piece.centre) { break }
-  }
-
-  none
+  seen + switched_off.map(it => reach_standing(it, seen, readings, parked, kept_apart, limits))
 }
 
 // A stay for each part of a parking that the readings span.
@@ -281,7 +181,7 @@ fn stay_during(span: Span, readings: [Reading]) -> Stay {
 
 // If the van was seen standing just before it was switched off, or just after it was switched on,
 // that's the same stay, unless it was waiting in traffic. This stretches `stop` to touch those.
-fn join_neighbours(
+fn reach_standing(
   stop: Stay,
   seen: [Stay],
   readings: [Reading],

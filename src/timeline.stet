@@ -2,13 +2,14 @@
 
 part timeline_terms
 
-import ./borders
+import ./borders { Borders }
 import ./geo { Point }
+import ./joining
 import ./parking { Parking, is_parked_at, is_parked_during }
 import ./records { Reading, are_in_time_order }
 import ./spans { Span, readings_during }
 import ./stays { Stay }
-import ./thresholds { Thresholds, max_silent_days, max_unseen }
+import ./thresholds { Thresholds, max_silent_days }
 import ./trips { Trip, moves_during, stands_still }
 
 // A segment without a trip is a stop, which has no distance and ends where it starts.
@@ -101,15 +102,7 @@ fn cut_steadied(
     invariant first == readings.size or every it in segments { it.span.end < readings[first].time }
 
     if end == readings.size or is_gap(readings[end - 1], readings[end], breaks, off, limits) {
-      // It takes a first cut to see which spells would share a stop.
-      stretch = readings[first..end]
-      joined = cut_stretch(stretch, witnesses, parked, lone: [], limits)
-      lone = joined
-        .filter(it => it.trip is none)
-        .flat_map(stop => borders.lone_spells(stop.span, stretch, parked, limits))
-      segments.append(
-        if lone.is_empty() { joined } else { cut_stretch(stretch, witnesses, parked, lone, limits) }
-      )
+      segments.append(cut_stretch(readings[first..end], witnesses, parked, limits))
       first = end
     }
   }
@@ -136,12 +129,32 @@ fn is_gap(
   limits.is_silence(before, after, parked) or not limits.can_wake_at(before, after, parked)
 }
 
-// Cuts a stretch of readings that has no gap in coverage. Each `lone` spell is a stop by itself.
+// Cuts a stretch of readings that has no gap in coverage.
 fn cut_stretch(
   readings: [Reading],
   witnesses: [Reading],
   parked: [Parking],
-  lone: [Span],
+  limits: Thresholds,
+) -> List<Segment> {
+  proved require are_in_time_order(readings), are_in_time_order(witnesses)
+  proved require parking.are_in_order(parked)
+
+  // An unseen spell is only set apart if it would share a stop, and it takes a first cut to see
+  // that.
+  first_cut = cut_between(readings, witnesses, parked, Borders.new(), limits)
+  stops = first_cut.filter(it => it.trip is none).map(it => it.span)
+  unseen = joining.around_unseen_spells(stops, readings, parked, limits)
+  if unseen.is_empty() { return first_cut }
+
+  cut_between(readings, witnesses, parked, unseen, limits)
+}
+
+// No stop runs across a border in `kept_apart`.
+fn cut_between(
+  readings: [Reading],
+  witnesses: [Reading],
+  parked: [Parking],
+  kept_apart: Borders,
   limits: Thresholds,
 ) -> List<Segment> {
   require not readings.is_empty()
@@ -169,13 +182,13 @@ fn cut_stretch(
   }
 
   (first, last) = (readings[0], readings[readings.size - 1])
-  found = stays.find(readings, parked, limits, lone)
+  found = joining.find_stays(readings, parked, kept_apart, limits)
   halts = found.filter(stay => not stay.is_stop(limits))
   stops = found.filter(stay => stay.is_stop(limits))
 
   // The stretch's two ends stand in for stops, since coverage can begin or end on the road.
   var segments = List<Segment>(), here = Stay.instant(first)
-  prove stays.are_spaced(stops)
+  prove joining.are_spaced(stops)
   ahead = stops + [Stay.instant(last)]
 
   // What's ahead is in order, within the stretch, and only parked where the van was.
@@ -221,7 +234,7 @@ fn cut_stretch(
       }
     }
 
-    (next, count) = next_stop(here, ahead, at, readings, lone, limits)
+    (next, count) = joining.next_stop(here, ahead, at, readings, kept_apart, limits)
 
     // That holds of `next` too, however many stops it's made of.
     prove here.span.end <= next.span.start and next.span.end <= last.time
@@ -235,7 +248,7 @@ fn cut_stretch(
       add_if_stop(here, limits, edit segments)
       segments.push(Segment { span: trip.span, from: here.centre, to: next.centre, trip })
       here = copy next
-    } else if is_only_drift(here, next, readings, limits) and may_join(here, next, lone, limits) {
+    } else if joining.link(here, next, readings, kept_apart, limits) is :same_spot | :drift {
       here.absorb(next, readings, limits)
     } else {
       // The van seems to have moved, but the readings show no trip. That's left as a gap.
@@ -295,78 +308,6 @@ fn find_trip(
   halts_end = halts.partition_point(halt => halt.span.start < next.span.start)
   around = readings_during(readings, here.span.start, next.span.end)
   Trip.between(here, next, around, halts[first_halt..halts_end], limits)
-}
-
-fn is_only_drift(here: Stay, next: Stay, readings: [Reading], limits: Thresholds) -> Bool {
-  // A van that was left in two places made two stops, even if too few readings show the hop.
-  if is_seen_parked(here, readings)
-      and is_seen_parked(next, readings)
-      and limits.are_apart(here.centre, next.centre) {
-    return false
-  }
-
-  next.centre.is_within(limits.wander(), here.centre)
-    and not here.leaves_before(next, readings, limits)
-}
-
-fn is_nearby(here: Stay, next: Stay, readings: [Reading], limits: Thresholds) -> Bool {
-  not limits.are_apart(here.centre, next.centre) and not here.leaves_before(next, readings, limits)
-}
-
-fn may_join(here: Stay, next: Stay, lone: [Span], limits: Thresholds) -> Bool {
-  if here.span.seconds_in(lone) > 0 or next.span.seconds_in(lone) > 0 { return false }
-
-  // A parked van's place may rest on a stray or on a reading from the road. So a hop to or from it
-  // can be drift, though that leaves a door over 100 m off.
-  is_doubtful_hop = (here.is_parked or next.is_parked)
-    and limits.are_apart(here.centre, next.centre)
-    and here.doors.last() is some(left)
-    and next.doors.first() is some(reached)
-    and limits.are_apart(left.point, reached.point)
-  is_end = here.doors.is_empty() or next.doors.is_empty()
-  is_end or is_doubtful_hop or here.has_room_for(next, limits)
-}
-
-// The stop that follows `here`, and how many of those `ahead` it's made of. One that only begins
-// because `here` has no room for it is taken whole, since it may end up far enough off for a trip.
-fn next_stop(
-  here: Stay,
-  ahead: [Stay],
-  at: Int,
-  readings: [Reading],
-  lone: [Span],
-  limits: Thresholds,
-) -> (Stay, Int) {
-  require 0 <= at < ahead.size
-  proved require every later in 0..ahead.size {
-    every earlier in 0..later { ahead[earlier].span.end <= ahead[later].span.start }
-  }
-
-  claim 1 <= result.1 <= ahead.size - at
-  claim result.0.span.start == ahead[at].span.start
-  claim result.0.span.end == ahead[at + result.1 - 1].span.end
-  claim result.0.is_parked == any taken in at..at + result.1 { ahead[taken].is_parked }
-  claim if ahead[at].is_stop(limits) { result.0.is_stop(limits) }
-
-  var next = copy ahead[at], count = 1
-  if not is_nearby(here, next, readings, limits) or may_join(here, next, lone, limits) {
-    return (next, count)
-  }
-
-  while ahead.get(at + count) is some(later)
-      and is_nearby(next, later, readings, limits)
-      and may_join(next, later, lone, limits) {
-    next.absorb(later, readings, limits)
-    count += 1
-  }
-
-  (next, count)
-}
-
-// Without a reading this near, the stay's centre may be a point on the road to it.
-fn is_seen_parked(stay: Stay, readings: [Reading]) -> Bool {
-  near = readings_during(readings, stay.span.start - max_unseen, stay.span.end + max_unseen)
-  stay.is_parked and not near.is_empty()
 }
 
 // Once a van's place is known, a signal that wanders while it's switched off changes nothing: no
