@@ -36,7 +36,11 @@ pub fn stop(start: Int, end: Int, east: Int = 0, is_guessed: Bool = false) -> Se
   Segment { span: span(start, end), from: spot(east), to: spot(east), is_guessed }
 }
 
+pub fn parkings(events: [IgnitionEvent], readings: [Reading]) -> List<Parking> {
+  ignition.follow(events, readings, Thresholds {}).parked
+}
+
 // The van is switched off for each of the spans.
 pub fn parked_for(spans: [Span], readings: [Reading]) -> List<Parking> {
-  ignition.follow(spans.flat_map(it => [off(it.start), on(it.end)]), readings, Thresholds {}).parked
+  parkings(spans.flat_map(it => [off(it.start), on(it.end)]), readings)
 }

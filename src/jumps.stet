@@ -1,10 +1,10 @@
 // Decides which readings to blame where a track jumps. Each function takes readings in order of
 // time, one to a second, and returns a mark for each, which is true if it should go.
 
-import ./ignition
 import ./records { Reading }
 import ./spans { Span, readings_during }
 import ./thresholds { Thresholds, min_halt }
+import ./where_parked
 
 // The best drivable route that ends at some reading.
 type Route { readings: Int, length: Int, previous: Int? }
@@ -233,7 +233,11 @@ pub fn mark_far_from_standing(readings: [Reading], off: [Span], limits: Threshol
     (some(before), some(after)) = (readings.get(first - 1), readings.get(end)) else continue
     since = off.get(nth - 1)?.end else Int.min_value()
     until = off.get(nth + 1)?.start else Int.max_value()
-    if not ignition.stands_on_both_sides(span, readings_during(readings, since, until), limits) {
+    if not where_parked.stands_on_both_sides(
+      span,
+      readings_during(readings, since, until),
+      limits,
+    ) {
       continue
     }
 

@@ -89,6 +89,26 @@ pub fn seconds_unparked(span: Span, parked: [Parking]) -> Int {
   span.seconds_outside(during(span, parked).map(it => it.span))
 }
 
+// Two readings in a row that are far from its place show that the van left. Finds the first.
+pub fn find_departure(readings: [Reading], place: Point, limits: Thresholds) -> Int? {
+  claim if readings.all(it => it.point.is_within(limits.parked_drift(), place)) { result is none }
+
+  for at in 1..readings.size {
+    if readings[at - 1..at + 1].all(it => not it.point.is_within(limits.parked_drift(), place)) {
+      return at - 1
+    }
+  }
+
+  none
+}
+
+// Whether the van is near the first reading for the time of a stop, or else until the last.
+pub fn stays_put(readings: [Reading], limits: Thresholds) -> Bool {
+  // It takes two readings to show a departure, and a later one doesn't matter.
+  early = readings.partition_point(it => it.time - readings[0].time < limits.min_stop)
+  find_departure(readings.first_items(early + 2), readings[0].point, limits) is none
+}
+
 // The two are the same, except for where the signal went once a parked van's place was known.
 pub spec fn differ_by_wandering(
   a: [Reading],
