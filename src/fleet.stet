@@ -16,6 +16,7 @@ import ./records { Discard, IgnitionEvent, Reading, Time, Track, are_in_time_ord
 import ./spans { Span }
 import ./thresholds { Thresholds }
 import ./timeline { Segment }
+import ./when_parked
 import ./whereabouts { Whereabouts }
 
 // Without any ignition events, a van's idling time is unknown rather than zero.
@@ -44,9 +45,10 @@ fn Van.new(name: Str, cleaned: Cleaned, events: [IgnitionEvent], limits: Thresho
   proved require are_in_time_order(cleaned.kept)
   claim result.segments.all(segment => segment.keeps_to(limits))
 
-  engine = ignition.follow(events, cleaned.kept, limits)
+  engine = ignition.follow(events, cleaned.kept.last()?.time)
+  parked = when_parked.find(engine.spells, cleaned.kept, limits)
   (off, breaks) = (ignition.times_off(events), cleaned.bridged_jumps(limits))
-  unmarked = timeline.cut(cleaned.kept, breaks, engine.parked, limits)
+  unmarked = timeline.cut(cleaned.kept, breaks, parked, limits)
   segments = guesses.mark(unmarked, cleaned.kept, off, limits)
 
   jumps = breaks.union(cleaned.silenced_jumps(off, limits))

@@ -7,6 +7,7 @@ import ./records { IgnitionEvent, Reading, Source }
 import ./spans { Span }
 import ./thresholds { Thresholds }
 import ./timeline { Segment }
+import ./when_parked
 
 pub fn degrees(east: Int, north: Int) -> (F64, F64) {
   (52.0 + F64(north) / 111_267.4, 5.0 + F64(east) / 68_678.0)
@@ -37,7 +38,7 @@ pub fn stop(start: Int, end: Int, east: Int = 0, is_guessed: Bool = false) -> Se
 }
 
 pub fn parkings(events: [IgnitionEvent], readings: [Reading]) -> List<Parking> {
-  ignition.follow(events, readings, Thresholds {}).parked
+  when_parked.find(ignition.follow(events, readings.last()?.time).spells, readings, Thresholds {})
 }
 
 // The van is switched off for each of the spans.

@@ -84,7 +84,7 @@ fn cut_steadied(
   claim trips_are_seen(result, witnesses, limits)
   claim shows_parking(result, readings, breaks, parked, limits)
 
-  off = parked.map(it => it.span)
+  parked_times = parked.map(it => it.span)
   var segments = List<Segment>(), first = 0
   for end in 1..readings.size + 1 {
     // The segments so far are those of the readings before `first`.
@@ -101,7 +101,8 @@ fn cut_steadied(
     invariant are_in_order(segments)
     invariant first == readings.size or every it in segments { it.span.end < readings[first].time }
 
-    if end == readings.size or is_gap(readings[end - 1], readings[end], breaks, off, limits) {
+    if end == readings.size
+        or is_gap(readings[end - 1], readings[end], breaks, parked_times, limits) {
       segments.append(cut_stretch(readings[first..end], witnesses, parked, limits))
       first = end
     }
@@ -115,18 +116,19 @@ fn is_gap(
   before: Reading,
   after: Reading,
   breaks: Set<Int>,
-  parked: [Span],
+  parked_times: [Span],
   limits: Thresholds,
 ) -> Bool {
   silence = Span { start: before.time, end: after.time }
 
   // A jump back to where the van was parked is no jump, once its readings are steadied.
   is_break = breaks.has(after.time) and before.point.distance(after.point) > limits.wander()
-  if is_break and silence.seconds_in(parked) < silence.seconds() { return true }
+  if is_break and silence.seconds_in(parked_times) < silence.seconds() { return true }
   if silence.seconds() <= limits.max_silence { return false }
   if silence.seconds() > max_silent_days * 86_400 { return true }
 
-  limits.is_silence(before, after, parked) or not limits.can_wake_at(before, after, parked)
+  limits.is_silence(before, after, parked_times)
+    or not limits.can_wake_at(before, after, parked_times)
 }
 
 // Cuts a stretch of readings that has no gap in coverage.

@@ -1,0 +1,184 @@
+// Finds when a van was parked. That's while its ignition is off, unless it moves meanwhile, as it
+// does if it's towed or an event was lost.
+
+import ./geo { Point }
+import ./ignition { Spell }
+import ./parking { Meanwhile, Parking, find_departure, stays_put }
+import ./records { Reading, Time, are_in_time_order }
+import ./spans { Span, readings_during }
+import ./thresholds { Thresholds, max_unseen, min_halt }
+import ./where_parked
+
+spec fn end_by(parked: [Parking], time: Int) -> Bool { parked.all(it => it.span.end <= time) }
+
+// The readings have to be cleaned.
+pub fn find(spells: [Spell], readings: [Reading], limits: Thresholds) -> List<Parking> {
+  proved require ignition.are_in_order(spells), are_in_time_order(readings)
+  claim parking.are_in_order(result)
+
+  var parked = List<Parking>()
+  for at, spell in spells {
+    invariant at == spells.size or end_by(parked, spells[at].span.start)
+
+    park(spell, readings_during(readings, Int.min_value(), spell.next_off), limits, edit parked)
+  }
+
+  parked
+}
+
+// Parks the van for as long as it stays put, and again wherever it comes to rest in the spell.
+fn park(spell: Spell, readings: [Reading], limits: Thresholds, edit parked: List<Parking>) {
+  proved require are_in_time_order(readings)
+  proved require parking.are_in_order(parked), end_by(parked, spell.span.start)
+  claim parking.are_in_order(parked) and end_by(parked, spell.span.end)
+
+  var rest = spell.span, meanwhile = Meanwhile.unknown
+  loop {
+    invariant rest.end == spell.span.end
+    invariant parking.are_in_order(parked) and end_by(parked, rest.start)
+
+    var whole = parking_for(rest, parked, readings, limits)
+    if edit whole.placing is some(placing) {
+      if placing.meanwhile is :unknown { placing.meanwhile = meanwhile }
+      meanwhile = placing.meanwhile
+    }
+
+    during = readings_during(readings, rest.start, rest.end)
+    if meanwhile is :never_left
+        or whole.placing?.point is not some(place)
+        or find_departure(during, place, limits) is not some(far) {
+      return add(until_return(whole, rest.end, readings, limits), edit parked)
+    }
+
+    if find_setting_off(rest.start, during[..far], place, limits) is some(end) {
+      part = Parking { ..whole, span: Span { start: whole.span.start, end } }
+      add(until_return(part, rest.end, readings, limits), edit parked)
+    }
+
+    again = find_next_rest(rest, spell.said_off, during, far, limits) else return
+    rest = Span { start: again, end: rest.end }
+  }
+}
+
+// When the van is parked again in the spell, if it is. `far` is the first reading that shows it
+// left.
+fn find_next_rest(
+  spell: Span,
+  said_off: Time,
+  during: [Reading],
+  far: Int,
+  limits: Thresholds,
+) -> Time? {
+  // A tracker that slept through the move may wake where the van is parked now.
+  moved_at = during[far].time
+  slept = moved_at - (during.get(far - 1)?.time else spell.start) > limits.max_silence
+  if slept and stays_put(during[far..], limits) { return moved_at }
+
+  // If it was the `on` that was lost, the van says `off` again at its next stop. But a tracker may
+  // also repeat its state along the way, so this goes by the last `off`, and only for a long stop.
+  if said_off > spell.start and said_off >= moved_at and spell.end - said_off >= limits.min_stop {
+    said_off
+  } else {
+    none
+  }
+}
+
+// A van that's parked far off, and next stands at its first place again, came back in between. So
+// that parking ends when it was last seen there, if it could otherwise take in the standing.
+fn until_return(
+  away: Parking,
+  switched_on: Time,
+  readings: [Reading],
+  limits: Thresholds,
+) -> Parking {
+  if away.placing is not some(placing) or placing.meanwhile is not :came_back { return away }
+
+  back = readings_during(readings, switched_on, Int.max_value()).first() else return away
+  has_time_to_drive = away.span.end == switched_on and back.time - switched_on > max_unseen
+  if has_time_to_drive or back.point.is_within(limits.wander(), placing.point) { return away }
+
+  last_seen = readings_during(readings, away.span.start, away.span.end).last_where(it => {
+    placing.explains(it.point, limits)
+      and it.point.distance(placing.point) < it.point.distance(back.point)
+  })
+
+  Parking { ..away, span: Span { ..away.span, end: last_seen?.time else away.span.start } }
+}
+
+// The parking that the spell is, if the van stays put. If the last one goes on, this includes it,
+// so that a stop has just one set of first readings.
+fn parking_for(spell: Span, parked: [Parking], readings: [Reading], limits: Thresholds) -> Parking {
+  claim result.span.end == spell.end
+  claim result.span.start == spell.start
+    or parked.last() is some(last)
+      and (result.span.start == last.span.start or result.span.start == last.span.end)
+
+  (span, previous) = if parked.last() is some(last) and goes_on(last, spell, readings, limits) {
+    (Span { start: last.span.start, end: spell.end }, parked.get(parked.size - 2))
+  } else {
+    (spell, parked.last())
+  }
+
+  placing = where_parked.find(span, previous?.span.end, readings, limits)
+
+  // If no reading places the van, each part is left to go by the reading that's nearest to it.
+  if placing is none and span != spell and parked.last() is some(last) {
+    return Parking { span: Span { start: last.span.end, end: spell.end } }
+  }
+
+  Parking { span, placing }
+}
+
+// Whether the key was only turned for a moment since `last`, and no reading shows the van stir.
+fn goes_on(last: Parking, spell: Span, readings: [Reading], limits: Thresholds) -> Bool {
+  if last.is_stall() or spell.start - last.span.end >= min_halt { return false }
+
+  // A quick hop shows in the readings on either side, if the tracker reports every minute.
+  from = readings_during(readings, last.span.end - 60, last.span.end).last()?.time
+  to = readings_during(readings, spell.start, spell.start + 60).first()?.time
+  seen = readings_during(readings, from else last.span.end, to else spell.start)
+  if seen.all(it => it.point.is_within(limits.drift() / 5, seen[0].point)) { return true }
+
+  // A signal that was already astray only wandered on, if it got no further than drift explains, or
+  // if the van next stands where it was.
+  place = last.placing?.point else return false
+  if from is none or seen[0].point.is_within(limits.drift(), place) { return false }
+
+  later = readings_during(readings, spell.end, Int.max_value())
+  seen.all(it => it.point.is_within(limits.drift(), seen[0].point))
+    or where_parked.find_standing(spell.end, later, limits) is some(after)
+      and after.is_backed_by(place, limits)
+}
+
+// A stall only counts if the van was seen standing, since it may have been rolling.
+fn add(found: Parking, edit parked: List<Parking>) {
+  if parked.last()?.span.start == found.span.start { _ = parked.pop() }  // `found` includes it.
+
+  is_standing = found.placing is some(placing) and placing.basis is :standing
+  if not found.is_stall() or is_standing and found.span.seconds() > 0 { parked.push(found) }
+}
+
+// When a van set off with its ignition off, given its readings until it was far from its place.
+fn find_setting_off(
+  switched_off: Time,
+  readings: [Reading],
+  place: Point,
+  limits: Thresholds,
+) -> Time? {
+  claim if result is some(end) { readings.any(it => it.time == end) }
+
+  last = try readings.last()
+  at_place = readings.find_last_where(it => it.point.is_within(limits.drift(), place))
+  away = readings[(at_place else -1) + 1..]
+
+  // A signal that gets no further in the time of a stop is wandering, so none of it is the route.
+  wanders = away.any(it => {
+    readings_during(away, Int.min_value(), it.time - limits.min_stop).last() is some(earlier)
+      and it.point.distance(place) <= earlier.point.distance(place) + limits.drift()
+  })
+
+  // So is one that takes longer than any silence, as when the tracker slept and woke nearby.
+  seen_there = at_place.map(at => readings[at].time)
+  is_slow = last.time - (seen_there else switched_off) > limits.max_silence
+  if wanders or is_slow { last.time } else { seen_there }
+}
