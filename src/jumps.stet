@@ -231,15 +231,10 @@ pub fn mark_far_from_standing(readings: [Reading], off: [Span], limits: Threshol
     first = readings.partition_point(it => it.time <= span.start)
     end = readings.partition_point(it => it.time < span.end)
     (some(before), some(after)) = (readings.get(first - 1), readings.get(end)) else continue
-    since = off.get(nth - 1)?.end else Int.min_value()
-    until = off.get(nth + 1)?.start else Int.max_value()
-    if not where_parked.stands_on_both_sides(
-      span,
-      readings_during(readings, since, until),
-      limits,
-    ) {
-      continue
-    }
+    until_next_off =
+      readings_during(readings, Int.min_value(), off.get(nth + 1)?.start else Int.max_value())
+    sides = where_parked.find_sides(span, off.get(nth - 1)?.end, until_next_off, limits)
+    if not sides.are_one_spot(limits) { continue }
 
     for at in first..end {
       marks[at] =

@@ -1,9 +1,11 @@
 // A van that's switched off has one place. This keeps its wandering signal from every later stage.
 
+part both_sides
+
 import ./geo { Point }
 import ./records { Reading, Time }
-import ./spans { Span }
-import ./thresholds { Thresholds, min_halt }
+import ./spans { Span, readings_during }
+import ./thresholds { Thresholds, max_unseen, min_halt }
 
 // What a position rests on, from the weakest to the strongest.
 pub type Basis =
@@ -12,12 +14,6 @@ pub type Basis =
   | standing        // The van stood there with its ignition on.
 
 pub fn Basis.outranks(self, other: Basis) -> Bool { Int(self) > Int(other) }
-
-// What standing at one spot on both sides of a parking says about the time between.
-pub type Meanwhile =
-  | unknown     // The van isn't seen to stand so.
-  | never_left  // Its signal only wandered, however far.
-  | came_back   // Its signal was far off for long enough to be believed.
 
 // No reading that's taken with the ignition off after `known_at` has a say in the point.
 pub data Placing { point: Point, basis: Basis, known_at: Time, meanwhile: Meanwhile = :unknown }

@@ -2,7 +2,7 @@
 
 import ./borders { Borders }
 import ./geo { Mean, Point }
-import ./parking { Basis, Parking, Placing, is_parked_at, is_parked_during }
+import ./parking { Basis, Parking, is_parked_at, is_parked_during }
 import ./records { Reading, Time, are_in_time_order }
 import ./spans { Span, readings_during }
 import ./thresholds { Thresholds, max_unseen, min_halt }
@@ -146,24 +146,14 @@ fn parked_stays(readings: [Reading], parked: [Parking], limits: Thresholds) -> L
 // The stay for the part of a parking that's in `span`.
 pub fn parked_stay(spell: Parking, span: Span, readings: [Reading], limits: Thresholds) -> Stay {
   var stay = Stay { ..stay_during(span, readings), is_parked: not spell.is_stall() }
-
-  // If the tracker slept and woke somewhere else, only one side of that gap is at the place.
   if stay.is_parked
       and spell.placing is some(placing)
-      and (placing.explains(stay.centre, limits)
-        or is_seen_at_place(placing, span, readings, limits)) {
+      and placing.holds_for(span, stay.centre, readings, limits) {
     (stay.centre, stay.basis) = (placing.point, placing.basis)
   }
 
   stay.apply_min_stop(readings, limits)
   stay
-}
-
-// A van that stands at its place on both sides isn't put elsewhere in a part that shows it there.
-fn is_seen_at_place(placing: Placing, part: Span, readings: [Reading], limits: Thresholds) -> Bool {
-  placing.meanwhile is :came_back
-    and readings_during(readings, part.start - max_unseen, part.end + max_unseen)
-      .any(it => not limits.are_apart(it.point, placing.point))
 }
 
 fn stay_during(span: Span, readings: [Reading]) -> Stay {

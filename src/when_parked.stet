@@ -3,10 +3,10 @@
 
 import ./geo { Point }
 import ./ignition { Spell }
-import ./parking { Meanwhile, Parking, find_departure, stays_put }
+import ./parking { Parking, Placing, stays_put }
 import ./records { Reading, Time, are_in_time_order }
 import ./spans { Span, readings_during }
-import ./thresholds { Thresholds, max_unseen, min_halt }
+import ./thresholds { Thresholds, min_halt }
 import ./where_parked
 
 spec fn end_by(parked: [Parking], time: Int) -> Bool { parked.all(it => it.span.end <= time) }
@@ -32,31 +32,25 @@ fn park(spell: Spell, readings: [Reading], limits: Thresholds, edit parked: List
   proved require parking.are_in_order(parked), end_by(parked, spell.span.start)
   claim parking.are_in_order(parked) and end_by(parked, spell.span.end)
 
-  var rest = spell.span, meanwhile = Meanwhile.unknown
+  var rest = spell.span, earlier: Placing? = none
   loop {
     invariant rest.end == spell.span.end
     invariant parking.are_in_order(parked) and end_by(parked, rest.start)
 
-    var whole = parking_for(rest, parked, readings, limits)
-    if edit whole.placing is some(placing) {
-      if placing.meanwhile is :unknown { placing.meanwhile = meanwhile }
-      meanwhile = placing.meanwhile
-    }
-
+    whole = parking_for(rest, parked, readings, limits).following(earlier)
     during = readings_during(readings, rest.start, rest.end)
-    if meanwhile is :never_left
-        or whole.placing?.point is not some(place)
-        or find_departure(during, place, limits) is not some(far) {
-      return add(until_return(whole, rest.end, readings, limits), edit parked)
+    if whole.placing is not some(placing)
+        or placing.meanwhile.find_departure(during, placing.point, limits) is not some(far) {
+      return add(whole.until_return(rest.end, readings, limits), edit parked)
     }
 
-    if find_setting_off(rest.start, during[..far], place, limits) is some(end) {
+    if find_setting_off(rest.start, during[..far], placing.point, limits) is some(end) {
       part = Parking { ..whole, span: Span { start: whole.span.start, end } }
-      add(until_return(part, rest.end, readings, limits), edit parked)
+      add(part.until_return(rest.end, readings, limits), edit parked)
     }
 
     again = find_next_rest(rest, spell.said_off, during, far, limits) else return
-    rest = Span { start: again, end: rest.end }
+    (rest, earlier) = (Span { start: again, end: rest.end }, some(placing))
   }
 }
 
@@ -81,28 +75,6 @@ fn find_next_rest(
   } else {
     none
   }
-}
-
-// A van that's parked far off, and next stands at its first place again, came back in between. So
-// that parking ends when it was last seen there, if it could otherwise take in the standing.
-fn until_return(
-  away: Parking,
-  switched_on: Time,
-  readings: [Reading],
-  limits: Thresholds,
-) -> Parking {
-  if away.placing is not some(placing) or placing.meanwhile is not :came_back { return away }
-
-  back = readings_during(readings, switched_on, Int.max_value()).first() else return away
-  has_time_to_drive = away.span.end == switched_on and back.time - switched_on > max_unseen
-  if has_time_to_drive or back.point.is_within(limits.wander(), placing.point) { return away }
-
-  last_seen = readings_during(readings, away.span.start, away.span.end).last_where(it => {
-    placing.explains(it.point, limits)
-      and it.point.distance(placing.point) < it.point.distance(back.point)
-  })
-
-  Parking { ..away, span: Span { ..away.span, end: last_seen?.time else away.span.start } }
 }
 
 // The parking that the spell is, if the van stays put. If the last one goes on, this includes it,

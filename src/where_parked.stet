@@ -1,7 +1,7 @@
 // Chooses a parked van's place, from where it stood on either side and from its first readings.
 
 import ./geo { Point }
-import ./parking { Meanwhile, Placing, find_departure, stays_put }
+import ./parking { Placing, Sides, Standing, find_departure, stays_put }
 import ./records { Reading, Time }
 import ./spans { Span, readings_during }
 import ./stays
@@ -9,22 +9,20 @@ import ./thresholds { Thresholds, max_unseen, min_halt }
 
 // Where the van was left, or none if no reading says. It was last parked until `since`.
 pub fn find(spell: Span, since: Time?, readings: [Reading], limits: Thresholds) -> Placing? {
-  (before, after) = find_sides(spell, since, readings, limits)
-  choose_placing(spell, before, readings_during(readings, spell.start, spell.end), after, limits)
+  sides = find_sides(spell, since, readings, limits)
+  choose_placing(spell, sides, readings_during(readings, spell.start, spell.end), limits)
 }
 
-// The standing before the spell, and the standing after it.
-fn find_sides(
-  spell: Span,
-  since: Time?,
-  readings: [Reading],
-  limits: Thresholds,
-) -> (Standing?, Standing?) {
+// The readings have to end by the next spell.
+pub fn find_sides(spell: Span, since: Time?, readings: [Reading], limits: Thresholds) -> Sides {
   // With no gap in coverage, this reaches back at least two readings.
   first = max(spell.start - 2 * limits.max_silence, since else Int.min_value())
   earlier = readings_during(readings, first, spell.start).reversed()
   later = readings_during(readings, spell.end, Int.max_value())
-  (find_standing(spell.start, earlier, limits), find_standing(spell.end, later, limits))
+  Sides {
+    before: find_standing(spell.start, earlier, limits),
+    after: find_standing(spell.end, later, limits),
+  }
 }
 
 // The readings lead away from the moment when the key was turned.
@@ -40,20 +38,14 @@ pub fn find_standing(turned: Time, readings: [Reading], limits: Thresholds) -> S
 }
 
 // Weighs any standing on either side of the spell against the readings during it.
-fn choose_placing(
-  spell: Span,
-  before: Standing?,
-  during: [Reading],
-  after: Standing?,
-  limits: Thresholds,
-) -> Placing? {
+fn choose_placing(spell: Span, sides: Sides, during: [Reading], limits: Thresholds) -> Placing? {
   claim result is not none or during.is_empty()
-  claim if before is some(it) and it.unseen <= 10 { result?.point == it.point }
+  claim if sides.before is some(it) and it.unseen <= 10 { result?.point == it.point }
 
   // It isn't where the signal went later.
   claim if result is some(placing) {
-    placing.point == before?.point
-      or placing.point == after?.point
+    placing.point == sides.before?.point
+      or placing.point == sides.after?.point
       or not during.is_empty() and placing.point == place_of(during.first_items(3))
   }
 
@@ -62,15 +54,14 @@ fn choose_placing(
       and during.first() is some(woken)
       and woken.time - spell.start <= limits.max_silence {
     not limits.are_apart(place_of(during.first_items(3)), placing.point)
-      or is_sure(placing.point, before, after, limits)
-      or is_sure(placing.point, after, before, limits)
+      or is_sure(placing.point, sides.before, sides.after, limits)
+      or is_sure(placing.point, sides.after, sides.before, limits)
   }
 
   // Where it stands afterwards says nothing about where it was left, if it was towed in between.
-  meanwhile = judge_meanwhile(before, during, after, limits)
-  was_towed = meanwhile is not :never_left
-    and after is some(it)
-    and find_departure(during, it.point, limits) is not none
+  Sides { before, after } = sides
+  meanwhile = sides.judge_meanwhile(during, limits)
+  was_towed = after is some(it) and meanwhile.find_departure(during, it.point, limits) is not none
   seen = [before, if was_towed { none } else { after }].filter_map(it => it)
 
   // The signal may be wrong from the start, so it has no say if standing alone settles the place.
@@ -84,7 +75,7 @@ fn choose_placing(
   known_at = first.last()?.time else spell.start
   left_at = if first.is_empty() { none } else { some(place_of(first)) }
   backed = seen.first_where(
-    it => it.is_backed_by(left_at, limits) or it.holds_asleep(spell, during, limits)
+    it => it.is_backed_by(left_at, limits) or holds_asleep(it, spell, during, limits)
   )
   if backed is some(standing) {
     return Placing { point: standing.point, basis: :standing, known_at }
@@ -96,11 +87,12 @@ fn choose_placing(
 
 // A tracker that sleeps until the van is switched on or has left gives no first readings to go by.
 // Then standing near the turn of the key is the best that there is.
-fn Standing.holds_asleep(self, spell: Span, during: [Reading], limits: Thresholds) -> Bool {
-  woken = during.first() else return @unseen <= min_halt
+fn holds_asleep(standing: Standing, spell: Span, during: [Reading], limits: Thresholds) -> Bool {
+  woken = during.first() else return standing.unseen <= min_halt
   woken.time - spell.start > limits.max_silence
-    and (@unseen <= min_halt or @is_backed_by(woken.point, limits))
-    and not (woken.point.is_within(limits.parked_drift(), @point) and stays_put(during, limits))
+    and (standing.unseen <= min_halt or standing.is_backed_by(woken.point, limits))
+    and not (woken.point.is_within(limits.parked_drift(), standing.point)
+      and stays_put(during, limits))
 }
 
 // Three readings outvote a stray. Two can't, so then the one nearest the turn of the key counts.
@@ -129,79 +121,31 @@ spec fn is_sure(point: Point, side: Standing?, other: Standing?, limits: Thresho
 // within 500 m of the van's place, for any time, and that stays its place. `steady` shows no tow.
 pub proof fn wandering_keeps_the_place(
   spell: Span,
-  before: Standing?,
+  sides: Sides,
   steady: [Reading],
   wandering: [Reading],
-  after: Standing?,
   limits: Thresholds,
 ) {
   require steady.size >= 3, wandering.size >= 3, steady[..3] == wandering[..3]
   require steady[0].time - spell.start <= limits.max_silence
-  require if after is some(it) {
+  require if sides.after is some(it) {
     steady.all(reading => reading.point.is_within(limits.parked_drift(), it.point))
   } else {
     true
   }
 
-  claim if choose_placing(spell, before, steady, after, limits) is some(placing)
+  claim if choose_placing(spell, sides, steady, limits) is some(placing)
       and wandering[3..].all(it => it.point.is_within(limits.parked_drift(), placing.point)) {
-    choose_placing(spell, before, wandering, after, limits) == placing
+    choose_placing(spell, sides, wandering, limits) == placing
   }
 
   prove steady.first_items(3) == wandering.first_items(3)
   prove steady[0] == wandering[0]
-  prove if after is some(it) { find_departure(steady, it.point, limits) is none }
-  prove if after is some(it)
+  prove if sides.after is some(it) { find_departure(steady, it.point, limits) is none }
+  prove if sides.after is some(it)
       and wandering[3..].all(reading => reading.point.is_within(limits.parked_drift(), it.point)) {
     find_departure(wandering, it.point, limits) is none
   }
 
-  prove judge_meanwhile(before, steady, after, limits) is not :came_back
-}
-
-// A van that stands at one spot on both sides never left it. But readings that are far from both
-// sides for longer than a silence are believed.
-fn judge_meanwhile(
-  before: Standing?,
-  during: [Reading],
-  after: Standing?,
-  limits: Thresholds,
-) -> Meanwhile {
-  claim (result is not :unknown)
-    == (before is some(a) and after is some(b) and a.is_resumed_by(b, limits))
-  claim if before is some(a) and after is some(b) and during.all(it => {
-    it.point.is_within(limits.parked_drift(), a.point)
-      or it.point.is_within(limits.parked_drift(), b.point)
-  }) {
-    result is not :came_back
-  }
-
-  (some(left), some(found)) = (before, after) else return :unknown
-  if not left.is_resumed_by(found, limits) { return :unknown }
-
-  far = during.filter(it => {
-    not it.point.is_within(limits.parked_drift(), left.point)
-      and not it.point.is_within(limits.parked_drift(), found.point)
-  })
-
-  if far.all(it => it.time - far[0].time <= limits.max_silence) { :never_left } else { :came_back }
-}
-
-// The van stood here with its ignition on, `unseen` seconds from the turn of the key. That may have
-// been a wait in traffic, if it left time to drive.
-pub type Standing { point: Point, unseen: Int }
-
-pub fn Standing.is_backed_by(self, other: Point?, limits: Thresholds) -> Bool {
-  other is some(point) and not limits.are_apart(point, @point)
-}
-
-// Whether the van stands at the same spot `after`, on at least one side as the key is turned.
-fn Standing.is_resumed_by(self, after: Standing, limits: Thresholds) -> Bool {
-  @is_backed_by(after.point, limits) and min(@unseen, after.unseen) <= max_unseen
-}
-
-// The readings are those from the `on` before this spell to the `off` after it.
-pub fn stands_on_both_sides(spell: Span, readings: [Reading], limits: Thresholds) -> Bool {
-  (before, after) = find_sides(spell, since: none, readings, limits)
-  before is some(left) and after is some(found) and left.is_resumed_by(found, limits)
+  prove sides.judge_meanwhile(steady, limits) is not :came_back
 }
