@@ -42,9 +42,21 @@ pub fn clean(readings: [Reading], limits: Thresholds, off: [Span] = []) -> Clean
   cleaned
 }
 
+// Where the signal jumped and stayed, by the time of the kept reading that it jumped to. A
+// `bridged` jump would pass for a fast drive, and a `silenced` one has left a silence.
+pub data LastingJumps { bridged: Set<Int> = Set(), silenced: Set<Int> = Set() }
+
+pub fn LastingJumps.is_bridged_at(self, time: Int) -> Bool { @bridged.has(time) }
+
+pub fn LastingJumps.lands_at(self, time: Int) -> Bool { @bridged.has(time) or @silenced.has(time) }
+
+pub fn Cleaned.lasting_jumps(self, off: [Span], limits: Thresholds) -> LastingJumps {
+  LastingJumps { bridged: @bridged_jumps(limits), silenced: @silenced_jumps(off, limits) }
+}
+
 // If the signal jumps and stays, readings are rejected until the van could just have driven there.
 // That's no evidence that it did. Returns the time at which each such leg ends.
-pub fn Cleaned.bridged_jumps(self, limits: Thresholds) -> Set<Int> {
+fn Cleaned.bridged_jumps(self, limits: Thresholds) -> Set<Int> {
   var ends = Set<Int>()
   for next, dropped in @jumped_before() {
     before = @kept.get(next - 1) else continue
@@ -64,7 +76,7 @@ pub fn Cleaned.bridged_jumps(self, limits: Thresholds) -> Set<Int> {
 
 // Rejecting the readings of a jump can also leave a silence, in which the van could have driven it
 // at ease. Returns the time at which each such silence ends.
-pub fn Cleaned.silenced_jumps(self, off: [Span], limits: Thresholds) -> Set<Int> {
+fn Cleaned.silenced_jumps(self, off: [Span], limits: Thresholds) -> Set<Int> {
   var ends = Set<Int>()
   for next, dropped in @jumped_before() {
     before = @kept.get(next - 1) else continue

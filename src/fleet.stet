@@ -5,7 +5,7 @@ import ./addresses { Address }
 import ./calendar
 import ./cleaning { Cleaned }
 import ./deliveries { Checked, Outcome, is_judged }
-import ./gaps
+import ./gaps { CountedGaps, UnseenDrives }
 import ./guesses
 import ./ignition
 import ./input { Input }
@@ -35,8 +35,8 @@ type Van {
   name: Text,
   has_ignition: Bool,
   segments: List<Segment>,
-  unseen_arrivals: Set<Int>,
-  countable_gaps: Set<Int>,
+  unseen_drives: UnseenDrives,
+  countable_gaps: CountedGaps,
   running: List<Span>,
 }
   claim timeline.are_in_order(@segments)
@@ -47,18 +47,18 @@ fn Van.new(name: Str, cleaned: Cleaned, events: [IgnitionEvent], limits: Thresho
 
   engine = ignition.follow(events, cleaned.kept.last()?.time)
   parked = when_parked.find(engine.spells, cleaned.kept, limits)
-  (off, breaks) = (ignition.times_off(events), cleaned.bridged_jumps(limits))
-  unmarked = timeline.cut(cleaned.kept, breaks, parked, limits)
+  off = ignition.times_off(events)
+  jumps = cleaned.lasting_jumps(off, limits)
+  unmarked = timeline.cut(cleaned.kept, jumps, parked, limits)
   segments = guesses.mark(unmarked, cleaned.kept, off, limits)
 
-  jumps = breaks.union(cleaned.silenced_jumps(off, limits))
-  unseen_arrivals = gaps.unseen_arrivals(segments, cleaned.kept, jumps, off, limits)
+  unseen_drives = gaps.unseen_drives(segments, cleaned.kept, jumps, off, limits)
   countable_gaps = gaps.countable(segments, cleaned.kept, jumps, off, limits)
   Van {
     name,
     has_ignition: events.size > 0,
     segments,
-    unseen_arrivals,
+    unseen_drives,
     countable_gaps,
     running: engine.running,
   }
@@ -215,13 +215,13 @@ pub fn analyse(
       days,
       van.segments,
       van.running,
-      if counts_gaps { van.countable_gaps } else { Set() },
+      if counts_gaps { van.countable_gaps } else { CountedGaps {} },
     ),
   })
 
   var stops = List<Stop>()
   for at, van in vans {
-    stops.append(places.stops_in(van.segments, van.unseen_arrivals, at))
+    stops.append(places.stops_in(van.segments, van.unseen_drives, at))
   }
 
   Fleet {

@@ -1,22 +1,31 @@
 // Tells the gaps in which a van was driven from those that a jump of its signal or a tow left.
 
+import ./cleaning { LastingJumps }
 import ./geo { Point }
 import ./records { Reading, are_in_time_order }
 import ./spans { Span, readings_during }
 import ./thresholds { Thresholds, min_halt }
 import ./timeline { Segment }
 
-// Returns the start of each stop that the van was driven to, unseen, from the stop before it.
-// `jumps` holds the times of the kept readings that the signal jumped to, and `off` the times when
-// the ignition was off, in order.
-pub fn unseen_arrivals(
+// The gaps between two stops in which the van was driven, by the time that each ends.
+pub data UnseenDrives { ends: Set<Int> = Set() }
+
+pub fn UnseenDrives.lead_to(self, stop: Segment) -> Bool { @ends.has(stop.span.start) }
+
+// The gaps whose straight line counts as distance, by the time that each ends.
+pub data CountedGaps { ends: Set<Int> = Set() }
+
+pub fn CountedGaps.lead_to(self, segment: Segment) -> Bool { @ends.has(segment.span.start) }
+
+// `off` has the times when the ignition was off, in order.
+pub fn unseen_drives(
   segments: [Segment],
   kept: [Reading],
-  jumps: Set<Int>,
+  jumps: LastingJumps,
   off: [Span],
   limits: Thresholds,
-) -> Set<Int> {
-  var arrivals = Set<Int>()
+) -> UnseenDrives {
+  var ends = Set<Int>()
   for at in 1..segments.size {
     (left, reached) = (segments[at - 1], segments[at])
     if left.trip is none
@@ -25,11 +34,11 @@ pub fn unseen_arrivals(
         and gap_between(left, reached).seconds_outside(off) > 0
         and not is_too_far(left, reached, kept, limits)
         and not is_only_a_jump(gap_between(left, reached), kept, jumps, off, limits) {
-      arrivals.add(reached.span.start)
+      ends.add(reached.span.start)
     }
   }
 
-  arrivals
+  UnseenDrives { ends }
 }
 
 // There's a gap between the two, whose line is over twice the drift and could be driven in its
@@ -47,26 +56,26 @@ spec fn stays_off(left: Segment, reached: Segment, off: [Span]) -> Bool {
     and off.any(spell => spell.start <= left.span.end and reached.span.end <= spell.end)
 }
 
-// Returns the end of each gap whose straight line counts as distance, with --count-gaps. A line
+// Finds each gap whose straight line counts as distance, with --count-gaps. A line
 // that may be only the signal's doesn't, whether it jumped, or wandered from a parked van.
 pub fn countable(
   segments: [Segment],
   kept: [Reading],
-  jumps: Set<Int>,
+  jumps: LastingJumps,
   off: [Span],
   limits: Thresholds,
-) -> Set<Int> {
+) -> CountedGaps {
   proved require timeline.are_in_order(segments), are_in_time_order(kept), spans.are_in_order(off)
 
   // No van is given a distance that it couldn't have driven, or a switched-off van's wandering.
   claim every at in 1..segments.size {
-    if result.has(segments[at].span.start) {
+    if result.lead_to(segments[at]) {
       could_be_driven(segments[at - 1], segments[at], limits)
         and not stays_off(segments[at - 1], segments[at], off)
     }
   }
 
-  claim every end in result {
+  claim every end in result.ends {
     any at in 1..segments.size { segments[at].span.start == end }
   }
 
@@ -102,7 +111,7 @@ pub fn countable(
     }
   }
 
-  ends
+  CountedGaps { ends }
 }
 
 // Whether it's a stop at which the van isn't seen standing with its ignition on. Idling in it isn't
@@ -155,7 +164,7 @@ fn is_too_far(left: Segment, reached: Segment, kept: [Reading], limits: Threshol
 fn is_only_a_jump(
   gap: Span,
   kept: [Reading],
-  jumps: Set<Int>,
+  jumps: LastingJumps,
   off: [Span],
   limits: Thresholds,
 ) -> Bool {
@@ -163,7 +172,7 @@ fn is_only_a_jump(
   var has_jumped = false
   for at in 1..seen.size {
     (from, to) = (seen[at - 1], seen[at])
-    if jumps.has(to.time) {
+    if jumps.lands_at(to.time) {
       has_jumped = true
     } else if limits.is_silence(from, to, off) and limits.are_apart(from.point, to.point) {
       return false

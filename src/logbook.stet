@@ -1,6 +1,7 @@
 // Lays a van's trips and stops out over a day, and fills the rest with gaps.
 
 import ./calendar { Day }
+import ./gaps { CountedGaps }
 import ./geo { Point }
 import ./spans { Span }
 import ./thresholds { Thresholds }
@@ -76,9 +77,13 @@ pub type Page { pub readonly day: Day, pub readonly entries: List<Entry> }
     entries_at(@entries, second) == if @day.span.start <= second < @day.span.end { 1 } else { 0 }
   }
 
-// `segments` is the van's whole timeline, `running` the times when its ignition was on, and
-// `counted` holds the end of each gap whose line counts as distance.
-pub fn lay_out(days: [Day], segments: [Segment], running: [Span], counted: Set<Int>) -> List<Page> {
+// `segments` is the van's whole timeline, and `running` the times when its ignition was on.
+pub fn lay_out(
+  days: [Day],
+  segments: [Segment],
+  running: [Span],
+  counted: CountedGaps,
+) -> List<Page> {
   proved require timeline.are_in_order(segments)
 
   // No gap is counted twice: a trip or a stop lies between any two counted rows.
@@ -116,7 +121,7 @@ fn Page.new(
   day: Day,
   segments: [Segment],
   running: [Span],
-  counted: Set<Int>,
+  counted: CountedGaps,
   next_page: Int,
 ) -> Page {
   proved require timeline.are_in_order(segments)
@@ -144,14 +149,14 @@ fn Page.new(
   claim every entry in result.entries {
     not entry.is_counted or any at in 1..segments.size {
       entry.shows_gap(segments, at, day.span)
-        and counted.has(segments[at].span.start)
+        and counted.lead_to(segments[at])
         and segments[at].span.start <= next_page
     }
   }
 
   // And each such gap is counted, if any of it is in the day.
   claim every at in 1..segments.size {
-    if counted.has(segments[at].span.start)
+    if counted.lead_to(segments[at])
         and segments[at].span.start <= next_page
         and max(segments[at - 1].span.end, day.span.start)
           < min(segments[at].span.start, day.span.end) {
@@ -189,13 +194,13 @@ fn Page.new(
     invariant every entry in entries {
       not entry.is_counted or any at in 1..segments.size {
         entry.shows_gap(segments, at, day.span)
-          and counted.has(segments[at].span.start)
+          and counted.lead_to(segments[at])
           and segments[at].span.start <= next_page
       }
     }
 
     invariant every at in 1..segments.size {
-      if counted.has(segments[at].span.start)
+      if counted.lead_to(segments[at])
           and segments[at].span.start <= next_page
           and max(segments[at - 1].span.end, day.span.start)
             < min(segments[at].span.start, filled_to) {
@@ -212,9 +217,9 @@ fn Page.new(
     } else {
       end = min(upcoming?.span.start else rest.end, rest.end)
       is_counted = next > 0
-        and upcoming?.span.start is some(resumed)
-        and resumed <= next_page
-        and counted.has(resumed)
+        and upcoming is some(resumed)
+        and resumed.span.start <= next_page
+        and counted.lead_to(resumed)
       Entry {
         span: Span { start: filled_to, end },
         activity: gap_before(next, segments),

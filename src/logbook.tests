@@ -1,4 +1,5 @@
 import time { Date }
+import ./cleaning { LastingJumps }
 import ./helpers { along_road, span, spot, stop }
 
 fn day_from(start: Int, end: Int) -> Day {
@@ -6,7 +7,7 @@ fn day_from(start: Int, end: Int) -> Day {
 }
 
 fn page(start: Int, end: Int, segments: [Segment], running: [Span] = []) -> Page {
-  lay_out([day_from(start, end)], segments, running, Set())[0]
+  lay_out([day_from(start, end)], segments, running, CountedGaps {})[0]
 }
 
 test "a day with nothing in it is one gap" {
@@ -26,7 +27,7 @@ test "gaps fill the time around stops, and say how far the van moved unseen" {
 // A stop until 200, a trip of 900 m until 230, and a stop until 430.
 fn errand() -> List<Segment> {
   positions = List.filled(21, 0) + [300, 600] + List.filled(21, 900)
-  timeline.cut(along_road(positions), Set(), [], Thresholds {})
+  timeline.cut(along_road(positions), LastingJumps {}, [], Thresholds {})
 }
 
 test "idling is the time in a stop with the ignition on" {
@@ -46,7 +47,7 @@ test "wherever midnight falls, the totals are the same" {
 // The van moves 2 km in a gap from 300 to 500, which is counted, and 3 km in one that isn't.
 fn unseen_on(days: [Day]) -> List<Int> {
   segments = [stop(100, 300, 0), stop(500, 600, 2000), stop(700, 800, 5000)]
-  pages = lay_out(days, segments, [], Set.of([500]))
+  pages = lay_out(days, segments, [], CountedGaps { ends: Set.of([500]) })
   expect totals(pages) == Totals {
     metres: 2000,
     unseen_metres: 2000,

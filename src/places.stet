@@ -1,6 +1,7 @@
 // Learns the places that the fleet keeps returning to, and names them.
 
 import ./addresses { Address }
+import ./gaps { UnseenDrives }
 import ./geo { Point }
 import ./grid { Grid }
 import ./thresholds { Thresholds }
@@ -9,12 +10,11 @@ import ./timeline { Segment }
 // `outing` counts the van's drives so far, whether they're shown as trips or as gaps.
 pub data Stop { van: Int, outing: Int, point: Point, seconds: Int }
 
-// `unseen_arrivals` holds the start of each stop that the van was driven to in a gap.
-pub fn stops_in(segments: [Segment], unseen_arrivals: Set<Int>, van: Int) -> List<Stop> {
+pub fn stops_in(segments: [Segment], unseen_drives: UnseenDrives, van: Int) -> List<Stop> {
   var stops = List<Stop>(), outing = 0
   for segment in segments {
     if segment.trip is none {
-      if unseen_arrivals.has(segment.span.start) { outing += 1 }
+      if unseen_drives.lead_to(segment) { outing += 1 }
       stops.push(Stop { van, outing, point: segment.from, seconds: segment.span.seconds() })
     } else {
       outing += 1

@@ -53,7 +53,11 @@ test "a street of single deliveries isn't one place" {
 
 test "stops that no drive divides are one visit" {
   parked = stop(0, 600)
-  expect Places.learn(stops_in([parked, parked, parked], Set(), van: 0), [], limits).recurring == []
+  expect Places.learn(
+    stops_in([parked, parked, parked], UnseenDrives {}, van: 0),
+    [],
+    limits,
+  ).recurring == []
 }
 
 type Position = Int where -300 <= it <= 300

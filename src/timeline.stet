@@ -3,6 +3,7 @@
 part timeline_terms
 
 import ./borders { Borders }
+import ./cleaning { LastingJumps }
 import ./geo { Point }
 import ./joining
 import ./parking { Parking, is_parked_at, is_parked_during }
@@ -22,10 +23,10 @@ pub data Segment {
   is_guessed: Bool = false,
 }
 
-// The readings have to be cleaned, and `breaks` holds the times of those that the signal jumped to.
+// The readings have to be cleaned. Only a bridged jump cuts them, since a silence is a gap anyway.
 pub fn cut(
   readings: [Reading],
-  breaks: Set<Int>,
+  jumps: LastingJumps,
   parked: [Parking],
   limits: Thresholds,
 ) -> List<Segment> {
@@ -36,14 +37,14 @@ pub fn cut(
   claim every it in result { it.keeps_to(limits) }
 
   // A parked van is shown as stopped, and not as driving or in a gap.
-  claim shows_parking(result, readings, breaks, parked, limits)
+  claim shows_parking(result, readings, jumps, parked, limits)
 
   // A brief halt is never a stop, and a trip only ends at a stop or where the readings break off.
   claim every it in result { not it.is_brief_halt(parked, limits) }
   claim every it in result {
     it.trip is none
       or stops_at(it.span.end, result)
-      or is_lost_at(it.span.end, readings, breaks, limits)
+      or is_lost_at(it.span.end, readings, jumps, limits)
   }
 
   // A van that never leaves its spot has no trip and so no distance, even with one stray reading.
@@ -55,14 +56,14 @@ pub fn cut(
   claim trips_are_seen(result, readings, limits)
 
   steady = parking.steadied(readings, parked, limits)
-  cut_steadied(steady, parking.witnesses(readings, parked), breaks, parked, limits)
+  cut_steadied(steady, parking.witnesses(readings, parked), jumps, parked, limits)
 }
 
 // Neither `readings` nor `witnesses` says where a parked van's signal went.
 fn cut_steadied(
   readings: [Reading],
   witnesses: [Reading],
-  breaks: Set<Int>,
+  jumps: LastingJumps,
   parked: [Parking],
   limits: Thresholds,
 ) -> List<Segment> {
@@ -74,7 +75,7 @@ fn cut_steadied(
   claim every it in result {
     it.trip is none
       or stops_at(it.span.end, result)
-      or is_lost_at(it.span.end, readings, breaks, limits)
+      or is_lost_at(it.span.end, readings, jumps, limits)
   }
 
   claim every stray: Int {
@@ -82,7 +83,7 @@ fn cut_steadied(
   }
 
   claim trips_are_seen(result, witnesses, limits)
-  claim shows_parking(result, readings, breaks, parked, limits)
+  claim shows_parking(result, readings, jumps, parked, limits)
 
   parked_times = parked.map(it => it.span)
   var segments = List<Segment>(), first = 0
@@ -90,7 +91,7 @@ fn cut_steadied(
     // The segments so far are those of the readings before `first`.
     invariant every at in 0..first {
       every second: Int {
-        if is_followed(readings, at, breaks, limits)
+        if is_followed(readings, at, jumps, limits)
             and readings[at].time <= second < readings[at + 1].time
             and is_parked_at(second, parked) {
           is_stopped_at(second, segments)
@@ -102,7 +103,7 @@ fn cut_steadied(
     invariant first == readings.size or every it in segments { it.span.end < readings[first].time }
 
     if end == readings.size
-        or is_gap(readings[end - 1], readings[end], breaks, parked_times, limits) {
+        or is_gap(readings[end - 1], readings[end], jumps, parked_times, limits) {
       segments.append(cut_stretch(readings[first..end], witnesses, parked, limits))
       first = end
     }
@@ -115,14 +116,15 @@ fn cut_steadied(
 fn is_gap(
   before: Reading,
   after: Reading,
-  breaks: Set<Int>,
+  jumps: LastingJumps,
   parked_times: [Span],
   limits: Thresholds,
 ) -> Bool {
   silence = Span { start: before.time, end: after.time }
 
   // A jump back to where the van was parked is no jump, once its readings are steadied.
-  is_break = breaks.has(after.time) and before.point.distance(after.point) > limits.wander()
+  is_break =
+    jumps.is_bridged_at(after.time) and before.point.distance(after.point) > limits.wander()
   if is_break and silence.seconds_in(parked_times) < silence.seconds() { return true }
   if silence.seconds() <= limits.max_silence { return false }
   if silence.seconds() > max_silent_days * 86_400 { return true }
@@ -317,14 +319,14 @@ fn find_trip(
 pub proof fn wandering_changes_nothing(
   a: [Reading],
   b: [Reading],
-  breaks: Set<Int>,
+  jumps: LastingJumps,
   parked: [Parking],
   limits: Thresholds,
 ) {
   require are_in_time_order(a), are_in_time_order(b), parking.are_in_order(parked)
   require parking.differ_by_wandering(a, b, parked, limits)
 
-  claim cut(a, breaks, parked, limits) == cut(b, breaks, parked, limits)
+  claim cut(a, jumps, parked, limits) == cut(b, jumps, parked, limits)
 
   parking.wandering_is_hidden(a, b, parked, limits)
 }

@@ -1,10 +1,9 @@
-import ./cleaning
 import ./helpers { along_road, parked_for, reading, span }
 
 const limits = Thresholds {}
 
 fn describe(readings: [Reading], parked: [Span] = []) -> List<Text> {
-  cut(readings, Set(), parked_for(parked, readings), limits).map(segment => {
+  cut(readings, LastingJumps {}, parked_for(parked, readings), limits).map(segment => {
     times = "{segment.span.start}-{segment.span.end}"
     if segment.trip is some(trip) {
       "trip {times} {trip.metres_during(segment.span)} m"
@@ -62,7 +61,8 @@ test "a shuffle of a few van lengths isn't a trip, but shuffles add up to one" {
 }
 
 test "a trip ends exactly where its stop is" {
-  segments = cut(along_road(stand(0, 200) + stand(400, 200) + stand(480, 900)), Set(), [], limits)
+  segments =
+    cut(along_road(stand(0, 200) + stand(400, 200) + stand(480, 900)), LastingJumps {}, [], limits)
   expect segments.size == 3 and segments[1].to == segments[2].from
 }
 
@@ -141,7 +141,7 @@ test "a standing van with one stray reading has no trip" (
     List.filled_by(drifts.size, at => reading(at * interval, drifts[at].0, drifts[at].1))
   readings.push(reading(Int(stray.0) * interval / 4, stray.1))
   kept = cleaning.clean(readings, limits).kept
-  expect cut(kept, Set(), [], limits).all(segment => segment.trip is none)
+  expect cut(kept, LastingJumps {}, [], limits).all(segment => segment.trip is none)
 }
 
 test "a parked van is one stop, however its signal wanders" (wanders: List<(Wander, Wander)>) {

@@ -47,16 +47,21 @@ spec fn trips_are_seen(segments: [Segment], readings: [Reading], limits: Thresho
 }
 
 // The next reading comes soon enough after this one, and the signal didn't jump to it.
-spec fn is_followed(readings: [Reading], at: Int, breaks: Set<Int>, limits: Thresholds) -> Bool {
+spec fn is_followed(readings: [Reading], at: Int, jumps: LastingJumps, limits: Thresholds) -> Bool {
   0 <= at < readings.size - 1
     and readings[at + 1].time - readings[at].time <= limits.max_silence
-    and not breaks.has(readings[at + 1].time)
+    and not jumps.is_bridged_at(readings[at + 1].time)
 }
 
 // The readings break off at this time.
-spec fn is_lost_at(time: Int, readings: [Reading], breaks: Set<Int>, limits: Thresholds) -> Bool {
+spec fn is_lost_at(
+  time: Int,
+  readings: [Reading],
+  jumps: LastingJumps,
+  limits: Thresholds,
+) -> Bool {
   any at, it in readings {
-    it.time == time and not is_followed(readings, at, breaks, limits)
+    it.time == time and not is_followed(readings, at, jumps, limits)
   }
 }
 
@@ -68,13 +73,13 @@ spec fn is_stopped_at(second: Int, segments: [Segment]) -> Bool {
 spec fn shows_parking(
   segments: [Segment],
   readings: [Reading],
-  breaks: Set<Int>,
+  jumps: LastingJumps,
   parked: [Parking],
   limits: Thresholds,
 ) -> Bool {
   every at in 0..readings.size - 1 {
     every second in readings[at].time..readings[at + 1].time {
-      if is_followed(readings, at, breaks, limits) and is_parked_at(second, parked) {
+      if is_followed(readings, at, jumps, limits) and is_parked_at(second, parked) {
         is_stopped_at(second, segments)
       }
     }

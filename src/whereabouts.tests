@@ -1,3 +1,4 @@
+import ./cleaning { LastingJumps }
 import ./geo { metre }
 import ./helpers { along_road, span, spot, stop }
 import ./timeline
@@ -10,7 +11,7 @@ fn door(east: Int, radius: Int = 100) -> Address {
 // 0 until 190, and at 2000 from when the road ends.
 fn calls_along(road: [Int], entries: [Address], limits: Thresholds = Thresholds {}) -> Text {
   kept = along_road(List.filled(20, 0) + road + List.filled(20, 2000))
-  segments = timeline.cut(kept, Set(), [], Thresholds {})
+  segments = timeline.cut(kept, LastingJumps {}, [], Thresholds {})
   van = Whereabouts.new(segments, kept)
   (van.stops_at(entries, span(0, 1000)) + van.halts_at(entries, span(0, 1000), limits))
     .sorted_by(call => call.span.start)
@@ -58,7 +59,7 @@ test "a trip's readings include those at its ends, and no other of a stop's" {
 test "a halt that's only partly in the period is found whole" {
   kept =
     along_road(List.filled(20, 0) + [500] + List.filled(6, 1000) + [1500] + List.filled(20, 2000))
-  segments = timeline.cut(kept, Set(), [], Thresholds {})
+  segments = timeline.cut(kept, LastingJumps {}, [], Thresholds {})
   period = each(span(0, 210), span(231, 239), span(260, 900))
   expect Whereabouts.new(segments, kept).halts_at([door(1000)], period, Thresholds {})
     == [Call { evidence: :halt, span: span(210, 260) }]
