@@ -52,14 +52,13 @@ fn Van.new(name: Str, cleaned: Cleaned, events: [IgnitionEvent], limits: Thresho
   unmarked = timeline.cut(cleaned.kept, jumps, parked, limits)
   segments = guesses.mark(unmarked, cleaned.kept, off, limits)
 
-  unseen_drives = gaps.unseen_drives(segments, cleaned.kept, jumps, off, limits)
-  countable_gaps = gaps.countable(segments, cleaned.kept, jumps, off, limits)
+  history = gaps.History { kept: cleaned.kept, jumps, off, limits }
   Van {
     name,
     has_ignition: events.size > 0,
     segments,
-    unseen_drives,
-    countable_gaps,
+    unseen_drives: gaps.unseen_drives(segments, history),
+    countable_gaps: gaps.countable(segments, history),
     running: engine.running,
   }
 }

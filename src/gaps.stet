@@ -1,7 +1,6 @@
 // Tells the gaps in which a van was driven from those that a jump of its signal or a tow left.
 
 import ./cleaning { LastingJumps }
-import ./geo { Point }
 import ./records { Reading, are_in_time_order }
 import ./spans { Span, readings_during }
 import ./thresholds { Thresholds, min_halt }
@@ -17,23 +16,19 @@ pub data CountedGaps { ends: Set<Int> = Set() }
 
 pub fn CountedGaps.lead_to(self, segment: Segment) -> Bool { @ends.has(segment.span.start) }
 
-// `off` has the times when the ignition was off, in order.
-pub fn unseen_drives(
-  segments: [Segment],
-  kept: [Reading],
-  jumps: LastingJumps,
-  off: [Span],
-  limits: Thresholds,
-) -> UnseenDrives {
+// What there is to judge a van's gaps by. `off` has the times when its ignition was off, in order.
+pub data History { kept: [Reading], jumps: LastingJumps, off: [Span], limits: Thresholds }
+
+// For visits. A trip on either side is a drive already, and a van that's moved with its ignition
+// off throughout has made no visit.
+pub fn unseen_drives(segments: [Segment], van: History) -> UnseenDrives {
   var ends = Set<Int>()
   for at in 1..segments.size {
     (left, reached) = (segments[at - 1], segments[at])
     if left.trip is none
         and reached.trip is none
-        and limits.are_apart(left.to, reached.from)
-        and gap_between(left, reached).seconds_outside(off) > 0
-        and not is_too_far(left, reached, kept, limits)
-        and not is_only_a_jump(gap_between(left, reached), kept, jumps, off, limits) {
+        and gap_between(left, reached).seconds_outside(van.off) > 0
+        and van.has_moved(left, reached) {
       ends.add(reached.span.start)
     }
   }
@@ -56,22 +51,18 @@ spec fn stays_off(left: Segment, reached: Segment, off: [Span]) -> Bool {
     and off.any(spell => spell.start <= left.span.end and reached.span.end <= spell.end)
 }
 
-// Finds each gap whose straight line counts as distance, with --count-gaps. A line
-// that may be only the signal's doesn't, whether it jumped, or wandered from a parked van.
-pub fn countable(
-  segments: [Segment],
-  kept: [Reading],
-  jumps: LastingJumps,
-  off: [Span],
-  limits: Thresholds,
-) -> CountedGaps {
-  proved require timeline.are_in_order(segments), are_in_time_order(kept), spans.are_in_order(off)
+// For --count-gaps. Unlike a visit, distance counts beside a trip too, and even with the ignition
+// off throughout, since an `on` may be lost. So it's a parked van's wandering that has to be ruled
+// out.
+pub fn countable(segments: [Segment], van: History) -> CountedGaps {
+  proved require timeline.are_in_order(segments)
+  proved require are_in_time_order(van.kept), spans.are_in_order(van.off)
 
   // No van is given a distance that it couldn't have driven, or a switched-off van's wandering.
   claim every at in 1..segments.size {
     if result.lead_to(segments[at]) {
-      could_be_driven(segments[at - 1], segments[at], limits)
-        and not stays_off(segments[at - 1], segments[at], off)
+      could_be_driven(segments[at - 1], segments[at], van.limits)
+        and not stays_off(segments[at - 1], segments[at], van.off)
     }
   }
 
@@ -80,33 +71,14 @@ pub fn countable(
   }
 
   var ends = Set<Int>()
-  var parked_at: Point? = none  // Where the van was, for as long as its signal may be astray.
   for at in 1..segments.size {
     (left, reached) = (segments[at - 1], segments[at])
-    gap = gap_between(left, reached)
-    if gap.seconds() == 0 {
-      parked_at = none
-      continue
-    }
-
-    has_slept = gap.seconds_in(off) >= min(min_halt, gap.seconds())
-      and gap.seconds_outside(off) <= limits.max_silence
-    if has_slept and may_be_astray(reached, kept, off, limits) {
-      if parked_at is none { parked_at = left.to }
-      continue
-    }
-
-    is_back =
-      parked_at.take() is some(place) and reached.from.is_within(limits.parked_drift(), place)
-    is_left_unseen = has_slept
-      and may_be_astray(left, kept, off, limits)
-      and not is_driven_to(left, segments.get(at - 2), kept, off, limits)
-    if is_back or is_left_unseen { continue }
-
-    if limits.are_apart(left.to, reached.from)
-        and left.to.distance(reached.from) <= limits.longest_trip(gap.seconds())
-        and not is_too_far(left, reached, kept, limits)
-        and not is_only_a_jump(gap, kept, jumps, off, limits) {
+    if gap_between(left, reached).seconds() > 0
+        and van.has_moved(left, reached)
+        and is_line_drivable(left, reached, van.limits)
+        and not van.ends_astray(segments, at)
+        and not van.starts_astray(segments, at)
+        and not van.is_way_back(segments, at) {
       ends.add(reached.span.start)
     }
   }
@@ -114,70 +86,100 @@ pub fn countable(
   CountedGaps { ends }
 }
 
-// Whether it's a stop at which the van isn't seen standing with its ignition on. Idling in it isn't
-// enough, since a stop that's placed by a wandering signal can take in the van's own.
-fn may_be_astray(segment: Segment, kept: [Reading], off: [Span], limits: Thresholds) -> Bool {
-  if segment.trip is not none { return false }
-
-  there = readings_during(kept, segment.span.start, segment.span.end)
-    .filter(it => not limits.are_apart(it.point, segment.from))
-  last = there.last() else return true
-  Span { start: there[0].time, end: last.time }.seconds_outside(off) < min_halt
-}
-
-// Whether a trip led to the stop with the ignition on. One that only shows in what a sleeping
-// tracker says when it wakes may itself be a parked van's wandering.
-fn is_driven_to(
-  stop: Segment,
-  before: read Segment?,
-  kept: [Reading],
-  off: [Span],
-  limits: Thresholds,
-) -> Bool {
-  arrival = before else return false
-  if arrival.trip is none or arrival.span.end != stop.span.start { return false }
-
-  last_second = Span { start: arrival.span.end - 1, end: arrival.span.end }
-  awake_until = min(stop.span.start + limits.max_silence, stop.span.end)
-  last_second.seconds_in(off) == 0
-    and readings_during(kept, arrival.span.start + 1, awake_until)
-      .any(it => limits.are_apart(it.point, arrival.from))
-}
-
 fn gap_between(left: Segment, reached: Segment) -> Span {
   Span { start: left.span.end, end: reached.span.start }
 }
 
+// Whether the van is somewhere else after the gap, and not just because its signal jumped or slid.
+fn History.has_moved(self, left: Segment, reached: Segment) -> Bool {
+  @limits.are_apart(left.to, reached.from)
+    and not @is_too_far(left, reached)
+    and not @is_only_a_jump(gap_between(left, reached))
+}
+
 // A signal can slide faster than any van without one step being a jump.
-fn is_too_far(left: Segment, reached: Segment, kept: [Reading], limits: Thresholds) -> Bool {
+fn History.is_too_far(self, left: Segment, reached: Segment) -> Bool {
   var length = 0, last = left.to
-  for reading in readings_during(kept, left.span.end + 1, reached.span.start - 1) {
+  for reading in readings_during(@kept, left.span.end + 1, reached.span.start - 1) {
     length += last.distance(reading.point)
     last = reading.point
   }
 
-  length + last.distance(reached.from) > limits.longest_trip(gap_between(left, reached).seconds())
+  length + last.distance(reached.from) > @limits.longest_trip(gap_between(left, reached).seconds())
 }
 
 // If the van also moved in a silence, the gap would be there without the jump. That's how it looks
 // when a tracker wakes with a few bad fixes.
-fn is_only_a_jump(
-  gap: Span,
-  kept: [Reading],
-  jumps: LastingJumps,
-  off: [Span],
-  limits: Thresholds,
-) -> Bool {
-  seen = readings_during(kept, gap.start, gap.end)
+fn History.is_only_a_jump(self, gap: Span) -> Bool {
+  seen = readings_during(@kept, gap.start, gap.end)
   var has_jumped = false
   for at in 1..seen.size {
     (from, to) = (seen[at - 1], seen[at])
-    if jumps.lands_at(to.time) {
+    if @jumps.lands_at(to.time) {
       has_jumped = true
-    } else if limits.is_silence(from, to, off) and limits.are_apart(from.point, to.point) {
+    } else if @limits.is_silence(from, to, @off) and @limits.are_apart(from.point, to.point) {
       return false
     }
   }
 
   has_jumped
+}
+
+// It's the line that's counted. Each step in `is_too_far` is rounded down, so the line can be
+// longer.
+fn is_line_drivable(left: Segment, reached: Segment, limits: Thresholds) -> Bool {
+  left.to.distance(reached.from) <= limits.longest_trip(gap_between(left, reached).seconds())
+}
+
+// The next three are the ways in which the gap before the segment `at` may be a parked van's
+// wandering. In this one, the tracker slept, and woke somewhere that the van may never have been.
+fn History.ends_astray(self, segments: [Segment], at: Int) -> Bool {
+  @has_slept(segments[at - 1], segments[at]) and @may_be_astray(segments[at])
+}
+
+// The tracker fell asleep somewhere that the van may never have been.
+fn History.starts_astray(self, segments: [Segment], at: Int) -> Bool {
+  left = segments[at - 1]
+  @has_slept(left, segments[at])
+    and @may_be_astray(left)
+    and not @is_driven_to(left, segments.get(at - 2))
+}
+
+// The gaps just before this one each ended astray, and it ends about where the first of them began.
+fn History.is_way_back(self, segments: [Segment], at: Int) -> Bool {
+  var first = at
+  while first > 1 and @ends_astray(segments, first - 1) { first -= 1 }
+  first < at and segments[at].from.is_within(@limits.parked_drift(), segments[first - 1].to)
+}
+
+// Whether there's a gap between the two, which the ignition being off explains.
+fn History.has_slept(self, left: Segment, reached: Segment) -> Bool {
+  gap = gap_between(left, reached)
+  gap.seconds() > 0
+    and gap.seconds_in(@off) >= min(min_halt, gap.seconds())
+    and gap.seconds_outside(@off) <= @limits.max_silence
+}
+
+// Whether it's a stop at which the van isn't seen standing with its ignition on. Idling in it isn't
+// enough, since a stop that's placed by a wandering signal can take in the van's own.
+fn History.may_be_astray(self, segment: Segment) -> Bool {
+  if segment.trip is not none { return false }
+
+  there = readings_during(@kept, segment.span.start, segment.span.end)
+    .filter(it => not @limits.are_apart(it.point, segment.from))
+  last = there.last() else return true
+  Span { start: there[0].time, end: last.time }.seconds_outside(@off) < min_halt
+}
+
+// Whether a trip led to the stop with the ignition on. One that only shows in what a sleeping
+// tracker says when it wakes may itself be a parked van's wandering.
+fn History.is_driven_to(self, stop: Segment, before: read Segment?) -> Bool {
+  arrival = before else return false
+  if arrival.trip is none or arrival.span.end != stop.span.start { return false }
+
+  last_second = Span { start: arrival.span.end - 1, end: arrival.span.end }
+  awake_until = min(stop.span.start + @limits.max_silence, stop.span.end)
+  last_second.seconds_in(@off) == 0
+    and readings_during(@kept, arrival.span.start + 1, awake_until)
+      .any(it => @limits.are_apart(it.point, arrival.from))
 }
