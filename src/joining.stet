@@ -8,10 +8,10 @@
 
 import ./borders { Borders }
 import ./geo { Point }
-import ./parking { Parking, is_parked_during }
+import ./parking { Parking }
 import ./records { Reading, are_in_time_order }
 import ./spans { Span, readings_during }
-import ./stays { Door, Stay, cover_parking }
+import ./stays { Door, Stay, agree_with, cover_parking }
 import ./thresholds { Thresholds, max_unseen, min_halt }
 
 // They're in order of time, with some time between each and the next.
@@ -29,10 +29,7 @@ pub fn find_stays(
   limits: Thresholds,
 ) -> List<Stay> {
   proved require are_in_time_order(readings), parking.are_in_order(parked)
-  claim are_spaced(result)
-  claim cover_parking(result, readings, parked)
-  claim every stay in result { not stay.is_parked or is_parked_during(stay.span, parked) }
-  claim every stay in result { stay.span.is_among(readings) }
+  claim are_spaced(result) and agree_with(result, readings, parked)
 
   // A street only shows once its doors have run together. Dividing them all leaves it to `link` to
   // join as many as there's room for.
@@ -50,10 +47,7 @@ fn join_pieces(
   limits: Thresholds,
 ) -> List<Stay> {
   proved require are_in_time_order(readings), parking.are_in_order(parked)
-  claim are_spaced(result)
-  claim cover_parking(result, readings, parked)
-  claim every stay in result { not stay.is_parked or is_parked_during(stay.span, parked) }
-  claim every stay in result { stay.span.is_among(readings) }
+  claim are_spaced(result) and agree_with(result, readings, parked)
 
   var joined = List<Stay>()
   in_order = stays.pieces(readings, parked, kept_apart, limits).sorted_by(piece => piece.span.start)

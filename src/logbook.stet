@@ -67,6 +67,41 @@ spec fn Entry.shows_gap(self, segments: [Segment], at: Int, day: Span) -> Bool {
     and metres == geo.to_metres(segments[at - 1].to.distance(segments[at].from))
 }
 
+// A counted row has the whole line of a gap that counts, and that ends by the next page.
+spec fn counts_only_those_due(
+  entries: [Entry],
+  segments: [Segment],
+  counted: CountedGaps,
+  next_page: Int,
+  day: Span,
+) -> Bool {
+  every entry in entries {
+    not entry.is_counted or any at in 1..segments.size {
+      entry.shows_gap(segments, at, day)
+        and counted.lead_to(segments[at])
+        and segments[at].span.start <= next_page
+    }
+  }
+}
+
+// Each such gap has a counted row, if any of it is in the day before `until`.
+spec fn counts_each_due(
+  entries: [Entry],
+  segments: [Segment],
+  counted: CountedGaps,
+  next_page: Int,
+  day: Span,
+  until: Int,
+) -> Bool {
+  every at in 1..segments.size {
+    if counted.lead_to(segments[at])
+        and segments[at].span.start <= next_page
+        and max(segments[at - 1].span.end, day.start) < min(segments[at].span.start, until) {
+      entries.any(entry => entry.is_counted and entry.shows_gap(segments, at, day))
+    }
+  }
+}
+
 spec fn are_divided(a: Entry, b: Entry, segments: [Segment]) -> Bool {
   segments.any(it => a.span.end <= it.span.start and it.span.end <= b.span.start)
 }
@@ -145,24 +180,9 @@ fn Page.new(
     }
   }
 
-  // A counted row has the whole line of a gap that counts, and that ends by the next page.
-  claim every entry in result.entries {
-    not entry.is_counted or any at in 1..segments.size {
-      entry.shows_gap(segments, at, day.span)
-        and counted.lead_to(segments[at])
-        and segments[at].span.start <= next_page
-    }
-  }
-
-  // And each such gap is counted, if any of it is in the day.
-  claim every at in 1..segments.size {
-    if counted.lead_to(segments[at])
-        and segments[at].span.start <= next_page
-        and max(segments[at - 1].span.end, day.span.start)
-          < min(segments[at].span.start, day.span.end) {
-      result.entries.any(entry => entry.is_counted and entry.shows_gap(segments, at, day.span))
-    }
-  }
+  // The counted rows are just those of the gaps that count here.
+  claim counts_only_those_due(result.entries, segments, counted, next_page, day.span)
+  claim counts_each_due(result.entries, segments, counted, next_page, day.span, day.span.end)
 
   var entries = List<Entry>(), filled_to = day.span.start
   var next = segments.partition_point(segment => segment.span.end <= day.span.start)
@@ -191,22 +211,8 @@ fn Page.new(
       or filled_to == day.span.end
       or filled_to == max(segments[next - 1].span.end, day.span.start)
       or next < segments.size and filled_to == segments[next].span.start
-    invariant every entry in entries {
-      not entry.is_counted or any at in 1..segments.size {
-        entry.shows_gap(segments, at, day.span)
-          and counted.lead_to(segments[at])
-          and segments[at].span.start <= next_page
-      }
-    }
-
-    invariant every at in 1..segments.size {
-      if counted.lead_to(segments[at])
-          and segments[at].span.start <= next_page
-          and max(segments[at - 1].span.end, day.span.start)
-            < min(segments[at].span.start, filled_to) {
-        entries.any(entry => entry.is_counted and entry.shows_gap(segments, at, day.span))
-      }
-    }
+    invariant counts_only_those_due(entries, segments, counted, next_page, day.span)
+    invariant counts_each_due(entries, segments, counted, next_page, day.span, filled_to)
 
     rest = Span { start: filled_to, end: day.span.end }
     upcoming = segments.get(next)

@@ -3,8 +3,9 @@
 import ./geo { Point }
 
 // Whole seconds since 1970, in the years 0 to 9999.
-pub type Time = Int where -62_167_219_200 <= it <= end_of_time
+pub type Time = Int where start_of_time <= it <= end_of_time
 
+pub const start_of_time = -62_167_219_200
 pub const end_of_time = 253_402_300_799
 
 // A record has to be in the years 1 to 9998, so that both ends of its local day are Times.

@@ -78,6 +78,12 @@ pub fn Stay.yields_to(self, later: Stay) -> Bool {
 
 // Extends this stay over one that starts no earlier, and over the time between them.
 pub fn Stay.absorb(edit self, later: Stay, readings: [Reading], limits: Thresholds) {
+  claim @span == Span { start: old @span.start, end: max(old @span.end, later.span.end) }
+  claim @is_parked == (old @is_parked or later.is_parked)
+  claim if (old self).is_stop(limits) or later.is_stop(limits) and @span.start <= later.span.start {
+    @is_stop(limits)
+  }
+
   // No number of readings moves a stop from where the van was placed, or outvotes a place.
   claim if later.basis is :positions and old @basis is not :positions { @centre == old @centre }
   claim if old @basis is :positions and later.basis is not :positions { @centre == later.centre }
@@ -110,6 +116,13 @@ pub spec fn cover_parking(stays: [Stay], readings: [Reading], parked: [Parking])
   }
 }
 
+// They lie among the readings, and are parked wherever the van is, and only if it is.
+pub spec fn agree_with(stays: [Stay], readings: [Reading], parked: [Parking]) -> Bool {
+  cover_parking(stays, readings, parked) and every stay in stays {
+    stay.span.is_among(readings) and (not stay.is_parked or is_parked_during(stay.span, parked))
+  }
+}
+
 // The pieces that joining.stet makes whole stays of, which may overlap: where the positions show
 // the van standing, and where it's parked. The readings have to be cleaned and steadied.
 pub fn pieces(
@@ -119,6 +132,7 @@ pub fn pieces(
   limits: Thresholds,
 ) -> List<Stay> {
   proved require are_in_time_order(readings), parking.are_in_order(parked)
+  claim agree_with(result, readings, parked)
 
   seen = clusters(readings, parked, kept_apart, limits)
   switched_off = parked_stays(readings, parked, limits)
@@ -128,9 +142,7 @@ pub fn pieces(
 // A stay for each part of a parking that the readings span.
 fn parked_stays(readings: [Reading], parked: [Parking], limits: Thresholds) -> List<Stay> {
   proved require are_in_time_order(readings), parking.are_in_order(parked)
-  claim cover_parking(result, readings, parked)
-  claim every stay in result { stay.span.is_among(readings) }
-  claim every stay in result { not stay.is_parked or is_parked_during(stay.span, parked) }
+  claim agree_with(result, readings, parked)
 
   last = readings.last() else return []
   covered = Span { start: readings[0].time, end: last.time }
@@ -145,6 +157,8 @@ fn parked_stays(readings: [Reading], parked: [Parking], limits: Thresholds) -> L
 
 // The stay for the part of a parking that's in `span`.
 pub fn parked_stay(spell: Parking, span: Span, readings: [Reading], limits: Thresholds) -> Stay {
+  claim result.span == span and result.is_parked == not spell.is_stall()
+
   var stay = Stay { ..stay_during(span, readings), is_parked: not spell.is_stall() }
   if stay.is_parked
       and spell.placing is some(placing)

@@ -7,7 +7,7 @@ import ./cleaning { LastingJumps }
 import ./geo { Point }
 import ./joining
 import ./parking { Parking, is_parked_at, is_parked_during }
-import ./records { Reading, are_in_time_order }
+import ./records { Reading, are_in_time_order, end_of_time, start_of_time }
 import ./spans { Span, readings_during }
 import ./stays { Stay }
 import ./thresholds { Thresholds, max_silent_days }
@@ -47,11 +47,6 @@ pub fn cut(
       or is_lost_at(it.span.end, readings, jumps, limits)
   }
 
-  // A van that never leaves its spot has no trip and so no distance, even with one stray reading.
-  claim every stray: Int {
-    if stands_still(readings, stray, limits) { result.all(segment => segment.trip is none) }
-  }
-
   // On any day, each trip shows in the readings of its time and its stops', with any one left out.
   claim trips_are_seen(result, readings, limits)
 
@@ -76,10 +71,6 @@ fn cut_steadied(
     it.trip is none
       or stops_at(it.span.end, result)
       or is_lost_at(it.span.end, readings, jumps, limits)
-  }
-
-  claim every stray: Int {
-    if stands_still(witnesses, stray, limits) { result.all(segment => segment.trip is none) }
   }
 
   claim trips_are_seen(result, witnesses, limits)
@@ -174,10 +165,6 @@ fn cut_between(
     it.trip is none
       or stops_at(it.span.end, result)
       or it.span.end == readings[readings.size - 1].time
-  }
-
-  claim every stray: Int {
-    if stands_still(witnesses, stray, limits) { result.all(segment => segment.trip is none) }
   }
 
   claim trips_are_seen(result, witnesses, limits)
@@ -290,10 +277,6 @@ fn find_trip(
       and trip.limits == limits
   }
 
-  claim every stray: Int {
-    if stands_still(readings, stray, limits) { result is none }
-  }
-
   claim if result is not none and are_in_time_order(readings) {
     every period: Span {
       if period.start <= here.span.start and next.span.end <= period.end {
@@ -312,6 +295,23 @@ fn find_trip(
   halts_end = halts.partition_point(halt => halt.span.start < next.span.start)
   around = readings_during(readings, here.span.start, next.span.end)
   Trip.between(here, next, around, halts[first_halt..halts_end], limits)
+}
+
+// A van that never leaves its spot has no trip and so no distance, even with one stray reading.
+pub proof fn standing_makes_no_trip(
+  readings: [Reading],
+  stray: Int,
+  jumps: LastingJumps,
+  parked: [Parking],
+  limits: Thresholds,
+) {
+  require are_in_time_order(readings), parking.are_in_order(parked)
+  require stands_still(readings, stray, limits)
+
+  claim cut(readings, jumps, parked, limits).all(segment => segment.trip is none)
+
+  // This follows from `trips_are_seen`, since the van doesn't move even in all of time.
+  prove not moves_during(Span { start: start_of_time, end: end_of_time }, readings, limits)
 }
 
 // Once a van's place is known, a signal that wanders while it's switched off changes nothing: no

@@ -148,4 +148,10 @@ pub proof fn wandering_keeps_the_place(
   }
 
   prove sides.judge_meanwhile(steady, limits) is not :came_back
+  prove if sides.before is some(a)
+      and sides.after is some(b)
+      and (wandering[3..].all(it => it.point.is_within(limits.parked_drift(), a.point))
+        or wandering[3..].all(it => it.point.is_within(limits.parked_drift(), b.point))) {
+    sides.judge_meanwhile(wandering, limits) == sides.judge_meanwhile(steady, limits)
+  }
 }
