@@ -46,21 +46,8 @@ pub fn by_name(known: [Address]) -> Map<Text, List<Address>> {
 
 type Columns { name: Int, latitude: Int, longitude: Int, radius: Int? }
 
-// People keep this file by hand and can mend it, so unlike a tracker's, one bad line fails it all.
 pub fn parse(lines: [List<u8>]) -> List<Address> {
-  var rows = Sheet.new(), columns: Columns? = none, known = List<Address>()
-  for at, line in lines {
-    match rows.add_line(line) {
-      :blank => {}
-      :headings => columns = find_columns(rows)
-      :row => known.push(parse_row(rows, columns else panic("the headings come first"), at + 1))
-      :malformed => fail bad_line(at + 1, Reason.malformed_row.message)
-      :wrong_width => fail bad_line(at + 1, Reason.wrong_width.message)
-    }
-  }
-
-  rows.require_headings()
-  known
+  sheet.parse_strictly(lines, find_columns, parse_row)
 }
 
 fn find_columns(rows: Sheet) -> Columns {

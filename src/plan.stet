@@ -15,30 +15,17 @@ pub data Line { number: Int, delivery: Delivery }
 
 type Columns { van: Int, address: Int, from: Int, to: Int }
 
-// One bad line fails it all. `local` is the zone of any time that has no offset.
+// `local` is the zone of any time that has no offset.
 pub fn parse(lines: [List<u8>], known: [Address], local: Zone) -> List<Line> {
   names = Set.of(known.map(address => address.name))
-  var rows = Sheet.new(), columns: Columns? = none, planned = List<Line>()
-  for at, line in lines {
-    number = at + 1
-    match rows.add_line(line) {
-      :blank => {}
-      :headings => columns = find_columns(rows)
-      :row => {
-        delivery = parse_row(rows, columns else panic("the headings come first"), number, local)
-        if not names.has(delivery.address) {
-          fail bad_line(number, "the address isn't in the addresses file")
-        }
-
-        planned.push(Line { number, delivery })
-      }
-      :malformed => fail bad_line(number, Reason.malformed_row.message)
-      :wrong_width => fail bad_line(number, Reason.wrong_width.message)
+  sheet.parse_strictly(lines, find_columns, (rows, columns, number) => {
+    delivery = parse_row(rows, columns, number, local)
+    if not names.has(delivery.address) {
+      fail bad_line(number, "the address isn't in the addresses file")
     }
-  }
 
-  rows.require_headings()
-  planned
+    Line { number, delivery }
+  })
 }
 
 fn find_columns(rows: Sheet) -> Columns {

@@ -1,6 +1,7 @@
 // Reads CSV a line at a time, and finds the columns by their headings.
 
 import csv
+import ./records { Reason }
 
 // A problem that makes a whole file unusable.
 pub data FileError { message: Text }
@@ -33,6 +34,28 @@ pub fn Sheet.add_line(edit self, line: [u8]) -> Line {
 
   if outcome is not :row { return :malformed }
   if @reader.row.size == @headings.size { :row } else { :wrong_width }
+}
+
+// Reads a file that people keep by hand. They can mend it, so unlike a tracker's, one bad line
+// fails it all. `parse_row` gets the number of its line.
+pub fn parse_strictly<Columns: Owned, Row: Owned>(
+  lines: [List<u8>],
+  find_columns: fn(Sheet) -> Columns fails FileError,
+  parse_row: fn(Sheet, Columns, Int) -> Row fails FileError,
+) -> List<Row> {
+  var rows = Sheet.new(), columns: Columns? = none, parsed = List<Row>()
+  for at, line in lines {
+    match rows.add_line(line) {
+      :blank => {}
+      :headings => columns = find_columns(rows)
+      :row => parsed.push(parse_row(rows, columns else panic("the headings come first"), at + 1))
+      :malformed => fail bad_line(at + 1, Reason.malformed_row.message)
+      :wrong_width => fail bad_line(at + 1, Reason.wrong_width.message)
+    }
+  }
+
+  rows.require_headings()
+  parsed
 }
 
 pub fn Sheet.require_headings(self) {
