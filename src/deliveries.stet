@@ -19,13 +19,28 @@ pub type Outcome =
   | passed
   | missed
 
-pub table Outcome.words(self) -> Str {
-  :on_time(_)  => "on time"
-  :early(_, _) => "early"
-  :late(_, _)  => "late"
-  :unknown     => "unknown"
-  :passed      => "passed"
-  :missed      => "missed"
+// What a result is printed or counted as, in the order of the report's totals.
+pub table Label | words: Str {
+  on_time       | "on time"
+  early         | "early"
+  late          | "late"
+  doubtful      | "doubtful"
+  unknown       | "unknown"
+  passed        | "passed"
+  missed        | "missed"
+}
+
+pub table Outcome.label(self) -> Label {
+  :on_time(_)  => :on_time
+  :early(_, _) => :early
+  :late(_, _)  => :late
+  :unknown     => :unknown
+  :passed      => :passed
+  :missed      => :missed
+}
+
+pub fn Outcome.counted_as(self) -> Label {
+  if @call() is some(call) and call.evidence.is_doubtful { :doubtful } else { @label() }
 }
 
 pub fn Outcome.call(self) -> Call? {

@@ -259,7 +259,7 @@ test "the drawn plans have every result, by every kind of call" {
   var seen = Set<Text>()
   for seed in 0..30 {
     for outcome in check_drawn_plan(seed) {
-      seen.add("{outcome.words()} {outcome.call()?.evidence.name else ""}")
+      seen.add("{outcome.label().words} {outcome.call()?.evidence.name else ""}")
     }
   }
 

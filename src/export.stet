@@ -113,7 +113,7 @@ fn write_deliveries(fleet: Fleet, edit out: csv.Writer) {
       delivery.address,
       timestamp(delivery.window.start, fleet),
       timestamp(delivery.window.end, fleet),
-      checked.outcome.words(),
+      checked.outcome.label().words,
     ]
 
     out.write_row(common + call_cells(checked.outcome, fleet))

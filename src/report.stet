@@ -3,7 +3,7 @@
 import printf { replace_control_chars }
 import unicode
 import zone { Zone }
-import ./deliveries { Checked, Outcome }
+import ./deliveries { Checked, Label }
 import ./fleet { Fleet, Logbook }
 import ./geo { Point }
 import ./logbook { Entry, Page }
@@ -22,19 +22,11 @@ fn heading(title: Str) -> Text { "== {replace_control_chars(title)} ==\n" }
 
 fn deliveries_section(fleet: Fleet) -> Text {
   rows = fleet.deliveries.map(checked => delivery_row(checked, fleet.zone))
-  counts = ["on time", "early", "late", "doubtful", "unknown", "passed", "missed"].map(
-    words => "{fleet.deliveries.count(checked => counted_as(checked.outcome) == words)} {words}"
+  counts = Label.all.map(
+    label => "{fleet.deliveries.count(it => it.outcome.counted_as() == label)} {label.words}"
   )
 
   heading("Deliveries: {rows.size}") + table_of(rows) + "  In all: {counts.join(", ")}\n"
-}
-
-fn counted_as(outcome: Outcome) -> Str {
-  if outcome.call() is some(call) and call.evidence.is_doubtful {
-    "doubtful"
-  } else {
-    outcome.words()
-  }
 }
 
 fn delivery_row(checked: Checked, local: Zone) -> List<Text> {
@@ -44,7 +36,7 @@ fn delivery_row(checked: Checked, local: Zone) -> List<Text> {
     delivery.van,
     delivery.address,
     local.format("%F %T", Moment.from_seconds(delivery.window.start)),
-    "{outcome.words()}{off_by}",
+    "{outcome.label().words}{off_by}",
     outcome.call().map(call => call_times(call, local)) else "",
   ]
 }
