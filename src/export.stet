@@ -59,8 +59,9 @@ fn entry_row(entry: Entry, page: Page, book: Logbook, fleet: Fleet) -> List<Text
         + place_cells(at, entry.is_guessed, fleet)
     }
     :gap(moved) => {
-      unseen = moved.map(metres => "{metres}") else ""
-      common + ["{entry.counted_metres()}", "", unseen, "", "", "", ""]
+      // The column `unseen_metres` has any gap's line, whether or not it's counted.
+      line = moved.map(metres => "{metres}") else ""
+      common + ["{entry.counted_metres()}", "", line, "", "", "", ""]
     }
   }
 }

@@ -256,27 +256,27 @@ fn gap_before(next: Int, segments: [Segment]) -> Activity {
 pub data Totals {
   trips: Int = 0,
   metres: Int = 0,
-  unseen_metres: Int = 0,  // The part of `metres` that's from counted gaps.
-  driving: Int = 0,        // This and the rest are in seconds.
+  counted_gap_metres: Int = 0,  // These are in `metres` too.
+  driving: Int = 0,             // This and the rest are in seconds.
   stopped: Int = 0,
   idling: Int = 0,
   gaps: Int = 0,
 }
 
-spec fn seen_in(entry: Entry) -> Int {
+spec fn driven_in(entry: Entry) -> Int {
   if entry.activity is :trip(_, metres) { metres } else { 0 }
 }
 
-spec fn unseen_in(entry: Entry) -> Int {
+spec fn counted_in(entry: Entry) -> Int {
   if entry.activity is :gap(some(metres)) and entry.is_counted { metres } else { 0 }
 }
 
 // A trip that runs past midnight is counted once, though it has an entry on each page.
 pub fn totals(pages: [Page]) -> Totals {
   // The distance is that of the trips and the counted gaps, so the days add up to the whole.
-  claim result.unseen_metres == pages.sum(page => page.entries.sum(it => unseen_in(it)))
+  claim result.counted_gap_metres == pages.sum(page => page.entries.sum(it => counted_in(it)))
   claim result.metres
-    == result.unseen_metres + pages.sum(page => page.entries.sum(it => seen_in(it)))
+    == result.counted_gap_metres + pages.sum(page => page.entries.sum(it => driven_in(it)))
 
   var sum = Totals {}, was_driving = false
   for page in pages {
@@ -293,7 +293,7 @@ pub fn totals(pages: [Page]) -> Totals {
         }
         :gap(_) => {
           sum.metres += entry.counted_metres()
-          sum.unseen_metres += entry.counted_metres()
+          sum.counted_gap_metres += entry.counted_metres()
           sum.gaps += entry.span.seconds()
         }
       }

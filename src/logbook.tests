@@ -50,12 +50,12 @@ fn unseen_on(days: [Day]) -> List<Int> {
   pages = lay_out(days, segments, [], CountedGaps { ends: Set.of([500]) })
   expect totals(pages) == Totals {
     metres: 2000,
-    unseen_metres: 2000,
+    counted_gap_metres: 2000,
     stopped: 400,
     gaps: days.sum(day => day.span.seconds()) - 400,
   }
 
-  pages.map(it => totals([it]).unseen_metres)
+  pages.map(it => totals([it]).counted_gap_metres)
 }
 
 test "wherever midnight falls, a gap counts whole on the day of its last second" {

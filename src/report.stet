@@ -90,8 +90,8 @@ fn remarks(is_guessed: Bool, idling: Int) -> Text {
 fn totals_line(pages: [Page], has_ignition: Bool) -> Text {
   totals = logbook.totals(pages)
   idling = if has_ignition { duration(totals.idling) } else { "unknown" }
-  unseen = if totals.unseen_metres > 0 {
-    " ({kilometres(totals.unseen_metres)} unseen)"
+  unseen = if totals.counted_gap_metres > 0 {
+    " ({kilometres(totals.counted_gap_metres)} unseen)"
   } else {
     ""
   }

@@ -276,7 +276,7 @@ fn expect_gaps_counted_once(sightings: [(Silence, Run)]) {
 
   (whole, days) = (logbook.totals(pages), pages.map(page => logbook.totals([page])))
   expect whole.metres == days.sum(day => day.metres)
-  expect whole.unseen_metres == days.sum(day => day.unseen_metres)
+  expect whole.counted_gap_metres == days.sum(day => day.counted_gap_metres)
 }
 
 test "whatever is reported, a gap counts at most once, on its last row, and the days add up" (
@@ -320,6 +320,6 @@ test "whatever is reported, --count-gaps changes nothing but the gaps that it co
     == before.flat_map(page => page.entries)
 
   sum = logbook.totals(after)
-  expect Totals { ..sum, metres: sum.metres - sum.unseen_metres, unseen_metres: 0 }
+  expect Totals { ..sum, metres: sum.metres - sum.counted_gap_metres, counted_gap_metres: 0 }
     == logbook.totals(before)
 }
