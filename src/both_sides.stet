@@ -2,8 +2,7 @@
 // wherever its signal went in between. Cleaning doesn't blame that standing for a jump, and the
 // rest depends on how long the signal was far off:
 //
-// - If it was brief, the van never left. Its place explains every reading, and it makes no
-//   departure.
+// - If it was brief, the van never left. Its place explains every reading, however far off.
 // - If it was long, the van came back. The far readings are believed, but no parking at them takes
 //   in the standing, and no part of a parking that shows the van at its place is put elsewhere.
 
@@ -65,7 +64,7 @@ pub fn Meanwhile.find_departure(
   if self is :never_left { none } else { find_departure(readings, place, limits) }
 }
 
-// A later parking in a spell has no standing before it, so it goes by what an `earlier` one found.
+// A later parking in a spell may miss the standing before it, so what an `earlier` one found holds.
 pub fn Parking.following(self, earlier: Placing?) -> Parking {
   if @placing is some(own) and own.meanwhile is :unknown and earlier is some(known) {
     Parking { span: @span, placing: Placing { ..own, meanwhile: known.meanwhile } }

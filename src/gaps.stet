@@ -52,8 +52,7 @@ spec fn stays_off(left: Segment, reached: Segment, off: [Span]) -> Bool {
 }
 
 // For --count-gaps. Unlike a visit, distance counts beside a trip too, and even with the ignition
-// off throughout, since an `on` may be lost. So it's a parked van's wandering that has to be ruled
-// out.
+// off throughout, since an `on` may be lost. So it's wandering that has to be ruled out.
 pub fn countable(segments: [Segment], van: History) -> CountedGaps {
   proved require timeline.are_in_order(segments)
   proved require are_in_time_order(van.kept), spans.are_in_order(van.off)

@@ -134,8 +134,7 @@ fn cut_stretch(
   proved require are_in_time_order(readings), are_in_time_order(witnesses)
   proved require parking.are_in_order(parked)
 
-  // An unseen spell is only set apart if it would share a stop, and it takes a first cut to see
-  // that.
+  // An unseen spell is only set apart if it would share a stop, which takes a first cut to see.
   first_cut = cut_between(readings, witnesses, parked, Borders.new(), limits)
   stops = first_cut.filter(it => it.trip is none).map(it => it.span)
   unseen = joining.around_unseen_spells(stops, readings, parked, limits)
@@ -144,7 +143,7 @@ fn cut_stretch(
   cut_between(readings, witnesses, parked, unseen, limits)
 }
 
-// No stop runs across a border in `kept_apart`.
+// No stays are joined across a border in `kept_apart`.
 fn cut_between(
   readings: [Reading],
   witnesses: [Reading],

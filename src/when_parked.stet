@@ -54,8 +54,7 @@ fn park(spell: Spell, readings: [Reading], limits: Thresholds, edit parked: List
   }
 }
 
-// When the van is parked again in the spell, if it is. `far` is the first reading that shows it
-// left.
+// When the van is parked again in the spell, if it is. `far` is its first reading elsewhere.
 fn find_next_rest(
   spell: Span,
   said_off: Time,

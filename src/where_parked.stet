@@ -13,7 +13,7 @@ pub fn find(spell: Span, since: Time?, readings: [Reading], limits: Thresholds) 
   choose_placing(spell, sides, readings_during(readings, spell.start, spell.end), limits)
 }
 
-// The readings have to end by the next spell.
+// Looks for standing after `since`, and up to the last reading, which has to be by the next spell.
 pub fn find_sides(spell: Span, since: Time?, readings: [Reading], limits: Thresholds) -> Sides {
   // With no gap in coverage, this reaches back at least two readings.
   first = max(spell.start - 2 * limits.max_silence, since else Int.min_value())
@@ -58,9 +58,10 @@ fn choose_placing(spell: Span, sides: Sides, during: [Reading], limits: Threshol
       or is_sure(placing.point, sides.after, sides.before, limits)
   }
 
-  // Where it stands afterwards says nothing about where it was left, if it was towed in between.
   Sides { before, after } = sides
   meanwhile = sides.judge_meanwhile(during, limits)
+
+  // Where it stands afterwards says nothing about where it was left, if it was towed in between.
   was_towed = after is some(it) and meanwhile.find_departure(during, it.point, limits) is not none
   seen = [before, if was_towed { none } else { after }].filter_map(it => it)
 

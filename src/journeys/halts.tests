@@ -1,7 +1,7 @@
 // A wait in traffic is part of its trip, and isn't taken for the stop beside it.
 
 import ../geo { Point }
-import ../helpers { off, on, span, spot }
+import ../helpers { along_road, off, on, reading, span, spot }
 import ../records { Reading, Track }
 import ./results { entries_of, kept_in, logged }
 import ./rounds { Round, Side, Wander, Wanders }
@@ -87,6 +87,17 @@ test "a signal that wanders to the next light doesn't back it up, even if the ke
 
     round.expect_only_the_delivery(before, departure)
   }
+}
+
+test "a sleeping van is taken to be at a light, if that's the only standing within 30 seconds" {
+  // It waits at 600 until 24 seconds before it's switched off, and is next seen at the door.
+  woken = List.filled_by(6, at => reading(4036 + 60 * at, 840))
+  track = Track {
+    readings: along_road([0, 0, 0, 0, 0, 600, 600], interval: 60) + woken,
+    events: [on(0), off(384), on(4000)],
+  }
+
+  expect logged(track) == ([spot(0), spot(600), spot(840)], [600, 240])
 }
 
 // The van waits at a corner, and then stands at a door nearby. Both times are in tens of seconds.

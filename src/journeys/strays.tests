@@ -1,8 +1,8 @@
-// One stray reading never creates a trip, and what too few true readings show.
+// One stray reading never creates a trip, and nor do too few true ones.
 
 import ../helpers { along_road, off, on, reading, spot }
 import ../records { Track }
-import ./results { discarded_times, entries_of, kinds_of, logged, trips_in }
+import ./results { discarded_times, entries_of, kinds_of, trips_in }
 import ./rounds { Round }
 import ./tracks { Offset, standing }
 
@@ -67,22 +67,12 @@ test "one stray on any day makes no trip that the van didn't, even in place of a
       others = round.track.readings.filter(it => it.time != time)
       found = trips_in(Track { ..round.track, readings: others + [stray] })
 
-      // The true readings alone can show a trip too many, as in the next test.
+      // The true readings alone can show a trip too many, if a sleeping van is taken to be at a
+      // light.
       expect found <= trips
         or may_be_left_at_light and found <= trips_in(Track { ..round.track, readings: others })
     }
   }
-}
-
-test "a sleeping van is taken to be at a light, if that's the only standing within 30 seconds" {
-  // It waits at 600 until 24 seconds before it's switched off, and is next seen at the door.
-  woken = List.filled_by(6, at => reading(4036 + 60 * at, 840))
-  track = Track {
-    readings: along_road([0, 0, 0, 0, 0, 600, 600], interval: 60) + woken,
-    events: [on(0), off(384), on(4000)],
-  }
-
-  expect logged(track) == ([spot(0), spot(600), spot(840)], [600, 240])
 }
 
 test "a hop of 240 m is a gap, if a sleeping tracker gives too few readings to show a trip" {
