@@ -89,7 +89,7 @@ test "a parked van's signal isn't counted, wherever it is each time that the tra
     entries = pages_of(round.track, counts_gaps: true)[0].entries
     switched_off = span(round.track.events[1].time, round.track.events[2].time)
 
-    // The signal can be wrong on arrival, as in the next test.
+    // The signal can be wrong on arrival, which can't be told from a hop.
     left_in = shown_at(switched_off.start, entries)
     is_misplaced = left_in is some(:stop(at, _)) and not at.is_within(10_000, spot(0))
     expect entries.filter(it => it.is_counted).all(gap => {
