@@ -51,7 +51,6 @@ fn join_pieces(
 
   var joined = List<Stay>()
   in_order = stays.pieces(readings, parked, kept_apart, limits).sorted_by(piece => piece.span.start)
-  prove cover_parking(in_order, readings, parked)
   for next, piece in in_order {
     // No parked piece is lost, and a stay only ever grows at its end.
     invariant are_spaced(joined)

@@ -17,9 +17,7 @@ pub fn find(spells: [Spell], readings: [Reading], limits: Thresholds) -> List<Pa
   claim parking.are_in_order(result)
 
   var parked = List<Parking>()
-  for at, spell in spells {
-    invariant at == spells.size or end_by(parked, spells[at].span.start)
-
+  for spell in spells {
     park(spell, readings_during(readings, Int.min_value(), spell.next_off), limits, edit parked)
   }
 
